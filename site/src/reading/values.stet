@@ -1,0 +1,153 @@
+// Reads what a record says, so that two spellings of the same value come out equal.
+import addr
+import ../dns/escapes
+import ../dns/name { Name }
+import ../dns/record { Kind, Value, printable }
+import ./durations
+import ./words { Word, refuse }
+
+// How to read a name that doesn't end in a dot. A zone file adds the origin to every such name. A
+// control panel's list shows most names in full, and just leaves the last dot off.
+pub type Style = zone_file | panel
+
+pub data Context { origin: Name, style: Style }
+
+// Reads the name that a record is for.
+pub fn Context.owner(self, spelling: Str) -> Name {
+  if @style is :panel and name.parse_complete(spelling) is some(complete) {
+    if complete.is_within(@origin) { return complete }
+  }
+
+  name.parse(spelling, @origin) else refuse("“{spelling}” isn't a name.")
+}
+
+// Reads a name that a record leads to.
+fn Context.target(self, spelling: Str) -> Name {
+  is_complete = @style is :panel and spelling.has('.')
+  found = if is_complete { name.parse_complete(spelling) } else { name.parse(spelling, @origin) }
+  found else refuse("“{spelling}” isn't a name.")
+}
+
+// How many numbers a kind's value starts with, and an example to show when one can't be read.
+table shape(kind: Kind) -> (Size, Str) {
+  :a                              => (0, "192.0.2.1")
+  :aaaa                           => (0, "2001:db8::1")
+  :ns or :alias or :cname or :ptr => (0, "host.example.net.")
+  :mx                             => (1, "10 mail.example.net.")
+  :txt or :spf                    => (0, `"some text"`)
+  :srv                            => (3, "0 5 443 host.example.net.")
+  :caa                            => (1, `0 issue "ca.example"`)
+  :https or :svcb                 => (1, "1 . alpn=h2")
+  :naptr                          => (2, `10 0 "s" "SIP+D2U" "" _sip._udp.example.net.`)
+  :tlsa or :ds                    => (3, "3 1 1 0c72ac70")
+  :sshfp                          => (2, "4 2 0c72ac70")
+  :uri                            => (2, `10 1 "https://example.net/"`)
+  :hinfo                          => (0, `"CPU" "system"`)
+  :loc                            => (0, "52 22 N 4 53 E 0m")
+  :soa                            => (0, "ns.example.net. admin.example.net. 1 2h 1h 2w 1h")
+}
+
+pub fn Context.value(self, kind: Kind, words: [Word]) -> Value {
+  (number_count, example) = shape(kind)
+  numbers = words.first_items(number_count).filter_map(word => small_number(word.text))
+  if numbers.size == number_count and words.size > number_count {
+    if @with_rest(Value { kind, numbers }, words[number_count..]) is some(value) { return value }
+  }
+
+  refuse("The value of this {kind.label()} record should look like: {example}")
+}
+
+fn small_number(text: Str) -> Int? { Int(try u16.of(try text.parse_digits(10))) }
+
+// Adds the words that follow a value's leading numbers.
+fn Context.with_rest(self, start: Value, rest: [Word]) -> Value? {
+  match (start.kind, rest) {
+    (:a | :aaaa, [word]) => Value { ..start, text: try address(start.kind, word.text) }
+    (:ns | :alias | :cname | :ptr | :mx | :srv, [word]) => Value {
+      ..start,
+      target: @target(word.text),
+    }
+    (:txt | :spf, _) => Value { ..start, text: tidy_policy(try joined(rest)) }
+    (:caa, [tag, text]) => Value { ..start, text: try authorization(tag, text) }
+    (:https | :svcb, [word, ..]) => Value {
+      ..start,
+      target: @target(word.text),
+      text: parameters(rest[1..]),
+    }
+    (:naptr, [_, _, _, word]) => Value {
+      ..start,
+      target: @target(word.text),
+      text: try each_quoted(rest[..3]),
+    }
+    (:tlsa | :ds | :sshfp, _) => Value { ..start, text: (try joined(rest)).lower_ascii() }
+    (:uri | :hinfo, _) => Value { ..start, text: try each_quoted(rest) }
+    (:loc, _) => Value { ..start, text: rest.map(word => word.text).join(" ") }
+    (:soa, [server, mailbox, _, _, _, _, _]) => Value {
+      kind: :soa,
+      numbers: try timers(rest[2..]),
+      target: @target(server.text),
+      text: @target(mailbox.text).dotted(),
+    }
+    else => none
+  }
+}
+
+fn address(kind: Kind, text: Str) -> Text? {
+  parsed = try addr.parse(text)
+  if (parsed is :v4(_)) == (kind is :a) { "{parsed}" } else { none }
+}
+
+// Where a long text is cut into strings makes no difference to those who read it.
+fn joined(words: [Word]) -> Text? {
+  var text = ""
+  for word in words { text.add(printable(try escapes.decode(word.text))) }
+  text
+}
+
+fn each_quoted(words: [Word]) -> Text? {
+  var strings = List<Text>()
+  for word in words { strings.push("\"{try joined([word])}\"") }
+  strings.join(" ")
+}
+
+// An SPF policy is a list of names and addresses, whose case, spacing and last dots mean nothing.
+// Case does matter in a macro, so a term that has one is kept as it is.
+fn tidy_policy(text: Str) -> Text {
+  terms = text.words().list()
+  if terms.first()?.lower_ascii() != "v=spf1" { return text }
+  terms
+    .map(term => if term.has('%') { "{term}" } else { term.trim_suffix(".").lower_ascii() })
+    .join(" ")
+}
+
+fn authorization(tag: Word, text: Word) -> Text? {
+  property = (try joined([tag])).lower_ascii()
+  var value = try joined([text])
+  if property is "issue" | "issuewild" {
+    (issuer, _) = value.cut(';')
+    value = issuer.lower_ascii() + value[issuer.size..]
+  }
+
+  "{property} \"{value}\""
+}
+
+// An HTTPS record's parameters may come in any order, with or without quotes.
+fn parameters(words: [Word]) -> Text {
+  var pairs = List<Text>()
+  for word in words {
+    if word.is_quoted and edit pairs.last() is some(pair) {
+      pair.add(word.text)
+    } else {
+      pairs.push(word.text)
+    }
+  }
+
+  pairs.sorted().join(" ")
+}
+
+// An SOA record's serial number, and then its four durations.
+fn timers(words: [Word]) -> List<Int>? {
+  var numbers: List<Int> = [try words[0].text.parse_digits(10)]
+  for word in words[1..] { numbers.push(try durations.parse(word.text)) }
+  numbers
+}
