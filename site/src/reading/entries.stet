@@ -1,0 +1,126 @@
+// Finds the parts of a record, in a line of a zone file or in a row of a control panel's table.
+import ../dns/record { Kind, Ttl }
+import ./durations
+import ./words { Word, refuse }
+
+// An entry with no owner belongs to the same name as the one before it.
+pub data Entry { owner: Text?, ttl: Ttl?, type_word: Text, words: List<Word> }
+
+// A host makes these for itself when it signs a zone, so they're never carried across.
+const signing_types: List<Text> = [
+  "rrsig", "nsec", "nsec3", "nsec3param", "dnskey", "cds", "cdnskey",
+]
+
+pub fn Entry.is_for_signing(self) -> Bool { signing_types.has(@type_word.lower_ascii()) }
+
+pub fn Entry.kind(self) -> Kind {
+  kind_named(@type_word) else refuse("“{@type_word}” isn't a type of record that this page knows.")
+}
+
+fn kind_named(word: Str) -> Kind? {
+  lower = word.lower_ascii()
+  if lower == "aname" { :alias } else { Kind.from_name(lower) }
+}
+
+// Reads "[name] [TTL] [IN] TYPE value", where the TTL and IN may come in either order.
+pub fn from_words(all: [Word], has_owner: Bool) -> Entry {
+  owner: Text? = if has_owner { all.first()?.text } else { none }
+  var ttl: Ttl? = none
+  for at in (if has_owner { 1 } else { 0 })..all.size {
+    text = all[at].text
+    if ttl is none and parse_ttl(text) is some(seconds) {
+      ttl = seconds
+    } else if text.lower_ascii() != "in" {
+      return Entry { owner, ttl, type_word: text, words: all[at + 1..] }
+    }
+  }
+
+  refuse("A record needs a name, a type and a value, as in: www A 192.0.2.1")
+}
+
+// Whether the words make sense as a record that starts with its own name.
+pub fn starts_with_owner(all: [Word]) -> Bool {
+  entry = from_words(all, has_owner: true) catch _ { return false }
+  if all[0].text.lower_ascii() == "in" or parse_ttl(all[0].text) is not none { return false }
+  kind_named(entry.type_word) is not none and not entry.words.is_empty()
+}
+
+// Cloudflare shows its automatic TTL of five minutes as "Auto", and exports it as 1.
+fn parse_ttl(text: Str) -> Ttl? {
+  if text.lower_ascii() is "1" | "auto" { 300 } else { durations.parse(text) }
+}
+
+// A panel shows a text without quotes, so there a semicolon doesn't start a comment.
+pub fn quote_bare_text(line: Str) -> Text {
+  (before_comment, _) = line.cut(';')
+  for count in 2..=5 {
+    parts = line.words_n(count)
+    if parts.size < count or before_comment.words().list().size < count { break }
+    (type_word, text) = (parts[count - 2], parts[count - 1].trim())
+    is_name = count == 2 and not line[0].is_space()
+    if type_word.lower_ascii() == "txt" and not is_name and text[0] is not '"' | '(' {
+      return "{line.trim_end().trim_suffix(text)}\"{text.replace("\"", `\"`)}\""
+    }
+  }
+
+  line
+}
+
+type Heading = owner | kind | value | ttl | priority | weight | port | other
+
+table heading(text: Str) -> Heading {
+  "name" or "host" or "hostname" or "host name" or "record name" => :owner
+  "type" or "record type"  => :kind
+  "value" or "data" or "content" or "points to" or "target" => :value
+  "ttl" or "ttl (seconds)" => :ttl
+  "priority" or "prio"     => :priority
+  "weight"                 => :weight
+  "port"                   => :port
+  else                     => :other
+}
+
+// The columns of a table that was copied from a panel or a spreadsheet, with tabs between them.
+pub type Columns { headings: List<Heading> }
+
+// Returns none unless the line is a row of headings.
+pub fn Columns.from_line(line: Str) -> Columns? {
+  headings = line.split('\t').list().map(cell => heading(cell.trim().lower_ascii()))
+  needed: List<Heading> = [:owner, :kind, :value]
+  if needed.all(it => headings.has(it)) { Columns { headings } } else { none }
+}
+
+fn Columns.cell(self, cells: [Str], wanted: Heading) -> Text {
+  at = @headings.find(wanted) else return ""
+  text = cells.get(at)?.trim() else ""
+  if text == "-" { "" } else { text }
+}
+
+pub fn Columns.entry(self, line: Str) -> Entry {
+  cells = line.split('\t').list()
+  (owner, type_word) = (@cell(cells, :owner), @cell(cells, :kind))
+  if type_word.is_empty() {
+    refuse("This row has no type. Its cells need tabs between them.")
+  }
+
+  Entry {
+    owner: if owner.is_empty() { "@" } else { owner },
+    ttl: @ttl(cells),
+    type_word,
+    words: @value_words(cells, kind_named(type_word)),
+  }
+}
+
+fn Columns.ttl(self, cells: [Str]) -> Ttl? {
+  text = @cell(cells, :ttl)
+  if text.lower_ascii() is "" | "automatic" | "default" { return none }
+  parse_ttl(text) else refuse("“{text}” isn't a TTL. Write it in seconds, or as in 1h.")
+}
+
+fn Columns.value_words(self, cells: [Str], kind: Kind?) -> List<Word> {
+  value = @cell(cells, :value)
+  if kind is some(:txt | :spf) and not value.starts_with("\"") { return [Word { text: value }] }
+  if kind is not some(:mx | :srv) { return words.split_line(value) }
+  words.split_line(
+    "{@cell(cells, :priority)} {@cell(cells, :weight)} {@cell(cells, :port)} {value}"
+  )
+}

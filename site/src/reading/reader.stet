@@ -1,0 +1,182 @@
+// Reads a pasted list of records. A line that can't be read is reported, and the rest still are.
+import ../dns/name { Name }
+import ../dns/record { Record, Ttl, Value }
+import ./durations
+import ./entries { Columns, Entry }
+import ./values { Context, Style }
+import ./words { Gatherer, Statement, Unreadable, Word, refuse }
+
+// What a record's TTL is taken to be when the list doesn't say, unless it has a longer one.
+pub const assumed_ttl = 86_400
+
+pub data Remark { line: Size, text: Text }
+
+// An error is a line that was left out. A note is about one that may not mean what its author did.
+pub data Reading {
+  style: Style,
+  records: List<Record> = [],
+  errors: List<Remark> = [],
+  notes: List<Remark> = [],
+  is_signed: Bool = false,
+}
+
+pub fn read(text: Str, domain: Name, style: Style? = none) -> Reading {
+  lines = clean_lines(text)
+  chosen = style else guess_style(lines)
+  var reader = Reader {
+    domain,
+    context: Context { origin: domain, style: chosen },
+    reading: Reading { style: chosen },
+  }
+
+  for index, line in lines {
+    number = index + 1
+    start = reader.gatherer.unfinished?.line else number
+    reader.read_line(number, line) catch Unreadable(error) {
+      reader.reading.errors.push(Remark { line: start, text: error.reason })
+    }
+  }
+
+  reader.finish()
+}
+
+// Text that's copied from a web page often has a byte order mark or non-breaking spaces.
+fn clean_lines(text: Str) -> List<Text> {
+  text.trim_prefix("\u{feff}").lines().map(line => line.replace("\u{a0}", " "))
+}
+
+// Only a zone file has directives, or an SOA record in a line of its own.
+fn guess_style(lines: [Text]) -> Style {
+  if lines.any(line => Columns.from_line(line) is not none) { return :panel }
+  if lines.any(line => line.starts_with("$") or is_soa(line)) { :zone_file } else { :panel }
+}
+
+fn is_soa(line: Str) -> Bool {
+  entry = entries.from_words(words.split_line(line), has_owner: true) catch _ { return false }
+  entry.type_word.lower_ascii() == "soa"
+}
+
+// Returns the domain that a zone file says it's for.
+pub fn guess_domain(text: Str) -> Name? {
+  for line in clean_lines(text) {
+    [first, second, ..] = line.words().list() else continue
+    spelling = if first.lower_ascii() == "$origin" {
+      second
+    } else if is_soa(line) {
+      first
+    } else {
+      ""
+    }
+
+    if name.parse_complete(spelling) is some(found) and found.labels.size > 1 { return found }
+  }
+
+  none
+}
+
+type Reader {
+  domain: Name,
+  context: Context,
+  reading: Reading,
+  gatherer: Gatherer = Gatherer(),
+  columns: Columns? = none,
+  default_ttl: Ttl? = none,
+  last_owner: Name? = none,
+  // The line and the position in `reading.records` of each record that has no TTL.
+  without_ttl: List<(Size, Size)> = [],
+}
+
+fn Reader.read_line(edit self, number: Size, line: Str) {
+  if line.is_blank() or line.trim_start()[0] is ';' | '#' { return }
+  if Columns.from_line(line) is some(columns) {
+    @columns = columns
+  } else if @columns?.entry(line) is some(entry) {
+    @add(number, entry)
+  } else {
+    is_bare = @context.style is :panel and @gatherer.unfinished is none
+    quoted: Text = if is_bare { entries.quote_bare_text(line) } else { line }
+    @read_statement(@gatherer.add(number, quoted) else return)
+  }
+}
+
+fn Reader.read_statement(edit self, statement: Statement) {
+  if statement.words[0].text.starts_with("$") { return @obey(statement.words) }
+
+  // A list that isn't a zone file may be indented for no reason.
+  inherits = statement.is_indented
+    and (@context.style is :zone_file or not entries.starts_with_owner(statement.words))
+  @add(statement.line, entries.from_words(statement.words, has_owner: not inherits))
+}
+
+fn Reader.obey(edit self, directive: [Word]) {
+  argument = directive.get(1)?.text else ""
+  match directive[0].text.upper_ascii() {
+    "$ORIGIN" => {
+      // The first $ORIGIN of a file often lacks its last dot.
+      @context.origin = Context { ..@context, style: :panel }.owner(argument)
+    }
+    "$TTL" => @default_ttl = durations.parse(argument) else refuse("“{argument}” isn't a TTL.")
+    else => refuse("{directive[0].text} isn't followed here. Paste the records that it stands for.")
+  }
+}
+
+fn Reader.add(edit self, line: Size, entry: Entry) {
+  owner = @owner_of(entry)
+  if entry.is_for_signing() {
+    @reading.is_signed = true
+    return
+  }
+
+  var value = @context.value(entry.kind(), entry.words)
+  if not owner.is_within(@domain) { refuse("{owner.text()} isn't in {@domain.text()}.") }
+  if value.kind is :cname and owner == @domain {
+    value.kind = :alias
+    @note(line, "A CNAME can't stand at the top of a domain, so this is read as an ALIAS.")
+  }
+
+  ttl = entry.ttl else @default_ttl
+  if ttl is none { @without_ttl.push((line, @reading.records.size)) }
+  name = if value.kind is :soa { @domain } else { owner }
+  @note_missing_dot(line, name)
+  if value.target is some(target) { @note_missing_dot(line, target) }
+  @reading.records.push(Record { name, value, ttl: ttl else assumed_ttl })
+}
+
+fn Reader.owner_of(edit self, entry: Entry) -> Name {
+  // If this name can't be read, the lines under it mustn't go to the one before.
+  previous = @last_owner.take()
+  owner = match entry.owner {
+    some(spelling) => @context.owner(spelling)
+    none => previous else refuse("This line is indented, but has no name above it to belong to.")
+  }
+
+  @last_owner = owner
+  owner
+}
+
+const common_endings: List<Text> = ["com", "net", "org", "io"]
+
+// A name such as mail.example.net.example.com nearly always comes from a dot that was left off.
+fn Reader.note_missing_dot(edit self, line: Size, found: Name) {
+  [ending, _, ..] = (found.labels.strip_prefix(@domain.labels) else return) else return
+  if common_endings.has(ending) or @domain.labels.first() == ending {
+    @note(line, "This reads as {found.text()}. Is a dot missing from the end of the name?")
+  }
+}
+
+fn Reader.note(edit self, line: Size, text: Str) { @reading.notes.push(Remark { line, text }) }
+
+fn Reader.finish(edit self) -> Reading {
+  if @gatherer.unfinished?.line is some(line) {
+    @reading.errors.push(Remark { line, text: "A bracket is opened here and never closed." })
+  }
+
+  if @without_ttl.first() is some((line, _)) {
+    longest = @reading.records.map(record => record.ttl).max() else assumed_ttl
+    for (_, position) in @without_ttl { @reading.records[position].ttl = longest }
+    count = @without_ttl.size.with_noun("record has", "records have")
+    @note(line, "{count} no TTL, so {longest} seconds is assumed, to be safe.")
+  }
+
+  @reading
+}

@@ -1,0 +1,117 @@
+fn domain() -> Name { Name { labels: ["com", "example"] } }
+
+fn listed(text: Str) -> List<Text> {
+  reading = read(text, domain())
+  expect reading.errors == []
+  reading.records.map(record => {
+    "{record.name.relative_to(domain())} {record.ttl} {record.value.kind.label()} {record.value.written()}"
+  })
+}
+
+fn error_lines(text: Str) -> List<Size> { read(text, domain()).errors.map(error => error.line) }
+
+fn notes(text: Str) -> List<Text> { read(text, domain()).notes.map(note => note.text) }
+
+test "a zone file's shorthand is expanded" {
+  text = """
+    $ORIGIN example.com.
+    $TTL 1h
+    @ IN SOA ns admin (
+        1 2h 1h ; serial, refresh and retry
+        2w 5m )
+      IN 4h MX 10 mail
+    mail 60 IN A 192.0.2.1
+      AAAA 2001:db8::1
+    $ORIGIN eu
+    www CNAME @
+    """
+  expect listed(text) == [
+    "@ 3600 SOA ns.example.com. admin.example.com. 1 7200 3600 1209600 300",
+    "@ 14400 MX 10 mail.example.com.",
+    "mail 60 A 192.0.2.1",
+    "mail 3600 AAAA 2001:db8::1",
+    "www.eu 3600 CNAME eu.example.com.",
+  ]
+}
+
+test "a panel's list needs no last dots or quotes, and may be indented" {
+  text = """
+    example.com 300 MX 10 in.mail.example
+      _dmarc.example.com auto TXT v=DMARC1; p=none; note="x"
+      mx 1 A 192.0.2.1
+      300 A 192.0.2.2
+    txt 300 A 192.0.2.3 ; not a TXT record
+    """
+  expect listed(text) == [
+    "@ 300 MX 10 in.mail.example.",
+    `_dmarc 300 TXT "v=DMARC1; p=none; note=\034x\034"`,
+    "mx 300 A 192.0.2.1",
+    "mx 300 A 192.0.2.2",
+    "txt 300 A 192.0.2.3",
+  ]
+}
+
+test "a table is read by its headings" {
+  text = "Type\tName\tPriority\tContent\tTTL\tActions\r\n"
+    + "MX\t@\t10\tin.mail.example\t1 Hour\tEdit\r\n"
+    + "A\t\t0\t192.0.2.1\t600 seconds\tEdit\r\n"
+    + "TXT\t_dmarc\t-\tv=DMARC1; p=none\tAuto\tEdit\r\n"
+  expect listed(text)
+    == ["@ 3600 MX 10 in.mail.example.", "@ 600 A 192.0.2.1", `_dmarc 300 TXT "v=DMARC1; p=none"`]
+}
+
+test "each line that can't be read is reported, and the others are kept" {
+  text = """
+    $TTL 300
+    www A 192.0.2
+    ok A 192.0.2.1
+    old DNAME example.net.
+    other.example. A 192.0.2.1
+    bad..name A 192.0.2.1
+      A 192.0.2.2
+    $INCLUDE more.zone
+    lonely
+    @ TXT ( "never closed"
+    """
+  expect error_lines(text) == [2, 4, 5, 6, 7, 8, 9, 10]
+  expect read(text, domain()).records.size == 1
+}
+
+test "a missing TTL is taken to be a day, or the list's longest" {
+  expect listed("a 60 A 192.0.2.1\nb A 192.0.2.2")[1] == "b 86400 A 192.0.2.2"
+  expect listed("a A 192.0.2.1\nb 1w A 192.0.2.2")[0] == "a 604800 A 192.0.2.1"
+  expect notes("a A 192.0.2.1") == ["1 record has no TTL, so 86400 seconds is assumed, to be safe."]
+}
+
+test "a zone file's forgotten dot is pointed out" {
+  expect notes("$TTL 1h\n@ MX 10 mail.example.com")
+    == ["This reads as mail.example.com.example.com. Is a dot missing from the end of the name?"]
+  expect notes("$TTL 1h\n@ MX 10 mail.eu") == []
+}
+
+expect listed("@ 60 CNAME host.example.net") == ["@ 60 ALIAS host.example.net."]
+expect read("@ 60 DNSKEY 257 3 13 AAAA", domain()) == Reading { style: :panel, is_signed: true }
+
+expect read("www 60 CNAME a.b", domain(), style: :zone_file).records[0].value.written()
+  == "a.b.example.com."
+
+expect guess_domain("; a comment\n$ORIGIN Example.com.") == domain()
+expect guess_domain("example.com. 60 IN SOA a b 1 2 3 4 5") == domain()
+expect guess_domain("@ IN SOA a b 1 2 3 4 5") is none
+
+const pieces: List<Text> = [
+  " ", " ", "\t", "\n", "\n", "@", "*", ".", "é", "www", "60", "IN", "TXT", "MX", "SOA", "A", "CAA",
+  "192.0.2.1", "\"", "\\", "(", ")", ";", "$TTL", "$ORIGIN", "Name\tType\tValue\n", "\nwww TXT ",
+  "\n@ MX 10 www",
+]
+
+test "any text can be pasted, and what's read from it is in the domain" (
+  picks: List<u8>,
+  more: Text,
+) {
+  text = picks.map(pick => pieces[Int(pick) % pieces.size]).join("") + more
+  _ = guess_domain(text)
+  for record in read(text, domain()).records {
+    expect record.name.is_within(domain()) and not record.value.written().is_empty()
+  }
+}
