@@ -68,3 +68,45 @@ fn quoted_strings(text: Str) -> Text {
   for chunk in bytes.chunks(max_string_bytes) { strings.push("\"{printable(chunk)}\"") }
   strings.join(" ")
 }
+
+// Records go by name, then by kind, and then by what they say.
+pub fn Record.is_before(self, other: Record) -> Bool {
+  if @name != other.name { return @name < other.name }
+  (mine, theirs) = (@value, other.value)
+  if mine.kind != theirs.kind { return Int(mine.kind) < Int(theirs.kind) }
+  if mine.numbers != theirs.numbers { return mine.numbers < theirs.numbers }
+  if mine.target != theirs.target {
+    first = mine.target else return true
+    return theirs.target is some(second) and first < second
+  }
+
+  if mine.text != theirs.text { mine.text < theirs.text } else { @ttl < other.ttl }
+}
+
+// No two records tie, so any set of them has just one order.
+pub proof fn order_is_total(a: Record, b: Record, c: Record) {
+  claim (a.is_before(b) or b.is_before(a)) == (a != b)
+  claim not (a.is_before(b) and b.is_before(a))
+  claim if a.is_before(c) { a.is_before(b) or b.is_before(c) }
+}
+
+// What can be asked about a name. IPv4 and IPv6 addresses are one topic, since they should move
+// together. An SPF policy is a topic apart from other TXT records, since it's about mail.
+pub type Topic = address | mail | sender_policy | text | other(Kind)
+pub Topic is Json
+
+// Returns none for the kinds that only say where to ask, or that describe the host itself.
+pub fn Value.topic(self) -> Topic? {
+  match @kind {
+    :soa | :ns | :cname => none
+    :a | :aaaa | :alias => :address
+    :mx => :mail
+    :txt => if @text == "v=spf1" or @text.starts_with("v=spf1 ") { :sender_policy } else { :text }
+    else => :other(@kind)
+  }
+}
+
+// Returns the name that a question on this topic is sent on to, if this value is an alias.
+pub fn Value.redirect(self, topic: Topic) -> Name? {
+  if @kind is :cname or (@kind is :alias and topic is :address) { @target } else { none }
+}

@@ -1,0 +1,82 @@
+// The answer that a zone gives to a question, once its wildcards and aliases have been followed.
+import json { Json }
+import ./name { Name }
+import ./record { Record, Topic, Value }
+import ./zone { Zone }
+
+// What the asker ends up with. It has no TTLs and no route, since those don't change where a name
+// leads. A name outside the domain can't be followed any further without asking its own servers.
+pub type Outcome =
+  | nothing
+  | found(List<Value>)
+  | outside(Name)
+  | delegated(Name, List<Value>)
+  | loops
+
+pub Outcome is Json
+
+// `names` starts with the name that was asked about, and each is an alias of the next.
+pub data Route { names: List<Name>, is_loop: Bool } where names.size > 0
+
+pub fn Route.end(self) -> read Name { @names[@names.size - 1] }
+
+pub fn follow(zone: Zone, name: Name, topic: Topic) -> Route {
+  claim result.names[0] == name
+  claim every i in 1..result.names.size {
+    zone.next_name(result.names[i - 1], topic) == result.names[i]
+  }
+
+  // A route stops only where there's no alias, or where it has come back on itself.
+  claim match zone.next_name(result.end(), topic) {
+    some(next) => result.is_loop and result.names.has(next)
+    none => not result.is_loop
+  }
+
+  var names: List<Name> = [name]
+  while zone.next_name(names[names.size - 1], topic) is some(next) {
+    if names.has(next) { return Route { names, is_loop: true } }
+    names.push(next)
+  }
+
+  Route { names, is_loop: false }
+}
+
+// `aliases` are the records that were followed, and `records` those that were found at the end.
+pub data Answer { route: Route, aliases: List<Record>, records: List<Record>, outcome: Outcome }
+
+pub fn ask(zone: Zone, name: Name, topic: Topic) -> Answer {
+  route = follow(zone, name, topic)
+  aliases = route.names.filter_map(step => zone.alias_for(step, topic))
+  (records, outcome) = conclude(zone, route, topic)
+  Answer { route, aliases, records, outcome }
+}
+
+pub fn outcome_of(zone: Zone, name: Name, topic: Topic) -> Outcome {
+  conclude(zone, follow(zone, name, topic), topic).1
+}
+
+fn conclude(zone: Zone, route: Route, topic: Topic) -> (List<Record>, Outcome) {
+  end = route.end()
+  if route.is_loop { return ([], :loops) }
+  if not end.is_within(zone.domain) { return ([], :outside(end)) }
+  if zone.delegation_of(end) is some(cut) {
+    records = referral(zone, cut, end)
+    return (records, :delegated(end, values_of(records)))
+  }
+
+  records = zone.records_for(end).filter(record => record.value.topic() == topic)
+  (records, if records.is_empty() { :nothing } else { :found(values_of(records)) })
+}
+
+// A host refers the asker to the other name servers, with their keys and any address that it has.
+fn referral(zone: Zone, cut: Name, name: Name) -> List<Record> {
+  zone.written_at(cut).filter(record => record.value.kind is :ns | :ds)
+    + zone.written_at(name).filter(record => record.value.kind is :a | :aaaa)
+}
+
+// The records are in a zone's order, so one that's repeated with another TTL is beside its twin.
+fn values_of(records: [Record]) -> List<Value> {
+  var values = records.map(record => record.value)
+  values.dedup()
+  values
+}
