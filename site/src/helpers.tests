@@ -24,3 +24,51 @@ pub fn brief(outcome: Outcome) -> Text {
     :loops => "loop"
   }
 }
+
+// Generated zones are made of so few names and values that their records often meet.
+pub table Place      | spelling: Str {
+  top                | "@"
+  www                | "www"
+  mail               | "mail"
+  wildcard           | "*"
+  below_www          | "a.www"
+  wildcard_below_www | "*.www"
+  deep               | "a.b"
+}
+
+pub type Target = inside(Place) | unlisted | elsewhere
+pub type Data = address(Bool) | cname(Target) | alias(Target) | mx(Target) | text(Bool) | ns(Target)
+
+pub type Lifetime = short | hour | week
+pub data Line { place: Place, lifetime: Lifetime, data: Data }
+
+fn Target.spelling(self) -> Str {
+  match self {
+    :inside(place) => place.spelling
+    :unlisted => "unlisted"
+    :elsewhere => "host.example.net."
+  }
+}
+
+pub fn Line.written(self) -> Text {
+  ttl = match @lifetime {
+    :short => "60"
+    :hour => "1h"
+    :week => "1w"
+  }
+
+  value: Text = match @data {
+    :address(is_first) => if is_first { "A 192.0.2.1" } else { "A 192.0.2.2" }
+    :cname(target) => "CNAME {target.spelling()}"
+    :alias(target) => "ALIAS {target.spelling()}"
+    :mx(target) => "MX 10 {target.spelling()}"
+    :text(is_policy) => if is_policy { `TXT "v=spf1 a"` } else { `TXT "hello"` }
+    :ns(target) => "NS {target.spelling()}"
+  }
+
+  "{@place.spelling} {ttl} {value}"
+}
+
+pub fn generated_zone(lines: [Line]) -> Zone {
+  zone_of(lines.map(line => line.written()).join(" | "))
+}

@@ -21,6 +21,7 @@ pub data Route { names: List<Name>, is_loop: Bool } where names.size > 0
 pub fn Route.end(self) -> read Name { @names[@names.size - 1] }
 
 pub fn follow(zone: Zone, name: Name, topic: Topic) -> Route {
+  claim terminates
   claim result.names[0] == name
   claim every i in 1..result.names.size {
     zone.next_name(result.names[i - 1], topic) == result.names[i]
@@ -34,6 +35,8 @@ pub fn follow(zone: Zone, name: Name, topic: Topic) -> Route {
 
   var names: List<Name> = [name]
   while zone.next_name(names[names.size - 1], topic) is some(next) {
+    decreases zone.records.count(record => record.value.target is some(it) and not names.has(it))
+
     if names.has(next) { return Route { names, is_loop: true } }
     names.push(next)
   }

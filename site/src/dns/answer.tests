@@ -55,3 +55,5 @@ test "a delegation hides the aliases under it, and passes on its server's addres
   expect answer(lines, "app.dev") == "refer to ns.dev.example.com."
   expect answer(lines, "ns.dev") == "refer to ns.dev.example.com., 192.0.2.1"
 }
+
+expect answer("* NS ns.example.net. | * CNAME x", "anything") == "refer to ns.example.net."

@@ -61,14 +61,20 @@ pub fn Zone.written_at(self, name: Name) -> [Record] {
   @by_name.get(name) else return []
 }
 
-// Returns the name at or above this one that's handed over to other name servers, if any is.
+// Returns the name that hands this one over to other name servers. That's the name itself, one
+// above it, or its wildcard.
 pub fn Zone.delegation_of(self, name: Name) -> Name? {
   for depth in @domain.labels.size + 1..=name.labels.size {
     above = name.ancestor(depth)
-    if @written_at(above).any(record => record.value.kind is :ns) { return above }
+    if @has_name_servers(above) { return above }
   }
 
-  none
+  source = @source_of(name)
+  if source != name and @has_name_servers(source) { source } else { none }
+}
+
+fn Zone.has_name_servers(self, name: Name) -> Bool {
+  @written_at(name).any(record => record.value.kind is :ns)
 }
 
 // Returns the name whose records speak for this one, which is a wildcard if the name doesn't exist.
@@ -95,6 +101,10 @@ pub fn Zone.alias_for(self, name: Name, topic: Topic) -> Record? {
 }
 
 pub fn Zone.next_name(self, name: Name, topic: Topic) -> Name? {
+  claim if result is some(next) {
+    any record in @records { record.value.target == next }
+  }
+
   (try @alias_for(name, topic)).value.target
 }
 

@@ -1,0 +1,114 @@
+// What's wrong with a zone by itself, whatever the other zone says.
+import ./answer { Route, follow, outcome_of }
+import ./name { Name }
+import ./record { Record, Topic }
+import ./zone { Zone }
+
+pub type Hazard =
+  | alias_loop(Name)
+  | dead_mail(owner: Name, destination: Name)
+  | dead_alias(owner: Name, target: Name)
+  | crowded_alias(Name)
+  | several_policies(Name)
+
+pub fn find(zone: Zone) -> List<Hazard> {
+  claim every record in zone.records {
+    if loop_from(zone, record.name) is not none { result.has(:alias_loop(record.name)) }
+  }
+
+  claim every record in zone.records {
+    if record.value.kind is :mx and record.value.target is some(destination) {
+      if leads_nowhere(zone, destination) { result.has(:dead_mail(record.name, destination)) }
+    }
+  }
+
+  var found = List<Hazard>()
+  for record in zone.records {
+    if loop_from(zone, record.name) is not none { found.push_unique(:alias_loop(record.name)) }
+    if dead_end(zone, record) is some(hazard) { found.push_unique(hazard) }
+    if clash(zone, record) is some(hazard) { found.push_unique(hazard) }
+  }
+
+  found
+}
+
+// An ALIAS only redirects questions about addresses, so those can take another route than the rest.
+pub fn loop_from(zone: Zone, name: Name) -> Route? {
+  claim (result is none)
+    == not (follow(zone, name, :address).is_loop or follow(zone, name, :mail).is_loop)
+
+  for_addresses = follow(zone, name, :address)
+  if for_addresses.is_loop { return for_addresses }
+  for_others = follow(zone, name, :mail)
+  if for_others.is_loop { for_others } else { none }
+}
+
+fn leads_nowhere(zone: Zone, destination: Name) -> Bool {
+  outcome_of(zone, destination, :address) is :nothing | :loops
+}
+
+fn dead_end(zone: Zone, record: Record) -> Hazard? {
+  target = try record.value.target
+  match record.value.kind {
+    :mx if leads_nowhere(zone, target) => :dead_mail(record.name, target)
+    :cname | :alias if is_missing(zone, target) => :dead_alias(record.name, target)
+    else => none
+  }
+}
+
+fn is_missing(zone: Zone, name: Name) -> Bool {
+  name.is_within(zone.domain)
+    and zone.delegation_of(name) is none
+    and zone.records_for(name).is_empty()
+}
+
+fn clash(zone: Zone, record: Record) -> Hazard? {
+  others = zone.written_at(record.name).filter(other => other.value != record.value)
+  shares_topic = others.any(other => other.value.topic() == record.value.topic())
+  match record.value.kind {
+    :cname if not others.is_empty() => :crowded_alias(record.name)
+    :alias if shares_topic => :crowded_alias(record.name)
+    :txt if shares_topic and record.value.topic() == :sender_policy =>
+      :several_policies(record.name)
+    else => none
+  }
+}
+
+// Take any names, each of which is an alias of one of the others or of itself, so that nobody who
+// asks about them can get out. Every one of them that has a record is flagged.
+pub proof fn every_loop_is_flagged(zone: Zone, trap: [Name], topic: Topic, record: Record) {
+  require every name in trap { zone.next_name(name, topic) is some(next) and trap.has(next) }
+  require zone.records.has(record) and trap.has(record.name)
+  require loop_from(zone, record.name) returns _  // That is, it doesn't run out of memory.
+  claim find(zone).has(:alias_loop(record.name))
+
+  asked: Topic = if topic is :address { :address } else { :mail }
+  prove every name: Name { zone.next_name(name, asked) == zone.next_name(name, topic) }
+  route = follow(zone, record.name, asked)
+  stays_trapped(zone, trap, asked, route.names, route.names.size - 1)
+  prove loop_from(zone, record.name) is not none
+}
+
+proof fn stays_trapped(zone: Zone, trap: [Name], topic: Topic, names: [Name], step: Int) {
+  require every name in trap { zone.next_name(name, topic) is some(next) and trap.has(next) }
+  require every i in 1..names.size { zone.next_name(names[i - 1], topic) == names[i] }
+  require 0 <= step < names.size and trap.has(names[0])
+  claim trap.has(names[step])
+
+  if step > 0 { stays_trapped(zone, trap, topic, names, step - 1) }
+}
+
+// If a mail destination isn't flagged, its aliases end at a name that other servers answer for, or
+// at one for which the zone really has an address.
+pub proof fn unflagged_mail_arrives(zone: Zone, mx: Record, destination: Name) {
+  require zone.records.has(mx) and mx.value.kind is :mx and mx.value.target == destination
+  require not find(zone).has(:dead_mail(mx.name, destination))
+
+  spec route = follow(zone, destination, :address)
+  claim zone.next_name(route.end(), :address) is none
+  claim not route.end().is_within(zone.domain)
+    or zone.delegation_of(route.end()) is not none
+    or any record in zone.records {
+      record.name == zone.source_of(route.end()) and record.value.topic() == :address
+    }
+}

@@ -1,0 +1,83 @@
+// Compares two zones by the answers that they give.
+import json { Json }
+import ../dns/answer { Outcome, outcome_of }
+import ../dns/name { Name }
+import ../dns/record { Topic }
+import ../dns/zone { Zone }
+
+pub data Change { name: Name, topic: Topic, before: Outcome, after: Outcome }
+pub Change is Json
+
+// Every name that exists in either zone. If there are wildcards, "*" is asked under each of those
+// too, since it gets the same answer as any name there that neither zone has.
+pub fn names_to_ask(first: Zone, second: Zone) -> List<Name> {
+  claim every name in first.names { result.has(name) }
+  claim every name in second.names { result.has(name) }
+
+  known = first.names.keys() + second.names.keys()
+  has_wildcards = known.any(name => name.is_wildcard())
+  stand_ins = known
+    .filter(name => has_wildcards and not name.is_wildcard())
+    .map(name => name.wildcard_below())
+  var names = (known + stand_ins).sorted()
+  names.dedup()
+  names
+}
+
+pub fn topics_to_ask(first: Zone, second: Zone) -> List<Topic> {
+  claim every record in first.records + second.records {
+    if record.value.topic() is some(topic) { result.has(topic) }
+  }
+
+  var topics: List<Topic> = [:address, :mail, :sender_policy, :text]
+  for record in first.records + second.records {
+    if record.value.topic() is some(topic) { topics.push_unique(topic) }
+  }
+
+  topics
+}
+
+pub fn change_at(from: Zone, to: Zone, name: Name, topic: Topic) -> Change? {
+  (before, after) = (outcome_of(from, name, topic), outcome_of(to, name, topic))
+  if before == after { none } else { Change { name, topic, before, after } }
+}
+
+pub fn between(from: Zone, to: Zone) -> List<Change> {
+  // No change is missed,
+  claim every name in names_to_ask(from, to) {
+    every topic in topics_to_ask(from, to) {
+      if change_at(from, to, name, topic) is some(change) { result.has(change) }
+    }
+  }
+
+  // and none is made up.
+  claim every change in result {
+    change.before == outcome_of(from, change.name, change.topic)
+      and change.after == outcome_of(to, change.name, change.topic)
+      and change.before != change.after
+  }
+
+  topics = topics_to_ask(from, to)
+  names_to_ask(from, to)
+    .flat_map(name => topics.filter_map(topic => change_at(from, to, name, topic)))
+}
+
+pub proof fn order_is_no_difference(
+  domain: Name,
+  listed: [record.Record],
+  shuffled: [record.Record],
+) {
+  require every it: record.Record { listed.has(it) == shuffled.has(it) }
+  claim between(Zone(domain, listed), Zone(domain, shuffled)).is_empty()
+
+  zone.order_never_matters(domain, listed, shuffled)
+}
+
+// Returns the name that this change comes from, if it only shows through an alias that both zones
+// have. It's decided there. A change of address never counts as inherited, because a name such as
+// "mail" may have to stay behind when the name that it's an alias of moves.
+pub fn Change.inherited_from(self, from: Zone, to: Zone) -> Name? {
+  if @topic is :address { return none }
+  target = try from.next_name(@name, @topic)
+  if to.next_name(@name, @topic) == target { target } else { none }
+}
