@@ -1,6 +1,7 @@
 // Shorthand that the tests of the rules share. Every zone here is for example.com.
 import ./dns/answer { Outcome }
 import ./dns/name { Name }
+import ./dns/record { Record }
 import ./dns/zone { Zone }
 import ./reading/reader
 
@@ -13,6 +14,13 @@ pub fn zone_of(lines: Str) -> Zone {
   reading = reader.read("$TTL 1h\n" + lines.replace(" | ", "\n"), domain())
   expect reading.errors == []
   Zone(domain(), reading.records)
+}
+
+// Writes records as `zone_of` reads them, without their TTLs.
+pub fn listed(records: [Record]) -> Text {
+  records
+    .map(it => "{it.name.relative_to(domain())} {it.value.kind.label()} {it.value.written()}")
+    .join(" | ")
 }
 
 pub fn brief(outcome: Outcome) -> Text {
