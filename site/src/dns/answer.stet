@@ -71,10 +71,12 @@ fn conclude(zone: Zone, route: Route, topic: Topic) -> (List<Record>, Outcome) {
   (records, if records.is_empty() { :nothing } else { :found(values_of(records)) })
 }
 
-// A host refers the asker to the other name servers, with their keys and any address that it has.
+// A host refers the asker to the other name servers. The only address that it gives is such a
+// server's own.
 fn referral(zone: Zone, cut: Name, name: Name) -> List<Record> {
-  zone.written_at(cut).filter(record => record.value.kind is :ns | :ds)
-    + zone.written_at(name).filter(record => record.value.kind is :a | :aaaa)
+  servers = zone.written_at(cut).filter(record => record.value.kind is :ns | :ds)
+  if not servers.any(record => record.value.target == name) { return servers }
+  servers + zone.written_at(name).filter(record => record.value.kind is :a | :aaaa)
 }
 
 // The records are in a zone's order, so one that's repeated with another TTL is beside its twin.

@@ -57,3 +57,4 @@ test "a delegation hides the aliases under it, and passes on its server's addres
 }
 
 expect answer("* NS ns.example.net. | * CNAME x", "anything") == "refer to ns.example.net."
+expect answer("dev NS ns.example.net. | dev A 192.0.2.1", "dev") == "refer to ns.example.net."

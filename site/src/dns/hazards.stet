@@ -51,7 +51,8 @@ fn dead_end(zone: Zone, record: Record) -> Hazard? {
   target = try record.value.target
   match record.value.kind {
     :mx if leads_nowhere(zone, target) => :dead_mail(record.name, target)
-    :cname | :alias if is_missing(zone, target) => :dead_alias(record.name, target)
+    :cname if is_missing(zone, target) => :dead_alias(record.name, target)
+    :alias if outcome_of(zone, target, :address) is :nothing => :dead_alias(record.name, target)
     else => none
   }
 }

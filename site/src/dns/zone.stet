@@ -41,7 +41,7 @@ fn in_order(records: [Record]) -> List<Record> {
 }
 
 fn indexed(domain: Name, take records: List<Record>) -> Zone {
-  var names = Set.of([domain])
+  var names = Set.of([copy domain])
   for record in records {
     for depth in domain.labels.size..=record.name.labels.size {
       names.add(record.name.ancestor(depth))
@@ -49,7 +49,7 @@ fn indexed(domain: Name, take records: List<Record>) -> Zone {
   }
 
   by_name = records.group_by(record => record.name)
-  Zone { domain, records, names, by_name }
+  Zone { domain: copy domain, records, names, by_name }
 }
 
 // The records that are written under exactly this name.
@@ -106,6 +106,11 @@ pub fn Zone.next_name(self, name: Name, topic: Topic) -> Name? {
   }
 
   (try @alias_for(name, topic)).value.target
+}
+
+// Whether the record takes over its whole name, as an alias or a delegation does.
+pub fn Zone.is_takeover(self, record: Record) -> Bool {
+  record.value.kind is :cname or (record.value.kind is :ns and record.name != @domain)
 }
 
 // The records that describe the host itself: its name servers and its SOA.

@@ -8,20 +8,24 @@ import ../dns/zone { Zone }
 pub data Change { name: Name, topic: Topic, before: Outcome, after: Outcome }
 pub Change is Json
 
-// Every name that exists in either zone. If there are wildcards, "*" is asked under each of those
+// Every name that exists in either zone. Where it could matter, "*" is asked under each of those
 // too, since it gets the same answer as any name there that neither zone has.
-pub fn names_to_ask(first: Zone, second: Zone) -> List<Name> {
+pub fn names_to_ask(first: Zone, second: Zone, also: [Name] = []) -> List<Name> {
   claim every name in first.names { result.has(name) }
   claim every name in second.names { result.has(name) }
 
   known = first.names.keys() + second.names.keys()
-  has_wildcards = known.any(name => name.is_wildcard())
+  needs_stand_ins = answers_for_unlisted(first) or answers_for_unlisted(second)
   stand_ins = known
-    .filter(name => has_wildcards and not name.is_wildcard())
+    .filter(name => needs_stand_ins and not name.is_wildcard())
     .map(name => name.wildcard_below())
-  var names = (known + stand_ins).sorted()
+  var names = (known + stand_ins + also).sorted()
   names.dedup()
   names
+}
+
+fn answers_for_unlisted(zone: Zone) -> Bool {
+  zone.names.any(name => name.is_wildcard() or zone.delegation_of(name) is not none)
 }
 
 pub fn topics_to_ask(first: Zone, second: Zone) -> List<Topic> {
@@ -42,9 +46,10 @@ pub fn change_at(from: Zone, to: Zone, name: Name, topic: Topic) -> Change? {
   if before == after { none } else { Change { name, topic, before, after } }
 }
 
-pub fn between(from: Zone, to: Zone) -> List<Change> {
+// `also` has more names to ask about, which neither zone need have.
+pub fn between(from: Zone, to: Zone, also: [Name] = []) -> List<Change> {
   // No change is missed,
-  claim every name in names_to_ask(from, to) {
+  claim every name in names_to_ask(from, to, also: also) {
     every topic in topics_to_ask(from, to) {
       if change_at(from, to, name, topic) is some(change) { result.has(change) }
     }
@@ -58,7 +63,7 @@ pub fn between(from: Zone, to: Zone) -> List<Change> {
   }
 
   topics = topics_to_ask(from, to)
-  names_to_ask(from, to)
+  names_to_ask(from, to, also: also)
     .flat_map(name => topics.filter_map(topic => change_at(from, to, name, topic)))
 }
 

@@ -63,7 +63,12 @@ test "if any name's answer differs, that pair of answers is reported" (
   for spelling in [
     "@", "x", "x.x", "www", "x.www", "a.www", "x.a.www", "b", "x.b", "x.a.b", "x.mail",
   ] {
-    for topic in [Topic.address, :mail, :sender_policy, :text, :other(:srv)] {
+    // A topic that neither zone has can only differ by its route, which mail takes too.
+    if change_at(from, to, named(spelling), :other(:srv)) is not none {
+      expect change_at(from, to, named(spelling), :mail) is not none
+    }
+
+    for topic in [Topic.address, :mail, :sender_policy, :text] {
       missed = change_at(from, to, named(spelling), topic) else continue
       expect changes.any(
         change => is_alike(change.before, missed.before) and is_alike(change.after, missed.after)

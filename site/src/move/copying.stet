@@ -68,7 +68,8 @@ fn Subject.is_astray(self, old_zone: Zone, zone: Zone) -> Bool {
 
 // The records that speak for a name, under that name even if they're a wildcard's.
 fn spelled_out(zone: Zone, name: Name) -> List<Record> {
-  zone.written_at(if zone.delegation_of(name) is none { zone.source_of(name) } else { name })
+  is_below_cut = zone.delegation_of(name) is some(cut) and name.is_within(cut)
+  zone.written_at(if is_below_cut { name } else { zone.source_of(name) })
     .map(record => Record { ..record, name })
 }
 
@@ -99,10 +100,11 @@ fn straight_to(zone: Zone, name: Name, topic: Topic, kind: Kind) -> List<Record>
 // The records that some names are to have. Rebuilding a zone is slow, so it's done once for all.
 type Edits { by_name: Map<Name, List<Record>> = Map() }
 
-// A name that gets a record of its own loses its wildcard's, so those are written out beside it.
+// A name that gets a record of its own loses its wildcard's, so those are written out beside it,
+// unless they would hide it.
 fn Edits.replace(edit self, zone: Zone, subject: Subject, take replacements: List<Record>) {
   edit records = @by_name.get_or_insert(subject.name, spelled_out(zone, subject.name))
-  records.retain(record => not subject.covers(record) and record.value.kind is not :cname)
+  records.retain(record => not subject.covers(record) and not zone.is_takeover(record))
   records.append(replacements)
 }
 

@@ -57,3 +57,9 @@ test "an alias that led out of the domain is pointed straight there" {
   expect restored("@ ALIAS old.example. | a CNAME @", "@ A 192.0.2.2", [whole("a")])
     == "@ A 192.0.2.2 | a ALIAS old.example."
 }
+
+test "a wildcard's alias or delegation isn't written beside a copied record" {
+  wildcard = each("* CNAME a.example.", "* NS a.example.")
+  expect restored("shop A 192.0.2.1", wildcard, [part("shop", :address)])
+    == "{wildcard} | shop A 192.0.2.1"
+}

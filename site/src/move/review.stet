@@ -1,0 +1,164 @@
+// The differences between two zones, what's been decided about each, and the zone that results.
+//
+// Nothing here trusts a decision to have had its effect. The settled zone is compared with the old
+// one afresh, so whatever a copy fails to mend, or happens to break, is one more open difference.
+import json { Json }
+import ../dns/name { Name }
+import ../dns/record { Topic }
+import ../dns/zone { Zone }
+import ./changes { Change }
+import ./copying { Restoration, Subject }
+
+// A decision keeps the answers that it was made about, and lapses if an edit to a list alters them.
+pub data Decisions { intended: List<Change> = [], copies: List<CopyDecision> = [] }
+pub data CopyDecision { restoration: Restoration, pasted: List<Change> }
+pub Decisions is Json
+
+pub type Choice = intended | copied | kept_both
+
+// A difference is `mended` when some other copy has done away with it.
+pub type Status = open | decided(Choice) | mended
+
+// `pasted` is how the new list changes the subject's answers, and `remaining` how the settled one
+// still does.
+pub data Difference {
+  subject: Subject,
+  status: Status,
+  pasted: List<Change>,
+  remaining: List<Change>,
+  has_copy: Bool,
+}
+
+pub type Review {
+  pub readonly old_zone: Zone,
+  pub readonly new_zone: Zone,
+  pub readonly settled: Zone,
+  pub readonly decisions: Decisions,
+  pub readonly asked: List<Name>,
+  // These are from the old zone to the settled one, and include those that are inherited.
+  pub readonly changes: List<Change>,
+  pub readonly differences: List<Difference>,
+}
+  claim every name in @asked {
+    every topic in changes.topics_to_ask(@old_zone, @settled) {
+      if changes.change_at(@old_zone, @settled, name, topic) is some(change) {
+        @changes.has(change)
+      }
+    }
+  }
+  claim every name in @old_zone.names { @asked.has(name) }
+  claim every name in @settled.names { @asked.has(name) }
+
+pub fn Review.new(old_zone: Zone, new_zone: Zone, decisions: Decisions) -> Review {
+  pasted_changes = changes.between(old_zone, new_zone)
+  pasted = by_subject(pasted_changes, old_zone, new_zone, new_zone)
+  restorations =
+    decisions.copies.filter(it => it.is_current(old_zone.domain, pasted)).map(it => it.restoration)
+
+  settled = copying.restore(old_zone, new_zone, restorations)
+
+  // A copy may have removed a name, which a wildcard could then answer for.
+  discussed = pasted_changes.map(it => it.name) + restorations.map(it => it.subject.name)
+  asked = changes.names_to_ask(old_zone, settled, also: discussed)
+  settled_changes = changes.between(old_zone, settled, also: discussed)
+  remaining = by_subject(settled_changes, old_zone, new_zone, settled)
+  differences = list_differences(pasted, remaining, restorations, decisions.intended)
+  Review { old_zone, new_zone, settled, decisions, asked, changes: settled_changes, differences }
+}
+
+// Only a settled review is given a plan.
+pub fn Review.is_settled(self) -> Bool {
+  claim result == every change in @changes {
+    @decisions.intended.has(change) or change.inherited_from(@old_zone, @settled) is not none
+  }
+
+  @changes.all(change => {
+    @decisions.intended.has(change) or change.inherited_from(@old_zone, @settled) is not none
+  })
+}
+
+pub fn Review.open_count(self) -> Int { @differences.count(it => it.status is :open) }
+
+pub fn Review.difference_for(self, subject: Subject) -> read Difference? {
+  @differences.first_where(it => it.subject == subject)
+}
+
+pub fn Review.subject_of(self, name: Name, topic: Topic) -> Subject {
+  subject_for(name, topic, @old_zone, @new_zone)
+}
+
+// Returns the decisions with this choice made for each subject, or with none for them.
+pub fn Review.deciding(self, subjects: [Subject], choice: Choice?) -> Decisions {
+  var decisions = @decisions
+  decisions.intended.retain(change => not subjects.has(@subject_of(change.name, change.topic)))
+  decisions.copies.retain(it => not subjects.has(it.restoration.subject))
+  if choice is some(:copied | :kept_both) {
+    for difference in @differences.filter(it => subjects.has(it.subject)) {
+      restoration = Restoration { subject: difference.subject, keeps_new: choice == :kept_both }
+      decisions.copies.push(CopyDecision { restoration, pasted: difference.pasted })
+    }
+  }
+
+  if choice is some(:intended | :kept_both) {
+    for difference in Review(@old_zone, @new_zone, decisions).differences {
+      if subjects.has(difference.subject) { decisions.intended.extend(difference.remaining) }
+    }
+  }
+
+  decisions
+}
+
+type BySubject = Map<Subject, List<Change>>
+
+fn CopyDecision.is_current(self, domain: Name, pasted: BySubject) -> Bool {
+  subject = @restoration.subject
+  subject.name.is_within(domain) and @pasted == changes_of(subject, pasted)
+}
+
+fn changes_of(subject: Subject, all: BySubject) -> List<Change> { all.get(subject) else [] }
+
+// Subjects come from the pasted zones alone, so that they stay put while decisions are made.
+fn subject_for(name: Name, topic: Topic, old_zone: Zone, new_zone: Zone) -> Subject {
+  is_whole = is_taken_over(old_zone, name) or is_taken_over(new_zone, name)
+  Subject { name, topic: if is_whole { none } else { topic } }
+}
+
+fn is_taken_over(zone: Zone, name: Name) -> Bool {
+  zone.delegation_of(name) is not none or zone.records_for(name).any(it => it.value.kind is :cname)
+}
+
+fn by_subject(found: [Change], old_zone: Zone, new_zone: Zone, compared: Zone) -> BySubject {
+  found
+    .filter(change => change.inherited_from(old_zone, compared) is none)
+    .group_by(change => subject_for(change.name, change.topic, old_zone, new_zone))
+}
+
+fn list_differences(
+  pasted: BySubject,
+  remaining: BySubject,
+  restorations: [Restoration],
+  intended: [Change],
+) -> List<Difference> {
+  subjects = Set.of(pasted.keys() + remaining.keys() + restorations.map(it => it.subject))
+  subjects.keys().sorted_by(subject => copy subject.name).map(subject => {
+    keeps_new = restorations.first_where(it => it.subject == subject)?.keeps_new
+    left = changes_of(subject, remaining)
+    Difference {
+      subject,
+      status: status_of(left, left.all(change => intended.has(change)), keeps_new),
+      pasted: changes_of(subject, pasted),
+      remaining: left,
+      has_copy: keeps_new is not none,
+    }
+  })
+}
+
+// `keeps_new` is none if nothing was copied.
+fn status_of(remaining: [Change], are_intended: Bool, keeps_new: Bool?) -> Status {
+  if not are_intended { return :open }
+  match keeps_new {
+    some(true) => :decided(:kept_both)
+    some(false) => :decided(:copied)
+    none => if remaining.is_empty() { :mended } else { :decided(:intended) }
+  }
+}
