@@ -1,0 +1,73 @@
+// The machines and services that a zone's records send people to.
+import addr
+import ../dns/answer { ask }
+import ../dns/name { Name }
+import ../dns/record { Record, Ttl }
+import ../dns/zone { Zone, is_hosts_own }
+
+pub type Server = address(Text) | host(Name)
+
+pub fn Server.text(self) -> Text {
+  match self {
+    :address(address) => address
+    :host(name) => name.text()
+  }
+}
+
+// The servers that a record itself names. A host's own name servers aren't among them, since they
+// go with its DNS service.
+pub fn named_by(record: Record, domain: Name) -> List<Server> {
+  claim if record.value.kind is :a | :aaaa { result.has(:address(record.value.text)) }
+  claim if record.value.kind is :cname | :alias | :mx | :srv
+      and record.value.target is some(target) {
+    target.is_within(domain) or target.labels.is_empty() or result.has(:host(target))
+  }
+
+  value = record.value
+  if value.kind is :a | :aaaa { return [:address(value.text)] }
+  if value.kind is :soa | :ptr or is_hosts_own(record, domain) { return [] }
+
+  var servers: List<Server> = if value.kind is :https | :svcb { hinted(value.text) } else { [] }
+  if value.target is some(target)
+      and not target.is_within(domain)
+      and not target.labels.is_empty() {
+    servers.push(:host(target))
+  }
+
+  servers
+}
+
+// An HTTPS record can carry addresses of its own, as in "ipv4hint=192.0.2.1,192.0.2.2".
+fn hinted(parameters: Str) -> List<Server> {
+  var servers = List<Server>()
+  for parameter in parameters.words() {
+    ("ipv4hint" | "ipv6hint", some(addresses)) = parameter.cut('=') else continue
+    for text in addresses.split(',') { servers.push(:address("{addr.parse(text) else continue}")) }
+  }
+
+  servers
+}
+
+// The servers that a record names, and those that it leads to by way of other names in the zone.
+pub fn behind(record: Record, zone: Zone) -> List<Server> {
+  claim every server in named_by(record, zone.domain) { result.has(server) }
+
+  named_by(record, zone.domain) + reached_from(record, zone)
+}
+
+fn reached_from(record: Record, zone: Zone) -> List<Server> {
+  if record.value.kind is :soa | :ptr { return [] }
+  answer = ask(zone, record.value.target else return [], :address)
+  (answer.aliases + answer.records).flat_map(step => named_by(step, zone.domain))
+}
+
+// A host sends all of a name's records of one kind with one TTL, which may be the longest of them.
+pub fn served_ttl(record: Record, zone: Zone) -> Ttl {
+  claim result >= record.ttl
+  claim every other in zone.records {
+    if other.name == record.name and other.value.kind == record.value.kind { result >= other.ttl }
+  }
+
+  peers = zone.written_at(record.name).filter(other => other.value.kind == record.value.kind)
+  max(record.ttl, peers.max_by(peer => peer.ttl)?.ttl else 0)
+}

@@ -1,0 +1,73 @@
+// How long an old answer can linger. Times are in seconds since 1970.
+import ../dns/record { Ttl }
+
+// How the new answers take over from the old.
+pub type Handover =
+  // The name servers stay, and their records are edited.
+  | same_servers
+  // The name servers change, and the old host's records are edited to match at the same time.
+  | both_hosts
+  // The name servers change, and the old host goes on giving its old answers to whoever asks.
+  | new_host_only
+
+// TTLs are lowered to `short_ttl` at `start`. The registry tells resolvers which name servers to
+// ask for `registry_ttl`, and the old host tells them the same for `name_server_ttl`.
+pub data Timing {
+  start: Int,
+  switch: Int,
+  handover: Handover,
+  short_ttl: Ttl,
+  registry_ttl: Ttl,
+  name_server_ttl: Ttl,
+} where 0 <= start <= switch <= 1 << 40
+
+// When the last resolver stops asking the old name servers. If those can't be edited, one that was
+// sent there just before the switch may be told by them to keep coming back.
+pub fn Timing.name_servers_forgotten(self) -> Int {
+  claim result >= @switch + @registry_ttl and result >= @switch + @name_server_ttl
+
+  match @handover {
+    :same_servers | :both_hosts => @switch + max(@registry_ttl, @name_server_ttl)
+    :new_host_only => @switch + @registry_ttl + @name_server_ttl
+  }
+}
+
+// The last moment at which anyone can be given an old answer.
+pub fn Timing.last_old_answer(self) -> Int {
+  claim result >= @switch
+  claim if @handover is :new_host_only { result >= @switch + @registry_ttl + @name_server_ttl }
+
+  if @handover is :new_host_only { @name_servers_forgotten() } else { @switch }
+}
+
+// When a resolver that asks at this time forgets what it was told.
+pub spec fn Timing.expiry(self, asked_at: Int, ttl: Int, is_lowered: Bool) -> Int {
+  if is_lowered and asked_at > @start and ttl > @short_ttl {
+    asked_at + @short_ttl
+  } else {
+    asked_at + ttl
+  }
+}
+
+// When the last resolver forgets a record. Lowering a TTL doesn't reach those who already have the
+// answer, so a switch that comes soon after still has to wait out the old one.
+pub fn Timing.forgotten(self, ttl: Ttl, is_lowered: Bool) -> Int {
+  // Nobody remembers it for longer,
+  claim every asked_at: Int {
+    if asked_at <= @last_old_answer() { @expiry(asked_at, ttl, is_lowered) <= result }
+  }
+
+  // and somebody could for that long.
+  claim result == @expiry(@start, ttl, is_lowered)
+    or result == @expiry(@last_old_answer(), ttl, is_lowered)
+
+  if not is_lowered { return @last_old_answer() + ttl }
+  max(@start + ttl, @last_old_answer() + min(ttl, @short_ttl))
+}
+
+// The page shows whole minutes, and dropping the seconds would show a time that's too early.
+pub fn whole_minute(time: Int) -> Int {
+  claim time <= result < time + 60 and result % 60 == 0
+
+  time.ceil_div(60) * 60
+}
