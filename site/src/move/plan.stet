@@ -1,0 +1,190 @@
+// Turns a settled review into times: when to switch, and when each old server can go.
+import ../dns/answer { ask }
+import ../dns/record { Record, Ttl }
+import ../dns/zone { Zone, is_hosts_own }
+import ./changes { Change }
+import ./review { Review }
+import ./retiring { Past, Retirement, Usage, records_naming }
+import ./servers { behind, named_by, served_ttl }
+import ./timing { Handover, Timing, whole_minute }
+
+// What's assumed of a list that has no NS records or no SOA record.
+const unknown_ttl = 86_400
+
+// From 1970 to the year 2200.
+pub type Time = Int where 0 <= it <= 7_258_118_400
+
+// With no `switch`, it's as soon as the lowered TTLs have taken hold. `margin` is added to each
+// wait.
+pub data Settings {
+  start: Time,
+  switch: Time?,
+  handover: Handover,
+  short_ttl: Ttl,
+  registry_ttl: Ttl,
+  margin: Ttl,
+}
+
+pub data Plan {
+  past: Past,
+  // When the TTLs from before the lowering have all run out.
+  ready: Int,
+  // When every resolver gives the settled answers.
+  complete: Int,
+  retirements: List<Retirement>,
+  // The old servers that have to stay on, with the records that still need them.
+  survivors: List<Usage>,
+  // When the old DNS service can be closed, if it's being left.
+  dns_closes: Int?,
+}
+
+pub fn make(review: Review, settings: Settings) -> Plan? {
+  claim (result is none) == not review.is_settled()
+
+  // No server goes until every old record that leads to it is forgotten, with the margin to spare.
+  claim if result is some(plan) {
+    every retirement in plan.retirements {
+      every record in review.old_zone.records {
+        if behind(record, review.old_zone).has(retirement.usage.server) {
+          plan.past.is_forgotten_by(record, retirement.at - settings.margin)
+        }
+      }
+    }
+  }
+
+  // Nor does one go while any settled record names it.
+  claim if result is some(plan) {
+    every retirement in plan.retirements {
+      every record in review.settled.records {
+        not named_by(record, review.settled.domain).has(retirement.usage.server)
+      }
+    }
+  }
+
+  claim if result is some(plan) and plan.dns_closes is some(closing) {
+    closing >= plan.past.timing.name_servers_forgotten() + settings.margin
+  }
+
+  claim if result is some(plan) { follows(plan.past, review.old_zone, settings) }
+
+  if not review.is_settled() { return none }
+  usages = retiring.usages(review.old_zone)
+  leaving = usages.filter(usage => still_needed(usage, review, settings).is_empty())
+  past = prepare(review, leaving, settings)
+  closing = whole_minute(past.timing.name_servers_forgotten() + settings.margin)
+  Plan {
+    ready: ready_time(past.lowered, past.zone, settings),
+    complete: whole_minute(completion(review.changes, past)),
+    retirements: leaving.map(usage => past.retire(usage, settings.margin)),
+    survivors: usages
+      .map(usage => Usage { ..usage, records: still_needed(usage, review, settings) })
+      .filter(usage => not usage.records.is_empty()),
+    dns_closes: if settings.handover is :same_servers { none } else { closing },
+    past,
+  }
+}
+
+// The times that the claims above speak of are those of the real zone and the real settings.
+spec fn follows(past: Past, old_zone: Zone, settings: Settings) -> Bool {
+  timing = past.timing
+  identical(past.zone, old_zone)
+    and (timing.start, timing.handover) == (settings.start, settings.handover)
+    and (timing.short_ttl, timing.registry_ttl) == (settings.short_ttl, settings.registry_ttl)
+    and (every record in name_servers(old_zone) { timing.name_server_ttl >= record.ttl })
+    and (if settings.switch is some(switch) { timing.switch >= switch })
+    and (if settings.handover is :new_host_only { past.lowered.is_empty() })
+}
+
+// The records that need a server after the move. If the name servers stay, so do their machines.
+fn still_needed(usage: Usage, review: Review, settings: Settings) -> List<Record> {
+  stays = settings.handover is :same_servers
+  records_naming(usage.server, review.settled)
+    + usage.records.filter(record => stays and is_hosts_own(record, review.old_zone.domain))
+}
+
+fn prepare(review: Review, leaving: [Usage], settings: Settings) -> Past {
+  claim follows(result, review.old_zone, settings)
+
+  zone = review.old_zone
+  lowered: List<Record> = if settings.handover is :new_host_only {
+    []
+  } else {
+    to_lower(review, leaving, settings.short_ttl)
+  }
+
+  timing = Timing {
+    start: settings.start,
+    switch: max(settings.start, settings.switch else ready_time(lowered, zone, settings)),
+    handover: settings.handover,
+    short_ttl: settings.short_ttl,
+    registry_ttl: settings.registry_ttl,
+    name_server_ttl: name_server_ttl(zone),
+  }
+
+  Past { zone, timing, lowered }
+}
+
+// Lowers the records that a changed answer is made of, and those that lead to a server that's
+// going.
+fn to_lower(review: Review, leaving: [Usage], short_ttl: Ttl) -> List<Record> {
+  zone = review.old_zone
+  affected = review.changes.flat_map(change => records_behind(change, zone))
+    + leaving.flat_map(usage => copy usage.records)
+  sets = Set.of(affected.map(record => (copy record.name, record.value.kind)))
+  zone.records.filter(record => {
+    sets.has((copy record.name, record.value.kind))
+      and served_ttl(record, zone) > short_ttl
+      and not is_hosts_own(record, zone.domain)
+  })
+}
+
+fn ready_time(lowered: [Record], zone: Zone, settings: Settings) -> Int {
+  whole_minute(settings.start + (lowered.map(record => served_ttl(record, zone)).max() else 0))
+}
+
+// The old records that a resolver may hold in place of the new answer. An SPF policy is fetched
+// together with the name's other TXT records, so those are remembered together.
+fn records_behind(change: Change, zone: Zone) -> List<Record> {
+  answer = ask(zone, change.name, change.topic)
+  is_text = change.topic is :text | :sender_policy
+  answer.aliases
+    + answer.records
+    + zone.records_for(answer.route.end()).filter(record => is_text and record.value.kind is :txt)
+}
+
+fn completion(changes: [Change], past: Past) -> Int {
+  var latest = past.timing.last_old_answer()
+  for change in changes {
+    held = records_behind(change, past.zone)
+    for record in held { latest = max(latest, past.forgotten(record)) }
+    if was_absent(change, held) {
+      latest = max(latest, past.timing.forgotten(absence_ttl(past.zone), is_lowered: false))
+    }
+  }
+
+  latest
+}
+
+// Whether the old host said "there's no such record" to a question that now gets some other answer.
+fn was_absent(change: Change, held: [Record]) -> Bool {
+  if change.before is :nothing { return held.all(record => record.value.kind is not :txt) }
+  :found(before) = change.before else return false
+  :found(after) = change.after else return true
+  after.any(value => before.all(other => other.kind != value.kind))
+}
+
+// How long "there's no such record" is remembered, which the SOA record's last number sets.
+fn absence_ttl(zone: Zone) -> Ttl {
+  soa = zone.records.first_where(record => record.value.kind is :soa) else return unknown_ttl
+  min(soa.ttl, Ttl.of(soa.value.numbers.last() else unknown_ttl) else unknown_ttl)
+}
+
+fn name_server_ttl(zone: Zone) -> Ttl {
+  claim every record in name_servers(zone) { result >= record.ttl }
+
+  name_servers(zone).max_by(record => record.ttl)?.ttl else unknown_ttl
+}
+
+pub fn name_servers(zone: Zone) -> List<Record> {
+  zone.written_at(zone.domain).filter(record => record.value.kind is :ns)
+}

@@ -1,0 +1,124 @@
+import ../dns/answer { Outcome, outcome_of }
+import ../helpers { Line, generated_zone, listed, named, zone_of }
+import ./review { Decisions }
+import ./servers { Server }
+
+const minute = 60
+const hour = 3600
+
+fn settings(handover: Handover, switch: Time? = none) -> Settings {
+  Settings {
+    start: 0,
+    switch,
+    handover,
+    short_ttl: 5 * minute,
+    registry_ttl: 48 * hour,
+    margin: hour,
+  }
+}
+
+fn accept_all(old_zone: Zone, new_zone: Zone) -> Review {
+  fresh = Review(old_zone, new_zone, Decisions {})
+  Review(old_zone, new_zone, fresh.deciding(fresh.differences.map(it => it.subject), :intended))
+}
+
+fn plan_for(old_lines: Str, new_lines: Str, chosen: Settings) -> Plan {
+  make(accept_all(zone_of(old_lines), zone_of(new_lines)), chosen) else panic("it's settled")
+}
+
+fn Plan.times(self) -> List<(Text, Int)> { @retirements.map(it => (it.usage.server.text(), it.at)) }
+
+const old_site = "@ 6h NS ns.old.example. | @ 4h A 192.0.2.1"
+const new_site = "@ A 192.0.2.2"
+
+test "there's no plan while a difference is open" {
+  expect make(Review(zone_of(old_site), zone_of(new_site), Decisions {}), settings(:both_hosts))
+    is none
+}
+
+test "once the old TTL has been waited out, only the short one is left" {
+  plan = plan_for(old_site, new_site, settings(:both_hosts))
+  expect listed(plan.past.lowered) == "@ A 192.0.2.1"
+  expect plan.past.timing.switch == 4 * hour
+  expect plan.complete == 4 * hour + 5 * minute
+  expect plan.times() == [("192.0.2.1", 5 * hour + 5 * minute)]
+  expect plan.dns_closes == 53 * hour
+}
+
+test "switching early doesn't shorten the old TTL" {
+  plan = plan_for(old_site, new_site, settings(:same_servers, switch: hour))
+  expect plan.times() == [("192.0.2.1", 5 * hour)]
+  expect plan.dns_closes is none
+}
+
+test "an old host that can't be edited goes on answering until its name servers are forgotten" {
+  plan = plan_for(old_site, new_site, settings(:new_host_only))
+  expect plan.past.lowered == [] and plan.past.timing.switch == 0
+  expect plan.times() == [("192.0.2.1", (48 + 6 + 4 + 1) * hour)]
+  expect plan.dns_closes == (48 + 6 + 1) * hour
+}
+
+test "an alias, a mail record or a sibling with a longer TTL holds a server up" {
+  longer = each("www 9h CNAME @", "mail 9h MX 10 @", "@ 9h A 192.0.2.9")
+  plan = plan_for("@ 1h A 192.0.2.1 | {longer}", new_site, settings(:same_servers, switch: 0))
+  expect plan.times()[0] == ("192.0.2.1", 10 * hour)
+}
+
+test "a server that still carries the mail isn't retired" {
+  mail = " | @ MX 10 mail | mail A 192.0.2.1"
+  plan = plan_for(old_site + mail, new_site + mail, settings(:both_hosts))
+  expect plan.retirements == []
+  expect plan.survivors.map(it => listed(it.records)) == ["mail A 192.0.2.1"]
+}
+
+test "a name server's own machine waits for the registry, or stays if the name servers do" {
+  old_lines = "@ 1h NS ns | ns 60 A 192.0.2.1"
+  expect plan_for(old_lines, "", settings(:both_hosts)).times() == [("192.0.2.1", 49 * hour)]
+  expect plan_for(old_lines, "", settings(:same_servers)).times() == []
+}
+
+test "a new name isn't seen everywhere until its absence is forgotten" {
+  expect plan_for("@ 9h SOA a b 1 1 1 1 2h", new_site, settings(:same_servers)).complete == 2 * hour
+  expect plan_for("", new_site, settings(:same_servers)).complete == 24 * hour
+}
+
+test "seconds are rounded up" {
+  expect plan_for("@ 61 A 192.0.2.1", "", settings(:same_servers)).times()
+    == [("192.0.2.1", hour + 2 * minute)]
+}
+
+fn leads_to(outcome: Outcome, server: Server) -> Bool {
+  match outcome {
+    :found(values) => values.any(value => server == :address(value.text))
+    :outside(name) => server == :host(name)
+    else => false
+  }
+}
+
+// This plays resolvers, and knows only what the plan tells the technician to do.
+test "no resolver is sent to a server that has gone" (
+  old_lines: List<Line>,
+  handover: Handover,
+  switch_minutes: u16,
+) {
+  review = accept_all(generated_zone(old_lines), zone_of("@ A 192.0.2.2"))
+  switch = Int(switch_minutes) * minute
+  plan = make(review, Settings { ..settings(handover, switch: switch), margin: 0 })
+    else panic("it's settled")
+  last_asked = if handover is :new_host_only { switch + 48 * hour } else { switch }
+  for spelling in ["@", "www", "mail", "x", "a.www", "x.www", "a.b"] {
+    answer = ask(review.old_zone, named(spelling), :address)
+    for retirement in plan.retirements.filter(it => leads_to(answer.outcome, it.usage.server)) {
+      expect not leads_to(
+        outcome_of(review.settled, named(spelling), :address),
+        retirement.usage.server,
+      )
+      for record in answer.aliases + answer.records {
+        expect record.ttl <= retirement.at
+        expect last_asked
+            + (if plan.past.lowered.has(record) { min(record.ttl, 300) } else { record.ttl })
+          <= retirement.at
+      }
+    }
+  }
+}

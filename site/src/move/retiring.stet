@@ -1,0 +1,76 @@
+// Which old servers can go, and when. The claims here are the plan's main promise.
+import ../dns/record { Record, Ttl }
+import ../dns/zone { Zone, is_hosts_own }
+import ./servers { Server, behind, named_by, served_ttl }
+import ./timing { Timing, whole_minute }
+
+// A server, and the records that send people to it.
+pub data Usage { server: Server, records: List<Record> }
+
+// `forgotten` is when the last answer that leads to the server expires, and `at` adds the margin.
+pub data Retirement { usage: Usage, forgotten: Int, at: Int }
+
+// Every server that the zone sends people to, with all the records that lead there.
+pub fn usages(zone: Zone) -> List<Usage> {
+  claim every usage in result { is_complete(usage, zone) }
+
+  leads = zone.records.map(record => (copy record, behind(record, zone)))
+  Set.of(leads.flat_map(lead => copy lead.1)).keys().map(server => {
+    Usage { server, records: leads.filter(lead => lead.1.has(server)).map(lead => copy lead.0) }
+  })
+}
+
+pub spec fn is_complete(usage: Usage, zone: Zone) -> Bool {
+  every record in zone.records {
+    if behind(record, zone).has(usage.server) { usage.records.has(record) }
+  }
+}
+
+pub fn records_naming(server: Server, zone: Zone) -> List<Record> {
+  claim every record in zone.records {
+    result.has(record) == named_by(record, zone.domain).has(server)
+  }
+
+  zone.records.filter(record => named_by(record, zone.domain).has(server))
+}
+
+// What the old host was serving, and the records whose TTLs were lowered there at the start.
+pub data Past { zone: Zone, timing: Timing, lowered: List<Record> }
+
+// Whenever a resolver could have been given the record, it has forgotten it by this time.
+pub spec fn Past.is_forgotten_by(self, record: Record, time: Int) -> Bool {
+  (every asked_at: Int {
+    if asked_at <= @timing.last_old_answer() {
+      @timing.expiry(asked_at, served_ttl(record, @zone), @lowered.has(record)) <= time
+    }
+  })
+    // The registry hands out a domain's name servers too.
+    and if is_hosts_own(record, @zone.domain) { @timing.name_servers_forgotten() <= time }
+}
+
+pub fn Past.forgotten(self, record: Record) -> Int {
+  claim every time: Int {
+    if time >= result { @is_forgotten_by(record, time) }
+  }
+
+  by_ttl = @timing.forgotten(served_ttl(record, @zone), is_lowered: @lowered.has(record))
+  if is_hosts_own(record, @zone.domain) {
+    max(by_ttl, @timing.name_servers_forgotten())
+  } else {
+    by_ttl
+  }
+}
+
+pub fn Past.retire(self, usage: Usage, margin: Ttl) -> Retirement {
+  claim result.usage == usage
+  claim every record in usage.records { @is_forgotten_by(record, result.at - margin) }
+
+  var forgotten = @timing.last_old_answer()
+  for index, record in usage.records {
+    invariant every earlier in usage.records[..index] { @forgotten(earlier) <= forgotten }
+
+    forgotten = max(forgotten, @forgotten(record))
+  }
+
+  Retirement { usage, forgotten, at: whole_minute(forgotten + margin) }
+}
