@@ -16,7 +16,7 @@ pub type Outcome =
 pub Outcome is Json
 
 // `names` starts with the name that was asked about, and each is an alias of the next.
-pub data Route { names: List<Name>, is_loop: Bool } where names.size > 0
+pub data Route { topic: Topic, names: List<Name>, is_loop: Bool } where names.size > 0
 
 pub fn Route.end(self) -> read Name { @names[@names.size - 1] }
 
@@ -37,11 +37,11 @@ pub fn follow(zone: Zone, name: Name, topic: Topic) -> Route {
   while zone.next_name(names[names.size - 1], topic) is some(next) {
     decreases zone.records.count(record => record.value.target is some(it) and not names.has(it))
 
-    if names.has(next) { return Route { names, is_loop: true } }
+    if names.has(next) { return Route { topic, names, is_loop: true } }
     names.push(next)
   }
 
-  Route { names, is_loop: false }
+  Route { topic, names, is_loop: false }
 }
 
 // `aliases` are the records that were followed, and `records` those that were found at the end.

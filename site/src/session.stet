@@ -1,0 +1,37 @@
+// The page's state: the saved job, and all that follows from it.
+import storage
+import ./dns/name
+import ./dns/zone { Zone }
+import ./job { Job, Paste, Side }
+import ./reading/reader { Reading }
+import ./reading/values { Style }
+
+live store = storage.slot("move", job.sample())
+
+pub live current = @store.value
+pub live domain = @current.domain_name()
+
+// Each list has its own live values, so that typing in one doesn't read the other again.
+live origin = @domain else name.root()
+live old_list = @current.old_list
+live new_list = @current.new_list
+live old_reading = reader.read(@old_list.text, @origin, style: @old_list.style)
+live new_reading = reader.read(@new_list.text, @origin, style: @new_list.style)
+live old_zone = Zone(@origin, @old_reading.records)
+live new_zone = Zone(@origin, @new_reading.records)
+
+pub fn reading(side: Side) -> Reading {
+  if side is :leaving { @old_reading } else { @new_reading }
+}
+
+pub fn zone_at(side: Side) -> Zone {
+  if side is :leaving { @old_zone } else { @new_zone }
+}
+
+pub fn replace_job(next: Job) { @store.set(next) }
+
+pub fn set_domain(text: Str) { @store.change(it => it.domain = text) }
+
+pub fn set_text(side: Side, text: Str) { @store.change(it => it.list(side).text = text) }
+
+pub fn set_style(side: Side, style: Style?) { @store.change(it => it.list(side).style = style) }
