@@ -29,3 +29,7 @@ h1, h2, h3 { font-family: var(--font-heading); margin: 0 }
 
 .side-leaving { --side: var(--old); --side-wash: var(--old-wash) }
 .side-arriving { --side: var(--new); --side-wash: var(--new-wash) }
+
+[role="tablist"] { margin-bottom: 1.25rem; overflow-x: auto }
+[role="tab"] { font-size: 1rem }
+[role="tabpanel"] { display: grid; grid-template-columns: minmax(0, 1fr); gap: 1.25rem; padding: 0 }

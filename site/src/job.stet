@@ -3,6 +3,7 @@
 import json { Json }
 import ./dns/name { Name }
 import ./example
+import ./move/review { Decisions }
 import ./reading/reader
 import ./reading/values { Style }
 
@@ -14,7 +15,13 @@ pub table Side | title: Str | noun: Str {
 // With no style, the list's own look decides.
 pub data Paste { text: Text = "", style: Style? = none }
 
-pub data Job { domain: Text = "", old_list: Paste = Paste {}, new_list: Paste = Paste {} }
+pub data Job {
+  domain: Text = "",
+  old_list: Paste = Paste {},
+  new_list: Paste = Paste {},
+  decisions: Decisions = Decisions {},
+}
+
 pub Job is Json
 
 pub fn sample() -> Job {

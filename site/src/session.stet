@@ -3,6 +3,8 @@ import storage
 import ./dns/name
 import ./dns/zone { Zone }
 import ./job { Job, Paste, Side }
+import ./move/copying { Subject }
+import ./move/review { Choice, Review }
 import ./reading/reader { Reading }
 import ./reading/values { Style }
 
@@ -19,6 +21,11 @@ live old_reading = reader.read(@old_list.text, @origin, style: @old_list.style)
 live new_reading = reader.read(@new_list.text, @origin, style: @new_list.style)
 live old_zone = Zone(@origin, @old_reading.records)
 live new_zone = Zone(@origin, @new_reading.records)
+live decisions = @current.decisions
+
+pub live can_compare = @domain is not none and not @old_zone.records.is_empty()
+pub live unread_count = @old_reading.errors.size + @new_reading.errors.size
+pub live comparison = Review(@old_zone, @new_zone, @decisions)
 
 pub fn reading(side: Side) -> Reading {
   if side is :leaving { @old_reading } else { @new_reading }
@@ -29,6 +36,11 @@ pub fn zone_at(side: Side) -> Zone {
 }
 
 pub fn replace_job(next: Job) { @store.set(next) }
+
+pub fn decide(subjects: [Subject], choice: Choice?) {
+  next = @comparison.deciding(subjects, choice)
+  @store.change(it => it.decisions = copy next)
+}
 
 pub fn set_domain(text: Str) { @store.change(it => it.domain = text) }
 

@@ -1,7 +1,11 @@
 // The rules' values, in the words that the page and its downloads use for them.
 import ./dns/answer
 import ./dns/hazards { Hazard }
+import ./dns/name { Name }
+import ./dns/record { Record, Topic, Value }
 import ./dns/zone { Zone }
+import ./move/changes { Change }
+import ./move/copying { Subject }
 
 pub fn hazard_title(hazard: Hazard) -> Str {
   match hazard {
@@ -30,4 +34,84 @@ fn loop_text(route: answer.Route, zone: Zone) -> Text {
   again = zone.next_name(route.end(), route.topic) else route.end()
   (route.names + [again]).map(name => name.relative_to(zone.domain)).join(" → ")
     + " never reaches an answer."
+}
+
+pub fn topic_label(topic: Topic) -> Text {
+  match topic {
+    :address => "Address"
+    :mail => "MX"
+    :sender_policy => "SPF"
+    :text => "TXT"
+    :other(kind) => kind.label()
+  }
+}
+
+pub fn scope_label(topic: Topic?) -> Text { topic_label(topic else return "Whole name") }
+
+pub fn subject_text(subject: Subject) -> Text {
+  "{subject.name.text()} {topic_label(subject.topic else return subject.name.text())}"
+}
+
+// A value for reading on the page, without a zone file's quotes and last dots.
+pub fn value_text(value: Value) -> Text {
+  if value.kind is :txt | :spf and not value.text.is_empty() { return value.text }
+  written = value.written()
+  if value.target?.labels.is_empty() == false { written.trim_suffix(".") } else { written }
+}
+
+pub fn record_text(record: Record, domain: Name) -> Text {
+  "{record.name.relative_to(domain)} {record.value.kind.label()} {record.value.written()}"
+}
+
+// What a change would mean, in a sentence. `mail_owners` have their mail delivered to its name.
+pub fn headline(change: Change, mail_owners: [Name]) -> Text {
+  is_lost = change.after is :nothing | :loops
+  is_new = change.before is :nothing | :loops
+  if change.topic is :address and not mail_owners.is_empty() {
+    mail = "Mail for {mail_owners.map(owner => owner.text()).join(" and ")}"
+    if is_lost { return "{mail} would find no server at this name." }
+    return "{mail} would be delivered to {if is_new { "this new address" } else { "a different server" }}."
+  }
+
+  if change.after is :loops { return "This name would be caught in a loop of aliases." }
+  kind: ChangeKind = if is_lost { :lost } else if is_new { :added } else { :altered }
+  sentence = plain_headline(purpose_of(change), kind)
+  if change.name.is_wildcard() {
+    "{sentence} The * stands for any name that isn't listed."
+  } else {
+    sentence
+  }
+}
+
+type ChangeKind = lost | added | altered
+type Purpose = address | mail | senders | signing | mail_policy | certificates | other
+
+fn purpose_of(change: Change) -> Purpose {
+  if change.name.labels.has("_domainkey") { return :signing }
+  if change.name.labels.has("_dmarc") { return :mail_policy }
+  match change.topic {
+    :address => :address
+    :mail => :mail
+    :sender_policy => :senders
+    :other(:caa) => :certificates
+    else => :other
+  }
+}
+
+table plain_headline(purpose: Purpose, kind: ChangeKind) -> Str {
+  :address      | :lost    => "This name would stop leading anywhere."
+  :address      | :added   => "This name would start to lead somewhere."
+  :address      | :altered => "Visitors would be sent to a different server."
+  :mail         | :lost    => "Mail for this name would lose its destination."
+  :mail         | :added   => "Mail for this name would get a destination."
+  :mail         | :altered => "Mail for this name would be routed differently."
+  :senders      | :lost    => "Nothing would say who may send this name's mail, so it may be taken for spam."
+  :senders      | _        => "The list of servers that may send this name's mail would change."
+  :signing      | :lost    => "Mail that's signed with this DKIM key would fail its check."
+  :signing      | :altered => "This DKIM key would change, so mail that's signed with the old one would fail its check."
+  :mail_policy  | _        => "The DMARC policy for mail that fails its checks would change."
+  :certificates | _        => "The list of who may issue certificates would change."
+  _             | :lost    => "This answer would be gone."
+  _             | :added   => "This answer would be new."
+  _             | :altered => "This answer would change."
 }

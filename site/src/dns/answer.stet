@@ -15,6 +15,10 @@ pub type Outcome =
 
 pub Outcome is Json
 
+pub fn Outcome.values(self) -> [Value] {
+  if self is :found(values) | :delegated(_, values) { values } else { [] }
+}
+
 // `names` starts with the name that was asked about, and each is an alias of the next.
 pub data Route { topic: Topic, names: List<Name>, is_loop: Bool } where names.size > 0
 

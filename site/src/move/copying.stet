@@ -55,7 +55,9 @@ fn pin_aliases(old_zone: Zone, take copied: Zone, take subjects: List<Subject>) 
   }
 }
 
-fn Subject.covers(self, record: Record) -> Bool { @topic is none or record.value.topic() == @topic }
+pub fn Subject.covers(self, record: Record) -> Bool {
+  @topic is none or record.value.topic() == @topic
+}
 
 fn Subject.route_length(self, zone: Zone) -> Size { follow(zone, @name, :address).names.size }
 

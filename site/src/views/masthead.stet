@@ -3,6 +3,7 @@ import icons { Icon }
 import widgets/dialog
 import ../job { Job }
 import ../session
+import ../steps
 
 pub view Masthead() {
   live is_mistyped = session.domain is none and not session.current.domain.is_blank()
@@ -50,4 +51,5 @@ action start_over(next: Job) {
   }
 
   session.replace_job(next)
+  steps.go_to(:records)
 }

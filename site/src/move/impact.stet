@@ -1,0 +1,87 @@
+// Whom a difference would affect, so that the page can say so and put the mail first.
+import ../dns/name { Name }
+import ../dns/record { Record }
+import ../dns/zone { Zone }
+import ./changes { Change }
+import ./copying { Subject }
+import ./review { Difference, Review }
+
+pub table Area | title: Str                    | hint: Str {
+  mail         | "Email"                       | "When these are wrong, nobody sees an error. The mail just stops."
+  web          | "Websites and apps"           | "Where visitors are sent."
+  other        | "Everything else"             | "Proofs of ownership, certificates and other services."
+  unlisted     | "Names that neither list has" | "A wildcard or a delegation answers for these at one host, and not in the same way at the other."
+}
+
+const mail_labels: List<Text> = [
+  "mail", "smtp", "imap", "pop", "pop3", "autoconfig", "autodiscover", "mta-sts",
+  "_domainkey", "_dmarc", "_mta-sts", "_smtp", "_imaps", "_submission", "_autodiscover",
+]
+
+pub fn area_of(subject: Subject, review: Review) -> Area {
+  name = subject.name
+  carries_mail =
+    not (mail_sent_to(subject, review.old_zone) + mail_sent_to(subject, review.new_zone)).is_empty()
+  is_listed = not (review.old_zone.written_at(name).is_empty()
+    and review.new_zone.written_at(name).is_empty())
+  if not is_listed and not carries_mail { return :unlisted }
+
+  own_labels = name.labels[review.old_zone.domain.labels.size..]
+  if carries_mail
+      or subject.topic is some(:mail | :sender_policy)
+      or own_labels.any(it => mail_labels.has(it)) {
+    return :mail
+  }
+
+  is_service = own_labels.any(label => label.starts_with("_"))
+  if subject.topic is none | some(:address | :other(:https)) and not is_service {
+    :web
+  } else {
+    :other
+  }
+}
+
+// The names whose mail this zone delivers to the subject's address.
+pub fn mail_sent_to(subject: Subject, zone: Zone) -> List<Name> {
+  if subject.topic is not (none | some(:address)) { return [] }
+  var owners = List<Name>()
+  for record in zone.records {
+    if record.value.kind is :mx and record.value.target == subject.name {
+      owners.push_unique(record.name)
+    }
+  }
+
+  owners
+}
+
+// The changes to show for a difference. Once a copy has dealt with it, those are the ones avoided.
+pub fn shown_changes(difference: Difference) -> [Change] {
+  if is_avoided(difference) { difference.pasted } else { difference.remaining }
+}
+
+pub fn is_avoided(difference: Difference) -> Bool {
+  difference.status is :mended | :decided(:copied | :kept_both)
+}
+
+// Old and new values can stand side by side if each is a separate permission or proof. A name with
+// an underscore holds one key or policy, which a second would spoil.
+pub fn can_keep_both(difference: Difference) -> Bool {
+  subject = difference.subject
+  if subject.topic is not some(:text | :other(:caa)) { return false }
+  if subject.name.labels.any(label => label.starts_with("_")) { return false }
+  [change] = difference.pasted else return false
+  (:found(before), :found(after)) = (change.before, change.after) else return false
+  before.any(value => not after.has(value)) and after.any(value => not before.has(value))
+}
+
+// The records that a copy has put in the settled zone.
+pub fn copied_records(subject: Subject, review: Review) -> List<Record> {
+  review.settled.written_at(subject.name).filter(record => subject.covers(record))
+}
+
+// Whether an old alias had to be written out, because its target has changed.
+pub fn is_pinned(subject: Subject, review: Review) -> Bool {
+  if subject.topic is not (none | some(:address)) { return false }
+  old_target = review.old_zone.next_name(subject.name, :address)
+  old_target is not none and review.settled.next_name(subject.name, :address) != old_target
+}

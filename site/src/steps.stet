@@ -1,0 +1,10 @@
+// The page's tabs, and which one is showing.
+
+pub table Step | label: Str {
+  records      | "Records"
+  differences  | "Differences"
+}
+
+pub var current = Step.records
+
+pub fn go_to(step: Step) { @current = step }

@@ -1,0 +1,15 @@
+.differences { display: grid; grid-template-columns: minmax(0, 1fr); gap: 1.5rem; align-items: start }
+
+aside { display: grid; gap: 0.75rem }
+
+@media (width >= 62rem) {
+  .differences { grid-template-columns: minmax(0, 1fr) 21rem }
+  aside { position: sticky; top: 1rem; order: 1; max-height: calc(100dvh - 2rem); overflow: auto }
+}
+
+.progress { display: grid; gap: 0.5rem }
+progress { width: 100% }
+h2 { font-size: 1.3rem }
+
+.group + .group { margin-top: 2rem }
+.group > header { display: flex; flex-wrap: wrap; gap: 0.25rem 1rem; align-items: end; justify-content: space-between }

@@ -1,0 +1,82 @@
+// The second step, where each difference is decided.
+import icons { Icon }
+import widgets/toasts
+import ../move/copying { Subject }
+import ../move/impact { Area }
+import ../move/review { Choice, Difference }
+import ../session
+import ./difference_card { DifferenceCard }
+import ./flags { Flags }
+
+pub view Differences() {
+  live by_area =
+    session.comparison.differences.group_by(it => impact.area_of(it.subject, session.comparison))
+
+  <div class="differences">
+    <aside>
+      <Progress/>
+      <Flags zone={session.comparison.settled} label="Flags in the settled list"/>
+    </aside>
+    <div>
+      for area in Area.all {
+        if @by_area.get(area) is some(differences) {
+          <Group area={area} differences={differences}/>
+        }
+      }
+      if @by_area.is_empty() {
+        <div class="empty">
+          <Icon name={icons.equal}/>
+          <h2>"Both hosts give the same answers"</h2>
+          <p>"Order, spelling, TTLs and the hosts' own name servers don't count as differences."</p>
+        </div>
+      }
+    </div>
+  </div>
+}
+
+view Progress() {
+  live total = session.comparison.differences.size
+  live decided = @total - session.comparison.open_count()
+
+  if @total > 0 {
+    <div class="progress">
+      <h2 role="status">"{@decided} of {@total} settled"</h2>
+      <progress aria-label="Differences settled" value={@decided} max={@total}></progress>
+    </div>
+  }
+}
+
+view Group(area: Area, differences: [Difference]) {
+  live open = differences.filter(it => it.status is :open).map(it => it.subject)
+
+  <section class="group" aria-label={area.title}>
+    <header>
+      <hgroup><h2>{area.title}</h2><p>{area.hint}</p></hgroup>
+      if @open.size > 1 {
+        <div class="row">
+          // A change to the mail is the one that goes unnoticed, so each is accepted by itself.
+          if area is not :mail {
+            <button class="ghost small" on.click={decide_all(@open, :intended)}>
+              "All {@open.size} are intended"
+            </button>
+          }
+          <button class="ghost small" on.click={decide_all(@open, :copied)}>
+            "Copy all {@open.size}"
+          </button>
+        </div>
+      }
+    </header>
+    for difference in differences key difference.subject row_height 220 {
+      <DifferenceCard difference={difference}/>
+    }
+  </section>
+}
+
+action decide_all(subjects: List<Subject>, choice: Choice) {
+  restart if running
+
+  session.decide(subjects, choice)
+  if await toasts.show_with_button("{subjects.size} differences decided.", "Undo") {
+    session.decide(subjects, none)
+  }
+}

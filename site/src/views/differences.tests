@@ -1,0 +1,100 @@
+import test_tabs { BrowserTab, css }
+import ./driver { open_example, open_move, open_step, settle_example }
+
+with test_tabs
+
+fn in_card(tab: BrowserTab, title: Str, part: Str) -> List<Text> {
+  tab.texts(css("article[aria-label='{title}'] {part}"))
+}
+
+test "the example's differences are listed with the mail first" {
+  tab = open_example()
+  expect tab.texts(css(".difference h3")).map(name => name.replace(".hartleys.example", "")) == [
+    "s1._domainkey", "inbound", "mail",
+    "hartleys.example", "help", "*.preview", "shop", "support", "www",
+    "hartleys.example",
+  ]
+  expect tab.texts(css(".group h2")) == ["Email", "Websites and apps", "Everything else"]
+  expect tab.is_visible("0 of 10 settled")
+}
+
+test "a mail name that only follows the website is shown moving with it" {
+  tab = open_example()
+  mail = "mail.hartleys.example"
+  expect in_card(tab, mail, ".headline")
+    == ["Mail for hartleys.example would be delivered to a different server."]
+  expect in_card(tab, mail, ".side-leaving li") == ["alias of hartleys.example", "A 203.0.113.10"]
+  expect in_card(tab, mail, ".side-arriving li") == ["alias of hartleys.example", "A 198.51.100.24"]
+
+  tab.click("Copy the old record: {mail}")
+  expect in_card(tab, mail, ".copied li")[0] == "mail A 203.0.113.10"
+  expect in_card(tab, mail, ".verdict") == ["Old record copied"]
+}
+
+test "settling the example clears its flags, and the decisions outlast a reload" {
+  tab = open_example()
+  expect tab.count(css(".flags li")) == 3
+  settle_example(tab)
+  tab.reload()
+  open_step(tab, "Differences")
+  expect tab.is_visible("10 of 10 settled") and tab.count(css(".flags li")) == 0
+  expect in_card(tab, "help.hartleys.example", ".verdict") == ["Mended by another copy"]
+}
+
+test "calling a loop or a dead mail destination intended doesn't clear its flag" {
+  tab = open_move("@ MX 10 mx | mx A 192.0.2.1 | a A 192.0.2.1", "@ MX 10 mx | a CNAME a")
+  tab.click("This is intended: mx.x.example Address")
+  tab.click("This is intended: a.x.example")
+  expect tab.is_visible("2 of 2 settled")
+  expect tab.texts(css(".flags b")) == ["Mail leads nowhere.", "Alias loop."]
+}
+
+test "a second press takes a decision back, and Undo takes back several" {
+  tab = open_example()
+  tab.click("This is intended: www.hartleys.example")
+  expect tab.is_visible("1 of 10 settled")
+  tab.click("This is intended: www.hartleys.example")
+  tab.click("All 6 are intended")
+  expect tab.is_visible("6 of 10 settled")
+  tab.click("Undo")
+  expect tab.is_visible("0 of 10 settled")
+}
+
+test "editing an answer that was intended asks about it again" {
+  tab = open_move("@ A 192.0.2.1", "@ A 192.0.2.2")
+  tab.click("This is intended: x.example Address")
+  open_step(tab, "Records")
+  tab.type("New host's records", "@ A 192.0.2.3")
+  open_step(tab, "Differences")
+  expect tab.texts(css(".verdict")) == ["To decide"]
+  expect tab.texts(css(".unmatched")) == ["A 192.0.2.1", "A 192.0.2.3"]
+}
+
+test "a copy that doesn't help says so" {
+  tab = open_move("@ A 192.0.2.1", "@ A 192.0.2.1 | * A 192.0.2.2 | shop A 192.0.2.3")
+  tab.click("Copy the old record: shop.x.example Address")
+  expect in_card(tab, "shop.x.example Address", ".verdict") == ["To decide"]
+  expect in_card(tab, "shop.x.example Address", ".side-arriving li")
+    == ["by wildcard *.x.example", "A 192.0.2.2"]
+  expect tab.has_text(css(".difference .alert"), "The copy wasn't enough")
+}
+
+test "mail that's sent to the website's own name is warned about" {
+  tab = open_move("@ A 192.0.2.1 | @ MX 0 @", "@ A 192.0.2.2 | @ MX 0 @")
+  expect tab.texts(css(".group h2")) == ["Email"]
+  expect tab.has_text(css(".difference .alert"), "The website and the mail share this name.")
+}
+
+test "lists that only differ in order and spelling have nothing to decide" {
+  tab = open_move(
+    "@ MX 10 mail | mail AAAA ::1",
+    "MAIL.x.example. 60 AAAA 0::1 | x.example MX 10 mail.X.example",
+  )
+  expect tab.is_visible("Both hosts give the same answers")
+}
+
+test "an empty old list or an unread line is explained" {
+  expect open_move("", "@ A 192.0.2.1").is_visible("There's nothing to compare yet")
+  expect open_move("@ A 192.0.2.1 | oops", "")
+    .has_text(css(".alert"), "1 line of the records couldn't be read")
+}
