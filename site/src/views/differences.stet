@@ -7,6 +7,7 @@ import ../move/review { Choice, Difference }
 import ../session
 import ./difference_card { DifferenceCard }
 import ./flags { Flags }
+import ./forecast { Forecast }
 
 pub view Differences() {
   live by_area =
@@ -15,6 +16,7 @@ pub view Differences() {
   <div class="differences">
     <aside>
       <Progress/>
+      <Forecast/>
       <Flags zone={session.comparison.settled} label="Flags in the settled list"/>
     </aside>
     <div>

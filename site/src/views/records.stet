@@ -8,16 +8,51 @@ import ../job { Side }
 import ../reading/reader { Reading, Remark }
 import ../reading/values
 import ../session
+import ../steps
 import ./flags { Flags }
+import ./forecast { Forecast }
 
 // A zone of this size would have some twenty thousand records.
 const max_file_bytes = 1_000_000
 
 pub view Records() {
+  if session.can_compare {
+    <Summary/>
+  } else if session.domain is none {
+    <p class="alert">
+      "Enter the domain above, as in example.com, and paste each host's records below."
+    </p>
+  }
   <div class="lists">
     <ListEditor side={:leaving}/>
     <ListEditor side={:arriving}/>
   </div>
+}
+
+view Summary() {
+  live open_count = session.comparison.open_count()
+
+  <section class="summary">
+    <header>
+      <hgroup>
+        <h2>"If you switched now"</h2>
+        if session.current.is_sample() {
+          <p>
+            "This is an example: a bakery whose website and mail share a server. Choose New move to paste your own."
+          </p>
+        }
+      </hgroup>
+      <button class="primary" on.click={steps.go_to(:differences)}>
+        if @open_count > 0 {
+          "Decide {@open_count.with_noun("difference", "differences")}"
+        } else {
+          "Continue"
+        }
+        <Icon name={icons.arrow_right}/>
+      </button>
+    </header>
+    <Forecast/>
+  </section>
 }
 
 view ListEditor(side: Side) {
