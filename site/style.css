@@ -20,6 +20,8 @@
 html, body { background: var(--paper) }
 
 h1, h2, h3 { font-family: var(--font-heading); margin: 0 }
+h2 { font-size: 1.3rem }
+.alert { margin: 0 }
 
 .page {
   max-width: 78rem;
@@ -33,3 +35,14 @@ h1, h2, h3 { font-family: var(--font-heading); margin: 0 }
 [role="tablist"] { margin-bottom: 1.25rem; overflow-x: auto }
 [role="tab"] { font-size: 1rem }
 [role="tabpanel"] { display: grid; grid-template-columns: minmax(0, 1fr); gap: 1.25rem; padding: 0 }
+
+.sheet {
+  --background: var(--sheet);
+  padding: 1rem;
+  border: 1px solid var(--border);
+  border-radius: var(--radius);
+  background: var(--sheet);
+}
+
+.mono { font-family: var(--mono); font-size: 0.92em }
+td.wrap { overflow-wrap: anywhere }

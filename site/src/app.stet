@@ -2,12 +2,12 @@ import icons { Icon }
 import widgets/dialog
 import widgets/tabs
 import widgets/toasts
-import ./job { Side }
 import ./session
 import ./steps { Step }
 import ./views/differences { Differences }
 import ./views/masthead { Masthead }
 import ./views/records { Records }
+import ./views/settled { Settled }
 
 view Page() {
   <div class="page">
@@ -59,5 +59,6 @@ view Results() {
   match steps.current {
     :records => {}
     :differences => <Differences/>
+    :settled => <Settled/>
   }
 }

@@ -4,6 +4,7 @@ import ./dns/name
 import ./dns/zone { Zone }
 import ./job { Job, Paste, Side }
 import ./move/copying { Subject }
+import ./move/listing
 import ./move/review { Choice, Review }
 import ./reading/reader { Reading }
 import ./reading/values { Style }
@@ -26,6 +27,7 @@ live decisions = @current.decisions
 pub live can_compare = @domain is not none and not @old_zone.records.is_empty()
 pub live unread_count = @old_reading.errors.size + @new_reading.errors.size
 pub live comparison = Review(@old_zone, @new_zone, @decisions)
+pub live handover = listing.likely_handover(@old_zone, @new_zone)
 
 pub fn reading(side: Side) -> Reading {
   if side is :leaving { @old_reading } else { @new_reading }

@@ -3,6 +3,7 @@
 pub table Step | label: Str {
   records      | "Records"
   differences  | "Differences"
+  settled      | "Settled list"
 }
 
 pub var current = Step.records

@@ -30,6 +30,10 @@ pub fn hazard_detail(hazard: Hazard, zone: Zone) -> Text {
   }
 }
 
+pub fn hazard_lines(zone: Zone) -> List<Text> {
+  hazards.find(zone).map(hazard => "{hazard_title(hazard)}: {hazard_detail(hazard, zone)}")
+}
+
 fn loop_text(route: answer.Route, zone: Zone) -> Text {
   again = zone.next_name(route.end(), route.topic) else route.end()
   (route.names + [again]).map(name => name.relative_to(zone.domain)).join(" → ")

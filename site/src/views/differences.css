@@ -9,7 +9,6 @@ aside { display: grid; gap: 0.75rem }
 
 .progress { display: grid; gap: 0.5rem }
 progress { width: 100% }
-h2 { font-size: 1.3rem }
 
 .group + .group { margin-top: 2rem }
 .group > header { display: flex; flex-wrap: wrap; gap: 0.25rem 1rem; align-items: end; justify-content: space-between }

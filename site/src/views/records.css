@@ -22,7 +22,7 @@
 }
 
 header { display: flex; flex-wrap: wrap; gap: 0.4rem 0.6rem; align-items: center }
-h2 { font-size: 1.3rem; color: var(--side) }
+h2 { color: var(--side) }
 select { width: auto; max-width: 13rem; margin-inline-start: auto; font-size: 0.85rem }
 
 .remarks { margin: 0; padding: 0; list-style: none; color: var(--muted-foreground); overflow-wrap: anywhere }
