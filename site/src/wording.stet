@@ -119,3 +119,18 @@ table plain_headline(purpose: Purpose, kind: ChangeKind) -> Str {
   _             | :added   => "This answer would be new."
   _             | :altered => "This answer would change."
 }
+
+// A length of time in full, as in "2 d 1 h" or "5 min".
+pub fn duration_text(seconds: Int) -> Text {
+  parts = [
+    (seconds / 86_400, "d"),
+    (seconds / 3600 % 24, "h"),
+    (seconds / 60 % 60, "min"),
+    (seconds % 60, "s"),
+  ]
+  shown = parts.filter(((count, _)) => count > 0).map(((count, unit)) => "{count} {unit}")
+  if shown.is_empty() { "0 s" } else { shown.join(" ") }
+}
+
+expect duration_text(90_061) == "1 d 1 h 1 min 1 s"
+expect duration_text(172_800) == "2 d"

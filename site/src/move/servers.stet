@@ -57,6 +57,13 @@ pub fn behind(record: Record, zone: Zone) -> List<Server> {
 
 fn reached_from(record: Record, zone: Zone) -> List<Server> {
   if record.value.kind is :soa | :ptr { return [] }
+
+  // A name's IPv4 and IPv6 addresses are often one machine, so each waits for the other.
+  if record.value.kind is :a | :aaaa {
+    addresses = zone.written_at(record.name).filter(other => other.value.kind is :a | :aaaa)
+    return addresses.flat_map(other => named_by(other, zone.domain))
+  }
+
   answer = ask(zone, record.value.target else return [], :address)
   (answer.aliases + answer.records).flat_map(step => named_by(step, zone.domain))
 }

@@ -1,0 +1,157 @@
+// A plan as a list of things to do, in words. The page and both downloads show these same entries.
+import ./dns/answer { outcome_of }
+import ./dns/record { Record }
+import ./move/listing
+import ./move/plan { Plan }
+import ./move/retiring { Retirement, Usage }
+import ./move/review { Review }
+import ./move/servers { served_ttl }
+import ./wording { duration_text }
+
+pub type Phase = prepare | switch | check | retire
+
+// `at` is in seconds since 1970.
+pub data Entry { at: Int, phase: Phase, title: Text, detail: Text, items: List<Text> = [] }
+
+pub fn entries(plan: Plan, review: Review) -> List<Entry> {
+  all = preparations(plan)
+    + [switch(plan, review), check(plan, review)]
+    + retirements(plan)
+    + closing(plan)
+  all.sorted_by(entry => entry.at)
+}
+
+fn preparations(plan: Plan) -> List<Entry> {
+  (timing, zone) = (plan.past.timing, plan.past.zone)
+  var found = List<Entry>()
+  if not plan.past.lowered.is_empty() {
+    found.push(Entry {
+      at: timing.start,
+      phase: :prepare,
+      title: "Lower these TTLs to {timing.short_ttl} at the old host",
+      detail: "Resolvers will then forget an old answer in {duration_text(timing.short_ttl)}. Leave the"
+        + " old list on this page as it is, since the plan counts from its longer TTLs.",
+      items: Set.of(plan.past.lowered.map(record => {
+        "{set_text(record, plan)}, now {served_ttl(record, zone)}"
+      })).keys(),
+    })
+  }
+
+  if timing.handover is not :same_servers {
+    found.push(Entry {
+      at: timing.start,
+      phase: :prepare,
+      title: "Load the settled list at the new host",
+      detail: "Nobody asks the new name servers yet, so this changes nothing for the customer.",
+    })
+  }
+
+  found
+}
+
+fn switch(plan: Plan, review: Review) -> Entry {
+  timing = plan.past.timing
+  (title, detail) = match timing.handover {
+    :same_servers =>
+      ("Switch: replace the records with the settled list", "The name servers stay as they are.")
+    :both_hosts => (
+      "Switch: update the old host, and change the name servers",
+      "Replace the old host's records with the settled list, NS records included, since some resolvers will keep asking it. Then give the registrar the new name servers.",
+    )
+    :new_host_only => (
+      "Switch: change the name servers at the registrar",
+      "The old host will go on giving its old answers to resolvers that remember it.",
+    )
+  }
+
+  new_servers = listing.name_server_names(review.new_zone).map(name => name.text())
+  Entry {
+    at: timing.switch,
+    phase: :switch,
+    title,
+    detail: detail + dropped_mail_names(review),
+    items: if timing.handover is :same_servers { [] } else { new_servers },
+  }
+}
+
+// A resolver may remember an old MX record for longer than it does the address that goes with it.
+fn dropped_mail_names(review: Review) -> Text {
+  destinations =
+    review.old_zone.records.filter(it => it.value.kind is :mx).filter_map(it => it.value.target)
+  dropped = Set.of(destinations).keys().filter(name => {
+    outcome_of(review.old_zone, name, :address) is not :nothing
+      and outcome_of(review.settled, name, :address) is :nothing
+  })
+
+  if dropped.is_empty() { return "" }
+  " Keep the old address of {dropped.map(name => name.text()).join(" and ")} in place until the check"
+    + " below, since a remembered MX record can still send mail there."
+}
+
+fn check(plan: Plan, review: Review) -> Entry {
+  has_mail = review.settled.records.any(record => record.value.kind is :mx)
+  Entry {
+    at: plan.complete,
+    phase: :check,
+    title: "Check that everything works",
+    detail: "Every old answer has expired by now. Open the website"
+      + (if has_mail { ", and send mail to and from the domain." } else { "." }),
+  }
+}
+
+fn retirements(plan: Plan) -> List<Entry> {
+  plan.retirements.group_by(retirement => retirement.at).map((at, due) => {
+    Entry {
+      at,
+      phase: :retire,
+      title: if due is [only] {
+        "Retire {only.usage.server.text()}"
+      } else {
+        "Retire {due.size} old servers"
+      },
+      detail: "The last answer that leads {if due.size == 1 { "there" } else { "to them" }} has expired, and no settled record does.",
+      items: due.map(retirement => retirement_text(retirement, plan)),
+    }
+  })
+}
+
+fn retirement_text(retirement: Retirement, plan: Plan) -> Text {
+  usage = retirement.usage
+  text = "{usage.server.text()}, which served {users_text(usage, plan)}"
+  twin = surviving_twin(usage, plan) else return text
+  "{text}. It may be the same machine as {twin}, which must stay on"
+}
+
+// An IPv4 and an IPv6 address under one name are often one machine.
+fn surviving_twin(usage: Usage, plan: Plan) -> Text? {
+  :address(address) = usage.server else return none
+  addresses = usage.records.filter(it => it.value.kind is :a | :aaaa).map(it => copy it.value.text)
+  addresses.first_where(other => {
+    other.has(':') != address.has(':') and plan.survivors.any(it => it.server == :address(other))
+  })
+}
+
+fn closing(plan: Plan) -> List<Entry> {
+  [
+    Entry {
+      at: plan.dns_closes else return [],
+      phase: :retire,
+      title: "Close the old DNS service",
+      detail: "No resolver remembers the old name servers any more.",
+      items: listing.name_server_names(plan.past.zone).map(name => name.text()),
+    },
+  ]
+}
+
+const max_users = 4
+
+// The names that send people to a server.
+pub fn users_text(usage: Usage, plan: Plan) -> Text {
+  names = Set.of(usage.records.map(record => record.name.text())).keys()
+  shown = names.first_items(max_users).join(", ")
+  if names.size > max_users { "{shown} and {names.size - max_users} more" } else { shown }
+}
+
+fn set_text(record: Record, plan: Plan) -> Text {
+  "{record.name.relative_to(plan.past.zone.domain)} {record.value.kind.label()}"
+}
