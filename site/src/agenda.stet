@@ -117,7 +117,7 @@ fn retirements(plan: Plan) -> List<Entry> {
 
 fn retirement_text(retirement: Retirement, plan: Plan) -> Text {
   usage = retirement.usage
-  text = "{usage.server.text()}, which served {users_text(usage, plan)}"
+  text = "{usage.server.text()}, which served {users_text(usage)}"
   twin = surviving_twin(usage, plan) else return text
   "{text}. It may be the same machine as {twin}, which must stay on"
 }
@@ -146,7 +146,7 @@ fn closing(plan: Plan) -> List<Entry> {
 const max_users = 4
 
 // The names that send people to a server.
-pub fn users_text(usage: Usage, plan: Plan) -> Text {
+fn users_text(usage: Usage) -> Text {
   names = Set.of(usage.records.map(record => record.name.text())).keys()
   shown = names.first_items(max_users).join(", ")
   if names.size > max_users { "{shown} and {names.size - max_users} more" } else { shown }
@@ -154,4 +154,18 @@ pub fn users_text(usage: Usage, plan: Plan) -> Text {
 
 fn set_text(record: Record, plan: Plan) -> Text {
   "{record.name.relative_to(plan.past.zone.domain)} {record.value.kind.label()}"
+}
+
+pub fn survivor_text(usage: Usage) -> Text {
+  "{usage.server.text()} is still used by {users_text(usage)}"
+}
+
+// What has to be done before the plan can be followed at all.
+pub fn warnings(plan: Plan, is_signed: Bool) -> List<Text> {
+  timing = plan.past.timing
+  if not is_signed or timing.handover is :same_servers { return [] }
+  [
+    "The old zone is signed with DNSSEC. Remove its DS record at the registrar at least"
+      + " {duration_text(timing.registry_ttl)} before the switch, or resolvers will reject the new host's answers.",
+  ]
 }

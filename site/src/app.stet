@@ -6,6 +6,7 @@ import ./session
 import ./steps { Step }
 import ./views/differences { Differences }
 import ./views/masthead { Masthead }
+import ./views/moving_plan { MovingPlan }
 import ./views/records { Records }
 import ./views/settled { Settled }
 
@@ -60,5 +61,6 @@ view Results() {
     :records => {}
     :differences => <Differences/>
     :settled => <Settled/>
+    :plan => <MovingPlan/>
   }
 }

@@ -2,8 +2,11 @@
 // it.
 import json { Json }
 import ./dns/name { Name }
+import ./dns/record { Ttl }
 import ./example
+import ./move/plan { Time }
 import ./move/review { Decisions }
+import ./move/timing { Handover }
 import ./reading/reader
 import ./reading/values { Style }
 
@@ -15,11 +18,22 @@ pub table Side | title: Str | noun: Str {
 // With no style, the list's own look decides.
 pub data Paste { text: Text = "", style: Style? = none }
 
+// The page chooses whatever is none here.
+pub data Schedule {
+  start: Time? = none,
+  switch: Time? = none,
+  handover: Handover? = none,
+  short_ttl: Ttl = 300,
+  registry_ttl: Ttl = 172_800,
+  margin: Ttl = 3600,
+}
+
 pub data Job {
   domain: Text = "",
   old_list: Paste = Paste {},
   new_list: Paste = Paste {},
   decisions: Decisions = Decisions {},
+  schedule: Schedule = Schedule {},
 }
 
 pub Job is Json

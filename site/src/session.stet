@@ -2,9 +2,10 @@
 import storage
 import ./dns/name
 import ./dns/zone { Zone }
-import ./job { Job, Paste, Side }
+import ./job { Job, Schedule, Side }
 import ./move/copying { Subject }
 import ./move/listing
+import ./move/plan { Plan }
 import ./move/review { Choice, Review }
 import ./reading/reader { Reading }
 import ./reading/values { Style }
@@ -27,7 +28,20 @@ live decisions = @current.decisions
 pub live can_compare = @domain is not none and not @old_zone.records.is_empty()
 pub live unread_count = @old_reading.errors.size + @new_reading.errors.size
 pub live comparison = Review(@old_zone, @new_zone, @decisions)
-pub live handover = listing.likely_handover(@old_zone, @new_zone)
+pub live handover = @current.schedule.handover else listing.likely_handover(@old_zone, @new_zone)
+pub live is_ready_to_plan = @can_compare and @unread_count == 0 and @comparison.is_settled()
+pub live moving_plan = if @is_ready_to_plan { plan_with(@current.schedule) } else { none }
+
+fn plan_with(chosen: Schedule) -> Plan? {
+  plan.make(@comparison, plan.Settings {
+    start: try chosen.start,
+    switch: chosen.switch,
+    handover: @handover,
+    short_ttl: chosen.short_ttl,
+    registry_ttl: chosen.registry_ttl,
+    margin: chosen.margin,
+  })
+}
 
 pub fn reading(side: Side) -> Reading {
   if side is :leaving { @old_reading } else { @new_reading }
@@ -43,6 +57,8 @@ pub fn decide(subjects: [Subject], choice: Choice?) {
   next = @comparison.deciding(subjects, choice)
   @store.change(it => it.decisions = copy next)
 }
+
+pub fn set_schedule(next: Schedule) { @store.change(it => it.schedule = copy next) }
 
 pub fn set_domain(text: Str) { @store.change(it => it.domain = text) }
 

@@ -4,6 +4,7 @@ pub table Step | label: Str {
   records      | "Records"
   differences  | "Differences"
   settled      | "Settled list"
+  plan         | "Plan"
 }
 
 pub var current = Step.records

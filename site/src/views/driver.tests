@@ -29,3 +29,10 @@ pub fn settle_example(tab: BrowserTab) {
   tab.click("All 4 are intended")
   tab.click("Keep both: hartleys.example TXT")
 }
+
+pub fn open_plan() -> BrowserTab {
+  tab = open_example()
+  settle_example(tab)
+  open_step(tab, "Plan")
+  tab
+}

@@ -1,0 +1,24 @@
+// The plan's times, as the reader's device shows them.
+import locale
+
+pub fn moment_of(seconds: Int) -> Moment {
+  Moment.checked_from_ms(seconds * 1000) else panic("a plan ends long before the year 9999")
+}
+
+pub fn seconds_of(moment: Moment) -> Int { moment.ms().floor_div(1000) }
+
+pub fn day_text(seconds: Int) -> Text {
+  moment = moment_of(seconds)
+  "{locale.moment_date(moment, :short_weekday)}, {locale.moment_date(moment, :medium)}"
+}
+
+pub fn time_text(seconds: Int) -> Text { locale.moment_time(moment_of(seconds)) }
+
+// Each time gets its own offset, since the clocks may change while a plan runs.
+pub fn offset_text(seconds: Int) -> Text {
+  minutes = (locale.utc_offset(moment_of(seconds)) else 0s).ms() / 60_000
+  if minutes == 0 { return "UTC" }
+  sign = if minutes < 0 { "-" } else { "+" }
+  "UTC{sign}{minutes.abs() / 60}"
+    + (if minutes % 60 == 0 { "" } else { ":{(minutes.abs() % 60).zero_pad(2)}" })
+}

@@ -1,0 +1,140 @@
+// The last step: what to do, and when.
+import icons { Icon }
+import ../agenda { Entry, Phase }
+import ../job { Schedule }
+import ../move/plan { Plan, Time }
+import ../session
+import ../steps
+import ../wording { duration_text }
+import ./clock
+import ./flags { Flags }
+import ./plan_settings { PlanSettings }
+
+const quarter_hour = 900
+
+pub view MovingPlan() {
+  // The start is saved when the plan is first seen, so that its times don't slide from day to day.
+  task fix_start {
+    run while session.is_ready_to_plan and session.current.schedule.start is none
+
+    start_from_now()
+  }
+
+  <Flags zone={session.comparison.settled} label="Flags in the settled list"/>
+  if session.moving_plan is some(shown) {
+    <Ready shown={shown}/>
+  } else if not session.is_ready_to_plan {
+    <NotReady/>
+  }
+}
+
+fn start_from_now() {
+  start = Time.of((clock.seconds_of(Clock.now()) / quarter_hour + 1) * quarter_hour)
+  session.set_schedule(Schedule { ..session.current.schedule, start, switch: none })
+}
+
+view NotReady() {
+  open_count = session.comparison.open_count()
+
+  <div class="empty">
+    <Icon name={icons.calendar_clock}/>
+    <h2>"The plan comes once everything is settled"</h2>
+    if session.unread_count > 0 {
+      <p>
+        "A line that wasn't read could be a server that's still needed. Mend it, or put ; before it."
+      </p>
+      <button class="primary" on.click={steps.go_to(:records)}>"Go to the records"</button>
+    } else {
+      <p>"{open_count.with_noun("difference is", "differences are")} still to decide."</p>
+      <button class="primary" on.click={steps.go_to(:differences)}>"Go to the differences"</button>
+    }
+  </div>
+}
+
+view Ready(shown: Plan) {
+  live entries = agenda.entries(shown, session.comparison)
+  live length = (@entries.last()?.at else shown.complete) - shown.past.timing.start
+
+  <header class="row">
+    <hgroup>
+      <h2>"The plan for {shown.past.zone.domain.text()}"</h2>
+      <p>
+        "It takes {duration_text(@length)}. If you start or switch late, enter the real time, and the rest will follow."
+      </p>
+    </hgroup>
+  </header>
+  <LateNotice start={shown.past.timing.start}/>
+  for warning in agenda.warnings(shown, session.reading(:leaving).is_signed) {
+    <p class="alert warning">{warning}</p>
+  }
+  <div class="plan">
+    <PlanSettings shown={shown}/>
+    <div class="stack">
+      <Survivors shown={shown}/>
+      <ol class="agenda sheet" aria-label="Things to do">
+        for index, entry in @entries key index { <AgendaItem entry={entry}/> }
+      </ol>
+    </div>
+  </div>
+}
+
+// The times only hold if the first step was taken when the plan says.
+view LateNotice(start: Int) {
+  var now = Clock.now()
+
+  task tick {
+    loop {
+      await sleep(1m)
+      @now = Clock.now()
+    }
+  }
+
+  if clock.seconds_of(@now) > start + 60 {
+    <p class="alert late">
+      <span>
+        "This plan's start has passed. If you didn't begin then, its times are too early. "
+        <button class="link" on.click={start_from_now()}>"Start from now"</button>
+      </span>
+    </p>
+  }
+}
+
+view Survivors(shown: Plan) {
+  if not shown.survivors.is_empty() {
+    <section class="survivors">
+      <h3>"Don't switch these off"</h3>
+      <ul>
+        for index, usage in shown.survivors key index { <li>{agenda.survivor_text(usage)}</li> }
+      </ul>
+    </section>
+  }
+}
+
+view AgendaItem(entry: Entry) {
+  <li class="entry {entry.phase.name}">
+    <div class="when">
+      <b>{clock.time_text(entry.at)}</b>
+      <small>{clock.day_text(entry.at)}</small>
+      <small>{clock.offset_text(entry.at)}</small>
+    </div>
+    <span class="marker"><PhaseIcon phase={entry.phase}/></span>
+    <div class="what">
+      <h3>{entry.title}</h3>
+      <p>{entry.detail}</p>
+      if not entry.items.is_empty() {
+        <ul>
+          for index, item in entry.items key index { <li>{item}</li> }
+        </ul>
+      }
+    </div>
+  </li>
+}
+
+view PhaseIcon(phase: Phase) {
+  match phase {
+    :prepare => <Icon name={icons.package_open}/>
+    :switch => <Icon name={icons.truck}/>
+    :check => <Icon name={icons.check}/>
+    :retire => <Icon name={icons.power}/>
+  }
+}

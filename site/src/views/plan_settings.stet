@@ -1,0 +1,119 @@
+// What the plan depends on, apart from the records.
+import widgets/toasts
+import ../job { Schedule }
+import ../move/plan { Plan, Time }
+import ../move/timing { Handover }
+import ../dns/record { Ttl }
+import ../session
+import ../wording { duration_text }
+import ./clock
+
+table handover_label(handover: Handover) -> Str {
+  :same_servers  => "They stay the same"
+  :both_hosts    => "They change, and I can edit the old host's records"
+  :new_host_only => "They change, and I can't edit the old host's records"
+}
+
+pub view PlanSettings(shown: Plan) {
+  live chosen = session.current.schedule
+  live timing = shown.past.timing
+
+  <div class="settings sheet">
+    <fieldset>
+      <legend>"The name servers"</legend>
+      for handover in Handover.all {
+        <label>
+          <input
+            type="radio"
+            name="handover"
+            checked={session.handover == handover}
+            on.change={session.set_schedule(Schedule { ..@chosen, handover })}
+          />
+          {handover_label(handover)}
+        </label>
+      }
+    </fieldset>
+    <TimeField
+      label="Start"
+      time={@timing.start}
+      on.pick={session.set_schedule(Schedule { ..@chosen, start: value })}
+    />
+    <TimeField
+      label="Switch"
+      time={@timing.switch}
+      on.pick={session.set_schedule(Schedule { ..@chosen, switch: value })}
+    />
+    <SwitchHint shown={shown}/>
+    if @timing.handover is not :new_host_only {
+      <Lengths
+        label="Lower TTLs to"
+        choices={[60, 300, 600, 1800, 3600]}
+        seconds={@chosen.short_ttl}
+        on.pick={session.set_schedule(Schedule { ..@chosen, short_ttl: value })}
+      />
+    }
+    if @timing.handover is not :same_servers {
+      <Lengths
+        label="The registry's TTL"
+        hint="It's 2 days for .com and .net, which is as long as any common ending's."
+        choices={[3600, 21_600, 86_400, 172_800, 345_600]}
+        seconds={@chosen.registry_ttl}
+        on.pick={session.set_schedule(Schedule { ..@chosen, registry_ttl: value })}
+      />
+    }
+    <Lengths
+      label="Safety margin"
+      hint="It's added before anything is retired."
+      choices={[0, 900, 3600, 21_600, 86_400, 604_800]}
+      seconds={@chosen.margin}
+      on.pick={session.set_schedule(Schedule { ..@chosen, margin: value })}
+    />
+  </div>
+}
+
+view SwitchHint(shown: Plan) {
+  live chosen = session.current.schedule
+
+  <small class="muted">
+    if @chosen.switch is some(switch) {
+      if switch < shown.past.timing.start {
+        "The switch can't come before the start. "
+      } else if switch < shown.ready {
+        "That's before the long TTLs run out, so old answers will linger for longer. "
+      }
+      <button class="link" on.click={session.set_schedule(Schedule { ..@chosen, switch: none })}>
+        "Choose the time for me"
+      </button>
+    } else if shown.past.lowered.is_empty() {
+      "There are no TTLs to lower, so you can switch at once."
+    } else {
+      "That's as soon as the long TTLs have run out."
+    }
+  </small>
+}
+
+view TimeField(label: Str, time: Int, on.pick: Time) {
+  fn pick(moment: Moment) {
+    picked = Time.of(clock.seconds_of(moment))
+      else return toasts.show("Choose a time from 1970 to 2199.", kind: :warning)
+    on.pick(picked)
+  }
+
+  <label>
+    {label} <input type="datetime-local" value={clock.moment_of(time)} on.change={pick(value)}/>
+  </label>
+}
+
+view Lengths(label: Str, hint: Str = "", choices: List<Ttl>, seconds: Ttl, on.pick: Ttl) {
+  <label>
+    {label}
+    <select aria-label={label} value={seconds} on.change={on.pick(value)}>
+      for choice in choices {
+        <option value={choice}>
+          if choice == 0 { "None" } else { "{duration_text(choice)}" }
+        </option>
+      }
+    </select>
+    if not hint.is_empty() { <small>{hint}</small> }
+  </label>
+}
