@@ -22,3 +22,7 @@ pub fn offset_text(seconds: Int) -> Text {
   "UTC{sign}{minutes.abs() / 60}"
     + (if minutes % 60 == 0 { "" } else { ":{(minutes.abs() % 60).zero_pad(2)}" })
 }
+
+pub fn short_text(seconds: Int) -> Text {
+  "{locale.moment_date(moment_of(seconds), :month_and_day)}, {time_text(seconds)}"
+}

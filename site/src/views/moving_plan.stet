@@ -6,6 +6,7 @@ import ../move/plan { Plan, Time }
 import ../session
 import ../steps
 import ../wording { duration_text }
+import ./chart { PlanChart }
 import ./clock
 import ./flags { Flags }
 import ./plan_settings { PlanSettings }
@@ -67,6 +68,7 @@ view Ready(shown: Plan) {
   for warning in agenda.warnings(shown, session.reading(:leaving).is_signed) {
     <p class="alert warning">{warning}</p>
   }
+  <PlanChart shown={shown}/>
   <div class="plan">
     <PlanSettings shown={shown}/>
     <div class="stack">

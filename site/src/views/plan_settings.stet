@@ -55,7 +55,7 @@ pub view PlanSettings(shown: Plan) {
     if @timing.handover is not :same_servers {
       <Lengths
         label="The registry's TTL"
-        hint="It's 2 days for .com and .net, which is as long as any common ending's."
+        hint="It's 2 days for .com and .net. If you're unsure, leave it."
         choices={[3600, 21_600, 86_400, 172_800, 345_600]}
         seconds={@chosen.registry_ttl}
         on.pick={session.set_schedule(Schedule { ..@chosen, registry_ttl: value })}
