@@ -46,3 +46,8 @@ h2 { font-size: 1.3rem }
 
 .mono { font-family: var(--mono); font-size: 0.92em }
 td.wrap { overflow-wrap: anywhere }
+
+@media print {
+  html, body { background: none }
+  [role="tablist"], .screen-only { display: none }
+}

@@ -4,6 +4,7 @@ import widgets/tabs
 import widgets/toasts
 import ./session
 import ./steps { Step }
+import ./views/answers { Answers }
 import ./views/differences { Differences }
 import ./views/masthead { Masthead }
 import ./views/moving_plan { MovingPlan }
@@ -62,5 +63,6 @@ view Results() {
     :differences => <Differences/>
     :settled => <Settled/>
     :plan => <MovingPlan/>
+    :answers => <Answers/>
   }
 }

@@ -5,6 +5,7 @@ pub table Step | label: Str {
   differences  | "Differences"
   settled      | "Settled list"
   plan         | "Plan"
+  answers      | "All answers"
 }
 
 pub var current = Step.records

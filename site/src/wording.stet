@@ -1,5 +1,5 @@
 // The rules' values, in the words that the page and its downloads use for them.
-import ./dns/answer
+import ./dns/answer { Outcome }
 import ./dns/hazards { Hazard }
 import ./dns/name { Name }
 import ./dns/record { Record, Topic, Value }
@@ -61,6 +61,17 @@ pub fn value_text(value: Value) -> Text {
   if value.kind is :txt | :spf and not value.text.is_empty() { return value.text }
   written = value.written()
   if value.target?.labels.is_empty() == false { written.trim_suffix(".") } else { written }
+}
+
+pub fn outcome_text(outcome: Outcome) -> Text {
+  values = outcome.values().map(value => value_text(value)).join(", ")
+  match outcome {
+    :nothing => "no answer"
+    :found(_) => values
+    :outside(name) => "alias of {name.text()}"
+    :delegated(_, _) => "ask {values}"
+    :loops => "alias loop"
+  }
 }
 
 pub fn record_text(record: Record, domain: Name) -> Text {

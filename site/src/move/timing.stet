@@ -65,6 +65,10 @@ pub fn Timing.forgotten(self, ttl: Ttl, is_lowered: Bool) -> Int {
   max(@start + ttl, @last_old_answer() + min(ttl, @short_ttl))
 }
 
+pub fn moment_of(seconds: Int) -> Moment {
+  Moment.checked_from_ms(seconds * 1000) else panic("a plan ends long before the year 9999")
+}
+
 // The page shows whole minutes, and dropping the seconds would show a time that's too early.
 pub fn whole_minute(time: Int) -> Int {
   claim time <= result < time + 60 and result % 60 == 0

@@ -1,9 +1,6 @@
 // The plan's times, as the reader's device shows them.
 import locale
-
-pub fn moment_of(seconds: Int) -> Moment {
-  Moment.checked_from_ms(seconds * 1000) else panic("a plan ends long before the year 9999")
-}
+import ../move/timing { moment_of }
 
 pub fn seconds_of(moment: Moment) -> Int { moment.ms().floor_div(1000) }
 
@@ -25,4 +22,8 @@ pub fn offset_text(seconds: Int) -> Text {
 
 pub fn short_text(seconds: Int) -> Text {
   "{locale.moment_date(moment_of(seconds), :month_and_day)}, {time_text(seconds)}"
+}
+
+pub fn full_text(seconds: Int) -> Text {
+  "{day_text(seconds)}, {time_text(seconds)} {offset_text(seconds)}"
 }

@@ -10,6 +10,7 @@ import ./chart { PlanChart }
 import ./clock
 import ./flags { Flags }
 import ./plan_settings { PlanSettings }
+import ./sharing { Sharing }
 
 const quarter_hour = 900
 
@@ -63,6 +64,7 @@ view Ready(shown: Plan) {
         "It takes {duration_text(@length)}. If you start or switch late, enter the real time, and the rest will follow."
       </p>
     </hgroup>
+    <Sharing shown={shown}/>
   </header>
   <LateNotice start={shown.past.timing.start}/>
   for warning in agenda.warnings(shown, session.reading(:leaving).is_signed) {

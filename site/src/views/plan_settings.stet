@@ -2,7 +2,7 @@
 import widgets/toasts
 import ../job { Schedule }
 import ../move/plan { Plan, Time }
-import ../move/timing { Handover }
+import ../move/timing { Handover, moment_of }
 import ../dns/record { Ttl }
 import ../session
 import ../wording { duration_text }
@@ -100,7 +100,7 @@ view TimeField(label: Str, time: Int, on.pick: Time) {
   }
 
   <label>
-    {label} <input type="datetime-local" value={clock.moment_of(time)} on.change={pick(value)}/>
+    {label} <input type="datetime-local" value={moment_of(time)} on.change={pick(value)}/>
   </label>
 }
 

@@ -1,0 +1,34 @@
+import test_tabs { open_blank_tab }
+import ./driver { open_move, open_plan, open_step }
+
+with test_tabs
+
+test "the checklist has the flags, and each time in the reader's own zone" {
+  tab = open_move("@ 1h A 192.0.2.1 | @ MX 1 gone", "@ A 192.0.2.2 | @ MX 1 gone")
+  tab.click("This is intended: x.example Address")
+  open_step(tab, "Plan")
+  tab.click("They stay the same")
+  tab.close()
+  abroad = open_blank_tab()
+  abroad.set_time_zone("America/St_Johns")
+  abroad.visit("/")
+  open_step(abroad, "Plan")
+  abroad.click("Copy as a checklist")
+  text = (abroad.copied() else "").replace("\u{202f}", " ")
+  expect text.contains("! Mail leads nowhere: Mail for x.example is sent to gone.x.example")
+  expect text.contains("Mon, Mar 1, 2027, 5:45 AM UTC-3:30\n[ ] Lower these TTLs to 300")
+  expect text.contains("Mon, Mar 1, 2027, 7:50 AM UTC-3:30\n[ ] Retire 192.0.2.1")
+}
+
+test "the calendar has an event for each step, and each says what must stay on" {
+  tab = open_plan()
+  tab.click("Add to a calendar")
+  [file] = tab.downloads() else panic("one file is downloaded")
+  lines = file.body.utf8_lossy().replace("\r\n ", "").split_text("\r\n").map(line => "{line}")
+  expect file.name == "hartleys.example.ics"
+  expect lines.filter_map(line => "{try line.strip_prefix("DTSTART:")}") == [
+    "20270301T091500Z", "20270301T091500Z", "20270302T091500Z",
+    "20270302T101500Z", "20270302T102000Z", "20270304T101500Z",
+  ]
+  expect lines.count(line => line.contains("Don't switch off: 203.0.113.10 ")) == 6
+}
