@@ -84,6 +84,8 @@ type Reader {
   last_owner: Name? = none,
   // The line and the position in `reading.records` of each record that has no TTL.
   without_ttl: List<(Size, Size)> = [],
+  // The same, for each record whose target was only presumed to be complete.
+  undotted: List<(Size, Size)> = [],
 }
 
 fn Reader.read_line(edit self, number: Size, line: Str) {
@@ -136,6 +138,10 @@ fn Reader.add(edit self, line: Size, entry: Entry) {
 
   ttl = entry.ttl else @default_ttl
   if ttl is none { @without_ttl.push((line, @reading.records.size)) }
+  if @context.style is :panel and not entry.words.any(word => word.text.ends_with(".")) {
+    @undotted.push((line, @reading.records.size))
+  }
+
   name = if value.kind is :soa { @domain } else { owner }
   @note_missing_dot(line, name)
   if value.target is some(target) { @note_missing_dot(line, target) }
@@ -166,7 +172,25 @@ fn Reader.note_missing_dot(edit self, line: Size, found: Name) {
 
 fn Reader.note(edit self, line: Size, text: Str) { @reading.notes.push(Remark { line, text }) }
 
+// In a panel's list, "mail.eu" could be a complete name or a short one. It's short if the list has
+// it.
+fn Reader.complete_short_targets(edit self) {
+  owners = Set.of(@reading.records.map(record => copy record.name))
+  for (line, position) in @undotted.take() {
+    target = @reading.records[position].value.target else continue
+    own = Name { labels: @domain.labels + target.labels }
+    if not target.is_within(@domain) and owners.has(own) {
+      @note(
+        line,
+        "This is read as {own.text()}, which the list has. End it with a dot if it isn't.",
+      )
+      @reading.records[position].value.target = own
+    }
+  }
+}
+
 fn Reader.finish(edit self) -> Reading {
+  @complete_short_targets()
   if @gatherer.unfinished?.line is some(line) {
     @reading.errors.push(Remark { line, text: "A bracket is opened here and never closed." })
   }

@@ -51,6 +51,13 @@ test "a panel's list needs no last dots or quotes, and may be indented" {
   ]
 }
 
+test "a short name with a dot in it is known by its record, wherever in the list that is" {
+  expect listed("@ 60 MX 10 mail.eu\nmail.eu 60 A 192.0.2.1")[0]
+    == "@ 60 MX 10 mail.eu.example.com."
+  expect listed("@ 60 MX 10 mail.eu.\nmail.eu 60 A 192.0.2.1")[0] == "@ 60 MX 10 mail.eu."
+  expect listed("@ 60 MX 10 mail.eu")[0] == "@ 60 MX 10 mail.eu."
+}
+
 test "a table is read by its headings" {
   text = "Type\tName\tPriority\tContent\tTTL\tActions\r\n"
     + "MX\t@\t10\tin.mail.example\t1 Hour\tEdit\r\n"
