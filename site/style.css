@@ -37,15 +37,22 @@ h2 { font-size: 1.3rem }
 [role="tabpanel"] { display: grid; grid-template-columns: minmax(0, 1fr); gap: 1.25rem; padding: 0 }
 
 .sheet {
-  --background: var(--sheet);
   padding: 1rem;
   border: 1px solid var(--border);
   border-radius: var(--radius);
   background: var(--sheet);
 }
 
+.sheet :is(tr, th) { --row-background: var(--sheet); background: var(--sheet) }
+
 .mono { font-family: var(--mono); font-size: 0.92em }
+td.mono::before { font-family: var(--font-sans) }
 td.wrap { overflow-wrap: anywhere }
+
+@media (width < 30rem) {
+  [role="tablist"] { gap: 0.7rem }
+  [role="tab"] { gap: 0.2rem; font-size: 0.8rem }
+}
 
 @media print {
   html, body { background: none }

@@ -56,7 +56,8 @@ fn switch(plan: Plan, review: Review) -> Entry {
       ("Switch: replace the records with the settled list", "The name servers stay as they are.")
     :both_hosts => (
       "Switch: update the old host, and change the name servers",
-      "Replace the old host's records with the settled list, NS records included, since some resolvers will keep asking it. Then give the registrar the new name servers.",
+      "Replace the old host's records with the settled list, and point its NS records at the new name servers,"
+        + " since some resolvers will keep asking it. Then give the registrar the new name servers.",
     )
     :new_host_only => (
       "Switch: change the name servers at the registrar",

@@ -1,6 +1,7 @@
 // One difference: what would change, and the choice of what to do about it.
 import icons { Icon }
 import ../dns/record { Topic }
+import ../dns/zone { Zone }
 import ../move/changes { Change }
 import ../move/copying { Subject }
 import ../move/impact
@@ -21,9 +22,7 @@ pub view DifferenceCard(difference: Difference) {
       <span class="verdict end">{status_label(difference.status)}</span>
     </header>
     if @changes.first() is some(first) {
-      <p class="headline">
-        {wording.headline(first, impact.mail_sent_to(@subject, session.comparison.settled))}
-      </p>
+      <Headline difference={difference} change={first}/>
       <Answers difference={difference} topic={first.topic}/>
     }
     if @changes.size > 1 {
@@ -55,6 +54,20 @@ table status_label(status: Status) -> Str {
   :decided(:intended)  => "Intended"
   :decided(:copied)    => "Old record copied"
   :decided(:kept_both) => "Both kept"
+}
+
+view Headline(difference: Difference, change: Change) {
+  is_avoided = impact.is_avoided(difference)
+  zone: read Zone = if is_avoided {
+    session.comparison.new_zone
+  } else {
+    session.comparison.settled
+  }
+
+  <p class="headline" class.muted={is_avoided}>
+    if is_avoided { "Avoided: " }
+    {wording.headline(change, impact.mail_sent_to(difference.subject, zone))}
+  </p>
 }
 
 view Answers(difference: Difference, topic: Topic) {

@@ -10,5 +10,17 @@ aside { display: grid; gap: 0.75rem }
 .progress { display: grid; gap: 0.5rem }
 progress { width: 100% }
 
+/* It appears with the last decision, wherever in the list that was made. */
+footer {
+  position: sticky;
+  bottom: 0;
+  display: flex;
+  flex-wrap: wrap;
+  gap: 0.5rem;
+  justify-content: center;
+  padding: 1.5rem 0 1rem;
+  background: linear-gradient(transparent, var(--paper) 35%);
+}
+
 .group + .group { margin-top: 2rem }
 .group > header { display: flex; flex-wrap: wrap; gap: 0.25rem 1rem; align-items: end; justify-content: space-between }

@@ -5,6 +5,7 @@ import ../move/copying { Subject }
 import ../move/impact { Area }
 import ../move/review { Choice, Difference }
 import ../session
+import ../steps
 import ./difference_card { DifferenceCard }
 import ./flags { Flags }
 import ./forecast { Forecast }
@@ -32,6 +33,7 @@ pub view Differences() {
           <p>"Order, spelling, TTLs and the hosts' own name servers don't count as differences."</p>
         </div>
       }
+      if session.is_ready_to_plan { <footer><Onward/></footer> }
     </div>
   </div>
 }
@@ -46,6 +48,13 @@ view Progress() {
       <progress aria-label="Differences settled" value={@decided} max={@total}></progress>
     </div>
   }
+}
+
+view Onward() {
+  <button on.click={steps.go_to(:settled)}>"See the settled list"</button>
+  <button class="primary" on.click={steps.go_to(:plan)}>
+    "See the plan" <Icon name={icons.arrow_right}/>
+  </button>
 }
 
 view Group(area: Area, differences: [Difference]) {

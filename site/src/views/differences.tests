@@ -29,16 +29,20 @@ test "a mail name that only follows the website is shown moving with it" {
   tab.click("Copy the old record: {mail}")
   expect in_card(tab, mail, ".copied li")[0] == "mail A 203.0.113.10"
   expect in_card(tab, mail, ".verdict") == ["Old record copied"]
+  expect in_card(tab, mail, ".headline")
+    == ["Avoided: Mail for hartleys.example would be delivered to a different server."]
 }
 
 test "settling the example clears its flags, and the decisions outlast a reload" {
   tab = open_example()
-  expect tab.count(css(".flags li")) == 3
+  expect tab.count(css(".flags li")) == 3 and not tab.is_visible("See the plan")
   settle_example(tab)
   tab.reload()
   open_step(tab, "Differences")
   expect tab.is_visible("10 of 10 settled") and tab.count(css(".flags li")) == 0
   expect in_card(tab, "help.hartleys.example", ".verdict") == ["Mended by another copy"]
+  tab.click("See the plan")
+  expect tab.is_visible("The plan for hartleys.example")
 }
 
 test "calling a loop or a dead mail destination intended doesn't clear its flag" {

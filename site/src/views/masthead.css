@@ -17,7 +17,7 @@ h1 {
 h1 :global(svg) { width: 1em; height: 1em; color: var(--new) }
 
 .job { display: flex; flex: 0 1 30rem; flex-wrap: wrap; gap: 0.5rem; align-items: end }
-.job label { flex: 1 1 12rem }
+.job label { flex: 1 1 9rem }
 .job input { font-family: var(--mono) }
 
 @media print { .job { display: none } }

@@ -18,15 +18,26 @@ const max_file_bytes = 1_000_000
 pub view Records() {
   if session.can_compare {
     <Summary/>
-  } else if session.domain is none {
-    <p class="alert">
-      "Enter the domain above, as in example.com, and paste each host's records below."
-    </p>
+  } else {
+    <Welcome/>
   }
   <div class="lists">
     <ListEditor side={:leaving}/>
     <ListEditor side={:arriving}/>
   </div>
+}
+
+view Welcome() {
+  <hgroup class="welcome">
+    if session.domain is not none {
+      <h2>"Paste each host's records"</h2>
+    } else if session.current.domain.is_blank() {
+      <h2>"Enter the domain, and paste each host's records"</h2>
+    } else {
+      <h2>"Enter just the domain, as in example.com"</h2>
+    }
+    <p>"They stay in this browser, and nothing is sent anywhere."</p>
+  </hgroup>
 }
 
 view Summary() {
@@ -94,7 +105,7 @@ view ListEditor(side: Side) {
     <uploads.DropZone on.files={if value.first() is some(file) { open_file(side, file) }}>
       <CodeField
         aria-label="{side.title}'s records"
-        placeholder="Paste a zone file, a table from a control panel, or lines such as:\nwww 3600 A 192.0.2.1"
+        placeholder="Paste a zone file, a table from\na control panel, or lines such as\n\n@    3600  MX  10 mail\nmail 3600  A   192.0.2.1"
         value={edit @text}
         marks={if @is_read { error_marks(@text, @reading) } else { [] }}
       />
@@ -116,7 +127,7 @@ view StylePicker(side: Side, guessed: values.Style) {
     on.change={session.set_style(side, value)}
   >
     <option value="">
-      if @chosen is not none {
+      if @chosen is not none or session.current.list(side).text.is_blank() {
         "Detect the format"
       } else if guessed is :zone_file {
         "Detected: zone file"

@@ -56,6 +56,13 @@ test "a dropped zone file is read, and names its own domain" {
   expect tab.is_visible("That isn't a text file of 1 MB or less.")
 }
 
+test "a web address isn't taken for a domain" {
+  tab = open_tab("/")
+  tab.type("Domain", "https://hartleys.example/")
+  expect tab.texts(css(".welcome h2")) == ["Enter just the domain, as in example.com"]
+  expect tab.count(css(".errors")) == 0
+}
+
 test "two tabs show each other's edits" {
   (first, second) = (open_tab("/"), open_tab("/"))
   first.type("Old host's records", "a 60 A 192.0.2.1")
