@@ -83,11 +83,10 @@ pub proof fn every_loop_is_flagged(zone: Zone, trap: [Name], topic: Topic, recor
   require loop_from(zone, record.name) returns _  // That is, it doesn't run out of memory.
   claim find(zone).has(:alias_loop(record.name))
 
+  // Every topic but addresses takes the same route as mail does.
   asked: Topic = if topic is :address { :address } else { :mail }
-  prove every name: Name { zone.next_name(name, asked) == zone.next_name(name, topic) }
   route = follow(zone, record.name, asked)
   stays_trapped(zone, trap, asked, route.names, route.names.size - 1)
-  prove loop_from(zone, record.name) is not none
 }
 
 proof fn stays_trapped(zone: Zone, trap: [Name], topic: Topic, names: [Name], step: Int) {

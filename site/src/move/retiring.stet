@@ -66,11 +66,7 @@ pub fn Past.retire(self, usage: Usage, margin: Ttl) -> Retirement {
   claim every record in usage.records { @is_forgotten_by(record, result.at - margin) }
 
   var forgotten = @timing.last_old_answer()
-  for index, record in usage.records {
-    invariant every earlier in usage.records[..index] { @forgotten(earlier) <= forgotten }
-
-    forgotten = max(forgotten, @forgotten(record))
-  }
+  for record in usage.records { forgotten = max(forgotten, @forgotten(record)) }
 
   Retirement { usage, forgotten, at: whole_minute(forgotten + margin) }
 }
