@@ -85,8 +85,9 @@ fn dropped_mail_names(review: Review) -> Text {
   })
 
   if dropped.is_empty() { return "" }
-  " Keep the old address of {dropped.map(name => name.text()).join(" and ")} in place until the check"
-    + " below, since a remembered MX record can still send mail there."
+  names = dropped.map(name => name.text()).join(" and ")
+  " A remembered MX record can still send mail to {names}, which will have no address. To be safe,"
+    + " copy that old record across, and remove it in a later move."
 }
 
 fn check(plan: Plan, review: Review) -> Entry {

@@ -49,9 +49,9 @@ test "an address that may be on a machine that stays is pointed out" {
   ]
 }
 
-test "a mail name that's dropped has to outlast its MX record" {
+test "a mail name that's dropped while its MX record may be remembered is pointed out" {
   (old_lines, moved) = ("@ MX 10 mail | mail A 192.0.2.1", "@ MX 10 in.example.")
-  warning = "Keep the old address of mail.example.com in place"
+  warning = "can still send mail to mail.example.com, which will have no address"
   expect entries_for(old_lines, moved, :same_servers)[1].detail.contains(warning)
   expect not entries_for(old_lines, moved + " | mail A 192.0.2.1", :same_servers)[1].detail
     .contains(warning)
