@@ -23,7 +23,8 @@ pub fn Context.owner(self, spelling: Str) -> Name {
 
 // Reads a name that a record leads to.
 fn Context.target(self, spelling: Str) -> Name {
-  is_complete = @style is :panel and spelling.has('.')
+  // An address can't stand for a name. Read as a short one, it's flagged for leading nowhere.
+  is_complete = @style is :panel and spelling.has('.') and addr.parse(spelling) is none
   found = if is_complete { name.parse_complete(spelling) } else { name.parse(spelling, @origin) }
   found else refuse("“{spelling}” isn't a name.")
 }

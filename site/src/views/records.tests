@@ -30,6 +30,12 @@ test "the format can be chosen when the guess is wrong" {
   expect tab.has_text(css(".flags"), "mail.eu.hartleys.example, which has no address")
 }
 
+test "an MX record that names an address is flagged" {
+  tab = open_tab("/")
+  tab.type("New host's records", "@ 60 MX 10 192.0.2.1")
+  expect tab.texts(css(".flags b")) == ["Mail leads nowhere."]
+}
+
 test "starting over asks first if there's work to lose" {
   tab = open_tab("/")
   tab.click("New move")
