@@ -122,3 +122,9 @@ test "no resolver is sent to a server that has gone" (
     }
   }
 }
+
+test "a new SPF policy waits for the name's other TXT records, which are remembered with it" {
+  text = `@ 9h TXT "hello"`
+  plan = plan_for(text, text + ` | @ TXT "v=spf1 a"`, settings(:same_servers, switch: 0))
+  expect listed(plan.past.lowered) == `@ TXT "hello"` and plan.complete == 9 * hour
+}

@@ -102,3 +102,23 @@ test "an empty old list or an unread line is explained" {
   expect open_move("@ A 192.0.2.1 | oops", "")
     .has_text(css(".alert"), "1 line of the records couldn't be read")
 }
+
+test "only the values that one host lacks are picked out, and both are kept only if each has some" {
+  tab = open_move("@ TXT a | @ TXT b | c TXT a", "@ TXT b | @ TXT c | c TXT a | c TXT b")
+  expect in_card(tab, "x.example TXT", ".unmatched") == ["TXT a", "TXT c"]
+  expect tab.is_visible("Keep both: x.example TXT")
+    and not tab.is_visible("Keep both: c.x.example TXT")
+}
+
+test "a name that stops being an alias shows each answer that it loses" {
+  site = "@ A 192.0.2.1 | @ MX 5 in.example"
+  tab = open_move("{site} | www CNAME @", "{site} | www A 192.0.2.2")
+  tab.click(css("summary", text: "Also differs: MX"))
+  expect tab.texts(css("details li")) == ["alias of x.example", "MX 5 in.example", "no answer"]
+}
+
+test "names that a new record cuts off from a wildcard are listed apart" {
+  tab = open_move("* A 192.0.2.1", "* A 192.0.2.1 | key.shop TXT x")
+  expect tab.texts(css("section[aria-label='Names that neither list has'] h3"))
+    == ["shop.x.example", "*.shop.x.example", "*.key.shop.x.example"]
+}

@@ -45,6 +45,11 @@ test "an early switch leaves each server to its own old TTL" {
   tab.press("tab")
   expect schedule(tab).filter(line => line.contains("Retire"))
     == ["Mon 11:15 AM Retire 203.0.113.40", "Tue 10:15 AM Retire 203.0.113.25"]
+  expect tab.texts(css(".retire li"))[..2] == [
+    "203.0.113.40, which served *.preview.hartleys.example",
+    "203.0.113.25, which served shop.hartleys.example",
+  ]
+  expect tab.count(css(".retire li")) == 4
   expect tab.has_text(css(".settings"), "old answers will linger for longer")
   tab.click("Choose the time for me")
   expect schedule(tab)[2] == "Tue 9:15 AM Switch"

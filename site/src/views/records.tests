@@ -76,3 +76,13 @@ test "two tabs show each other's edits" {
   expect second.value("Old host's records") == "a 60 A 192.0.2.1"
   expect first.value("New host's records") == "b 60 A 192.0.2.2"
 }
+
+test "a file doesn't replace a pasted list without asking" {
+  tab = open_tab("/")
+  tab.type("Old host's records", "mine")
+  tab.add_file("zone.txt", "text/plain", "theirs".bytes)
+  tab.drop_files(css(".side-leaving .drop-zone"), ["zone.txt"])
+  expect tab.value("Old host's records") == "mine"
+  tab.click("Replace")
+  expect tab.value("Old host's records") == "theirs"
+}
