@@ -9,7 +9,7 @@ pub type Zone {
   pub readonly names: Set<Name>,
   by_name: Map<Name, List<Record>>,
 }
-  claim every record in @records { @by_name.has(record.name) }
+  claim every record in @records { @by_name.has(record.name) and @names.has(record.name) }
   claim every name, group in @by_name { group == @records.filter(record => record.name == name) }
 
 pub fn Zone.new(domain: Name, records: [Record]) -> Zone {
@@ -43,10 +43,12 @@ fn in_order(records: [Record]) -> List<Record> {
 fn indexed(domain: Name, take records: List<Record>) -> Zone {
   var names = Set.of([copy domain])
   for record in records {
-    for depth in domain.labels.size..=record.name.labels.size {
+    for depth in domain.labels.size..record.name.labels.size {
       names.add(record.name.ancestor(depth))
     }
   }
+
+  for record in records { names.add(record.name) }
 
   by_name = records.group_by(record => record.name)
   Zone { domain: copy domain, records, names, by_name }
