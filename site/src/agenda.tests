@@ -1,15 +1,10 @@
-import ./helpers { zone_of }
-import ./move/review { Decisions }
+import ./helpers { accept_all, zone_of }
+import ./move/plan { Settings }
 import ./move/timing { Handover }
 
 fn entries_for(old_lines: Str, new_lines: Str, handover: Handover) -> List<Entry> {
-  fresh = Review(zone_of(old_lines), zone_of(new_lines), Decisions {})
-  review = Review(
-    fresh.old_zone,
-    fresh.new_zone,
-    fresh.deciding(fresh.differences.map(it => it.subject), :intended),
-  )
-  settings = plan.Settings {
+  review = accept_all(zone_of(old_lines), zone_of(new_lines))
+  settings = Settings {
     start: 0,
     switch: none,
     handover,
@@ -55,4 +50,110 @@ test "a mail name that's dropped while its MX record may be remembered is pointe
   expect entries_for(old_lines, moved, :same_servers)[1].detail.contains(warning)
   expect not entries_for(old_lines, moved + " | mail A 192.0.2.1", :same_servers)[1].detail
     .contains(warning)
+}
+
+const hour = 3600
+const day = 86_400
+
+// The page's own settings, with a start at 09:00 on day 1.
+const usual = Settings {
+  start: 9 * hour,
+  switch: none,
+  handover: :both_hosts,
+  short_ttl: 300,
+  registry_ttl: 2 * day,
+  margin: hour,
+}
+
+const at_once = Settings { ..usual, switch: 9 * hour }
+
+fn from_the_switch(old_lines: Str, new_lines: Str, settings: Settings) -> List<Entry> {
+  review = accept_all(zone_of(old_lines), zone_of(new_lines))
+  entries(plan.make(review, settings) else panic("it's settled"), review)
+    .filter(it => it.phase is not :prepare)
+}
+
+fn schedule(steps: [Entry]) -> List<Text> {
+  steps.map(it => {
+    clock = "{(it.at % day / hour).zero_pad(2)}:{(it.at % hour / 60).zero_pad(2)}"
+    "Day {it.at / day + 1} {clock} {it.title.cut(':').0}"
+  })
+}
+
+const old_site = "@ A 203.0.113.10"
+const new_site = "@ A 198.51.100.7"
+const with_ipv6 = "@ A 198.51.100.7 | @ AAAA 2001:db8::7"
+
+test "a plain move has just the one check" {
+  expect schedule(from_the_switch(old_site, new_site, usual)) == [
+    "Day 1 10:00 Switch",
+    "Day 1 10:05 Check that everything works",
+    "Day 1 11:05 Retire 203.0.113.10",
+    "Day 3 11:00 Close the old DNS service",
+  ]
+}
+
+test "a server that goes while a new record is still spreading gets its own check" {
+  steps = from_the_switch(old_site, with_ipv6, usual)
+  expect schedule(steps) == [
+    "Day 1 10:00 Switch",
+    "Day 1 10:05 Check before switching off",
+    "Day 1 11:05 Retire 203.0.113.10",
+    "Day 2 10:00 Check that everything works",
+    "Day 3 11:00 Close the old DNS service",
+  ]
+  expect steps[1].items == ["example.com"] and steps[1].detail.contains("203.0.113.10")
+}
+
+test "with no margin, the check is at the same minute and is listed first" {
+  expect schedule(from_the_switch(old_site, with_ipv6, Settings { ..usual, margin: 0 })) == [
+    "Day 1 10:00 Switch",
+    "Day 1 10:05 Check before switching off",
+    "Day 1 10:05 Retire 203.0.113.10",
+    "Day 2 10:00 Check that everything works",
+    "Day 3 10:00 Close the old DNS service",
+  ]
+}
+
+test "after an early switch, a check lists only the names of the server that's about to go" {
+  steps = from_the_switch(
+    "{old_site} | shop 1d A 203.0.113.25",
+    "{new_site} | shop A 198.51.100.8",
+    at_once,
+  )
+  expect schedule(steps) == [
+    "Day 1 09:00 Switch",
+    "Day 1 10:00 Check before switching off",
+    "Day 1 11:00 Retire 203.0.113.10",
+    "Day 2 09:00 Check that everything works",
+    "Day 2 10:00 Retire 203.0.113.25",
+    "Day 3 10:00 Close the old DNS service",
+  ]
+  expect steps[1].items == ["example.com"] and not steps[1].detail.contains("203.0.113.25")
+}
+
+test "a DNS service that closes before the last check gets its own, which lists the domain" {
+  steps = from_the_switch(
+    "@ NS ns.old.example. | @ 4h A 203.0.113.10",
+    "@ NS ns.new.example. | {new_site}",
+    Settings { ..usual, handover: :new_host_only },
+  )
+  expect schedule(steps) == [
+    "Day 1 09:00 Switch",
+    "Day 3 10:00 Check before switching off",
+    "Day 3 11:00 Close the old DNS service",
+    "Day 3 14:00 Check that everything works",
+    "Day 3 15:00 Retire 203.0.113.10",
+  ]
+  expect steps[1].items == ["example.com"] and steps[1].detail.contains("the old DNS service")
+}
+
+test "the last check waits for an unchanged MX record that led to a server that's going" {
+  mail = "@ 9h MX 10 @"
+  expect schedule(from_the_switch("{old_site} | {mail}", "{new_site} | {mail}", at_once)) == [
+    "Day 1 09:00 Switch",
+    "Day 1 18:00 Check that everything works",
+    "Day 1 19:00 Retire 203.0.113.10",
+    "Day 3 10:00 Close the old DNS service",
+  ]
 }

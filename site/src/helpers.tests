@@ -3,6 +3,7 @@ import ./dns/answer { Outcome }
 import ./dns/name { Name }
 import ./dns/record { Record }
 import ./dns/zone { Zone }
+import ./move/review { Decisions, Review }
 import ./reading/reader
 
 pub fn domain() -> Name { Name { labels: ["com", "example"] } }
@@ -14,6 +15,12 @@ pub fn zone_of(lines: Str) -> Zone {
   reading = reader.read("$TTL 1h\n" + lines.replace(" | ", "\n"), domain())
   expect reading.errors == []
   Zone(domain(), reading.records)
+}
+
+// Marks every difference as intended.
+pub fn accept_all(old_zone: Zone, new_zone: Zone) -> Review {
+  fresh = Review(old_zone, new_zone, Decisions {})
+  Review(old_zone, new_zone, fresh.deciding(fresh.differences.map(it => it.subject), :intended))
 }
 
 // Writes records as `zone_of` reads them, without their TTLs.

@@ -1,5 +1,5 @@
 import ../dns/answer { Outcome, outcome_of }
-import ../helpers { Line, generated_zone, listed, named, zone_of }
+import ../helpers { Line, accept_all, generated_zone, listed, named, zone_of }
 import ./review { Decisions }
 import ./servers { Server }
 
@@ -15,11 +15,6 @@ fn settings(handover: Handover, switch: Time? = none) -> Settings {
     registry_ttl: 48 * hour,
     margin: hour,
   }
-}
-
-fn accept_all(old_zone: Zone, new_zone: Zone) -> Review {
-  fresh = Review(old_zone, new_zone, Decisions {})
-  Review(old_zone, new_zone, fresh.deciding(fresh.differences.map(it => it.subject), :intended))
 }
 
 fn plan_for(old_lines: Str, new_lines: Str, chosen: Settings) -> Plan {
