@@ -1,4 +1,5 @@
-import ./helpers { accept_all, zone_of }
+import ./dns/record { Ttl }
+import ./helpers { Line, accept_all, generated_zone, zone_of }
 import ./move/plan { Settings }
 import ./move/timing { Handover }
 
@@ -156,4 +157,53 @@ test "the last check waits for an unchanged MX record that led to a server that'
     "Day 1 19:00 Retire 203.0.113.10",
     "Day 3 10:00 Close the old DNS service",
   ]
+}
+
+table Margin | seconds: Ttl {
+  zero       | 0
+  short      | 900
+  long       | 604_800
+}
+
+data Timetable { handover: Handover, switch_hours: u8?, margin: Margin }
+
+fn Timetable.settings(self) -> Settings {
+  Settings {
+    ..usual,
+    handover: @handover,
+    switch: @switch_hours.map(hours => Int(hours) * hour),
+    margin: @margin.seconds,
+  }
+}
+
+// Whether the step has the technician look at these names before `what` is switched off.
+fn Entry.checks(self, what: Str, names: [Text]) -> Bool {
+  @title == "Check that everything works"
+    or (@phase is :check and @detail.contains(what) and names.all(name => @items.has(name)))
+}
+
+test "nothing is switched off until it's been checked, once the answers that led to it expired" (
+  old_lines: List<Line>,
+  new_lines: List<Line>,
+  timetable: Timetable,
+) {
+  review = accept_all(generated_zone(old_lines), generated_zone(new_lines))
+  made = plan.make(review, timetable.settings()) else panic("it's settled")
+  steps = entries(made, review)
+  for retirement in made.retirements {
+    (server, records) = (retirement.usage.server.text(), retirement.usage.records)
+    retired = steps.find_where(step => step.items.any(item => item.starts_with("{server}, which")))
+      else panic("each retirement is a step")
+    expect steps[..retired].any(step => {
+      step.checks(server, records.map(it => it.name.text()))
+        and records.all(record => made.past.forgotten(record) <= step.at)
+    })
+  }
+
+  if steps.find_where(step => step.title == "Close the old DNS service") is some(closed) {
+    expect steps[..closed].any(step => {
+      step.checks("the old DNS service", ["example.com"])
+        and made.past.timing.last_old_answer() <= step.at
+    })
+  }
 }
