@@ -14,10 +14,14 @@ pub type Phase = prepare | switch | check | retire
 pub data Entry { at: Int, phase: Phase, title: Text, detail: Text, items: List<Text> = [] }
 
 pub fn entries(plan: Plan, review: Review) -> List<Entry> {
+  shutdowns = retirements(plan) + closing(plan)
+  early = Set.of(shutdowns.map(entry => entry.at)).keys().filter(at => at < plan.complete)
+
+  // Entries that are due at the same minute stay in this order.
   all = preparations(plan)
-    + [switch(plan, review), check(plan, review)]
-    + retirements(plan)
-    + closing(plan)
+    + [switch(plan, review), last_check(plan, review)]
+    + early.map(at => early_check(plan, at))
+    + shutdowns
   all.sorted_by(entry => entry.at)
 }
 
@@ -90,7 +94,7 @@ fn dropped_mail_names(review: Review) -> Text {
     + " copy that old record across, and remove it in a later move."
 }
 
-fn check(plan: Plan, review: Review) -> Entry {
+fn last_check(plan: Plan, review: Review) -> Entry {
   has_mail = review.settled.records.any(record => record.value.kind is :mx)
   Entry {
     at: plan.complete,
@@ -98,6 +102,26 @@ fn check(plan: Plan, review: Review) -> Entry {
     title: "Check that everything works",
     detail: "Every old answer has expired by now. Open the website"
       + (if has_mail { ", and send mail to and from the domain." } else { "." }),
+  }
+}
+
+// The check for all that's switched off at `due`. Other old answers may still be remembered then.
+fn early_check(plan: Plan, due: Int) -> Entry {
+  usages = plan.retirements.filter(it => it.at == due).map(it => copy it.usage)
+  var going = usages.map(usage => usage.server.text())
+  var names = usages.flat_map(usage => users(usage))
+  if plan.dns_closes == due {
+    going.push("the old DNS service")
+    names.push(plan.past.zone.domain.text())
+  }
+
+  Entry {
+    at: due - plan.margin,
+    phase: :check,
+    title: "Check before switching off",
+    detail: "You're about to switch off {going.join(", ")}. The answers that led there have expired, so"
+      + " check that each of these names works, unless you meant to drop it.",
+    items: Set.of(names).keys(),
   }
 }
 
@@ -145,11 +169,15 @@ fn closing(plan: Plan) -> List<Entry> {
   ]
 }
 
+// The names that send people to a server.
+fn users(usage: Usage) -> List<Text> {
+  Set.of(usage.records.map(record => record.name.text())).keys()
+}
+
 const max_users = 4
 
-// The names that send people to a server.
 fn users_text(usage: Usage) -> Text {
-  names = Set.of(usage.records.map(record => record.name.text())).keys()
+  names = users(usage)
   shown = names.first_items(max_users).join(", ")
   if names.size > max_users { "{shown} and {names.size - max_users} more" } else { shown }
 }

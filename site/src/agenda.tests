@@ -32,6 +32,7 @@ expect titles(:same_servers) == [
 expect titles(:new_host_only) == [
   (0, "Load the settled list at the new host"),
   (0, "Switch: change the name servers at the registrar"),
+  (10_800, "Check before switching off"),
   (10_800, "Close the old DNS service"),
   (14_400, "Check that everything works"),
   (14_400, "Retire 192.0.2.1"),
@@ -156,6 +157,35 @@ test "the last check waits for an unchanged MX record that led to a server that'
     "Day 1 18:00 Check that everything works",
     "Day 1 19:00 Retire 203.0.113.10",
     "Day 3 10:00 Close the old DNS service",
+  ]
+}
+
+test "steps that are due at the same minute share a check, which lists all of their names once" {
+  aliases = ["a", "b", "c", "d", "e"].map(name => "{name} CNAME shop").join(" | ")
+  steps = from_the_switch(
+    "@ NS ns.old.example. | shop A 192.0.2.1 | shop A 192.0.2.2 | {aliases}",
+    with_ipv6,
+    Settings { ..at_once, registry_ttl: hour },
+  )
+  expect schedule(steps) == [
+    "Day 1 09:00 Switch",
+    "Day 1 10:00 Check before switching off",
+    "Day 1 11:00 Retire 2 old servers",
+    "Day 1 11:00 Close the old DNS service",
+    "Day 2 09:00 Check that everything works",
+  ]
+  expect steps[1].detail.contains("switch off 192.0.2.1, 192.0.2.2, the old DNS service.")
+  expect steps[1].items
+    == ["a", "b", "c", "d", "e", "shop"].map(name => "{name}.example.com") + ["example.com"]
+}
+
+test "a step that's due at the very minute of the last check follows it, and has no other" {
+  soa = "@ SOA a b 1 1 1 1 1h"
+  settings = Settings { ..usual, handover: :same_servers, short_ttl: 2700, margin: 900 }
+  expect schedule(from_the_switch("{soa} | {old_site}", with_ipv6, settings)) == [
+    "Day 1 10:00 Switch",
+    "Day 1 11:00 Check that everything works",
+    "Day 1 11:00 Retire 203.0.113.10",
   ]
 }
 

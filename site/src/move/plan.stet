@@ -29,24 +29,28 @@ pub data Plan {
   past: Past,
   // When the TTLs from before the lowering have all run out.
   ready: Int,
-  // When every resolver gives the settled answers.
+  // When the answers that changed, and those that led to a server that's going, have all expired.
   complete: Int,
   retirements: List<Retirement>,
   // The old servers that have to stay on, with the records that still need them.
   survivors: List<Usage>,
   // When the old DNS service can be closed, if it's being left.
   dns_closes: Int?,
+  // The wait that was added to each retirement, and to closing the DNS service.
+  margin: Ttl,
 }
 
 pub fn make(review: Review, settings: Settings) -> Plan? {
   claim (result is none) == not review.is_settled()
 
   // No server goes until every old record that leads to it is forgotten, with the margin to spare.
+  // Nor does the last check come sooner, since it stands for every server that goes after it.
   claim if result is some(plan) {
     every retirement in plan.retirements {
       every record in review.old_zone.records {
         if behind(record, review.old_zone).has(retirement.usage.server) {
           plan.past.is_forgotten_by(record, retirement.at - settings.margin)
+            and plan.past.is_forgotten_by(record, plan.complete)
         }
       }
     }
@@ -65,21 +69,25 @@ pub fn make(review: Review, settings: Settings) -> Plan? {
     closing >= plan.past.timing.name_servers_forgotten() + settings.margin
   }
 
-  claim if result is some(plan) { follows(plan.past, review.old_zone, settings) }
+  claim if result is some(plan) {
+    follows(plan.past, review.old_zone, settings) and plan.margin == settings.margin
+  }
 
   if not review.is_settled() { return none }
   usages = retiring.usages(review.old_zone)
   leaving = usages.filter(usage => still_needed(usage, review, settings).is_empty())
   past = prepare(review, leaving, settings)
   closing = whole_minute(past.timing.name_servers_forgotten() + settings.margin)
+  retirements = leaving.map(usage => past.retire(usage, settings.margin))
   Plan {
     ready: ready_time(past.lowered, past.zone, settings),
-    complete: whole_minute(completion(review.changes, past)),
-    retirements: leaving.map(usage => past.retire(usage, settings.margin)),
+    complete: whole_minute(completion(review.changes, retirements, past)),
+    retirements,
     survivors: usages
       .map(usage => Usage { ..usage, records: still_needed(usage, review, settings) })
       .filter(usage => not usage.records.is_empty()),
     dns_closes: if settings.handover is :same_servers { none } else { closing },
+    margin: settings.margin,
     past,
   }
 }
@@ -152,8 +160,9 @@ fn records_behind(change: Change, zone: Zone) -> List<Record> {
     + zone.records_for(answer.route.end()).filter(record => is_text and record.value.kind is :txt)
 }
 
-fn completion(changes: [Change], past: Past) -> Int {
+fn completion(changes: [Change], retirements: [Retirement], past: Past) -> Int {
   var latest = past.timing.last_old_answer()
+  for retirement in retirements { latest = max(latest, retirement.forgotten) }
   for change in changes {
     held = records_behind(change, past.zone)
     for record in held { latest = max(latest, past.forgotten(record)) }

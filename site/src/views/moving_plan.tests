@@ -60,8 +60,12 @@ test "each setting moves the times that depend on it" {
   tab.type("Lower TTLs to", "30 min")
   tab.type("Safety margin", "None")
   tab.type("The registry's TTL", "1 h")
-  expect schedule(tab)[3] == "Tue 9:45 AM Retire 2 old servers"
-  expect schedule(tab)[5] == "Wed 9:15 AM Close the old DNS service"
+  expect schedule(tab)[3..] == [
+    "Tue 9:45 AM Check before switching off",
+    "Tue 9:45 AM Retire 2 old servers",
+    "Tue 10:15 AM Check that everything works",
+    "Wed 9:15 AM Close the old DNS service",
+  ]
 
   // That's an hour for the registry, a day for the old NS records, and then each record's own TTL.
   tab.click("They change, and I can't edit the old host's records")

@@ -1,4 +1,4 @@
-import test_tabs { open_blank_tab }
+import test_tabs { css, open_blank_tab }
 import ./driver { open_move, open_plan, open_step }
 
 with test_tabs
@@ -31,4 +31,29 @@ test "the calendar has an event for each step, and each says what must stay on" 
     "20270302T101500Z", "20270302T102000Z", "20270304T101500Z",
   ]
   expect lines.count(line => line.contains("Don't switch off: 203.0.113.10 ")) == 6
+}
+
+test "the page, the checklist and the calendar all have a check before switching off" {
+  tab = open_move("@ 1h A 192.0.2.1", "@ A 192.0.2.2 | @ AAAA 2001:db8::7")
+  tab.click("This is intended: x.example Address")
+  open_step(tab, "Plan")
+  detail = "You're about to switch off 192.0.2.1. The answers that led there have expired, so"
+    + " check that each of these names works, unless you meant to drop it."
+  expect tab.texts(css(".entry h3"))[3..6]
+    == ["Check before switching off", "Retire 192.0.2.1", "Check that everything works"]
+  expect tab.texts(css(".check p"))[0] == detail and tab.texts(css(".check li")) == ["x.example"]
+
+  tab.click("Copy as a checklist")
+  expect (tab.copied() else "").replace("\u{202f}", " ")
+    .contains("Mar 1, 2027, 10:20 AM UTC\n[ ] Check before switching off\n{detail}\n- x.example\n")
+
+  tab.click("Add to a calendar")
+  [file] = tab.downloads() else panic("one file is downloaded")
+  event = [
+    "DTSTART:20270301T102000Z",
+    "DURATION:PT15M",
+    "SUMMARY:Check before switching off (x.example)",
+    "DESCRIPTION:" + detail.replace(",", `\,`) + `\n- x.example`,
+  ]
+  expect file.body.utf8_lossy().replace("\r\n ", "").contains(event.join("\r\n"))
 }
