@@ -95,6 +95,15 @@ test "a plain move has just the one check" {
   ]
 }
 
+test "a dropped name doesn't hold the last check back" {
+  expect schedule(from_the_switch("{old_site} | ftp A 203.0.113.10", new_site, usual)) == [
+    "Day 1 10:00 Switch",
+    "Day 1 10:05 Check that everything works",
+    "Day 1 11:05 Retire 203.0.113.10",
+    "Day 3 11:00 Close the old DNS service",
+  ]
+}
+
 test "a server that goes while a new record is still spreading gets its own check" {
   steps = from_the_switch(old_site, with_ipv6, usual)
   expect schedule(steps) == [
