@@ -52,7 +52,7 @@ pub table Place      | spelling: Str {
 }
 
 pub type Target = inside(Place) | unlisted | elsewhere
-pub type Data = address(Bool) | cname(Target) | alias(Target) | mx(Target) | text(Bool) | ns(Target)
+pub type Data = address(Bool) | ipv6 | cname(Target) | alias(Target) | mx(Target) | text(Bool) | ns(Target)
 
 pub type Lifetime = short | hour | week
 pub data Line { place: Place, lifetime: Lifetime, data: Data }
@@ -74,6 +74,7 @@ pub fn Line.written(self) -> Text {
 
   value: Text = match @data {
     :address(is_first) => if is_first { "A 192.0.2.1" } else { "A 192.0.2.2" }
+    :ipv6 => "AAAA 2001:db8::1"
     :cname(target) => "CNAME {target.spelling()}"
     :alias(target) => "ALIAS {target.spelling()}"
     :mx(target) => "MX 10 {target.spelling()}"

@@ -1,5 +1,7 @@
 import ../dns/answer { Outcome, outcome_of }
-import ../helpers { Line, accept_all, generated_zone, listed, named, zone_of }
+import ../dns/name { Name }
+import ../dns/record { Kind, Topic }
+import ../helpers { Line, accept_all, domain, generated_zone, listed, named, zone_of }
 import ./review { Decisions }
 import ./servers { Server }
 
@@ -77,6 +79,14 @@ test "a new name isn't seen everywhere until its absence is forgotten" {
   expect plan_for("", new_site, settings(:same_servers)).complete == 24 * hour
 }
 
+test "an answer that goes away waits for its own old records, and for no others" {
+  kept = "@ 1w A 192.0.2.1"
+  dropped =
+    each("ftp 2h A 192.0.2.1", "ftp 2h CNAME far.example.", "@ 2h MX 10 @", "@ 2h TXT hello")
+  expect plan_for("{kept} | {dropped}", kept, settings(:same_servers, switch: 0)).complete
+    == 2 * hour
+}
+
 test "seconds are rounded up" {
   expect plan_for("@ 61 A 192.0.2.1", "", settings(:same_servers)).times()
     == [("192.0.2.1", hour + 2 * minute)]
@@ -122,4 +132,44 @@ test "a new SPF policy waits for the name's other TXT records, which are remembe
   text = `@ 9h TXT "hello"`
   plan = plan_for(text, text + ` | @ TXT "v=spf1 a"`, settings(:same_servers, switch: 0))
   expect listed(plan.past.lowered) == `@ TXT "hello"` and plan.complete == 9 * hour
+}
+
+// What a resolver is told. It asks for one kind of record at a time, and knows nothing of topics.
+fn reply(zone: Zone, name: Name, kind: Kind) -> Outcome {
+  topics: List<Topic> = match kind {
+    :mx => [:mail]
+    :txt => [:text, :sender_policy]
+    else => [:address]
+  }
+
+  outcomes = topics.map(topic => outcome_of(zone, name, topic))
+  if outcomes[0] is not :nothing | :found(_) { return outcomes[0] }
+  values = outcomes.flat_map(it => it.values().filter(value => value.kind == kind))
+  if values.is_empty() { :nothing } else { :found(values) }
+}
+
+const month = 30 * 24 * hour
+
+// "No such record" outlasts every record here, so it's plain when the plan has waited for it.
+test "the last check waits for \"no such record\" when an answer is new, and only then" (
+  kept: List<Line>,
+  dropped: List<Line>,
+  added: List<Line>,
+) {
+  soa = zone_of("@ {month} SOA a b 1 1 1 1 {month}").records
+  old_zone = Zone(domain(), generated_zone(kept + dropped).records + soa)
+  review = accept_all(old_zone, generated_zone(kept + added))
+  plan = make(review, settings(:same_servers, switch: 0)) else panic("it's settled")
+
+  var may_be_new = false
+  for name in review.asked {
+    for kind in [Kind.a, Kind.aaaa, Kind.mx, Kind.txt] {
+      (before, after) = (reply(old_zone, name, kind), reply(review.settled, name, kind))
+      if before == after or after is :nothing { continue }
+      if before is :nothing { expect plan.complete >= month }
+      if (before, after) is not (:found(_), :found(_)) { may_be_new = true }
+    }
+  }
+
+  expect may_be_new or plan.complete < month
 }
