@@ -176,6 +176,7 @@ fn completion(changes: [Change], retirements: [Retirement], past: Past) -> Int {
 
 // Whether the old host said "there's no such record" to a question that now gets some other answer.
 fn was_absent(change: Change, held: [Record]) -> Bool {
+  if change.after is :nothing { return false }
   if change.before is :nothing { return held.all(record => record.value.kind is not :txt) }
   :found(before) = change.before else return false
   :found(after) = change.after else return true
