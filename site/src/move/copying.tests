@@ -63,3 +63,8 @@ test "a wildcard's alias or delegation isn't written beside a copied record" {
   expect restored("shop A 192.0.2.1", wildcard, [part("shop", :address)])
     == "{wildcard} | shop A 192.0.2.1"
 }
+
+test "an address that a wildcard's delegation hid isn't given to the name server that's copied" {
+  expect restored("* NS ns1 | * A 192.0.2.1", "ns1 A 192.0.2.2", [whole("ns1")])
+    == "ns1 NS ns1.example.com."
+}
