@@ -70,8 +70,13 @@ fn Subject.is_astray(self, old_zone: Zone, zone: Zone) -> Bool {
 
 // The records that speak for a name, under that name even if they're a wildcard's.
 fn spelled_out(zone: Zone, name: Name) -> List<Record> {
-  is_below_cut = zone.delegation_of(name) is some(cut) and name.is_within(cut)
+  delegation = zone.delegation_of(name)
+  is_below_cut = delegation is some(cut) and name.is_within(cut)
+
+  // A wildcard's delegation hides its addresses, which would show under a name server's own name.
+  hides_addresses = delegation is not none and not is_below_cut
   zone.written_at(if is_below_cut { name } else { zone.source_of(name) })
+    .filter(record => not (hides_addresses and record.value.kind is :a | :aaaa))
     .map(record => Record { ..record, name })
 }
 
