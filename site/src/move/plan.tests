@@ -79,6 +79,13 @@ test "a new name isn't seen everywhere until its absence is forgotten" {
   expect plan_for("", new_site, settings(:same_servers)).complete == 24 * hour
 }
 
+test "an ALIAS to another domain may have had no address of the kind that takes its place" {
+  at_once = settings(:same_servers, switch: 0)
+  expect plan_for("www ALIAS far.example.", "www AAAA ::1", at_once).complete == 24 * hour
+  expect plan_for("www CNAME far.example.", "www AAAA ::1", at_once).complete == hour
+  expect plan_for("www ALIAS far.example.", "", at_once).complete == hour
+}
+
 test "an answer that goes away waits for its own old records, and for no others" {
   kept = "@ 1w A 192.0.2.1"
   dropped =
