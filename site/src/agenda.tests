@@ -1,5 +1,6 @@
-import ./dns/record { Ttl }
-import ./helpers { Line, accept_all, generated_zone, zone_of }
+import ./dns/answer { ask }
+import ./dns/record { Topic, Ttl }
+import ./helpers { Line, accept_all, generated_zone, named, zone_of }
 import ./move/plan { Settings }
 import ./move/timing { Handover }
 
@@ -259,5 +260,32 @@ test "nothing is switched off until it's been checked, once the answers that led
       step.checks("the old DNS service", ["example.com"])
         and made.past.timing.last_old_answer() <= step.at
     })
+  }
+}
+
+// This plays a resolver that holds on to an old record for as long as it may, and asks afresh for
+// the rest. "No such record" is tested in move/plan.tests.
+test "the plan never says that every old answer has expired while one could be remembered" (
+  kept: List<Line>,
+  dropped: List<Line>,
+  added: List<Line>,
+  timetable: Timetable,
+) {
+  review = accept_all(generated_zone(kept + dropped), generated_zone(kept + added))
+  made = plan.make(review, timetable.settings()) else panic("it's settled")
+  for step in entries(made, review).filter(it => it.detail.contains(all_clear)) {
+    for spelling in ["@", "www", "mail", "x", "a.www", "x.www", "a.b"] {
+      for topic in [Topic.address, Topic.mail, Topic.text, Topic.sender_policy] {
+        answer = ask(review.old_zone, named(spelling), topic)
+        settled = outcome_of(review.settled, named(spelling), topic)
+        for record in answer.aliases + answer.records {
+          if made.past.forgotten(record) <= step.at { continue }
+          expect answer.outcome == settled
+          if record == answer.aliases.first() and record.value.redirect(:mail) is some(target) {
+            expect outcome_of(review.settled, target, topic) == settled
+          }
+        }
+      }
+    }
   }
 }

@@ -155,6 +155,14 @@ fn reply(zone: Zone, name: Name, kind: Kind) -> Outcome {
   if values.is_empty() { :nothing } else { :found(values) }
 }
 
+// Whether the host fetches the addresses from other servers itself, and so may have found none.
+fn is_looked_up(zone: Zone, name: Name, kind: Kind) -> Bool {
+  answer = ask(zone, name, :address)
+  kind is :a | :aaaa
+    and answer.outcome is :outside(_) | :delegated(_, _)
+    and answer.aliases.any(record => record.value.kind is :alias)
+}
+
 const month = 30 * 24 * hour
 
 // "No such record" outlasts every record here, so it's plain when the plan has waited for it.
@@ -173,7 +181,7 @@ test "the last check waits for \"no such record\" when an answer is new, and onl
     for kind in [Kind.a, Kind.aaaa, Kind.mx, Kind.txt] {
       (before, after) = (reply(old_zone, name, kind), reply(review.settled, name, kind))
       if before == after or after is :nothing { continue }
-      if before is :nothing { expect plan.complete >= month }
+      if before is :nothing or is_looked_up(old_zone, name, kind) { expect plan.complete >= month }
       if (before, after) is not (:found(_), :found(_)) { may_be_new = true }
     }
   }
