@@ -174,11 +174,12 @@ fn completion(changes: [Change], retirements: [Retirement], past: Past) -> Int {
   latest
 }
 
-// Whether the old host said "there's no such record" to a question that now gets some other answer.
+// Whether the old host may have said "there's no such record" to a question that now gets some
+// other answer. A host looks an ALIAS up itself, and says that if the target lacks an address.
 fn was_absent(change: Change, held: [Record]) -> Bool {
   if change.after is :nothing { return false }
   if change.before is :nothing { return held.all(record => record.value.kind is not :txt) }
-  :found(before) = change.before else return false
+  :found(before) = change.before else return held.any(record => record.value.kind is :alias)
   :found(after) = change.after else return true
   after.any(value => before.all(other => other.kind != value.kind))
 }

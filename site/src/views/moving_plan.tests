@@ -31,6 +31,7 @@ test "the example's plan waits out the shop's day-long TTL, and keeps the mail's
     "www CNAME, now 14400",
   ]
   expect tab.texts(css(".switch li")) == ["a.newhost.example", "b.newhost.example"]
+  expect tab.texts(css(".check li")) == ["mail.hartleys.example, for up to 3 h more"]
   expect tab.texts(css(".survivors li")) == [
     "203.0.113.10 is still used by mail.hartleys.example",
     "hartleys.desk.example is still used by support.hartleys.example",
