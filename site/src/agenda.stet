@@ -10,24 +10,52 @@ import ./move/servers { served_ttl }
 import ./move/timing { whole_minute }
 import ./wording { duration_text }
 
+// Steps that are due at the same minute are taken in this order.
 pub type Phase = prepare | switch | check | retire
 
 // `at` is in seconds since 1970.
 pub data Entry { at: Int, phase: Phase, title: Text, detail: Text, items: List<Text> = [] }
 
 pub fn entries(plan: Plan, review: Review) -> List<Entry> {
-  shutdowns = retirements(plan) + closing(plan)
-  early = Set.of(shutdowns.map(entry => entry.at)).keys().filter(at => at < plan.complete)
+  // Above each step that switches something off, there's a check that's due one margin sooner, or
+  // else the last check.
+  claim every index, step in result {
+    if step.phase is :retire {
+      due = check_time(plan, step.at)
+      any earlier in 0..index {
+        result[earlier].phase is :check and result[earlier].at == due
+      }
+    }
+  }
 
-  // Entries that are due at the same minute stay in this order.
-  all = preparations(plan)
-    + [switch(plan, review), last_check(plan, review)]
-    + early.map(at => early_check(plan, at))
-    + shutdowns
-  all.sorted_by(entry => entry.at)
+  shutdowns = retirements(plan) + closing(plan)
+  checks = checks_for(shutdowns, plan, review)
+  var all = preparations(plan) + [switch(plan, review)] + checks + shutdowns
+  prove every step in all {
+    if step.phase is :retire {
+      any check in all {
+        check.phase is :check and check.at == check_time(plan, step.at)
+      }
+    }
+  }
+
+  all.sort_with((a, b) => a.is_before(b))
+  prove is_strict_weak_order(all, (a, b) => a.is_before(b))
+  prove all.sorted((a, b) => a.is_before(b))
+  all
+}
+
+spec fn check_time(plan: Plan, due: Int) -> Int {
+  if due < plan.complete { due - plan.margin } else { plan.complete }
+}
+
+fn Entry.is_before(self, other: Entry) -> Bool {
+  if @at == other.at { Int(@phase) < Int(other.phase) } else { @at < other.at }
 }
 
 fn preparations(plan: Plan) -> List<Entry> {
+  claim every entry in result { entry.phase is :prepare }
+
   (timing, zone) = (plan.past.timing, plan.past.zone)
   var found = List<Entry>()
   if not plan.past.lowered.is_empty() {
@@ -56,6 +84,8 @@ fn preparations(plan: Plan) -> List<Entry> {
 }
 
 fn switch(plan: Plan, review: Review) -> Entry {
+  claim result.phase is :switch
+
   timing = plan.past.timing
   (title, detail) = match timing.handover {
     :same_servers =>
@@ -96,7 +126,26 @@ fn dropped_mail_names(review: Review) -> Text {
     + " copy that old record across, and remove it in a later move."
 }
 
+// Steps that come before the last check get one of their own, which those at the same minute share.
+fn checks_for(shutdowns: [Entry], plan: Plan, review: Review) -> List<Entry> {
+  claim every check in result { check.phase is :check }
+  claim every step in shutdowns {
+    any check in result { check.at == check_time(plan, step.at) }
+  }
+
+  var checks: List<Entry> = [last_check(plan, review)]
+  for step in shutdowns {
+    if step.at < plan.complete and not checks.any(check => check.at == step.at - plan.margin) {
+      checks.push(early_check(plan, step.at))
+    }
+  }
+
+  checks
+}
+
 fn last_check(plan: Plan, review: Review) -> Entry {
+  claim result.phase is :check and result.at == plan.complete
+
   has_mail = review.settled.records.any(record => record.value.kind is :mx)
   strays = stray_aliases(plan, review)
   expired = if strays.is_empty() {
@@ -135,6 +184,8 @@ fn stray_aliases(plan: Plan, review: Review) -> List<Record> {
 
 // The check for all that's switched off at `due`. Other old answers may still be remembered then.
 fn early_check(plan: Plan, due: Int) -> Entry {
+  claim result.phase is :check and result.at == due - plan.margin
+
   usages = plan.retirements.filter(it => it.at == due).map(it => copy it.usage)
   var going = usages.map(usage => usage.server.text())
   var names = usages.flat_map(usage => users(usage))

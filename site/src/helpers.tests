@@ -52,7 +52,15 @@ pub table Place      | spelling: Str {
 }
 
 pub type Target = inside(Place) | unlisted | elsewhere
-pub type Data = address(Bool) | ipv6 | cname(Target) | alias(Target) | mx(Target) | text(Bool) | ns(Target)
+
+pub type Data =
+  | address(Bool)
+  | ipv6
+  | cname(Target)
+  | alias(Target)
+  | mx(Target)
+  | text(Bool)
+  | ns(Target)
 
 pub type Lifetime = short | hour | week
 pub data Line { place: Place, lifetime: Lifetime, data: Data }

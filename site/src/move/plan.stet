@@ -161,6 +161,8 @@ fn records_behind(change: Change, zone: Zone) -> List<Record> {
 }
 
 fn completion(changes: [Change], retirements: [Retirement], past: Past) -> Int {
+  claim every retirement in retirements { result >= retirement.forgotten }
+
   var latest = past.timing.last_old_answer()
   for retirement in retirements { latest = max(latest, retirement.forgotten) }
   for change in changes {

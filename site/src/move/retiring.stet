@@ -64,6 +64,11 @@ pub fn Past.forgotten(self, record: Record) -> Int {
 pub fn Past.retire(self, usage: Usage, margin: Ttl) -> Retirement {
   claim result.usage == usage
   claim every record in usage.records { @is_forgotten_by(record, result.at - margin) }
+  claim every record in usage.records {
+    every time: Int {
+      if time >= result.forgotten { @is_forgotten_by(record, time) }
+    }
+  }
 
   var forgotten = @timing.last_old_answer()
   for record in usage.records { forgotten = max(forgotten, @forgotten(record)) }
