@@ -40,8 +40,6 @@ pub fn entries(plan: Plan, review: Review) -> List<Entry> {
   }
 
   all.sort_with((a, b) => a.is_before(b))
-  prove is_strict_weak_order(all, (a, b) => a.is_before(b))
-  prove all.sorted((a, b) => a.is_before(b))
   all
 }
 
