@@ -201,17 +201,17 @@ test "a step that's due at the very minute of the last check follows it, and has
 
 const all_clear = "Every old answer has expired"
 
-test "the last check names an alias that's still remembered, if it now leads somewhere else" {
+test "the last check waits for an old alias, if it now leads somewhere else" {
   (ftp, written_out) = ("ftp A 192.0.2.1", "www A 192.0.2.1")
-  check = from_the_switch("www 9h CNAME ftp | {ftp}", written_out, usual)[1]
-  expect schedule([check]) == ["Day 1 10:05 Check that everything works"]
-  expect not check.detail.contains(all_clear)
-  expect check.items == ["www.example.com, for up to 8 h 55 min more"]
+  stray = from_the_switch("www 9h CNAME ftp | {ftp}", written_out, usual)[1]
+  expect schedule([stray]) == ["Day 1 18:05 Check that everything works"]
 
-  // One that has expired doesn't matter, and nor does one that still leads to the same answer.
-  expired = from_the_switch("www 5m CNAME ftp | {ftp}", written_out, usual)[1]
+  // One with a short TTL holds nothing up, and nor does one that still leads to the same answer.
+  short = from_the_switch("www 5m CNAME ftp | {ftp}", written_out, usual)[1]
   harmless = from_the_switch("www 9h CNAME ftp | {ftp}", "{written_out} | {ftp}", usual)[1]
-  expect [expired, harmless].all(it => it.detail.contains(all_clear) and it.items == [])
+  expect schedule([short, harmless])
+    == ["Day 1 10:05 Check that everything works", "Day 1 10:00 Check that everything works"]
+  expect [stray, short, harmless].all(it => it.detail.contains(all_clear) and it.items == [])
 }
 
 table Margin | seconds: Ttl {

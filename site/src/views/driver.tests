@@ -3,11 +3,11 @@ import test_tabs { BrowserTab, css, open_tab }
 
 pub fn open_step(tab: BrowserTab, label: Str) { tab.click(css(".step-name", text: label)) }
 
-// Opens the page with these lists for x.example, which have a "|" between their lines.
-pub fn open_move(old_lines: Str, new_lines: Str) -> BrowserTab {
+// Opens the page with these lists, which have a "|" between their lines.
+pub fn open_move(old_lines: Str, new_lines: Str, domain: Str = "x.example") -> BrowserTab {
   tab = open_tab("/")
   tab.resize(1280, 4000)
-  tab.type("Domain", "x.example")
+  tab.type("Domain", domain)
   tab.type("Old host's records", old_lines.replace(" | ", "\n"))
   tab.type("New host's records", new_lines.replace(" | ", "\n"))
   open_step(tab, "Differences")

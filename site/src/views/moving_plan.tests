@@ -26,12 +26,13 @@ test "the example's plan waits out the shop's day-long TTL, and keeps the mail's
   expect tab.texts(css(".prepare li")) == [
     "@ A, now 14400",
     "@ TXT, now 14400",
+    "mail CNAME, now 14400",
     "*.preview A, now 3600",
     "shop A, now 86400",
     "www CNAME, now 14400",
   ]
   expect tab.texts(css(".switch li")) == ["a.newhost.example", "b.newhost.example"]
-  expect tab.texts(css(".check li")) == ["mail.hartleys.example, for up to 3 h more"]
+  expect tab.texts(css(".check li")) == []
   expect tab.texts(css(".survivors li")) == [
     "203.0.113.10 is still used by mail.hartleys.example",
     "hartleys.desk.example is still used by support.hartleys.example",
@@ -111,4 +112,143 @@ test "a plan still shows its flags, and warns of DNSSEC if the name servers chan
   expect tab.has_text(css("main"), "DNSSEC")
   tab.click("They stay the same")
   expect not tab.has_text(css("main"), "DNSSEC")
+}
+
+// The website moves, and the old record is copied for the name that's to stay behind.
+fn open_leaving_behind(name: Str, old_lines: Str, new_lines: Str) -> BrowserTab {
+  tab = open_move(old_lines, new_lines, domain: "acme.example")
+  tab.click("Copy the old record: {name}.acme.example")
+  tab.click("This is intended: acme.example Address")
+  start_at_nine(tab)
+  tab
+}
+
+fn start_at_nine(tab: BrowserTab) {
+  open_step(tab, "Plan")
+  tab.type("Start", "2027-03-01T09:00")
+  tab.press("tab")
+}
+
+// The chart has to agree with the last check, which gives the all-clear and lists no names.
+fn expect_all_clear(tab: BrowserTab, time: Str) {
+  expect tab.texts(css(".new .ends")).map(text => text.replace("\u{202f}", " ")) == [time]
+  last_check = tab.texts(css(".check .what")).last() else panic("there's always a check")
+  expect last_check.contains("Every old answer has expired by now.")
+  expect not last_check.contains(".example")
+}
+
+const mail_alias = "@ 3600 MX 10 mail | mail 14400 CNAME @"
+const old_site = "@ 3600 A 203.0.113.10"
+const new_site = "@ 3600 A 198.51.100.7"
+
+fn open_mail_staying() -> BrowserTab {
+  open_leaving_behind("mail", "{old_site} | {mail_alias}", "{new_site} | {mail_alias}")
+}
+
+test "mail that stays behind has its old alias lowered, and the switch waits for that" {
+  tab = open_mail_staying()
+  expect tab.texts(css(".prepare li")) == ["@ A, now 3600", "mail CNAME, now 14400"]
+  expect schedule(tab)[2..] == [
+    "Mon 1:00 PM Switch",
+    "Mon 1:05 PM Check that everything works",
+    "Wed 2:00 PM Close the old DNS service",
+  ]
+  expect_all_clear(tab, "Mar 1, 1:05 PM")
+  expect tab.texts(css(".survivors li")) == ["203.0.113.10 is still used by mail.acme.example"]
+}
+
+test "after an early switch, the page and both downloads wait out the old alias" {
+  tab = open_mail_staying()
+  tab.type("Switch", "2027-03-01T10:00")
+  tab.press("tab")
+  expect tab.texts(css(".prepare li")) == ["@ A, now 3600", "mail CNAME, now 14400"]
+  expect schedule(tab)[2..] == [
+    "Mon 10:00 AM Switch",
+    "Mon 1:00 PM Check that everything works",
+    "Wed 11:00 AM Close the old DNS service",
+  ]
+  expect_all_clear(tab, "Mar 1, 1:00 PM")
+  expect tab.has_text(css(".settings"), "old answers will linger for longer")
+
+  tab.click("Copy as a checklist")
+  checklist = (tab.copied() else "").replace("\u{202f}", " ")
+  expect checklist.contains("\n- mail CNAME, now 14400\n")
+  expect checklist.contains("1:00 PM UTC\n[ ] Check that everything works\nEvery old answer has")
+
+  tab.click("Add to a calendar")
+  [file] = tab.downloads() else panic("one file is downloaded")
+  expect file.body.utf8_lossy()
+    .contains("DTSTART:20270301T130000Z\r\nDURATION:PT15M\r\nSUMMARY:Check that everything works")
+}
+
+test "if the old host can't be edited, the last check waits out the last alias that it gave" {
+  tab = open_leaving_behind(
+    "mail",
+    "{old_site} | {mail_alias} | @ 3600 NS ns.old.example.",
+    "{new_site} | {mail_alias} | @ 3600 NS ns.new.example.",
+  )
+  tab.click("They change, and I can't edit the old host's records")
+  expect schedule(tab) == [
+    "Mon 9:00 AM Load the settled list at the new host",
+    "Mon 9:00 AM Switch",
+    "Wed 10:00 AM Check before switching off",
+    "Wed 11:00 AM Close the old DNS service",
+    "Wed 2:00 PM Check that everything works",
+  ]
+  expect tab.texts(css(".check li")) == ["acme.example"]
+  expect_all_clear(tab, "Mar 3, 2:00 PM")
+}
+
+test "a wildcard that stays behind has its old alias lowered too" {
+  wildcard = "* 14400 CNAME @"
+  tab = open_leaving_behind("*", "{old_site} | {wildcard}", "{new_site} | {wildcard}")
+  expect tab.texts(css(".prepare li")) == ["@ A, now 3600", "* CNAME, now 14400"]
+  expect schedule(tab)[2..] == [
+    "Mon 1:00 PM Switch",
+    "Mon 1:05 PM Check that everything works",
+    "Wed 2:00 PM Close the old DNS service",
+  ]
+  expect_all_clear(tab, "Mar 1, 1:05 PM")
+}
+
+test "an old alias that still leads to the right answers isn't lowered or waited for" {
+  box = "box 3600 A 203.0.113.25"
+  tab = open_move(
+    "{old_site} | mail 14400 CNAME box | {box}",
+    "{new_site} | mail 3600 A 203.0.113.25 | {box}",
+    domain: "acme.example",
+  )
+  tab.click("This is intended: acme.example Address")
+  start_at_nine(tab)
+  expect tab.texts(css(".prepare li")) == ["@ A, now 3600"]
+  expect schedule(tab)[2..] == [
+    "Mon 10:00 AM Switch",
+    "Mon 10:05 AM Check that everything works",
+    "Mon 11:05 AM Retire 203.0.113.10",
+    "Wed 11:00 AM Close the old DNS service",
+  ]
+  expect_all_clear(tab, "Mar 1, 10:05 AM")
+}
+
+test "with only its mail copied, the example lowers that alias within the shop's longer wait" {
+  tab = open_example()
+  tab.click("Copy the old record: mail.hartleys.example")
+  for subject in [
+    "s1._domainkey.hartleys.example TXT",
+    "inbound.hartleys.example Address",
+    "hartleys.example TXT",
+  ] {
+    tab.click("This is intended: {subject}")
+  }
+
+  tab.click("All 6 are intended")
+  start_at_nine(tab)
+  expect tab.texts(css(".prepare li")).has("mail CNAME, now 14400")
+  expect schedule(tab)[2..] == [
+    "Tue 9:00 AM Switch",
+    "Tue 10:00 AM Check that everything works",
+    "Tue 10:05 AM Retire 4 old servers",
+    "Thu 10:00 AM Close the old DNS service",
+  ]
+  expect_all_clear(tab, "Mar 2, 10:00 AM")
 }
