@@ -1,8 +1,11 @@
-import ./dns/answer { ask }
+import ./dns/answer { Answer, Outcome, ask }
+import ./dns/name { Name }
 import ./dns/record { Topic, Ttl }
-import ./helpers { Line, accept_all, generated_zone, named, zone_of }
+import ./dns/zone { Zone }
+import ./helpers { Data, Lifetime, Line, Place, accept_all, domain, generated_zone, named, zone_of }
 import ./move/plan { Settings }
 import ./move/timing { Handover }
+import ./timeline
 
 fn entries_for(old_lines: Str, new_lines: Str, handover: Handover) -> List<Entry> {
   review = accept_all(zone_of(old_lines), zone_of(new_lines))
@@ -263,29 +266,111 @@ test "nothing is switched off until it's been checked, once the answers that led
   }
 }
 
-// This plays a resolver that holds on to an old record for as long as it may, and asks afresh for
-// the rest. "No such record" is tested in move/plan.tests.
-test "the plan never says that every old answer has expired while one could be remembered" (
+// A resolver at the time `now`, which may still have any old record that it was allowed to keep.
+// It knows only what the plan has the technician do. "No such record" is tested in move/plan.tests.
+data Resolver { review: Review, made: Plan, now: Int }
+
+fn Resolver.may_remember(self, record: Record) -> Bool {
+  timing = @made.past.timing
+  ttl = served_ttl(record, @review.old_zone)
+  latest_ttl = if @made.past.lowered.has(record) { timing.short_ttl } else { ttl }
+  @now < timing.start + ttl or @now < timing.last_old_answer() + latest_ttl
+}
+
+// Every answer that it could end up with, as it remembers or asks afresh at each name on its way.
+// A host follows its own ALIAS records, so a resolver only ever follows a CNAME.
+fn Resolver.outcomes(self, name: Name, topic: Topic, passed: [Name] = []) -> List<Outcome> {
+  if passed.has(name) { return [:loops] }
+  (remembered, fresh) = (ask(@review.old_zone, name, topic), ask(@review.settled, name, topic))
+  is_held = if first_cname(remembered) is some(alias) {
+    @may_remember(alias)
+  } else {
+    (remembered.aliases + remembered.records).any(record => @may_remember(record))
+  }
+
+  var found = List<Outcome>()
+  for answer in if is_held { [fresh, remembered].list() } else { [fresh].list() } {
+    if first_cname(answer)?.value.target is some(target) {
+      found.append(@outcomes(target, topic, passed: passed + [name]))
+    } else {
+      found.push(answer.outcome)
+    }
+  }
+
+  found
+}
+
+fn first_cname(answer: Answer) -> Record? {
+  first = try answer.aliases.first()
+  if first.value.kind is :cname { first } else { none }
+}
+
+fn Resolver.expect_settled_answers(self) {
+  for spelling in ["@", "www", "mail", "x", "unlisted", "a.www", "x.www", "a.b"] {
+    for topic in [Topic.address, Topic.mail, Topic.text, Topic.sender_policy] {
+      settled = outcome_of(@review.settled, named(spelling), topic)
+      expect @outcomes(named(spelling), topic).filter(it => it != settled) == []
+    }
+  }
+}
+
+fn expect_nobody_astray(review: Review, settings: Settings) {
+  made = plan.make(review, settings) else panic("it's settled")
+  on_chart = timeline.draw(made).lanes[0].ends else panic("the settled answers do arrive")
+  Resolver { review, made, now: on_chart }.expect_settled_answers()
+  expect entries(made, review)
+      .filter(it => it.detail.contains(all_clear))
+      .map(it => (it.at, copy it.title, it.items.size))
+    == [(on_chart, "Check that everything works", 0)]
+
+  if settings.switch is none and settings.handover is not :new_host_only {
+    now = made.past.timing.switch + settings.short_ttl
+    Resolver { review, made, now }.expect_settled_answers()
+  }
+}
+
+test "no old record leads astray after the all-clear, or once the suggested switch's TTL is up" (
   kept: List<Line>,
   dropped: List<Line>,
   added: List<Line>,
+  copied: List<Place>,
   timetable: Timetable,
 ) {
-  review = accept_all(generated_zone(kept + dropped), generated_zone(kept + added))
-  made = plan.make(review, timetable.settings()) else panic("it's settled")
-  for step in entries(made, review).filter(it => it.detail.contains(all_clear)) {
-    for spelling in ["@", "www", "mail", "x", "a.www", "x.www", "a.b"] {
-      for topic in [Topic.address, Topic.mail, Topic.text, Topic.sender_policy] {
-        answer = ask(review.old_zone, named(spelling), topic)
-        settled = outcome_of(review.settled, named(spelling), topic)
-        for record in answer.aliases + answer.records {
-          if made.past.forgotten(record) <= step.at { continue }
-          expect answer.outcome == settled
-          if record == answer.aliases.first() and record.value.redirect(:mail) is some(target) {
-            expect outcome_of(review.settled, target, topic) == settled
-          }
-        }
-      }
-    }
-  }
+  (old_zone, new_zone) = (generated_zone(kept + dropped), generated_zone(kept + added))
+  names = copied.map(place => named(place.spelling))
+  expect_nobody_astray(accept_all(old_zone, new_zone, copying: names), timetable.settings())
+}
+
+// Names seldom keep their answers in zones like those above. Here they often do, by another route.
+type Role = absent | first_server | second_server | to_www | to_mail | to_unlisted
+data Host { before: Role, after: Role, lifetime: Lifetime }
+data Hosts { www: Host, mail: Host, wildcard: Host }
+
+table data_for(role: Role) -> Data? {
+  :absent        => none
+  :first_server  => :address(true)
+  :second_server => :address(false)
+  :to_www        => :cname(:inside(:www))
+  :to_mail       => :cname(:inside(:mail))
+  :to_unlisted   => :cname(:unlisted)
+}
+
+fn Hosts.zone(self, role: fn(Host) -> Role) -> Zone {
+  hosts = [(Place.www, @www), (Place.mail, @mail), (Place.wildcard, @wildcard)]
+  generated_zone(hosts.filter_map(((place, host)) => {
+    Line { place, lifetime: host.lifetime, data: try data_for(role(host)) }
+  }))
+}
+
+test "nor does an old alias, however a few names are pointed at each other" (
+  hosts: Hosts,
+  copied: List<Place>,
+  timetable: Timetable,
+) {
+  // "No such record" is soon forgotten, so that the wait for it hides no other.
+  soa = zone_of("@ SOA a b 1 1 1 1 60").records
+  old_zone = Zone(domain(), hosts.zone(it => it.before).records + soa)
+  names = copied.map(place => named(place.spelling))
+  review = accept_all(old_zone, hosts.zone(it => it.after), copying: names)
+  expect_nobody_astray(review, timetable.settings())
 }

@@ -17,10 +17,13 @@ pub fn zone_of(lines: Str) -> Zone {
   Zone(domain(), reading.records)
 }
 
-// Marks every difference as intended.
-pub fn accept_all(old_zone: Zone, new_zone: Zone) -> Review {
+// Copies the old records of the names in `copying`, and marks every other difference as intended.
+pub fn accept_all(old_zone: Zone, new_zone: Zone, copying: [Name] = []) -> Review {
   fresh = Review(old_zone, new_zone, Decisions {})
-  Review(old_zone, new_zone, fresh.deciding(fresh.differences.map(it => it.subject), :intended))
+  copies = fresh.differences.map(it => it.subject).filter(it => copying.has(it.name))
+  copied = Review(old_zone, new_zone, fresh.deciding(copies, :copied))
+  open = copied.differences.filter(it => it.status is :open).map(it => it.subject)
+  Review(old_zone, new_zone, copied.deciding(open, :intended))
 }
 
 // Writes records as `zone_of` reads them, without their TTLs.
