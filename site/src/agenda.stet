@@ -1,13 +1,11 @@
 // A plan as a list of things to do, in words. The page and both downloads show these same entries.
 import ./dns/answer { outcome_of }
 import ./dns/record { Record }
-import ./move/changes
 import ./move/listing
 import ./move/plan { Plan }
 import ./move/retiring { Retirement, Usage }
 import ./move/review { Review }
 import ./move/servers { served_ttl }
-import ./move/timing { whole_minute }
 import ./wording { duration_text }
 
 // Steps that are due at the same minute are taken in this order.
@@ -145,39 +143,13 @@ fn last_check(plan: Plan, review: Review) -> Entry {
   claim result.phase is :check and result.at == plan.complete
 
   has_mail = review.settled.records.any(record => record.value.kind is :mx)
-  strays = stray_aliases(plan, review)
-  expired = if strays.is_empty() {
-    "Every old answer has expired by now."
-  } else {
-    "The names below may not work yet, since resolvers can remember an old alias that now leads"
-      + " somewhere else. The other old answers have expired."
-  }
-
   Entry {
     at: plan.complete,
     phase: :check,
     title: "Check that everything works",
-    detail: "{expired} Open the website"
+    detail: "Every old answer has expired by now. Open the website"
       + (if has_mail { ", and send mail to and from the domain." } else { "." }),
-    items: strays.map(alias => {
-      left = whole_minute(plan.past.forgotten(alias)) - plan.complete
-      "{alias.name.text()}, for up to {duration_text(left)} more"
-    }),
   }
-}
-
-// The old CNAME records that outlast the last check, and no longer lead to their name's answers.
-// Such a name's own answers haven't changed, so it isn't among the changes that are waited for.
-fn stray_aliases(plan: Plan, review: Review) -> List<Record> {
-  settled = review.settled
-  topics = changes.topics_to_ask(review.old_zone, settled)
-  Set.of(review.asked.filter_map(name => {
-    alias = try review.old_zone.records_for(name).first_where(it => it.value.kind is :cname)
-    target = try alias.value.target
-    is_stray = plan.past.forgotten(alias) > plan.complete
-      and topics.any(it => outcome_of(settled, target, it) != outcome_of(settled, name, it))
-    if is_stray { alias } else { none }
-  })).keys()
 }
 
 // The check for all that's switched off at `due`. Other old answers may still be remembered then.

@@ -213,7 +213,7 @@ test "the last check waits for an old alias, if it now leads somewhere else" {
   short = from_the_switch("www 5m CNAME ftp | {ftp}", written_out, usual)[1]
   harmless = from_the_switch("www 9h CNAME ftp | {ftp}", "{written_out} | {ftp}", usual)[1]
   expect schedule([short, harmless])
-    == ["Day 1 10:05 Check that everything works", "Day 1 10:00 Check that everything works"]
+    == ["Day 1 10:05 Check that everything works", "Day 1 09:00 Check that everything works"]
   expect [stray, short, harmless].all(it => it.detail.contains(all_clear) and it.items == [])
 }
 

@@ -21,9 +21,15 @@ pub fn zone_of(lines: Str) -> Zone {
 pub fn accept_all(old_zone: Zone, new_zone: Zone, copying: [Name] = []) -> Review {
   fresh = Review(old_zone, new_zone, Decisions {})
   copies = fresh.differences.map(it => it.subject).filter(it => copying.has(it.name))
-  copied = Review(old_zone, new_zone, fresh.deciding(copies, :copied))
-  open = copied.differences.filter(it => it.status is :open).map(it => it.subject)
-  Review(old_zone, new_zone, copied.deciding(open, :intended))
+  var review = Review(old_zone, new_zone, fresh.deciding(copies, :copied))
+
+  // Marking a failed copy as intended takes it back, which reopens whatever it had mended.
+  while review.open_count() > 0 {
+    open = review.differences.filter(it => it.status is :open).map(it => it.subject)
+    review = Review(old_zone, new_zone, review.deciding(open, :intended))
+  }
+
+  review
 }
 
 // Writes records as `zone_of` reads them, without their TTLs.

@@ -6,6 +6,7 @@ import ./changes { Change }
 import ./review { Review }
 import ./retiring { Past, Retirement, Usage, records_naming }
 import ./servers { behind, named_by, served_ttl }
+import ./strays
 import ./timing { Handover, Timing, whole_minute }
 
 // What's assumed of a list that has no NS records or no SOA record.
@@ -29,7 +30,7 @@ pub data Plan {
   past: Past,
   // When the TTLs from before the lowering have all run out.
   ready: Int,
-  // When the answers that changed, and those that led to a server that's going, have all expired.
+  // When the outdated records, and those that led to a server that's going, have all expired.
   complete: Int,
   retirements: List<Retirement>,
   // The old servers that have to stay on, with the records that still need them.
@@ -76,12 +77,14 @@ pub fn make(review: Review, settings: Settings) -> Plan? {
   if not review.is_settled() { return none }
   usages = retiring.usages(review.old_zone)
   leaving = usages.filter(usage => still_needed(usage, review, settings).is_empty())
-  past = prepare(review, leaving, settings)
+  outdated = outdated_records(review)
+  past =
+    prepare(review.old_zone, outdated + leaving.flat_map(usage => copy usage.records), settings)
   closing = whole_minute(past.timing.name_servers_forgotten() + settings.margin)
   retirements = leaving.map(usage => past.retire(usage, settings.margin))
   Plan {
     ready: ready_time(past.lowered, past.zone, settings),
-    complete: whole_minute(completion(review.changes, retirements, past)),
+    complete: whole_minute(completion(review.changes, outdated, retirements, past)),
     retirements,
     survivors: usages
       .map(usage => Usage { ..usage, records: still_needed(usage, review, settings) })
@@ -110,14 +113,14 @@ fn still_needed(usage: Usage, review: Review, settings: Settings) -> List<Record
     + usage.records.filter(record => stays and is_hosts_own(record, review.old_zone.domain))
 }
 
-fn prepare(review: Review, leaving: [Usage], settings: Settings) -> Past {
-  claim follows(result, review.old_zone, settings)
+// `affected` are the old records that the move has to wait for.
+fn prepare(zone: Zone, affected: [Record], settings: Settings) -> Past {
+  claim follows(result, zone, settings)
 
-  zone = review.old_zone
   lowered: List<Record> = if settings.handover is :new_host_only {
     []
   } else {
-    to_lower(review, leaving, settings.short_ttl)
+    to_lower(zone, affected, settings.short_ttl)
   }
 
   timing = Timing {
@@ -132,12 +135,7 @@ fn prepare(review: Review, leaving: [Usage], settings: Settings) -> Past {
   Past { zone, timing, lowered }
 }
 
-// Lowers the records that a changed answer is made of, and those that lead to a server that's
-// going.
-fn to_lower(review: Review, leaving: [Usage], short_ttl: Ttl) -> List<Record> {
-  zone = review.old_zone
-  affected = review.changes.flat_map(change => records_behind(change, zone))
-    + leaving.flat_map(usage => copy usage.records)
+fn to_lower(zone: Zone, affected: [Record], short_ttl: Ttl) -> List<Record> {
   sets = Set.of(affected.map(record => (copy record.name, record.value.kind)))
   zone.records.filter(record => {
     sets.has((copy record.name, record.value.kind))
@@ -150,6 +148,11 @@ fn ready_time(lowered: [Record], zone: Zone, settings: Settings) -> Int {
   whole_minute(settings.start + (lowered.map(record => served_ttl(record, zone)).max() else 0))
 }
 
+// The old records that could lead someone to an answer other than the settled one.
+fn outdated_records(review: Review) -> List<Record> {
+  review.changes.flat_map(change => records_behind(change, review.old_zone)) + strays.find(review)
+}
+
 // The old records that a resolver may hold in place of the new answer. An SPF policy is fetched
 // together with the name's other TXT records, so those are remembered together.
 fn records_behind(change: Change, zone: Zone) -> List<Record> {
@@ -160,17 +163,14 @@ fn records_behind(change: Change, zone: Zone) -> List<Record> {
     + zone.records_for(answer.route.end()).filter(record => is_text and record.value.kind is :txt)
 }
 
-fn completion(changes: [Change], retirements: [Retirement], past: Past) -> Int {
+fn completion(changes: [Change], outdated: [Record], retirements: [Retirement], past: Past) -> Int {
   claim every retirement in retirements { result >= retirement.forgotten }
 
   var latest = past.timing.last_old_answer()
   for retirement in retirements { latest = max(latest, retirement.forgotten) }
-  for change in changes {
-    held = records_behind(change, past.zone)
-    for record in held { latest = max(latest, past.forgotten(record)) }
-    if was_absent(change, held) {
-      latest = max(latest, past.timing.forgotten(absence_ttl(past.zone), is_lowered: false))
-    }
+  for record in outdated { latest = max(latest, past.forgotten(record)) }
+  if changes.any(change => was_absent(change, records_behind(change, past.zone))) {
+    latest = max(latest, past.timing.forgotten(absence_ttl(past.zone), is_lowered: false))
   }
 
   latest

@@ -1,0 +1,28 @@
+import ../helpers { accept_all, listed, zone_of }
+
+fn strays_of(old_lines: Str, new_lines: Str) -> Text {
+  listed(Set.of(find(accept_all(zone_of(old_lines), zone_of(new_lines)))).keys())
+}
+
+test "an alias strays if its target gains an answer of any kind that its own name lacks" {
+  gained = each("AAAA ::1", "MX 10 in.example.", "TXT hello", `CAA 0 issue "ca.example"`)
+  box = "box A 192.0.2.1"
+  expect strays_of("mail CNAME box | {box}", "mail A 192.0.2.1 | {box} | box {gained}")
+    == "mail CNAME box.example.com."
+}
+
+test "of a chain of aliases, only the one whose own target has moved strays" {
+  settled = "mail A 192.0.2.1 | box A 192.0.2.1 | @ A 192.0.2.2"
+  expect strays_of("mail CNAME box | box CNAME @ | @ A 192.0.2.1", settled)
+    == "box CNAME example.com."
+}
+
+test "an ALIAS doesn't stray, since resolvers were only given its addresses" {
+  expect strays_of("mail ALIAS @ | @ A 192.0.2.1", "mail A 192.0.2.1 | @ A 192.0.2.2") == ""
+}
+
+test "a wildcard's alias strays for a name that only the settled list has" {
+  (wildcard, mail) = ("* CNAME @", "mail A 192.0.2.1")
+  expect strays_of("{wildcard} | @ A 192.0.2.1", "{wildcard} | @ A 192.0.2.2 | {mail}")
+    == "* CNAME example.com."
+}
