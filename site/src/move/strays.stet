@@ -10,14 +10,38 @@ import ./review { Review }
 // The old CNAME records that would lead to something other than their name's settled answers.
 pub fn find(review: Review) -> List<Record> {
   topics = changes.topics_to_ask(review.old_zone, review.settled)
-  review.asked.flat_map(name => topics.filter_map(topic => stray_at(review, name, topic)))
+
+  // A loop can run through a target that only a wildcard answers for.
+  targets = (review.old_zone.records + review.settled.records)
+    .filter(record => record.value.kind is :cname)
+    .filter_map(record => record.value.target)
+  names = review.asked + targets.filter(target => not review.old_zone.names.has(target))
+  names.flat_map(name => topics.filter_map(topic => stray_at(review, name, topic)))
 }
 
 fn stray_at(review: Review, name: Name, topic: Topic) -> Record? {
   alias = try cname_for(review.old_zone, name, topic)
   target = try alias.value.target
-  is_stray = outcome_of(review.settled, target, topic) != outcome_of(review.settled, name, topic)
-  if is_stray { alias } else { none }
+  settled = outcome_of(review.settled, name, topic)
+  if outcome_of(review.settled, target, topic) != settled { return alias }
+
+  is_kept = cname_for(review.settled, name, topic)?.value.target == target
+  if is_kept or settled is :loops { return none }
+  if can_reach(review, target, name, topic) { alias } else { none }
+}
+
+// Whether a resolver could get from one name to the other, by any mix of old and settled aliases.
+fn can_reach(review: Review, from: Name, to: Name, topic: Topic) -> Bool {
+  var seen = Set<Name>(), waiting: List<Name> = [from]
+  while waiting.pop() is some(name) {
+    if name == to { return true }
+    if seen.has(name) { continue }
+    seen.add(name)
+    aliases = [cname_for(review.old_zone, name, topic), cname_for(review.settled, name, topic)]
+    waiting.append(aliases.filter_map(alias => alias?.value.target))
+  }
+
+  false
 }
 
 // A host follows an ALIAS itself, so no resolver remembers one.
