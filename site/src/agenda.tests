@@ -362,15 +362,36 @@ fn Hosts.zone(self, role: fn(Host) -> Role) -> Zone {
   }))
 }
 
+fn Hosts.review(self, copied: [Place]) -> Review {
+  // "No such record" is soon forgotten, so that the wait for it hides no other.
+  soa = zone_of("@ SOA a b 1 1 1 1 60").records
+  old_zone = Zone(domain(), @zone(it => it.before).records + soa)
+  accept_all(old_zone, @zone(it => it.after), copying: copied.map(place => named(place.spelling)))
+}
+
 test "nor does an old alias, however a few names are pointed at each other" (
   hosts: Hosts,
   copied: List<Place>,
   timetable: Timetable,
 ) {
-  // "No such record" is soon forgotten, so that the wait for it hides no other.
-  soa = zone_of("@ SOA a b 1 1 1 1 60").records
-  old_zone = Zone(domain(), hosts.zone(it => it.before).records + soa)
-  names = copied.map(place => named(place.spelling))
-  review = accept_all(old_zone, hosts.zone(it => it.after), copying: names)
-  expect_nobody_astray(review, timetable.settings())
+  expect_nobody_astray(hosts.review(copied), timetable.settings())
+}
+
+test "an alias is only lowered if it could lead astray, or leads to a server that's going" (
+  hosts: Hosts,
+  copied: List<Place>,
+) {
+  review = hosts.review(copied)
+  made = plan.make(review, at_once) else panic("it's settled")
+  resolver = Resolver { review, made, now: at_once.start }
+  for alias in made.past.lowered.filter(record => record.value.kind is :cname) {
+    if made.retirements.any(it => it.usage.records.has(alias)) { continue }
+    expect ["www", "mail", "x", "unlisted", "x.www", "x.mail"].map(it => named(it)).any(name => {
+      answer = ask(review.old_zone, name, :address)
+      settled = outcome_of(review.settled, name, :address)
+      answer.aliases.has(alias)
+        and (answer.outcome != settled
+          or resolver.outcomes(name, :address).any(it => it != settled))
+    })
+  }
 }
