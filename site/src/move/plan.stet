@@ -6,7 +6,7 @@ import ./changes { Change }
 import ./review { Review }
 import ./retiring { Past, Retirement, Usage, records_naming }
 import ./servers { behind, named_by, served_ttl }
-import ./strays
+import ./strays { misleads }
 import ./timing { Handover, Timing, whole_minute }
 
 // What's assumed of a list that has no NS records or no SOA record.
@@ -66,6 +66,32 @@ pub fn make(review: Review, settings: Settings) -> Plan? {
     }
   }
 
+  // By the last check, every old record that a changed answer was made of is forgotten.
+  claim if result is some(plan) {
+    every change in review.changes {
+      answer = ask(review.old_zone, change.name, change.topic)
+      every record in answer.aliases + answer.records {
+        plan.past.is_forgotten_by(record, plan.complete)
+      }
+    }
+  }
+
+  // So is an old alias that leads away from its name's settled answers. After a suggested switch at
+  // a host that can be edited, that lasts only for the lowered TTL.
+  claim if result is some(plan) {
+    every name in review.asked {
+      every topic in changes.topics_to_ask(review.old_zone, review.settled) {
+        if review.old_zone.alias_for(name, topic) is some(alias)
+            and misleads(alias, name, topic, review.settled) {
+          plan.past.is_forgotten_by(alias, plan.complete)
+            and if settings.switch is none and settings.handover is not :new_host_only {
+              plan.past.is_forgotten_by(alias, plan.past.timing.switch + settings.short_ttl)
+            }
+        }
+      }
+    }
+  }
+
   claim if result is some(plan) and plan.dns_closes is some(closing) {
     closing >= plan.past.timing.name_servers_forgotten() + settings.margin
   }
@@ -116,6 +142,13 @@ fn still_needed(usage: Usage, review: Review, settings: Settings) -> List<Record
 // `affected` are the old records that the move has to wait for.
 fn prepare(zone: Zone, affected: [Record], settings: Settings) -> Past {
   claim follows(result, zone, settings)
+  claim if settings.switch is none and settings.handover is not :new_host_only {
+    every record in affected {
+      if zone.records.has(record) and not is_hosts_own(record, zone.domain) {
+        result.is_forgotten_by(record, result.timing.switch + settings.short_ttl)
+      }
+    }
+  }
 
   lowered: List<Record> = if settings.handover is :new_host_only {
     []
@@ -150,6 +183,13 @@ fn ready_time(lowered: [Record], zone: Zone, settings: Settings) -> Int {
 
 // The old records that could lead someone to an answer other than the settled one.
 fn outdated_records(review: Review) -> List<Record> {
+  claim every change in review.changes {
+    answer = ask(review.old_zone, change.name, change.topic)
+    every record in answer.aliases + answer.records { result.has(record) }
+  }
+
+  claim strays.are_all_in(result, review)
+
   review.changes.flat_map(change => records_behind(change, review.old_zone)) + strays.find(review)
 }
 
@@ -165,6 +205,11 @@ fn records_behind(change: Change, zone: Zone) -> List<Record> {
 
 fn completion(changes: [Change], outdated: [Record], retirements: [Retirement], past: Past) -> Int {
   claim every retirement in retirements { result >= retirement.forgotten }
+  claim every record in outdated {
+    every time: Int {
+      if time >= result { past.is_forgotten_by(record, time) }
+    }
+  }
 
   var latest = past.timing.last_old_answer()
   for retirement in retirements { latest = max(latest, retirement.forgotten) }

@@ -9,6 +9,8 @@ import ./review { Review }
 
 // The old CNAME records that would lead to something other than their name's settled answers.
 pub fn find(review: Review) -> List<Record> {
+  claim are_all_in(result, review)
+
   topics = changes.topics_to_ask(review.old_zone, review.settled)
 
   // A loop can run through a target that only a wildcard answers for.
@@ -17,6 +19,25 @@ pub fn find(review: Review) -> List<Record> {
     .filter_map(record => record.value.target)
   names = review.asked + targets.filter(target => not review.old_zone.names.has(target))
   names.flat_map(name => topics.filter_map(topic => stray_at(review, name, topic)))
+}
+
+pub spec fn are_all_in(records: [Record], review: Review) -> Bool {
+  every name in review.asked {
+    every topic in changes.topics_to_ask(review.old_zone, review.settled) {
+      if review.old_zone.alias_for(name, topic) is some(alias)
+          and misleads(alias, name, topic, review.settled) {
+        records.has(alias) and review.old_zone.records.has(alias)
+      }
+    }
+  }
+}
+
+// Someone who remembers that the name has this CNAME, and asks afresh about its target, doesn't get
+// the name's settled answer.
+pub spec fn misleads(alias: Record, name: Name, topic: Topic, settled: Zone) -> Bool {
+  alias.value.kind is :cname
+    and alias.value.target is some(target)
+    and outcome_of(settled, target, topic) != outcome_of(settled, name, topic)
 }
 
 fn stray_at(review: Review, name: Name, topic: Topic) -> Record? {
