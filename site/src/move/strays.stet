@@ -21,6 +21,7 @@ pub fn find(review: Review) -> List<Record> {
   names.flat_map(name => topics.filter_map(topic => stray_at(review, name, topic)))
 }
 
+// The records include every old alias that misleads. Those that only make a loop are left to tests.
 pub spec fn are_all_in(records: [Record], review: Review) -> Bool {
   every name in review.asked {
     every topic in changes.topics_to_ask(review.old_zone, review.settled) {
