@@ -66,6 +66,18 @@ pub fn make(review: Review, settings: Settings) -> Plan? {
     }
   }
 
+  // A server that's also one of the domain's name servers goes no sooner than the DNS service does,
+  // and never if that stays.
+  claim if result is some(plan) {
+    every retirement in plan.retirements {
+      every record in name_servers(review.old_zone) {
+        if behind(record, review.old_zone).has(retirement.usage.server) {
+          plan.dns_closes is some(closing) and closing <= retirement.at
+        }
+      }
+    }
+  }
+
   // By the last check, every old record that a changed answer was made of is forgotten.
   claim if result is some(plan) {
     every change in review.changes {
@@ -101,21 +113,32 @@ pub fn make(review: Review, settings: Settings) -> Plan? {
   }
 
   if not review.is_settled() { return none }
+  (domain, stays) = (review.old_zone.domain, settings.handover is :same_servers)
   usages = retiring.usages(review.old_zone)
-  leaving = usages.filter(usage => still_needed(usage, review, settings).is_empty())
+  leaving = usages.filter(usage => {
+    not usage.is_only_name_server(domain) and still_needed(usage, review, settings).is_empty()
+  })
+
   outdated = outdated_records(review)
   past =
     prepare(review.old_zone, outdated + leaving.flat_map(usage => copy usage.records), settings)
   closing = whole_minute(past.timing.name_servers_forgotten() + settings.margin)
   retirements = leaving.map(usage => past.retire(usage, settings.margin))
+  prove every retirement in retirements {
+    every record in name_servers(review.old_zone) {
+      if retirement.usage.records.has(record) { not stays and closing <= retirement.at }
+    }
+  }
+
   Plan {
     ready: ready_time(past.lowered, past.zone, settings),
     complete: whole_minute(completion(review.changes, outdated, retirements, past)),
     retirements,
     survivors: usages
+      .filter(usage => not (stays and usage.is_only_name_server(domain)))
       .map(usage => Usage { ..usage, records: still_needed(usage, review, settings) })
       .filter(usage => not usage.records.is_empty()),
-    dns_closes: if settings.handover is :same_servers { none } else { closing },
+    dns_closes: if stays { none } else { closing },
     margin: settings.margin,
     past,
   }

@@ -74,6 +74,34 @@ test "a name server's own machine waits for the registry, or stays if the name s
   expect plan_for(old_lines, "", settings(:same_servers)).times() == []
 }
 
+const name_server = "@ 1d NS srv.old.example."
+const old_mail = "@ 1h MX 10 srv.old.example."
+const new_mail = "@ MX 10 mx.new.example."
+
+test "a mail server that's also a name server goes no sooner than its DNS service" {
+  plan = plan_for("{name_server} | {old_mail}", new_mail, settings(:both_hosts))
+  expect plan.times() == [("srv.old.example", (1 + 48 + 1) * hour)]
+  expect plan.dns_closes == (1 + 48 + 1) * hour
+}
+
+test "a mail server that's also a name server stays if the name servers do" {
+  plan = plan_for("{name_server} | {old_mail}", new_mail, settings(:same_servers))
+  expect plan.times() == []
+  expect plan.survivors.map(it => listed(it.records)) == ["@ NS srv.old.example."]
+}
+
+test "an old server stays if the new list has it as a name server" {
+  old_lines = each(old_mail, name_server)
+  plan = plan_for(old_lines, "{name_server} | {new_mail}", settings(:both_hosts))
+  expect plan.times() == []
+  expect plan.survivors.map(it => listed(it.records)) == ["@ NS srv.old.example."]
+}
+
+test "a name server that does nothing else just goes or stays with the DNS service" {
+  plan = plan_for(name_server, "", settings(each(Handover.same_servers, :both_hosts)))
+  expect plan.times() == [] and plan.survivors == []
+}
+
 test "a new name isn't seen everywhere until its absence is forgotten" {
   expect plan_for("@ 9h SOA a b 1 1 1 1 2h", new_site, settings(:same_servers)).complete == 2 * hour
   expect plan_for("", new_site, settings(:same_servers)).complete == 24 * hour

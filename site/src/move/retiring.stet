@@ -1,4 +1,5 @@
 // Which old servers can go, and when. The claims here are the plan's main promise.
+import ../dns/name { Name }
 import ../dns/record { Record, Ttl }
 import ../dns/zone { Zone, is_hosts_own }
 import ./servers { Server, behind, named_by, served_ttl }
@@ -6,6 +7,11 @@ import ./timing { Timing, whole_minute }
 
 // A server, and the records that send people to it.
 pub data Usage { server: Server, records: List<Record> }
+
+// Such a server needs no step of its own, since it goes or stays with the old DNS service.
+pub fn Usage.is_only_name_server(self, domain: Name) -> Bool {
+  @records.all(record => is_hosts_own(record, domain))
+}
 
 // `forgotten` is when the last answer that leads to the server expires, and `at` adds the margin.
 pub data Retirement { usage: Usage, forgotten: Int, at: Int }
@@ -62,7 +68,7 @@ pub fn Past.forgotten(self, record: Record) -> Int {
 }
 
 pub fn Past.retire(self, usage: Usage, margin: Ttl) -> Retirement {
-  claim result.usage == usage
+  claim result.usage == usage and result.at % 60 == 0
   claim every record in usage.records { @is_forgotten_by(record, result.at - margin) }
   claim every record in usage.records {
     every time: Int {

@@ -3,7 +3,7 @@ import addr
 import ../dns/answer { ask }
 import ../dns/name { Name }
 import ../dns/record { Record, Ttl }
-import ../dns/zone { Zone, is_hosts_own }
+import ../dns/zone { Zone }
 
 pub type Server = address(Text) | host(Name)
 
@@ -14,18 +14,17 @@ pub fn Server.text(self) -> Text {
   }
 }
 
-// The servers that a record itself names. A host's own name servers aren't among them, since they
-// go with its DNS service.
+// The servers that a record itself names. Nobody is sent to the name in an SOA or a PTR record.
 pub fn named_by(record: Record, domain: Name) -> List<Server> {
   claim if record.value.kind is :a | :aaaa { result.has(:address(record.value.text)) }
-  claim if record.value.kind is :cname | :alias | :mx | :srv
+  claim if record.value.kind is :cname | :alias | :mx | :srv | :ns | :https | :svcb | :naptr
       and record.value.target is some(target) {
     target.is_within(domain) or target.labels.is_empty() or result.has(:host(target))
   }
 
   value = record.value
   if value.kind is :a | :aaaa { return [:address(value.text)] }
-  if value.kind is :soa | :ptr or is_hosts_own(record, domain) { return [] }
+  if value.kind is :soa | :ptr { return [] }
 
   var servers: List<Server> = if value.kind is :https | :svcb { hinted(value.text) } else { [] }
   if value.target is some(target)
