@@ -207,13 +207,18 @@ fn surviving_twin(usage: Usage, plan: Plan) -> Text? {
 }
 
 fn closing(plan: Plan) -> List<Entry> {
+  due = plan.dns_closes else return []
+  names = listing.name_server_names(plan.past.zone)
+  spared = names.filter(name => plan.needs_name_server(name, due)).map(name => name.text())
+  caution = " Leave {spared.join(" and ")} running, since other records lead there."
   [
     Entry {
-      at: plan.dns_closes else return [],
+      at: due,
       phase: :retire,
       title: "Close the old DNS service",
-      detail: "No resolver remembers the old name servers any more.",
-      items: listing.name_server_names(plan.past.zone).map(name => name.text()),
+      detail: "No resolver remembers the old name servers any more."
+        + (if spared.is_empty() { "" } else { caution }),
+      items: names.filter(name => not plan.needs_name_server(name, due)).map(name => name.text()),
     },
   ]
 }

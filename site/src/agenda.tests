@@ -202,6 +202,28 @@ test "a step that's due at the very minute of the last check follows it, and has
   ]
 }
 
+fn closing_step(old_lines: Str, new_lines: Str) -> Entry {
+  name_servers = "@ NS a.old.example. | @ NS b.old.example."
+  from_the_switch("{name_servers} | {old_lines}", new_lines, at_once)
+      .first_where(step => step.title == "Close the old DNS service")
+    else panic("they change")
+}
+
+test "closing the DNS service spares a name server that the settled list still uses" {
+  step =
+    closing_step("", each("@ NS b.old.example.", "dev NS b.old.example.", "@ MX 1 b.old.example."))
+  expect step.items == ["a.old.example"]
+  expect step.detail.ends_with(" Leave b.old.example running, since other records lead there.")
+}
+
+test "it spares one that an old delegation may still lead to, until that has expired" {
+  expect closing_step("dev 1w NS b.old.example.", "").items == ["a.old.example"]
+
+  expired = closing_step("dev 2d NS b.old.example.", "")
+  expect expired.items == ["a.old.example", "b.old.example"]
+  expect expired.detail == "No resolver remembers the old name servers any more."
+}
+
 const all_clear = "Every old answer has expired"
 
 test "the last check waits for an old alias, if it now leads somewhere else" {

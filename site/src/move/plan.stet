@@ -1,5 +1,6 @@
 // Turns a settled review into times: when to switch, and when each old server can go.
 import ../dns/answer { ask }
+import ../dns/name { Name }
 import ../dns/record { Record, Ttl }
 import ../dns/zone { Zone, is_hosts_own }
 import ./changes { Change }
@@ -142,6 +143,17 @@ pub fn make(review: Review, settings: Settings) -> Plan? {
     margin: settings.margin,
     past,
   }
+}
+
+// Whether one of the old name servers is a server that stays on, or that's retired after this time.
+pub fn Plan.needs_name_server(self, name: Name, time: Int) -> Bool {
+  name_servers(@past.zone).any(record => {
+    record.value.target == name
+      and behind(record, @past.zone).any(server => {
+        @survivors.any(it => it.server == server)
+          or @retirements.any(it => it.usage.server == server and it.at > time)
+      })
+  })
 }
 
 // The times that the claims above speak of are those of the real zone and the real settings.
