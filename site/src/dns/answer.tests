@@ -1,4 +1,6 @@
-import ../helpers { brief, named, zone_of }
+import ../helpers { brief, domain, named, zone_of }
+import ./plain { Knot }
+import ./record { Kind }
 
 fn answer(lines: Str, name: Str, topic: Topic = :address) -> Text {
   brief(outcome_of(zone_of(lines), named(name), topic))
@@ -58,3 +60,34 @@ test "a delegation hides the aliases under it, and passes on its server's addres
 
 expect answer("* NS ns.example.net. | * CNAME x", "anything") == "refer to ns.example.net."
 expect answer("dev NS ns.example.net. | dev A 192.0.2.1", "dev") == "refer to ns.example.net."
+
+fn plain_outcome(records: [Record], name: Name, kind: Kind) -> Outcome {
+  (end, reply) = plain.resolve(records, name, kind) else return :loops
+  match reply {
+    :outside => :outside(end)
+    :matched(here) => {
+      found = here.filter(record => record.value.kind == kind)
+      if found.is_empty() { :nothing } else { :found(sorted_values(found)) }
+    }
+    :referral(cut) => {
+      servers = cut.filter(record => record.value.kind is :ns)
+      is_server = servers.any(record => record.value.target == end)
+      glue = records.filter(record => is_server and record.name == end and record.value.kind is :a)
+      :delegated(end, sorted_values(servers) + sorted_values(glue))
+    }
+  }
+}
+
+fn sorted_values(records: [Record]) -> List<Value> {
+  Set.of(records.map(record => record.value)).keys().sorted_by(value => value.target else domain())
+}
+
+test "every name gets the answer that a plain host would give" (knots: List<Knot>) {
+  records = plain.tangle(knots)
+  zone = Zone(domain(), records)
+  for name in plain.names_to_try() {
+    expect outcome_of(zone, name, :address) == plain_outcome(records, name, :a)
+    expect outcome_of(zone, name, :mail) == plain_outcome(records, name, :mx)
+    expect outcome_of(zone, name, :text) == plain_outcome(records, name, :txt)
+  }
+}

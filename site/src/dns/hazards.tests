@@ -1,4 +1,6 @@
-import ../helpers { named, zone_of }
+import ../helpers { domain, named, zone_of }
+import ./plain { Knot }
+import ./record { Kind }
 
 fn hazards(lines: Str) -> List<Hazard> { find(zone_of(lines)) }
 
@@ -43,3 +45,55 @@ expect hazards("www 60 CNAME a.example. | www 90 CNAME A.example.") == []
 
 expect hazards(`@ TXT "v=spf1 a" | @ TXT "v=spf1 mx" | @ TXT "x"`)
   == [:several_policies(named("@"))]
+
+fn loops(records: [Record], name: Name) -> Bool {
+  [Kind.a, Kind.mx].any(kind => plain.resolve(records, name, kind) is none)
+}
+
+fn lacks_address(records: [Record], name: Name) -> Bool {
+  plain.resolve(records, name, :a) is some((_, :matched(here)))
+    and here.all(record => record.value.kind is not :a)
+}
+
+// What's wrong with one record, going by the plain host's answers.
+fn plain_hazards(records: [Record], record: Record) -> List<Hazard> {
+  var found = List<Hazard>()
+  if loops(records, record.name) { found.push(:alias_loop(record.name)) }
+
+  target = record.value.target else return found
+  others = records.filter(other => other.name == record.name and other != record)
+  match record.value.kind {
+    :mx => if plain.resolve(records, target, :a) is none or lacks_address(records, target) {
+      found.push(:dead_mail(record.name, target))
+    }
+    :cname => {
+      if plain.look_up(records, target) is :matched([]) {
+        found.push(:dead_alias(record.name, target))
+      }
+
+      if not others.is_empty() { found.push(:crowded_alias(record.name)) }
+    }
+    :alias => {
+      if lacks_address(records, target) { found.push(:dead_alias(record.name, target)) }
+      if others.any(it => it.value.kind is :a | :alias) { found.push(:crowded_alias(record.name)) }
+    }
+    else => {}
+  }
+
+  found
+}
+
+test "the flags are just those that a plain host's answers call for" (knots: List<Knot>) {
+  records = plain.tangle(knots)
+  found = find(Zone(domain(), records))
+  expect Set.of(found) == Set.of(records.flat_map(record => plain_hazards(records, record)))
+  expect found.size == Set.of(found).size
+}
+
+test "a loop is flagged even if it only runs through names that wildcards answer for" (
+  knots: List<Knot>,
+) {
+  records = plain.tangle(knots)
+  is_flagged = find(Zone(domain(), records)).any(hazard => hazard is :alias_loop(_))
+  expect is_flagged == plain.names_to_try().any(name => loops(records, name))
+}
