@@ -1,8 +1,9 @@
 import ./dns/answer { Answer, Outcome, ask }
 import ./dns/name { Name }
-import ./dns/record { Topic, Ttl }
+import ./dns/record { Topic }
 import ./dns/zone { Zone }
 import ./helpers { Data, Lifetime, Line, Place, accept_all, domain, generated_zone, named, zone_of }
+import ./timetables { Timetable, day, hour, usual }
 import ./move/plan { Settings }
 import ./move/timing { Handover }
 import ./timeline
@@ -56,19 +57,6 @@ test "a mail name that's dropped while its MX record may be remembered is pointe
   expect entries_for(old_lines, moved, :same_servers)[1].detail.contains(warning)
   expect not entries_for(old_lines, moved + " | mail A 192.0.2.1", :same_servers)[1].detail
     .contains(warning)
-}
-
-const hour = 3600
-const day = 86_400
-
-// The page's own settings, with a start at 09:00 on day 1.
-const usual = Settings {
-  start: 9 * hour,
-  switch: none,
-  handover: :both_hosts,
-  short_ttl: 300,
-  registry_ttl: 2 * day,
-  margin: hour,
 }
 
 const at_once = Settings { ..usual, switch: 9 * hour }
@@ -237,23 +225,6 @@ test "the last check waits for an old alias, if it now leads somewhere else" {
   expect schedule([short, harmless])
     == ["Day 1 10:05 Check that everything works", "Day 1 09:00 Check that everything works"]
   expect [stray, short, harmless].all(it => it.detail.contains(all_clear) and it.items == [])
-}
-
-table Margin | seconds: Ttl {
-  zero       | 0
-  short      | 900
-  long       | 604_800
-}
-
-data Timetable { handover: Handover, switch_hours: u8?, margin: Margin }
-
-fn Timetable.settings(self) -> Settings {
-  Settings {
-    ..usual,
-    handover: @handover,
-    switch: @switch_hours.map(hours => Int(hours) * hour),
-    margin: @margin.seconds,
-  }
 }
 
 // Whether the step has the technician look at these names before `what` is switched off.

@@ -71,7 +71,12 @@ pub type Data =
   | text(Bool)
   | ns(Target)
 
-pub type Lifetime = short | hour | week
+pub table Lifetime | spelling: Str {
+  short | "60"
+  hour | "1h"
+  week | "1w"
+}
+
 pub data Line { place: Place, lifetime: Lifetime, data: Data }
 
 fn Target.spelling(self) -> Str {
@@ -83,12 +88,6 @@ fn Target.spelling(self) -> Str {
 }
 
 pub fn Line.written(self) -> Text {
-  ttl = match @lifetime {
-    :short => "60"
-    :hour => "1h"
-    :week => "1w"
-  }
-
   value: Text = match @data {
     :address(is_first) => if is_first { "A 192.0.2.1" } else { "A 192.0.2.2" }
     :ipv6 => "AAAA 2001:db8::1"
@@ -99,7 +98,7 @@ pub fn Line.written(self) -> Text {
     :ns(target) => "NS {target.spelling()}"
   }
 
-  "{@place.spelling} {ttl} {value}"
+  "{@place.spelling} {@lifetime.spelling} {value}"
 }
 
 pub fn generated_zone(lines: [Line]) -> Zone {

@@ -1,0 +1,190 @@
+// Rehearses generated moves. The technician here sees only the words and times of the steps, and
+// the resolvers use the plain host, so nothing that the plan worked out is taken on trust.
+import ./agenda { Entry }
+import ./dns/name { Name }
+import ./dns/plain
+import ./dns/record { Record }
+import ./helpers { Lifetime, Line, Place, accept_all, domain, named, zone_of }
+import ./move/listing
+import ./move/plan
+import ./timetables { Timetable, day }
+
+table Pointer | spelling: Str {
+  mx          | "MX 10"
+  srv         | "SRV 0 0 443"
+  cname       | "CNAME"
+  alias       | "ALIAS"
+  ns          | "NS"
+  https       | "HTTPS 1"
+}
+
+table Destination | spelling: Str {
+  one             | "one.example.net."
+  two             | "two.example.net."
+  top             | "@"
+  www             | "www"
+  mail            | "mail"
+  unlisted        | "unlisted"
+}
+
+// Servers here often have several jobs, and are often reached through other names.
+type Row =
+  | line(Line)
+  | address(Destination, Lifetime, Bool)
+  | pointer(Place, Lifetime, Pointer, Destination)
+  | name_server(Lifetime, Destination)
+
+fn Row.written(self) -> Text {
+  match self {
+    :line(line) => line.written()
+    :address(:one | :two, lifetime, is_first) => Row.address(:mail, lifetime, is_first).written()
+    :address(owner, lifetime, is_first) =>
+      "{owner.spelling} {lifetime.spelling} A 192.0.2.{if is_first { 1 } else { 3 }}"
+    :pointer(place, lifetime, pointer, destination) =>
+      "{place.spelling} {lifetime.spelling} {pointer.spelling} {destination.spelling}"
+    :name_server(lifetime, destination) => "@ {lifetime.spelling} NS {destination.spelling}"
+  }
+}
+
+data Move { kept: List<Row>, dropped: List<Row>, added: List<Row>, copied: List<Place> }
+
+// `served` is the settled list as it's downloaded, and `staying` is under "Don't switch these off".
+data Rehearsal {
+  old_records: List<Record>,
+  served: List<Record>,
+  new_name_servers: List<Record>,
+  steps: List<Entry>,
+  staying: List<Text>,
+  settings: plan.Settings,
+}
+
+fn Move.rehearse(self, timetable: Timetable) -> Rehearsal {
+  old_zone = zone_of((@kept + @dropped).map(row => row.written()).join(" | "))
+  new_zone = zone_of((@kept + @added).map(row => row.written()).join(" | "))
+  review = accept_all(old_zone, new_zone, copying: @copied.map(place => named(place.spelling)))
+  made = plan.make(review, timetable.settings()) else panic("it's settled")
+  Rehearsal {
+    old_records: old_zone.records,
+    served: listing.final_records(review, timetable.handover),
+    new_name_servers: new_zone.records.filter(is_name_server),
+    steps: agenda.entries(made, review),
+    staying: made.survivors.map(usage => "{agenda.survivor_text(usage).cut(' ').0}"),
+    settings: timetable.settings(),
+  }
+}
+
+// The servers that someone who has this record goes on to, if the other answers come from
+// `records`.
+fn servers_after(record: Record, records: [Record]) -> List<Text> {
+  if record.value.kind is :a | :aaaa { return [record.value.text] }
+  (end, reply) = plain.resolve(records, record.value.target else return [], :a) else return []
+  match reply {
+    :outside => [end.text()]
+    :matched(here) => addresses_among(here)
+    :referral(cut) => {
+      servers = cut.filter(it => it.value.kind is :ns).filter_map(it => it.value.target)
+      servers.filter(server => not server.is_within(domain())).map(server => server.text())
+        + addresses_among(records.filter(it => it.name == end and servers.has(end)))
+    }
+  }
+}
+
+fn addresses_among(records: [Record]) -> List<Text> {
+  records.filter(record => record.value.kind is :a | :aaaa).map(record => copy record.value.text)
+}
+
+fn is_name_server(record: Record) -> Bool { record.name == domain() and record.value.kind is :ns }
+
+fn Rehearsal.step(self, title: Str) -> Entry? {
+  @steps.first_where(step => step.title.starts_with(title))
+}
+
+fn Rehearsal.switch(self) -> Int { @step("Switch: ")?.at else panic("there's always a switch") }
+
+fn Rehearsal.is_old_host_edited(self) -> Bool {
+  @step("Switch: change the name servers at the registrar") is none
+}
+
+// When the last resolver stops asking the old name servers, if they're being left.
+fn Rehearsal.old_host_left(self) -> Int {
+  own_ttl = @old_records.filter(is_name_server).map(it => Int(it.ttl)).max() else day
+  if @is_old_host_edited() { return @switch() + max(@settings.registry_ttl, own_ttl) }
+  @switch() + @settings.registry_ttl + own_ttl
+}
+
+// When the last resolver forgets an old record, whose TTL is only lowered if a step says so.
+fn Rehearsal.forgotten(self, record: Record) -> Int {
+  if is_name_server(record) { return @old_host_left() }
+
+  set = @old_records.filter(it => it.name == record.name and it.value.kind == record.value.kind)
+  ttl = set.map(it => Int(it.ttl)).max() else panic("it's one of them")
+  last_given = if @is_old_host_edited() { @switch() } else { @old_host_left() }
+  lowering = @step("Lower these TTLs to ") else return last_given + ttl
+  item = "{record.name.relative_to(domain())} {record.value.kind.label()}, now {ttl}"
+  if not lowering.items.has(item) { return last_given + ttl }
+
+  short_ttl = lowering.title.words().list()[4].to_int() else panic("the title has the new TTL")
+  max(lowering.at + ttl, last_given + short_ttl)
+}
+
+fn Rehearsal.retired_by(self, step: Entry) -> List<Text> {
+  if step.title.starts_with("Retire ") { return step.items.map(item => "{item.cut(',').0}") }
+  if step.title != "Close the old DNS service" { return [] }
+  @old_records
+    .filter(it => is_name_server(it) and step.items.has(it.value.target?.text() else ""))
+    .flat_map(record => servers_after(record, @old_records))
+}
+
+// Any mix of old and settled answers ends with a record of one list or the other, so it's enough to
+// try the two apart.
+test "no record of any kind, remembered or settled, leads to a server that a step switched off" (
+  move: Move,
+  timetable: Timetable,
+) {
+  rehearsal = move.rehearse(timetable)
+  (old_records, served) = (rehearsal.old_records, rehearsal.served)
+  for step in rehearsal.steps {
+    expired_by = step.at - rehearsal.settings.margin
+    if step.title == "Close the old DNS service" {
+      expect timetable.handover is not :same_servers and rehearsal.old_host_left() <= expired_by
+    }
+
+    for server in rehearsal.retired_by(step) {
+      expect served.filter(record => servers_after(record, served).has(server)) == []
+      for record in old_records.filter(it => servers_after(it, old_records).has(server)) {
+        expect rehearsal.forgotten(record) <= expired_by
+      }
+    }
+  }
+}
+
+test "each old server is retired once if it's no longer needed, and is otherwise said to stay" (
+  move: Move,
+  timetable: Timetable,
+) {
+  rehearsal = move.rehearse(timetable)
+  (old_records, served) = (rehearsal.old_records, rehearsal.served)
+  retired = rehearsal.steps
+    .filter(step => step.title.starts_with("Retire "))
+    .flat_map(step => rehearsal.retired_by(step))
+  working = old_records.filter(record => not is_name_server(record))
+  servers = Set.of(working.flat_map(record => servers_after(record, old_records))).keys()
+  expect retired.all(server => servers.has(server))
+  for server in servers {
+    expect (retired + rehearsal.staying).count(it => it == server) == 1
+
+    // The new list's name servers are spared even if they aren't going to be used. Those that stay
+    // keep their machines, wherever their names are pointed later.
+    is_needed = (served + rehearsal.new_name_servers).any(
+      it => servers_after(it, served).has(server)
+    )
+      or (timetable.handover is :same_servers
+        and old_records.any(
+          it => is_name_server(it) and servers_after(it, old_records).has(server)
+        ))
+    expect rehearsal.staying.has(server) == is_needed
+  }
+
+  expect (rehearsal.step("Close the old DNS service") is none)
+    == (timetable.handover is :same_servers)
+}
