@@ -72,9 +72,9 @@ pub type Data =
   | ns(Target)
 
 pub table Lifetime | spelling: Str {
-  short | "60"
-  hour | "1h"
-  week | "1w"
+  short            | "60"
+  hour             | "1h"
+  week             | "1w"
 }
 
 pub data Line { place: Place, lifetime: Lifetime, data: Data }

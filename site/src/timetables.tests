@@ -17,9 +17,9 @@ pub const usual = Settings {
 }
 
 pub table Margin | seconds: Ttl {
-  zero       | 0
-  short      | 900
-  long       | 604_800
+  zero           | 0
+  short          | 900
+  long           | 604_800
 }
 
 pub data Timetable { handover: Handover, switch_hours: u8?, margin: Margin }

@@ -22,14 +22,62 @@ pub fn find(zone: Zone) -> List<Hazard> {
     }
   }
 
+  claim every hazard in result { is_warranted(hazard, zone) }
+
   var found = List<Hazard>()
   for record in zone.records {
+    invariant every hazard in found { is_warranted(hazard, zone) }
+
     if loop_from(zone, record.name) is not none { found.push_unique(:alias_loop(record.name)) }
     if dead_end(zone, record) is some(hazard) { found.push_unique(hazard) }
     if clash(zone, record) is some(hazard) { found.push_unique(hazard) }
   }
 
   found
+}
+
+// Whether the zone really has what a flag says it has.
+spec fn is_warranted(hazard: Hazard, zone: Zone) -> Bool {
+  match hazard {
+    :alias_loop(name) => follow(zone, name, :address).is_loop or follow(zone, name, :mail).is_loop
+    :dead_mail(owner, destination) => finds_no_address(zone, destination)
+      and any mx in zone.records {
+        mx.name == owner and mx.value.kind is :mx and mx.value.target == destination
+      }
+    :dead_alias(owner, target) => (lacks_address(zone, target) or finds_no_address(zone, target))
+      and any alias in zone.records {
+        alias.name == owner and alias.value.redirect(:address) == target
+      }
+    :crowded_alias(name) => any alias in zone.records {
+      alias.name == name
+        and alias.value.kind is :cname | :alias
+        and any other in zone.records { other.name == name and other.value != alias.value }
+    }
+    :several_policies(name) => any first in zone.records {
+      any second in zone.records {
+        is_policy_of(name, first) and is_policy_of(name, second) and first.value != second.value
+      }
+    }
+  }
+}
+
+// Its aliases go round for ever, or end at a name that lacks an address.
+spec fn finds_no_address(zone: Zone, name: Name) -> Bool {
+  route = follow(zone, name, :address)
+  route.is_loop or lacks_address(zone, route.end())
+}
+
+// This host answers for the name, and has no address or alias there.
+spec fn lacks_address(zone: Zone, name: Name) -> Bool {
+  name.is_within(zone.domain)
+    and zone.delegation_of(name) is none
+    and every record in zone.records_for(name) {
+      record.value.kind is not :a | :aaaa and record.value.redirect(:address) is none
+    }
+}
+
+spec fn is_policy_of(name: Name, record: Record) -> Bool {
+  record.name == name and record.value.topic() == :sender_policy
 }
 
 // An ALIAS only redirects questions about addresses, so those can take another route than the rest.
@@ -48,6 +96,8 @@ fn leads_nowhere(zone: Zone, destination: Name) -> Bool {
 }
 
 fn dead_end(zone: Zone, record: Record) -> Hazard? {
+  claim if zone.records.has(record) and result is some(hazard) { is_warranted(hazard, zone) }
+
   target = try record.value.target
   match record.value.kind {
     :mx if leads_nowhere(zone, target) => :dead_mail(record.name, target)
@@ -64,6 +114,8 @@ fn is_missing(zone: Zone, name: Name) -> Bool {
 }
 
 fn clash(zone: Zone, record: Record) -> Hazard? {
+  claim if zone.records.has(record) and result is some(hazard) { is_warranted(hazard, zone) }
+
   others = zone.written_at(record.name).filter(other => other.value != record.value)
   shares_topic = others.any(other => other.value.topic() == record.value.topic())
   match record.value.kind {

@@ -24,7 +24,12 @@ pub fn look_up(records: [Record], name: Name) -> Reply {
 // The alias that's followed for this kind of record. Of several, it's the first in sorted order.
 pub fn alias_among(records: [Record], kind: Kind) -> Record? {
   aliases = records.filter(record => record.value.kind is :alias and kind is :a | :aaaa)
-  followed = if aliases.is_empty() { records.filter(it => it.value.kind is :cname) } else { aliases }
+  followed = if aliases.is_empty() {
+    records.filter(it => it.value.kind is :cname)
+  } else {
+    aliases
+  }
+
   followed.min_by(record => record.value.target else domain())
 }
 
@@ -79,7 +84,9 @@ pub fn names_to_try() -> List<Name> {
   var listed: List<Name> = [domain()]
   for depth in 2..5 {
     for above in listed.filter(name => name.labels.size == depth) {
-      for label in Label.all { listed.push(Name { labels: above.labels + ["{label.text}"] }) }
+      for label in Label.all {
+        listed.push(Name { labels: above.labels + ["{label.text}"] })
+      }
     }
   }
 

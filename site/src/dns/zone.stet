@@ -11,6 +11,20 @@ pub type Zone {
 }
   claim every record in @records { @by_name.has(record.name) and @names.has(record.name) }
   claim every name, group in @by_name { group == @records.filter(record => record.name == name) }
+  claim has_just_existing(@names, @domain, @records)
+
+spec fn has_just_existing(names: Set<Name>, domain: Name, records: [Record]) -> Bool {
+  opaque
+
+  every name: Name {
+    names.has(name)
+      == (name == domain or any record in records { exists_through(record.name, name, domain) })
+  }
+}
+
+spec fn exists_through(owner: Name, name: Name, domain: Name) -> Bool {
+  owner == name or (owner.is_within(name) and name.labels.size >= domain.labels.size)
+}
 
 pub fn Zone.new(domain: Name, records: [Record]) -> Zone {
   claim result.domain == domain
@@ -42,16 +56,32 @@ fn in_order(records: [Record]) -> List<Record> {
 
 fn indexed(domain: Name, take records: List<Record>) -> Zone {
   var names = Set.of([copy domain])
-  for record in records {
-    for depth in domain.labels.size..record.name.labels.size {
-      names.add(record.name.ancestor(depth))
-    }
-  }
+  for at, record in records {
+    invariant has_just_existing(names, domain, records[..at])
 
-  for record in records { names.add(record.name) }
+    add_with_ancestors(edit names, record.name, domain)
+  }
 
   by_name = records.group_by(record => record.name)
   Zone { domain: copy domain, records, names, by_name }
+}
+
+fn add_with_ancestors(edit names: Set<Name>, owner: Name, domain: Name) {
+  claim every name: Name {
+    names.has(name) == ((old names).has(name) or exists_through(owner, name, domain))
+  }
+
+  for depth in domain.labels.size..owner.labels.size {
+    invariant every name: Name {
+      names.has(name)
+        == ((old names).has(name)
+          or (owner.is_within(name) and domain.labels.size <= name.labels.size < depth))
+    }
+
+    names.add(owner.ancestor(depth))
+  }
+
+  names.add(owner)
 }
 
 // The records that are written under exactly this name.
@@ -66,6 +96,18 @@ pub fn Zone.written_at(self, name: Name) -> [Record] {
 // Returns the name that hands this one over to other name servers. That's the name itself, one
 // above it, or its wildcard.
 pub fn Zone.delegation_of(self, name: Name) -> Name? {
+  spec is_wildcard_cut = @source_of(name) != name and @is_cut(@source_of(name))
+  claim (result is not none)
+    == (is_wildcard_cut
+      or any depth in @domain.labels.size + 1..=name.labels.size { @is_cut(name.ancestor(depth)) })
+
+  // The highest delegation hides those below it.
+  claim if result is some(cut) {
+    @is_cut(cut) and every depth in @domain.labels.size + 1..=name.labels.size {
+      if @is_cut(name.ancestor(depth)) { cut.labels.size <= depth }
+    }
+  }
+
   for depth in @domain.labels.size + 1..=name.labels.size {
     above = name.ancestor(depth)
     if @has_name_servers(above) { return above }
@@ -75,13 +117,26 @@ pub fn Zone.delegation_of(self, name: Name) -> Name? {
   if source != name and @has_name_servers(source) { source } else { none }
 }
 
+pub spec fn Zone.is_cut(self, name: Name) -> Bool {
+  any record in @records { record.name == name and record.value.kind is :ns }
+}
+
 fn Zone.has_name_servers(self, name: Name) -> Bool {
+  claim result == @is_cut(name)
+
   @written_at(name).any(record => record.value.kind is :ns)
 }
 
 // Returns the name whose records speak for this one, which is a wildcard if the name doesn't exist.
 // Only the wildcard just below its closest existing ancestor counts (RFC 4592).
 pub fn Zone.source_of(self, name: Name) -> Name {
+  claim if @names.has(name) { result == name }
+  claim every depth in 0..name.labels.size {
+    if not @names.has(name) and @is_closest_ancestor(name, depth) {
+      result == name.ancestor(depth).wildcard_below()
+    }
+  }
+
   if @names.has(name) { return name }
   for depth in reverse 0..name.labels.size {
     above = name.ancestor(depth)
@@ -91,8 +146,18 @@ pub fn Zone.source_of(self, name: Name) -> Name {
   name
 }
 
+pub spec fn Zone.is_closest_ancestor(self, name: Name, depth: Size) -> Bool {
+  @names.has(name.ancestor(depth))
+    and every deeper in depth + 1..name.labels.size { not @names.has(name.ancestor(deeper)) }
+}
+
 // The records that this host answers with. There are none for a name that others answer for.
 pub fn Zone.records_for(self, name: Name) -> [Record] {
+  spec is_ours = name.is_within(@domain) and @delegation_of(name) is none
+  claim every record: Record {
+    result.has(record) == (is_ours and @records.has(record) and record.name == @source_of(name))
+  }
+
   if not name.is_within(@domain) or @delegation_of(name) is not none { return [] }
   @written_at(@source_of(name))
 }
@@ -105,6 +170,11 @@ pub fn Zone.alias_for(self, name: Name, topic: Topic) -> Record? {
 pub fn Zone.next_name(self, name: Name, topic: Topic) -> Name? {
   claim if result is some(next) {
     any record in @records { record.value.target == next }
+  }
+
+  claim match result {
+    some(next) => any record in @records_for(name) { record.value.redirect(topic) == next }
+    none => every record in @records_for(name) { record.value.redirect(topic) is none }
   }
 
   (try @alias_for(name, topic)).value.target

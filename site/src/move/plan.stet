@@ -148,11 +148,10 @@ pub fn make(review: Review, settings: Settings) -> Plan? {
 // Whether one of the old name servers is a server that stays on, or that's retired after this time.
 pub fn Plan.needs_name_server(self, name: Name, time: Int) -> Bool {
   name_servers(@past.zone).any(record => {
-    record.value.target == name
-      and behind(record, @past.zone).any(server => {
-        @survivors.any(it => it.server == server)
-          or @retirements.any(it => it.usage.server == server and it.at > time)
-      })
+    record.value.target == name and behind(record, @past.zone).any(server => {
+      @survivors.any(it => it.server == server)
+        or @retirements.any(it => it.usage.server == server and it.at > time)
+    })
   })
 }
 
