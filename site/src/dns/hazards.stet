@@ -2,7 +2,7 @@
 import ./answer { Route, follow, outcome_of }
 import ./name { Name }
 import ./record { Record, Topic }
-import ./zone { Zone }
+import ./zone { Zone, source_answers_alike }
 
 pub type Hazard =
   | alias_loop(Name)
@@ -139,6 +139,27 @@ pub proof fn every_loop_is_flagged(zone: Zone, trap: [Name], topic: Topic, recor
   asked: Topic = if topic is :address { :address } else { :mail }
   route = follow(zone, record.name, asked)
   stays_trapped(zone, trap, asked, route.names, route.names.size - 1)
+}
+
+// A name in such a trap may have no record, but then the wildcard that answers for it is flagged.
+pub proof fn wildcard_loops_are_flagged(
+  zone: Zone,
+  trap: [Name],
+  topic: Topic,
+  name: Name,
+  alias: Record,
+) {
+  require every caught in trap {
+    zone.next_name(caught, topic) is some(next) and trap.has(next)
+  }
+
+  require trap.has(name) and zone.alias_for(name, topic) == alias
+  require loop_from(zone, alias.name) returns _ and zone.next_name(alias.name, topic) returns _
+  claim find(zone).has(:alias_loop(alias.name))
+
+  source_answers_alike(zone, name, alias)
+  prove zone.next_name(alias.name, topic) == zone.next_name(name, topic)
+  every_loop_is_flagged(zone, trap + [alias.name], topic, alias)
 }
 
 proof fn stays_trapped(zone: Zone, trap: [Name], topic: Topic, names: [Name], step: Int) {

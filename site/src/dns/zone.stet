@@ -137,8 +137,19 @@ pub fn Zone.source_of(self, name: Name) -> Name {
     }
   }
 
+  // Every name in the domain has such an ancestor.
+  claim if name.is_within(@domain) and not @names.has(name) {
+    depth = result.labels.size - 1
+    @domain.labels.size <= depth < name.labels.size
+      and result == name.ancestor(depth).wildcard_below()
+  }
+
+  prove @names.has(@domain) by { unfold has_just_existing(@names, @domain, @records) }
+  prove if name.is_within(@domain) { name.ancestor(@domain.labels.size) == @domain }
   if @names.has(name) { return name }
   for depth in reverse 0..name.labels.size {
+    invariant every deeper in depth..name.labels.size { not @names.has(name.ancestor(deeper)) }
+
     above = name.ancestor(depth)
     if @names.has(above) { return above.wildcard_below() }
   }
@@ -160,6 +171,30 @@ pub fn Zone.records_for(self, name: Name) -> [Record] {
 
   if not name.is_within(@domain) or @delegation_of(name) is not none { return [] }
   @written_at(@source_of(name))
+}
+
+// Asking about a wildcard by its own name gives the records that it gives to the names it stands
+// for.
+pub proof fn source_answers_alike(zone: Zone, name: Name, record: Record) {
+  require zone.records_for(name).has(record)
+  require zone.records_for(record.name) returns _
+  claim zone.records_for(record.name) == zone.records_for(name)
+
+  prove zone.names.has(zone.domain) by {
+    unfold has_just_existing(zone.names, zone.domain, zone.records)
+  }
+
+  if record.name != name {
+    depth = record.name.labels.size - 1
+    prove name.ancestor(zone.domain.labels.size) == zone.domain
+    prove zone.domain.labels.size <= depth < name.labels.size
+    prove record.name == name.ancestor(depth).wildcard_below()
+    prove record.name.is_within(zone.domain)
+    prove every above in 0..=depth { record.name.ancestor(above) == name.ancestor(above) }
+    prove record.name.ancestor(depth + 1) == record.name
+    prove zone.source_of(record.name) == record.name
+    prove zone.delegation_of(record.name) is none
+  }
 }
 
 // Returns the alias that sends this question on to another name, if there is one.
