@@ -58,6 +58,41 @@ pub fn ask(zone: Zone, name: Name, topic: Topic) -> Answer {
   Answer { route, aliases, records, outcome }
 }
 
+// Whether someone who asks for the name's addresses is given this record: its alias, one of its
+// addresses, or one of the name servers that it's handed over to.
+pub spec fn is_told(zone: Zone, name: Name, record: Record) -> Bool {
+  if zone.alias_for(name, :address) is some(alias) { return record == alias }
+  if not name.is_within(zone.domain) or not zone.records.has(record) { return false }
+  match zone.delegation_of(name) {
+    some(cut) => record.name == cut and record.value.kind is :ns
+    none => record.name == zone.source_of(name) and record.value.kind is :a | :aaaa
+  }
+}
+
+// An answer has all that's told at each name along its first name's aliases, even round a loop.
+pub proof fn walk_is_answered(zone: Zone, walk: [Name], told: Record) {
+  require walk.size > 0 and is_told(zone, walk[walk.size - 1], told)
+  require every i in 1..walk.size { zone.next_name(walk[i - 1], :address) == walk[i] }
+  require ask(zone, walk[0], :address) returns _
+
+  spec answer = ask(zone, walk[0], :address)
+  claim answer.aliases.has(told) or answer.records.has(told)
+
+  stays_on_route(zone, walk, answer.route.names, walk.size - 1)
+}
+
+proof fn stays_on_route(zone: Zone, walk: [Name], route: [Name], step: Int) {
+  require every i in 1..walk.size { zone.next_name(walk[i - 1], :address) == walk[i] }
+  require every name in route {
+    if zone.next_name(name, :address) is some(next) { route.has(next) }
+  }
+
+  require 0 <= step < walk.size and route.has(walk[0])
+  claim route.has(walk[step])
+
+  if step > 0 { stays_on_route(zone, walk, route, step - 1) }
+}
+
 pub fn outcome_of(zone: Zone, name: Name, topic: Topic) -> Outcome {
   conclude(zone, follow(zone, name, topic), topic).1
 }

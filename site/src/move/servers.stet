@@ -1,6 +1,6 @@
 // The machines and services that a zone's records send people to.
 import addr
-import ../dns/answer { ask }
+import ../dns/answer { ask, is_told, walk_is_answered }
 import ../dns/name { Name }
 import ../dns/record { Record, Ttl }
 import ../dns/zone { Zone }
@@ -50,11 +50,43 @@ fn hinted(parameters: Str) -> List<Server> {
 // The servers that a record names, and those that it leads to by way of other names in the zone.
 pub fn behind(record: Record, zone: Zone) -> List<Server> {
   claim every server in named_by(record, zone.domain) { result.has(server) }
+  claim has_all_reached(result, record, zone)
 
   named_by(record, zone.domain) + reached_from(record, zone)
 }
 
+// The servers include the name's other addresses, or all that the answer about the target names.
+spec fn has_all_reached(servers: [Server], record: Record, zone: Zone) -> Bool {
+  if record.value.kind is :a | :aaaa {
+    return every other in zone.written_at(record.name) {
+      if other.value.kind is :a | :aaaa { servers.has(:address(other.value.text)) }
+    }
+  }
+
+  if record.value.kind is not :soa | :ptr and record.value.target is some(target) {
+    answer = ask(zone, target, :address)
+    every step in answer.aliases + answer.records {
+      every server in named_by(step, zone.domain) { servers.has(server) }
+    }
+  }
+}
+
+// Start at a record's target, and follow any number of aliases. The servers that are named by what
+// you're told there are behind the record.
+pub proof fn aliases_are_followed(zone: Zone, record: Record, walk: [Name], told: Record) {
+  require record.value.kind is not :soa | :ptr | :a | :aaaa
+  require walk.size > 0 and record.value.target == walk[0]
+  require every i in 1..walk.size { zone.next_name(walk[i - 1], :address) == walk[i] }
+  require is_told(zone, walk[walk.size - 1], told)
+  require ask(zone, walk[0], :address) returns _
+  claim every server in named_by(told, zone.domain) { behind(record, zone).has(server) }
+
+  walk_is_answered(zone, walk, told)
+}
+
 fn reached_from(record: Record, zone: Zone) -> List<Server> {
+  claim has_all_reached(result, record, zone)
+
   if record.value.kind is :soa | :ptr { return [] }
 
   // A name's IPv4 and IPv6 addresses are often one machine, so each waits for the other.
