@@ -5,8 +5,8 @@ import ../dns/record { Record, Ttl }
 import ../dns/zone { Zone, is_hosts_own }
 import ./changes { Change }
 import ./review { Review }
-import ./retiring { Past, Retirement, Usage, records_naming }
-import ./servers { behind, named_by, served_ttl }
+import ./retiring { Past, Retirement, Usage, is_complete, is_sound, records_naming }
+import ./servers { Server, behind, named_by, served_ttl }
 import ./strays { misleads }
 import ./timing { Handover, Timing, whole_minute }
 
@@ -79,6 +79,29 @@ pub fn make(review: Review, settings: Settings) -> Plan? {
     }
   }
 
+  // Every other old server is retired, unless it's only a name server. One that's needed is listed.
+  claim if result is some(plan) {
+    every record in review.old_zone.records {
+      every server in behind(record, review.old_zone) {
+        is_own = is_hosts_own(record, review.old_zone.domain)
+        if is_needed(server, review, settings) {
+          (is_own and plan.dns_closes is none) or plan.survivors.any(it => it.server == server)
+        } else {
+          is_own or plan.retirements.any(it => it.usage.server == server)
+        }
+      }
+    }
+  }
+
+  // It waits for just the records that lead to it, and no longer than they and the margin take.
+  claim if result is some(plan) {
+    every retirement in plan.retirements {
+      is_complete(retirement.usage, review.old_zone)
+        and is_sound(retirement.usage, review.old_zone)
+        and plan.past.is_prompt(retirement, settings.margin)
+    }
+  }
+
   // By the last check, every old record that a changed answer was made of is forgotten.
   claim if result is some(plan) {
     every change in review.changes {
@@ -105,8 +128,12 @@ pub fn make(review: Review, settings: Settings) -> Plan? {
     }
   }
 
-  claim if result is some(plan) and plan.dns_closes is some(closing) {
-    closing >= plan.past.timing.name_servers_forgotten() + settings.margin
+  claim if result is some(plan) {
+    due = plan.past.timing.name_servers_forgotten() + settings.margin
+    match plan.dns_closes {
+      some(closing) => settings.handover is not :same_servers and due <= closing < due + 60
+      none => settings.handover is :same_servers
+    }
   }
 
   claim if result is some(plan) {
@@ -125,9 +152,15 @@ pub fn make(review: Review, settings: Settings) -> Plan? {
     prepare(review.old_zone, outdated + leaving.flat_map(usage => copy usage.records), settings)
   closing = whole_minute(past.timing.name_servers_forgotten() + settings.margin)
   retirements = leaving.map(usage => past.retire(usage, settings.margin))
+
+  // Without these two steps, the claim about name servers takes a long search.
+  prove every usage in leaving {
+    not stays or not usage.records.any(it => is_hosts_own(it, domain))
+  }
+
   prove every retirement in retirements {
-    every record in name_servers(review.old_zone) {
-      if retirement.usage.records.has(record) { not stays and closing <= retirement.at }
+    every record in retirement.usage.records {
+      if is_hosts_own(record, domain) { not stays and closing <= retirement.at }
     }
   }
 
@@ -162,12 +195,24 @@ spec fn follows(past: Past, old_zone: Zone, settings: Settings) -> Bool {
     and (timing.start, timing.handover) == (settings.start, settings.handover)
     and (timing.short_ttl, timing.registry_ttl) == (settings.short_ttl, settings.registry_ttl)
     and (every record in name_servers(old_zone) { timing.name_server_ttl >= record.ttl })
-    and (if settings.switch is some(switch) { timing.switch >= switch })
+    and (if settings.switch is some(switch) { timing.switch == max(settings.start, switch) })
     and (if settings.handover is :new_host_only { past.lowered.is_empty() })
+}
+
+// A settled record names the server, or it's one of the name servers and they're staying.
+spec fn is_needed(server: Server, review: Review, settings: Settings) -> Bool {
+  (any record in review.settled.records { named_by(record, review.settled.domain).has(server) })
+    or (settings.handover is :same_servers and any record in review.old_zone.records {
+      is_hosts_own(record, review.old_zone.domain) and behind(record, review.old_zone).has(server)
+    })
 }
 
 // The records that need a server after the move. If the name servers stay, so do their machines.
 fn still_needed(usage: Usage, review: Review, settings: Settings) -> List<Record> {
+  claim if is_complete(usage, review.old_zone) and is_sound(usage, review.old_zone) {
+    result.is_empty() == not is_needed(usage.server, review, settings)
+  }
+
   stays = settings.handover is :same_servers
   records_naming(usage.server, review.settled)
     + usage.records.filter(record => stays and is_hosts_own(record, review.old_zone.domain))

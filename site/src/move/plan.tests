@@ -3,7 +3,6 @@ import ../dns/name { Name }
 import ../dns/record { Kind, Topic }
 import ../helpers { Line, accept_all, domain, generated_zone, listed, named, zone_of }
 import ./review { Decisions }
-import ./servers { Server }
 
 const minute = 60
 const hour = 3600

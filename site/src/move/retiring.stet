@@ -18,7 +18,12 @@ pub data Retirement { usage: Usage, forgotten: Int, at: Int }
 
 // Every server that the zone sends people to, with all the records that lead there.
 pub fn usages(zone: Zone) -> List<Usage> {
-  claim every usage in result { is_complete(usage, zone) }
+  claim every usage in result { is_complete(usage, zone) and is_sound(usage, zone) }
+  claim every record in zone.records {
+    every server in behind(record, zone) {
+      any usage in result { usage.server == server }
+    }
+  }
 
   leads = zone.records.map(record => (copy record, behind(record, zone)))
   Set.of(leads.flat_map(lead => copy lead.1)).keys().map(server => {
@@ -32,7 +37,14 @@ pub spec fn is_complete(usage: Usage, zone: Zone) -> Bool {
   }
 }
 
+pub spec fn is_sound(usage: Usage, zone: Zone) -> Bool {
+  every record in usage.records {
+    zone.records.has(record) and behind(record, zone).has(usage.server)
+  }
+}
+
 pub fn records_naming(server: Server, zone: Zone) -> List<Record> {
+  claim every record in result { zone.records.has(record) }
   claim every record in zone.records {
     result.has(record) == named_by(record, zone.domain).has(server)
   }
@@ -59,12 +71,22 @@ pub fn Past.forgotten(self, record: Record) -> Int {
     if time >= result { @is_forgotten_by(record, time) }
   }
 
+  claim not @is_forgotten_by(record, result - 1)
+
   by_ttl = @timing.forgotten(served_ttl(record, @zone), is_lowered: @lowered.has(record))
   if is_hosts_own(record, @zone.domain) {
     max(by_ttl, @timing.name_servers_forgotten())
   } else {
     by_ttl
   }
+}
+
+// The server goes in the first minute after its last record is forgotten and the margin has passed.
+pub spec fn Past.is_prompt(self, retirement: Retirement, margin: Int) -> Bool {
+  forgotten = retirement.forgotten
+  @timing.switch <= forgotten <= retirement.at - margin < forgotten + 60
+    and (forgotten == @timing.last_old_answer()
+      or any record in retirement.usage.records { not @is_forgotten_by(record, forgotten - 1) })
 }
 
 pub fn Past.retire(self, usage: Usage, margin: Ttl) -> Retirement {
@@ -75,6 +97,8 @@ pub fn Past.retire(self, usage: Usage, margin: Ttl) -> Retirement {
       if time >= result.forgotten { @is_forgotten_by(record, time) }
     }
   }
+
+  claim @is_prompt(result, margin)
 
   var forgotten = @timing.last_old_answer()
   for record in usage.records { forgotten = max(forgotten, @forgotten(record)) }
