@@ -26,6 +26,38 @@ pub fn entries(plan: Plan, review: Review) -> List<Entry> {
     }
   }
 
+  claim every later in 0..result.size {
+    every earlier in 0..later { not result[later].is_before(result[earlier]) }
+  }
+
+  // The plan's times take it that these TTLs are lowered, and the switch is made, just when it
+  // says.
+  claim every record in plan.past.lowered {
+    any step in result { step.lowers(record, plan) }
+  }
+
+  claim any step in result { step.phase is :switch }
+  claim every step in result {
+    if step.phase is :switch { step.at == plan.past.timing.switch }
+  }
+
+  // Each retirement is shown at its time, and so is the DNS service's closing. Nothing else is.
+  claim every retirement in plan.retirements {
+    any step in result { step.retires(retirement) }
+  }
+
+  claim plan.dns_closes is none or any step in result { step.closes_dns(plan) }
+  claim every step in result {
+    if step.phase is :retire { step.closes_dns(plan) or step.has_only_due_servers(plan) }
+  }
+
+  // The check for a server that goes early lists every name that it served.
+  claim every retirement in plan.retirements {
+    if retirement.at < plan.complete {
+      any step in result { step.checks_names_of(retirement, plan) }
+    }
+  }
+
   shutdowns = retirements(plan) + closing(plan)
   checks = checks_for(shutdowns, plan, review)
   var all = preparations(plan) + [switch(plan, review)] + checks + shutdowns
@@ -45,12 +77,61 @@ spec fn check_time(plan: Plan, due: Int) -> Int {
   if due < plan.complete { due - plan.margin } else { plan.complete }
 }
 
+spec fn Entry.lowers(self, record: Record, plan: Plan) -> Bool {
+  (timing, zone) = (plan.past.timing, plan.past.zone)
+  @phase is :prepare
+    and @at == timing.start
+    and @title == "Lower these TTLs to {timing.short_ttl} at the old host"
+    and @items.has(
+      "{record.name.relative_to(zone.domain)} {record.value.kind.label()}, now {served_ttl(record, zone)}"
+    )
+}
+
+spec fn names_server(item: Str, retirement: Retirement) -> Bool {
+  item.starts_with("{retirement.usage.server.text()}, which served ")
+}
+
+spec fn Entry.retires(self, retirement: Retirement) -> Bool {
+  @phase is :retire
+    and @at == retirement.at
+    and any item in @items { names_server(item, retirement) }
+}
+
+spec fn Entry.has_only_due_servers(self, plan: Plan) -> Bool {
+  (@title == "Retire {@items.size} old servers" or any retirement in plan.retirements {
+    retirement.at == @at and @title == "Retire {retirement.usage.server.text()}"
+  })
+    and every item in @items {
+      any retirement in plan.retirements { retirement.at == @at and names_server(item, retirement) }
+    }
+}
+
+spec fn Entry.closes_dns(self, plan: Plan) -> Bool {
+  @phase is :retire
+    and @title == "Close the old DNS service"
+    and plan.dns_closes == @at
+    and every item in @items {
+      any name in listing.name_server_names(plan.past.zone) {
+        item == name.text() and not plan.needs_name_server(name, @at)
+      }
+    }
+}
+
+spec fn Entry.checks_names_of(self, retirement: Retirement, plan: Plan) -> Bool {
+  @phase is :check
+    and @at == retirement.at - plan.margin
+    and every record in retirement.usage.records { @items.has(record.name.text()) }
+}
+
 fn Entry.is_before(self, other: Entry) -> Bool {
   if @at == other.at { Int(@phase) < Int(other.phase) } else { @at < other.at }
 }
 
 fn preparations(plan: Plan) -> List<Entry> {
   claim every entry in result { entry.phase is :prepare }
+  claim every record in plan.past.lowered {
+    any step in result { step.lowers(record, plan) }
+  }
 
   (timing, zone) = (plan.past.timing, plan.past.zone)
   var found = List<Entry>()
@@ -80,7 +161,7 @@ fn preparations(plan: Plan) -> List<Entry> {
 }
 
 fn switch(plan: Plan, review: Review) -> Entry {
-  claim result.phase is :switch
+  claim result.phase is :switch and result.at == plan.past.timing.switch
 
   timing = plan.past.timing
   (title, detail) = match timing.handover {
@@ -129,8 +210,22 @@ fn checks_for(shutdowns: [Entry], plan: Plan, review: Review) -> List<Entry> {
     any check in result { check.at == check_time(plan, step.at) }
   }
 
+  claim every retirement in plan.retirements {
+    if retirement.at < plan.complete and shutdowns.any(step => step.at == retirement.at) {
+      any check in result { check.checks_names_of(retirement, plan) }
+    }
+  }
+
   var checks: List<Entry> = [last_check(plan, review)]
   for step in shutdowns {
+    invariant every check in checks {
+      every retirement in plan.retirements {
+        if retirement.at < plan.complete and check.at == retirement.at - plan.margin {
+          check.checks_names_of(retirement, plan)
+        }
+      }
+    }
+
     if step.at < plan.complete and not checks.any(check => check.at == step.at - plan.margin) {
       checks.push(early_check(plan, step.at))
     }
@@ -155,13 +250,30 @@ fn last_check(plan: Plan, review: Review) -> Entry {
 // The check for all that's switched off at `due`. Other old answers may still be remembered then.
 fn early_check(plan: Plan, due: Int) -> Entry {
   claim result.phase is :check and result.at == due - plan.margin
+  claim every retirement in plan.retirements {
+    if retirement.at == due { result.checks_names_of(retirement, plan) }
+  }
 
   usages = plan.retirements.filter(it => it.at == due).map(it => copy it.usage)
   var going = usages.map(usage => usage.server.text())
   var names = usages.flat_map(usage => users(usage))
+  prove every retirement in plan.retirements {
+    if retirement.at == due { usages.has(retirement.usage) }
+  }
+
+  prove every usage in usages {
+    every record in usage.records { names.has(record.name.text()) }
+  }
+
   if plan.dns_closes == due {
     going.push("the old DNS service")
     names.push(plan.past.zone.domain.text())
+  }
+
+  items = Set.of(names).keys()
+  prove every name in names { items.has(name) }
+  prove every usage in usages {
+    every record in usage.records { items.has(record.name.text()) }
   }
 
   Entry {
@@ -170,11 +282,17 @@ fn early_check(plan: Plan, due: Int) -> Entry {
     title: "Check before switching off",
     detail: "You're about to switch off {going.join(", ")}. The answers that led there have expired, so"
       + " check that each of these names works, unless you meant to drop it.",
-    items: Set.of(names).keys(),
+    items,
   }
 }
 
 fn retirements(plan: Plan) -> List<Entry> {
+  claim every retirement in plan.retirements {
+    any step in result { step.retires(retirement) }
+  }
+
+  claim every step in result { step.phase is :retire and step.has_only_due_servers(plan) }
+
   plan.retirements.group_by(retirement => retirement.at).map((at, due) => {
     Entry {
       at,
@@ -191,6 +309,8 @@ fn retirements(plan: Plan) -> List<Entry> {
 }
 
 fn retirement_text(retirement: Retirement, plan: Plan) -> Text {
+  claim names_server(result, retirement)
+
   usage = retirement.usage
   text = "{usage.server.text()}, which served {users_text(usage)}"
   twin = surviving_twin(usage, plan) else return text
@@ -207,6 +327,9 @@ fn surviving_twin(usage: Usage, plan: Plan) -> Text? {
 }
 
 fn closing(plan: Plan) -> List<Entry> {
+  claim result.is_empty() == (plan.dns_closes is none)
+  claim every step in result { step.closes_dns(plan) }
+
   due = plan.dns_closes else return []
   names = listing.name_server_names(plan.past.zone)
   spared = names.filter(name => plan.needs_name_server(name, due)).map(name => name.text())
@@ -225,6 +348,8 @@ fn closing(plan: Plan) -> List<Entry> {
 
 // The names that send people to a server.
 fn users(usage: Usage) -> List<Text> {
+  claim every record in usage.records { result.has(record.name.text()) }
+
   Set.of(usage.records.map(record => record.name.text())).keys()
 }
 
