@@ -87,7 +87,7 @@ spec fn Entry.lowers(self, record: Record, plan: Plan) -> Bool {
     )
 }
 
-spec fn names_server(item: Str, retirement: Retirement) -> Bool {
+pub spec fn names_server(item: Str, retirement: Retirement) -> Bool {
   item.starts_with("{retirement.usage.server.text()}, which served ")
 }
 
@@ -97,7 +97,7 @@ spec fn Entry.retires(self, retirement: Retirement) -> Bool {
     and any item in @items { names_server(item, retirement) }
 }
 
-spec fn Entry.has_only_due_servers(self, plan: Plan) -> Bool {
+pub spec fn Entry.has_only_due_servers(self, plan: Plan) -> Bool {
   (@title == "Retire {@items.size} old servers" or any retirement in plan.retirements {
     retirement.at == @at and @title == "Retire {retirement.usage.server.text()}"
   })
@@ -106,7 +106,7 @@ spec fn Entry.has_only_due_servers(self, plan: Plan) -> Bool {
     }
 }
 
-spec fn Entry.closes_dns(self, plan: Plan) -> Bool {
+pub spec fn Entry.closes_dns(self, plan: Plan) -> Bool {
   @phase is :retire
     and @title == "Close the old DNS service"
     and plan.dns_closes == @at

@@ -1,7 +1,6 @@
 // Rehearses generated moves. The technician here sees only the words and times of the steps, and
 // the resolvers use the plain host, so nothing that the plan worked out is taken on trust.
 import ./agenda { Entry }
-import ./dns/name { Name }
 import ./dns/plain
 import ./dns/record { Record }
 import ./helpers { Lifetime, Line, Place, accept_all, domain, named, zone_of }

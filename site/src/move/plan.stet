@@ -71,8 +71,9 @@ pub fn make(review: Review, settings: Settings) -> Plan? {
   // and never if that stays.
   claim if result is some(plan) {
     every retirement in plan.retirements {
-      every record in name_servers(review.old_zone) {
-        if behind(record, review.old_zone).has(retirement.usage.server) {
+      every record in review.old_zone.records {
+        if is_hosts_own(record, review.old_zone.domain)
+            and behind(record, review.old_zone).has(retirement.usage.server) {
           plan.dns_closes is some(closing) and closing <= retirement.at
         }
       }
@@ -180,6 +181,14 @@ pub fn make(review: Review, settings: Settings) -> Plan? {
 
 // Whether one of the old name servers is a server that stays on, or that's retired after this time.
 pub fn Plan.needs_name_server(self, name: Name, time: Int) -> Bool {
+  claim result or every record in name_servers(@past.zone) {
+    every server in behind(record, @past.zone) {
+      record.value.target != name
+        or ((every usage in @survivors { usage.server != server })
+          and every it in @retirements { it.usage.server != server or it.at <= time })
+    }
+  }
+
   name_servers(@past.zone).any(record => {
     record.value.target == name and behind(record, @past.zone).any(server => {
       @survivors.any(it => it.server == server)
@@ -200,7 +209,7 @@ spec fn follows(past: Past, old_zone: Zone, settings: Settings) -> Bool {
 }
 
 // A settled record names the server, or it's one of the name servers and they're staying.
-spec fn is_needed(server: Server, review: Review, settings: Settings) -> Bool {
+pub spec fn is_needed(server: Server, review: Review, settings: Settings) -> Bool {
   (any record in review.settled.records { named_by(record, review.settled.domain).has(server) })
     or (settings.handover is :same_servers and any record in review.old_zone.records {
       is_hosts_own(record, review.old_zone.domain) and behind(record, review.old_zone).has(server)
