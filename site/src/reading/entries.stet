@@ -58,7 +58,11 @@ pub fn quote_bare_text(line: Str) -> Text {
     if parts.size < count or before_comment.words().list().size < count { break }
     (type_word, text) = (parts[count - 2], parts[count - 1].trim())
     is_name = count == 2 and not line[0].is_space()
-    if type_word.lower_ascii() == "txt" and not is_name and text[0] is not '"' | '(' {
+
+    // "spf" is often a name too, so it's only taken for the type if a policy follows.
+    is_policy = type_word.lower_ascii() == "spf" and text.lower_ascii().starts_with("v=spf1")
+    is_text = is_policy or type_word.lower_ascii() == "txt"
+    if is_text and not is_name and text[0] is not '"' | '(' {
       return "{line.trim_end().trim_suffix(text)}\"{text.replace("\"", `\"`)}\""
     }
   }

@@ -51,6 +51,11 @@ test "a panel's list needs no last dots or quotes, and may be indented" {
   ]
 }
 
+test "an SPF record's policy needs no quotes, and a name can still be spf" {
+  expect listed("@ 60 SPF v=spf1 mx -all\n  spf 60 TXT v=spf1 a")
+    == [`@ 60 SPF "v=spf1 mx -all"`, `spf 60 TXT "v=spf1 a"`]
+}
+
 test "a short name with a dot in it is known by its record, wherever in the list that is" {
   expect listed("@ 60 MX 10 mail.eu\nmail.eu 60 A 192.0.2.1")[0]
     == "@ 60 MX 10 mail.eu.example.com."

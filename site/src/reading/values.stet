@@ -24,7 +24,8 @@ pub fn Context.owner(self, spelling: Str) -> Name {
 // Reads a name that a record leads to.
 fn Context.target(self, spelling: Str) -> Name {
   // An address can't stand for a name. Read as a short one, it's flagged for leading nowhere.
-  is_complete = @style is :panel and spelling.has('.') and addr.parse(spelling) is none
+  has_dot = escapes.split_at_dots(spelling).size > 1
+  is_complete = @style is :panel and has_dot and addr.parse(spelling) is none
   found = if is_complete { name.parse_complete(spelling) } else { name.parse(spelling, @origin) }
   found else refuse("“{spelling}” isn't a name.")
 }
@@ -143,7 +144,15 @@ fn parameters(words: [Word]) -> Text {
     }
   }
 
-  pairs.sorted().join(" ")
+  pairs.map(pair => tidy_hints(pair)).sorted().join(" ")
+}
+
+// So may the addresses in a hint, each in any of its spellings.
+fn tidy_hints(pair: Str) -> Text {
+  (key, some(addresses)) = pair.cut('=') else return pair
+  if key is not "ipv4hint" | "ipv6hint" { return pair }
+  tidied = addresses.split(',').list().map(text => "{addr.parse(text) else return "{text}"}")
+  "{key}={tidied.sorted().join(",")}"
 }
 
 // An SOA record's serial number, and then its four durations.

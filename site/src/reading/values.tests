@@ -19,6 +19,7 @@ expect rewrite(:txt, `"V=SPF1  include:_SPF.Mail.example.  a:%{S} -all"`)
 
 expect rewrite(:caa, `0 ISSUE "CA.example; account=Ab"`) == `0 issue "ca.example; account=Ab"`
 expect rewrite(:https, `1 . port=443 alpn="h2,h3"`) == "1 . alpn=h2,h3 port=443"
+expect rewrite(:https, "1 . ipv6hint=0::B,::a,oops") == "1 . ipv6hint=::a,::b,oops"
 expect rewrite(:tlsa, "3 1 1 0C72 AC70") == "3 1 1 0c72ac70"
 
 expect rewrite(:soa, "ns admin 7 2h 1h 2w 5m")
@@ -27,6 +28,7 @@ expect rewrite(:soa, "ns admin 7 2h 1h 2w 5m")
 test "a panel's names are complete without their last dot, and a zone file's aren't" {
   expect rewrite(:cname, "host.example.net", style: :panel) == "host.example.net."
   expect rewrite(:cname, "host", style: :panel) == "host.example.com."
+  expect rewrite(:cname, `jo\.smith`, style: :panel) == `jo\046smith.example.com.`
   expect rewrite(:cname, "host.example.net") == "host.example.net.example.com."
   expect context(:panel).owner("www.example.com").text() == "www.example.com"
   expect context(:panel).owner("key._domainkey").text() == "key._domainkey.example.com"
