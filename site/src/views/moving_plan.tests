@@ -230,6 +230,25 @@ test "an old alias that still leads to the right answers isn't lowered or waited
   expect_all_clear(tab, "Mar 1, 10:05 AM")
 }
 
+test "a mail server that's also the name server outlasts its DNS service, or stays with it" {
+  tab = open_move(
+    "@ 86400 NS srv.old.example | @ 3600 MX 10 srv.old.example",
+    "@ 3600 MX 10 mx.new.example",
+  )
+  tab.click("This is intended: x.example MX")
+  start_at_nine(tab)
+  expect schedule(tab)[2..] == [
+    "Mon 10:00 AM Switch",
+    "Wed 10:00 AM Check that everything works",
+    "Wed 11:00 AM Retire srv.old.example",
+    "Wed 11:00 AM Close the old DNS service",
+  ]
+
+  tab.click("They stay the same")
+  expect schedule(tab)[1..] == ["Mon 10:00 AM Switch", "Mon 10:05 AM Check that everything works"]
+  expect tab.texts(css(".survivors li")) == ["srv.old.example is still used by x.example"]
+}
+
 test "with only its mail copied, the example lowers that alias within the shop's longer wait" {
   tab = open_example()
   tab.click("Copy the old record: mail.hartleys.example")
