@@ -272,10 +272,6 @@ fn early_check(plan: Plan, due: Int) -> Entry {
 
   items = Set.of(names).keys()
   prove every name in names { items.has(name) }
-  prove every usage in usages {
-    every record in usage.records { items.has(record.name.text()) }
-  }
-
   Entry {
     at: due - plan.margin,
     phase: :check,

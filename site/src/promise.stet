@@ -68,12 +68,6 @@ pub proof fn no_step_cuts_anyone_off(
   }
 
   prove every retirement in plan.retirements {
-    is_unused(retirement.usage.server, retirement.at - settings.margin, review, plan)
-  } by {
-    retired_is_unused(review, settings, plan, retirement)
-  }
-
-  prove every retirement in plan.retirements {
     if retirement.at == step.at { is_unused(retirement.usage.server, since, review, plan) }
   }
 
@@ -85,12 +79,6 @@ pub proof fn no_step_cuts_anyone_off(
       closed_is_unused(review, settings, plan, name, closing)
     }
   }
-}
-
-proof fn retired_is_unused(review: Review, settings: Settings, plan: Plan, retirement: Retirement) {
-  require make(review, settings) is some(made) and identical(made, plan)
-  require plan.retirements.has(retirement)
-  claim is_unused(retirement.usage.server, retirement.at - settings.margin, review, plan)
 }
 
 proof fn closed_is_unused(
@@ -107,17 +95,5 @@ proof fn closed_is_unused(
   prove identical(plan.past.zone, review.old_zone)
   prove every record in name_servers(review.old_zone) {
     review.old_zone.records.has(record) and is_hosts_own(record, review.old_zone.domain)
-  }
-
-  prove every record in name_servers(review.old_zone) {
-    every server in behind(record, review.old_zone) {
-      if record.value.target == name { not plan.survivors.any(it => it.server == server) }
-    }
-  }
-
-  prove every record in name_servers(review.old_zone) {
-    every server in behind(record, review.old_zone) {
-      if record.value.target == name { not is_needed(server, review, settings) }
-    }
   }
 }

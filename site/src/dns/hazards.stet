@@ -26,8 +26,6 @@ pub fn find(zone: Zone) -> List<Hazard> {
 
   var found = List<Hazard>()
   for record in zone.records {
-    invariant every hazard in found { is_warranted(hazard, zone) }
-
     if loop_from(zone, record.name) is not none { found.push_unique(:alias_loop(record.name)) }
     if dead_end(zone, record) is some(hazard) { found.push_unique(hazard) }
     if clash(zone, record) is some(hazard) { found.push_unique(hazard) }
@@ -158,7 +156,6 @@ pub proof fn wildcard_loops_are_flagged(
   claim find(zone).has(:alias_loop(alias.name))
 
   source_answers_alike(zone, name, alias)
-  prove zone.next_name(alias.name, topic) == zone.next_name(name, topic)
   every_loop_is_flagged(zone, trap + [alias.name], topic, alias)
 }
 
@@ -184,4 +181,7 @@ pub proof fn unflagged_mail_arrives(zone: Zone, mx: Record, destination: Name) {
     or any record in zone.records {
       record.name == zone.source_of(route.end()) and record.value.topic() == :address
     }
+
+  // Without this step, the proof takes a long search.
+  prove not leads_nowhere(zone, destination)
 }

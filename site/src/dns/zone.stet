@@ -180,20 +180,10 @@ pub proof fn source_answers_alike(zone: Zone, name: Name, record: Record) {
   require zone.records_for(record.name) returns _
   claim zone.records_for(record.name) == zone.records_for(name)
 
-  prove zone.names.has(zone.domain) by {
-    unfold has_just_existing(zone.names, zone.domain, zone.records)
-  }
-
+  // The names above the wildcard are above this name too, so none of them is delegated.
   if record.name != name {
     depth = record.name.labels.size - 1
-    prove name.ancestor(zone.domain.labels.size) == zone.domain
-    prove zone.domain.labels.size <= depth < name.labels.size
-    prove record.name == name.ancestor(depth).wildcard_below()
-    prove record.name.is_within(zone.domain)
     prove every above in 0..=depth { record.name.ancestor(above) == name.ancestor(above) }
-    prove record.name.ancestor(depth + 1) == record.name
-    prove zone.source_of(record.name) == record.name
-    prove zone.delegation_of(record.name) is none
   }
 }
 

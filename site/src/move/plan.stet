@@ -154,16 +154,8 @@ pub fn make(review: Review, settings: Settings) -> Plan? {
   closing = whole_minute(past.timing.name_servers_forgotten() + settings.margin)
   retirements = leaving.map(usage => past.retire(usage, settings.margin))
 
-  // Without these two steps, the claim about name servers takes a long search.
-  prove every usage in leaving {
-    not stays or not usage.records.any(it => is_hosts_own(it, domain))
-  }
-
-  prove every retirement in retirements {
-    every record in retirement.usage.records {
-      if is_hosts_own(record, domain) { not stays and closing <= retirement.at }
-    }
-  }
+  // Without this step, the claims take a long search.
+  prove every retirement in retirements { is_complete(retirement.usage, review.old_zone) }
 
   Plan {
     ready: ready_time(past.lowered, past.zone, settings),
