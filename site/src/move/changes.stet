@@ -63,8 +63,17 @@ pub fn between(from: Zone, to: Zone, also: [Name] = []) -> List<Change> {
   }
 
   topics = topics_to_ask(from, to)
-  names_to_ask(from, to, also: also)
-    .flat_map(name => topics.filter_map(topic => change_at(from, to, name, topic)))
+  names_to_ask(from, to, also: also).flat_map(name => changes_at(from, to, name, topics))
+}
+
+fn changes_at(from: Zone, to: Zone, name: Name, topics: [Topic]) -> List<Change> {
+  claim every topic in topics {
+    if change_at(from, to, name, topic) is some(change) { result.has(change) }
+  }
+
+  claim every change in result { change_at(from, to, change.name, change.topic) == change }
+
+  topics.filter_map(topic => change_at(from, to, name, topic))
 }
 
 pub proof fn order_is_no_difference(
