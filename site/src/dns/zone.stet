@@ -103,9 +103,11 @@ pub fn Zone.delegation_of(self, name: Name) -> Name? {
 
   // The highest delegation hides those below it.
   claim if result is some(cut) {
-    @is_cut(cut) and every depth in @domain.labels.size + 1..=name.labels.size {
-      if @is_cut(name.ancestor(depth)) { cut.labels.size <= depth }
-    }
+    @is_cut(cut)
+      and (name.is_within(cut) or cut == @source_of(name))
+      and every depth in @domain.labels.size + 1..=name.labels.size {
+        if @is_cut(name.ancestor(depth)) { cut.labels.size <= depth }
+      }
   }
 
   for depth in @domain.labels.size + 1..=name.labels.size {

@@ -173,7 +173,7 @@ pub fn make(review: Review, settings: Settings) -> Plan? {
 
 // Whether one of the old name servers is a server that stays on, or that's retired after this time.
 pub fn Plan.needs_name_server(self, name: Name, time: Int) -> Bool {
-  claim result or every record in name_servers(@past.zone) {
+  claim (not result) == every record in name_servers(@past.zone) {
     every server in behind(record, @past.zone) {
       record.value.target != name
         or ((every usage in @survivors { usage.server != server })
