@@ -29,6 +29,8 @@ fn answers_for_unlisted(zone: Zone) -> Bool {
 }
 
 pub fn topics_to_ask(first: Zone, second: Zone) -> List<Topic> {
+  // An alias or a delegation has no topic of its own, and shows in these.
+  claim result.has(:address) and result.has(:mail)
   claim every record in first.records + second.records {
     if record.value.topic() is some(topic) { result.has(topic) }
   }
@@ -42,6 +44,9 @@ pub fn topics_to_ask(first: Zone, second: Zone) -> List<Topic> {
 }
 
 pub fn change_at(from: Zone, to: Zone, name: Name, topic: Topic) -> Change? {
+  claim (result is none) == (outcome_of(from, name, topic) == outcome_of(to, name, topic))
+  claim if result is some(change) { change.name == name and change.topic == topic }
+
   (before, after) = (outcome_of(from, name, topic), outcome_of(to, name, topic))
   if before == after { none } else { Change { name, topic, before, after } }
 }
@@ -91,6 +96,12 @@ pub proof fn order_is_no_difference(
 // have. It's decided there. A change of address never counts as inherited, because a name such as
 // "mail" may have to stay behind when the name that it's an alias of moves.
 pub fn Change.inherited_from(self, from: Zone, to: Zone) -> Name? {
+  claim if result is some(target) {
+    @topic is not :address
+      and from.next_name(@name, @topic) == target
+      and to.next_name(@name, @topic) == target
+  }
+
   if @topic is :address { return none }
   target = try from.next_name(@name, @topic)
   if to.next_name(@name, @topic) == target { target } else { none }

@@ -46,10 +46,17 @@ pub type Review {
       }
     }
   }
+  claim every name in @asked {
+    if changes.change_at(@old_zone, @settled, name, :address) is some(change) {
+      @changes.has(change) and change.topic is :address
+    }
+  }
   claim every name in @old_zone.names { @asked.has(name) }
   claim every name in @settled.names { @asked.has(name) }
 
 pub fn Review.new(old_zone: Zone, new_zone: Zone, decisions: Decisions) -> Review {
+  claim identical(result.old_zone, old_zone) and identical(result.decisions, decisions)
+
   pasted_changes = changes.between(old_zone, new_zone)
   pasted = by_subject(pasted_changes, old_zone, new_zone, new_zone)
   restorations =
@@ -70,6 +77,15 @@ pub fn Review.new(old_zone: Zone, new_zone: Zone, decisions: Decisions) -> Revie
 pub fn Review.is_settled(self) -> Bool {
   claim result == every change in @changes {
     @decisions.intended.has(change) or change.inherited_from(@old_zone, @settled) is not none
+  }
+
+  // Nobody is sent to other addresses unless that was marked as intended for the very name.
+  claim if result {
+    every name in @asked {
+      if changes.change_at(@old_zone, @settled, name, :address) is some(change) {
+        @decisions.intended.has(change)
+      }
+    }
   }
 
   @changes.all(change => {
