@@ -122,3 +122,16 @@ test "names that a new record cuts off from a wildcard are listed apart" {
   expect tab.texts(css("section[aria-label='Names that neither list has'] h3"))
     == ["shop.x.example", "*.shop.x.example", "*.key.shop.x.example"]
 }
+
+test "mail that only a wildcard answers for is decided apart from the websites" {
+  tab = open_move("@ MX 10 mail | * A 192.0.2.1", "@ MX 10 mail | * A 192.0.2.2")
+  mail = "mail.x.example Address"
+  expect tab.texts(css("section[aria-label='Email'] h3")) == ["mail.x.example"]
+  expect in_card(tab, mail, ".headline")
+    == ["Mail for x.example would be delivered to a different server."]
+
+  tab.click("This is intended: *.x.example Address")
+  expect not tab.is_visible("See the plan")
+  tab.click("Copy the old record: {mail}")
+  expect in_card(tab, mail, ".copied li") == ["mail A 192.0.2.1"]
+}
