@@ -13,6 +13,7 @@ pub Change is Json
 pub fn names_to_ask(first: Zone, second: Zone, also: [Name] = []) -> List<Name> {
   claim every name in first.names { result.has(name) }
   claim every name in second.names { result.has(name) }
+  claim has_destinations(result, first) and has_destinations(result, second)
 
   known = first.names.keys() + second.names.keys()
   needs_stand_ins = answers_for_unlisted(first) or answers_for_unlisted(second)
@@ -22,6 +23,16 @@ pub fn names_to_ask(first: Zone, second: Zone, also: [Name] = []) -> List<Name> 
   var names = (known + stand_ins + also).sorted()
   names.dedup()
   names
+}
+
+// The names include each one in the domain that a record sends mail or other traffic on to.
+pub spec fn has_destinations(names: [Name], zone: Zone) -> Bool {
+  every record in zone.records {
+    if record.value.kind is :mx | :srv | :ns | :https | :svcb | :naptr
+        and record.value.target is some(target) {
+      names.has(target) or not target.is_within(zone.domain)
+    }
+  }
 }
 
 fn answers_for_unlisted(zone: Zone) -> Bool {

@@ -53,6 +53,7 @@ pub type Review {
   }
   claim every name in @old_zone.names { @asked.has(name) }
   claim every name in @settled.names { @asked.has(name) }
+  claim changes.has_destinations(@asked, @old_zone) and changes.has_destinations(@asked, @settled)
 
 pub fn Review.new(old_zone: Zone, new_zone: Zone, decisions: Decisions) -> Review {
   claim identical(result.old_zone, old_zone) and identical(result.decisions, decisions)
