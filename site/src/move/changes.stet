@@ -8,8 +8,9 @@ import ../dns/zone { Zone }
 pub data Change { name: Name, topic: Topic, before: Outcome, after: Outcome }
 pub Change is Json
 
-// Every name that exists in either zone. Where it could matter, "*" is asked under each of those
-// too, since it gets the same answer as any name there that neither zone has.
+// Every name that exists in either zone, or that one of them sends traffic to. Where it could
+// matter, "*" is asked under each that exists, since it gets the same answer as any name there that
+// neither zone has.
 pub fn names_to_ask(first: Zone, second: Zone, also: [Name] = []) -> List<Name> {
   claim every name in first.names { result.has(name) }
   claim every name in second.names { result.has(name) }
@@ -20,7 +21,13 @@ pub fn names_to_ask(first: Zone, second: Zone, also: [Name] = []) -> List<Name> 
   stand_ins = known
     .filter(name => needs_stand_ins and not name.is_wildcard())
     .map(name => name.wildcard_below())
-  var names = (known + stand_ins + also).sorted()
+  union(known + stand_ins + also, union(destinations(first), destinations(second)))
+}
+
+fn union(first: [Name], second: [Name]) -> List<Name> {
+  claim every name: Name { result.has(name) == (first.has(name) or second.has(name)) }
+
+  var names = (first + second).sorted()
   names.dedup()
   names
 }
@@ -33,6 +40,17 @@ pub spec fn has_destinations(names: [Name], zone: Zone) -> Bool {
       names.has(target) or not target.is_within(zone.domain)
     }
   }
+}
+
+// A mail server may have only a wildcard's address, and still have to stay when that moves. An
+// alias's target needs no asking, since its answers show under the alias.
+fn destinations(zone: Zone) -> List<Name> {
+  claim has_destinations(result, zone)
+
+  zone.records
+    .filter(record => record.value.kind is not :cname | :alias | :soa | :ptr)
+    .filter_map(record => record.value.target)
+    .filter(target => target.is_within(zone.domain))
 }
 
 fn answers_for_unlisted(zone: Zone) -> Bool {
