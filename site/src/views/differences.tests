@@ -135,3 +135,12 @@ test "mail that only a wildcard answers for is decided apart from the websites" 
   tab.click("Copy the old record: {mail}")
   expect in_card(tab, mail, ".copied li") == ["mail A 192.0.2.1"]
 }
+
+test "a short mail name with a dot in it is flagged if the new list has dropped its address" {
+  tab = open_move("@ MX 10 mail.eu | mail.eu A 192.0.2.1", "@ MX 10 mail.eu")
+  expect tab.texts(css(".flags b")) == ["Mail leads nowhere."]
+  expect tab.texts(css(".difference h3")) == ["mail.eu.x.example"]
+
+  tab.click("Copy the old record: mail.eu.x.example Address")
+  expect tab.count(css(".flags li")) == 0 and tab.is_visible("1 of 1 settled")
+}
