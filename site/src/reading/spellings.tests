@@ -114,7 +114,7 @@ data Spelling {
 fn Fact.parts(self, how: Spelling, format: Format, all: [Fact]) -> (Text, Text, Text) {
   match @content {
     :pointer(pointer, host) => {
-      // A panel's short name with a dot in it is only known for one if the list has that name.
+      // A panel's short name with a dot in it is only known for one if a list has that name.
       is_unknown = host is some(:nested | :service) and all.all(it => some(it.owner) != host)
       is_complete = format is not :zone_file and is_unknown and how.target.length is :short
       target = if is_complete {
@@ -144,7 +144,8 @@ fn Fact.parts(self, how: Spelling, format: Format, all: [Fact]) -> (Text, Text, 
   }
 }
 
-fn written(rows: [(Fact, Spelling)], format: Format) -> Text {
+// `beside` are the facts of the list that this one is compared with.
+fn written(rows: [(Fact, Spelling)], format: Format, beside: [Fact] = []) -> Text {
   facts = rows.map(row => row.0)
   var lines: List<Text> = match format {
     :zone_file => ["$ORIGIN Example.COM."]
@@ -153,7 +154,7 @@ fn written(rows: [(Fact, Spelling)], format: Format) -> Text {
   }
 
   for index, (fact, how) in rows {
-    (kind, numbers, rest) = fact.parts(how, format, facts)
+    (kind, numbers, rest) = fact.parts(how, format, facts + beside)
     owner = how.owner.of(fact.owner, format)
     is_repeat = how.is_terse and index > 0 and facts[index - 1].owner == fact.owner
     start = "{if is_repeat { "" } else { owner }}\t{how.timing.words} {kind}"
@@ -197,4 +198,16 @@ test "two spellings of a list, in any formats and orders, have no differences" (
   first = read_back(rows.map(row => (row.0, row.1)), formats.0)
   second = read_back(rows.reversed().map(row => (row.0, row.2)), formats.1)
   expect changes.between(Zone(domain(), first), Zone(domain(), second)) == []
+}
+
+test "a line reads the same in both lists, whichever other lines each of them has" (
+  shared: List<(Fact, Spelling)>,
+  extra: List<(Fact, Spelling)>,
+  formats: (Format, Format),
+) {
+  all = shared + extra
+  longer = reader.read(written(all, formats.0), domain())
+  shorter = reader.read(written(shared, formats.1, beside: all.map(row => row.0)), domain())
+  expect longer.records == all.map(row => row.0.record())
+  expect shorter.records == shared.map(row => row.0.record())
 }
