@@ -19,8 +19,10 @@ pub live domain = @current.domain_name()
 live origin = @domain else name.root()
 live old_list = @current.old_list
 live new_list = @current.new_list
-live old_reading = reader.read(@old_list.text, @origin, style: @old_list.style)
-live new_reading = reader.read(@new_list.text, @origin, style: @new_list.style)
+live old_alone = reader.read(@old_list.text, @origin, style: @old_list.style)
+live new_alone = reader.read(@new_list.text, @origin, style: @new_list.style)
+live old_reading = @old_alone.beside(@new_alone, @origin)
+live new_reading = @new_alone.beside(@old_alone, @origin)
 live old_zone = Zone(@origin, @old_reading.records)
 live new_zone = Zone(@origin, @new_reading.records)
 live decisions = @current.decisions

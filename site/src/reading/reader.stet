@@ -18,6 +18,8 @@ pub data Reading {
   errors: List<Remark> = [],
   notes: List<Remark> = [],
   is_signed: Bool = false,
+  // The line and the position in `records` of each whose target is only presumed to be complete.
+  undotted: List<(Size, Size)> = [],
 }
 
 pub fn read(text: Str, domain: Name, style: Style? = none) -> Reading {
@@ -84,8 +86,6 @@ type Reader {
   last_owner: Name? = none,
   // The line and the position in `reading.records` of each record that has no TTL.
   without_ttl: List<(Size, Size)> = [],
-  // The same, for each record whose target was only presumed to be complete.
-  undotted: List<(Size, Size)> = [],
 }
 
 fn Reader.read_line(edit self, number: Size, line: Str) {
@@ -139,7 +139,7 @@ fn Reader.add(edit self, line: Size, entry: Entry) {
   ttl = entry.ttl else @default_ttl
   if ttl is none { @without_ttl.push((line, @reading.records.size)) }
   if @context.style is :panel and not entry.words.any(word => word.text.ends_with(".")) {
-    @undotted.push((line, @reading.records.size))
+    @reading.undotted.push((line, @reading.records.size))
   }
 
   name = if value.kind is :soa { @domain } else { owner }
@@ -172,25 +172,31 @@ fn Reader.note_missing_dot(edit self, line: Size, found: Name) {
 
 fn Reader.note(edit self, line: Size, text: Str) { @reading.notes.push(Remark { line, text }) }
 
-// In a panel's list, "mail.eu" could be a complete name or a short one. It's short if the list has
-// it.
-fn Reader.complete_short_targets(edit self) {
-  owners = Set.of(@reading.records.map(record => copy record.name))
-  for (line, position) in @undotted.take() {
-    target = @reading.records[position].value.target else continue
-    own = Name { labels: @domain.labels + target.labels }
-    if not target.is_within(@domain) and owners.has(own) {
-      @note(
-        line,
-        "This is read as {own.text()}, which the list has. End it with a dot if it isn't.",
-      )
-      @reading.records[position].value.target = own
+// A list may have lost a name's records and still point at it, so the other list is asked too.
+pub fn Reading.beside(self, other: Reading, domain: Name) -> Reading {
+  var reading = self
+  reading.complete_short_targets(owners(other.records), domain, "the other list")
+  reading
+}
+
+fn owners(records: [Record]) -> Set<Name> { Set.of(records.map(record => copy record.name)) }
+
+// In a panel's list, "mail.eu" could be a complete name or a short one. It's short if it's among
+// the names that are known from `source`.
+fn Reading.complete_short_targets(edit self, known: Set<Name>, domain: Name, source: Str) {
+  for (line, position) in copy @undotted {
+    target = @records[position].value.target else continue
+    own = Name { labels: domain.labels + target.labels }
+    if not target.is_within(domain) and known.has(own) {
+      text = "This is read as {own.text()}, which {source} has. End it with a dot if it isn't."
+      @notes.push(Remark { line, text })
+      @records[position].value.target = own
     }
   }
 }
 
 fn Reader.finish(edit self) -> Reading {
-  @complete_short_targets()
+  @reading.complete_short_targets(owners(@reading.records), @domain, "the list")
   if @gatherer.unfinished?.line is some(line) {
     @reading.errors.push(Remark { line, text: "A bracket is opened here and never closed." })
   }

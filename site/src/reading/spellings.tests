@@ -208,6 +208,6 @@ test "a line reads the same in both lists, whichever other lines each of them ha
   all = shared + extra
   longer = reader.read(written(all, formats.0), domain())
   shorter = reader.read(written(shared, formats.1, beside: all.map(row => row.0)), domain())
-  expect longer.records == all.map(row => row.0.record())
-  expect shorter.records == shared.map(row => row.0.record())
+  expect longer.beside(shorter, domain()).records == all.map(row => row.0.record())
+  expect shorter.beside(longer, domain()).records == shared.map(row => row.0.record())
 }
