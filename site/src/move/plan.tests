@@ -73,6 +73,14 @@ test "a name server's own machine waits for the registry, or stays if the name s
   expect plan_for(old_lines, "", settings(:same_servers)).times() == []
 }
 
+test "a name server's machine waits for the registry, even if its name is in a delegated part" {
+  delegation = "corp NS a.example."
+  old_lines = "@ 1h NS ns.corp | ns.corp 60 A 192.0.2.1 | {delegation}"
+  expect plan_for(old_lines, delegation, settings(:both_hosts)).times()
+    == [("192.0.2.1", 49 * hour)]
+  expect plan_for(old_lines, delegation, settings(:same_servers)).times() == []
+}
+
 const name_server = "@ 1d NS srv.old.example."
 const old_mail = "@ 1h MX 10 srv.old.example."
 const new_mail = "@ MX 10 mx.new.example."
