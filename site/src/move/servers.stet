@@ -52,6 +52,13 @@ pub fn behind(record: Record, zone: Zone) -> List<Server> {
   claim every server in named_by(record, zone.domain) { result.has(server) }
   claim has_all_reached(result, record, zone)
 
+  // A name server's own addresses go out with its NS record, even if a delegation hides them.
+  claim every glue in zone.records {
+    if record.value.kind is :ns and record.value.target == glue.name {
+      glue.value.kind is not :a | :aaaa or result.has(:address(glue.value.text))
+    }
+  }
+
   named_by(record, zone.domain) + reached_from(record, zone)
 }
 
