@@ -1,6 +1,7 @@
 // Rehearses generated moves. The technician here sees only the words and times of the steps, and
 // the resolvers use the plain host, so nothing that the plan worked out is taken on trust.
 import ./agenda { Entry }
+import ./dns/name { Name }
 import ./dns/plain
 import ./dns/record { Record }
 import ./helpers { Lifetime, Line, Place, accept_all, domain, named, zone_of }
@@ -76,7 +77,13 @@ fn Move.rehearse(self, timetable: Timetable) -> Rehearsal {
 // `records`.
 fn servers_after(record: Record, records: [Record]) -> List<Text> {
   if record.value.kind is :a | :aaaa { return [record.value.text] }
-  (end, reply) = plain.resolve(records, record.value.target else return [], :a) else return []
+  target = record.value.target else return []
+  glue = records.filter(it => record.value.kind is :ns and it.name == target)
+  servers_at(target, records) + addresses_among(glue)
+}
+
+fn servers_at(name: Name, records: [Record]) -> List<Text> {
+  (end, reply) = plain.resolve(records, name, :a) else return []
   match reply {
     :outside => [end.text()]
     :matched(here) => addresses_among(here)

@@ -53,13 +53,27 @@ pub fn behind(record: Record, zone: Zone) -> List<Server> {
   claim has_all_reached(result, record, zone)
 
   // A name server's own addresses go out with its NS record, even if a delegation hides them.
-  claim every glue in zone.records {
-    if record.value.kind is :ns and record.value.target == glue.name {
-      glue.value.kind is not :a | :aaaa or result.has(:address(glue.value.text))
+  claim if record.value.kind is :ns and record.value.target is some(target) {
+    every glue in zone.written_at(target) {
+      if glue.value.kind is :a | :aaaa { result.has(:address(glue.value.text)) }
     }
   }
 
-  named_by(record, zone.domain) + reached_from(record, zone)
+  Set.of(named_by(record, zone.domain) + reached_from(record, zone) + glue_for(record, zone)).keys()
+}
+
+fn glue_for(record: Record, zone: Zone) -> List<Server> {
+  if record.value.kind is not :ns { return [] }
+  addresses_at(record.value.target else return [], zone)
+}
+
+fn addresses_at(name: Name, zone: Zone) -> List<Server> {
+  claim every record in zone.written_at(name) {
+    if record.value.kind is :a | :aaaa { result.has(:address(record.value.text)) }
+  }
+
+  addresses = zone.written_at(name).filter(record => record.value.kind is :a | :aaaa)
+  addresses.flat_map(record => named_by(record, zone.domain))
 }
 
 // The servers include the name's other addresses, or all that the answer about the target names.
@@ -97,10 +111,7 @@ fn reached_from(record: Record, zone: Zone) -> List<Server> {
   if record.value.kind is :soa | :ptr { return [] }
 
   // A name's IPv4 and IPv6 addresses are often one machine, so each waits for the other.
-  if record.value.kind is :a | :aaaa {
-    addresses = zone.written_at(record.name).filter(other => other.value.kind is :a | :aaaa)
-    return addresses.flat_map(other => named_by(other, zone.domain))
-  }
+  if record.value.kind is :a | :aaaa { return addresses_at(record.name, zone) }
 
   answer = ask(zone, record.value.target else return [], :address)
   (answer.aliases + answer.records).flat_map(step => named_by(step, zone.domain))
