@@ -271,3 +271,29 @@ test "with only its mail copied, the example lowers that alias within the shop's
   ]
   expect_all_clear(tab, "Mar 2, 10:00 AM")
 }
+
+// Both hosts call their name server ns1, and run it on the website's machine.
+fn open_own_name_server() -> BrowserTab {
+  tab = open_move(
+    "@ 1h NS ns1 | ns1 1h A 192.0.2.1 | @ 1h A 192.0.2.1",
+    "@ 1h NS ns1 | ns1 1h A 192.0.2.2 | @ 1h A 192.0.2.2",
+  )
+  tab.click("All 2 are intended")
+  start_at_nine(tab)
+  tab
+}
+
+const name_servers_change = "They change, and I can edit the old host's records"
+
+test "a name server that keeps its name but moves to another machine is taken to change" {
+  expect open_own_name_server().is_checked(name_servers_change)
+}
+
+test "the registrar is given its new address, and it's only closed at its old one" {
+  tab = open_own_name_server()
+  tab.click(name_servers_change)
+  expect tab.texts(css(".switch li")) == ["ns1.x.example at 192.0.2.2"]
+  expect tab.has_text(css(".switch"), "glue")
+  expect tab.texts(css(".retire li"))
+    == ["192.0.2.1, which served x.example, ns1.x.example", "ns1.x.example at 192.0.2.1"]
+}
