@@ -136,9 +136,15 @@ fn Rehearsal.forgotten(self, record: Record) -> Int {
 fn Rehearsal.retired_by(self, step: Entry) -> List<Text> {
   if step.title.starts_with("Retire ") { return step.items.map(item => "{item.cut(',').0}") }
   if step.title != "Close the old DNS service" { return [] }
-  @old_records
-    .filter(it => is_name_server(it) and step.items.has(it.value.target?.text() else ""))
-    .flat_map(record => servers_after(record, @old_records))
+  @old_records.filter(is_name_server).flat_map(record => @closed_by(step, record))
+}
+
+// A bare name could be taken for the machine that it used to lead to, or the one that it does now.
+fn Rehearsal.closed_by(self, step: Entry, name_server: Record) -> List<Text> {
+  name = name_server.value.target?.text() else panic("an NS record has a target")
+  before = servers_after(name_server, @old_records)
+  if step.items.has(name) { return before + servers_after(name_server, @served) }
+  if step.items.any(item => item.starts_with("{name} at ")) { before } else { [] }
 }
 
 // Any mix of old and settled answers ends with a record of one list or the other, so it's enough to
@@ -193,4 +199,40 @@ test "each old server is retired once if it's no longer needed, and is otherwise
 
   expect (rehearsal.step("Close the old DNS service") is none)
     == (timetable.handover is :same_servers)
+}
+
+// The registry has its own copy of the addresses of a name server that's named within the domain.
+fn glue(name_server: Record, records: [Record]) -> List<Text> {
+  addresses_among(records.filter(record => record.name == name_server.value.target))
+}
+
+test "the registrar is told every address that it needs for the new name servers" (
+  move: Move,
+  timetable: Timetable,
+) {
+  if timetable.handover is :same_servers { return }
+  rehearsal = move.rehearse(timetable)
+  items = rehearsal.step("Switch: ")?.items else panic("there's always a switch")
+  for name_server in rehearsal.new_name_servers {
+    name = name_server.value.target?.text() else panic("an NS record has a target")
+    words = items.map(item => item.words().list()).first_where(it => it[0] == name)
+      else panic("each name server is listed")
+    expect glue(name_server, rehearsal.served).all(address => words.has(address))
+  }
+}
+
+test "name servers are only taken to stay if none of them has moved to another address" (
+  before: List<Row>,
+  after: List<Row>,
+  name: Destination,
+) {
+  [old_zone, new_zone] = [before, after].map(rows => {
+    zone_of((rows + [Row.name_server(:hour, name)]).map(row => row.written()).join(" | "))
+  }) else panic("there are two")
+
+  if listing.likely_handover(old_zone, new_zone) is not :same_servers { return }
+  for name_server in new_zone.records.filter(is_name_server) {
+    known = glue(name_server, old_zone.records) + servers_after(name_server, old_zone.records)
+    expect glue(name_server, new_zone.records).all(address => known.has(address))
+  }
 }
