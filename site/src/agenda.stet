@@ -1,6 +1,8 @@
 // A plan as a list of things to do, in words. The page and both downloads show these same entries.
 import ./dns/answer { outcome_of }
+import ./dns/name { Name }
 import ./dns/record { Record }
+import ./dns/zone { Zone }
 import ./move/listing
 import ./move/plan { Plan }
 import ./move/retiring { Retirement, Usage }
@@ -112,7 +114,7 @@ pub spec fn Entry.closes_dns(self, plan: Plan) -> Bool {
     and plan.dns_closes == @at
     and every item in @items {
       any name in listing.name_server_names(plan.past.zone) {
-        item == name.text() and not plan.needs_name_server(name, @at)
+        item == old_name_server_text(name, plan.past.zone) and not plan.needs_name_server(name, @at)
       }
     }
 }
@@ -178,14 +180,33 @@ fn switch(plan: Plan, review: Review) -> Entry {
     )
   }
 
-  new_servers = listing.name_server_names(review.new_zone).map(name => name.text())
+  new_servers: List<Name> = if timing.handover is :same_servers {
+    []
+  } else {
+    listing.name_server_names(review.settled)
+  }
+
+  needs_glue = new_servers.any(name => name.is_within(review.settled.domain))
+  glue = " The registrar also keeps the address of each name server within the domain, as a glue"
+    + " record. Set that too, even if the name is the same as before."
   Entry {
     at: timing.switch,
     phase: :switch,
     title,
-    detail: detail + dropped_mail_names(review),
-    items: if timing.handover is :same_servers { [] } else { new_servers },
+    detail: detail + (if needs_glue { glue } else { "" }) + dropped_mail_names(review),
+    items: new_servers.map(name => with_addresses(name, review.settled) else name.text()),
   }
+}
+
+fn with_addresses(name_server: Name, zone: Zone) -> Text? {
+  addresses = listing.name_server_addresses(name_server, zone)
+  if addresses.is_empty() { none } else { "{name_server.text()} at {addresses.join(" and ")}" }
+}
+
+// After the switch, a name within the domain may lead to the new host, so it's never given alone.
+pub fn old_name_server_text(name: Name, old_zone: Zone) -> Text {
+  if not name.is_within(old_zone.domain) { return name.text() }
+  with_addresses(name, old_zone) else "{name.text()} at the old host"
 }
 
 // A resolver may remember an old MX record for longer than it does the address that goes with it.
@@ -327,8 +348,11 @@ fn closing(plan: Plan) -> List<Entry> {
   claim every step in result { step.closes_dns(plan) }
 
   due = plan.dns_closes else return []
-  names = listing.name_server_names(plan.past.zone)
-  spared = names.filter(name => plan.needs_name_server(name, due)).map(name => name.text())
+  zone = plan.past.zone
+  names = listing.name_server_names(zone)
+  spared = names
+    .filter(name => plan.needs_name_server(name, due))
+    .map(name => old_name_server_text(name, zone))
   caution = " Leave {spared.join(" and ")} running, since other records lead there."
   [
     Entry {
@@ -337,7 +361,9 @@ fn closing(plan: Plan) -> List<Entry> {
       title: "Close the old DNS service",
       detail: "No resolver remembers the old name servers any more."
         + (if spared.is_empty() { "" } else { caution }),
-      items: names.filter(name => not plan.needs_name_server(name, due)).map(name => name.text()),
+      items: names
+        .filter(name => not plan.needs_name_server(name, due))
+        .map(name => old_name_server_text(name, zone)),
     },
   ]
 }

@@ -1,5 +1,5 @@
 // The page's main promise, from the reviewed lists right through to the steps that are shown.
-import ./agenda { Entry, entries, names_server }
+import ./agenda { Entry, entries, names_server, old_name_server_text }
 import ./dns/name { Name }
 import ./dns/zone { is_hosts_own }
 import ./move/listing
@@ -51,7 +51,7 @@ pub proof fn no_step_cuts_anyone_off(
 
   require every it in plan.retirements { it.usage.server.text() returns _ }
   require every name in listing.name_server_names(review.old_zone) {
-    name.text() returns _ and plan.needs_name_server(name, step.at) returns _
+    old_name_server_text(name, review.old_zone) returns _ and plan.needs_name_server(name, step.at) returns _
   }
 
   spec since = step.at - settings.margin
@@ -59,7 +59,7 @@ pub proof fn no_step_cuts_anyone_off(
     names_server(item, retirement) and is_unused(retirement.usage.server, since, review, plan)
   })
     or any name in listing.name_server_names(review.old_zone) {
-      item == name.text() and is_unused_name_server(name, since, review, plan)
+      item == old_name_server_text(name, review.old_zone) and is_unused_name_server(name, since, review, plan)
     }
 
   prove step.closes_dns(plan) or step.has_only_due_servers(plan)

@@ -4,13 +4,19 @@ import ../dns/record { Record }
 import ../dns/zone { Zone, is_hosts_own }
 import ./plan { name_servers }
 import ./review { Review }
-import ./servers { served_ttl }
+import ./servers { behind, served_ttl }
 import ./timing { Handover }
 
-// If the lists don't say, the name servers are taken to move, since that has the longer waits.
+// If the lists don't say, the name servers are taken to move, since that has the longer waits. So
+// are those that keep their names but get new addresses.
 pub fn likely_handover(old_zone: Zone, new_zone: Zone) -> Handover {
   staying = name_server_names(old_zone)
-  if not staying.is_empty() and staying == name_server_names(new_zone) {
+  has_moved = staying.any(name => {
+    before = name_server_addresses(name, old_zone)
+    name_server_addresses(name, new_zone).any(address => not before.has(address))
+  })
+
+  if not staying.is_empty() and staying == name_server_names(new_zone) and not has_moved {
     :same_servers
   } else {
     :both_hosts
@@ -19,6 +25,12 @@ pub fn likely_handover(old_zone: Zone, new_zone: Zone) -> Handover {
 
 pub fn name_server_names(zone: Zone) -> List<Name> {
   Set.of(name_servers(zone).filter_map(record => record.value.target)).keys()
+}
+
+// A zone only has these for a name server that's named within the domain.
+pub fn name_server_addresses(name: Name, zone: Zone) -> List<Text> {
+  record = name_servers(zone).first_where(it => it.value.target == name) else return []
+  behind(record, zone).filter(server => server is :address(_)).map(server => server.text())
 }
 
 // Records that are served together get one TTL, which leaves no repeats.
