@@ -51,6 +51,24 @@ test "a panel's list needs no last dots or quotes, and may be indented" {
   ]
 }
 
+test "an indented line can be for a name that's also a type" {
+  expect listed("@ 60 A 192.0.2.1\n  txt 60 A 192.0.2.3\n  txt 60 TXT two words\n  txt TXT b")
+    == ["@ 60 A 192.0.2.1", "txt 60 A 192.0.2.3", `txt 60 TXT "two words"`, `txt 86400 TXT "b"`]
+  expect listed("@ 60 A 192.0.2.1\n  TXT a note\n  TXT \"a\" \"b\"\n  TXT \"txt\" \"b\"")[1..]
+    == [`@ 86400 TXT "a note"`, `@ 86400 TXT "ab"`, `@ 86400 TXT "txtb"`]
+}
+
+test "a list that's indented as a whole reads as if it weren't" {
+  expect listed("; a comment\n  @ 60 A 192.0.2.1\n\n  in 60 A 192.0.2.2\n  auto A 192.0.2.3")
+    == ["@ 60 A 192.0.2.1", "in 60 A 192.0.2.2", "auto 86400 A 192.0.2.3"]
+  expect listed("\t$TTL 60\n\t@ MX 10 mail.eu\n\t  A 192.0.2.1")
+    == ["@ 60 MX 10 mail.eu.example.com.", "@ 60 A 192.0.2.1"]
+}
+
+test "lines that are all indented because they have no names are still refused" {
+  expect error_lines("  IN MX 10 mail\n  60 A 192.0.2.1") == [1, 2]
+}
+
 test "an SPF record's policy needs no quotes, and a name can still be spf" {
   expect listed("@ 60 SPF v=spf1 mx -all\n  spf 60 TXT v=spf1 a")
     == [`@ 60 SPF "v=spf1 mx -all"`, `spf 60 TXT "v=spf1 a"`]
