@@ -211,3 +211,36 @@ test "a line reads the same in both lists, whichever other lines each of them ha
   expect longer.beside(shorter, domain()).records == all.map(row => row.0.record())
   expect shorter.beside(longer, domain()).records == shared.map(row => row.0.record())
 }
+
+table Margin | text: Str {
+  spaces     | "    "
+  tab        | "\t"
+}
+
+// A first line that starts with a TTL has no name, so that list is refused.
+test "a list in any format reads the same when all of it is indented" (
+  rows: List<(Fact, Spelling)>,
+  margin: Margin,
+) {
+  for format in Format.all {
+    lines = written(rows, format).lines().map(line => "{margin.text}{line}")
+    reading = reader.read(lines.join("\n"), domain())
+    if lines.first()?.words().list().first() == "60" {
+      expect reading.errors.first()?.line == 1
+    } else {
+      expect reading.errors == [] and reading.records == rows.map(row => row.0.record())
+    }
+  }
+}
+
+test "a plain line reads the same when it's indented, unless its name could be a TTL" (
+  rows: List<(Fact, Spelling)>,
+  margin: Margin,
+) {
+  lines = written(rows, :lines).lines().map(line => {
+    if line.starts_with("60\t") { "{line}" } else { "{margin.text}{line}" }
+  })
+
+  reading = reader.read((["@ 60 TXT first"] + lines).join("\n"), domain())
+  expect reading.errors == [] and reading.records[1..] == rows.map(row => row.0.record())
+}
