@@ -1,6 +1,7 @@
 // Finds the parts of a record, in a line of a zone file or in a row of a control panel's table.
 import ../dns/record { Kind, Ttl }
 import ./durations
+import ./values { Context }
 import ./words { Word, refuse }
 
 // An entry with no owner belongs to the same name as the one before it.
@@ -38,11 +39,18 @@ pub fn from_words(all: [Word], has_owner: Bool) -> Entry {
   refuse("A record needs a name, a type and a value, as in: www A 192.0.2.1")
 }
 
+// Whether the word can come between a record's name and its type.
+pub fn is_ttl_or_class(word: Str) -> Bool { word.lower_ascii() == "in" or parse_ttl(word) is not none }
+
 // Whether the words make sense as a record that starts with its own name.
-pub fn starts_with_owner(all: [Word]) -> Bool {
+pub fn starts_with_owner(all: [Word], context: Context) -> Bool {
   entry = from_words(all, has_owner: true) catch _ { return false }
-  if all[0].text.lower_ascii() == "in" or parse_ttl(all[0].text) is not none { return false }
-  kind_named(entry.type_word) is not none and not entry.words.is_empty()
+  if is_ttl_or_class(all[0].text) or all[1].is_quoted or entry.words.is_empty() { return false }
+  kind = kind_named(entry.type_word) else return false
+
+  // A word such as "txt" is only the name if all the rest is a record.
+  if kind_named(all[0].text) is not none { _ = context.value(kind, entry.words) catch _ { return false } }
+  true
 }
 
 // Cloudflare shows its automatic TTL of five minutes as "Auto", and exports it as 1.
@@ -51,13 +59,20 @@ fn parse_ttl(text: Str) -> Ttl? {
 }
 
 // A panel shows a text without quotes, so there a semicolon doesn't start a comment.
-pub fn quote_bare_text(line: Str) -> Text {
+pub fn quote_bare_text(line: Str, context: Context) -> Text {
+  named = quote_text(line, has_owner: true)
+  if not line[0].is_space() { return named }
+  has_owner = starts_with_owner(words.split_line(named), context) catch _ { false }
+  if has_owner { named } else { quote_text(line, has_owner: false) }
+}
+
+fn quote_text(line: Str, has_owner: Bool) -> Text {
   (before_comment, _) = line.cut(';')
   for count in 2..=5 {
     parts = line.words_n(count)
     if parts.size < count or before_comment.words().list().size < count { break }
     (type_word, text) = (parts[count - 2], parts[count - 1].trim())
-    is_name = count == 2 and not line[0].is_space()
+    is_name = count == 2 and has_owner
 
     // "spf" is often a name too, so it's only taken for the type if a policy follows.
     is_policy = type_word.lower_ascii() == "spf" and text.lower_ascii().starts_with("v=spf1")

@@ -44,8 +44,21 @@ pub fn read(text: Str, domain: Name, style: Style? = none) -> Reading {
 
 // Text that's copied from a web page often has a byte order mark or non-breaking spaces.
 fn clean_lines(text: Str) -> List<Text> {
-  text.trim_prefix("\u{feff}").lines().map(line => line.replace("\u{a0}", " "))
+  lines = text.trim_prefix("\u{feff}").lines().map(line => line.replace("\u{a0}", " "))
+  margin = margin_of(lines.filter(line => not is_empty_or_comment(line)))
+  lines.map(line => "{line.trim_prefix(margin)}")
 }
+
+// A list from an email or a ticket may be indented as a whole. If its first line has no name, the
+// indentation is what says so.
+fn margin_of(lines: [Text]) -> Text {
+  first = lines.first() else return ""
+  margin = first.trim_suffix(first.trim_start())
+  lacks_owner = first.words().list().first() is some(word) and entries.is_ttl_or_class(word)
+  if lacks_owner or lines.any(line => not line.starts_with(margin)) { "" } else { margin }
+}
+
+fn is_empty_or_comment(line: Str) -> Bool { line.is_blank() or line.trim_start()[0] is ';' | '#' }
 
 // Only a zone file has directives, or an SOA record in a line of its own.
 fn guess_style(lines: [Text]) -> Style {
@@ -89,14 +102,14 @@ type Reader {
 }
 
 fn Reader.read_line(edit self, number: Size, line: Str) {
-  if line.is_blank() or line.trim_start()[0] is ';' | '#' { return }
+  if is_empty_or_comment(line) { return }
   if Columns.from_line(line) is some(columns) {
     @columns = columns
   } else if @columns?.entry(line) is some(entry) {
     @add(number, entry)
   } else {
     is_bare = @context.style is :panel and @gatherer.unfinished is none
-    quoted: Text = if is_bare { entries.quote_bare_text(line) } else { line }
+    quoted: Text = if is_bare { entries.quote_bare_text(line, @context) } else { line }
     @read_statement(@gatherer.add(number, quoted) else return)
   }
 }
@@ -106,7 +119,7 @@ fn Reader.read_statement(edit self, statement: Statement) {
 
   // A list that isn't a zone file may be indented for no reason.
   inherits = statement.is_indented
-    and (@context.style is :zone_file or not entries.starts_with_owner(statement.words))
+    and (@context.style is :zone_file or not entries.starts_with_owner(statement.words, @context))
   @add(statement.line, entries.from_words(statement.words, has_owner: not inherits))
 }
 
