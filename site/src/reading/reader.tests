@@ -113,6 +113,11 @@ test "a missing TTL is taken to be a day, or the list's longest" {
   expect notes("a A 192.0.2.1") == ["1 record has no TTL, so 86400 seconds is assumed, to be safe."]
 }
 
+test "a zone file with no $TTL may be served with the SOA record's last number" {
+  expect listed("@ SOA a b 1 2h 1h 4w 1w\nwww A 192.0.2.1")[1] == "www 604800 A 192.0.2.1"
+  expect listed("@ SOA a b 1 2h 1h 4w 1h\nwww A 192.0.2.1")[1] == "www 86400 A 192.0.2.1"
+}
+
 test "a zone file's forgotten dot is pointed out" {
   expect notes("$TTL 1h\n@ MX 10 mail.example.com")
     == ["This reads as mail.example.com.example.com. Is a dot missing from the end of the name?"]
