@@ -118,6 +118,26 @@ test "a zone file with no $TTL may be served with the SOA record's last number" 
   expect listed("@ SOA a b 1 2h 1h 4w 1h\nwww A 192.0.2.1")[1] == "www 86400 A 192.0.2.1"
 }
 
+// Hosts differ. Some repeat the TTL of the record before, and some take the SOA record's.
+test "a missing TTL is never taken to be shorter than a host could make it" (
+  minimum: Ttl,
+  given: List<Ttl?>,
+) {
+  lines = given.map(ttl => "www {ttl.map(seconds => "{seconds}s") else ""} A 192.0.2.1")
+  records = read((["@ SOA a b 1 2 3 4 {minimum}"] + lines).join("\n"), domain()).records[1..].list()
+  expect records.size == given.size
+
+  var previous: Ttl = 0
+  for index, ttl in given {
+    if ttl is some(seconds) {
+      expect records[index].ttl == seconds
+      previous = seconds
+    } else {
+      expect records[index].ttl >= max(previous, minimum)
+    }
+  }
+}
+
 test "a zone file's forgotten dot is pointed out" {
   expect notes("$TTL 1h\n@ MX 10 mail.example.com")
     == ["This reads as mail.example.com.example.com. Is a dot missing from the end of the name?"]
