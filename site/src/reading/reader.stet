@@ -215,11 +215,17 @@ fn Reader.finish(edit self) -> Reading {
   }
 
   if @without_ttl.first() is some((line, _)) {
-    longest = @reading.records.map(record => record.ttl).max() else assumed_ttl
+    longest = @reading.records.map(longest_ttl_in).max() else assumed_ttl
     for (_, position) in @without_ttl { @reading.records[position].ttl = longest }
     count = @without_ttl.size.with_noun("record has", "records have")
     @note(line, "{count} no TTL, so {longest} seconds is assumed, to be safe.")
   }
 
   @reading
+}
+
+// A zone file that has no $TTL may take its default from the SOA record's last number.
+fn longest_ttl_in(record: Record) -> Ttl {
+  if record.value.kind is not :soa { return record.ttl }
+  max(record.ttl, Ttl.of(record.value.numbers[4]) else panic("it was read as a TTL"))
 }
