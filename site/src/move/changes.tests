@@ -20,6 +20,12 @@ test "a zone file and a panel's list of the same records don't differ" {
   expect between(file, Zone(domain(), reader.read(panel, domain()).records)) == []
 }
 
+test "a slip that spoils an SPF policy is a change" {
+  spoiled =
+    each("v=spf1 ip4:192.0.2.1 -all.", "v=spf1 ip4:192.0.2.1. -all", " v=spf1 ip4:192.0.2.1 -all")
+  expect listed(`@ TXT "v=spf1 ip4:192.0.2.1 -all"`, "@ TXT \"{spoiled}\"") != []
+}
+
 test "another route to the same answer is no change" {
   expect listed("@ A 192.0.2.1 | www CNAME @", "@ A 192.0.2.1 | www A 192.0.2.1") == []
 }
