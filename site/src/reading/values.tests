@@ -53,3 +53,34 @@ test "a value that doesn't suit its kind is refused" {
   ) fails Unreadable { .. }
   expect rewrite(:mx, each("mail", "10", "65536 mail", "10 a..b")) fails Unreadable { .. }
 }
+
+// RFC 7208 lets a term end in a dot only if it ends in a domain.
+table Term  | text: Str                | ends_in_domain: Bool {
+  all       | "-all"                   | false
+  own       | "a"                      | false
+  own_range | "mx/24"                  | false
+  ipv4      | "ip4:192.0.2.1"          | false
+  ipv6      | "ip6:2001:db8::/32"      | false
+  range     | "a:b.example/24"         | false
+  host      | "a:b.example"            | true
+  mail      | "~mx:b.example"          | true
+  include   | "include:_spf.b.example" | true
+  reverse   | "?ptr:b.example"         | true
+  exists    | "+exists:b.example"      | true
+  redirect  | "redirect=b.example"     | true
+  reason    | "exp=why.b.example"      | true
+}
+
+test "two spellings of an SPF policy read alike just when mail servers would take them alike" (
+  terms: List<(Term, Bool)>,
+  gaps: [Bool; 3],
+) {
+  [before, between, after] = gaps.map(is_wide => if is_wide { " " } else { "" }) else panic("three")
+  plain = "v=spf1" + terms.map(((term, _)) => " {term.text}").join("")
+  dotted = terms.map(((term, has_dot)) => " {between}{term.text}{if has_dot { "." } else { "" }}")
+  respelled = "{before}v=spf1{dotted.join("")}{after}".upper_ascii()
+
+  is_alike =
+    before.is_empty() and terms.all(((term, has_dot)) => term.ends_in_domain or not has_dot)
+  expect (rewrite(:txt, "\"{respelled}\"") == rewrite(:txt, "\"{plain}\"")) == is_alike
+}
