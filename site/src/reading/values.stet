@@ -112,14 +112,22 @@ fn each_quoted(words: [Word]) -> Text? {
   strings.join(" ")
 }
 
-// An SPF policy is a list of names and addresses, whose case, spacing and last dots mean nothing.
-// Case does matter in a macro, so a term that has one is kept as it is.
+// An SPF policy is a list of names and addresses, whose case and spacing mean nothing. A text with
+// a space in front isn't a policy at all.
 fn tidy_policy(text: Str) -> Text {
-  terms = text.words().list()
-  if terms.first()?.lower_ascii() != "v=spf1" { return text }
-  terms
-    .map(term => if term.has('%') { "{term}" } else { term.trim_suffix(".").lower_ascii() })
-    .join(" ")
+  if text.cut(' ').0.lower_ascii() != "v=spf1" { return text }
+  text.words().list().map(term => tidy_term(term)).join(" ")
+}
+
+// Case does matter in a macro. A last dot may follow a name, but anywhere else it voids the policy.
+fn tidy_term(term: Str) -> Text {
+  if term.has('%') { return term }
+  lower = term.lower_ascii()
+  (start, range) = lower.cut('/')
+  has_name =
+    (start.has(':') or start.has('=')) and not start.contains("ip4:") and not start.contains("ip6:")
+  if not has_name { return lower }
+  start.trim_suffix(".") + (range.map(it => "/{it}") else "")
 }
 
 fn authorization(tag: Word, text: Word) -> Text? {

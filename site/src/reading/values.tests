@@ -17,6 +17,7 @@ expect rewrite(:txt, `"Case" " is \107ept"`) == `"Case is kept"`
 expect rewrite(:txt, `"V=SPF1  include:_SPF.Mail.example.  a:%{S} -all"`)
   == `"v=spf1 include:_spf.mail.example a:%{S} -all"`
 
+expect rewrite(:txt, `"v=spf1 a:b.example./24"`) == `"v=spf1 a:b.example/24"`
 expect rewrite(:caa, `0 ISSUE "CA.example; account=Ab"`) == `0 issue "ca.example; account=Ab"`
 expect rewrite(:https, `1 . port=443 alpn="h2,h3"`) == "1 . alpn=h2,h3 port=443"
 expect rewrite(:https, "1 . ipv6hint=0::B,::a,oops") == "1 . ipv6hint=::a,::b,oops"
