@@ -74,6 +74,16 @@ test "an SPF record's policy needs no quotes, and a name can still be spf" {
     == [`@ 60 SPF "v=spf1 mx -all"`, `spf 60 TXT "v=spf1 a"`]
 }
 
+test "a panel's CAA record keeps its parameters without quotes, and can still have a comment" {
+  text = each(
+    "@ 60 CAA 0 issue ca.example; account=7",
+    "Name\tTTL\tType\tValue\n@\t60\tCAA\t0 issue ca.example; account=7",
+    `@ 60 CAA 0 issue "ca.example; account=7"; a comment`,
+  )
+  expect listed(text) == [`@ 60 CAA 0 issue "ca.example; account=7"`]
+  expect listed("@ 60 CAA 0 issue ca.example ; a comment") == [`@ 60 CAA 0 issue "ca.example"`]
+}
+
 test "a short name with a dot in it is known by its record, wherever in the list that is" {
   expect listed("@ 60 MX 10 mail.eu\nmail.eu 60 A 192.0.2.1")[0]
     == "@ 60 MX 10 mail.eu.example.com."
