@@ -44,6 +44,7 @@ table Plain  | kind: Kind | numbers: Str | kept: Str                      | unus
   policy     | :txt       | ""           | "v=spf1 a:b.example ~all"      | `"V=SPF1  a:B.example. " "~all"`     | "v=spf1 a:b.example ~all"
   old_policy | :spf       | ""           | "v=spf1 mx -all"               | `"v=spf1 " "MX -all"`                | "v=spf1 mx -all"
   issuer     | :caa       | "0"          | `issue "ca.example"`           | `ISSUE "CA.example"`                 | "issue ca.example"
+  account    | :caa       | "0"          | `issue "ca.example; a=7; b=C"` | `ISSUE "CA.example; a=7; b=C"`       | "issue ca.example; a=7; b=C"
   digest     | :tlsa      | "3 1 1"      | "0c72ac70"                     | "0C72 AC70"                          | "0C72AC70"
   hints      | :https     | "1"          | "alpn=h2 ipv6hint=2001:db8::a" | `ipv6hint="2001:DB8:0::A" alpn="h2"` | "ipv6hint=2001:db8::a alpn=h2"
 }
