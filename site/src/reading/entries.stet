@@ -80,9 +80,21 @@ fn quote_text(line: Str, has_owner: Bool) -> Text {
     if is_text and not is_name and text[0] is not '"' | '(' {
       return "{line.trim_end().trim_suffix(text)}\"{text.replace("\"", `\"`)}\""
     }
+
+    // A comment has a space before it, and an issuer's parameters don't.
+    has_parameters = line.has(';') and before_comment.trim_end() == before_comment
+    if type_word.lower_ascii() == "caa" and not is_name and has_parameters {
+      return line.trim_end().trim_suffix(text) + quote_bare_issuer(text)
+    }
   }
 
   line
+}
+
+// Takes a CAA record's value, such as "0 issue ca.example; account=7".
+fn quote_bare_issuer(value: Str) -> Text {
+  [flags, tag, issuer] = value.words_n(3) else return value
+  if issuer.has('"') { value } else { "{flags} {tag} \"{issuer}\"" }
 }
 
 type Heading = owner | kind | value | ttl | priority | weight | port | other
@@ -138,6 +150,7 @@ fn Columns.ttl(self, cells: [Str]) -> Ttl? {
 fn Columns.value_words(self, cells: [Str], kind: Kind?) -> List<Word> {
   value = @cell(cells, :value)
   if kind is some(:txt | :spf) and not value.starts_with("\"") { return [Word { text: value }] }
+  if kind is some(:caa) and value.has(';') { return words.split_line(quote_bare_issuer(value)) }
   if kind is not some(:mx | :srv) { return words.split_line(value) }
   words.split_line(
     "{@cell(cells, :priority)} {@cell(cells, :weight)} {@cell(cells, :port)} {value}"
