@@ -163,6 +163,7 @@ expect read("www 60 CNAME a.b", domain(), style: :zone_file).records[0].value.wr
 expect guess_domain("; a comment\n$ORIGIN Example.com.") == domain()
 expect guess_domain("example.com. 60 IN SOA a b 1 2 3 4 5") == domain()
 expect guess_domain("@ IN SOA a b 1 2 3 4 5") is none
+expect guess_domain("@ IN SOA a b 1 2 3 4 5\n$ORIGIN eu.example.com.\nwww A 192.0.2.1") is none
 
 const pieces: List<Text> = [
   " ", " ", "\t", "\n", "\n", "@", "*", ".", "é", "www", "60", "IN", "TXT", "MX", "SOA", "A", "CAA",
