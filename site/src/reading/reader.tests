@@ -165,6 +165,26 @@ expect guess_domain("example.com. 60 IN SOA a b 1 2 3 4 5") == domain()
 expect guess_domain("@ IN SOA a b 1 2 3 4 5") is none
 expect guess_domain("@ IN SOA a b 1 2 3 4 5\n$ORIGIN eu.example.com.\nwww A 192.0.2.1") is none
 
+table Opening | line: Str {
+  comment     | "; a comment"
+  ttl         | "$TTL 1h"
+  from_root   | "$ORIGIN ."
+  origin      | "$ORIGIN example.com."
+}
+
+// Any other guess would quietly give the records at the top to another name.
+test "a zone file's domain is that of its SOA record, or isn't guessed" (
+  opening: List<Opening>,
+  is_named: Bool,
+  has_subdomain: Bool,
+) {
+  origin = opening.last_where(it => it is :from_root | :origin)
+  top = if origin == :from_root { "example.com" } else if is_named { "example.com." } else { "@" }
+  rest = if has_subdomain { "$ORIGIN eu.example.com.\nwww A 192.0.2.1" } else { "" }
+  text = opening.map(it => "{it.line}\n").join("") + "{top} IN SOA a b 1 2 3 4 5\n{rest}"
+  expect guess_domain(text) == if top == "@" and origin is none { none } else { some(domain()) }
+}
+
 const pieces: List<Text> = [
   " ", " ", "\t", "\n", "\n", "@", "*", ".", "é", "www", "60", "IN", "TXT", "MX", "SOA", "A", "CAA",
   "192.0.2.1", "\"", "\\", "(", ")", ";", "$TTL", "$ORIGIN", "Name\tType\tValue\n", "\nwww TXT ",
