@@ -71,11 +71,13 @@ fn is_soa(line: Str) -> Bool {
   entry.type_word.lower_ascii() == "soa"
 }
 
-// Returns the domain that a zone file says it's for.
+// Returns the domain that a zone file says it's for. An $ORIGIN below a record may be a subdomain.
 pub fn guess_domain(text: Str) -> Name? {
-  for line in clean_lines(text) {
+  var is_below_record = false
+  for line in clean_lines(text).filter(it => not is_empty_or_comment(it)) {
     [first, second, ..] = line.words().list() else continue
-    spelling = if first.lower_ascii() == "$origin" {
+    if not first.starts_with("$") { is_below_record = true }
+    spelling = if first.lower_ascii() == "$origin" and not is_below_record {
       second
     } else if is_soa(line) {
       first
