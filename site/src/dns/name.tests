@@ -12,6 +12,16 @@ test "an accented name is the same as its ASCII spelling" {
   expect read_in_full(spelling) == "xn--caf-dma.example.com."
 }
 
+test "wide letters and dots, and the invisible breaks in a panel's long names, spell the same name" {
+  spelling = each("ｍａｉｌ.eu", "mail．eu", "mail。eu", "mail.\u{200b}eu", "ma\u{ad}il.eu\u{200e}")
+  expect read_in_full(spelling) == "mail.eu.example.com."
+}
+
+test "a joiner is part of a name, as is a letter that has no simple capital" {
+  expect read_in_full("می\u{200c}خواهم") != read_in_full("میخواهم")
+  expect read_in_full("straße") == "xn--strae-oqa.example.com."
+}
+
 expect read_in_full("@") == "example.com."
 expect read_in_full(".") == "."
 expect read_in_full(`\052`) == "4.example.com."

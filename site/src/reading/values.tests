@@ -28,6 +28,7 @@ expect rewrite(:soa, "ns admin 7 2h 1h 2w 5m")
 
 test "a panel's names are complete without their last dot, and a zone file's aren't" {
   expect rewrite(:cname, "host.example.net", style: :panel) == "host.example.net."
+  expect rewrite(:cname, "host。example。net", style: :panel) == "host.example.net."
   expect rewrite(:cname, "host", style: :panel) == "host.example.com."
   expect rewrite(:cname, `jo\.smith`, style: :panel) == `jo\046smith.example.com.`
   expect rewrite(:cname, "host.example.net") == "host.example.net.example.com."
