@@ -18,7 +18,8 @@ pub fn root() -> Name { Name { labels: [] } }
 
 // Reads a name as a zone file has it: "@" is the origin, a name that ends in a dot is complete, and
 // any other is under the origin.
-pub fn parse(spelling: Str, origin: Name) -> Name? {
+pub fn parse(typed: Str, origin: Name) -> Name? {
+  spelling = plain_spelling(typed)
   if spelling == "@" { return origin }
   if spelling == "." { return root() }
 
@@ -34,7 +35,19 @@ pub fn parse(spelling: Str, origin: Name) -> Name? {
 
 // Reads a name that's complete, whether or not it ends in a dot.
 pub fn parse_complete(spelling: Str) -> Name? {
-  if spelling == "@" { none } else { parse(spelling, root()) }
+  if plain_spelling(spelling) == "@" { none } else { parse(spelling, root()) }
+}
+
+// Browsers read wide letters and dots as plain ones, and skip all that's invisible but the joiners.
+pub fn plain_spelling(typed: Str) -> Text {
+  if typed.bytes.all(byte => byte < 128) { return typed }
+  var kept = ""
+  for char in typed.chars {
+    is_joiner = char is '\u{200c}' | '\u{200d}'
+    if is_joiner or not unicode.is_default_ignorable(char) { kept.push_char(char) }
+  }
+
+  unicode.nfkc(kept).replace("。", ".")
 }
 
 const plain = ascii_set_where(c => c is 'a'..='z' | '0'..='9' | '-' | '_' | '*' | '/')
