@@ -21,12 +21,20 @@ test "a mail destination with no address is flagged" {
   expect hazards("@ MX 10 mail" + rest).has(:dead_mail(named("@"), named("mail")))
 }
 
+test "so is one that's handed to name servers that nobody can find" {
+  rest =
+    each("eu NS ns", "eu NS ns.eu", "eu NS ns.eu | mail.eu A 192.0.2.1", `eu NS ns | ns TXT "x"`)
+  expect hazards("@ MX 10 mail.eu | {rest}") == [:dead_mail(named("@"), named("mail.eu"))]
+}
+
 test "a mail destination that leads somewhere isn't" {
   lines = each(
     "@ MX 10 mail | mail AAAA ::1",
     "@ MX 10 mail | * A 192.0.2.1",
     "@ MX 10 mail | mail CNAME in.example.net.",
     "@ MX 10 mail.eu | eu NS ns.example.net.",
+    "@ MX 10 mail.eu | eu NS gone | eu NS ns.eu | ns.eu A 192.0.2.1",
+    "@ MX 10 mail.eu | eu NS ns | * A 192.0.2.1",
     "@ MX 10 in.example.net.",
     "@ MX 0 .",
   )
