@@ -59,6 +59,24 @@ spec fn is_warranted(hazard: Hazard, zone: Zone) -> Bool {
   }
 }
 
+// It's handed over to name servers that have no glue, and whose own addresses are missing or could
+// only be had from them.
+spec fn is_stranded(zone: Zone, name: Name) -> Bool {
+  cut_reached(zone, name) is some(cut) and every record in zone.written_at(cut) {
+    if record.value.kind is :ns and record.value.target is some(server) {
+      (every glue in zone.written_at(server) { glue.value.kind is not :a | :aaaa })
+        and (finds_no_address(zone, server) or cut_reached(zone, server) == cut)
+    }
+  }
+}
+
+// The delegation at which the name's aliases end, if any.
+pub fn cut_reached(zone: Zone, name: Name) -> Name? {
+  route = follow(zone, name, :address)
+  if route.is_loop or not route.end().is_within(zone.domain) { return none }
+  zone.delegation_of(route.end())
+}
+
 // Its aliases go round for ever, or end at a name that lacks an address.
 spec fn finds_no_address(zone: Zone, name: Name) -> Bool {
   route = follow(zone, name, :address)
@@ -176,6 +194,7 @@ pub proof fn unflagged_mail_arrives(zone: Zone, mx: Record, destination: Name) {
 
   spec route = follow(zone, destination, :address)
   claim zone.next_name(route.end(), :address) is none
+  claim not is_stranded(zone, destination)
   claim not route.end().is_within(zone.domain)
     or zone.delegation_of(route.end()) is not none
     or any record in zone.records {

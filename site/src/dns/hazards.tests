@@ -63,6 +63,20 @@ fn lacks_address(records: [Record], name: Name) -> Bool {
     and here.all(record => record.value.kind is not :a)
 }
 
+// Whether the name is handed to name servers, none of which can be found without asking them.
+fn is_cut_off(records: [Record], name: Name) -> Bool {
+  (_, :referral(cut)) = plain.resolve(records, name, :a) else return false
+  cut.filter(record => record.value.kind is :ns).filter_map(it => it.value.target).all(server => {
+    has_glue = records.any(record => record.name == server and record.value.kind is :a)
+    not has_glue and match plain.resolve(records, server, :a)?.1 {
+      none => true
+      some(:outside) => false
+      some(:matched(here)) => here.all(record => record.value.kind is not :a)
+      some(:referral(other)) => other == cut
+    }
+  })
+}
+
 // What's wrong with one record, going by the plain host's answers.
 fn plain_hazards(records: [Record], record: Record) -> List<Hazard> {
   var found = List<Hazard>()
@@ -71,7 +85,9 @@ fn plain_hazards(records: [Record], record: Record) -> List<Hazard> {
   target = record.value.target else return found
   others = records.filter(other => other.name == record.name and other != record)
   match record.value.kind {
-    :mx => if plain.resolve(records, target, :a) is none or lacks_address(records, target) {
+    :mx => if plain.resolve(records, target, :a) is none
+        or lacks_address(records, target)
+        or is_cut_off(records, target) {
       found.push(:dead_mail(record.name, target))
     }
     :cname => {
