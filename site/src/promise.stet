@@ -51,7 +51,8 @@ pub proof fn no_step_cuts_anyone_off(
 
   require every it in plan.retirements { it.usage.server.text() returns _ }
   require every name in listing.name_server_names(review.old_zone) {
-    old_name_server_text(name, review.old_zone) returns _ and plan.needs_name_server(name, step.at) returns _
+    old_name_server_text(name, review.old_zone) returns _
+      and plan.needs_name_server(name, step.at) returns _
   }
 
   spec since = step.at - settings.margin
@@ -59,7 +60,8 @@ pub proof fn no_step_cuts_anyone_off(
     names_server(item, retirement) and is_unused(retirement.usage.server, since, review, plan)
   })
     or any name in listing.name_server_names(review.old_zone) {
-      item == old_name_server_text(name, review.old_zone) and is_unused_name_server(name, since, review, plan)
+      item == old_name_server_text(name, review.old_zone)
+        and is_unused_name_server(name, since, review, plan)
     }
 
   prove step.closes_dns(plan) or step.has_only_due_servers(plan)

@@ -30,8 +30,10 @@ live decisions = @current.decisions
 pub live can_compare = @domain is not none and not @old_zone.records.is_empty()
 pub live unread_count = @old_reading.errors.size + @new_reading.errors.size
 pub live comparison = Review(@old_zone, @new_zone, @decisions)
+
 pub live handover =
   @current.schedule.handover else listing.likely_handover(@old_zone, @comparison.settled)
+
 pub live is_ready_to_plan = @can_compare and @unread_count == 0 and @comparison.is_settled()
 pub live moving_plan = if @is_ready_to_plan { plan_with(@current.schedule) } else { none }
 

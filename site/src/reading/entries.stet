@@ -40,7 +40,9 @@ pub fn from_words(all: [Word], has_owner: Bool) -> Entry {
 }
 
 // Whether the word can come between a record's name and its type.
-pub fn is_ttl_or_class(word: Str) -> Bool { word.lower_ascii() == "in" or parse_ttl(word) is not none }
+pub fn is_ttl_or_class(word: Str) -> Bool {
+  word.lower_ascii() == "in" or parse_ttl(word) is not none
+}
 
 // Whether the words make sense as a record that starts with its own name.
 pub fn starts_with_owner(all: [Word], context: Context) -> Bool {
@@ -49,7 +51,10 @@ pub fn starts_with_owner(all: [Word], context: Context) -> Bool {
   kind = kind_named(entry.type_word) else return false
 
   // A word such as "txt" is only the name if all the rest is a record.
-  if kind_named(all[0].text) is not none { _ = context.value(kind, entry.words) catch _ { return false } }
+  if kind_named(all[0].text) is not none {
+    _ = context.value(kind, entry.words) catch _ { return false }
+  }
+
   true
 }
 
