@@ -20,6 +20,8 @@ pub fn hazard_title(hazard: Hazard) -> Str {
 pub fn hazard_detail(hazard: Hazard, zone: Zone) -> Text {
   match hazard {
     :alias_loop(name) => loop_text(hazards.loop_from(zone, name) else panic("it was flagged"), zone)
+    :dead_mail(owner, destination) if hazards.cut_reached(zone, destination) is not none =>
+      "Mail for {owner.text()} is sent to {destination.text()}, whose name servers have no address."
     :dead_mail(owner, destination) =>
       "Mail for {owner.text()} is sent to {destination.text()}, which has no address."
     :dead_alias(owner, target) =>

@@ -18,7 +18,9 @@ pub fn find(zone: Zone) -> List<Hazard> {
 
   claim every record in zone.records {
     if record.value.kind is :mx and record.value.target is some(destination) {
-      if leads_nowhere(zone, destination) { result.has(:dead_mail(record.name, destination)) }
+      if finds_no_address(zone, destination) or is_stranded(zone, destination) {
+        result.has(:dead_mail(record.name, destination))
+      }
     }
   }
 
@@ -38,7 +40,8 @@ pub fn find(zone: Zone) -> List<Hazard> {
 spec fn is_warranted(hazard: Hazard, zone: Zone) -> Bool {
   match hazard {
     :alias_loop(name) => follow(zone, name, :address).is_loop or follow(zone, name, :mail).is_loop
-    :dead_mail(owner, destination) => finds_no_address(zone, destination)
+    :dead_mail(owner, destination) => (finds_no_address(zone, destination)
+        or is_stranded(zone, destination))
       and any mx in zone.records {
         mx.name == owner and mx.value.kind is :mx and mx.value.target == destination
       }
@@ -88,7 +91,7 @@ spec fn lacks_address(zone: Zone, name: Name) -> Bool {
   name.is_within(zone.domain)
     and zone.delegation_of(name) is none
     and every record in zone.records_for(name) {
-      record.value.kind is not :a | :aaaa and record.value.redirect(:address) is none
+      record.value.topic() != :address and record.value.redirect(:address) is none
     }
 }
 
@@ -108,11 +111,33 @@ pub fn loop_from(zone: Zone, name: Name) -> Route? {
 }
 
 fn leads_nowhere(zone: Zone, destination: Name) -> Bool {
-  outcome_of(zone, destination, :address) is :nothing | :loops
+  claim result == (finds_no_address(zone, destination) or is_stranded(zone, destination))
+
+  cut = cut_reached(zone, destination) else return has_no_address(zone, destination)
+  zone.written_at(cut).all(record => {
+    record.value.kind is not :ns or is_unreachable(zone, record.value.target else return true, cut)
+  })
+}
+
+fn has_no_address(zone: Zone, name: Name) -> Bool {
+  claim result == finds_no_address(zone, name)
+
+  outcome_of(zone, name, :address) is :nothing | :loops
+}
+
+// Without glue, a name server can't be found by asking the servers of its own delegation.
+fn is_unreachable(zone: Zone, server: Name, cut: Name) -> Bool {
+  has_glue = zone.written_at(server).any(record => record.value.kind is :a | :aaaa)
+  not has_glue and (has_no_address(zone, server) or cut_reached(zone, server) == cut)
 }
 
 fn dead_end(zone: Zone, record: Record) -> Hazard? {
   claim if zone.records.has(record) and result is some(hazard) { is_warranted(hazard, zone) }
+  claim if record.value.kind is :mx and record.value.target is some(destination) {
+    if finds_no_address(zone, destination) or is_stranded(zone, destination) {
+      result == :dead_mail(record.name, destination)
+    }
+  }
 
   target = try record.value.target
   match record.value.kind {
@@ -194,13 +219,9 @@ pub proof fn unflagged_mail_arrives(zone: Zone, mx: Record, destination: Name) {
 
   spec route = follow(zone, destination, :address)
   claim zone.next_name(route.end(), :address) is none
-  claim not is_stranded(zone, destination)
   claim not route.end().is_within(zone.domain)
     or zone.delegation_of(route.end()) is not none
     or any record in zone.records {
       record.name == zone.source_of(route.end()) and record.value.topic() == :address
     }
-
-  // Without this step, the proof takes a long search.
-  prove not leads_nowhere(zone, destination)
 }

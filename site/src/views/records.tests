@@ -86,3 +86,9 @@ test "a file doesn't replace a pasted list without asking" {
   tab.click("Replace")
   expect tab.value("Old host's records") == "theirs"
 }
+
+test "mail that's handed to a name server with no address is flagged" {
+  tab = open_tab("/")
+  tab.type("New host's records", "@ 60 MX 10 eu\neu 60 NS ns")
+  expect tab.has_text(css(".flags"), "eu.hartleys.example, whose name servers have no address.")
+}
