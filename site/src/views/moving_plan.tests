@@ -94,6 +94,29 @@ test "the times stay put on a later visit, until the plan is started afresh" {
   expect schedule(tab)[2] == "Tue 11:15 AM Switch"
 }
 
+const shop = "shop 1d A 192.0.2.3"
+
+test "a plan whose start has passed says that it counts on TTLs that were only listed since" {
+  tab = open_move("@ 1h A 192.0.2.1 | {shop}", "@ 1h A 192.0.2.2 | {shop}")
+  tab.click("This is intended: x.example Address")
+  open_step(tab, "Plan")
+  expect tab.texts(css(".prepare li")) == ["@ A, now 3600"]
+
+  wait(5h)
+  open_step(tab, "Records")
+  tab.type("New host's records", "@ 1h A 192.0.2.2")
+  open_step(tab, "Differences")
+  tab.click("This is intended: shop.x.example Address")
+  open_step(tab, "Plan")
+  expect tab.texts(css(".prepare li")) == ["@ A, now 3600", "shop A, now 86400"]
+
+  caution =
+    "Its times are too early unless you began then, and lowered every TTL as it's listed now."
+  expect tab.has_text(css(".late"), caution)
+  tab.click("Copy as a checklist")
+  expect (tab.copied() else "").contains(caution)
+}
+
 test "there's no plan while a difference is open or a line is unread" {
   undecided = open_example()
   open_step(undecided, "Plan")
