@@ -1,4 +1,4 @@
-import test_tabs { css, open_blank_tab }
+import test_tabs { css, open_blank_tab, wait }
 import ./driver { open_move, open_plan, open_step }
 
 with test_tabs
@@ -56,4 +56,24 @@ test "the page, the checklist and the calendar all have a check before switching
     "DESCRIPTION:" + detail.replace(",", `\,`) + `\n- x.example`,
   ]
   expect file.body.utf8_lossy().replace("\r\n ", "").contains(event.join("\r\n"))
+}
+
+test "whatever the page warns of above a plan, so do the checklist and the calendar" {
+  tab = open_move("@ A 192.0.2.1 | @ MX 1 gone | @ DNSKEY 257 3 13 AAAA", "@ MX 1 gone")
+  tab.click("This is intended: x.example Address")
+  open_step(tab, "Plan")
+  is_late = each(false, true)
+  if is_late { wait(1h) }
+
+  warnings =
+    tab.texts(css("main .alert")).map(text => "{text.trim_suffix("Start from now").trim()}")
+  expect warnings.size == if is_late { 2 } else { 1 }
+  tab.click("Copy as a checklist")
+  tab.click("Add to a calendar")
+  [file] = tab.downloads() else panic("one file is downloaded")
+  calendar = file.body.utf8_lossy().replace("\r\n ", "").replace(`\,`, ",")
+  for handout in [tab.copied() else "", calendar] {
+    expect warnings.all(warning => handout.contains(warning))
+    expect handout.contains("start has passed") == is_late
+  }
 }
