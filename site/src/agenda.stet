@@ -143,7 +143,8 @@ fn preparations(plan: Plan) -> List<Entry> {
       phase: :prepare,
       title: "Lower these TTLs to {timing.short_ttl} at the old host",
       detail: "Resolvers will then forget an old answer in {duration_text(timing.short_ttl)}. Leave the"
-        + " old list on this page as it is, since the plan counts from its longer TTLs.",
+        + " old list on this page as it is, since the plan counts from its longer TTLs. If more"
+        + " TTLs are listed here after you've begun, start the plan again.",
       items: Set.of(plan.past.lowered.map(record => {
         "{set_text(record, plan)}, now {served_ttl(record, zone)}"
       })).keys(),
@@ -399,4 +400,12 @@ pub fn warnings(plan: Plan, is_signed: Bool) -> List<Text> {
     "The old zone is signed with DNSSEC. Remove its DS record at the registrar at least"
       + " {duration_text(timing.registry_ttl)} before the switch, or resolvers will reject the new host's answers.",
   ]
+}
+
+// The times only hold if the first step was taken when the plan says, and as it reads now. An edit
+// since then may have added a TTL to lower.
+pub fn late_warning(plan: Plan, now: Int) -> Text? {
+  if now <= plan.past.timing.start + 60 { return none }
+  "This plan's start has passed. Its times are too early unless you began then"
+    + (if plan.past.lowered.is_empty() { "." } else { ", and lowered every TTL as it's listed now." })
 }

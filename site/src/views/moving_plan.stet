@@ -66,7 +66,7 @@ view Ready(shown: Plan) {
     </hgroup>
     <Sharing shown={shown}/>
   </header>
-  <LateNotice start={shown.past.timing.start}/>
+  <LateNotice shown={shown}/>
   for warning in agenda.warnings(shown, session.reading(:leaving).is_signed) {
     <p class="alert warning">{warning}</p>
   }
@@ -82,8 +82,7 @@ view Ready(shown: Plan) {
   </div>
 }
 
-// The times only hold if the first step was taken when the plan says.
-view LateNotice(start: Int) {
+view LateNotice(shown: Plan) {
   var now = Clock.now()
 
   task tick {
@@ -93,10 +92,10 @@ view LateNotice(start: Int) {
     }
   }
 
-  if clock.seconds_of(@now) > start + 60 {
+  if agenda.late_warning(shown, clock.seconds_of(@now)) is some(warning) {
     <p class="alert late">
       <span>
-        "This plan's start has passed. If you didn't begin then, its times are too early. "
+        "{warning} "
         <button class="link" on.click={start_from_now()}>"Start from now"</button>
       </span>
     </p>

@@ -22,10 +22,12 @@ pub view Sharing(shown: Plan) {
 }
 
 fn handout(shown: Plan) -> Handout {
+  late = agenda.late_warning(shown, clock.seconds_of(Clock.now()))
   Handout {
     domain: shown.past.zone.domain.text(),
     entries: agenda.entries(shown, session.comparison),
     cautions: wording.hazard_lines(session.comparison.settled)
+      + [late].filter_map(warning => warning)
       + agenda.warnings(shown, session.reading(:leaving).is_signed)
       + shown.survivors.map(usage => "Don't switch off: {agenda.survivor_text(usage)}."),
   }
