@@ -34,3 +34,13 @@ test "a name that neither list has can be looked up" {
   tab.type(field, each("a b", "other.example."))
   expect tab.is_visible("That isn't a name in hartleys.example.")
 }
+
+test "a name that keeps its addresses but loses its other answers isn't called the same" {
+  tab = open_move("www CNAME a.example", "www ALIAS a.example")
+  open_step(tab, "All answers")
+  tab.type("Look up any name, even one that neither list has", "www")
+  expect tab.texts(css(".lookup > p"))
+    == ["Address: the same", "MX: differs", "SPF: differs", "TXT: differs"].map(
+      it => "www.x.example {it}"
+    )
+}
