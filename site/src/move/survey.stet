@@ -21,9 +21,12 @@ pub fn all(review: Review) -> List<Finding> {
 
 // Leaves out the topics on which neither host says more than its answer about addresses does.
 pub fn about(name: Name, topics: [Topic], review: Review) -> List<Finding> {
+  has_same_addresses = finding(name, :address, review).verdict is :same
   topics.map(topic => finding(name, topic, review)).filter(it => {
     if it.topic is :address { return it.before is not :nothing or it.after is not :nothing }
-    it.before is :found(_) or it.after is :found(_)
+    it.before is :found(_)
+      or it.after is :found(_)
+      or (has_same_addresses and it.verdict is not :same)
   })
 }
 
