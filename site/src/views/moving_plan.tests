@@ -94,6 +94,16 @@ test "the times stay put on a later visit, until the plan is started afresh" {
   expect schedule(tab)[2] == "Tue 11:15 AM Switch"
 }
 
+test "starting afresh keeps a chosen switch that's still to come, and drops one that isn't" {
+  (chosen, switch) = each(("2027-03-06T02:00", "Sat 2:00 AM"), ("2027-03-01T10:00", "Tue 11:15 AM"))
+  tab = open_plan()
+  tab.type("Switch", chosen)
+  tab.press("tab")
+  wait(2h)
+  tab.click("Start from now")
+  expect schedule(tab)[2] == "{switch} Switch"
+}
+
 const shop = "shop 1d A 192.0.2.3"
 
 test "a plan whose start has passed says that it counts on TTLs that were only listed since" {
