@@ -32,7 +32,13 @@ pub view MovingPlan() {
 
 fn start_from_now() {
   start = Time.of((clock.seconds_of(Clock.now()) / quarter_hour + 1) * quarter_hour)
-  session.set_schedule(Schedule { ..session.current.schedule, start, switch: none })
+  chosen = session.current.schedule
+  is_to_come = (chosen.switch, start) is (some(switch), some(time)) and switch >= time
+  session.set_schedule(Schedule {
+    ..chosen,
+    start,
+    switch: if is_to_come { chosen.switch } else { none },
+  })
 }
 
 view NotReady() {
