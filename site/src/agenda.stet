@@ -407,5 +407,9 @@ pub fn warnings(plan: Plan, is_signed: Bool) -> List<Text> {
 pub fn late_warning(plan: Plan, now: Int) -> Text? {
   if now <= plan.past.timing.start + 60 { return none }
   "This plan's start has passed. Its times are too early unless you began then"
-    + (if plan.past.lowered.is_empty() { "." } else { ", and lowered every TTL as it's listed now." })
+    + (if plan.past.lowered.is_empty() {
+      "."
+    } else {
+      ", and lowered every TTL as it's listed now."
+    })
 }

@@ -212,6 +212,15 @@ test "it spares one that an old delegation may still lead to, until that has exp
   expect expired.detail == "No resolver remembers the old name servers any more."
 }
 
+test "a delegation's old name servers aren't retired without a word about the zone that they serve" {
+  review = accept_all(zone_of("dev 1d NS a.old.example."), zone_of("dev NS a.new.example."))
+  made = plan.make(review, usual) else panic("it's settled")
+  expect warnings(made, false) == [
+    "dev.example.com has a zone of its own, whose TTLs this page can't see. Before you retire its old"
+      + " name servers, point the NS records in that zone at any new ones, and wait out its longest TTL.",
+  ]
+}
+
 const all_clear = "Every old answer has expired"
 
 test "the last check waits for an old alias, if it now leads somewhere else" {
