@@ -55,6 +55,7 @@ data Rehearsal {
   new_name_servers: List<Record>,
   steps: List<Entry>,
   staying: List<Text>,
+  warnings: List<Text>,
   settings: plan.Settings,
 }
 
@@ -69,6 +70,7 @@ fn Move.rehearse(self, timetable: Timetable) -> Rehearsal {
     new_name_servers: new_zone.records.filter(is_name_server),
     steps: agenda.entries(made, review),
     staying: made.survivors.map(usage => "{agenda.survivor_text(usage).cut(' ').0}"),
+    warnings: agenda.warnings(made, false),
     settings: timetable.settings(),
   }
 }
@@ -235,4 +237,20 @@ test "name servers are only taken to stay if none of them has moved to another a
     known = glue(name_server, old_zone.records) + servers_after(name_server, old_zone.records)
     expect glue(name_server, new_zone.records).all(address => known.has(address))
   }
+}
+
+test "each delegated zone is warned of just when a step retires one of its name servers" (
+  move: Move,
+  timetable: Timetable,
+) {
+  rehearsal = move.rehearse(timetable)
+  retired = rehearsal.steps.flat_map(step => rehearsal.retired_by(step))
+  losing = rehearsal.old_records.filter(record => {
+    record.value.kind is :ns
+      and not is_name_server(record)
+      and servers_after(record, rehearsal.old_records).any(server => retired.has(server))
+  })
+
+  expect Set.of(rehearsal.warnings.map(warning => "{warning.cut(' ').0}"))
+    == Set.of(losing.map(record => record.name.text()))
 }
