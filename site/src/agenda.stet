@@ -394,6 +394,21 @@ pub fn survivor_text(usage: Usage) -> Text {
 
 // What has to be done before the plan can be followed at all.
 pub fn warnings(plan: Plan, is_signed: Bool) -> List<Text> {
+  signing_warnings(plan, is_signed) + delegation_warnings(plan)
+}
+
+// Resolvers prefer the NS records that a delegated zone gives for itself, and nobody pasted those.
+fn delegation_warnings(plan: Plan) -> List<Text> {
+  delegations = plan.retirements
+    .flat_map(retirement => copy retirement.usage.records)
+    .filter(record => record.value.kind is :ns and record.name != plan.past.zone.domain)
+  Set.of(delegations.map(record => record.name.text())).keys().map(name => {
+    "{name} has a zone of its own, whose TTLs this page can't see. Before you retire its old name"
+      + " servers, point the NS records in that zone at any new ones, and wait out its longest TTL."
+  })
+}
+
+fn signing_warnings(plan: Plan, is_signed: Bool) -> List<Text> {
   timing = plan.past.timing
   if not is_signed or timing.handover is :same_servers { return [] }
   [
