@@ -75,6 +75,11 @@ spec fn is_stranded(zone: Zone, name: Name) -> Bool {
 
 // The delegation at which the name's aliases end, if any.
 pub fn cut_reached(zone: Zone, name: Name) -> Name? {
+  claim match outcome_of(zone, name, :address) {
+    :delegated(end, _) => result is not none and result == zone.delegation_of(end)
+    else => result is none
+  }
+
   route = follow(zone, name, :address)
   if route.is_loop or not route.end().is_within(zone.domain) { return none }
   zone.delegation_of(route.end())
