@@ -1,6 +1,9 @@
 // Steps that the page's tests share.
 import test_tabs { BrowserTab, css, open_tab }
 
+pub const old_site = "@ 3600 A 203.0.113.10"
+pub const new_site = "@ 3600 A 198.51.100.7"
+
 pub fn open_step(tab: BrowserTab, label: Str) { tab.click(css(".step-name", text: label)) }
 
 // Opens the page with these lists, which have a "|" between their lines.
@@ -35,4 +38,50 @@ pub fn open_plan() -> BrowserTab {
   settle_example(tab)
   open_step(tab, "Plan")
   tab
+}
+
+// The tests' clock starts just after 09:00 UTC on Monday, March 1, 2027.
+pub fn schedule(tab: BrowserTab) -> List<Text> {
+  (times, days) = (tab.texts(css(".when b")), tab.texts(css(".when b + small")))
+  titles = tab.texts(css(".entry h3"))
+  List.filled_by(
+    titles.size,
+    i => "{days[i][..3]} {times[i].replace("\u{202f}", " ")} {titles[i].cut(':').0}",
+  )
+}
+
+pub fn set_time(tab: BrowserTab, label: Str, time: Str) {
+  tab.type(label, time)
+  tab.press("tab")
+}
+
+pub fn start_at_nine(tab: BrowserTab) {
+  open_step(tab, "Plan")
+  set_time(tab, "Start", "2027-03-01T09:00")
+}
+
+// Marks every open difference as intended.
+pub fn intend_all(tab: BrowserTab) {
+  open_step(tab, "Differences")
+  while tab.texts(css(".difference.open h3")).first() is some(name) {
+    scope = tab.texts(css(".difference.open .badge"))[0]
+    tab.click("This is intended: {name}{if scope == "Whole name" { "" } else { " {scope}" }}")
+  }
+}
+
+// Opens the plan for a move of acme.example that starts at 09:00, with every difference intended.
+pub fn open_acme_plan(old_lines: Str, new_lines: Str) -> BrowserTab {
+  tab = open_move(old_lines, new_lines, domain: "acme.example")
+  intend_all(tab)
+  start_at_nine(tab)
+  tab
+}
+
+// Replaces both lists, marks every difference as intended, and goes back to the plan.
+pub fn replan(tab: BrowserTab, old_lines: Str, new_lines: Str) {
+  open_step(tab, "Records")
+  tab.type("Old host's records", old_lines.replace(" | ", "\n"))
+  tab.type("New host's records", new_lines.replace(" | ", "\n"))
+  intend_all(tab)
+  open_step(tab, "Plan")
 }

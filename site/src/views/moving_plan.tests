@@ -1,17 +1,9 @@
 import test_tabs { BrowserTab, css, wait }
-import ./driver { open_example, open_move, open_step, open_plan }
+import ./driver {
+  new_site, old_site, open_example, open_move, open_plan, open_step, schedule, start_at_nine,
+}
 
 with test_tabs
-
-// The tests' clock starts just after 09:00 UTC on Monday, March 1, 2027.
-fn schedule(tab: BrowserTab) -> List<Text> {
-  (times, days) = (tab.texts(css(".when b")), tab.texts(css(".when b + small")))
-  titles = tab.texts(css(".entry h3"))
-  List.filled_by(
-    titles.size,
-    i => "{days[i][..3]} {times[i].replace("\u{202f}", " ")} {titles[i].cut(':').0}",
-  )
-}
 
 test "the example's plan waits out the shop's day-long TTL, and keeps the mail's servers" {
   tab = open_plan()
@@ -156,12 +148,6 @@ fn open_leaving_behind(name: Str, old_lines: Str, new_lines: Str) -> BrowserTab 
   tab
 }
 
-fn start_at_nine(tab: BrowserTab) {
-  open_step(tab, "Plan")
-  tab.type("Start", "2027-03-01T09:00")
-  tab.press("tab")
-}
-
 // The chart has to agree with the last check, which gives the all-clear and lists no names.
 fn expect_all_clear(tab: BrowserTab, time: Str) {
   expect tab.texts(css(".new .ends")).map(text => text.replace("\u{202f}", " ")) == [time]
@@ -171,8 +157,6 @@ fn expect_all_clear(tab: BrowserTab, time: Str) {
 }
 
 const mail_alias = "@ 3600 MX 10 mail | mail 14400 CNAME @"
-const old_site = "@ 3600 A 203.0.113.10"
-const new_site = "@ 3600 A 198.51.100.7"
 
 fn open_mail_staying() -> BrowserTab {
   open_leaving_behind("mail", "{old_site} | {mail_alias}", "{new_site} | {mail_alias}")
