@@ -70,3 +70,85 @@ test "nor does a later edit that adds no TTL to lower" {
   replan(tab, "{old_lines} | {hello}", "{shop_staying} | {hello}")
   expect schedule(tab) == first
 }
+
+table Lowering | label: Str | seconds: Int {
+  shortest     | "1 min"    | 60
+  usual        | "5 min"    | 300
+  longest      | "1 h"      | 3600
+}
+
+table Hosts | label: Str {
+  same      | "They stay the same"
+  editable  | "They change, and I can edit the old host's records"
+  locked    | "They change, and I can't edit the old host's records"
+}
+
+// What the technician has entered, which alone says what has to be done at the start.
+data Entered { is_shop_moving: Bool = false, lowering: Lowering = :usual, hosts: Hosts = :editable }
+
+fn Entered.to_lower(self) -> List<Text> {
+  var sets = List<Text>()
+  if @hosts is :locked { return sets }
+  if @lowering.seconds < 3600 { sets.push("@ A") }
+  if @is_shop_moving { sets.push("shop A") }
+  sets
+}
+
+fn Entered.undone_after(self, begun: Entered) -> List<Text> {
+  @to_lower()
+    .filter(it => not begun.to_lower().has(it) or @lowering.seconds < begun.lowering.seconds)
+}
+
+type Action = edit_shop | lower_to(Lowering) | choose(Hosts) | pass_start | reload | set_start(Bool)
+
+// `begun` is what the technician acts on: the plan as it was at the start, or when that was set.
+test "whatever is changed and whenever, there are steps just if all their groundwork was asked for" (
+  actions: [Action; 8],
+) {
+  set_time_limit(120s)
+  tab = open_acme_plan(old_lines, shop_staying)
+  var entered = Entered {}, begun = Entered {}, has_started = true, hour = 9
+  for step, action in actions {
+    match action {
+      :edit_shop => {
+        entered.is_shop_moving = not entered.is_shop_moving
+        replan(tab, old_lines, if entered.is_shop_moving { shop_moving } else { shop_staying })
+      }
+      :lower_to(lowering) => if entered.hosts is not :locked {
+        entered.lowering = lowering
+        tab.type("Lower TTLs to", lowering.label)
+      }
+      :choose(hosts) => {
+        entered.hosts = hosts
+        tab.click(hosts.label)
+      }
+      :pass_start => {
+        wait(1h)
+        hour += 1
+        has_started = true
+      }
+      :reload => {
+        tab.reload()
+        open_step(tab, "Plan")
+      }
+      :set_start(is_past) => {
+        // The minutes differ each time, so that the field does change.
+        set_time(
+          tab,
+          "Start",
+          "2027-03-01T{(if is_past { 8 } else { hour }).zero_pad(2)}:{30 + step}",
+        )
+        has_started = is_past
+        begun = entered
+      }
+    }
+
+    if not has_started { begun = entered }
+    if entered.undone_after(begun).is_empty() {
+      expect tab.texts(css(".prepare li")).map(it => "{it.cut(',').0}") == entered.to_lower()
+      expect tab.count(css(".entry.switch")) == 1 and tab.count(css(".held-back")) == 0
+    } else {
+      expect_held_back(tab, entered.undone_after(begun))
+    }
+  }
+}
