@@ -417,8 +417,7 @@ fn signing_warnings(plan: Plan, is_signed: Bool) -> List<Text> {
   ]
 }
 
-// The times only hold if the first step was taken when the plan says, and as it reads now. An edit
-// since then may have added a TTL to lower.
+// The times only hold if the first steps were taken when the plan says, which the page can't see.
 pub fn late_warning(plan: Plan, now: Int) -> Text? {
   if now <= plan.past.timing.start + 60 { return none }
   "This plan's start has passed. Its times are too early unless you began then"

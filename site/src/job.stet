@@ -4,6 +4,7 @@ import json { Json }
 import ./dns/name { Name }
 import ./dns/record { Ttl }
 import ./example
+import ./move/groundwork { Groundwork }
 import ./move/plan { Time }
 import ./move/review { Decisions }
 import ./move/timing { Handover }
@@ -34,6 +35,8 @@ pub data Job {
   new_list: Paste = Paste {},
   decisions: Decisions = Decisions {},
   schedule: Schedule = Schedule {},
+  // What the technician was told to do at the start. It's none until a plan is shown for that start.
+  asked: Groundwork? = none,
 }
 
 pub Job is Json
@@ -52,6 +55,11 @@ pub fn Job.list(self, side: Side) -> edit Paste {
 
 pub fn Job.is_sample(self) -> Bool {
   @old_list.text == example.old_list and @new_list.text == example.new_list
+}
+
+// Whether a plan that's shown at this time is the one that the technician will be taken to follow.
+pub fn Job.can_ask(self, now: Int) -> Bool {
+  @asked is none or (@schedule.start is some(start) and now < start)
 }
 
 // The domain that was typed, or if none was, the one that a zone file names.

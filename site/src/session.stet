@@ -4,6 +4,7 @@ import ./dns/name
 import ./dns/zone { Zone }
 import ./job { Job, Schedule, Side }
 import ./move/copying { Subject }
+import ./move/groundwork { Groundwork }
 import ./move/listing
 import ./move/plan { Plan }
 import ./move/review { Choice, Review }
@@ -26,6 +27,7 @@ live new_reading = @new_alone.beside(@old_alone, @origin)
 live old_zone = Zone(@origin, @old_reading.records)
 live new_zone = Zone(@origin, @new_reading.records)
 live decisions = @current.decisions
+live schedule = @current.schedule
 
 pub live can_compare = @domain is not none and not @old_zone.records.is_empty()
 pub live unread_count = @old_reading.errors.size + @new_reading.errors.size
@@ -35,7 +37,7 @@ pub live handover =
   @current.schedule.handover else listing.likely_handover(@old_zone, @comparison.settled)
 
 pub live is_ready_to_plan = @can_compare and @unread_count == 0 and @comparison.is_settled()
-pub live moving_plan = if @is_ready_to_plan { plan_with(@current.schedule) } else { none }
+pub live moving_plan = if @is_ready_to_plan { plan_with(@schedule) } else { none }
 
 fn plan_with(chosen: Schedule) -> Plan? {
   plan.make(@comparison, plan.Settings {
@@ -64,6 +66,18 @@ pub fn decide(subjects: [Subject], choice: Choice?) {
 }
 
 pub fn set_schedule(next: Schedule) { @store.change(it => it.schedule = copy next) }
+
+// Setting the start says that the plan, as it now stands, is begun then.
+pub fn set_start(next: Schedule) {
+  @store.change(it => {
+    it.schedule = copy next
+    it.asked = none
+  })
+}
+
+pub fn note_shown(shown: Groundwork, now: Int) {
+  if @current.can_ask(now) and @current.asked != shown { @store.change(it => it.asked = copy shown) }
+}
 
 pub fn set_domain(text: Str) { @store.change(it => it.domain = text) }
 

@@ -1,6 +1,9 @@
 // A plan is held back if it counts on something that it only asked for after its start.
-import test_tabs { BrowserTab, css, wait }
-import ./driver { new_site, old_site, open_acme_plan, open_step, replan, schedule, set_time }
+import random
+import test_tabs { BrowserTab, css, open_tab, wait }
+import ./driver {
+  intend_all, new_site, old_site, open_acme_plan, open_step, replan, schedule, set_time,
+}
 
 with test_tabs
 
@@ -71,6 +74,44 @@ test "nor does a later edit that adds no TTL to lower" {
   expect schedule(tab) == first
 }
 
+test "an edit before the start is too late if the plan wasn't seen again until after it" {
+  tab = open_acme_plan(old_lines, shop_staying)
+  set_time(tab, "Start", "2027-03-01T09:30")
+  tab.hide()
+  other = open_tab("/")
+  other.type("New host's records", shop_moving.replace(" | ", "\n"))
+  intend_all(other)
+  wait(1h)
+  tab.show()
+  expect_held_back(tab, ["shop A"])
+}
+
+test "shorter TTLs hold the plan back, and the setting keeps the focus so that it can be undone" {
+  tab = open_at_five_past_two()
+  first = schedule(tab)
+  tab.type("Lower TTLs to", "1 min")
+  expect_held_back(tab, ["@ A"])
+  expect tab.is_visible("TTLs to lower to 60") and tab.is_focused("Lower TTLs to")
+  tab.type("Lower TTLs to", "5 min")
+  expect schedule(tab) == first
+}
+
+test "a plan that needs more before its start isn't held back even for a moment" {
+  tab = open_acme_plan(old_lines, shop_staying)
+  set_time(tab, "Start", "2027-03-01T09:30")
+  always(() => tab.count(css(".held-back")) == 0, () => tab.type("Lower TTLs to", "1 min"))
+}
+
+test "a move that was saved with no record of what it asked for remembers what it first shows" {
+  tab = open_tab("/")
+  tab.store(:local, "move", `{"domain": "acme.example", "schedule": {"start": 1803880800}}`)
+  tab.reload()
+  replan(tab, old_lines, shop_staying)
+  expect schedule(tab)[0] == "Mon 6:00 AM Lower these TTLs to 300 at the old host"
+  replan(tab, old_lines, shop_moving)
+  expect_held_back(tab, ["shop A"])
+}
+
 table Lowering | label: Str | seconds: Int {
   shortest     | "1 min"    | 60
   usual        | "5 min"    | 300
@@ -101,15 +142,26 @@ fn Entered.undone_after(self, begun: Entered) -> List<Text> {
 
 type Action = edit_shop | lower_to(Lowering) | choose(Hosts) | pass_start | reload | set_start(Bool)
 
+fn draw_action(edit rng: random.Rng) -> Action {
+  match rng.below(8) {
+    0 | 1 => :edit_shop
+    2 => :lower_to(Lowering.all[rng.below(3)])
+    3 => :choose(Hosts.all[rng.below(3)])
+    4 | 5 => :pass_start
+    6 => :reload
+    else => :set_start(rng.below(2) == 0)
+  }
+}
+
 // `begun` is what the technician acts on: the plan as it was at the start, or when that was set.
-test "whatever is changed and whenever, there are steps just if all their groundwork was asked for" (
-  actions: [Action; 8],
-) {
+// Opening the page is slow, so there are a few long sessions.
+test "whatever is changed and whenever, there are steps just if all their groundwork was asked for" {
   set_time_limit(120s)
+  var rng = random.new(each(1, 2, 3, 4, 5, 6, 7, 8))
   tab = open_acme_plan(old_lines, shop_staying)
   var entered = Entered {}, begun = Entered {}, has_started = true, hour = 9
-  for step, action in actions {
-    match action {
+  for step in 0..30 {
+    match draw_action(edit rng) {
       :edit_shop => {
         entered.is_shop_moving = not entered.is_shop_moving
         replan(tab, old_lines, if entered.is_shop_moving { shop_moving } else { shop_staying })
@@ -122,7 +174,7 @@ test "whatever is changed and whenever, there are steps just if all their ground
         entered.hosts = hosts
         tab.click(hosts.label)
       }
-      :pass_start => {
+      :pass_start => if not has_started {
         wait(1h)
         hour += 1
         has_started = true

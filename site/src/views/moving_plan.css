@@ -11,6 +11,9 @@ h3 { font-size: 1.1rem; overflow-wrap: anywhere }
 ul { margin: 0.35rem 0 0; padding-inline-start: 1.1rem; overflow-wrap: anywhere }
 li { margin: 0 }
 
+.held-back { border-color: var(--bad); background: var(--bad-wash) }
+.held-back p { margin: 0 }
+
 .agenda { margin: 0; padding-top: 1.25rem; list-style: none }
 
 .entry {

@@ -1,7 +1,10 @@
 // The last step: what to do, and when.
 import icons { Icon }
+import tab
 import ../agenda { Entry, Phase }
+import ../dns/name { Name }
 import ../job { Schedule }
+import ../move/groundwork { Groundwork }
 import ../move/plan { Plan, Time }
 import ../session
 import ../steps
@@ -34,7 +37,7 @@ fn start_from_now() {
   start = Time.of((clock.seconds_of(Clock.now()) / quarter_hour + 1) * quarter_hour)
   chosen = session.current.schedule
   is_to_come = (chosen.switch, start) is (some(switch), some(time)) and switch >= time
-  session.set_schedule(Schedule {
+  session.set_start(Schedule {
     ..chosen,
     start,
     switch: if is_to_come { chosen.switch } else { none },
@@ -62,30 +65,67 @@ view NotReady() {
 view Ready(shown: Plan) {
   live entries = agenda.entries(shown, session.comparison)
   live length = (@entries.last()?.at else shown.complete) - shown.past.timing.start
+  live needed = groundwork.of(shown)
+  live overdue = @needed.beyond(session.current.asked else @needed)
 
-  <header class="row">
-    <hgroup>
-      <h2>"The plan for {shown.past.zone.domain.text()}"</h2>
-      <p>
-        "It takes {duration_text(@length)}. If you start or switch late, enter the real time, and the rest will follow."
-      </p>
-    </hgroup>
-    <Sharing shown={shown}/>
-  </header>
-  <LateNotice shown={shown}/>
+  // A plan that's only drawn in a hidden tab has asked nobody for anything.
+  task remember {
+    run while tab.visible
+    restart on @needed, session.current.asked
+
+    session.note_shown(@needed, clock.seconds_of(Clock.now()))
+  }
+
+  if @overdue.is_empty() {
+    <header class="row">
+      <hgroup>
+        <h2>"The plan for {shown.past.zone.domain.text()}"</h2>
+        <p>
+          "It takes {duration_text(@length)}. If you start or switch late, enter the real time, and the rest will follow."
+        </p>
+      </hgroup>
+      <Sharing shown={shown}/>
+    </header>
+    <LateNotice shown={shown}/>
+  } else {
+    <HeldBack overdue={@overdue} domain={shown.past.zone.domain}/>
+  }
   for warning in agenda.warnings(shown, session.reading(:leaving).is_signed) {
     <p class="alert warning">{warning}</p>
   }
-  <PlanChart shown={shown}/>
+  if @overdue.is_empty() { <PlanChart shown={shown}/> }
   <div class="plan">
     <PlanSettings shown={shown}/>
     <div class="stack">
       <Survivors shown={shown}/>
-      <ol class="agenda sheet" aria-label="Things to do">
-        for index, entry in @entries key index { <AgendaItem entry={entry}/> }
-      </ol>
+      if @overdue.is_empty() {
+        <ol class="agenda sheet" aria-label="Things to do">
+          for index, entry in @entries key index { <AgendaItem entry={entry}/> }
+        </ol>
+      }
     </div>
   </div>
+}
+
+view HeldBack(overdue: Groundwork, domain: Name) {
+  <section class="held-back sheet stack" role="status">
+    <h2>"The plan for {domain.text()} is held back"</h2>
+    <p>
+      "Its start has passed, and its times would now count on work that you weren't asked to do then."
+    </p>
+    <div>
+      <h3>"TTLs to lower to {overdue.short_ttl}"</h3>
+      <ul class="mono">
+        for index, set in overdue.lowered key index {
+          <li>"{set.name.relative_to(domain)} {set.kind.label()}"</li>
+        }
+      </ul>
+    </div>
+    <p>
+      "Start again, or undo the change. If you've already done this, set the start to when you did."
+    </p>
+    <div><button class="primary" on.click={start_from_now()}>"Start from now"</button></div>
+  </section>
 }
 
 view LateNotice(shown: Plan) {

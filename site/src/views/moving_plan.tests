@@ -1,6 +1,7 @@
 import test_tabs { BrowserTab, css, wait }
 import ./driver {
-  new_site, old_site, open_example, open_move, open_plan, open_step, schedule, start_at_nine,
+  new_site, old_site, open_example, open_move, open_plan, open_step, schedule, set_time,
+  start_at_nine,
 }
 
 with test_tabs
@@ -98,7 +99,7 @@ test "starting afresh keeps a chosen switch that's still to come, and drops one 
 
 const shop = "shop 1d A 192.0.2.3"
 
-test "a plan whose start has passed says that it counts on TTLs that were only listed since" {
+test "a plan whose start has passed says that it counts on the TTLs that it lists" {
   tab = open_move("@ 1h A 192.0.2.1 | {shop}", "@ 1h A 192.0.2.2 | {shop}")
   tab.click("This is intended: x.example Address")
   open_step(tab, "Plan")
@@ -110,6 +111,8 @@ test "a plan whose start has passed says that it counts on TTLs that were only l
   open_step(tab, "Differences")
   tab.click("This is intended: shop.x.example Address")
   open_step(tab, "Plan")
+  expect tab.texts(css(".prepare li")) == []
+  set_time(tab, "Start", "2027-03-01T10:00")
   expect tab.texts(css(".prepare li")) == ["@ A, now 3600", "shop A, now 86400"]
 
   caution =

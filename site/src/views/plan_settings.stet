@@ -36,7 +36,7 @@ pub view PlanSettings(shown: Plan) {
     <TimeField
       label="Start"
       time={@timing.start}
-      on.pick={session.set_schedule(Schedule { ..@chosen, start: value })}
+      on.pick={session.set_start(Schedule { ..@chosen, start: value })}
     />
     <TimeField
       label="Switch"

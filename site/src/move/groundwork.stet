@@ -1,0 +1,51 @@
+// What a plan's times count on having been done at its start. The page saves what it asked for
+// then, and holds back a plan that has come to need more.
+import json { Json }
+import ../dns/name { Name }
+import ../dns/record { Kind, Record, Ttl }
+import ./plan { Plan }
+
+// A name's records of one kind, which share a TTL.
+pub data RecordSet { name: Name, kind: Kind }
+
+// The TTLs of `lowered` are set to `short_ttl`.
+pub data Groundwork { lowered: List<RecordSet>, short_ttl: Ttl }
+pub Groundwork is Json
+
+pub fn Groundwork.is_empty(self) -> Bool { @lowered.is_empty() }
+
+pub fn of(plan: Plan) -> Groundwork {
+  claim result.short_ttl == plan.past.timing.short_ttl
+  claim every record in plan.past.lowered { result.lowers(record, result.short_ttl) }
+  claim every set in result.lowered {
+    any record in plan.past.lowered { record.name == set.name and record.value.kind == set.kind }
+  }
+
+  sets = plan.past.lowered.map(record => RecordSet { name: record.name, kind: record.value.kind })
+  Groundwork { lowered: Set.of(sets).keys(), short_ttl: plan.past.timing.short_ttl }
+}
+
+// Whether someone who did this groundwork has left the record's TTL at `ttl` or less.
+spec fn Groundwork.lowers(self, record: Record, ttl: Int) -> Bool {
+  @short_ttl <= ttl
+    and any set in @lowered { set.name == record.name and set.kind == record.value.kind }
+}
+
+// The part of this groundwork that's still undone by someone who did just what was asked.
+pub fn Groundwork.beyond(self, asked: Groundwork) -> Groundwork {
+  claim result.short_ttl == @short_ttl
+  claim every set: RecordSet {
+    result.lowered.has(set)
+      == (@lowered.has(set) and (@short_ttl < asked.short_ttl or not asked.lowered.has(set)))
+  }
+
+  if @short_ttl < asked.short_ttl { return self }
+  done = Set.of(asked.lowered)
+  Groundwork { ..self, lowered: @lowered.filter(set => not done.has(set)) }
+}
+
+// A plan isn't held back just if all that it counts on was done by someone who did what was asked.
+pub proof fn nothing_is_asked_too_late(plan: Plan, asked: Groundwork) {
+  claim of(plan).beyond(asked).is_empty()
+    == every record in plan.past.lowered { asked.lowers(record, plan.past.timing.short_ttl) }
+}
