@@ -46,7 +46,13 @@ fn Row.written(self) -> Text {
   }
 }
 
-data Move { kept: List<Row>, dropped: List<Row>, added: List<Row>, copied: List<Place> }
+data Move {
+  kept: List<Row>,
+  dropped: List<Row>,
+  added: List<Row>,
+  copied: List<Place>,
+  is_signed: Bool,
+}
 
 // `served` is the settled list as it's downloaded, and `staying` is under "Don't switch these off".
 data Rehearsal {
@@ -70,7 +76,7 @@ fn Move.rehearse(self, timetable: Timetable) -> Rehearsal {
     new_name_servers: new_zone.records.filter(is_name_server),
     steps: agenda.entries(made, review),
     staying: made.survivors.map(usage => "{agenda.survivor_text(usage).cut(' ').0}"),
-    warnings: agenda.warnings(made, false),
+    warnings: agenda.warnings(made, @is_signed),
     settings: timetable.settings(),
   }
 }
@@ -251,6 +257,27 @@ test "each delegated zone is warned of just when a step retires one of its name 
       and servers_after(record, rehearsal.old_records).any(server => retired.has(server))
   })
 
-  expect Set.of(rehearsal.warnings.map(warning => "{warning.cut(' ').0}"))
+  warnings = rehearsal.warnings.filter(warning => warning.contains(" has a zone of its own"))
+  expect Set.of(warnings.map(warning => "{warning.cut(' ').0}"))
     == Set.of(losing.map(record => record.name.text()))
+}
+
+// The new name servers can't sign with the old keys, so anyone who has the DS record rejects them.
+test "no resolver still has a signed zone's DS record when the suggested switch is made" (
+  move: Move,
+  timetable: Timetable,
+) {
+  rehearsal = move.rehearse(timetable)
+  is_at_risk = move.is_signed and timetable.handover is not :same_servers
+  removals = rehearsal.steps.filter(step => step.title == "Remove the DS record at the registrar")
+  expect rehearsal.warnings.any(warning => warning.contains("DS record")) == is_at_risk
+  if not is_at_risk {
+    expect removals == []
+    return
+  }
+
+  expect removals == [rehearsal.steps[0]] and removals[0].at == rehearsal.settings.start
+  if timetable.switch_hours is none {
+    expect removals[0].at + rehearsal.settings.registry_ttl <= rehearsal.switch()
+  }
 }
