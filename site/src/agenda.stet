@@ -38,6 +38,7 @@ pub fn entries(plan: Plan, review: Review) -> List<Entry> {
     any step in result { step.lowers(record, plan) }
   }
 
+  claim plan.ds_forgotten is none or any step in result { step.removes_ds(plan) }
   claim any step in result { step.phase is :switch }
   claim every step in result {
     if step.phase is :switch { step.at == plan.past.timing.switch }
@@ -89,6 +90,10 @@ spec fn Entry.lowers(self, record: Record, plan: Plan) -> Bool {
     )
 }
 
+spec fn Entry.removes_ds(self, plan: Plan) -> Bool {
+  @at == plan.past.timing.start and @title == "Remove the DS record at the registrar"
+}
+
 pub spec fn names_server(item: Str, retirement: Retirement) -> Bool {
   item.starts_with("{retirement.usage.server.text()}, which served ")
 }
@@ -135,8 +140,20 @@ fn preparations(plan: Plan) -> List<Entry> {
     any step in result { step.lowers(record, plan) }
   }
 
+  claim plan.ds_forgotten is none or any step in result { step.removes_ds(plan) }
+
   (timing, zone) = (plan.past.timing, plan.past.zone)
   var found = List<Entry>()
+  if plan.ds_forgotten is not none {
+    found.push(Entry {
+      at: timing.start,
+      phase: :prepare,
+      title: "Remove the DS record at the registrar",
+      detail: "Resolvers may remember it for {duration_text(timing.registry_ttl)}, so leave the old zone"
+        + " signed at its host.",
+    })
+  }
+
   if not plan.past.lowered.is_empty() {
     found.push(Entry {
       at: timing.start,
@@ -393,9 +410,7 @@ pub fn survivor_text(usage: Usage) -> Text {
 }
 
 // What has to be done before the plan can be followed at all.
-pub fn warnings(plan: Plan, is_signed: Bool) -> List<Text> {
-  signing_warnings(plan, is_signed) + delegation_warnings(plan)
-}
+pub fn warnings(plan: Plan) -> List<Text> { signing_warnings(plan) + delegation_warnings(plan) }
 
 // Resolvers prefer the NS records that a delegated zone gives for itself, and nobody pasted those.
 fn delegation_warnings(plan: Plan) -> List<Text> {
@@ -408,9 +423,9 @@ fn delegation_warnings(plan: Plan) -> List<Text> {
   })
 }
 
-fn signing_warnings(plan: Plan, is_signed: Bool) -> List<Text> {
+fn signing_warnings(plan: Plan) -> List<Text> {
   timing = plan.past.timing
-  if not is_signed or timing.handover is :same_servers { return [] }
+  if plan.ds_forgotten is none { return [] }
   [
     "The old zone is signed with DNSSEC. Remove its DS record at the registrar at least"
       + " {duration_text(timing.registry_ttl)} before the switch, or resolvers will reject the new host's answers.",

@@ -69,15 +69,16 @@ fn Move.rehearse(self, timetable: Timetable) -> Rehearsal {
   old_zone = zone_of((@kept + @dropped).map(row => row.written()).join(" | "))
   new_zone = zone_of((@kept + @added).map(row => row.written()).join(" | "))
   review = accept_all(old_zone, new_zone, copying: @copied.map(place => named(place.spelling)))
-  made = plan.make(review, timetable.settings()) else panic("it's settled")
+  settings = plan.Settings { ..timetable.settings(), is_signed: @is_signed }
+  made = plan.make(review, settings) else panic("it's settled")
   Rehearsal {
     old_records: old_zone.records,
     served: listing.final_records(review, timetable.handover),
     new_name_servers: new_zone.records.filter(is_name_server),
     steps: agenda.entries(made, review),
     staying: made.survivors.map(usage => "{agenda.survivor_text(usage).cut(' ').0}"),
-    warnings: agenda.warnings(made, @is_signed),
-    settings: timetable.settings(),
+    warnings: agenda.warnings(made),
+    settings,
   }
 }
 

@@ -47,6 +47,7 @@ fn plan_with(chosen: Schedule) -> Plan? {
     short_ttl: chosen.short_ttl,
     registry_ttl: chosen.registry_ttl,
     margin: chosen.margin,
+    is_signed: @old_reading.is_signed,
   })
 }
 

@@ -14,6 +14,7 @@ pub const usual = Settings {
   short_ttl: 300,
   registry_ttl: 2 * day,
   margin: hour,
+  is_signed: false,
 }
 
 pub table Margin | seconds: Ttl {

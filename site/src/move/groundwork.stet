@@ -8,11 +8,11 @@ import ./plan { Plan }
 // A name's records of one kind, which share a TTL.
 pub data RecordSet { name: Name, kind: Kind }
 
-// The TTLs of `lowered` are set to `short_ttl`.
-pub data Groundwork { lowered: List<RecordSet>, short_ttl: Ttl }
+// The TTLs of `lowered` are set to `short_ttl`, and the domain `ds_of` loses its DS record.
+pub data Groundwork { lowered: List<RecordSet>, short_ttl: Ttl, ds_of: Name? = none }
 pub Groundwork is Json
 
-pub fn Groundwork.is_empty(self) -> Bool { @lowered.is_empty() }
+pub fn Groundwork.is_empty(self) -> Bool { @lowered.is_empty() and @ds_of is none }
 
 pub fn of(plan: Plan) -> Groundwork {
   claim result.short_ttl == plan.past.timing.short_ttl
@@ -22,7 +22,11 @@ pub fn of(plan: Plan) -> Groundwork {
   }
 
   sets = plan.past.lowered.map(record => RecordSet { name: record.name, kind: record.value.kind })
-  Groundwork { lowered: Set.of(sets).keys(), short_ttl: plan.past.timing.short_ttl }
+  Groundwork {
+    lowered: Set.of(sets).keys(),
+    short_ttl: plan.past.timing.short_ttl,
+    ds_of: if plan.ds_forgotten is none { none } else { plan.past.zone.domain },
+  }
 }
 
 // Whether someone who did this groundwork has left the record's TTL at `ttl` or less.
@@ -39,13 +43,17 @@ pub fn Groundwork.beyond(self, asked: Groundwork) -> Groundwork {
       == (@lowered.has(set) and (@short_ttl < asked.short_ttl or not asked.lowered.has(set)))
   }
 
-  if @short_ttl < asked.short_ttl { return self }
   done = Set.of(asked.lowered)
-  Groundwork { ..self, lowered: @lowered.filter(set => not done.has(set)) }
+  Groundwork {
+    ..self,
+    lowered: @lowered.filter(set => @short_ttl < asked.short_ttl or not done.has(set)),
+    ds_of: if @ds_of == asked.ds_of { none } else { @ds_of },
+  }
 }
 
 // A plan isn't held back just if all that it counts on was done by someone who did what was asked.
 pub proof fn nothing_is_asked_too_late(plan: Plan, asked: Groundwork) {
   claim of(plan).beyond(asked).is_empty()
-    == every record in plan.past.lowered { asked.lowers(record, plan.past.timing.short_ttl) }
+    == ((plan.ds_forgotten is none or asked.ds_of == plan.past.zone.domain)
+      and every record in plan.past.lowered { asked.lowers(record, plan.past.timing.short_ttl) })
 }

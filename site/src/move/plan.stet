@@ -16,8 +16,8 @@ const unknown_ttl = 86_400
 // From 1970 to the year 2200.
 pub type Time = Int where 0 <= it <= 7_258_118_400
 
-// With no `switch`, it's as soon as the lowered TTLs have taken hold. `margin` is added to each
-// wait.
+// With no `switch`, it's as soon as the lowered TTLs have taken hold, and any DS record is
+// forgotten. `margin` is added to each wait. `is_signed` is whether the old zone uses DNSSEC.
 pub data Settings {
   start: Time,
   switch: Time?,
@@ -25,12 +25,15 @@ pub data Settings {
   short_ttl: Ttl,
   registry_ttl: Ttl,
   margin: Ttl,
+  is_signed: Bool,
 }
 
 pub data Plan {
   past: Past,
   // When the TTLs from before the lowering have all run out.
   ready: Int,
+  // When resolvers have forgotten the DS record, if it has to be removed at the start.
+  ds_forgotten: Int?,
   // When the outdated records, and those that led to a server that's going, have all expired.
   complete: Int,
   retirements: List<Retirement>,
@@ -137,6 +140,19 @@ pub fn make(review: Review, settings: Settings) -> Plan? {
     }
   }
 
+  // A signed zone that changes its name servers loses its DS record, and the suggested switch waits
+  // until nobody has that.
+  claim if result is some(plan) {
+    due = settings.start + settings.registry_ttl
+    is_at_risk = settings.is_signed and settings.handover is not :same_servers
+    match plan.ds_forgotten {
+      some(time) => is_at_risk
+        and due <= time < due + 60
+        and if settings.switch is none { time <= plan.past.timing.switch }
+      none => not is_at_risk
+    }
+  }
+
   claim if result is some(plan) {
     follows(plan.past, review.old_zone, settings) and plan.margin == settings.margin
   }
@@ -159,6 +175,7 @@ pub fn make(review: Review, settings: Settings) -> Plan? {
 
   Plan {
     ready: ready_time(past.lowered, past.zone, settings),
+    ds_forgotten: ds_forgotten(settings),
     complete: whole_minute(completion(review.changes, outdated, retirements, past)),
     retirements,
     survivors: usages
@@ -222,6 +239,10 @@ fn still_needed(usage: Usage, review: Review, settings: Settings) -> List<Record
 // `affected` are the old records that the move has to wait for.
 fn prepare(zone: Zone, affected: [Record], settings: Settings) -> Past {
   claim follows(result, zone, settings)
+  claim if settings.switch is none and ds_forgotten(settings) is some(time) {
+    time <= result.timing.switch
+  }
+
   claim if settings.switch is none and settings.handover is not :new_host_only {
     every record in affected {
       if zone.records.has(record) and not is_hosts_own(record, zone.domain) {
@@ -236,9 +257,10 @@ fn prepare(zone: Zone, affected: [Record], settings: Settings) -> Past {
     to_lower(zone, affected, settings.short_ttl)
   }
 
+  suggested = max(ready_time(lowered, zone, settings), ds_forgotten(settings) else 0)
   timing = Timing {
     start: settings.start,
-    switch: max(settings.start, settings.switch else ready_time(lowered, zone, settings)),
+    switch: max(settings.start, settings.switch else suggested),
     handover: settings.handover,
     short_ttl: settings.short_ttl,
     registry_ttl: settings.registry_ttl,
@@ -259,6 +281,12 @@ fn to_lower(zone: Zone, affected: [Record], short_ttl: Ttl) -> List<Record> {
 
 fn ready_time(lowered: [Record], zone: Zone, settings: Settings) -> Int {
   whole_minute(settings.start + (lowered.map(record => served_ttl(record, zone)).max() else 0))
+}
+
+// Anyone who still has the DS record would reject the new name servers' answers.
+fn ds_forgotten(settings: Settings) -> Int? {
+  if not settings.is_signed or settings.handover is :same_servers { return none }
+  whole_minute(settings.start + settings.registry_ttl)
 }
 
 // The old records that could lead someone to an answer other than the settled one.

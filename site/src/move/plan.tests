@@ -15,6 +15,7 @@ fn settings(handover: Handover, switch: Time? = none) -> Settings {
     short_ttl: 5 * minute,
     registry_ttl: 48 * hour,
     margin: hour,
+    is_signed: false,
   }
 }
 

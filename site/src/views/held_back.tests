@@ -91,7 +91,7 @@ test "shorter TTLs hold the plan back, and the setting keeps the focus so that i
   first = schedule(tab)
   tab.type("Lower TTLs to", "1 min")
   expect_held_back(tab, ["@ A"])
-  expect tab.is_visible("TTLs to lower to 60") and tab.is_focused("Lower TTLs to")
+  expect tab.is_visible("These TTLs have to be lowered to 60:") and tab.is_focused("Lower TTLs to")
   tab.type("Lower TTLs to", "5 min")
   expect schedule(tab) == first
 }

@@ -90,7 +90,7 @@ view Ready(shown: Plan) {
   } else {
     <HeldBack overdue={@overdue} domain={shown.past.zone.domain}/>
   }
-  for warning in agenda.warnings(shown, session.reading(:leaving).is_signed) {
+  for warning in agenda.warnings(shown) {
     <p class="alert warning">{warning}</p>
   }
   if @overdue.is_empty() { <PlanChart shown={shown}/> }
@@ -113,14 +113,19 @@ view HeldBack(overdue: Groundwork, domain: Name) {
     <p>
       "Its start has passed, and its times would now count on work that you weren't asked to do then."
     </p>
-    <div>
-      <h3>"TTLs to lower to {overdue.short_ttl}"</h3>
-      <ul class="mono">
-        for index, set in overdue.lowered key index {
-          <li>"{set.name.relative_to(domain)} {set.kind.label()}"</li>
-        }
-      </ul>
-    </div>
+    if overdue.ds_of is not none {
+      <p><b>"The DS record has to be removed at the registrar."</b></p>
+    }
+    if not overdue.lowered.is_empty() {
+      <div>
+        <b>"These TTLs have to be lowered to {overdue.short_ttl}:"</b>
+        <ul class="mono">
+          for index, set in overdue.lowered key index {
+            <li>"{set.name.relative_to(domain)} {set.kind.label()}"</li>
+          }
+        </ul>
+      </div>
+    }
     <p>
       "Start again, or undo the change. If you've already done this, set the start to when you did."
     </p>

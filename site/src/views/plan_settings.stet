@@ -81,9 +81,14 @@ view SwitchHint(shown: Plan) {
       } else if switch < shown.ready {
         "That's before the long TTLs run out, so old answers will linger for longer. "
       }
+      if shown.ds_forgotten is some(forgotten) and switch < forgotten {
+        "The DS record can still be remembered then, so resolvers may reject the domain. "
+      }
       <button class="link" on.click={session.set_schedule(Schedule { ..@chosen, switch: none })}>
         "Choose the time for me"
       </button>
+    } else if shown.ds_forgotten == shown.past.timing.switch {
+      "That's as soon as the DS record has been forgotten."
     } else if shown.past.lowered.is_empty() {
       "There are no TTLs to lower, so you can switch at once."
     } else {

@@ -1,6 +1,6 @@
 // A signed zone's DS record has to be forgotten before the name servers change.
 import test_tabs { BrowserTab, css }
-import ./driver { new_site, old_site, open_acme_plan, schedule, set_time }
+import ./driver { new_site, old_site, open_acme_plan, replan, schedule, set_time }
 
 with test_tabs
 
@@ -39,4 +39,38 @@ test "an earlier switch is told that resolvers may reject the domain" {
   set_time(tab, "Switch", switch)
   expect tab.has_text(css(".settings"), "resolvers may reject the domain") == is_rejected
   expect tab.has_text(css(".settings"), "old answers will linger") == lingers
+}
+
+test "the suggested switch waits for the DS record or the long TTLs, whichever lasts longer" {
+  tab = open_acme_plan("@ 1d A 203.0.113.10 | @ 3600 DNSKEY 257 3 13 AAAA", new_site)
+  expect tab.has_text(css(".settings"), "as soon as the DS record has been forgotten")
+  tab.type("The registry's TTL", "6 h")
+  expect schedule(tab)[3] == "Tue 9:00 AM Switch"
+  expect tab.has_text(css(".settings"), "as soon as the long TTLs have run out")
+  tab.click("They change, and I can't edit the old host's records")
+  expect schedule(tab)[2] == "Mon 3:00 PM Switch"
+  expect tab.has_text(css(".settings"), "as soon as the DS record has been forgotten")
+}
+
+fn expect_ds_overdue(tab: BrowserTab) {
+  expect schedule(tab) == [] and tab.count(css(".held-back li")) == 0
+  expect tab.is_visible("The DS record has to be removed at the registrar.")
+}
+
+test "finding after the start that the zone is signed holds the plan back" {
+  tab = open_acme_plan(old_site, new_site)
+  replan(tab, "{old_site} | @ 3600 DNSKEY 257 3 13 AAAA", new_site)
+  expect_ds_overdue(tab)
+  tab.click("Start from now")
+  expect schedule(tab)[0] == "Mon 9:15 AM Remove the DS record at the registrar"
+}
+
+test "so does deciding then that a signed zone's name servers change" {
+  tab = open_signed()
+  tab.click("They stay the same")
+  set_time(tab, "Start", "2027-03-01T08:00")
+  tab.click("They change, and I can edit the old host's records")
+  expect_ds_overdue(tab)
+  tab.click("They stay the same")
+  expect schedule(tab)[1] == "Mon 9:00 AM Switch"
 }
