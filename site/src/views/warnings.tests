@@ -1,0 +1,45 @@
+// The warnings above a plan, which change none of its times.
+import test_tabs { BrowserTab, css }
+import ./driver { new_site, old_site, open_acme_plan, open_step, schedule }
+
+with test_tabs
+
+// The warnings that have these words, each of which has to be in both downloads too.
+fn warnings_about(tab: BrowserTab, words: Str) -> List<Text> {
+  warnings = tab.texts(css("main .alert.warning")).filter(warning => warning.contains(words))
+  tab.click("Copy as a checklist")
+  tab.click("Add to a calendar")
+  file = tab.downloads().last() else panic("a file is downloaded")
+  calendar = file.body.utf8_lossy().replace("\r\n ", "").replace(`\,`, ",")
+  for handout in [tab.copied() else "", calendar] {
+    expect warnings.all(warning => handout.contains(warning))
+    expect handout.contains(words) == not warnings.is_empty()
+  }
+
+  warnings
+}
+
+const own_mail = "@ 3600 MX 10 mail | mail 3600 A 203.0.113.10"
+
+fn with_policy(site: Str, terms: Str) -> Text {
+  "{site} | {own_mail} | @ 3600 TXT \"v=spf1 {terms}\""
+}
+
+test "a policy that stops allowing the mail server when the website moves is warned of" {
+  old_lines = with_policy(old_site, "a -all")
+  tab = open_acme_plan(old_lines, with_policy(new_site, "a -all"))
+  expect warnings_about(tab, "SPF") == [
+    "The SPF policy no longer allows 203.0.113.10, which the MX records lead to. If that server sends"
+      + " the domain's mail, add it to the policy, or the mail may be rejected.",
+  ]
+  expect schedule(tab)[2] == "Mon 10:00 AM Switch"
+  open_step(tab, "Differences")
+  expect tab.texts(css(".difference h3")) == ["acme.example"]
+  expect tab.texts(css(".difference .badge")) == ["Address"]
+}
+
+test "one that still allows it isn't" {
+  terms = each("a mx -all", "a ip4:203.0.113.0/24 -all")
+  tab = open_acme_plan(with_policy(old_site, "a -all"), with_policy(new_site, terms))
+  expect warnings_about(tab, "SPF") == []
+}
