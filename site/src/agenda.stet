@@ -4,6 +4,7 @@ import ./dns/name { Name }
 import ./dns/record { Record }
 import ./dns/zone { Zone }
 import ./move/listing
+import ./move/mail
 import ./move/plan { Plan }
 import ./move/retiring { Retirement, Usage }
 import ./move/review { Review }
@@ -410,7 +411,16 @@ pub fn survivor_text(usage: Usage) -> Text {
 }
 
 // What has to be done before the plan can be followed at all.
-pub fn warnings(plan: Plan) -> List<Text> { signing_warnings(plan) + delegation_warnings(plan) }
+pub fn warnings(plan: Plan, review: Review) -> List<Text> {
+  signing_warnings(plan) + delegation_warnings(plan) + sender_warnings(review)
+}
+
+fn sender_warnings(review: Review) -> List<Text> {
+  mail.lost_senders(review.old_zone, review.settled).map(address => {
+    "The SPF policy no longer allows {address}, which the MX records lead to. If that server sends"
+      + " the domain's mail, add it to the policy, or the mail may be rejected."
+  })
+}
 
 // Resolvers prefer the NS records that a delegated zone gives for itself, and nobody pasted those.
 fn delegation_warnings(plan: Plan) -> List<Text> {

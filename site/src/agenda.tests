@@ -216,7 +216,7 @@ test "it spares one that an old delegation may still lead to, until that has exp
 test "a delegation's old name servers aren't retired without a word about the zone that they serve" {
   review = accept_all(zone_of("dev 1d NS a.old.example."), zone_of("dev NS a.new.example."))
   made = plan.make(review, usual) else panic("it's settled")
-  expect warnings(made) == [
+  expect warnings(made, review) == [
     "dev.example.com has a zone of its own, whose TTLs this page can't see. Before you retire its old"
       + " name servers, point the NS records in that zone at any new ones, and wait out its longest TTL.",
   ]

@@ -77,7 +77,7 @@ fn Move.rehearse(self, timetable: Timetable) -> Rehearsal {
     new_name_servers: new_zone.records.filter(is_name_server),
     steps: agenda.entries(made, review),
     staying: made.survivors.map(usage => "{agenda.survivor_text(usage).cut(' ').0}"),
-    warnings: agenda.warnings(made),
+    warnings: agenda.warnings(made, review),
     settings,
   }
 }

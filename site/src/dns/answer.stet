@@ -97,6 +97,18 @@ pub fn outcome_of(zone: Zone, name: Name, topic: Topic) -> Outcome {
   conclude(zone, follow(zone, name, topic), topic).1
 }
 
+// The addresses that the zone gives for a name. It has none for a name in another domain.
+pub fn addresses_of(zone: Zone, name: Name) -> List<Text> {
+  outcome = outcome_of(zone, name, :address)
+  outcome.values().filter(value => value.kind is :a | :aaaa).map(value => copy value.text)
+}
+
+// The destinations in a name's MX records.
+pub fn mail_hosts_of(zone: Zone, name: Name) -> List<Name> {
+  :found(values) = outcome_of(zone, name, :mail) else return []
+  values.filter_map(value => value.target)
+}
+
 fn conclude(zone: Zone, route: Route, topic: Topic) -> (List<Record>, Outcome) {
   end = route.end()
   if route.is_loop { return ([], :loops) }

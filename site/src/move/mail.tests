@@ -128,7 +128,7 @@ fn Policy.allows(self, sender: Machine, records: [Record]) -> Bool {
 fn warned_of(words: Str, old_lines: [Text], new_lines: [Text]) -> List<Machine> {
   review = accept_all(zone_of(old_lines.join(" | ")), zone_of(new_lines.join(" | ")))
   made = plan.make(review, usual) else panic("it's settled")
-  warnings = agenda.warnings(made).filter(warning => warning.contains(words))
+  warnings = agenda.warnings(made, review).filter(warning => warning.contains(words))
   Machine.all.flat_map(machine => {
     warnings.filter(it => it.contains("{words} {machine.address},")).map(_ => machine)
   })

@@ -90,7 +90,7 @@ view Ready(shown: Plan) {
   } else {
     <HeldBack overdue={@overdue} domain={shown.past.zone.domain}/>
   }
-  for warning in agenda.warnings(shown) {
+  for warning in agenda.warnings(shown, session.comparison) {
     <p class="alert warning">{warning}</p>
   }
   if @overdue.is_empty() { <PlanChart shown={shown}/> }

@@ -28,7 +28,7 @@ fn handout(shown: Plan) -> Handout {
     entries: agenda.entries(shown, session.comparison),
     cautions: wording.hazard_lines(session.comparison.settled)
       + [late].filter_map(warning => warning)
-      + agenda.warnings(shown)
+      + agenda.warnings(shown, session.comparison)
       + shown.survivors.map(usage => "Don't switch off: {agenda.survivor_text(usage)}."),
   }
 }
