@@ -43,3 +43,19 @@ test "one that still allows it isn't" {
   tab = open_acme_plan(with_policy(old_site, "a -all"), with_policy(new_site, terms))
   expect warnings_about(tab, "SPF") == []
 }
+
+const shared_name = "{old_site} | @ 3600 MX 10 @"
+
+test "a remembered MX record that would send mail to the new web server is warned of" {
+  tab = open_acme_plan(shared_name, "{new_site} | {own_mail}")
+  expect warnings_about(tab, "remembered MX") == [
+    "A remembered MX record can send mail to 198.51.100.7, which acme.example will lead to. To be"
+      + " safe, change the MX record in an earlier move, or have that server accept the mail.",
+  ]
+  expect schedule(tab)[2] == "Mon 10:00 AM Switch"
+}
+
+test "it isn't if the mail goes there anyway" {
+  tab = open_acme_plan(shared_name, "{new_site} | @ 3600 MX 10 mail | mail 3600 A 198.51.100.7")
+  expect warnings_about(tab, "remembered MX") == []
+}
