@@ -154,3 +154,27 @@ test "a mail server is warned of just if the old policy allowed it, and the sett
     expect warned_of("no longer allows", old_lines, after.lines()) == []
   }
 }
+
+// Where a sender delivers if it has any of these MX records, and asks `records` for the addresses.
+fn deliveries(held: [Record], records: [Record]) -> List<Machine> {
+  held
+    .filter(record => record.value.kind is :mx)
+    .flat_map(record => machines_at(records, record.value.target else panic("an MX has one")))
+}
+
+test "a machine is warned of just if a remembered MX record newly brings it mail that it won't get" (
+  setups: List<(Setup, Setup)>,
+) {
+  for (before, after) in setups {
+    (old_records, settled) =
+      (zone_of(before.lines().join(" | ")).records, zone_of(after.lines().join(" | ")).records)
+    surprised = Machine.all.filter(machine => {
+      not deliveries(settled, settled).has(machine) and old_records.any(held => {
+        deliveries([held], settled).has(machine)
+          and not deliveries([held], old_records).has(machine)
+      })
+    })
+
+    expect Set.of(warned_of("can send mail to", before.lines(), after.lines())) == Set.of(surprised)
+  }
+}
