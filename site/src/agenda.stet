@@ -230,9 +230,7 @@ pub fn old_name_server_text(name: Name, old_zone: Zone) -> Text {
 
 // A resolver may remember an old MX record for longer than it does the address that goes with it.
 fn dropped_mail_names(review: Review) -> Text {
-  destinations =
-    review.old_zone.records.filter(it => it.value.kind is :mx).filter_map(it => it.value.target)
-  dropped = Set.of(destinations).keys().filter(name => {
+  dropped = mail.destinations(review.old_zone).filter(name => {
     outcome_of(review.old_zone, name, :address) is not :nothing
       and outcome_of(review.settled, name, :address) is :nothing
   })
@@ -412,13 +410,23 @@ pub fn survivor_text(usage: Usage) -> Text {
 
 // What has to be done before the plan can be followed at all.
 pub fn warnings(plan: Plan, review: Review) -> List<Text> {
-  signing_warnings(plan) + delegation_warnings(plan) + sender_warnings(review)
+  signing_warnings(plan)
+    + delegation_warnings(plan)
+    + sender_warnings(review)
+    + delivery_warnings(review)
 }
 
 fn sender_warnings(review: Review) -> List<Text> {
   mail.lost_senders(review.old_zone, review.settled).map(address => {
     "The SPF policy no longer allows {address}, which the MX records lead to. If that server sends"
       + " the domain's mail, add it to the policy, or the mail may be rejected."
+  })
+}
+
+fn delivery_warnings(review: Review) -> List<Text> {
+  mail.misdeliveries(review.old_zone, review.settled).map(((destination, server)) => {
+    "A remembered MX record can send mail to {server}, which {destination.text()} will lead to. To be"
+      + " safe, change the MX record in an earlier move, or have that server accept the mail."
   })
 }
 

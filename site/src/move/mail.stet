@@ -1,5 +1,6 @@
 // How a move can harm the domain's mail, even if each difference is as it was meant to be.
-import ../dns/answer { addresses_of, mail_hosts_of }
+import ../dns/answer { addresses_of, mail_hosts_of, outcome_of }
+import ../dns/name { Name }
 import ../dns/policy
 import ../dns/zone { Zone }
 
@@ -9,4 +10,27 @@ pub fn lost_senders(old_zone: Zone, settled: Zone) -> List<Text> {
   Set.of(addresses).keys().filter(address => {
     policy.allows(old_zone, address) == true and policy.allows(settled, address) == false
   })
+}
+
+// A sender who remembers an MX record that has gone asks afresh where its destination is. Returns
+// each such destination with each server that it gains, unless a settled MX record leads there.
+pub fn misdeliveries(old_zone: Zone, settled: Zone) -> List<(Name, Text)> {
+  receiving = Set.of(destinations(settled).flat_map(name => servers_at(settled, name)))
+  destinations(old_zone).flat_map(name => {
+    before = servers_at(old_zone, name)
+    servers_at(settled, name)
+      .filter(server => not before.has(server) and not receiving.has(server))
+      .map(server => (copy name, copy server))
+  })
+}
+
+// The names that the zone's MX records send mail to.
+pub fn destinations(zone: Zone) -> List<Name> {
+  Set.of(zone.records.filter(it => it.value.kind is :mx).filter_map(it => it.value.target)).keys()
+}
+
+// A host in another domain stands for its addresses, which the page can't see.
+fn servers_at(zone: Zone, name: Name) -> List<Text> {
+  :outside(host) = outcome_of(zone, name, :address) else return addresses_of(zone, name)
+  if host.labels.is_empty() { [] } else { [host.text()] }
 }

@@ -178,3 +178,11 @@ test "a machine is warned of just if a remembered MX record newly brings it mail
     expect Set.of(warned_of("can send mail to", before.lines(), after.lines())) == Set.of(surprised)
   }
 }
+
+test "a destination that becomes an alias of another domain's host is warned of by that name" {
+  old_zone = zone_of("@ MX 10 @ | @ A 192.0.2.1")
+  expect misdeliveries(old_zone, zone_of("@ MX 10 in.example. | @ ALIAS web.example."))
+    == [(named("@"), "web.example")]
+  expect misdeliveries(old_zone, zone_of("@ MX 10 web.example. | @ ALIAS web.example.")) == []
+  expect misdeliveries(zone_of("@ MX 10 old.example."), zone_of("@ MX 10 new.example.")) == []
+}
