@@ -1,6 +1,6 @@
 // The warnings above a plan, which change none of its times.
 import test_tabs { BrowserTab, css }
-import ./driver { new_site, old_site, open_acme_plan, open_step, schedule }
+import ./driver { new_site, old_site, open_acme_plan, open_step, replan, schedule }
 
 with test_tabs
 
@@ -58,4 +58,19 @@ test "a remembered MX record that would send mail to the new web server is warne
 test "it isn't if the mail goes there anyway" {
   tab = open_acme_plan(shared_name, "{new_site} | @ 3600 MX 10 mail | mail 3600 A 198.51.100.7")
   expect warnings_about(tab, "remembered MX") == []
+}
+
+test "a server is only retired with a warning until the old list has its NS records" {
+  (old_lines, new_lines) =
+    ("{old_site} | ns1 3600 A 203.0.113.10", "{new_site} | @ 3600 NS ns.new.example.")
+  tab = open_acme_plan(old_lines, new_lines)
+  expect warnings_about(tab, "no NS records") == [
+    "The old list has no NS records for acme.example, so 203.0.113.10 may be a name server too. Add"
+      + " those records to the old list before you retire anything. If the panel hides them, ask the registrar.",
+  ]
+  expect schedule(tab).has("Mon 11:05 AM Retire 203.0.113.10")
+
+  replan(tab, "{old_lines} | @ 3600 NS ns1", new_lines)
+  expect warnings_about(tab, "no NS records") == []
+  expect schedule(tab).has("Wed 11:00 AM Retire 203.0.113.10")
 }
