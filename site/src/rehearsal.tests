@@ -282,3 +282,13 @@ test "no resolver still has a signed zone's DS record when the suggested switch 
     expect removals[0].at + rehearsal.settings.registry_ttl <= rehearsal.switch()
   }
 }
+
+test "a plan that retires a server asks for the domain's NS records just if the old list lacks them" (
+  move: Move,
+  timetable: Timetable,
+) {
+  rehearsal = move.rehearse(timetable)
+  is_blind = rehearsal.step("Retire ") is not none and not rehearsal.old_records.any(is_name_server)
+  expect rehearsal.warnings.count(warning => warning.contains("may be a name server"))
+    == if is_blind { 1 } else { 0 }
+}
