@@ -5,7 +5,7 @@ import ./dns/record { Record }
 import ./dns/zone { Zone }
 import ./move/listing
 import ./move/mail
-import ./move/plan { Plan }
+import ./move/plan { Plan, name_servers }
 import ./move/retiring { Retirement, Usage }
 import ./move/review { Review }
 import ./move/servers { served_ttl }
@@ -411,9 +411,25 @@ pub fn survivor_text(usage: Usage) -> Text {
 // What has to be done before the plan can be followed at all.
 pub fn warnings(plan: Plan, review: Review) -> List<Text> {
   signing_warnings(plan)
+    + name_server_warnings(plan)
     + delegation_warnings(plan)
     + sender_warnings(review)
     + delivery_warnings(review)
+}
+
+// Panels often hide a domain's own NS records.
+fn name_server_warnings(plan: Plan) -> List<Text> {
+  if plan.retirements.is_empty() or not name_servers(plan.past.zone).is_empty() { return [] }
+  going: Text = if plan.retirements is [only] {
+    only.usage.server.text()
+  } else {
+    "any server that the plan retires"
+  }
+
+  [
+    "The old list has no NS records for {plan.past.zone.domain.text()}, so {going} may be a name server too. Add"
+      + " those records to the old list before you retire anything. If the panel hides them, ask the registrar.",
+  ]
 }
 
 fn sender_warnings(review: Review) -> List<Text> {

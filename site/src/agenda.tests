@@ -214,7 +214,8 @@ test "it spares one that an old delegation may still lead to, until that has exp
 }
 
 test "a delegation's old name servers aren't retired without a word about the zone that they serve" {
-  review = accept_all(zone_of("dev 1d NS a.old.example."), zone_of("dev NS a.new.example."))
+  old_lines = "@ NS ns.example. | dev 1d NS a.old.example."
+  review = accept_all(zone_of(old_lines), zone_of("dev NS a.new.example."))
   made = plan.make(review, usual) else panic("it's settled")
   expect warnings(made, review) == [
     "dev.example.com has a zone of its own, whose TTLs this page can't see. Before you retire its old"

@@ -67,7 +67,7 @@ test "whatever the page warns of above a plan, so do the checklist and the calen
 
   warnings =
     tab.texts(css("main .alert")).map(text => "{text.trim_suffix("Start from now").trim()}")
-  expect warnings.size == if is_late { 2 } else { 1 }
+  expect warnings.size == if is_late { 3 } else { 2 }
   tab.click("Copy as a checklist")
   tab.click("Add to a calendar")
   [file] = tab.downloads() else panic("one file is downloaded")
