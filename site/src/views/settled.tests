@@ -1,5 +1,5 @@
 import test_tabs { css }
-import ./driver { open_example, open_move, open_step, settle_example }
+import ./driver { old_site, open_example, open_move, open_step, settle_example }
 
 with test_tabs
 
@@ -60,4 +60,27 @@ test "a list that isn't settled is called a draft, and its file carries its flag
   tab.click("Zone file")
   expect tab.has_text(css("main"), "; DRAFT: 1 difference still to decide.")
   expect tab.has_text(css("main"), "; Alias loop: a → a never reaches an answer.")
+}
+
+const printer = `p._ipp._tcp 3600 TXT "txtvers=1" "path=/"`
+
+test "a DNS-SD record keeps its strings in the settled list" {
+  tab = open_move("{old_site} | {printer}", "{old_site} | {printer}", domain: "acme.example")
+  expect tab.is_visible("Both hosts give the same answers")
+  open_step(tab, "Settled list")
+  expect tab.texts(css("tbody td")).has(`"txtvers=1" "path=/"`)
+  tab.click("Download the zone file")
+  expect tab.downloads()[0].body.utf8_lossy().contains(`IN TXT   "txtvers=1" "path=/"` + "\n")
+}
+
+test "joining them is a difference, which a copy mends" {
+  tab = open_move(printer, `p._ipp._tcp 3600 TXT "txtvers=1path=/"`)
+  expect tab.texts(css(".unmatched")) == [`TXT "txtvers=1" "path=/"`, "TXT txtvers=1path=/"]
+  tab.click("Copy the old record: p._ipp._tcp.x.example TXT")
+  expect tab.texts(css(".copied li")) == [`p._ipp._tcp TXT "txtvers=1" "path=/"`]
+}
+
+test "a DKIM key is the same however it's split" {
+  tab = open_move(`k._domainkey 3600 TXT "p=AB" "CD"`, `k._domainkey 3600 TXT "p=ABCD"`)
+  expect tab.is_visible("Both hosts give the same answers")
 }
