@@ -60,7 +60,8 @@ pub fn subject_text(subject: Subject) -> Text {
 
 // A value for reading on the page, without a zone file's quotes and last dots.
 pub fn value_text(value: Value) -> Text {
-  if value.kind is :txt | :spf and not value.text.is_empty() { return value.text }
+  is_one_text = value.kind is :txt | :spf and value.strings.is_empty()
+  if is_one_text and not value.text.is_empty() { return value.text }
   written = value.written()
   if value.target?.labels.is_empty() == false { written.trim_suffix(".") } else { written }
 }

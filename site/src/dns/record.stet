@@ -34,7 +34,15 @@ pub fn Kind.label(self) -> Text { @name.upper_ascii() }
 
 // What a record says. Most kinds are written in this order, as an MX is with "10 mail.example.com."
 // and a CAA with `0 issue "ca.example"`.
-pub data Value { kind: Kind, numbers: List<Int> = [], target: Name? = none, text: Text = "" }
+pub data Value {
+  kind: Kind,
+  numbers: List<Int> = [],
+  target: Name? = none,
+  text: Text = "",
+  // A TXT record's strings, if it has several and each has a meaning of its own.
+  strings: List<Text> = [],
+}
+
 pub Value is Json
 
 pub data Record { name: Name, value: Value, ttl: Ttl }
@@ -52,7 +60,7 @@ pub fn Value.written(self) -> Text {
   numbers = @numbers.map(number => "{number}")
   target = @target?.dotted() else ""
   parts: List<Text> = match @kind {
-    :txt | :spf => [quoted_strings(@text)]
+    :txt | :spf => @txt_strings().map(string => "\"{string}\"")
     :soa => [target, @text] + numbers
     :naptr => numbers + [@text, target]
     else => numbers + [target, @text]
@@ -61,12 +69,17 @@ pub fn Value.written(self) -> Text {
   parts.filter(part => not part.is_empty()).join(" ")
 }
 
-fn quoted_strings(text: Str) -> Text {
+fn Value.txt_strings(self) -> List<Text> {
+  if @strings.is_empty() { cut_to_fit(@text) } else { @strings }
+}
+
+// The strings that DNS needs to carry this text.
+pub fn cut_to_fit(text: Str) -> List<Text> {
   bytes = escapes.decode(text) else panic("a value's text always comes from `printable`")
-  if bytes.is_empty() { return `""` }
+  if bytes.is_empty() { return [""] }
   var strings = List<Text>()
-  for chunk in bytes.chunks(max_string_bytes) { strings.push("\"{printable(chunk)}\"") }
-  strings.join(" ")
+  for chunk in bytes.chunks(max_string_bytes) { strings.push(printable(chunk)) }
+  strings
 }
 
 // Records go by name, then by kind, and then by what they say.
@@ -80,7 +93,8 @@ pub fn Record.is_before(self, other: Record) -> Bool {
     return theirs.target is some(second) and first < second
   }
 
-  if mine.text != theirs.text { mine.text < theirs.text } else { @ttl < other.ttl }
+  if mine.text != theirs.text { return mine.text < theirs.text }
+  if mine.strings != theirs.strings { mine.strings < theirs.strings } else { @ttl < other.ttl }
 }
 
 // No two records tie, so any set of them has just one order.

@@ -146,6 +146,7 @@ fn Reader.add(edit self, line: Size, entry: Entry) {
 
   var value = @context.value(entry.kind(), entry.words)
   if not owner.is_within(@domain) { refuse("{owner.text()} isn't in {@domain.text()}.") }
+  if value.kind is :txt { value.strings = values.separate_strings(owner, entry.words) }
   if value.kind is :cname and owner == @domain {
     value.kind = :alias
     @note(line, "A CNAME can't stand at the top of a domain, so this is read as an ALIAS.")

@@ -201,3 +201,15 @@ test "any text can be pasted, and what's read from it is in the domain" (
     expect record.name.is_within(domain()) and not record.value.written().is_empty()
   }
 }
+
+test "a service's TXT strings stay apart in every format, and one that's too long is still cut" {
+  text = each(
+    `$TTL 60` + "\n" + `p._tcp TXT ( a=1` + "\n" + `  "b=2" )`,
+    `p._tcp 60 TXT "a=1" "b=2"`,
+    "Name\tTTL\tType\tValue\np._tcp\t60\tTXT\t" + `"a=1" "b=2"`,
+  )
+  expect listed(text) == [`p._tcp 60 TXT "a=1" "b=2"`]
+
+  long = "k".repeat(255)
+  expect listed("p._tcp 60 TXT \"{long}k\" \"b\"") == ["p._tcp 60 TXT \"{long}\" \"k\" \"b\""]
+}

@@ -134,6 +134,8 @@ fn Fact.parts(self, how: Spelling, format: Format, all: [Fact]) -> (Text, Text, 
     }
     :plain(plain) => {
       rest: Text = match how.value {
+        // At a service's name, a TXT record that's split differently says something else.
+        :unusual if @owner is :service and plain.kind is :txt => plain.unusual.replace(`" "`, "")
         :unusual => plain.unusual
         :bare if format is not :zone_file => plain.bare
         else => if plain.kind is :txt | :spf { "\"{plain.kept}\"" } else { plain.kept }

@@ -2,7 +2,7 @@
 import addr
 import ../dns/escapes
 import ../dns/name { Name }
-import ../dns/record { Kind, Value, printable }
+import ../dns/record { Kind, Value, cut_to_fit, printable }
 import ./durations
 import ./words { Word, refuse }
 
@@ -99,7 +99,15 @@ fn address(kind: Kind, text: Str) -> Text? {
   if (parsed is :v4(_)) == (kind is :a) { "{parsed}" } else { none }
 }
 
-// Where a long text is cut into strings makes no difference to those who read it.
+// At a service's name, each string of a TXT record is a setting of its own (RFC 6763). Returns
+// those strings, if there are several.
+pub fn separate_strings(owner: Name, words: [Word]) -> List<Text> {
+  if not owner.labels.any(label => label is "_tcp" | "_udp") { return [] }
+  strings = words.flat_map(word => cut_to_fit(joined([word]) else panic("it was read as a value")))
+  if strings.size > 1 { strings } else { [] }
+}
+
+// Where any other text is cut into strings makes no difference to those who read it.
 fn joined(words: [Word]) -> Text? {
   var text = ""
   for word in words { text.add(printable(try escapes.decode(word.text))) }
