@@ -10,6 +10,24 @@ test "each name that's caught in a loop is flagged" {
   expect hazards("* CNAME gone") == [:alias_loop(named("*"))]
 }
 
+const site = "@ A 203.0.113.10 | www CNAME @"
+
+test "so is a loop of HTTPS or SVCB aliases, with or without CNAMEs in it" {
+  kind = each("HTTPS", "SVCB")
+  expect hazards("{site} | @ {kind} 0 www") == [:alias_loop(named("@")), :alias_loop(named("www"))]
+  expect hazards("a {kind} 0 b | b {kind} 0 a")
+    == [:alias_loop(named("a")), :alias_loop(named("b"))]
+  expect hazards("* {kind} 0 gone") == [:alias_loop(named("*"))]
+
+  // A client may take any of a name's aliases.
+  expect hazards("z {kind} 0 . | z {kind} 0 a | z {kind} 0 z") == [:alias_loop(named("z"))]
+}
+
+test "an HTTPS record is only an alias with priority 0 and a target, and only for its own kind" {
+  expect hazards("{site} | @ HTTPS {each("1 www", "0 .")}") == []
+  expect hazards("a HTTPS 0 b | b SVCB 0 a") == []
+}
+
 test "a mail destination with no address is flagged" {
   rest = each(
     "",

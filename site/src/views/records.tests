@@ -92,3 +92,12 @@ test "mail that's handed to a name server with no address is flagged" {
   tab.type("New host's records", "@ 60 MX 10 eu\neu 60 NS ns")
   expect tab.has_text(css(".flags"), "eu.hartleys.example, whose name servers have no address.")
 }
+
+test "a loop through an HTTPS alias is flagged, with the names that it goes round" {
+  tab = open_tab("/")
+  tab.type("New host's records", "@ 3600 A 203.0.113.10\nwww 3600 CNAME @\n@ 3600 HTTPS 0 www")
+  expect tab.texts(css(".flags li")) == [
+    "Alias loop. @ → www → @ never reaches an answer.",
+    "Alias loop. www → @ → www never reaches an answer.",
+  ]
+}
