@@ -74,6 +74,7 @@ expect hazards(`@ TXT "v=spf1 a" | @ TXT "v=spf1 mx" | @ TXT "x"`)
 
 fn loops(records: [Record], name: Name) -> Bool {
   [Kind.a, Kind.mx].any(kind => plain.resolve(records, name, kind) is none)
+    or [Kind.https, Kind.svcb].any(kind => plain.can_circle(records, name, kind))
 }
 
 fn lacks_address(records: [Record], name: Name) -> Bool {

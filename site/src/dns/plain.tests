@@ -45,6 +45,25 @@ pub fn resolve(records: [Record], name: Name, kind: Kind) -> (Name, Reply)? {
   none
 }
 
+// Whether a client that asks for HTTPS or SVCB records could be sent on for ever (RFC 9460). With
+// more steps than there are records, it has taken one of them twice.
+pub fn can_circle(records: [Record], name: Name, kind: Kind) -> Bool {
+  var reached: List<Name> = [name]
+  for _ in 0..=records.size {
+    reached = Set.of(reached.flat_map(it => service_targets(records, it, kind))).keys()
+  }
+
+  not reached.is_empty()
+}
+
+fn service_targets(records: [Record], name: Name, kind: Kind) -> List<Name> {
+  :matched(here) = look_up(records, name) else return []
+  if alias_among(here, kind)?.value.target is some(target) { return [target] }
+  here.filter(record => record.value.kind == kind and record.value.numbers == [0])
+    .filter_map(record => record.value.target)
+    .filter(target => target.text() != ".")
+}
+
 // These zones are all wildcards, delegations and aliases, among names that often nest.
 table Label | text: Str {
   a         | "a"
@@ -58,7 +77,13 @@ fn Path.name(self) -> Name {
   Name { labels: domain().labels + [@top, @middle, @bottom].filter_map(it => "{try it?.text}") }
 }
 
-type Content = address | text | name_server(Path) | cname(Path) | alias(Path) | mx(Path) | cname_out
+table Service | kind: Kind | priority: Int {
+  https_alias | :https | 0
+  svcb_alias | :svcb | 0
+  https_endpoint | :https | 1
+}
+
+type Content = address | text | name_server(Path) | cname(Path) | alias(Path) | mx(Path) | cname_out | service(Service, Path?)
 pub data Knot { owner: Path, content: Content }
 
 pub fn tangle(knots: [Knot]) -> List<Record> {
@@ -73,6 +98,11 @@ pub fn tangle(knots: [Knot]) -> List<Record> {
       :alias(path) => Value { kind: :alias, target: path.name() }
       :mx(path) => Value { kind: :mx, numbers: [10], target: path.name() }
       :cname_out => Value { kind: :cname, target: Name { labels: ["net", "example", "a"] } }
+      :service(service, path) => Value {
+        kind: service.kind,
+        numbers: [service.priority],
+        target: path?.name() else Name { labels: [] },
+      }
     }
 
     Record { name, value, ttl: 60 }
