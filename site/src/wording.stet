@@ -36,10 +36,8 @@ pub fn hazard_lines(zone: Zone) -> List<Text> {
   hazards.find(zone).map(hazard => "{hazard_title(hazard)}: {hazard_detail(hazard, zone)}")
 }
 
-fn loop_text(route: answer.Route, zone: Zone) -> Text {
-  again = zone.next_name(route.end(), route.topic) else route.end()
-  (route.names + [again]).map(name => name.relative_to(zone.domain)).join(" → ")
-    + " never reaches an answer."
+fn loop_text(names: [Name], zone: Zone) -> Text {
+  names.map(name => name.relative_to(zone.domain)).join(" → ") + " never reaches an answer."
 }
 
 pub fn topic_label(topic: Topic) -> Text {

@@ -1,7 +1,8 @@
 // What's wrong with a zone by itself, whatever the other zone says.
-import ./answer { Route, follow, outcome_of }
+import ./answer { follow, outcome_of }
 import ./name { Name }
 import ./record { Record, Topic }
+import ./services { is_trapped }
 import ./zone { Zone, source_answers_alike }
 
 pub type Hazard =
@@ -13,7 +14,7 @@ pub type Hazard =
 
 pub fn find(zone: Zone) -> List<Hazard> {
   claim every record in zone.records {
-    if loop_from(zone, record.name) is not none { result.has(:alias_loop(record.name)) }
+    if is_caught(zone, record.name) { result.has(:alias_loop(record.name)) }
   }
 
   claim every record in zone.records {
@@ -38,8 +39,10 @@ pub fn find(zone: Zone) -> List<Hazard> {
 
 // Whether the zone really has what a flag says it has.
 spec fn is_warranted(hazard: Hazard, zone: Zone) -> Bool {
+  opaque
+
   match hazard {
-    :alias_loop(name) => follow(zone, name, :address).is_loop or follow(zone, name, :mail).is_loop
+    :alias_loop(name) => is_caught(zone, name)
     :dead_mail(owner, destination) => (finds_no_address(zone, destination)
         or is_stranded(zone, destination))
       and any mx in zone.records {
@@ -65,6 +68,8 @@ spec fn is_warranted(hazard: Hazard, zone: Zone) -> Bool {
 // It's handed over to name servers that have no glue, and whose own addresses are missing or could
 // only be had from them.
 spec fn is_stranded(zone: Zone, name: Name) -> Bool {
+  opaque
+
   cut_reached(zone, name) is some(cut) and every record in zone.written_at(cut) {
     if record.value.kind is :ns and record.value.target is some(server) {
       (every glue in zone.written_at(server) { glue.value.kind is not :a | :aaaa })
@@ -87,6 +92,8 @@ pub fn cut_reached(zone: Zone, name: Name) -> Name? {
 
 // Its aliases go round for ever, or end at a name that lacks an address.
 spec fn finds_no_address(zone: Zone, name: Name) -> Bool {
+  opaque
+
   route = follow(zone, name, :address)
   route.is_loop or lacks_address(zone, route.end())
 }
@@ -105,14 +112,29 @@ spec fn is_policy_of(name: Name, record: Record) -> Bool {
 }
 
 // An ALIAS only redirects questions about addresses, so those can take another route than the rest.
-pub fn loop_from(zone: Zone, name: Name) -> Route? {
-  claim (result is none)
-    == not (follow(zone, name, :address).is_loop or follow(zone, name, :mail).is_loop)
+// So can those about HTTPS and SVCB records.
+spec fn is_caught(zone: Zone, name: Name) -> Bool {
+  opaque
 
-  for_addresses = follow(zone, name, :address)
-  if for_addresses.is_loop { return for_addresses }
-  for_others = follow(zone, name, :mail)
-  if for_others.is_loop { for_others } else { none }
+  follow(zone, name, :address).is_loop
+    or follow(zone, name, :mail).is_loop
+    or is_trapped(zone, name, :https)
+    or is_trapped(zone, name, :svcb)
+}
+
+// Returns the names that a loop is reached by, ending with the first that's repeated.
+pub fn loop_from(zone: Zone, name: Name) -> List<Name>? {
+  claim (result is not none) == is_caught(zone, name)
+
+  route_round(zone, name, :address)
+    else route_round(zone, name, :mail)
+    else services.loop_from(zone, name, :https)
+    else services.loop_from(zone, name, :svcb)
+}
+
+fn route_round(zone: Zone, name: Name, topic: Topic) -> List<Name>? {
+  route = follow(zone, name, topic)
+  if route.is_loop { route.names + [try zone.next_name(route.end(), topic)] } else { none }
 }
 
 fn leads_nowhere(zone: Zone, destination: Name) -> Bool {
