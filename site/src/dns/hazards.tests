@@ -45,6 +45,16 @@ test "so is one that's handed to name servers that nobody can find" {
   expect hazards("@ MX 10 mail.eu | {rest}") == [:dead_mail(named("@"), named("mail.eu"))]
 }
 
+test "so is one below delegations whose name servers could only be found through each other" {
+  lines = "@ A 203.0.113.10 | @ MX 10 mail.eu.example.com. | eu NS ns.us.example.com."
+  dead = [Hazard.dead_mail(named("@"), named("mail.eu"))].list()
+  expect hazards("{lines} | us NS ns.eu.example.com.") == dead
+  expect hazards("{lines} | us NS ns.asia | asia NS {each("ns.eu", "ns.us", "gone")}") == dead
+
+  way_in = each("ns.us A 203.0.113.53", "ns.eu A 203.0.113.53", "us NS ns.example.net.")
+  expect hazards("{lines} | us NS ns.eu.example.com. | {way_in}") == []
+}
+
 test "a mail destination that leads somewhere isn't" {
   lines = each(
     "@ MX 10 mail | mail AAAA ::1",
