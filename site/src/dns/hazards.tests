@@ -92,18 +92,20 @@ fn lacks_address(records: [Record], name: Name) -> Bool {
     and here.all(record => record.value.kind is not :a)
 }
 
-// Whether the name is handed to name servers, none of which can be found without asking them.
-fn is_cut_off(records: [Record], name: Name) -> Bool {
-  (_, :referral(cut)) = plain.resolve(records, name, :a) else return false
-  cut.filter(record => record.value.kind is :ns).filter_map(it => it.value.target).all(server => {
-    has_glue = records.any(record => record.name == server and record.value.kind is :a)
-    not has_glue and match plain.resolve(records, server, :a)?.1 {
-      none => true
-      some(:outside) => false
-      some(:matched(here)) => here.all(record => record.value.kind is not :a)
-      some(:referral(other)) => other == cut
-    }
-  })
+// Whether a resolver gets as far as someone who may have the name's address. It gives up on a
+// delegation that it's already trying to get into.
+fn can_look_up(records: [Record], name: Name, trying: [List<Record>] = []) -> Bool {
+  match plain.resolve(records, name, :a)?.1 {
+    none => false
+    some(:outside) => true
+    some(:matched(here)) => here.any(record => record.value.kind is :a)
+    some(:referral(cut)) => not trying.has(cut) and cut.any(record => {
+      server = record.value.target else return false
+      has_glue = records.any(it => it.name == server and it.value.kind is :a)
+      record.value.kind is :ns
+        and (has_glue or can_look_up(records, server, trying: trying + [cut]))
+    })
+  }
 }
 
 // What's wrong with one record, going by the plain host's answers.
@@ -114,11 +116,7 @@ fn plain_hazards(records: [Record], record: Record) -> List<Hazard> {
   target = record.value.target else return found
   others = records.filter(other => other.name == record.name and other != record)
   match record.value.kind {
-    :mx => if plain.resolve(records, target, :a) is none
-        or lacks_address(records, target)
-        or is_cut_off(records, target) {
-      found.push(:dead_mail(record.name, target))
-    }
+    :mx => if not can_look_up(records, target) { found.push(:dead_mail(record.name, target)) }
     :cname => {
       if plain.look_up(records, target) is :matched([]) {
         found.push(:dead_alias(record.name, target))
@@ -149,4 +147,41 @@ test "a loop is flagged even if it only runs through names that wildcards answer
   records = plain.tangle(knots)
   is_flagged = find(Zone(domain(), records)).any(hazard => hazard is :alias_loop(_))
   expect is_flagged == plain.names_to_try().any(name => loops(records, name))
+}
+
+// Delegations seldom need each other in zones like those above. Here they often do.
+table Part | spelling: Str {
+  eu       | "eu"
+  us       | "us"
+  asia     | "asia"
+}
+
+type Server = within(Part) | by_alias(Part) | missing | elsewhere
+
+fn Server.spelling(self) -> Text {
+  match self {
+    :within(part) => "ns.{part.spelling}"
+    :by_alias(part) => "to-{part.spelling}"
+    :missing => "gone"
+    :elsewhere => "ns.example.net."
+  }
+}
+
+test "mail is flagged just if no chain of delegations leads a resolver to it" (
+  servers: [Server; 3],
+  more: List<(Part, Server)>,
+  glued: Part?,
+) {
+  var lines: List<Text> = glued.map(part => ["ns.{part.spelling} A 192.0.2.1"].list()) else []
+  for index, part in Part.all {
+    lines.push("{part.spelling} NS {servers[index].spelling()} | @ MX 10 mail.{part.spelling}")
+    lines.push("to-{part.spelling} CNAME ns.{part.spelling}")
+  }
+
+  for (part, server) in more.first_items(2) { lines.push("{part.spelling} NS {server.spelling()}") }
+  zone = zone_of(lines.join(" | "))
+  dead = Part.all
+    .map(part => named("mail.{part.spelling}"))
+    .filter(it => not can_look_up(zone.records, it))
+  expect Set.of(find(zone)) == Set.of(dead.map(name => Hazard.dead_mail(named("@"), name)))
 }
