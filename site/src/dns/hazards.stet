@@ -65,15 +65,22 @@ spec fn is_warranted(hazard: Hazard, zone: Zone) -> Bool {
   }
 }
 
-// It's handed over to name servers that have no glue, and whose own addresses are missing or could
-// only be had from them.
+// It's handed over to one of some delegations that could only be found through each other.
 spec fn is_stranded(zone: Zone, name: Name) -> Bool {
   opaque
 
-  cut_reached(zone, name) is some(cut) and every record in zone.written_at(cut) {
-    if record.value.kind is :ns and record.value.target is some(server) {
+  cut_reached(zone, name) is some(cut)
+    and any cuts: Set<Name> { cuts.has(cut) and are_shut_in(zone, cuts) }
+}
+
+// None of their name servers has glue, and each one's address is missing or could only be had from
+// one of these same delegations.
+spec fn are_shut_in(zone: Zone, cuts: Set<Name>) -> Bool {
+  every record in zone.records {
+    if cuts.has(record.name) and record.value.kind is :ns and record.value.target is some(server) {
       (every glue in zone.written_at(server) { glue.value.kind is not :a | :aaaa })
-        and (finds_no_address(zone, server) or cut_reached(zone, server) == cut)
+        and (finds_no_address(zone, server)
+          or (cut_reached(zone, server) is some(other) and cuts.has(other)))
     }
   }
 }
@@ -141,9 +148,7 @@ fn leads_nowhere(zone: Zone, destination: Name) -> Bool {
   claim result == (finds_no_address(zone, destination) or is_stranded(zone, destination))
 
   cut = cut_reached(zone, destination) else return has_no_address(zone, destination)
-  zone.written_at(cut).all(record => {
-    record.value.kind is not :ns or is_unreachable(zone, record.value.target else return true, cut)
-  })
+  is_shut_in(zone, cut)
 }
 
 fn has_no_address(zone: Zone, name: Name) -> Bool {
@@ -152,10 +157,48 @@ fn has_no_address(zone: Zone, name: Name) -> Bool {
   outcome_of(zone, name, :address) is :nothing | :loops
 }
 
-// Without glue, a name server can't be found by asking the servers of its own delegation.
-fn is_unreachable(zone: Zone, server: Name, cut: Name) -> Bool {
-  has_glue = zone.written_at(server).any(record => record.value.kind is :a | :aaaa)
-  not has_glue and (has_no_address(zone, server) or cut_reached(zone, server) == cut)
+// Gathers the delegations that this one depends on, and stops if one of them can be got into.
+fn is_shut_in(zone: Zone, cut: Name) -> Bool {
+  claim result == any cuts: Set<Name> { cuts.has(cut) and are_shut_in(zone, cuts) }
+
+  var needed = Set.of([copy cut])
+  loop {
+    invariant needed.has(cut)
+    invariant every cuts: Set<Name> {
+      if cuts.has(cut) and are_shut_in(zone, cuts) {
+        every it: Name {
+          if needed.has(it) { cuts.has(it) }
+        }
+      }
+    }
+
+    others = cuts_needed(zone, needed) else return false
+    needed.add(others.first_where(other => not needed.has(other)) else return true)
+  }
+}
+
+// The delegations in which these ones' name servers could be looked up. Returns none if one of
+// those servers can be found without any.
+fn cuts_needed(zone: Zone, cuts: Set<Name>) -> List<Name>? {
+  claim are_shut_in(zone, cuts) == (result is some(others) and others.all(it => cuts.has(it)))
+  claim every wider: Set<Name> {
+    if are_shut_in(zone, wider)
+        and (every it: Name {
+          if cuts.has(it) { wider.has(it) }
+        }) {
+      result is some(others) and others.all(it => wider.has(it))
+    }
+  }
+
+  var others = List<Name>()
+  for record in zone.records {
+    if record.value.kind is not :ns or not cuts.has(record.name) { continue }
+    server = record.value.target else continue
+    if zone.written_at(server).any(glue => glue.value.kind is :a | :aaaa) { return none }
+    if not has_no_address(zone, server) { others.push(try cut_reached(zone, server)) }
+  }
+
+  others
 }
 
 fn dead_end(zone: Zone, record: Record) -> Hazard? {
