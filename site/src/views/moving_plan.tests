@@ -1,7 +1,7 @@
 import test_tabs { BrowserTab, css, wait }
 import ./driver {
-  new_site, old_site, open_example, open_move, open_plan, open_step, schedule, set_time,
-  start_at_nine,
+  new_site, old_site, open_acme_plan, open_example, open_move, open_plan, open_step, schedule,
+  set_time, start_at_nine,
 }
 
 with test_tabs
@@ -316,4 +316,12 @@ test "the registrar is given its new address, and it's only closed at its old on
   expect tab.has_text(css(".switch"), "glue")
   expect tab.texts(css(".retire li"))
     == ["192.0.2.1, which served x.example, ns1.x.example", "ns1.x.example at 192.0.2.1"]
+}
+
+test "a server that only a URI record still leads to stays on" {
+  kept = old_site + ` | _ftp._tcp 3600 URI 10 1 "ftp://files.old.example/pub"`
+  tab = open_acme_plan("{kept} | ftp 3600 CNAME files.old.example.", kept)
+  expect tab.texts(css(".survivors li"))
+    .has("files.old.example is still used by _ftp._tcp.acme.example")
+  expect schedule(tab).filter(line => line.contains("Retire")) == []
 }
