@@ -27,12 +27,24 @@ table Destination | spelling: Str {
   unlisted        | "unlisted"
 }
 
+// `host` is the name in the URI as a zone file has it, or else its address.
+table Link  | uri: Str                              | host: Str {
+  plain     | "ftp://one.example.net/pub"           | "one.example.net."
+  with_user | "sftp://me:a@b@TWO.example.net.:22"   | "two.example.net."
+  inside    | "https://mail.example.com?next=//one.example.net/" | "mail"
+  unlisted  | "https://unlisted.example.com#me@www" | "unlisted"
+  ipv4      | "http://192.0.2.1:8080/a b"           | "192.0.2.1"
+  ipv6      | "http://[2001:DB8:0::1]:8080/"        | "2001:db8::1"
+  hostless  | "mailto:me@one.example.net"           | ""
+}
+
 // Servers here often have several jobs, and are often reached through other names.
 type Row =
   | line(Line)
   | address(Destination, Lifetime, Bool)
   | pointer(Place, Lifetime, Pointer, Destination)
   | name_server(Lifetime, Destination)
+  | link(Place, Lifetime, Link)
 
 fn Row.written(self) -> Text {
   match self {
@@ -43,6 +55,7 @@ fn Row.written(self) -> Text {
     :pointer(place, lifetime, pointer, destination) =>
       "{place.spelling} {lifetime.spelling} {pointer.spelling} {destination.spelling}"
     :name_server(lifetime, destination) => "@ {lifetime.spelling} NS {destination.spelling}"
+    :link(place, lifetime, link) => "{place.spelling} {lifetime.spelling} URI 10 1 \"{link.uri}\""
   }
 }
 
@@ -86,6 +99,14 @@ fn Move.rehearse(self, timetable: Timetable) -> Rehearsal {
 // `records`.
 fn servers_after(record: Record, records: [Record]) -> List<Text> {
   if record.value.kind is :a | :aaaa { return [record.value.text] }
+  if Link.all.first_where(it => record.value.text == "\"{it.uri}\"") is some(link) {
+    return match link {
+      :hostless => []
+      :ipv4 | :ipv6 => ["{link.host}"]
+      else => servers_at(named(link.host), records)
+    }
+  }
+
   target = record.value.target else return []
   glue = records.filter(it => record.value.kind is :ns and it.name == target)
   servers_at(target, records) + addresses_among(glue)
