@@ -35,7 +35,8 @@ pub data Job {
   new_list: Paste = Paste {},
   decisions: Decisions = Decisions {},
   schedule: Schedule = Schedule {},
-  // What the technician was told to do at the start. It's none until a plan is shown for that start.
+  // What the technician was told to do at the start. It's none until a plan is shown for that
+  // start.
   asked: Groundwork? = none,
 }
 

@@ -77,7 +77,9 @@ pub fn set_start(next: Schedule) {
 }
 
 pub fn note_shown(shown: Groundwork, now: Int) {
-  if @current.can_ask(now) and @current.asked != shown { @store.change(it => it.asked = copy shown) }
+  if @current.can_ask(now) and @current.asked != shown {
+    @store.change(it => it.asked = copy shown)
+  }
 }
 
 pub fn set_domain(text: Str) { @store.change(it => it.domain = text) }

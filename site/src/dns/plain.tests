@@ -59,7 +59,8 @@ pub fn can_circle(records: [Record], name: Name, kind: Kind) -> Bool {
 fn service_targets(records: [Record], name: Name, kind: Kind) -> List<Name> {
   :matched(here) = look_up(records, name) else return []
   if alias_among(here, kind)?.value.target is some(target) { return [target] }
-  here.filter(record => record.value.kind == kind and record.value.numbers == [0])
+  here
+    .filter(record => record.value.kind == kind and record.value.numbers == [0])
     .filter_map(record => record.value.target)
     .filter(target => target.text() != ".")
 }
@@ -77,13 +78,22 @@ fn Path.name(self) -> Name {
   Name { labels: domain().labels + [@top, @middle, @bottom].filter_map(it => "{try it?.text}") }
 }
 
-table Service | kind: Kind | priority: Int {
-  https_alias | :https | 0
-  svcb_alias | :svcb | 0
-  https_endpoint | :https | 1
+table Service    | kind: Kind | priority: Int {
+  https_alias    | :https     | 0
+  svcb_alias     | :svcb      | 0
+  https_endpoint | :https     | 1
 }
 
-type Content = address | text | name_server(Path) | cname(Path) | alias(Path) | mx(Path) | cname_out | service(Service, Path?)
+type Content =
+  | address
+  | text
+  | name_server(Path)
+  | cname(Path)
+  | alias(Path)
+  | mx(Path)
+  | cname_out
+  | service(Service, Path?)
+
 pub data Knot { owner: Path, content: Content }
 
 pub fn tangle(knots: [Knot]) -> List<Record> {

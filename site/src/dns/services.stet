@@ -39,6 +39,7 @@ pub fn loop_from(zone: Zone, name: Name, kind: Kind) -> List<Name>? {
         prove every i in 0..way.size {
           any it in next_names(zone, way[i], kind) { way.has(it) }
         }
+
         prove way.has(name) and is_trap(zone, way, kind)
         return way + [next]
       }
