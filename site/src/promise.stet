@@ -73,13 +73,17 @@ pub proof fn no_step_cuts_anyone_off(
     if retirement.at == step.at { is_unused(retirement.usage.server, since, review, plan) }
   }
 
-  if plan.dns_closes is some(closing) {
-    prove every name in listing.name_server_names(review.old_zone) {
-      plan.needs_name_server(name, closing)
-        or is_unused_name_server(name, closing - settings.margin, review, plan)
-    } by {
-      closed_is_unused(review, settings, plan, name, closing)
+  if step.closes_dns(plan) {
+    prove any name in listing.name_server_names(review.old_zone) {
+      item == old_name_server_text(name, review.old_zone)
+        and not plan.needs_name_server(name, step.at)
     }
+
+    name = listing.name_server_names(review.old_zone).first_where(it => {
+      item == old_name_server_text(it, review.old_zone) and not plan.needs_name_server(it, step.at)
+    }) else return
+
+    closed_is_unused(review, settings, plan, name, step.at)
   }
 }
 

@@ -1,4 +1,5 @@
 // A DNS record, in the one form that all of its spellings are read into.
+import addr
 import json { Json }
 import ./escapes
 import ./name { Name }
@@ -123,4 +124,30 @@ pub fn Value.topic(self) -> Topic? {
 // Returns the name that a question on this topic is sent on to, if this value is an alias.
 pub fn Value.redirect(self, topic: Topic) -> Name? {
   if @kind is :cname or (@kind is :alias and topic is :address) { @target } else { none }
+}
+
+// The name that the value points at. A URI record has it in its text, where it's always complete.
+pub fn Value.destination(self) -> Name? {
+  claim if @kind is not :uri { result == @target }
+
+  if @kind is not :uri { return @target }
+  host = try host_in(@text)
+  if addr.parse(host) is none { name.parse_complete(host) } else { none }
+}
+
+// A URI record may have an address in place of a name.
+pub fn Value.uri_address(self) -> Text? {
+  if @kind is :uri { "{try addr.parse(try host_in(@text))}" } else { none }
+}
+
+const host_ends = ascii_set("/?#")
+
+// Takes a URI in quotes, such as "ftp://user@host:21/path". The url library would refuse one that
+// clients put up with, such as one with a space in its path, and its server would then be retired.
+fn host_in(quoted: Str) -> Text? {
+  uri = (try escapes.decode(quoted.replace(`" "`, "").replace(`"`, ""))).utf8_lossy()
+  authority = (try uri.cut_text("//").1).cut_in(host_ends).0
+  host_and_port = authority.cut_last('@').1 else authority
+  if host_and_port.strip_prefix("[") is some(bracketed) { return bracketed.cut(']').0 }
+  host_and_port.cut(':').0.cut(';').0.trim().percent_decode()
 }

@@ -35,8 +35,8 @@ fn union(first: [Name], second: [Name]) -> List<Name> {
 // The names include each one in the domain that a record sends mail or other traffic on to.
 pub spec fn has_destinations(names: [Name], zone: Zone) -> Bool {
   every record in zone.records {
-    if record.value.kind is :mx | :srv | :ns | :https | :svcb | :naptr
-        and record.value.target is some(target) {
+    if record.value.kind is :mx | :srv | :ns | :https | :svcb | :naptr | :uri
+        and record.value.destination() is some(target) {
       names.has(target) or not target.is_within(zone.domain)
     }
   }
@@ -49,7 +49,7 @@ fn destinations(zone: Zone) -> List<Name> {
 
   zone.records
     .filter(record => record.value.kind is not :cname | :alias | :soa | :ptr)
-    .filter_map(record => record.value.target)
+    .filter_map(record => record.value.destination())
     .filter(target => target.is_within(zone.domain))
 }
 
@@ -116,6 +116,9 @@ pub proof fn order_is_no_difference(
   shuffled: [record.Record],
 ) {
   require every it: record.Record { listed.has(it) == shuffled.has(it) }
+
+  // That is, neither runs out of memory.
+  require Zone(domain, listed) returns _ and Zone(domain, shuffled) returns _
   claim between(Zone(domain, listed), Zone(domain, shuffled)).is_empty()
 
   zone.order_never_matters(domain, listed, shuffled)

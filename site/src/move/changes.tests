@@ -51,6 +51,12 @@ test "a record that hides a wildcard changes the names round it" {
   ]
 }
 
+test "a URI's host is asked about, even if only a wildcard answers for it" {
+  uri = `_ftp._tcp URI 10 1 "ftp://files.example.com/"`
+  expect listed("{uri} | * A 192.0.2.1", "{uri} | * A 192.0.2.2")
+    .has("files: 192.0.2.1 > 192.0.2.2")
+}
+
 test "order, repeats and capitals are never a change" (lines: List<Line>) {
   respelled = (lines.reversed() + lines).map(line => {
     if line.data is :text(_) { line.written() } else { line.written().upper_ascii() }

@@ -17,17 +17,20 @@ pub fn Server.text(self) -> Text {
 // The servers that a record itself names. Nobody is sent to the name in an SOA or a PTR record.
 pub fn named_by(record: Record, domain: Name) -> List<Server> {
   claim if record.value.kind is :a | :aaaa { result.has(:address(record.value.text)) }
-  claim if record.value.kind is :cname | :alias | :mx | :srv | :ns | :https | :svcb | :naptr
-      and record.value.target is some(target) {
+  claim if record.value.kind is :cname | :alias | :mx | :srv | :ns | :https | :svcb | :naptr | :uri
+      and record.value.destination() is some(target) {
     target.is_within(domain) or target.labels.is_empty() or result.has(:host(target))
   }
+
+  claim if record.value.uri_address() is some(address) { result.has(:address(address)) }
 
   value = record.value
   if value.kind is :a | :aaaa { return [:address(value.text)] }
   if value.kind is :soa | :ptr { return [] }
+  if value.uri_address() is some(address) { return [:address(address)] }
 
   var servers: List<Server> = if value.kind is :https | :svcb { hinted(value.text) } else { [] }
-  if value.target is some(target)
+  if value.destination() is some(target)
       and not target.is_within(domain)
       and not target.labels.is_empty() {
     servers.push(:host(target))
@@ -84,7 +87,7 @@ spec fn has_all_reached(servers: [Server], record: Record, zone: Zone) -> Bool {
     }
   }
 
-  if record.value.kind is not :soa | :ptr and record.value.target is some(target) {
+  if record.value.kind is not :soa | :ptr and record.value.destination() is some(target) {
     answer = ask(zone, target, :address)
     every step in answer.aliases + answer.records {
       every server in named_by(step, zone.domain) { servers.has(server) }
@@ -96,10 +99,10 @@ spec fn has_all_reached(servers: [Server], record: Record, zone: Zone) -> Bool {
 // you're told there are behind the record.
 pub proof fn aliases_are_followed(zone: Zone, record: Record, walk: [Name], told: Record) {
   require record.value.kind is not :soa | :ptr | :a | :aaaa
-  require walk.size > 0 and record.value.target == walk[0]
+  require walk.size > 0 and record.value.destination() == walk[0]
   require every i in 1..walk.size { zone.next_name(walk[i - 1], :address) == walk[i] }
   require is_told(zone, walk[walk.size - 1], told)
-  require ask(zone, walk[0], :address) returns _
+  require ask(zone, walk[0], :address) returns _ and behind(record, zone) returns _
   claim every server in named_by(told, zone.domain) { behind(record, zone).has(server) }
 
   walk_is_answered(zone, walk, told)
@@ -113,7 +116,7 @@ fn reached_from(record: Record, zone: Zone) -> List<Server> {
   // A name's IPv4 and IPv6 addresses are often one machine, so each waits for the other.
   if record.value.kind is :a | :aaaa { return addresses_at(record.name, zone) }
 
-  answer = ask(zone, record.value.target else return [], :address)
+  answer = ask(zone, record.value.destination() else return [], :address)
   (answer.aliases + answer.records).flat_map(step => named_by(step, zone.domain))
 }
 
