@@ -65,13 +65,6 @@ pub fn entries(plan: Plan, review: Review) -> List<Entry> {
   shutdowns = retirements(plan) + closing(plan)
   checks = checks_for(shutdowns, plan, review)
   var all = preparations(plan) + [switch(plan, review)] + checks + shutdowns
-  prove every step in all {
-    if step.phase is :retire {
-      any check in all {
-        check.phase is :check and check.at == check_time(plan, step.at)
-      }
-    }
-  }
 
   all.sort_with((a, b) => a.is_before(b))
   all

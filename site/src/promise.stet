@@ -64,15 +64,18 @@ pub proof fn no_step_cuts_anyone_off(
         and is_unused_name_server(name, since, review, plan)
     }
 
+  // The step either closes the DNS service or retires servers.
   prove step.closes_dns(plan) or step.has_only_due_servers(plan)
   prove step.closes_dns(plan) or any retirement in plan.retirements {
     retirement.at == step.at and names_server(item, retirement)
   }
 
+  // A server that it retires is unused,
   prove every retirement in plan.retirements {
     if retirement.at == step.at { is_unused(retirement.usage.server, since, review, plan) }
   }
 
+  // and so is a name server that it closes.
   if step.closes_dns(plan) {
     prove any name in listing.name_server_names(review.old_zone) {
       item == old_name_server_text(name, review.old_zone)

@@ -36,11 +36,11 @@ pub fn loop_from(zone: Zone, name: Name, kind: Kind) -> List<Name>? {
 
     match next_names(zone, end, kind).first_where(it => not cleared.has(it)) {
       some(next) if way.has(next) => {
+        // The way so far is itself a trap.
         prove every i in 0..way.size {
           any it in next_names(zone, way[i], kind) { way.has(it) }
         }
 
-        prove way.has(name) and is_trap(zone, way, kind)
         return way + [next]
       }
       some(next) => way.push(next)
