@@ -75,15 +75,21 @@ test "nor does a later edit that adds no TTL to lower" {
 }
 
 test "an edit before the start is too late if the plan wasn't seen again until after it" {
+  is_seen_in_time = each(false, true)
   tab = open_acme_plan(old_lines, shop_staying)
   set_time(tab, "Start", "2027-03-01T09:30")
   tab.hide()
   other = open_tab("/")
   other.type("New host's records", shop_moving.replace(" | ", "\n"))
   intend_all(other)
-  wait(1h)
+  wait(if is_seen_in_time { 1m } else { 1h })
   tab.show()
-  expect_held_back(tab, ["shop A"])
+  wait(1h)
+  if is_seen_in_time {
+    expect tab.texts(css(".prepare li")) == ["@ A, now 3600", "shop A, now 86400"]
+  } else {
+    expect_held_back(tab, ["shop A"])
+  }
 }
 
 test "shorter TTLs hold the plan back, and the setting keeps the focus so that it can be undone" {

@@ -1,6 +1,5 @@
 // The last step: what to do, and when.
 import icons { Icon }
-import tab
 import ../agenda { Entry, Phase }
 import ../dns/name { Name }
 import ../job { Schedule }
@@ -68,11 +67,11 @@ view Ready(shown: Plan) {
   live needed = groundwork.of(shown)
   live overdue = @needed.beyond(session.current.asked else @needed)
 
-  // A plan that's only drawn in a hidden tab has asked nobody for anything.
   task remember {
-    run while tab.visible
     restart on @needed, session.current.asked
 
+    // A plan that's only drawn in a hidden tab has asked nobody for anything.
+    while not Window.is_visible() { _ = await Window.next_frame() }
     session.note_shown(@needed, clock.seconds_of(Clock.now()))
   }
 
