@@ -80,7 +80,7 @@ spec fn Entry.lowers(self, record: Record, plan: Plan) -> Bool {
     and @at == timing.start
     and @title == "Lower these TTLs to {timing.short_ttl} at the old host"
     and @items.has(
-      "{record.name.relative_to(zone.domain)} {record.value.kind.label()}, now {served_ttl(record, zone)}"
+      "{record.name.relative_to(zone.domain)} {record.value.kind.label()}, from {served_ttl(record, zone)} to {timing.short_ttl}"
     )
 }
 
@@ -157,7 +157,7 @@ fn preparations(plan: Plan) -> List<Entry> {
         + " old list on this page as it is, since the plan counts from its longer TTLs. If more"
         + " TTLs are listed here after you've begun, start the plan again.",
       items: Set.of(plan.past.lowered.map(record => {
-        "{set_text(record, plan)}, now {served_ttl(record, zone)}"
+        "{set_text(record, plan)}, from {served_ttl(record, zone)} to {timing.short_ttl}"
       })).keys(),
     })
   }

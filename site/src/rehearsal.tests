@@ -156,10 +156,11 @@ fn Rehearsal.forgotten(self, record: Record) -> Int {
   ttl = set.map(it => Int(it.ttl)).max() else panic("it's one of them")
   last_given = if @is_old_host_edited() { @switch() } else { @old_host_left() }
   lowering = @step("Lower these TTLs to ") else return last_given + ttl
-  item = "{record.name.relative_to(domain())} {record.value.kind.label()}, now {ttl}"
+  short_ttl = lowering.title.words().list()[4].to_int() else panic("the title has the new TTL")
+  item =
+    "{record.name.relative_to(domain())} {record.value.kind.label()}, from {ttl} to {short_ttl}"
   if not lowering.items.has(item) { return last_given + ttl }
 
-  short_ttl = lowering.title.words().list()[4].to_int() else panic("the title has the new TTL")
   max(lowering.at + ttl, last_given + short_ttl)
 }
 

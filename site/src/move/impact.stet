@@ -14,7 +14,7 @@ pub table Area | title: Str                    | hint: Str {
 }
 
 const mail_labels: List<Text> = [
-  "mail", "smtp", "imap", "pop", "pop3", "autoconfig", "autodiscover", "mta-sts",
+  "mail", "smtp", "imap", "pop", "pop3", "webmail", "autoconfig", "autodiscover", "mta-sts",
   "_domainkey", "_dmarc", "_mta-sts", "_smtp", "_imaps", "_submission", "_autodiscover",
 ]
 

@@ -67,11 +67,11 @@ view Group(area: Area, differences: [Difference]) {
         <div class="row">
           // A change to the mail is the one that goes unnoticed, so each is accepted by itself.
           if area is not :mail {
-            <button class="ghost small" on.click={decide_all(@open, :intended)}>
+            <button class="small" on.click={decide_all(@open, :intended)}>
               "All {@open.size} are intended"
             </button>
           }
-          <button class="ghost small" on.click={decide_all(@open, :copied)}>
+          <button class="small" on.click={decide_all(@open, :copied)}>
             "Copy all {@open.size}"
           </button>
         </div>

@@ -144,3 +144,8 @@ test "a short mail name with a dot in it is flagged if the new list has dropped 
   tab.click("Copy the old record: mail.eu.x.example Address")
   expect tab.count(css(".flags li")) == 0 and tab.is_visible("1 of 1 settled")
 }
+
+test "webmail counts as Email" {
+  tab = open_move("webmail A 192.0.2.1", "webmail A 192.0.2.2")
+  expect tab.texts(css(".group h2")) == ["Email"]
+}

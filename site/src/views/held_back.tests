@@ -14,7 +14,7 @@ const shop_moving = "{new_site} | shop 86400 A 198.51.100.8"
 
 fn open_at_five_past_two() -> BrowserTab {
   tab = open_acme_plan(old_lines, shop_staying)
-  expect tab.texts(css(".prepare li")) == ["@ A, now 3600"]
+  expect tab.texts(css(".prepare li")) == ["@ A, from 3600 to 300"]
   wait(5h + 5m)
   tab
 }
@@ -45,7 +45,7 @@ test "starting from now brings the plan back, with both TTLs to lower" {
   tab = open_at_five_past_two()
   replan(tab, old_lines, shop_moving)
   tab.click("Start from now")
-  expect tab.texts(css(".prepare li")) == ["@ A, now 3600", "shop A, now 86400"]
+  expect tab.texts(css(".prepare li")) == ["@ A, from 3600 to 300", "shop A, from 86400 to 300"]
   expect schedule(tab) == [
     "Mon 2:15 PM Lower these TTLs to 300 at the old host",
     "Mon 2:15 PM Load the settled list at the new host",
@@ -63,7 +63,7 @@ test "the same edit before the start holds nothing back, if the plan was seen in
   wait(1h)
   tab.reload()
   open_step(tab, "Plan")
-  expect tab.texts(css(".prepare li")) == ["@ A, now 3600", "shop A, now 86400"]
+  expect tab.texts(css(".prepare li")) == ["@ A, from 3600 to 300", "shop A, from 86400 to 300"]
 }
 
 test "nor does a later edit that adds no TTL to lower" {
@@ -86,7 +86,7 @@ test "an edit before the start is too late if the plan wasn't seen again until a
   tab.show()
   wait(1h)
   if is_seen_in_time {
-    expect tab.texts(css(".prepare li")) == ["@ A, now 3600", "shop A, now 86400"]
+    expect tab.texts(css(".prepare li")) == ["@ A, from 3600 to 300", "shop A, from 86400 to 300"]
   } else {
     expect_held_back(tab, ["shop A"])
   }

@@ -17,12 +17,12 @@ test "the example's plan waits out the shop's day-long TTL, and keeps the mail's
     "Thu 10:15 AM Close the old DNS service",
   ]
   expect tab.texts(css(".prepare li")) == [
-    "@ A, now 14400",
-    "@ TXT, now 14400",
-    "mail CNAME, now 14400",
-    "*.preview A, now 3600",
-    "shop A, now 86400",
-    "www CNAME, now 14400",
+    "@ A, from 14400 to 300",
+    "@ TXT, from 14400 to 300",
+    "mail CNAME, from 14400 to 300",
+    "*.preview A, from 3600 to 300",
+    "shop A, from 86400 to 300",
+    "www CNAME, from 14400 to 300",
   ]
   expect tab.texts(css(".switch li")) == ["a.newhost.example", "b.newhost.example"]
   expect tab.texts(css(".check li")) == []
@@ -103,7 +103,7 @@ test "a plan whose start has passed says that it counts on the TTLs that it list
   tab = open_move("@ 1h A 192.0.2.1 | {shop}", "@ 1h A 192.0.2.2 | {shop}")
   tab.click("This is intended: x.example Address")
   open_step(tab, "Plan")
-  expect tab.texts(css(".prepare li")) == ["@ A, now 3600"]
+  expect tab.texts(css(".prepare li")) == ["@ A, from 3600 to 300"]
 
   wait(5h)
   open_step(tab, "Records")
@@ -113,7 +113,7 @@ test "a plan whose start has passed says that it counts on the TTLs that it list
   open_step(tab, "Plan")
   expect tab.texts(css(".prepare li")) == []
   set_time(tab, "Start", "2027-03-01T10:00")
-  expect tab.texts(css(".prepare li")) == ["@ A, now 3600", "shop A, now 86400"]
+  expect tab.texts(css(".prepare li")) == ["@ A, from 3600 to 300", "shop A, from 86400 to 300"]
 
   caution =
     "Its times are too early unless you began then, and lowered every TTL as it's listed now."
@@ -167,7 +167,7 @@ fn open_mail_staying() -> BrowserTab {
 
 test "mail that stays behind has its old alias lowered, and the switch waits for that" {
   tab = open_mail_staying()
-  expect tab.texts(css(".prepare li")) == ["@ A, now 3600", "mail CNAME, now 14400"]
+  expect tab.texts(css(".prepare li")) == ["@ A, from 3600 to 300", "mail CNAME, from 14400 to 300"]
   expect schedule(tab)[2..] == [
     "Mon 1:00 PM Switch",
     "Mon 1:05 PM Check that everything works",
@@ -181,7 +181,7 @@ test "after an early switch, the page and both downloads wait out the old alias"
   tab = open_mail_staying()
   tab.type("Switch", "2027-03-01T10:00")
   tab.press("tab")
-  expect tab.texts(css(".prepare li")) == ["@ A, now 3600", "mail CNAME, now 14400"]
+  expect tab.texts(css(".prepare li")) == ["@ A, from 3600 to 300", "mail CNAME, from 14400 to 300"]
   expect schedule(tab)[2..] == [
     "Mon 10:00 AM Switch",
     "Mon 1:00 PM Check that everything works",
@@ -192,7 +192,7 @@ test "after an early switch, the page and both downloads wait out the old alias"
 
   tab.click("Copy as a checklist")
   checklist = (tab.copied() else "").replace("\u{202f}", " ")
-  expect checklist.contains("\n- mail CNAME, now 14400\n")
+  expect checklist.contains("\n- mail CNAME, from 14400 to 300\n")
   expect checklist.contains("1:00 PM UTC\n[ ] Check that everything works\nEvery old answer has")
 
   tab.click("Add to a calendar")
@@ -222,7 +222,7 @@ test "if the old host can't be edited, the last check waits out the last alias t
 test "a wildcard that stays behind has its old alias lowered too" {
   wildcard = "* 14400 CNAME @"
   tab = open_leaving_behind("*", "{old_site} | {wildcard}", "{new_site} | {wildcard}")
-  expect tab.texts(css(".prepare li")) == ["@ A, now 3600", "* CNAME, now 14400"]
+  expect tab.texts(css(".prepare li")) == ["@ A, from 3600 to 300", "* CNAME, from 14400 to 300"]
   expect schedule(tab)[2..] == [
     "Mon 1:00 PM Switch",
     "Mon 1:05 PM Check that everything works",
@@ -240,7 +240,7 @@ test "an old alias that still leads to the right answers isn't lowered or waited
   )
   tab.click("This is intended: acme.example Address")
   start_at_nine(tab)
-  expect tab.texts(css(".prepare li")) == ["@ A, now 3600"]
+  expect tab.texts(css(".prepare li")) == ["@ A, from 3600 to 300"]
   expect schedule(tab)[2..] == [
     "Mon 10:00 AM Switch",
     "Mon 10:05 AM Check that everything works",
@@ -282,7 +282,7 @@ test "with only its mail copied, the example lowers that alias within the shop's
 
   tab.click("All 6 are intended")
   start_at_nine(tab)
-  expect tab.texts(css(".prepare li")).has("mail CNAME, now 14400")
+  expect tab.texts(css(".prepare li")).has("mail CNAME, from 14400 to 300")
   expect schedule(tab)[2..] == [
     "Tue 9:00 AM Switch",
     "Tue 10:00 AM Check that everything works",
