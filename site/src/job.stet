@@ -5,7 +5,7 @@ import ./dns/name { Name }
 import ./dns/record { Ttl }
 import ./example
 import ./move/groundwork { Groundwork }
-import ./move/plan { Time }
+import ./move/plan { Due, Time }
 import ./move/review { Decisions }
 import ./move/timing { Handover }
 import ./reading/reader
@@ -58,9 +58,23 @@ pub fn Job.is_sample(self) -> Bool {
   @old_list.text == example.old_list and @new_list.text == example.new_list
 }
 
-// Whether a plan that's shown at this time is the one that the technician will be taken to follow.
-pub fn Job.can_ask(self, now: Int) -> Bool {
-  @asked is none or (@schedule.start is some(start) and now < start)
+// The groundwork that the technician is taken to follow, once this has been shown at this time.
+pub fn Job.asked_after(self, shown: Groundwork, now: Int) -> Groundwork {
+  // After the start, nothing that's remembered changes.
+  claim if @asked is some(asked) and @schedule.start is some(start) and start <= now {
+    result == Groundwork { ..asked, switch: asked.switch else result.switch }
+  }
+
+  asked = @asked else return shown
+  if @schedule.start is some(start) and now < start { return shown }
+  if asked.switch is not none or not shown.beyond(asked).is_empty() { return asked }
+  Groundwork { ..asked, switch: shown.switch }
+}
+
+// The switch that's remembered, if it's later than the soonest that a plan allows for.
+pub fn Job.switch_later_than(self, soonest: Due?) -> Due? {
+  remembered = try @asked?.switch
+  if remembered > try soonest { remembered } else { none }
 }
 
 // The domain that was typed, or if none was, the one that a zone file names.

@@ -6,7 +6,7 @@ import ./job { Job, Schedule, Side }
 import ./move/copying { Subject }
 import ./move/groundwork { Groundwork }
 import ./move/listing
-import ./move/plan { Plan }
+import ./move/plan { Due, Plan }
 import ./move/review { Choice, Review }
 import ./reading/reader { Reading }
 import ./reading/values { Style }
@@ -37,9 +37,13 @@ pub live handover =
   @current.schedule.handover else listing.likely_handover(@old_zone, @comparison.settled)
 
 pub live is_ready_to_plan = @can_compare and @unread_count == 0 and @comparison.is_settled()
-pub live moving_plan = if @is_ready_to_plan { plan_with(@schedule) } else { none }
 
-fn plan_with(chosen: Schedule) -> Plan? {
+// A large plan is slow to make, so it's only made again if the remembered switch would move it.
+live soonest_plan = if @is_ready_to_plan { plan_with(@schedule, 0) } else { none }
+live later_switch = @current.switch_later_than(@soonest_plan?.soonest_switch)
+pub live moving_plan = if @later_switch is some(time) { plan_with(@schedule, time) } else { @soonest_plan }
+
+fn plan_with(chosen: Schedule, remembered_switch: Due) -> Plan? {
   plan.make(@comparison, plan.Settings {
     start: try chosen.start,
     switch: chosen.switch,
@@ -48,6 +52,7 @@ fn plan_with(chosen: Schedule) -> Plan? {
     registry_ttl: chosen.registry_ttl,
     margin: chosen.margin,
     is_signed: @old_reading.is_signed,
+    remembered_switch,
   })
 }
 
@@ -77,9 +82,8 @@ pub fn set_start(next: Schedule) {
 }
 
 pub fn note_shown(shown: Groundwork, now: Int) {
-  if @current.can_ask(now) and @current.asked != shown {
-    @store.change(it => it.asked = copy shown)
-  }
+  asked = @current.asked_after(shown, now)
+  if @current.asked != asked { @store.change(it => it.asked = copy asked) }
 }
 
 pub fn set_domain(text: Str) { @store.change(it => it.domain = text) }

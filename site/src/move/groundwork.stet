@@ -3,19 +3,26 @@
 import json { Json }
 import ../dns/name { Name }
 import ../dns/record { Kind, Record, Ttl }
-import ./plan { Plan }
+import ./plan { Due, Plan }
 
 // A name's records of one kind, which share a TTL.
 pub data RecordSet { name: Name, kind: Kind }
 
 // The TTLs of `lowered` are set to `short_ttl`, and the domain `ds_of` loses its DS record.
-pub data Groundwork { lowered: List<RecordSet>, short_ttl: Ttl, ds_of: Name? = none }
+pub data Groundwork {
+  lowered: List<RecordSet>,
+  short_ttl: Ttl,
+  ds_of: Name? = none,
+  // The switch that this allows for. A move that was saved by an older page has none.
+  switch: Due? = none,
+}
+
 pub Groundwork is Json
 
 pub fn Groundwork.is_empty(self) -> Bool { @lowered.is_empty() and @ds_of is none }
 
 pub fn of(plan: Plan) -> Groundwork {
-  claim result.short_ttl == plan.past.timing.short_ttl
+  claim result.short_ttl == plan.past.timing.short_ttl and result.switch == plan.soonest_switch
   claim every record in plan.past.lowered { result.lowers(record, result.short_ttl) }
   claim every set in result.lowered {
     any record in plan.past.lowered { record.name == set.name and record.value.kind == set.kind }
@@ -26,6 +33,7 @@ pub fn of(plan: Plan) -> Groundwork {
     lowered: Set.of(sets).keys(),
     short_ttl: plan.past.timing.short_ttl,
     ds_of: if plan.ds_forgotten is none { none } else { plan.past.zone.domain },
+    switch: plan.soonest_switch,
   }
 }
 

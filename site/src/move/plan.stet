@@ -16,6 +16,9 @@ const unknown_ttl = 86_400
 // From 1970 to the year 2200.
 pub type Time = Int where 0 <= it <= 7_258_118_400
 
+// A plan's own times can be later than that, by a few of the longest TTLs.
+pub type Due = Int where 0 <= it <= 1 << 36
+
 // With no `switch`, it's as soon as the lowered TTLs have taken hold, and any DS record is
 // forgotten. `margin` is added to each wait. `is_signed` is whether the old zone uses DNSSEC.
 pub data Settings {
@@ -26,6 +29,8 @@ pub data Settings {
   registry_ttl: Ttl,
   margin: Ttl,
   is_signed: Bool,
+  // The switch that was suggested at the start. None is suggested sooner than that.
+  remembered_switch: Due = 0,
 }
 
 pub data Plan {
@@ -34,6 +39,8 @@ pub data Plan {
   ready: Int,
   // When resolvers have forgotten the DS record, if it has to be removed at the start.
   ds_forgotten: Int?,
+  // The switch that the groundwork allows for, whichever was chosen or is remembered.
+  soonest_switch: Due,
   // When the outdated records, and those that led to a server that's going, have all expired.
   complete: Int,
   retirements: List<Retirement>,
@@ -153,6 +160,11 @@ pub fn make(review: Review, settings: Settings) -> Plan? {
     }
   }
 
+  // The suggested switch is never sooner than the one that's remembered, nor later without cause.
+  claim if result is some(plan) and settings.switch is none {
+    plan.past.timing.switch == max(plan.soonest_switch, settings.remembered_switch)
+  }
+
   claim if result is some(plan) {
     follows(plan.past, review.old_zone, settings) and plan.margin == settings.margin
   }
@@ -176,6 +188,7 @@ pub fn make(review: Review, settings: Settings) -> Plan? {
   Plan {
     ready: ready_time(past.lowered, past.zone, settings),
     ds_forgotten: ds_forgotten(settings),
+    soonest_switch: soonest_switch(past.lowered, past.zone, settings),
     complete: whole_minute(completion(review.changes, outdated, retirements, past)),
     retirements,
     survivors: usages
@@ -239,8 +252,9 @@ fn still_needed(usage: Usage, review: Review, settings: Settings) -> List<Record
 // `affected` are the old records that the move has to wait for.
 fn prepare(zone: Zone, affected: [Record], settings: Settings) -> Past {
   claim follows(result, zone, settings)
-  claim if settings.switch is none and ds_forgotten(settings) is some(time) {
-    time <= result.timing.switch
+  claim if settings.switch is none {
+    result.timing.switch
+      == max(soonest_switch(result.lowered, zone, settings), settings.remembered_switch)
   }
 
   claim if settings.switch is none and settings.handover is not :new_host_only {
@@ -257,7 +271,7 @@ fn prepare(zone: Zone, affected: [Record], settings: Settings) -> Past {
     to_lower(zone, affected, settings.short_ttl)
   }
 
-  suggested = max(ready_time(lowered, zone, settings), ds_forgotten(settings) else 0)
+  suggested = max(soonest_switch(lowered, zone, settings), settings.remembered_switch)
   timing = Timing {
     start: settings.start,
     switch: max(settings.start, settings.switch else suggested),
@@ -277,6 +291,10 @@ fn to_lower(zone: Zone, affected: [Record], short_ttl: Ttl) -> List<Record> {
       and served_ttl(record, zone) > short_ttl
       and not is_hosts_own(record, zone.domain)
   })
+}
+
+fn soonest_switch(lowered: [Record], zone: Zone, settings: Settings) -> Due {
+  max(ready_time(lowered, zone, settings), ds_forgotten(settings) else 0)
 }
 
 fn ready_time(lowered: [Record], zone: Zone, settings: Settings) -> Int {

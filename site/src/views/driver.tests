@@ -3,6 +3,8 @@ import test_tabs { BrowserTab, css, open_tab }
 
 pub const old_site = "@ 3600 A 203.0.113.10"
 pub const new_site = "@ 3600 A 198.51.100.7"
+pub const old_host = "{old_site} | @ 3600 NS ns.old.example."
+pub const new_host = "{new_site} | @ 3600 NS ns.new.example."
 
 pub fn open_step(tab: BrowserTab, label: Str) { tab.click(css(".step-name", text: label)) }
 
@@ -57,6 +59,12 @@ pub fn set_time(tab: BrowserTab, label: Str, time: Str) {
 
 pub fn start_at_nine(tab: BrowserTab) {
   open_step(tab, "Plan")
+  set_time(tab, "Start", "2027-03-01T09:00")
+}
+
+// It's past nine, so a change only brings the switch forward once the start has been set anew.
+pub fn restart_at_nine(tab: BrowserTab) {
+  set_time(tab, "Start", "2027-03-01T08:00")
   set_time(tab, "Start", "2027-03-01T09:00")
 }
 

@@ -1,7 +1,7 @@
 import test_tabs { BrowserTab, css, wait }
 import ./driver {
-  new_site, old_site, open_acme_plan, open_example, open_move, open_plan, open_step, schedule,
-  set_time, start_at_nine,
+  new_site, old_site, open_acme_plan, open_example, open_move, open_plan, open_step,
+  restart_at_nine, schedule, set_time, start_at_nine,
 }
 
 with test_tabs
@@ -208,6 +208,7 @@ test "if the old host can't be edited, the last check waits out the last alias t
     "{new_site} | {mail_alias} | @ 3600 NS ns.new.example.",
   )
   tab.click("They change, and I can't edit the old host's records")
+  restart_at_nine(tab)
   expect schedule(tab) == [
     "Mon 9:00 AM Load the settled list at the new host",
     "Mon 9:00 AM Switch",

@@ -87,6 +87,8 @@ view SwitchHint(shown: Plan) {
       <button class="link" on.click={session.set_schedule(Schedule { ..@chosen, switch: none })}>
         "Choose the time for me"
       </button>
+    } else if shown.soonest_switch < shown.past.timing.switch {
+      "That's what was suggested at the start. To switch sooner, enter the time."
     } else if shown.ds_forgotten == shown.past.timing.switch {
       "That's as soon as the DS record has been forgotten."
     } else if shown.past.lowered.is_empty() {

@@ -1,6 +1,6 @@
 // A signed zone's DS record has to be forgotten before the name servers change.
 import test_tabs { BrowserTab, css }
-import ./driver { new_site, old_site, open_acme_plan, replan, schedule, set_time }
+import ./driver { new_site, old_site, open_acme_plan, replan, restart_at_nine, schedule, set_time }
 
 with test_tabs
 
@@ -24,6 +24,8 @@ test "the DS record goes first, and the switch waits for the registry's TTL" {
   ]
 
   tab.click("They stay the same")
+  expect schedule(tab)[1] == "Wed 9:00 AM Switch"
+  restart_at_nine(tab)
   expect schedule(tab)[..2]
     == ["Mon 9:00 AM Lower these TTLs to 300 at the old host", "Mon 10:00 AM Switch"]
 }
@@ -45,9 +47,11 @@ test "the suggested switch waits for the DS record or the long TTLs, whichever l
   tab = open_acme_plan("@ 1d A 203.0.113.10 | @ 3600 DNSKEY 257 3 13 AAAA", new_site)
   expect tab.has_text(css(".settings"), "as soon as the DS record has been forgotten")
   tab.type("The registry's TTL", "6 h")
+  restart_at_nine(tab)
   expect schedule(tab)[3] == "Tue 9:00 AM Switch"
   expect tab.has_text(css(".settings"), "as soon as the long TTLs have run out")
   tab.click("They change, and I can't edit the old host's records")
+  restart_at_nine(tab)
   expect schedule(tab)[2] == "Mon 3:00 PM Switch"
   expect tab.has_text(css(".settings"), "as soon as the DS record has been forgotten")
 }
