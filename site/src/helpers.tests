@@ -17,6 +17,8 @@ pub fn zone_of(lines: Str) -> Zone {
   Zone(domain(), reading.records)
 }
 
+pub const keeping_mail = Decisions { keeps_mail: true }
+
 // Copies the old records of the names in `copying`, and marks every other difference as intended.
 pub fn accept_all(old_zone: Zone, new_zone: Zone, copying: [Name] = []) -> Review {
   fresh = Review(old_zone, new_zone, Decisions {})

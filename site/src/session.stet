@@ -71,6 +71,8 @@ pub fn decide(subjects: [Subject], choice: Choice?) {
   @store.change(it => it.decisions = copy next)
 }
 
+pub fn keep_mail(keeps: Bool) { @store.change(it => it.decisions.keeps_mail = keeps) }
+
 pub fn set_schedule(next: Schedule) { @store.change(it => it.schedule = copy next) }
 
 // Setting the start says that the plan, as it now stands, is begun then.

@@ -45,14 +45,17 @@ fn pin_aliases(old_zone: Zone, take copied: Zone, take subjects: List<Subject>) 
     astray = unpinned.filter(subject => subject.is_astray(old_zone, zone))
     shortest = astray.map(subject => subject.route_length(old_zone)).min() else return zone
 
-    var edits = Edits {}
-    for subject in astray.filter(it => it.route_length(old_zone) == shortest) {
-      edits.replace(zone, subject, flattened(old_zone, subject))
-      unpinned.retain(other => other != subject)
-    }
-
-    zone = edits.applied_to(zone)
+    due = astray.filter(it => it.route_length(old_zone) == shortest)
+    unpinned.retain(subject => not due.has(subject))
+    zone = write_out(old_zone, zone, due)
   }
+}
+
+// Gives each subject its old answers, in records that pass through no other name in the domain.
+pub fn write_out(old_zone: Zone, zone: Zone, subjects: [Subject]) -> Zone {
+  var edits = Edits {}
+  for subject in subjects { edits.replace(zone, subject, flattened(old_zone, subject)) }
+  edits.applied_to(zone)
 }
 
 pub fn Subject.covers(self, record: Record) -> Bool {

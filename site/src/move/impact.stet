@@ -60,7 +60,7 @@ pub fn shown_changes(difference: Difference) -> [Change] {
 }
 
 pub fn is_avoided(difference: Difference) -> Bool {
-  difference.status is :mended | :decided(:copied | :kept_both)
+  difference.status is :mended | :kept | :decided(:copied | :kept_both)
 }
 
 // Old and new values can stand side by side if each is a separate permission or proof. A name with

@@ -8,16 +8,23 @@ import ../dns/record { Topic }
 import ../dns/zone { Zone }
 import ./changes { Change }
 import ./copying { Restoration, Subject }
+import ./keeping { Keeping }
 
 // A decision keeps the answers that it was made about, and lapses if an edit to a list alters them.
-pub data Decisions { intended: List<Change> = [], copies: List<CopyDecision> = [] }
+pub data Decisions {
+  intended: List<Change> = [],
+  copies: List<CopyDecision> = [],
+  keeps_mail: Bool = false,
+}
+
 pub data CopyDecision { restoration: Restoration, pasted: List<Change> }
 pub Decisions is Json
 
 pub type Choice = intended | copied | kept_both
 
-// A difference is `mended` when some other copy has done away with it.
-pub type Status = open | decided(Choice) | mended
+// A difference is `mended` when some other copy has done away with it, and `kept` when keeping the
+// mail has settled it.
+pub type Status = open | decided(Choice) | mended | kept
 
 // `pasted` is how the new list changes the subject's answers, and `remaining` how the settled one
 // still does.
@@ -27,6 +34,8 @@ pub data Difference {
   pasted: List<Change>,
   remaining: List<Change>,
   has_copy: Bool,
+  // It can't be decided, because the mail is kept.
+  is_fixed: Bool = false,
 }
 
 pub type Review {
@@ -38,6 +47,7 @@ pub type Review {
   // These are from the old zone to the settled one, and include those that are inherited.
   pub readonly changes: List<Change>,
   pub readonly differences: List<Difference>,
+  pub readonly keeps_mail: Bool,
 }
   claim every name in @asked {
     every topic in changes.topics_to_ask(@old_zone, @settled) {
@@ -60,25 +70,48 @@ pub fn Review.new(old_zone: Zone, new_zone: Zone, decisions: Decisions) -> Revie
 
   pasted_changes = changes.between(old_zone, new_zone)
   pasted = by_subject(pasted_changes, old_zone, new_zone, new_zone)
-  restorations =
+  chosen =
     decisions.copies.filter(it => it.is_current(old_zone.domain, pasted)).map(it => it.restoration)
 
-  settled = copying.restore(old_zone, new_zone, restorations)
+  pasted_names = pasted_changes.map(it => it.name)
+  keeps_mail = decisions.keeps_mail and keeping.is_offered(old_zone)
+  mail: Keeping? = if keeps_mail {
+    keeping.work_out(old_zone, new_zone, pasted, chosen, pasted_names)
+  } else {
+    none
+  }
+
+  restorations = mail?.restorations else chosen
+  settled = mail?.settled else copying.restore(old_zone, new_zone, chosen)
 
   // A copy may have removed a name, which a wildcard could then answer for.
-  discussed = pasted_changes.map(it => it.name) + restorations.map(it => it.subject.name)
+  discussed = pasted_names + restorations.map(it => it.subject.name)
   asked = changes.names_to_ask(old_zone, settled, also: discussed)
   settled_changes = changes.between(old_zone, settled, also: discussed)
   remaining = by_subject(settled_changes, old_zone, new_zone, settled)
-  differences = list_differences(pasted, remaining, restorations, decisions.intended)
-  Review { old_zone, new_zone, settled, decisions, asked, changes: settled_changes, differences }
+  differences = match mail {
+    some(it) => list_with_mail(it, pasted, remaining, decisions.intended)
+    none => list_differences(pasted, remaining, restorations, decisions.intended)
+  }
+
+  Review {
+    old_zone,
+    new_zone,
+    settled,
+    decisions,
+    asked,
+    changes: settled_changes,
+    differences,
+    keeps_mail,
+  }
 }
 
 // Only a settled review is given a plan.
 pub fn Review.is_settled(self) -> Bool {
-  claim result == every change in @changes {
-    @decisions.intended.has(change) or change.inherited_from(@old_zone, @settled) is not none
-  }
+  claim result
+    == (@is_mail_safe() and every change in @changes {
+      @decisions.intended.has(change) or change.inherited_from(@old_zone, @settled) is not none
+    })
 
   // Nobody is sent to other addresses unless that was marked as intended for the very name.
   claim if result {
@@ -89,9 +122,14 @@ pub fn Review.is_settled(self) -> Bool {
     }
   }
 
-  @changes.all(change => {
+  @is_mail_safe() and @changes.all(change => {
     @decisions.intended.has(change) or change.inherited_from(@old_zone, @settled) is not none
   })
+}
+
+// While the mail is kept, it's no excuse that a change to it was once marked as intended.
+fn Review.is_mail_safe(self) -> Bool {
+  not @keeps_mail or (@open_count() == 0 and keeping.sends_alike(@old_zone, @settled))
 }
 
 pub fn Review.open_count(self) -> Int { @differences.count(it => it.status is :open) }
@@ -105,7 +143,9 @@ pub fn Review.subject_of(self, name: Name, topic: Topic) -> Subject {
 }
 
 // Returns the decisions with this choice made for each subject, or with none for them.
-pub fn Review.deciding(self, subjects: [Subject], choice: Choice?) -> Decisions {
+pub fn Review.deciding(self, wanted: [Subject], choice: Choice?) -> Decisions {
+  fixed = @differences.filter(it => it.is_fixed).map(it => copy it.subject)
+  subjects = wanted.filter(subject => not fixed.has(subject))
   var decisions = @decisions
   decisions.intended.retain(change => not subjects.has(@subject_of(change.name, change.topic)))
   decisions.copies.retain(it => not subjects.has(it.restoration.subject))
@@ -125,7 +165,7 @@ pub fn Review.deciding(self, subjects: [Subject], choice: Choice?) -> Decisions 
   decisions
 }
 
-type BySubject = Map<Subject, List<Change>>
+pub type BySubject = Map<Subject, List<Change>>
 
 fn CopyDecision.is_current(self, domain: Name, pasted: BySubject) -> Bool {
   subject = @restoration.subject
@@ -135,7 +175,7 @@ fn CopyDecision.is_current(self, domain: Name, pasted: BySubject) -> Bool {
 fn changes_of(subject: Subject, all: BySubject) -> List<Change> { all.get(subject) else [] }
 
 // Subjects come from the pasted zones alone, so that they stay put while decisions are made.
-fn subject_for(name: Name, topic: Topic, old_zone: Zone, new_zone: Zone) -> Subject {
+pub fn subject_for(name: Name, topic: Topic, old_zone: Zone, new_zone: Zone) -> Subject {
   is_whole = is_taken_over(old_zone, name) or is_taken_over(new_zone, name)
   Subject { name, topic: if is_whole { none } else { topic } }
 }
@@ -144,7 +184,7 @@ fn is_taken_over(zone: Zone, name: Name) -> Bool {
   zone.delegation_of(name) is not none or zone.records_for(name).any(it => it.value.kind is :cname)
 }
 
-fn by_subject(found: [Change], old_zone: Zone, new_zone: Zone, compared: Zone) -> BySubject {
+pub fn by_subject(found: [Change], old_zone: Zone, new_zone: Zone, compared: Zone) -> BySubject {
   found
     .filter(change => change.inherited_from(old_zone, compared) is none)
     .group_by(change => subject_for(change.name, change.topic, old_zone, new_zone))
@@ -167,6 +207,19 @@ fn list_differences(
       remaining: left,
       has_copy: keeps_new is not none,
     }
+  })
+}
+
+fn list_with_mail(
+  mail: Keeping,
+  pasted: BySubject,
+  remaining: BySubject,
+  intended: [Change],
+) -> List<Difference> {
+  list_differences(pasted, remaining, mail.restorations, intended).map(difference => {
+    if not mail.fixed.has(difference.subject) { return difference }
+    status: Status = if mail.has_failed(difference.subject) { :open } else { :kept }
+    Difference { ..difference, status, is_fixed: true }
   })
 }
 

@@ -36,7 +36,7 @@ pub view DifferenceCard(difference: Difference) {
       </details>
     }
     <Outcome difference={difference}/>
-    if difference.status is not :mended {
+    if difference.status is not :mended and not difference.is_fixed {
       <footer class="row">
         <ChoiceButton difference={difference} choice={:intended}/>
         <ChoiceButton difference={difference} choice={:copied}/>
@@ -51,6 +51,7 @@ pub view DifferenceCard(difference: Difference) {
 table status_label(status: Status) -> Str {
   :open                => "To decide"
   :mended              => "Mended by another copy"
+  :kept                => "Mail kept"
   :decided(:intended)  => "Intended"
   :decided(:copied)    => "Old record copied"
   :decided(:kept_both) => "Both kept"
@@ -90,7 +91,12 @@ view Answers(difference: Difference, topic: Topic) {
 view Outcome(difference: Difference) {
   subject = difference.subject
 
-  if difference.has_copy and difference.status is :open {
+  if difference.is_fixed and difference.status is :open {
+    <p class="alert warning">
+      "The mail can't be kept yet, because other records decide this answer. Deal with the wildcard,"
+      " alias or delegation shown above, or stop keeping the mail."
+    </p>
+  } else if difference.has_copy and difference.status is :open {
     <p class="alert warning">
       "The copy wasn't enough, because other records decide this answer. Deal with the wildcard,"
       " alias or delegation shown above, or mark the change as intended."

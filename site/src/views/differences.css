@@ -22,5 +22,9 @@ footer {
   background: linear-gradient(transparent, var(--paper) 35%);
 }
 
+.keep-mail { display: flex; flex-wrap: wrap; gap: 0.5rem 1rem; align-items: center; margin-bottom: 1.5rem }
+.keep-mail p { flex: 1 1 16rem; margin: 0 }
+.keep-mail button[aria-pressed="true"] { background: var(--primary); color: var(--primary-foreground) }
+
 .group + .group { margin-top: 2rem }
 .group > header { display: flex; flex-wrap: wrap; gap: 0.25rem 1rem; align-items: end; justify-content: space-between }

@@ -3,6 +3,7 @@ import icons { Icon }
 import widgets/toasts
 import ../move/copying { Subject }
 import ../move/impact { Area }
+import ../move/keeping
 import ../move/review { Choice, Difference }
 import ../session
 import ../steps
@@ -21,6 +22,7 @@ pub view Differences() {
       <Flags zone={session.comparison.settled} label="Flags in the settled list"/>
     </aside>
     <div>
+      if keeping.is_offered(session.comparison.old_zone) { <KeepMail/> }
       for area in Area.all {
         if @by_area.get(area) is some(differences) {
           <Group area={area} differences={differences}/>
@@ -36,6 +38,23 @@ pub view Differences() {
       if session.is_ready_to_plan { <footer><Onward/></footer> }
     </div>
   </div>
+}
+
+view KeepMail() {
+  live is_on = session.comparison.keeps_mail
+
+  <section class="keep-mail sheet" aria-label="Keeping the mail">
+    <button aria-pressed={@is_on} on.click={session.keep_mail(not @is_on)}>
+      <Icon name={if @is_on { icons.mail_check } else { icons.mail }}/>"Keep the mail where it is"
+    </button>
+    <p class="muted">
+      if @is_on {
+        "The mail stays on its old servers, whatever else moves. Press again to take that back."
+      } else {
+        "If only the website is moving, this settles the differences that the mail depends on."
+      }
+    </p>
+  </section>
 }
 
 view Progress() {
@@ -58,7 +77,7 @@ view Onward() {
 }
 
 view Group(area: Area, differences: [Difference]) {
-  live open = differences.filter(it => it.status is :open).map(it => it.subject)
+  live open = differences.filter(it => it.status is :open and not it.is_fixed).map(it => it.subject)
 
   <section class="group" aria-label={area.title}>
     <header>

@@ -1,11 +1,7 @@
-import test_tabs { BrowserTab, css }
-import ./driver { open_example, open_move, open_step, settle_example }
+import test_tabs { css }
+import ./driver { in_card, open_example, open_move, open_step, settle_example }
 
 with test_tabs
-
-fn in_card(tab: BrowserTab, title: Str, part: Str) -> List<Text> {
-  tab.texts(css("article[aria-label='{title}'] {part}"))
-}
 
 test "the example's differences are listed with the mail first" {
   tab = open_example()

@@ -27,6 +27,12 @@ pub fn open_example() -> BrowserTab {
   tab
 }
 
+pub fn in_card(tab: BrowserTab, title: Str, part: Str) -> List<Text> {
+  tab.texts(css("article[aria-label='{title}'] {part}"))
+}
+
+pub const keep_mail = "Keep the mail where it is"
+
 // Decides the example as its technician would: the sites move, and the mail stays where it is.
 pub fn settle_example(tab: BrowserTab) {
   tab.click("Copy all 3")
