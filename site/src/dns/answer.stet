@@ -103,10 +103,14 @@ pub fn addresses_of(zone: Zone, name: Name) -> List<Text> {
   outcome.values().filter(value => value.kind is :a | :aaaa).map(value => copy value.text)
 }
 
+pub fn mx_values(zone: Zone, name: Name) -> List<Value> {
+  :found(values) = outcome_of(zone, name, :mail) else return []
+  values
+}
+
 // The destinations in a name's MX records.
 pub fn mail_hosts_of(zone: Zone, name: Name) -> List<Name> {
-  :found(values) = outcome_of(zone, name, :mail) else return []
-  values.filter_map(value => value.target)
+  mx_values(zone, name).filter_map(value => value.target)
 }
 
 fn conclude(zone: Zone, route: Route, topic: Topic) -> (List<Record>, Outcome) {

@@ -58,6 +58,14 @@ pub fn write_out(old_zone: Zone, zone: Zone, subjects: [Subject]) -> Zone {
   edits.applied_to(zone)
 }
 
+// Gives a name the addresses that the domain itself used to have.
+pub fn lend_addresses(old_zone: Zone, zone: Zone, name: Name) -> Zone {
+  addresses = straight_to(old_zone, old_zone.domain, :address, :alias)
+  var edits = Edits {}
+  edits.replace(zone, Subject { name, topic: :address }, addresses.map(it => Record { ..it, name }))
+  edits.applied_to(zone)
+}
+
 pub fn Subject.covers(self, record: Record) -> Bool {
   @topic is none or record.value.topic() == @topic
 }

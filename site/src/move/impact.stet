@@ -20,6 +20,7 @@ const mail_labels: List<Text> = [
 
 pub fn area_of(subject: Subject, review: Review) -> Area {
   name = subject.name
+  if review.own_name == name { return :mail }
   carries_mail =
     not (mail_sent_to(subject, review.old_zone) + mail_sent_to(subject, review.new_zone)).is_empty()
   is_listed = not (review.old_zone.written_at(name).is_empty()
@@ -60,7 +61,8 @@ pub fn shown_changes(difference: Difference) -> [Change] {
 }
 
 pub fn is_avoided(difference: Difference) -> Bool {
-  difference.status is :mended | :kept | :decided(:copied | :kept_both)
+  if difference.status is :kept { return not difference.pasted.is_empty() }
+  difference.status is :mended | :decided(:copied | :kept_both)
 }
 
 // Old and new values can stand side by side if each is a separate permission or proof. A name with

@@ -1,10 +1,11 @@
 // "Keep the mail where it is": the copies and changes that leave the mail on its old servers.
-import ../dns/answer { follow, outcome_of }
+import ../dns/answer { follow, mx_values, outcome_of }
 import ../dns/name { Name }
-import ../dns/record { Record, Topic, Value }
+import ../dns/record { Record, Topic }
 import ../dns/zone { Zone }
 import ./changes
 import ./copying { Restoration, Subject }
+import ./naming
 import ./review { BySubject, by_subject, subject_for }
 
 pub fn is_offered(old_zone: Zone) -> Bool {
@@ -12,17 +13,12 @@ pub fn is_offered(old_zone: Zone) -> Bool {
 }
 
 // The MX records that the host answers with, which no alias or delegation hides.
-pub fn mx_records(zone: Zone) -> List<Record> {
+fn mx_records(zone: Zone) -> List<Record> {
   zone.records.filter(
     record => record.value.kind is :mx
       and mx_values(zone, record.name).has(record.value)
       and zone.next_name(record.name, :mail) is none
   )
-}
-
-fn mx_values(zone: Zone, name: Name) -> List<Value> {
-  :found(values) = outcome_of(zone, name, :mail) else return []
-  values
 }
 
 fn owners(zone: Zone) -> List<Name> { Set.of(mx_records(zone).map(it => copy it.name)).keys() }
@@ -52,13 +48,17 @@ fn has_all_servers(owner: Name, zone: Zone, other: Zone) -> Bool {
   })
 }
 
-// `restorations` has the technician's own copies too, and `remaining` is what differs after them
-// all. Nothing can be decided about a `fixed` subject.
+// `restorations` has the technician's own copies too. `remaining` is what differs after them all,
+// before any record is repointed, so that no decision depends on that.
 pub data Keeping {
   settled: Zone,
   restorations: List<Restoration>,
   remaining: BySubject,
+  // The name that takes over from the domain as a destination.
+  own_name: Name?,
+  // Nothing can be decided about these, and no copy could keep those that have `failed`.
   fixed: List<Subject>,
+  failed: List<Subject>,
 }
 
 // A copy can break another answer, so this goes on until no more is called for.
@@ -69,24 +69,47 @@ pub fn work_out(
   chosen: [Restoration],
   pasted_names: [Name],
 ) -> Keeping {
-  questions = owners(old_zone).map(name => (copy name, Topic.mail))
-    + hosts(old_zone)
-      .filter(name => name != old_zone.domain)
-      .map(name => (copy name, Topic.address))
-  fixed =
-    Set.of(questions.map(((name, topic)) => subject_for(name, topic, old_zone, new_zone))).keys()
-  var restorations = chosen.list(), due = fixed.filter(subject => pasted.has(subject))
+  var own_name = naming.choose(old_zone, new_zone, new_zone), restorations = chosen.list()
+  var due = subjects_to_keep(old_zone, new_zone, own_name).filter(subject => pasted.has(subject))
   loop {
     restorations += uncopied(due, restorations).map(subject => Restoration { subject })
-    zone = copied(old_zone, new_zone, restorations, fixed)
-    found =
-      changes.between(old_zone, zone, also: pasted_names + restorations.map(it => it.subject.name))
-    remaining = by_subject(found, old_zone, new_zone, zone)
-    due = fixed.filter(subject => remaining.has(subject) or is_rerouted(subject, old_zone, zone))
-    if uncopied(due, restorations).is_empty() {
-      return Keeping { settled: zone, restorations, remaining, fixed }
+    to_keep = subjects_to_keep(old_zone, new_zone, own_name)
+    zone = copied(old_zone, new_zone, restorations, to_keep, own_name)
+
+    // If the domain is an ALIAS, a copy can change its addresses too.
+    if own_name is none and naming.choose(old_zone, new_zone, zone) is some(name) {
+      own_name = name
+      continue
     }
+
+    discussed = pasted_names + restorations.map(it => it.subject.name)
+    found = changes.between(old_zone, zone, also: discussed + [copy own_name].filter_map(it => it))
+    remaining = by_subject(found, old_zone, new_zone, zone)
+    due = to_keep.filter(subject => remaining.has(subject) or is_rerouted(subject, old_zone, zone))
+    if not uncopied(due, restorations).is_empty() { continue }
+
+    own_subject = own_name.map(name => subject_for(name, :address, old_zone, new_zone))
+    fixed = Set.of(to_keep + [copy own_subject].filter_map(it => it)).keys()
+    failed = fixed.filter(subject => {
+      if own_subject != subject { return remaining.has(subject) }
+      not naming.has_old_addresses(subject.name, zone, old_zone)
+    })
+
+    settled = naming.repoint(old_zone, zone, own_name)
+    return Keeping { settled, restorations, remaining, own_name, fixed, failed }
   }
+}
+
+// Those whose old answers the mail depends on.
+fn subjects_to_keep(old_zone: Zone, new_zone: Zone, own_name: Name?) -> List<Subject> {
+  var names = hosts(old_zone).filter(name => name != old_zone.domain)
+  if own_name is some(name) and naming.has_old_addresses(name, old_zone, old_zone) {
+    names.push(name)
+  }
+
+  subjects = owners(old_zone).map(name => subject_for(name, :mail, old_zone, new_zone))
+    + names.map(name => subject_for(name, :address, old_zone, new_zone))
+  Set.of(subjects).keys()
 }
 
 fn uncopied(subjects: [Subject], restorations: [Restoration]) -> List<Subject> {
@@ -94,9 +117,19 @@ fn uncopied(subjects: [Subject], restorations: [Restoration]) -> List<Subject> {
   subjects.filter(subject => not done.has(subject))
 }
 
-fn copied(old_zone: Zone, new_zone: Zone, restorations: [Restoration], fixed: [Subject]) -> Zone {
-  zone = copying.restore(old_zone, new_zone, restorations)
-  astray = fixed.filter(subject => {
+fn copied(
+  old_zone: Zone,
+  new_zone: Zone,
+  restorations: [Restoration],
+  to_keep: [Subject],
+  own_name: Name?,
+) -> Zone {
+  var zone = copying.restore(old_zone, new_zone, restorations)
+  if own_name is some(name) and not naming.has_old_addresses(name, old_zone, old_zone) {
+    zone = copying.lend_addresses(old_zone, zone, name)
+  }
+
+  astray = to_keep.filter(subject => {
     is_rerouted(subject, old_zone, zone) and restorations.any(it => it.subject == subject)
   })
 
@@ -114,6 +147,3 @@ fn is_rerouted(subject: Subject, old_zone: Zone, zone: Zone) -> Bool {
       and next != old_zone.next_name(name, topic)
   })
 }
-
-// Whether the copies have failed to keep a fixed subject's answers.
-pub fn Keeping.has_failed(self, subject: Subject) -> Bool { @remaining.has(subject) }

@@ -1,4 +1,4 @@
-import ../helpers { accept_all, domain, keeping_mail, listed, named, zone_of }
+import ../helpers { accept_all, brief, domain, keeping_mail, listed, named, zone_of }
 import ./review { Choice, Decisions, Review, Status }
 
 fn kept(old_lines: Str, new_lines: Str) -> Review {
@@ -17,7 +17,9 @@ fn Review.statuses(self) -> List<(Text, Status)> {
   @differences.map(it => (it.subject.name.relative_to(domain()), it.status))
 }
 
-fn Review.listed(self) -> Text { listed(@settled.records).replace(".example.com.", "") }
+fn Review.listed(self) -> Text {
+  listed(@settled.records).replace(".example.com.", "").replace("example.com.", "@")
+}
 
 test "MX records and their destinations' addresses are kept, and can't be decided otherwise" {
   old_lines = "@ MX 10 in | in A 192.0.2.1 | shop MX 5 out.example."
@@ -56,4 +58,55 @@ test "mail that no copy can keep holds the plan back, even if its change was mar
   review = before.pressed()
   expect review.statuses() == [("*", :decided(:intended)), ("dead", :open)]
   expect not review.is_settled() and review.choose("*", :address, :copied).is_settled()
+}
+
+const shared_name = "@ A 192.0.2.1 | @ MX 10 @"
+
+test "the old addresses go under mail if it had just those, or else under a name that's free" {
+  (old_lines, new_lines, expected) = each(
+    ("", "", "mail"),
+    ("mail CNAME @", "mail A 192.0.2.2", "mail"),
+    ("* A 192.0.2.1", "mail A 192.0.2.2", "mail"),
+    ("* A 192.0.2.3", "* A 192.0.2.3", "mail"),
+    ("key.mail TXT x", "", "mail"),
+    ("mail A 192.0.2.1 | mail AAAA ::1", "", "mail2"),
+    ("", "mail A 192.0.2.1", "mail2"),
+    ("@ MX 20 mail", "", "mail2"),
+    ("mail TXT x | mail3 TXT x", "mail2 TXT x", "mail4"),
+  )
+  review = kept("{shared_name} | {old_lines}", "@ A 192.0.2.2 | {new_lines}")
+  expect review.own_name == named(expected)
+  expect review.listed().contains("@ MX 10 {expected} ")
+  expect brief(outcome_of(review.settled, named(expected), :address)) == "192.0.2.1"
+  expect review.statuses().has(("{expected}", :kept)) and review.statuses().has(("@", :open))
+}
+
+test "the mail needs no name of its own unless the domain's addresses change" {
+  expect kept(shared_name, "@ A 192.0.2.1").listed() == shared_name
+
+  // It keeps the name if the new list changes them, even when the old ones are then copied.
+  expect kept(shared_name, "@ A 192.0.2.2").choose("@", :address, :copied).listed()
+    == "@ A 192.0.2.1 | @ MX 10 mail | mail A 192.0.2.1"
+
+  borrowed = kept("{shared_name} | web A 192.0.2.2", "@ ALIAS web | web A 192.0.2.1")
+  expect borrowed.own_name is none
+    and borrowed.choose("web", :address, :copied).own_name == named("mail")
+}
+
+test "a domain that was an ALIAS of another lends that to the mail" {
+  expect kept("@ ALIAS old.example. | @ MX 0 @", "@ A 192.0.2.2").listed()
+    == "@ A 192.0.2.2 | @ MX 0 mail | mail ALIAS old.example."
+}
+
+test "each old MX record is repointed, even in a copied alias, and no new one is" {
+  review = kept("{shared_name} | shop MX 5 @ | www CNAME @", "@ A 192.0.2.2 | extra MX 10 @")
+  expect review.choose("www", :address, :copied).listed()
+    == "@ A 192.0.2.2 | @ MX 10 mail | extra MX 10 @ | mail A 192.0.2.1 | shop MX 5 mail"
+      + " | www A 192.0.2.1 | www MX 10 mail"
+}
+
+test "repointing undoes no decision about a name that's an alias of the domain" {
+  before = accept_all(zone_of(shared_name), zone_of("@ A 192.0.2.2 | @ MX 10 @ | www CNAME @"))
+  expect before.pressed().is_settled()
+  expect before.pressed().choose("www", :address, :intended).pressed().is_settled()
 }

@@ -52,6 +52,7 @@ pub table Source | label: Str {
   both           | "In both lists"
   new_list       | "From the new list"
   old_list       | "Copied from the old"
+  mail           | "Mail kept"
   wildcard       | "From the new wildcard"
 }
 
@@ -63,6 +64,9 @@ pub fn source_of(record: Record, review: Review) -> Source {
 
   if review.new_zone.records_for(record.name).any(it => it.value == record.value) {
     :wildcard
+  } else if not is_old
+      and review.kept.any(it => it.name == record.name and it.topic == record.value.topic()) {
+    :mail
   } else {
     :old_list
   }

@@ -48,7 +48,13 @@ pub type Review {
   pub readonly changes: List<Change>,
   pub readonly differences: List<Difference>,
   pub readonly keeps_mail: Bool,
+  // The name that the kept mail has been given, if it needed one.
+  pub readonly own_name: Name?,
+  // The changes that keep the mail where it is, and so need no decision.
+  pub readonly kept: List<Change>,
 }
+  claim every change in @kept { is_about_mail(change, @own_name) }
+  claim @keeps_mail or (@kept.is_empty() and @own_name is none)
   claim every name in @asked {
     every topic in changes.topics_to_ask(@old_zone, @settled) {
       if changes.change_at(@old_zone, @settled, name, topic) is some(change) {
@@ -94,6 +100,13 @@ pub fn Review.new(old_zone: Zone, new_zone: Zone, decisions: Decisions) -> Revie
     none => list_differences(pasted, remaining, restorations, decisions.intended)
   }
 
+  own_name = mail?.own_name
+  kept: List<Change> = if keeps_mail {
+    kept_changes(own_name, differences, remaining, decisions.intended)
+  } else {
+    []
+  }
+
   Review {
     old_zone,
     new_zone,
@@ -103,6 +116,8 @@ pub fn Review.new(old_zone: Zone, new_zone: Zone, decisions: Decisions) -> Revie
     changes: settled_changes,
     differences,
     keeps_mail,
+    own_name,
+    kept,
   }
 }
 
@@ -110,20 +125,25 @@ pub fn Review.new(old_zone: Zone, new_zone: Zone, decisions: Decisions) -> Revie
 pub fn Review.is_settled(self) -> Bool {
   claim result
     == (@is_mail_safe() and every change in @changes {
-      @decisions.intended.has(change) or change.inherited_from(@old_zone, @settled) is not none
+      @decisions.intended.has(change)
+        or @kept.has(change)
+        or change.inherited_from(@old_zone, @settled) is not none
     })
 
-  // Nobody is sent to other addresses unless that was marked as intended for the very name.
+  // Nobody is sent to other addresses unless that was marked as intended for the very name, or it's
+  // the name that the mail was given.
   claim if result {
     every name in @asked {
       if changes.change_at(@old_zone, @settled, name, :address) is some(change) {
-        @decisions.intended.has(change)
+        @decisions.intended.has(change) or @own_name == name
       }
     }
   }
 
   @is_mail_safe() and @changes.all(change => {
-    @decisions.intended.has(change) or change.inherited_from(@old_zone, @settled) is not none
+    @decisions.intended.has(change)
+      or @kept.has(change)
+      or change.inherited_from(@old_zone, @settled) is not none
   })
 }
 
@@ -195,8 +215,9 @@ fn list_differences(
   remaining: BySubject,
   restorations: [Restoration],
   intended: [Change],
+  also: [Subject] = [],
 ) -> List<Difference> {
-  subjects = Set.of(pasted.keys() + remaining.keys() + restorations.map(it => it.subject))
+  subjects = Set.of(pasted.keys() + remaining.keys() + restorations.map(it => it.subject) + also)
   subjects.keys().sorted_by(subject => copy subject.name).map(subject => {
     keeps_new = restorations.first_where(it => it.subject == subject)?.keeps_new
     left = changes_of(subject, remaining)
@@ -210,17 +231,43 @@ fn list_differences(
   })
 }
 
+// `remaining` is how the settled list differs, which includes what keeping the mail has changed.
 fn list_with_mail(
   mail: Keeping,
   pasted: BySubject,
   remaining: BySubject,
   intended: [Change],
 ) -> List<Difference> {
-  list_differences(pasted, remaining, mail.restorations, intended).map(difference => {
-    if not mail.fixed.has(difference.subject) { return difference }
-    status: Status = if mail.has_failed(difference.subject) { :open } else { :kept }
-    Difference { ..difference, status, is_fixed: true }
-  })
+  also = remaining.keys() + mail.failed
+  list_differences(pasted, mail.remaining, mail.restorations, intended, also: also)
+    .map(difference => {
+      subject = difference.subject
+      is_decidable = difference.has_copy or pasted.has(subject) or mail.remaining.has(subject)
+      if is_decidable and not mail.fixed.has(subject) { return difference }
+      Difference {
+        ..difference,
+        status: if mail.failed.has(subject) { :open } else { :kept },
+        remaining: changes_of(subject, remaining),
+        is_fixed: true,
+      }
+    })
+}
+
+// The changes that keeping the mail has made, to subjects that are otherwise settled.
+fn kept_changes(
+  own_name: Name?,
+  differences: [Difference],
+  remaining: BySubject,
+  intended: [Change],
+) -> List<Change> {
+  differences
+    .filter(it => it.status is not :open)
+    .flat_map(it => changes_of(it.subject, remaining))
+    .filter(change => is_about_mail(change, own_name) and not intended.has(change))
+}
+
+fn is_about_mail(change: Change, own_name: Name?) -> Bool {
+  change.topic is :mail or own_name == change.name
 }
 
 // `keeps_new` is none if nothing was copied.

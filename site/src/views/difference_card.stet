@@ -66,8 +66,12 @@ view Headline(difference: Difference, change: Change) {
   }
 
   <p class="headline" class.muted={is_avoided}>
-    if is_avoided { "Avoided: " }
-    {wording.headline(change, impact.mail_sent_to(difference.subject, zone))}
+    if difference.status is :kept and not is_avoided {
+      "This changes so that the mail stays on its old servers."
+    } else {
+      if is_avoided { "Avoided: " }
+      {wording.headline(change, impact.mail_sent_to(difference.subject, zone))}
+    }
   </p>
 }
 
@@ -101,7 +105,7 @@ view Outcome(difference: Difference) {
       "The copy wasn't enough, because other records decide this answer. Deal with the wildcard,"
       " alias or delegation shown above, or mark the change as intended."
     </p>
-  } else if difference.has_copy {
+  } else if difference.has_copy or difference.status is :kept {
     <CopiedRecords subject={subject}/>
   } else if shares_address_with_mail(difference) {
     <p class="alert warning">

@@ -44,3 +44,34 @@ test "mail that can't be kept says so, and can't be marked as intended" {
   tab.click("Copy the old record: corp.acme.example")
   expect in_card(tab, title, ".verdict") == ["Mail kept"]
 }
+
+// The settled list's table, without its TTLs and sources.
+fn settled_list(tab: BrowserTab) -> List<Text> {
+  open_step(tab, "Settled list")
+  cells = tab.texts(css("tbody td"))
+  List.filled_by(cells.size / 5, row => cells[row * 5..row * 5 + 3].join(" "))
+}
+
+test "mail that went to the domain itself is given a name, which shows wherever it's listed" {
+  tab = open_kept("@ 3600 MX 10 @", "")
+  expect tab.texts(css(".group h2")) == ["Email"]
+  expect tab.texts(css(".difference h3")) == ["acme.example", "acme.example", "mail.acme.example"]
+  expect tab.texts(css(".verdict")) == ["To decide", "Mail kept", "Mail kept"]
+  expect tab.texts(css(".copied li")) == ["@ MX 10 mail.acme.example.", "mail A 203.0.113.10"]
+  expect in_card(tab, "mail.acme.example Address", ".headline")
+    == ["This changes so that the mail stays on its old servers."]
+  expect tab.texts(css(".journey.mail .fate")) == ["Stays"]
+
+  open_step(tab, "Settled list")
+  expect tab.texts(css("tbody .badge"))
+    == ["From the new list", "From the new list", "Mail kept", "Mail kept"]
+  open_step(tab, "All answers")
+  expect tab.texts(css("tbody .badge")) == ["To decide", "Mail kept", "Mail kept"]
+}
+
+test "if the new list has a mail name, that's left to decide, and the mail gets the next" {
+  tab = open_kept("@ 3600 MX 10 @", "mail 3600 A 198.51.100.7")
+  expect tab.texts(css(".difference.open h3")) == ["acme.example", "mail.acme.example"]
+  expect settled_list(tab)[2..]
+    == ["@ MX 10 mail2.acme.example.", "mail A 198.51.100.7", "mail2 A 203.0.113.10"]
+}
