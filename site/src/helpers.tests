@@ -17,21 +17,19 @@ pub fn zone_of(lines: Str) -> Zone {
   Zone(domain(), reading.records)
 }
 
-pub const keeping_mail = Decisions { keeps_mail: true }
-
-// Copies the old records of the names in `copying`, and marks every other difference as intended.
-pub fn accept_all(old_zone: Zone, new_zone: Zone, copying: [Name] = []) -> Review {
-  fresh = Review(old_zone, new_zone, Decisions {})
+// Copies the old records of the names in `copying`, and marks as intended every other difference
+// that can be.
+pub fn accept_all(old_zone: Zone, new_zone: Zone, copying: [Name] = [], keeps_mail: Bool = false) -> Review {
+  fresh = Review(old_zone, new_zone, Decisions { keeps_mail })
   copies = fresh.differences.map(it => it.subject).filter(it => copying.has(it.name))
   var review = Review(old_zone, new_zone, fresh.deciding(copies, :copied))
 
   // Marking a failed copy as intended takes it back, which reopens whatever it had mended.
-  while review.open_count() > 0 {
-    open = review.differences.filter(it => it.status is :open).map(it => it.subject)
+  loop {
+    open = review.differences.filter(it => it.status is :open and not it.is_fixed).map(it => it.subject)
+    if open.is_empty() { return review }
     review = Review(old_zone, new_zone, review.deciding(open, :intended))
   }
-
-  review
 }
 
 // Writes records as `zone_of` reads them, without their TTLs.

@@ -3,6 +3,7 @@
 import addr { Addr }
 import ./answer { addresses_of, mail_hosts_of, outcome_of }
 import ./name
+import ./record { Record, Value }
 import ./zone { Zone }
 
 // Returns none if the domain has no policy. One that has several is flagged for that, and here any
@@ -11,6 +12,30 @@ pub fn allows(zone: Zone, address: Str) -> Bool? {
   :found(policies) = outcome_of(zone, zone.domain, :sender_policy) else return none
   sender = addr.parse(address) else panic("an address record's text was read as one")
   policies.any(policy => passes(policy.text, sender, zone))
+}
+
+// Has the domain's policy allow these addresses, ahead of any term that could refuse them.
+pub fn allowing(zone: Zone, addresses: [Text]) -> Zone {
+  if addresses.is_empty() { return zone }
+  terms = addresses.map(address => "{if address.has(':') { "ip6" } else { "ip4" }}:{address}")
+  Zone(zone.domain, zone.records.map(record => {
+    if record.name != zone.domain or record.value.topic() != :sender_policy { return record }
+    Record { ..record, value: Value { kind: :txt, text: with_terms(record.value.text, terms) } }
+  }))
+}
+
+// A term that's already among the first isn't repeated.
+fn with_terms(policy: Str, terms: [Text]) -> Text {
+  rest = policy.strip_prefix("v=spf1") else panic("that's what makes it a policy")
+  words = rest.words().list()
+  leading = words[..words.find_where(word => word.cut(':').0 is not "ip4" | "ip6") else words.size]
+  "v=spf1" + terms.filter(term => not leading.has(term)).map(term => " {term}").join("") + rest
+}
+
+test with_terms {
+  "v=spf1", ["ip4:192.0.2.1", "ip6:::1"]           => "v=spf1 ip4:192.0.2.1 ip6:::1"
+  "v=spf1 ip6:::1 a", ["ip4:192.0.2.1", "ip6:::1"] => "v=spf1 ip4:192.0.2.1 ip6:::1 a"
+  "v=spf1 a -all ip6:::1", ["ip6:::1"]             => "v=spf1 ip6:::1 a -all ip6:::1"
 }
 
 // The first term that covers the sender decides, so one that was added after "-all" never does.

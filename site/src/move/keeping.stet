@@ -1,10 +1,12 @@
 // "Keep the mail where it is": the copies and changes that leave the mail on its old servers.
 import ../dns/answer { follow, mx_values, outcome_of }
 import ../dns/name { Name }
+import ../dns/policy
 import ../dns/record { Record, Topic }
 import ../dns/zone { Zone }
 import ./changes
 import ./copying { Restoration, Subject }
+import ./mail
 import ./naming
 import ./review { BySubject, by_subject, subject_for }
 
@@ -49,13 +51,15 @@ fn has_all_servers(owner: Name, zone: Zone, other: Zone) -> Bool {
 }
 
 // `restorations` has the technician's own copies too. `remaining` is what differs after them all,
-// before any record is repointed, so that no decision depends on that.
+// before any record is repointed or term added, so that no decision depends on that.
 pub data Keeping {
   settled: Zone,
   restorations: List<Restoration>,
   remaining: BySubject,
   // The name that takes over from the domain as a destination.
   own_name: Name?,
+  // The addresses that were added to the SPF policy.
+  senders: List<Text>,
   // Nothing can be decided about these, and no copy could keep those that have `failed`.
   fixed: List<Subject>,
   failed: List<Subject>,
@@ -95,8 +99,10 @@ pub fn work_out(
       not naming.has_old_addresses(subject.name, zone, old_zone)
     })
 
-    settled = naming.repoint(old_zone, zone, own_name)
-    return Keeping { settled, restorations, remaining, own_name, fixed, failed }
+    repointed = naming.repoint(old_zone, zone, own_name)
+    senders = mail.lost_senders(old_zone, repointed)
+    settled = policy.allowing(repointed, senders)
+    return Keeping { settled, restorations, remaining, own_name, senders, fixed, failed }
   }
 }
 

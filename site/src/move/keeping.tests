@@ -1,5 +1,7 @@
-import ../helpers { accept_all, brief, domain, keeping_mail, listed, named, zone_of }
+import ../helpers { accept_all, brief, domain, listed, named, zone_of }
 import ./review { Choice, Decisions, Review, Status }
+
+const keeping_mail = Decisions { keeps_mail: true }
 
 fn kept(old_lines: Str, new_lines: Str) -> Review {
   Review(zone_of(old_lines), zone_of(new_lines), keeping_mail)
@@ -109,4 +111,25 @@ test "repointing undoes no decision about a name that's an alias of the domain" 
   before = accept_all(zone_of(shared_name), zone_of("@ A 192.0.2.2 | @ MX 10 @ | www CNAME @"))
   expect before.pressed().is_settled()
   expect before.pressed().choose("www", :address, :intended).pressed().is_settled()
+}
+
+test "the policy is given each address that it would stop allowing, with nothing to decide" {
+  mail = `@ MX 10 in | in A 192.0.2.1 | in AAAA ::1 | @ TXT "v=spf1 a -all" | www CNAME @`
+  review = kept("@ A 192.0.2.1 | @ AAAA ::1 | {mail}", "@ A 192.0.2.2 | {mail}")
+  expect review.listed().contains(`@ TXT "v=spf1 ip4:192.0.2.1 ip6:::1 a -all"`)
+  expect review.statuses() == [("@", :open), ("@", :kept), ("www", :open)]
+  expect review.choose("@", :address, :intended).choose("www", :address, :intended).is_settled()
+  expect review.choose("@", :address, :copied).listed().contains(`@ TXT "v=spf1 a -all"`)
+}
+
+test "so is a new policy that's intended, and that decision holds with the button on or off" {
+  mail = "@ MX 10 in | in A 192.0.2.1"
+  before = accept_all(
+    zone_of(mail + ` | @ TXT "v=spf1 ip4:192.0.2.1 -all"`),
+    zone_of(mail + ` | @ TXT "v=spf1 -all"`),
+  )
+  review = before.pressed()
+  expect review.listed().contains(`"v=spf1 ip4:192.0.2.1 -all"`)
+  expect review.statuses() == [("@", :decided(:intended))] and review.is_settled()
+  expect review.choose("@", :sender_policy, :intended).pressed().is_settled()
 }

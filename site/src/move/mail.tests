@@ -7,6 +7,7 @@ import ../dns/record { Record }
 import ../helpers { accept_all, named, zone_of }
 import ../timetables { usual }
 import ./plan
+import ./review { Decisions, Review }
 
 // Machines in one network share their first 24 bits, or their first 64.
 table Machine | address: Str      | network: Int {
@@ -153,6 +154,34 @@ test "a mail server is warned of just if the old policy allowed it, and the sett
     expect warned_of("no longer allows", old_lines, new_lines) == lost
     expect warned_of("no longer allows", old_lines, after.lines()) == []
   }
+}
+
+test "while the mail is kept, the policy gains just the servers that it would stop allowing" (
+  setups: List<(Setup, Setup)>,
+  old_policy: Policy,
+  new_policy: Policy,
+) {
+  for (before, after) in setups {
+    old_zone = zone_of((before.lines() + [old_policy.line()]).join(" | "))
+    new_zone = zone_of((after.lines() + [new_policy.line()]).join(" | "))
+    intended = accept_all(old_zone, new_zone).decisions
+    settled = Review(old_zone, new_zone, Decisions { ..intended, keeps_mail: true }).settled.records
+    lost = Machine.all.filter(machine => {
+      mail_machines(old_zone.records, named("@")).has(machine)
+        and old_policy.allows(machine, old_zone.records)
+        and not new_policy.allows(machine, settled)
+    })
+
+    (words, pasted) = (policy_words(settled), policy_words(new_zone.records))
+    expect Set.of(words[1..=lost.size]) == Set.of(lost.map(it => Mechanism.ip(it, false).text()))
+    expect words[..1] + words[lost.size + 1..] == pasted
+  }
+}
+
+fn policy_words(records: [Record]) -> List<Text> {
+  records
+    .filter(record => record.name == named("@") and record.value.kind is :txt)
+    .flat_map(record => record.value.text.words().list().map(word => "{word}"))
 }
 
 // Where a sender delivers if it has any of these MX records, and asks `records` for the addresses.

@@ -50,6 +50,8 @@ pub type Review {
   pub readonly keeps_mail: Bool,
   // The name that the kept mail has been given, if it needed one.
   pub readonly own_name: Name?,
+  // The addresses that were added to the SPF policy, so that the kept mail can still be sent.
+  pub readonly added_senders: List<Text>,
   // The changes that keep the mail where it is, and so need no decision.
   pub readonly kept: List<Change>,
 }
@@ -117,6 +119,7 @@ pub fn Review.new(old_zone: Zone, new_zone: Zone, decisions: Decisions) -> Revie
     differences,
     keeps_mail,
     own_name,
+    added_senders: mail?.senders else [],
     kept,
   }
 }
@@ -267,7 +270,7 @@ fn kept_changes(
 }
 
 fn is_about_mail(change: Change, own_name: Name?) -> Bool {
-  change.topic is :mail or own_name == change.name
+  change.topic is :mail | :sender_policy or own_name == change.name
 }
 
 // `keeps_new` is none if nothing was copied.
