@@ -19,15 +19,16 @@ const mail_labels: List<Text> = [
 ]
 
 pub fn area_of(subject: Subject, review: Review) -> Area {
+  if review.own_name == subject.name { :mail } else { area_between(subject, review.old_zone, review.new_zone) }
+}
+
+pub fn area_between(subject: Subject, old_zone: Zone, new_zone: Zone) -> Area {
   name = subject.name
-  if review.own_name == name { return :mail }
-  carries_mail =
-    not (mail_sent_to(subject, review.old_zone) + mail_sent_to(subject, review.new_zone)).is_empty()
-  is_listed = not (review.old_zone.written_at(name).is_empty()
-    and review.new_zone.written_at(name).is_empty())
+  carries_mail = not (mail_sent_to(subject, old_zone) + mail_sent_to(subject, new_zone)).is_empty()
+  is_listed = not (old_zone.written_at(name).is_empty() and new_zone.written_at(name).is_empty())
   if not is_listed and not carries_mail { return :unlisted }
 
-  own_labels = name.labels[review.old_zone.domain.labels.size..]
+  own_labels = name.labels[old_zone.domain.labels.size..]
   if carries_mail
       or subject.topic is some(:mail | :sender_policy)
       or own_labels.any(it => mail_labels.has(it)) {
@@ -63,6 +64,12 @@ pub fn shown_changes(difference: Difference) -> [Change] {
 pub fn is_avoided(difference: Difference) -> Bool {
   if difference.status is :kept { return not difference.pasted.is_empty() }
   difference.status is :mended | :decided(:copied | :kept_both)
+}
+
+// Such a copy is nobody's decision, so a second press can't take it back.
+pub fn is_copied_for_mail(difference: Difference, review: Review) -> Bool {
+  difference.status == :decided(:copied)
+    and review.decisions.copies.all(it => it.restoration.subject != difference.subject)
 }
 
 // Old and new values can stand side by side if each is a separate permission or proof. A name with

@@ -4,11 +4,12 @@ import ../dns/name { Name }
 import ../dns/policy
 import ../dns/record { Record, Topic }
 import ../dns/zone { Zone }
-import ./changes
+import ./changes { Change }
 import ./copying { Restoration, Subject }
+import ./impact
 import ./mail
 import ./naming
-import ./review { BySubject, by_subject, subject_for }
+import ./review { BySubject, by_subject, changes_of, subject_for }
 
 pub fn is_offered(old_zone: Zone) -> Bool {
   old_zone.records.any(record => record.value.kind is :mx)
@@ -65,16 +66,23 @@ pub data Keeping {
   failed: List<Subject>,
 }
 
-// A copy can break another answer, so this goes on until no more is called for.
-pub fn work_out(
-  old_zone: Zone,
-  new_zone: Zone,
-  pasted: BySubject,
-  chosen: [Restoration],
+// The two lists and how they differ, with the copies that the technician has `chosen`. Those that
+// are `spared` are about to be marked as intended.
+pub data Given {
+  old_zone: read Zone,
+  new_zone: read Zone,
+  pasted: read BySubject,
   pasted_names: [Name],
-) -> Keeping {
-  var own_name = naming.choose(old_zone, new_zone, new_zone), restorations = chosen.list()
-  var due = subjects_to_keep(old_zone, new_zone, own_name).filter(subject => pasted.has(subject))
+  chosen: [Restoration],
+  intended: [Change],
+  spared: [Subject],
+}
+
+// A copy can break another answer, so this goes on until no more is called for.
+pub fn work_out(given: Given) -> Keeping {
+  (old_zone, new_zone) = (given.old_zone, given.new_zone)
+  var own_name = naming.choose(old_zone, new_zone, new_zone), restorations = given.chosen.list()
+  var due = subjects_to_keep(old_zone, new_zone, own_name).filter(it => given.pasted.has(it))
   loop {
     restorations += uncopied(due, restorations).map(subject => Restoration { subject })
     to_keep = subjects_to_keep(old_zone, new_zone, own_name)
@@ -86,24 +94,46 @@ pub fn work_out(
       continue
     }
 
-    discussed = pasted_names + restorations.map(it => it.subject.name)
-    found = changes.between(old_zone, zone, also: discussed + [copy own_name].filter_map(it => it))
-    remaining = by_subject(found, old_zone, new_zone, zone)
-    due = to_keep.filter(subject => remaining.has(subject) or is_rerouted(subject, old_zone, zone))
-    if not uncopied(due, restorations).is_empty() { continue }
-
     own_subject = own_name.map(name => subject_for(name, :address, old_zone, new_zone))
     fixed = Set.of(to_keep + [copy own_subject].filter_map(it => it)).keys()
+    discussed =
+      given.pasted_names + restorations.map(it => it.subject.name) + fixed.map(it => it.name)
+    remaining =
+      by_subject(changes.between(old_zone, zone, also: discussed), old_zone, new_zone, zone)
+    due = to_keep.filter(subject => remaining.has(subject) or is_rerouted(subject, old_zone, zone))
+      + remaining.keys().filter(it => not fixed.has(it) and given.calls_for_copy(it, remaining))
+    if not uncopied(due, restorations).is_empty() { continue }
+
     failed = fixed.filter(subject => {
       if own_subject != subject { return remaining.has(subject) }
       not naming.has_old_addresses(subject.name, zone, old_zone)
     })
 
-    repointed = naming.repoint(old_zone, zone, own_name)
+    services = restorations.map(it => it.subject).filter(subject => given.is_email(subject))
+    repointed = naming.repoint(old_zone, zone, own_name, services)
     senders = mail.lost_senders(old_zone, repointed)
     settled = policy.allowing(repointed, senders)
     return Keeping { settled, restorations, remaining, own_name, senders, fixed, failed }
   }
+}
+
+// Whether a difference that the mail doesn't strictly depend on is to be copied all the same.
+fn Given.calls_for_copy(self, subject: Subject, remaining: BySubject) -> Bool {
+  left = changes_of(subject, remaining)
+  pasted = changes_of(subject, @pasted)
+  if subject.name == @old_zone.domain and subject.topic == :address { return false }
+  if left.all(change => change.before is :nothing) or not @is_email(subject) { return false }
+
+  // What's left can depend on copies that are still to come, so the pasted changes count too.
+  not (@spared.has(subject) or @are_intended(left) or @are_intended(pasted))
+}
+
+fn Given.are_intended(self, found: [Change]) -> Bool {
+  not found.is_empty() and found.all(change => @intended.has(change))
+}
+
+fn Given.is_email(self, subject: Subject) -> Bool {
+  impact.area_between(subject, @old_zone, @new_zone) is :mail
 }
 
 // Those whose old answers the mail depends on.

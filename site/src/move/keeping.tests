@@ -133,3 +133,60 @@ test "so is a new policy that's intended, and that decision holds with the butto
   expect review.statuses() == [("@", :decided(:intended))] and review.is_settled()
   expect review.choose("@", :sender_policy, :intended).pressed().is_settled()
 }
+
+const outsourced = "@ MX 1 in.example."
+
+test "the rest of Email is copied, unless the old list has no answer or it's decided otherwise" {
+  old_lines =
+    "{outsourced} | k._domainkey TXT old | _dmarc TXT old | webmail A 192.0.2.1 | www A 192.0.2.1"
+  review =
+    kept(old_lines, "{outsourced} | web._domainkey TXT new | _dmarc TXT new | webmail A 192.0.2.2")
+  copied = Status.decided(:copied)
+  expect review.statuses() == [
+    ("_dmarc", copied),
+    ("k._domainkey", copied),
+    ("web._domainkey", :open),
+    ("webmail", copied),
+    ("www", :open),
+  ]
+
+  moved = review.choose("webmail", :address, :intended)
+  expect moved.listed().ends_with("webmail A 192.0.2.2")
+    and moved.statuses()[3].1 == :decided(:intended)
+  expect moved.choose("webmail", :address, none) == review
+  expect review.pressed().statuses().all(((_, status)) => status is :open)
+
+  // Once that decision lapses, it's copied again.
+  edited = Review(moved.old_zone, zone_of("{outsourced} | webmail A 192.0.2.3"), moved.decisions)
+  expect edited.listed().ends_with("webmail A 192.0.2.1")
+}
+
+test "so is a difference that only another copy brings about" {
+  review = kept(
+    "@ MX 1 in | in A 192.0.2.1 | smtp A 192.0.2.2",
+    "@ MX 1 in | in A 192.0.2.2 | smtp ALIAS in",
+  )
+  expect review.listed() == "@ MX 1 in | in A 192.0.2.1 | smtp A 192.0.2.2"
+  expect review.choose("smtp", :address, :intended).listed().ends_with("smtp ALIAS in")
+}
+
+test "a decision about Email holds whichever of the other differences are copied" {
+  review = kept(
+    "{outsourced} | imap A 192.0.2.1 | pop A 192.0.2.2",
+    "{outsourced} | imap A 192.0.2.3 | pop ALIAS imap",
+  ).choose("pop", :address, :intended)
+  expect review.listed().ends_with("imap A 192.0.2.1 | pop ALIAS imap") and review.is_settled()
+}
+
+test "a mail service's SRV record is repointed if it's copied, by the button or by hand" {
+  services = "_imaps._tcp SRV 0 0 993 @ | _sip._tcp SRV 0 0 5060 @"
+  review =
+    kept("{shared_name} | {services}", "@ A 192.0.2.2").choose("_sip._tcp", :other(:srv), :copied)
+  expected = "_imaps._tcp SRV 0 0 993 mail | _sip._tcp SRV 0 0 5060 @"
+  expect review.listed().contains(expected)
+  expect review.choose("_imaps._tcp", :other(:srv), :copied).listed().contains(expected)
+  expect review.choose("@", :address, :intended).is_settled()
+  expect kept("{shared_name} | {services}", "@ A 192.0.2.2 | {services}")
+    .listed()
+    .contains(services)
+}

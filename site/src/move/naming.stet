@@ -3,6 +3,7 @@ import ../dns/answer { follow, mx_values, outcome_of }
 import ../dns/name { Name }
 import ../dns/record { Record, Value }
 import ../dns/zone { Zone }
+import ./copying { Subject }
 import ./keeping
 
 // Returns none unless the domain is a destination, and has other addresses in `moved`.
@@ -32,11 +33,18 @@ pub fn has_old_addresses(name: Name, zone: Zone, old_zone: Zone) -> Bool {
   outcome_of(zone, name, :address) == outcome_of(old_zone, old_zone.domain, :address)
 }
 
-// Points the old list's MX records at the mail's own name, wherever they point at the domain.
-pub fn repoint(old_zone: Zone, zone: Zone, own_name: Name?) -> Zone {
+// Points the old list's MX records at the mail's own name, wherever they point at the domain. So it
+// does the SRV records of the subjects in `copied`.
+pub fn repoint(old_zone: Zone, zone: Zone, own_name: Name?, copied: [Subject] = []) -> Zone {
   target = own_name else return zone
   Zone(zone.domain, zone.records.map(record => {
-    is_due = record.value.target == zone.domain and mx_values(old_zone, record.name).has(record.value)
+    if record.value.target != zone.domain { return record }
+    is_due = match record.value.kind {
+      :mx => mx_values(old_zone, record.name).has(record.value)
+      :srv => copied.any(subject => subject.name == record.name and subject.covers(record))
+      else => false
+    }
+
     if is_due { Record { ..record, value: Value { ..record.value, target } } } else { record }
   }))
 }

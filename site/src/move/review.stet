@@ -8,7 +8,7 @@ import ../dns/record { Topic }
 import ../dns/zone { Zone }
 import ./changes { Change }
 import ./copying { Restoration, Subject }
-import ./keeping { Keeping }
+import ./keeping { Given, Keeping }
 
 // A decision keeps the answers that it was made about, and lapses if an edit to a list alters them.
 pub data Decisions {
@@ -73,7 +73,13 @@ pub type Review {
   claim every name in @settled.names { @asked.has(name) }
   claim changes.has_destinations(@asked, @old_zone) and changes.has_destinations(@asked, @settled)
 
-pub fn Review.new(old_zone: Zone, new_zone: Zone, decisions: Decisions) -> Review {
+// Keeping the mail copies none of `spared`.
+pub fn Review.new(
+  old_zone: Zone,
+  new_zone: Zone,
+  decisions: Decisions,
+  spared: [Subject] = [],
+) -> Review {
   claim identical(result.old_zone, old_zone) and identical(result.decisions, decisions)
 
   pasted_changes = changes.between(old_zone, new_zone)
@@ -84,7 +90,15 @@ pub fn Review.new(old_zone: Zone, new_zone: Zone, decisions: Decisions) -> Revie
   pasted_names = pasted_changes.map(it => it.name)
   keeps_mail = decisions.keeps_mail and keeping.is_offered(old_zone)
   mail: Keeping? = if keeps_mail {
-    keeping.work_out(old_zone, new_zone, pasted, chosen, pasted_names)
+    keeping.work_out(Given {
+      old_zone,
+      new_zone,
+      pasted,
+      pasted_names,
+      chosen,
+      intended: decisions.intended,
+      spared,
+    })
   } else {
     none
   }
@@ -180,8 +194,14 @@ pub fn Review.deciding(self, wanted: [Subject], choice: Choice?) -> Decisions {
   }
 
   if choice is some(:intended | :kept_both) {
-    for difference in Review(@old_zone, @new_zone, decisions).differences {
-      if subjects.has(difference.subject) { decisions.intended.extend(difference.remaining) }
+    for difference in Review(@old_zone, @new_zone, decisions, spared: subjects).differences {
+      if not subjects.has(difference.subject) { continue }
+      decisions.intended.extend(difference.remaining)
+
+      // This keeps it from being copied for the mail's sake, whatever else is.
+      if @keeps_mail and choice == :intended {
+        decisions.intended.extend(difference.pasted.filter(it => not difference.remaining.has(it)))
+      }
     }
   }
 
@@ -195,7 +215,7 @@ fn CopyDecision.is_current(self, domain: Name, pasted: BySubject) -> Bool {
   subject.name.is_within(domain) and @pasted == changes_of(subject, pasted)
 }
 
-fn changes_of(subject: Subject, all: BySubject) -> List<Change> { all.get(subject) else [] }
+pub fn changes_of(subject: Subject, all: BySubject) -> List<Change> { all.get(subject) else [] }
 
 // Subjects come from the pasted zones alone, so that they stay put while decisions are made.
 pub fn subject_for(name: Name, topic: Topic, old_zone: Zone, new_zone: Zone) -> Subject {
@@ -270,7 +290,7 @@ fn kept_changes(
 }
 
 fn is_about_mail(change: Change, own_name: Name?) -> Bool {
-  change.topic is :mail | :sender_policy or own_name == change.name
+  change.topic is :mail | :sender_policy | :other(:srv) or own_name == change.name
 }
 
 // `keeps_new` is none if nothing was copied.

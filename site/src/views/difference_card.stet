@@ -107,6 +107,9 @@ view Outcome(difference: Difference) {
     </p>
   } else if difference.has_copy or difference.status is :kept {
     <CopiedRecords subject={subject}/>
+    if impact.is_copied_for_mail(difference, session.comparison) {
+      <p class="muted">"While the mail is kept, this is copied unless you decide otherwise."</p>
+    }
   } else if shares_address_with_mail(difference) {
     <p class="alert warning">
       "The website and the mail share this name. To move one without the other, give the mail a"

@@ -99,3 +99,24 @@ pub fn replan(tab: BrowserTab, old_lines: Str, new_lines: Str) {
   intend_all(tab)
   open_step(tab, "Plan")
 }
+
+// Opens a move of acme.example whose website and name servers change, and keeps its mail.
+pub fn open_kept(old_lines: Str, new_lines: Str) -> BrowserTab {
+  tab = open_move("{old_host} | {old_lines}", "{new_host} | {new_lines}", domain: "acme.example")
+  tab.click(keep_mail)
+  tab
+}
+
+// The settled list's table, without its TTLs and sources.
+pub fn settled_list(tab: BrowserTab) -> List<Text> {
+  open_step(tab, "Settled list")
+  cells = tab.texts(css("tbody td"))
+  List.filled_by(cells.size / 5, row => cells[row * 5..row * 5 + 3].join(" "))
+}
+
+pub const shared_mail = `@ 14400 MX 0 @ | mail 14400 CNAME @ | @ 3600 TXT "v=spf1 a -all"`
+
+pub const outsourced_mail = `@ 3600 MX 1 in.post.example. | @ 3600 TXT "v=spf1 include:post.example -all"`
+  + ` | k._domainkey 3600 TXT "p=AB"`
+
+pub const panel_mail = `@ 3600 MX 0 @ | @ 3600 TXT "v=spf1 a mx -all" | web._domainkey 3600 TXT "p=CD"`
