@@ -78,15 +78,18 @@ pub data Given {
   spared: [Subject],
 }
 
+// An old answer that the mail depends on. Its subject may be the whole name.
+data Need { subject: Subject, topic: Topic }
+
 // A copy can break another answer, so this goes on until no more is called for.
 pub fn work_out(given: Given) -> Keeping {
   (old_zone, new_zone) = (given.old_zone, given.new_zone)
   var own_name = naming.choose(old_zone, new_zone, new_zone), restorations = given.chosen.list()
-  var due = subjects_to_keep(old_zone, new_zone, own_name).filter(it => given.pasted.has(it))
+  var due = given.needs(own_name).map(it => it.subject).filter(it => given.pasted.has(it))
   loop {
     restorations += uncopied(due, restorations).map(subject => Restoration { subject })
-    to_keep = subjects_to_keep(old_zone, new_zone, own_name)
-    zone = copied(old_zone, new_zone, restorations, to_keep, own_name)
+    needs = given.needs(own_name)
+    zone = given.copied(restorations, needs, own_name)
 
     // If the domain is an ALIAS, a copy can change its addresses too.
     if own_name is none and naming.choose(old_zone, new_zone, zone) is some(name) {
@@ -94,27 +97,48 @@ pub fn work_out(given: Given) -> Keeping {
       continue
     }
 
-    own_subject = own_name.map(name => subject_for(name, :address, old_zone, new_zone))
-    fixed = Set.of(to_keep + [copy own_subject].filter_map(it => it)).keys()
-    discussed =
-      given.pasted_names + restorations.map(it => it.subject.name) + fixed.map(it => it.name)
-    remaining =
-      by_subject(changes.between(old_zone, zone, also: discussed), old_zone, new_zone, zone)
-    due = to_keep.filter(subject => remaining.has(subject) or is_rerouted(subject, old_zone, zone))
-      + remaining.keys().filter(it => not fixed.has(it) and given.calls_for_copy(it, remaining))
-    if not uncopied(due, restorations).is_empty() { continue }
-
-    failed = fixed.filter(subject => {
-      if own_subject != subject { return remaining.has(subject) }
-      not naming.has_old_addresses(subject.name, zone, old_zone)
-    })
-
-    services = restorations.map(it => it.subject).filter(subject => given.is_email(subject))
-    repointed = naming.repoint(old_zone, zone, own_name, services)
-    senders = mail.lost_senders(old_zone, repointed)
-    settled = policy.allowing(repointed, senders)
-    return Keeping { settled, restorations, remaining, own_name, senders, fixed, failed }
+    discussed = given.pasted_names
+      + restorations.map(it => it.subject.name)
+      + needs.map(it => it.subject.name)
+    found = changes.between(old_zone, zone, also: discussed)
+    remaining = by_subject(found, old_zone, new_zone, zone)
+    due = needs
+        .filter(it => remaining.has(it.subject) or it.is_rerouted(old_zone, zone))
+        .map(it => it.subject)
+      + remaining.keys()
+        .filter(it => not is_lent(it, own_name) and given.calls_for_copy(it, remaining))
+    if uncopied(due, restorations).is_empty() {
+      return given.finish(zone, restorations, remaining, own_name)
+    }
   }
+}
+
+// `zone` has had all of the copies.
+fn Given.finish(
+  self,
+  zone: Zone,
+  take restorations: List<Restoration>,
+  take remaining: BySubject,
+  own_name: Name?,
+) -> Keeping {
+  needs = @needs(own_name)
+  var failed = needs
+    .filter(it => changes.change_at(@old_zone, zone, it.subject.name, it.topic) is not none)
+    .map(it => it.subject)
+
+  // What a copy leaves changed, and the mail doesn't depend on, still has to be decided.
+  var fixed = failed + needs.map(it => it.subject).filter(subject => not remaining.has(subject))
+  if own_name is some(name) {
+    subject = subject_for(name, :address, @old_zone, @new_zone)
+    if not naming.has_old_addresses(name, zone, @old_zone) { failed.push(subject) }
+    fixed.push(subject)
+  }
+
+  email = restorations.map(it => it.subject).filter(subject => @is_email(subject))
+  repointed = naming.repoint(@old_zone, zone, own_name, copied: email)
+  senders = mail.lost_senders(@old_zone, repointed)
+  settled = policy.allowing(repointed, senders)
+  Keeping { settled, restorations, remaining, own_name, senders, fixed, failed }
 }
 
 // Whether a difference that the mail doesn't strictly depend on is to be copied all the same.
@@ -132,54 +156,53 @@ fn Given.are_intended(self, found: [Change]) -> Bool {
   not found.is_empty() and found.all(change => @intended.has(change))
 }
 
+// Copying the addresses that the mail's own name used to have would only be undone.
+fn is_lent(subject: Subject, own_name: Name?) -> Bool {
+  own_name == subject.name and subject.topic is none | some(:address)
+}
+
 fn Given.is_email(self, subject: Subject) -> Bool {
   impact.area_between(subject, @old_zone, @new_zone) is :mail
 }
 
-// Those whose old answers the mail depends on.
-fn subjects_to_keep(old_zone: Zone, new_zone: Zone, own_name: Name?) -> List<Subject> {
-  var names = hosts(old_zone).filter(name => name != old_zone.domain)
-  if own_name is some(name) and naming.has_old_addresses(name, old_zone, old_zone) {
+fn Given.needs(self, own_name: Name?) -> List<Need> {
+  var names = hosts(@old_zone).filter(name => name != @old_zone.domain)
+  if own_name is some(name) and naming.has_old_addresses(name, @old_zone, @old_zone) {
     names.push(name)
   }
 
-  subjects = owners(old_zone).map(name => subject_for(name, :mail, old_zone, new_zone))
-    + names.map(name => subject_for(name, :address, old_zone, new_zone))
-  Set.of(subjects).keys()
+  owners(@old_zone).map(name => @need(name, :mail)) + names.map(name => @need(name, :address))
+}
+
+fn Given.need(self, name: Name, topic: Topic) -> Need {
+  Need { subject: subject_for(name, topic, @old_zone, @new_zone), topic }
 }
 
 fn uncopied(subjects: [Subject], restorations: [Restoration]) -> List<Subject> {
   done = Set.of(restorations.map(it => copy it.subject))
-  subjects.filter(subject => not done.has(subject))
+  Set.of(subjects).keys().filter(subject => not done.has(subject))
 }
 
-fn copied(
-  old_zone: Zone,
-  new_zone: Zone,
-  restorations: [Restoration],
-  to_keep: [Subject],
-  own_name: Name?,
-) -> Zone {
-  var zone = copying.restore(old_zone, new_zone, restorations)
-  if own_name is some(name) and not naming.has_old_addresses(name, old_zone, old_zone) {
-    zone = copying.lend_addresses(old_zone, zone, name)
+fn Given.copied(self, restorations: [Restoration], needs: [Need], own_name: Name?) -> Zone {
+  var zone = copying.restore(@old_zone, @new_zone, restorations)
+  if own_name is some(name) and not naming.has_old_addresses(name, @old_zone, @old_zone) {
+    zone = copying.lend_addresses(@old_zone, zone, name)
   }
 
-  astray = to_keep.filter(subject => {
-    is_rerouted(subject, old_zone, zone) and restorations.any(it => it.subject == subject)
+  astray = needs.filter(need => {
+    need.is_rerouted(@old_zone, zone) and restorations.any(it => it.subject == need.subject)
   })
 
-  copying.write_out(old_zone, zone, astray)
+  copying.write_out(@old_zone, zone, astray.map(it => it.subject))
 }
 
 // A sender may remember an old answer for a name that a new alias leads to. So the mail's way can
 // stop sooner than it did, or skip to its end, but it can't take a new turn.
-fn is_rerouted(subject: Subject, old_zone: Zone, zone: Zone) -> Bool {
-  topic = subject.topic else Topic.address
-  end = follow(old_zone, subject.name, topic).end()
-  follow(zone, subject.name, topic).names.any(name => {
-    zone.next_name(name, topic) is some(next)
+fn Need.is_rerouted(self, old_zone: Zone, zone: Zone) -> Bool {
+  end = follow(old_zone, @subject.name, @topic).end()
+  follow(zone, @subject.name, @topic).names.any(name => {
+    zone.next_name(name, @topic) is some(next)
       and next != end
-      and next != old_zone.next_name(name, topic)
+      and next != old_zone.next_name(name, @topic)
   })
 }

@@ -1,4 +1,5 @@
-import ../helpers { accept_all, brief, domain, listed, named, zone_of }
+import ../helpers { Line, Place, accept_all, brief, domain, generated_zone, listed, named, zone_of }
+import ../mail_moves { MailMove, deliveries, mail_owners, servers_at }
 import ./review { Choice, Decisions, Review, Status }
 
 const keeping_mail = Decisions { keeps_mail: true }
@@ -73,6 +74,7 @@ test "the old addresses go under mail if it had just those, or else under a name
     ("key.mail TXT x", "", "mail"),
     ("mail A 192.0.2.1 | mail AAAA ::1", "", "mail2"),
     ("", "mail A 192.0.2.1", "mail2"),
+    ("mail TXT x | * A 192.0.2.1", "* A 192.0.2.2", "mail2"),
     ("@ MX 20 mail", "", "mail2"),
     ("mail TXT x | mail3 TXT x", "mail2 TXT x", "mail4"),
   )
@@ -134,6 +136,14 @@ test "so is a new policy that's intended, and that decision holds with the butto
   expect review.choose("@", :sender_policy, :intended).pressed().is_settled()
 }
 
+test "a copy that keeps the mail, but not some other answer of that name, leaves that to decide" {
+  review =
+    kept("shop MX 10 in.example. | shop ALIAS a | a ALIAS shop", "shop CNAME a | a A 192.0.2.1")
+  expect review.statuses() == [("a", :open), ("shop", :open)]
+  decided = review.choose("a", :address, :intended).choose("shop", :address, :intended)
+  expect decided.is_settled() and decided.listed().ends_with("shop MX 10 in.example.")
+}
+
 const outsourced = "@ MX 1 in.example."
 
 test "the rest of Email is copied, unless the old list has no answer or it's decided otherwise" {
@@ -189,4 +199,53 @@ test "a mail service's SRV record is repointed if it's copied, by the button or 
   expect kept("{shared_name} | {services}", "@ A 192.0.2.2 | {services}")
     .listed()
     .contains(services)
+}
+
+// Only a delegation, or a destination that led nowhere, can keep the mail from being kept.
+fn expect_mail_kept(review: Review) {
+  (before, after) = (review.old_zone.records, review.settled.records)
+  expect review.is_settled() == (review.open_count() == 0)
+  if review.is_settled() {
+    for owner in mail_owners(before) {
+      expect deliveries(after, owner) == deliveries(before, owner)
+    }
+
+    return
+  }
+
+  expect (before + review.new_zone.records).any(it => it.value.kind is :ns and it.name != domain())
+    or hosts(review.old_zone).any(host => servers_at(before, host).is_empty())
+}
+
+test "the kept mail goes to just the servers that it did, at the same priorities" (
+  moves: [MailMove; 4],
+) {
+  for move in moves { expect_mail_kept(move.review()) }
+}
+
+test "so it does in zones of any shape, whatever else is copied" (
+  shared: List<Line>,
+  dropped: List<Line>,
+  added: List<Line>,
+  copied: List<Place>,
+) {
+  (old_zone, new_zone) = (generated_zone(shared + dropped), generated_zone(shared + added))
+  names = copied.map(place => named(place.spelling))
+  expect_mail_kept(accept_all(old_zone, new_zone, copying: names, keeps_mail: true))
+}
+
+test "a second press leaves the new list as it was, and a first decides nothing about the domain's addresses" (
+  move: MailMove,
+) {
+  (old_zone, new_zone) = (move.review().old_zone, move.review().new_zone)
+  review = Review(old_zone, new_zone, keeping_mail)
+  expect review.pressed().settled == new_zone
+  [pasted, settled] = [new_zone, review.settled].map(zone => {
+    zone.written_at(domain()).filter(record => record.value.topic() == :address)
+  }) else panic("there are two")
+
+  expect settled == pasted
+  expect review.differences.all(
+    it => it.subject != review.subject_of(domain(), :address) or it.status is :open | :mended
+  )
 }
