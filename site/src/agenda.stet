@@ -5,11 +5,12 @@ import ./dns/record { Record }
 import ./dns/zone { Zone }
 import ./move/listing
 import ./move/mail
+import ./move/mail_steps { MailStep }
 import ./move/plan { Plan, name_servers }
 import ./move/retiring { Retirement, Usage }
 import ./move/review { Review }
 import ./move/servers { served_ttl }
-import ./wording { duration_text }
+import ./wording { duration_text, mail_edit_text, mail_step_title }
 
 // Steps that are due at the same minute are taken in this order.
 pub type Phase = prepare | switch | check | retire
@@ -148,6 +149,7 @@ fn preparations(plan: Plan) -> List<Entry> {
     })
   }
 
+  found.append(plan.mail_steps.filter(it => not it.is_second).map(it => mail_entry(it, plan)))
   if not plan.past.lowered.is_empty() {
     found.push(Entry {
       at: timing.start,
@@ -171,7 +173,26 @@ fn preparations(plan: Plan) -> List<Entry> {
     })
   }
 
-  found
+  found + plan.mail_steps.filter(it => it.is_second).map(it => mail_entry(it, plan))
+}
+
+fn mail_entry(step: MailStep, plan: Plan) -> Entry {
+  // Some of the new records only last until the switch, and mustn't outlive the lowered ones.
+  ttl = (step.added.map(record => record.ttl) + [plan.past.timing.short_ttl]).min()
+    else panic("there's one")
+  reason = if step.is_second {
+    "Every sender can find the mail's own name by now, so point the MX records at it."
+  } else {
+    "The mail goes to the same servers as before, but no longer depends on the website."
+  }
+
+  Entry {
+    at: step.at,
+    phase: :prepare,
+    title: mail_step_title(step.is_second),
+    detail: "{reason} Make the changes together, give each new record a TTL of {ttl}, and leave the old list on this page as it is.",
+    items: step.edits().map(it => mail_edit_text(it, plan.past.zone.domain)),
+  }
 }
 
 fn switch(plan: Plan, review: Review) -> Entry {
@@ -223,6 +244,7 @@ pub fn old_name_server_text(name: Name, old_zone: Zone) -> Text {
 
 // A resolver may remember an old MX record for longer than it does the address that goes with it.
 fn dropped_mail_names(review: Review) -> Text {
+  if review.keeps_mail { return "" }
   dropped = mail.destinations(review.old_zone).filter(name => {
     outcome_of(review.old_zone, name, :address) is not :nothing
       and outcome_of(review.settled, name, :address) is :nothing
@@ -407,7 +429,7 @@ pub fn warnings(plan: Plan, review: Review) -> List<Text> {
     + name_server_warnings(plan)
     + delegation_warnings(plan)
     + sender_warnings(review)
-    + delivery_warnings(review)
+    + (if review.keeps_mail { kept_mail_warnings(plan) } else { delivery_warnings(review) })
 }
 
 // Panels often hide a domain's own NS records.
@@ -430,6 +452,18 @@ fn sender_warnings(review: Review) -> List<Text> {
     "The SPF policy no longer allows {address}, which the MX records lead to. If that server sends"
       + " the domain's mail, add it to the policy, or the mail may be rejected."
   })
+}
+
+fn kept_mail_warnings(plan: Plan) -> List<Text> {
+  if not plan.risks_mail() { return [] }
+  cause = if plan.mail_ready is none {
+    "its records can't be changed at the old host first. To be safe, have the new web server accept"
+      + " the mail, or pass it on, until the last check."
+  } else {
+    "the switch comes before the old mail records have expired. To be safe, let the page choose the time."
+  }
+
+  ["Mail can go astray for a while, because {cause}"]
 }
 
 fn delivery_warnings(review: Review) -> List<Text> {

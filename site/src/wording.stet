@@ -6,6 +6,7 @@ import ./dns/record { Record, Topic, Value }
 import ./dns/zone { Zone }
 import ./move/changes { Change }
 import ./move/copying { Subject }
+import ./move/mail_steps { MailEdit }
 
 pub fn hazard_title(hazard: Hazard) -> Str {
   match hazard {
@@ -76,7 +77,20 @@ pub fn outcome_text(outcome: Outcome) -> Text {
 }
 
 pub fn record_text(record: Record, domain: Name) -> Text {
-  "{record.name.relative_to(domain)} {record.value.kind.label()} {record.value.written()}"
+  line_text(record.name, record.value, domain)
+}
+
+fn line_text(name: Name, value: Value, domain: Name) -> Text {
+  "{name.relative_to(domain)} {value.kind.label()} {value.written()}"
+}
+
+pub table mail_step_title(is_second: Bool) -> Str {
+  false => "Change the mail records at the old host"
+  true  => "Change the MX records at the old host"
+}
+
+pub fn mail_edit_text(line: MailEdit, domain: Name) -> Text {
+  "{if line.is_added { "Add" } else { "Remove" }} {line_text(line.name, line.value, domain)}"
 }
 
 // What a change would mean, in a sentence. `mail_owners` have their mail delivered to its name.

@@ -4,6 +4,7 @@ import ../dns/name { Name }
 import ../dns/record { Record, Ttl }
 import ../dns/zone { Zone, is_hosts_own }
 import ./changes { Change }
+import ./mail_steps { MailStep }
 import ./review { Review }
 import ./retiring { Past, Retirement, Usage, is_complete, is_sound, records_naming }
 import ./servers { Server, behind, named_by, served_ttl }
@@ -19,8 +20,9 @@ pub type Time = Int where 0 <= it <= 7_258_118_400
 // A plan's own times can be later than that, by a few of the longest TTLs.
 pub type Due = Int where 0 <= it <= 1 << 36
 
-// With no `switch`, it's as soon as the lowered TTLs have taken hold, and any DS record is
-// forgotten. `margin` is added to each wait. `is_signed` is whether the old zone uses DNSSEC.
+// With no `switch`, it's as soon as the lowered TTLs have taken hold, and any DS record and old
+// mail records are forgotten. `margin` is added to each wait. `is_signed` is whether the old zone
+// uses DNSSEC.
 pub data Settings {
   start: Time,
   switch: Time?,
@@ -39,6 +41,10 @@ pub data Plan {
   ready: Int,
   // When resolvers have forgotten the DS record, if it has to be removed at the start.
   ds_forgotten: Int?,
+  // The changes that the kept mail needs at the old host, other than any that the switch overtakes.
+  mail_steps: List<MailStep>,
+  // When the records that those replace have all expired. It's none if they can't be made.
+  mail_ready: Int?,
   // The switch that the groundwork allows for, whichever was chosen or is remembered.
   soonest_switch: Due,
   // When the outdated records, and those that led to a server that's going, have all expired.
@@ -177,8 +183,10 @@ pub fn make(review: Review, settings: Settings) -> Plan? {
   })
 
   outdated = outdated_records(review)
-  past =
-    prepare(review.old_zone, outdated + leaving.flat_map(usage => copy usage.records), settings)
+  scheduled = mail_steps.schedule(review, settings)
+  steps = scheduled else []
+  affected = outdated + leaving.flat_map(usage => copy usage.records)
+  past = prepare(review.old_zone, affected, steps, settings)
   closing = whole_minute(past.timing.name_servers_forgotten() + settings.margin)
   retirements = leaving.map(usage => past.retire(usage, settings.margin))
 
@@ -188,8 +196,12 @@ pub fn make(review: Review, settings: Settings) -> Plan? {
   Plan {
     ready: ready_time(past.lowered, past.zone, settings),
     ds_forgotten: ds_forgotten(settings),
-    soonest_switch: soonest_switch(past.lowered, past.zone, settings),
-    complete: whole_minute(completion(review.changes, outdated, retirements, past)),
+    mail_steps: steps.filter(step => step.at <= past.timing.switch),
+    mail_ready: if scheduled is none { none } else { mail_ready(steps, past.zone, settings) },
+    soonest_switch: soonest_switch(past.lowered, steps, past.zone, settings),
+    complete: whole_minute(
+      max(completion(outdated, retirements, past), absence_forgotten(review, steps, past))
+    ),
     retirements,
     survivors: usages
       .filter(usage => not (stays and usage.is_only_name_server(domain)))
@@ -200,6 +212,9 @@ pub fn make(review: Review, settings: Settings) -> Plan? {
     past,
   }
 }
+
+// Whether the kept mail can go astray, because a sender may remember a record that had to go first.
+pub fn Plan.risks_mail(self) -> Bool { @mail_ready is not some(time) or @past.timing.switch < time }
 
 // Whether one of the old name servers is a server that stays on, or that's retired after this time.
 pub fn Plan.needs_name_server(self, name: Name, time: Int) -> Bool {
@@ -227,7 +242,9 @@ spec fn follows(past: Past, old_zone: Zone, settings: Settings) -> Bool {
     and (timing.short_ttl, timing.registry_ttl) == (settings.short_ttl, settings.registry_ttl)
     and (every record in name_servers(old_zone) { timing.name_server_ttl >= record.ttl })
     and (if settings.switch is some(switch) { timing.switch == max(settings.start, switch) })
-    and (if settings.handover is :new_host_only { past.lowered.is_empty() })
+    and (if settings.handover is :new_host_only {
+      past.lowered.is_empty() and past.removed.is_empty()
+    })
 }
 
 // A settled record names the server, or it's one of the name servers and they're staying.
@@ -250,11 +267,12 @@ fn still_needed(usage: Usage, review: Review, settings: Settings) -> List<Record
 }
 
 // `affected` are the old records that the move has to wait for.
-fn prepare(zone: Zone, affected: [Record], settings: Settings) -> Past {
+fn prepare(zone: Zone, affected: [Record], steps: [MailStep], settings: Settings) -> Past {
+  proved require settings.handover is not :new_host_only or steps.is_empty()
   claim follows(result, zone, settings)
   claim if settings.switch is none {
     result.timing.switch
-      == max(soonest_switch(result.lowered, zone, settings), settings.remembered_switch)
+      == max(soonest_switch(result.lowered, steps, zone, settings), settings.remembered_switch)
   }
 
   claim if settings.switch is none and settings.handover is not :new_host_only {
@@ -265,13 +283,21 @@ fn prepare(zone: Zone, affected: [Record], settings: Settings) -> Past {
     }
   }
 
+  removed = steps.filter(step => not step.is_second).flat_map(step => {
+    step.replaced.filter(
+      record => record.value.kind is :cname | :alias and step.removed.has(record)
+    )
+  })
+
+  repointed = steps.filter(step => step.is_second).flat_map(step => copy step.replaced)
   lowered: List<Record> = if settings.handover is :new_host_only {
     []
   } else {
-    to_lower(zone, affected, settings.short_ttl)
+    to_lower(zone, affected + repointed, settings.short_ttl)
+      .filter(record => not removed.has(record))
   }
 
-  suggested = max(soonest_switch(lowered, zone, settings), settings.remembered_switch)
+  suggested = max(soonest_switch(lowered, steps, zone, settings), settings.remembered_switch)
   timing = Timing {
     start: settings.start,
     switch: max(settings.start, settings.switch else suggested),
@@ -281,7 +307,7 @@ fn prepare(zone: Zone, affected: [Record], settings: Settings) -> Past {
     name_server_ttl: name_server_ttl(zone),
   }
 
-  Past { zone, timing, lowered }
+  Past { zone, timing, lowered, removed }
 }
 
 fn to_lower(zone: Zone, affected: [Record], short_ttl: Ttl) -> List<Record> {
@@ -293,8 +319,13 @@ fn to_lower(zone: Zone, affected: [Record], short_ttl: Ttl) -> List<Record> {
   })
 }
 
-fn soonest_switch(lowered: [Record], zone: Zone, settings: Settings) -> Due {
-  max(ready_time(lowered, zone, settings), ds_forgotten(settings) else 0)
+fn soonest_switch(lowered: [Record], steps: [MailStep], zone: Zone, settings: Settings) -> Due {
+  ready = max(ready_time(lowered, zone, settings), ds_forgotten(settings) else 0)
+  max(ready, mail_ready(steps, zone, settings))
+}
+
+fn mail_ready(steps: [MailStep], zone: Zone, settings: Settings) -> Int {
+  whole_minute(steps.map(step => step.expired(zone, settings)).max() else 0)
 }
 
 fn ready_time(lowered: [Record], zone: Zone, settings: Settings) -> Int {
@@ -329,7 +360,7 @@ fn records_behind(change: Change, zone: Zone) -> List<Record> {
     + zone.records_for(answer.route.end()).filter(record => is_text and record.value.kind is :txt)
 }
 
-fn completion(changes: [Change], outdated: [Record], retirements: [Retirement], past: Past) -> Int {
+fn completion(outdated: [Record], retirements: [Retirement], past: Past) -> Int {
   claim every retirement in retirements { result >= retirement.forgotten }
   claim every record in outdated {
     every time: Int {
@@ -340,11 +371,32 @@ fn completion(changes: [Change], outdated: [Record], retirements: [Retirement], 
   var latest = past.timing.last_old_answer()
   for retirement in retirements { latest = max(latest, retirement.forgotten) }
   for record in outdated { latest = max(latest, past.forgotten(record)) }
-  if changes.any(change => was_absent(change, records_behind(change, past.zone))) {
-    latest = max(latest, past.timing.forgotten(absence_ttl(past.zone), is_lowered: false))
+  latest
+}
+
+// When "there's no such record" is forgotten, for each answer that's new. The mail's own name had
+// its addresses from the start, if a second step waits for that.
+fn absence_forgotten(review: Review, steps: [MailStep], past: Past) -> Int {
+  known = steps.filter(step => step.is_second).map(step => step.at).max()
+  is_awaited = review.changes.any(change => {
+    is_early = known is not none and review.own_name == change.name and change.topic is :address
+    not is_early and was_absent(change, records_behind(change, past.zone))
+  })
+
+  forgotten = if is_awaited {
+    past.timing.forgotten(absence_ttl(past.zone), is_lowered: false)
+  } else {
+    0
   }
 
-  latest
+  max(forgotten, known else 0)
+}
+
+// How long the answer from before a change can be remembered, even if that was "no such record".
+pub fn lifetime_of_old_answer(change: Change, zone: Zone) -> Ttl {
+  held = records_behind(change, zone)
+  longest = held.map(record => served_ttl(record, zone)).max() else 0
+  if was_absent(change, held) { max(longest, absence_ttl(zone)) } else { longest }
 }
 
 // Whether the old host may have said "there's no such record" to a question that now gets some

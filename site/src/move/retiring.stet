@@ -52,13 +52,14 @@ pub fn records_naming(server: Server, zone: Zone) -> List<Record> {
   zone.records.filter(record => named_by(record, zone.domain).has(server))
 }
 
-// What the old host was serving, and the records whose TTLs were lowered there at the start.
-pub data Past { zone: Zone, timing: Timing, lowered: List<Record> }
+// What the old host was serving, the records whose TTLs were lowered there at the start, and the
+// aliases that were removed then.
+pub data Past { zone: Zone, timing: Timing, lowered: List<Record>, removed: List<Record> }
 
 // Whenever a resolver could have been given the record, it has forgotten it by this time.
 pub spec fn Past.is_forgotten_by(self, record: Record, time: Int) -> Bool {
   (every asked_at: Int {
-    if asked_at <= @timing.last_old_answer() {
+    if asked_at <= (if @removed.has(record) { @timing.start } else { @timing.last_old_answer() }) {
       @timing.expiry(asked_at, served_ttl(record, @zone), @lowered.has(record)) <= time
     }
   })
@@ -73,7 +74,8 @@ pub fn Past.forgotten(self, record: Record) -> Int {
 
   claim not @is_forgotten_by(record, result - 1)
 
-  by_ttl = @timing.forgotten(served_ttl(record, @zone), is_lowered: @lowered.has(record))
+  ttl = served_ttl(record, @zone)
+  by_ttl = if @removed.has(record) { @timing.start + ttl } else { @timing.forgotten(ttl, is_lowered: @lowered.has(record)) }
   if is_hosts_own(record, @zone.domain) {
     max(by_ttl, @timing.name_servers_forgotten())
   } else {

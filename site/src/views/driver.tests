@@ -120,3 +120,18 @@ pub const outsourced_mail = `@ 3600 MX 1 in.post.example. | @ 3600 TXT "v=spf1 i
   + ` | k._domainkey 3600 TXT "p=AB"`
 
 pub const panel_mail = `@ 3600 MX 0 @ | @ 3600 TXT "v=spf1 a mx -all" | web._domainkey 3600 TXT "p=CD"`
+
+// The warnings that have these words, each of which has to be in both downloads too.
+pub fn warnings_about(tab: BrowserTab, words: Str) -> List<Text> {
+  warnings = tab.texts(css("main .alert.warning")).filter(warning => warning.contains(words))
+  tab.click("Copy as a checklist")
+  tab.click("Add to a calendar")
+  file = tab.downloads().last() else panic("a file is downloaded")
+  calendar = file.body.utf8_lossy().replace("\r\n ", "").replace(`\,`, ",")
+  for handout in [tab.copied() else "", calendar] {
+    expect warnings.all(warning => handout.contains(warning))
+    expect handout.contains(words) == not warnings.is_empty()
+  }
+
+  warnings
+}

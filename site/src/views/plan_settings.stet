@@ -91,6 +91,8 @@ view SwitchHint(shown: Plan) {
       "That's what was suggested at the start. To switch sooner, enter the time."
     } else if shown.ds_forgotten == shown.past.timing.switch {
       "That's as soon as the DS record has been forgotten."
+    } else if shown.mail_ready == shown.past.timing.switch and not shown.mail_steps.is_empty() {
+      "That's as soon as the old mail records have expired."
     } else if shown.past.lowered.is_empty() {
       "There are no TTLs to lower, so you can switch at once."
     } else {

@@ -1,23 +1,8 @@
 // The warnings above a plan, which change none of its times.
-import test_tabs { BrowserTab, css }
-import ./driver { new_site, old_site, open_acme_plan, open_step, replan, schedule }
+import test_tabs { css }
+import ./driver { new_site, old_site, open_acme_plan, open_step, replan, schedule, warnings_about }
 
 with test_tabs
-
-// The warnings that have these words, each of which has to be in both downloads too.
-fn warnings_about(tab: BrowserTab, words: Str) -> List<Text> {
-  warnings = tab.texts(css("main .alert.warning")).filter(warning => warning.contains(words))
-  tab.click("Copy as a checklist")
-  tab.click("Add to a calendar")
-  file = tab.downloads().last() else panic("a file is downloaded")
-  calendar = file.body.utf8_lossy().replace("\r\n ", "").replace(`\,`, ",")
-  for handout in [tab.copied() else "", calendar] {
-    expect warnings.all(warning => handout.contains(warning))
-    expect handout.contains(words) == not warnings.is_empty()
-  }
-
-  warnings
-}
 
 const own_mail = "@ 3600 MX 10 mail | mail 3600 A 203.0.113.10"
 

@@ -1,0 +1,172 @@
+// While the mail is kept, its records change at the old host first, so that by the switch no sender
+// remembers a way that's about to lead elsewhere. No answer there changes before it has to.
+import json { Json }
+import ../dns/answer { follow }
+import ../dns/name { Name }
+import ../dns/policy
+import ../dns/record { Record, Value }
+import ../dns/zone { Zone }
+import ./changes
+import ./copying { Restoration }
+import ./keeping
+import ./naming
+import ./plan { Settings }
+import ./review { Review, subject_for }
+import ./servers { served_ttl }
+import ./timing { whole_minute }
+
+// `replaced` are the old records that nobody is given for the mail after this step. A wildcard's
+// alias can be one of those without being removed.
+pub data MailStep {
+  at: Int,
+  is_second: Bool,
+  removed: List<Record>,
+  added: List<Record>,
+  replaced: List<Record>,
+}
+
+// One line of a mail step.
+pub data MailEdit { is_second: Bool, is_added: Bool, name: Name, value: Value }
+pub MailEdit is Json
+
+pub fn MailStep.edits(self) -> List<MailEdit> {
+  claim every record in @removed { result.has(@edit_of(record, false)) }
+  claim every record in @added { result.has(@edit_of(record, true)) }
+
+  Set.of(@removed.map(it => @edit_of(it, false)) + @added.map(it => @edit_of(it, true))).keys()
+}
+
+pub fn MailStep.edit_of(self, record: Record, is_added: Bool) -> MailEdit {
+  MailEdit { is_second: @is_second, is_added, name: record.name, value: record.value }
+}
+
+// Returns none if something would have to change first, and can't.
+pub fn schedule(review: Review, settings: Settings) -> List<MailStep>? {
+  claim if result is some(steps) {
+    (review.keeps_mail and settings.handover is not :new_host_only) or steps.is_empty()
+  }
+
+  claim if result is some(steps) {
+    every step in steps { step.is_second or step.at == settings.start }
+  }
+
+  if not review.keeps_mail { return some([]) }
+  old_zone = review.old_zone
+  unaliased = aliases_that_go(review)
+  prepared = policy.allowing(with_final_addresses(review, unaliased), review.added_senders)
+  repointed = naming.repoint(old_zone, prepared, review.own_name)
+  if missing_from(old_zone, repointed).is_empty() and missing_from(repointed, old_zone).is_empty() {
+    return some([])
+  }
+
+  if settings.handover is :new_host_only or not keeps_addresses(review, prepared) { return none }
+
+  overridden = unaliased
+    .filter(name => not has_same_alias(name, old_zone, prepared))
+    .filter_map(name => old_zone.alias_for(name, :address))
+  awaited = if review.own_name is some(name) { changes.change_at(old_zone, prepared, name, :address) } else { none }
+  after_first: read Zone = if awaited is none { repointed } else { prepared }
+  removed = missing_from(after_first, old_zone)
+  var steps: List<MailStep> = [
+    MailStep {
+      at: settings.start,
+      is_second: false,
+      removed,
+      added: missing_from(old_zone, after_first),
+      replaced: removed + overridden,
+    },
+  ]
+
+  if awaited is some(change) {
+    outdated = missing_from(repointed, prepared)
+    steps.push(MailStep {
+      at: whole_minute(settings.start + plan.lifetime_of_old_answer(change, old_zone)),
+      is_second: true,
+      removed: outdated,
+      added: missing_from(prepared, repointed),
+      replaced: outdated.filter(record => old_zone.records.has(record)),
+    })
+  }
+
+  steps
+}
+
+// When the records that the step replaces have expired, if they were lowered at the start.
+pub fn MailStep.expired(self, old_zone: Zone, settings: Settings) -> Int {
+  claim result >= @at
+  claim every record in @replaced {
+    ttl = served_ttl(record, old_zone)
+    result >= settings.start + ttl and result >= @at + min(ttl, settings.short_ttl)
+  }
+
+  var latest = @at
+  for record in @replaced {
+    ttl = served_ttl(record, old_zone)
+    latest = max(latest, max(settings.start + ttl, @at + min(ttl, settings.short_ttl)))
+  }
+
+  latest
+}
+
+// The destinations whose old addresses stay. The domain's own are left until the switch.
+fn lasting_hosts(review: Review) -> List<Name> {
+  old_zone = review.old_zone
+  keeping.hosts(old_zone).filter(name => name != old_zone.domain)
+    + [review.own_name].filter_map(it => it).filter(it => naming.has_old_addresses(it, old_zone, old_zone))
+}
+
+// An alias beyond one that goes is no longer on the mail's way, and may be the website's.
+fn aliases_that_go(review: Review) -> List<Name> {
+  passed = lasting_hosts(review).flat_map(name => follow(review.settled, name, :address).names)
+  Set.of(passed).keys().filter(name => {
+    review.old_zone.alias_for(name, :address) is not none
+      and not has_same_alias(name, review.old_zone, review.settled)
+  })
+}
+
+fn has_same_alias(name: Name, zone: Zone, other: Zone) -> Bool {
+  zone.alias_for(name, :address)?.value == other.alias_for(name, :address)?.value
+}
+
+// The old zone with those aliases written out, and with the mail's own name.
+fn with_final_addresses(review: Review, unaliased: [Name]) -> Zone {
+  old_zone = review.old_zone
+  subjects = unaliased.map(name => subject_for(name, :address, old_zone, old_zone))
+  var zone = copying.write_out(old_zone, old_zone, subjects)
+  if review.own_name is some(name) and not naming.has_old_addresses(name, old_zone, old_zone) {
+    zone = copying.lend_addresses(old_zone, zone, name)
+  }
+
+  // A name that only a wildcard answers for is written out if the names above cut it off from that,
+  // or if it's the mail's own and the settled list has it.
+  unwritten = old_way(review).filter(name => {
+    zone.written_at(name).is_empty()
+      and (changes.change_at(old_zone, zone, name, :address) is not none
+        or (review.own_name == name and not review.settled.written_at(name).is_empty()))
+  })
+
+  copying.restore(old_zone, zone, unwritten.map(name => {
+    Restoration { subject: subject_for(name, :address, old_zone, old_zone) }
+  }))
+}
+
+// Every name that a sender can be sent to by the old records.
+fn old_way(review: Review) -> List<Name> {
+  hosts = keeping.hosts(review.old_zone) + lasting_hosts(review)
+  Set.of(hosts.flat_map(name => follow(review.old_zone, name, :address).names)).keys()
+}
+
+// No record says "nothing", so a wildcard can spoil the changes for a destination that had no address.
+fn keeps_addresses(review: Review, prepared: Zone) -> Bool {
+  old_zone = review.old_zone
+  if review.own_name is some(name) and not naming.has_old_addresses(name, prepared, old_zone) {
+    return false
+  }
+
+  old_way(review).all(name => changes.change_at(old_zone, prepared, name, :address) is none)
+}
+
+// The records of `other` that the zone lacks, whatever their TTLs.
+fn missing_from(zone: Zone, other: Zone) -> List<Record> {
+  other.records.filter(record => zone.written_at(record.name).all(it => it.value != record.value))
+}

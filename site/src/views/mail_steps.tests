@@ -1,0 +1,157 @@
+// The plan for a move whose mail is kept.
+import test_tabs { BrowserTab, css }
+import ./driver {
+  intend_all, keep_mail, open_example, open_kept, open_step, outsourced_mail, panel_mail,
+  restart_at_nine, schedule, set_time, shared_mail, start_at_nine, warnings_about,
+}
+
+with test_tabs
+
+fn open_kept_plan(old_lines: Str, new_lines: Str) -> BrowserTab {
+  tab = open_kept(old_lines, new_lines)
+  intend_all(tab)
+  start_at_nine(tab)
+  tab
+}
+
+// The items of the step at this place in the plan, from 1.
+fn items(tab: BrowserTab, place: Int) -> List<Text> {
+  tab.texts(css(".entry:nth-child({place}) li"))
+}
+
+fn all_warnings(tab: BrowserTab) -> List<Text> { tab.texts(css("main .alert.warning")) }
+
+fn expect_warned(tab: BrowserTab, cause: Str) {
+  [warning] = warnings_about(tab, "astray") else panic("there's one warning")
+  expect warning.starts_with("Mail can go astray for a while, because {cause}")
+  expect all_warnings(tab) == [warning]
+}
+
+const first_steps: List<Text> = [
+  "Mon 9:00 AM Change the mail records at the old host",
+  "Mon 9:00 AM Lower these TTLs to 300 at the old host",
+  "Mon 9:00 AM Load the settled list at the new host",
+]
+
+test "a shared server's mail records change first, and the switch waits for the old ones" {
+  tab = open_kept_plan(shared_mail, shared_mail)
+  for _ in 0..2 {
+    expect schedule(tab)
+      == first_steps + [
+        "Mon 1:00 PM Switch",
+        "Mon 1:05 PM Check that everything works",
+        "Wed 2:00 PM Close the old DNS service",
+      ]
+    expect items(tab, 1) == [
+      "Remove @ MX 0 acme.example.",
+      `Remove @ TXT "v=spf1 a -all"`,
+      "Remove mail CNAME acme.example.",
+      "Add @ MX 0 mail.acme.example.",
+      `Add @ TXT "v=spf1 ip4:203.0.113.10 a -all"`,
+      "Add mail A 203.0.113.10",
+      "Add mail MX 0 mail.acme.example.",
+      `Add mail TXT "v=spf1 a -all"`,
+    ]
+    expect items(tab, 2)
+      == ["@ A, from 3600 to 300", "@ MX, from 14400 to 300", "@ TXT, from 3600 to 300"]
+    expect tab.texts(css(".survivors li")) == ["203.0.113.10 is still used by mail.acme.example"]
+    expect all_warnings(tab) == []
+    expect tab.has_text(css(".settings"), "as soon as the old mail records have expired")
+    tab.reload()
+    open_step(tab, "Plan")
+  }
+}
+
+test "after an early switch, the mail step stays, and the last check waits for what it replaced" {
+  tab = open_kept_plan(shared_mail, shared_mail)
+  set_time(tab, "Switch", "2027-03-01T10:00")
+  expect schedule(tab)
+    == first_steps + [
+      "Mon 10:00 AM Switch",
+      "Mon 1:00 PM Check that everything works",
+      "Wed 11:00 AM Close the old DNS service",
+    ]
+  expect_warned(tab, "the switch comes before")
+  set_time(tab, "Switch", "2027-03-01T13:00")
+  expect all_warnings(tab) == []
+}
+
+test "if the old host can't be edited, there's a warning in place of the mail step" {
+  tab = open_kept_plan(shared_mail, shared_mail)
+  tab.click("They change, and I can't edit the old host's records")
+  restart_at_nine(tab)
+  expect schedule(tab) == [
+    "Mon 9:00 AM Load the settled list at the new host",
+    "Mon 9:00 AM Switch",
+    "Wed 10:00 AM Check before switching off",
+    "Wed 11:00 AM Close the old DNS service",
+    "Wed 2:00 PM Check that everything works",
+  ]
+  expect_warned(tab, "its records can't be changed")
+}
+
+const no_mail_name = "@ 3600 MX 10 @ | @ 7200 SOA ns.old.example. admin 1 3600 600 86400 7200"
+
+test "the MX record only points at a new name once its absence is forgotten" {
+  tab = open_kept_plan(no_mail_name, "")
+  expect schedule(tab)
+    == first_steps + [
+      "Mon 11:00 AM Change the MX records at the old host",
+      "Mon 11:05 AM Switch",
+      "Mon 11:10 AM Check that everything works",
+      "Wed 12:05 PM Close the old DNS service",
+    ]
+  expect items(tab, 1) == ["Add mail A 203.0.113.10"]
+  expect items(tab, 2) == ["@ A, from 3600 to 300", "@ MX, from 3600 to 300"]
+  expect items(tab, 4) == ["Remove @ MX 10 acme.example.", "Add @ MX 10 mail.acme.example."]
+  expect all_warnings(tab) == []
+
+  tab.click("Copy as a checklist")
+  tab.click("Add to a calendar")
+  calendar = tab.downloads()[0].body.utf8_lossy().replace("\r\n ", "")
+  for handout in [tab.copied() else "", calendar] {
+    expect handout.contains("Change the mail records")
+      and handout.contains("- Add mail A 203.0.113.10")
+    expect handout.contains("Change the MX records")
+      and handout.contains("- Add @ MX 10 mail.acme.example.")
+  }
+
+  set_time(tab, "Switch", "2027-03-01T10:00")
+  expect schedule(tab)
+    == first_steps + [
+      "Mon 10:00 AM Switch",
+      "Mon 11:00 AM Check that everything works",
+      "Wed 11:00 AM Close the old DNS service",
+    ]
+  expect_warned(tab, "the switch comes before")
+}
+
+test "mail that's hosted elsewhere needs no step and no warning, whoever can edit the old host" {
+  tab = open_kept_plan(outsourced_mail, panel_mail)
+  expect schedule(tab)
+    == first_steps[1..] + [
+      "Mon 10:00 AM Switch",
+      "Mon 10:05 AM Check before switching off",
+      "Mon 11:05 AM Retire 203.0.113.10",
+      "Tue 10:00 AM Check that everything works",
+      "Wed 11:00 AM Close the old DNS service",
+    ]
+  expect all_warnings(tab) == []
+  tab.click("They change, and I can't edit the old host's records")
+  expect all_warnings(tab) == []
+}
+
+test "in the example, only the alias of the mail's name changes first" {
+  tab = open_example()
+  tab.click(keep_mail)
+  intend_all(tab)
+  start_at_nine(tab)
+  expect items(tab, 1) == [
+    "Remove mail CNAME hartleys.example.",
+    "Add mail A 203.0.113.10",
+    "Add mail MX 10 mail.hartleys.example.",
+    `Add mail TXT "search-verification=9fK2x"`,
+    `Add mail TXT "v=spf1 ip4:203.0.113.10 -all"`,
+  ]
+  expect schedule(tab)[..4] == first_steps + ["Tue 9:00 AM Switch"]
+}
