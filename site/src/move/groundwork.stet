@@ -3,6 +3,7 @@
 import json { Json }
 import ../dns/name { Name }
 import ../dns/record { Kind, Record, Ttl }
+import ./mail_steps { MailEdit }
 import ./plan { Due, Plan }
 
 // A name's records of one kind, which share a TTL.
@@ -13,13 +14,14 @@ pub data Groundwork {
   lowered: List<RecordSet>,
   short_ttl: Ttl,
   ds_of: Name? = none,
+  mail: List<MailEdit> = [],
   // The switch that this allows for. A move that was saved by an older page has none.
   switch: Due? = none,
 }
 
 pub Groundwork is Json
 
-pub fn Groundwork.is_empty(self) -> Bool { @lowered.is_empty() and @ds_of is none }
+pub fn Groundwork.is_empty(self) -> Bool { @lowered.is_empty() and @ds_of is none and @mail.is_empty() }
 
 pub fn of(plan: Plan) -> Groundwork {
   claim result.short_ttl == plan.past.timing.short_ttl and result.switch == plan.soonest_switch
@@ -33,6 +35,7 @@ pub fn of(plan: Plan) -> Groundwork {
     lowered: Set.of(sets).keys(),
     short_ttl: plan.past.timing.short_ttl,
     ds_of: if plan.ds_forgotten is none { none } else { plan.past.zone.domain },
+    mail: plan.mail_steps.flat_map(step => step.edits()),
     switch: plan.soonest_switch,
   }
 }
@@ -56,6 +59,7 @@ pub fn Groundwork.beyond(self, asked: Groundwork) -> Groundwork {
     ..self,
     lowered: @lowered.filter(set => @short_ttl < asked.short_ttl or not done.has(set)),
     ds_of: if @ds_of == asked.ds_of { none } else { @ds_of },
+    mail: @mail.filter(it => not asked.mail.has(it)),
   }
 }
 
@@ -63,5 +67,6 @@ pub fn Groundwork.beyond(self, asked: Groundwork) -> Groundwork {
 pub proof fn nothing_is_asked_too_late(plan: Plan, asked: Groundwork) {
   claim of(plan).beyond(asked).is_empty()
     == ((plan.ds_forgotten is none or asked.ds_of == plan.past.zone.domain)
+      and (every step in plan.mail_steps { every line in step.edits() { asked.mail.has(line) } })
       and every record in plan.past.lowered { asked.lowers(record, plan.past.timing.short_ttl) })
 }

@@ -1,8 +1,9 @@
 // The plan for a move whose mail is kept.
-import test_tabs { BrowserTab, css }
+import test_tabs { BrowserTab, css, wait }
 import ./driver {
-  intend_all, keep_mail, open_example, open_kept, open_step, outsourced_mail, panel_mail,
-  restart_at_nine, schedule, set_time, shared_mail, start_at_nine, warnings_about,
+  intend_all, keep_mail, new_host, old_host, open_example, open_kept, open_move, open_step,
+  outsourced_mail, panel_mail, restart_at_nine, schedule, set_time, shared_mail, start_at_nine,
+  warnings_about,
 }
 
 with test_tabs
@@ -154,4 +155,53 @@ test "in the example, only the alias of the mail's name changes first" {
     `Add mail TXT "v=spf1 ip4:203.0.113.10 -all"`,
   ]
   expect schedule(tab)[..4] == first_steps + ["Tue 9:00 AM Switch"]
+}
+
+fn press_and_replan(tab: BrowserTab) {
+  open_step(tab, "Differences")
+  tab.click(keep_mail)
+  open_step(tab, "Plan")
+}
+
+test "keeping the mail after the start holds the plan back, and names the mail step" {
+  mail = "@ 3600 MX 10 mail | mail 14400 CNAME @"
+  tab = open_move("{old_host} | {mail}", "{new_host} | {mail}", domain: "acme.example")
+  tab.click("Copy the old record: mail.acme.example")
+  intend_all(tab)
+  start_at_nine(tab)
+  first = schedule(tab)
+  wait(5h + 5m)
+  press_and_replan(tab)
+  expect schedule(tab) == []
+  expect tab.texts(css(".held-back b")) == ["Change the mail records at the old host:"]
+  expect tab.texts(css(".held-back li")) == [
+    "Remove mail CNAME acme.example.",
+    "Add mail A 203.0.113.10",
+    "Add mail MX 10 mail.acme.example.",
+  ]
+
+  press_and_replan(tab)
+  expect schedule(tab) == first
+  press_and_replan(tab)
+  tab.click("Start from now")
+  expect schedule(tab)[0] == "Mon 2:15 PM Change the mail records at the old host"
+  expect schedule(tab)[3] == "Mon 6:15 PM Switch"
+
+  // The alias was to be removed and not lowered, so the first plan now asks for too much.
+  wait(1h)
+  press_and_replan(tab)
+  expect tab.texts(css(".held-back li")) == ["mail CNAME"]
+}
+
+test "so does a second step that wasn't asked for, but not one that an early switch has only hidden" {
+  tab = open_kept_plan(no_mail_name, "")
+  first = schedule(tab)
+  set_time(tab, "Switch", "2027-03-01T10:00")
+  tab.click("Choose the time for me")
+  expect schedule(tab) == first
+
+  set_time(tab, "Switch", "2027-03-01T10:00")
+  restart_at_nine(tab)
+  tab.click("Choose the time for me")
+  expect tab.texts(css(".held-back b")) == ["Change the MX records at the old host:"]
 }

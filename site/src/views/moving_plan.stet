@@ -7,7 +7,7 @@ import ../move/groundwork { Groundwork }
 import ../move/plan { Plan, Time }
 import ../session
 import ../steps
-import ../wording { duration_text }
+import ../wording { duration_text, mail_edit_text, mail_step_title }
 import ./chart { PlanChart }
 import ./clock
 import ./flags { Flags }
@@ -114,6 +114,14 @@ view HeldBack(overdue: Groundwork, domain: Name) {
     </p>
     if overdue.ds_of is not none {
       <p><b>"The DS record has to be removed at the registrar."</b></p>
+    }
+    for is_second, lines in overdue.mail.group_by(it => it.is_second) {
+      <div>
+        <b>"{mail_step_title(is_second)}:"</b>
+        <ul class="mono">
+          for index, line in lines key index { <li>{mail_edit_text(line, domain)}</li> }
+        </ul>
+      </div>
     }
     if not overdue.lowered.is_empty() {
       <div>
