@@ -144,6 +144,12 @@ test "a copy that keeps the mail, but not some other answer of that name, leaves
   expect decided.is_settled() and decided.listed().ends_with("shop MX 10 in.example.")
 }
 
+test "an alias that isn't alone can't be written out, so its target has to be copied" {
+  review = kept("@ MX 10 in | in ALIAS a | in CNAME far.example. | a A 192.0.2.1", "")
+  expect review.statuses() == [("@", :kept), ("a", :open), ("in", :open)]
+  expect review.choose("a", :address, :copied).is_settled()
+}
+
 const outsourced = "@ MX 1 in.example."
 
 test "the rest of Email is copied, unless the old list has no answer or it's decided otherwise" {
@@ -201,7 +207,7 @@ test "a mail service's SRV record is repointed if it's copied, by the button or 
     .contains(services)
 }
 
-// Only a delegation, or a destination that led nowhere, can keep the mail from being kept.
+// A copy only fails for a delegation, a destination that led nowhere, or a CNAME beside an ALIAS.
 fn expect_mail_kept(review: Review) {
   (before, after) = (review.old_zone.records, review.settled.records)
   expect review.is_settled() == (review.open_count() == 0)
@@ -215,6 +221,7 @@ fn expect_mail_kept(review: Review) {
 
   expect (before + review.new_zone.records).any(it => it.value.kind is :ns and it.name != domain())
     or hosts(review.old_zone).any(host => servers_at(before, host).is_empty())
+    or before.any(it => it.value.kind is :cname and review.old_zone.written_at(it.name).any(other => other.value.kind is :alias))
 }
 
 test "the kept mail goes to just the servers that it did, at the same priorities" (

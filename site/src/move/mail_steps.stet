@@ -23,6 +23,8 @@ pub data MailStep {
   removed: List<Record>,
   added: List<Record>,
   replaced: List<Record>,
+  // What the old host serves after it.
+  zone: Zone,
 }
 
 // One line of a mail step.
@@ -54,12 +56,14 @@ pub fn schedule(review: Review, settings: Settings) -> List<MailStep>? {
   old_zone = review.old_zone
   unaliased = aliases_that_go(review)
   prepared = policy.allowing(with_final_addresses(review, unaliased), review.added_senders)
+  if is_spoiled(review, prepared, unaliased) { return none }
+
   repointed = naming.repoint(old_zone, prepared, review.own_name)
   if missing_from(old_zone, repointed).is_empty() and missing_from(repointed, old_zone).is_empty() {
     return some([])
   }
 
-  if settings.handover is :new_host_only or not keeps_addresses(review, prepared) { return none }
+  if settings.handover is :new_host_only { return none }
 
   overridden = unaliased
     .filter(name => not has_same_alias(name, old_zone, prepared))
@@ -74,6 +78,7 @@ pub fn schedule(review: Review, settings: Settings) -> List<MailStep>? {
       removed,
       added: missing_from(old_zone, after_first),
       replaced: removed + overridden,
+      zone: after_first,
     },
   ]
 
@@ -85,6 +90,7 @@ pub fn schedule(review: Review, settings: Settings) -> List<MailStep>? {
       removed: outdated,
       added: missing_from(prepared, repointed),
       replaced: outdated.filter(record => old_zone.records.has(record)),
+      zone: repointed,
     })
   }
 
@@ -133,19 +139,23 @@ fn with_final_addresses(review: Review, unaliased: [Name]) -> Zone {
   old_zone = review.old_zone
   subjects = unaliased.map(name => subject_for(name, :address, old_zone, old_zone))
   var zone = copying.write_out(old_zone, old_zone, subjects)
-  if review.own_name is some(name) and not naming.has_old_addresses(name, old_zone, old_zone) {
-    zone = copying.lend_addresses(old_zone, zone, name)
+  if review.own_name is some(name) {
+    if not naming.has_old_addresses(name, old_zone, old_zone) {
+      zone = copying.lend_addresses(old_zone, zone, name)
+    } else if zone.written_at(name).is_empty() and not review.settled.written_at(name).is_empty() {
+      zone = with_old_records(old_zone, zone, [name])
+    }
   }
 
-  // A name that only a wildcard answers for is written out if the names above cut it off from that,
-  // or if it's the mail's own and the settled list has it.
-  unwritten = old_way(review).filter(name => {
-    zone.written_at(name).is_empty()
-      and (changes.change_at(old_zone, zone, name, :address) is not none
-        or (review.own_name == name and not review.settled.written_at(name).is_empty()))
-  })
+  // Those names may have cut others off from their wildcard.
+  lasting = Set.of(old_way(review) + review.settled.records.map(record => record.name)).keys()
+  with_old_records(old_zone, zone, lasting.filter(name => {
+    zone.written_at(name).is_empty() and changes.change_at(old_zone, zone, name, :address) is not none
+  }))
+}
 
-  copying.restore(old_zone, zone, unwritten.map(name => {
+fn with_old_records(old_zone: Zone, zone: Zone, names: [Name]) -> Zone {
+  copying.restore(old_zone, zone, names.map(name => {
     Restoration { subject: subject_for(name, :address, old_zone, old_zone) }
   }))
 }
@@ -157,13 +167,11 @@ fn old_way(review: Review) -> List<Name> {
 }
 
 // No record says "nothing", so a wildcard can spoil the changes for a destination that had no address.
-fn keeps_addresses(review: Review, prepared: Zone) -> Bool {
+fn is_spoiled(review: Review, prepared: Zone, unaliased: [Name]) -> Bool {
   old_zone = review.old_zone
-  if review.own_name is some(name) and not naming.has_old_addresses(name, prepared, old_zone) {
-    return false
-  }
-
-  old_way(review).all(name => changes.change_at(old_zone, prepared, name, :address) is none)
+  (review.own_name is some(own) and not naming.has_old_addresses(own, prepared, old_zone))
+    or old_way(review).any(name => changes.change_at(old_zone, prepared, name, :address) is not none)
+    or unaliased.any(name => prepared.alias_for(name, :address) is some(it) and it.name != name)
 }
 
 // The records of `other` that the zone lacks, whatever their TTLs.

@@ -374,22 +374,21 @@ fn completion(outdated: [Record], retirements: [Retirement], past: Past) -> Int 
   latest
 }
 
-// When "there's no such record" is forgotten, for each answer that's new. The mail's own name had
-// its addresses from the start, if a second step waits for that.
+// When "there's no such record" is forgotten, for each answer that's new. One that the first mail
+// step gives is new from the start, and the second step's time allows for that.
 fn absence_forgotten(review: Review, steps: [MailStep], past: Past) -> Int {
-  known = steps.filter(step => step.is_second).map(step => step.at).max()
-  is_awaited = review.changes.any(change => {
-    is_early = known is not none and review.own_name == change.name and change.topic is :address
-    not is_early and was_absent(change, records_behind(change, past.zone))
-  })
-
-  forgotten = if is_awaited {
-    past.timing.forgotten(absence_ttl(past.zone), is_lowered: false)
-  } else {
-    0
+  is_awaited = match steps.first() {
+    some(step) => any_was_absent(changes.between(step.zone, review.settled, also: review.asked), step.zone)
+    none => any_was_absent(review.changes, past.zone)
   }
 
-  max(forgotten, known else 0)
+  latest = steps.map(step => step.at).max() else 0
+  if not is_awaited { return latest }
+  max(latest, past.timing.forgotten(absence_ttl(past.zone), is_lowered: false))
+}
+
+fn any_was_absent(found: [Change], zone: Zone) -> Bool {
+  found.any(change => was_absent(change, records_behind(change, zone)))
 }
 
 // How long the answer from before a change can be remembered, even if that was "no such record".
