@@ -246,6 +246,7 @@ test "changes that a wildcard would spoil aren't asked for, and are warned of" {
   (old_lines, new_lines) = each(
     ("@ MX 10 @ | * A 192.0.2.3", "@ A 192.0.2.2"),
     ("@ MX 10 in | in ALIAS @ | * CNAME @", "@ A 192.0.2.2"),
+    ("@ MX 10 in | in ALIAS x.in | * NS ns.example.net.", "@ MX 10 in | in CNAME x.in"),
   )
   rehearsal = rehearsed(old_lines, new_lines)
   expect rehearsal.is_warned and rehearsal.steps.all(it => not it.title.starts_with("Change the "))
@@ -261,4 +262,12 @@ test "the last check waits for an answer that only the mail step made absent" {
   rehearsal =
     rehearsed("@ MX 10 @ | @ A 192.0.2.1 | * NS ns.example.net.", "@ A 192.0.2.2 | * TXT hello")
   expect rehearsal.time_of("Check that everything works") == rehearsal.time_of("Switch: ") + day
+}
+
+test "a record that an alias hid goes with it, and isn't listed to be lowered" {
+  rehearsal = rehearsed(
+    "@ MX 10 in | in CNAME @ | in SRV 0 0 1 far.example. | @ A 192.0.2.1",
+    "@ A 192.0.2.2",
+  )
+  expect rehearsal.steps[1].items == ["@ A, from 3600 to 300"]
 }

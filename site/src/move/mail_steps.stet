@@ -1,7 +1,7 @@
 // While the mail is kept, its records change at the old host first, so that by the switch no sender
 // remembers a way that's about to lead elsewhere. No answer there changes before it has to.
 import json { Json }
-import ../dns/answer { follow }
+import ../dns/answer { follow, outcome_of }
 import ../dns/name { Name }
 import ../dns/policy
 import ../dns/record { Record, Value }
@@ -40,6 +40,16 @@ pub fn MailStep.edits(self) -> List<MailEdit> {
 
 pub fn MailStep.edit_of(self, record: Record, is_added: Bool) -> MailEdit {
   MailEdit { is_second: @is_second, is_added, name: record.name, value: record.value }
+}
+
+// The records that leave no TTL to lower. A repointed MX record or a changed policy does leave one.
+pub fn MailStep.removed_for_good(self) -> List<Record> {
+  claim every record in result { @replaced.has(record) and @removed.has(record) }
+
+  @replaced.filter(record => {
+    is_succeeded = @zone.written_at(record.name).any(it => it.value.kind == record.value.kind)
+    @removed.has(record) and (record.value.kind is :cname | :alias or not is_succeeded)
+  })
 }
 
 // Returns none if something would have to change first, and can't.
@@ -169,9 +179,10 @@ fn old_way(review: Review) -> List<Name> {
 // No record says "nothing", so a wildcard can spoil the changes for a destination that had no address.
 fn is_spoiled(review: Review, prepared: Zone, unaliased: [Name]) -> Bool {
   old_zone = review.old_zone
-  (review.own_name is some(own) and not naming.has_old_addresses(own, prepared, old_zone))
+  has_dead_alias = unaliased.any(name => outcome_of(old_zone, name, :address) is :nothing)
+  (has_dead_alias and old_zone.names.any(name => name.is_wildcard()))
+    or (review.own_name is some(own) and not naming.has_old_addresses(own, prepared, old_zone))
     or old_way(review).any(name => changes.change_at(old_zone, prepared, name, :address) is not none)
-    or unaliased.any(name => prepared.alias_for(name, :address) is some(it) and it.name != name)
 }
 
 // The records of `other` that the zone lacks, whatever their TTLs.

@@ -283,12 +283,7 @@ fn prepare(zone: Zone, affected: [Record], steps: [MailStep], settings: Settings
     }
   }
 
-  removed = steps.filter(step => not step.is_second).flat_map(step => {
-    step.replaced.filter(
-      record => record.value.kind is :cname | :alias and step.removed.has(record)
-    )
-  })
-
+  removed = steps.filter(step => not step.is_second).flat_map(step => step.removed_for_good())
   repointed = steps.filter(step => step.is_second).flat_map(step => copy step.replaced)
   lowered: List<Record> = if settings.handover is :new_host_only {
     []

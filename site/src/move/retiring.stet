@@ -52,8 +52,8 @@ pub fn records_naming(server: Server, zone: Zone) -> List<Record> {
   zone.records.filter(record => named_by(record, zone.domain).has(server))
 }
 
-// What the old host was serving, the records whose TTLs were lowered there at the start, and the
-// aliases that were removed then.
+// What the old host was serving, the records whose TTLs were lowered there at the start, and those,
+// such as aliases, that were removed then.
 pub data Past { zone: Zone, timing: Timing, lowered: List<Record>, removed: List<Record> }
 
 // Whenever a resolver could have been given the record, it has forgotten it by this time.
