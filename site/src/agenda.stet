@@ -40,6 +40,10 @@ pub fn entries(plan: Plan, review: Review) -> List<Entry> {
     any step in result { step.lowers(record, plan) }
   }
 
+  claim every due in plan.mail_steps {
+    any step in result { step.changes_mail(due, plan) }
+  }
+
   claim plan.ds_forgotten is none or any step in result { step.removes_ds(plan) }
   claim any step in result { step.phase is :switch }
   claim every step in result {
@@ -83,6 +87,12 @@ spec fn Entry.lowers(self, record: Record, plan: Plan) -> Bool {
     and @items.has(
       "{record.name.relative_to(zone.domain)} {record.value.kind.label()}, from {served_ttl(record, zone)} to {timing.short_ttl}"
     )
+}
+
+spec fn Entry.changes_mail(self, due: MailStep, plan: Plan) -> Bool {
+  @phase is :prepare
+    and @at == due.at
+    and @items == due.edits().map(it => mail_edit_text(it, plan.past.zone.domain))
 }
 
 spec fn Entry.removes_ds(self, plan: Plan) -> Bool {
@@ -133,6 +143,10 @@ fn preparations(plan: Plan) -> List<Entry> {
   claim every entry in result { entry.phase is :prepare }
   claim every record in plan.past.lowered {
     any step in result { step.lowers(record, plan) }
+  }
+
+  claim every due in plan.mail_steps {
+    any step in result { step.changes_mail(due, plan) }
   }
 
   claim plan.ds_forgotten is none or any step in result { step.removes_ds(plan) }

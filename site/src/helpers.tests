@@ -19,14 +19,20 @@ pub fn zone_of(lines: Str) -> Zone {
 
 // Copies the old records of the names in `copying`, and marks as intended every other difference
 // that can be.
-pub fn accept_all(old_zone: Zone, new_zone: Zone, copying: [Name] = [], keeps_mail: Bool = false) -> Review {
+pub fn accept_all(
+  old_zone: Zone,
+  new_zone: Zone,
+  copying: [Name] = [],
+  keeps_mail: Bool = false,
+) -> Review {
   fresh = Review(old_zone, new_zone, Decisions { keeps_mail })
   copies = fresh.differences.map(it => it.subject).filter(it => copying.has(it.name))
   var review = Review(old_zone, new_zone, fresh.deciding(copies, :copied))
 
   // Marking a failed copy as intended takes it back, which reopens whatever it had mended.
   loop {
-    open = review.differences.filter(it => it.status is :open and not it.is_fixed).map(it => it.subject)
+    open =
+      review.differences.filter(it => it.status is :open and not it.is_fixed).map(it => it.subject)
     if open.is_empty() { return review }
     review = Review(old_zone, new_zone, review.deciding(open, :intended))
   }

@@ -60,7 +60,10 @@ fn Route.line(self) -> Text {
 
 fn MailMove.zone(self, role: fn(Host) -> Role, routes: [Text]) -> Zone {
   var lines = routes.list()
-  for at, host in @hosts { lines += role(host).lines(host_names[at], host.lifetime.spelling) }
+  for at, host in @hosts {
+    lines += role(host).lines(host_names[at], host.lifetime.spelling)
+  }
+
   if @has_policy { lines.push(`@ 2h TXT "v=spf1 a -all"`) }
   zone_of(lines.join(" | "))
 }
@@ -72,7 +75,10 @@ pub fn MailMove.review(self) -> Review {
   accept_all(
     @zone(it => it.before, routes + [soa]),
     @zone(it => it.after else it.before, @new_route.map(it => [it.line()].list()) else routes),
-    copying: List.filled_by(@hosts.size, at => at).filter(at => @hosts[at].is_copied).map(at => named(host_names[at])),
+    copying: List
+      .filled_by(@hosts.size, at => at)
+      .filter(at => @hosts[at].is_copied)
+      .map(at => named(host_names[at])),
     keeps_mail: true,
   )
 }

@@ -41,7 +41,12 @@ pub live is_ready_to_plan = @can_compare and @unread_count == 0 and @comparison.
 // A large plan is slow to make, so it's only made again if the remembered switch would move it.
 live soonest_plan = if @is_ready_to_plan { plan_with(@schedule, 0) } else { none }
 live later_switch = @current.switch_later_than(@soonest_plan?.soonest_switch)
-pub live moving_plan = if @later_switch is some(time) { plan_with(@schedule, time) } else { @soonest_plan }
+
+pub live moving_plan = if @later_switch is some(time) {
+  plan_with(@schedule, time)
+} else {
+  @soonest_plan
+}
 
 fn plan_with(chosen: Schedule, remembered_switch: Due) -> Plan? {
   plan.make(@comparison, plan.Settings {

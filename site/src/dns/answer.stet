@@ -104,6 +104,12 @@ pub fn addresses_of(zone: Zone, name: Name) -> List<Text> {
 }
 
 pub fn mx_values(zone: Zone, name: Name) -> List<Value> {
+  claim if outcome_of(zone, name, :mail) is :found(values) {
+    result == values
+  } else {
+    result.is_empty()
+  }
+
   :found(values) = outcome_of(zone, name, :mail) else return []
   values
 }

@@ -21,7 +21,9 @@ pub data Groundwork {
 
 pub Groundwork is Json
 
-pub fn Groundwork.is_empty(self) -> Bool { @lowered.is_empty() and @ds_of is none and @mail.is_empty() }
+pub fn Groundwork.is_empty(self) -> Bool {
+  @lowered.is_empty() and @ds_of is none and @mail.is_empty()
+}
 
 pub fn of(plan: Plan) -> Groundwork {
   claim result.short_ttl == plan.past.timing.short_ttl and result.switch == plan.soonest_switch
@@ -67,6 +69,8 @@ pub fn Groundwork.beyond(self, asked: Groundwork) -> Groundwork {
 pub proof fn nothing_is_asked_too_late(plan: Plan, asked: Groundwork) {
   claim of(plan).beyond(asked).is_empty()
     == ((plan.ds_forgotten is none or asked.ds_of == plan.past.zone.domain)
-      and (every step in plan.mail_steps { every line in step.edits() { asked.mail.has(line) } })
+      and (every step in plan.mail_steps {
+        every line in step.edits() { asked.mail.has(line) }
+      })
       and every record in plan.past.lowered { asked.lowers(record, plan.past.timing.short_ttl) })
 }

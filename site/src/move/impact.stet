@@ -19,7 +19,11 @@ const mail_labels: List<Text> = [
 ]
 
 pub fn area_of(subject: Subject, review: Review) -> Area {
-  if review.own_name == subject.name { :mail } else { area_between(subject, review.old_zone, review.new_zone) }
+  if review.own_name == subject.name {
+    :mail
+  } else {
+    area_between(subject, review.old_zone, review.new_zone)
+  }
 }
 
 pub fn area_between(subject: Subject, old_zone: Zone, new_zone: Zone) -> Area {

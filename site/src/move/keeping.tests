@@ -221,7 +221,10 @@ fn expect_mail_kept(review: Review) {
 
   expect (before + review.new_zone.records).any(it => it.value.kind is :ns and it.name != domain())
     or hosts(review.old_zone).any(host => servers_at(before, host).is_empty())
-    or before.any(it => it.value.kind is :cname and review.old_zone.written_at(it.name).any(other => other.value.kind is :alias))
+    or before.any(
+      it => it.value.kind is :cname
+        and review.old_zone.written_at(it.name).any(other => other.value.kind is :alias)
+    )
 }
 
 test "the kept mail goes to just the servers that it did, at the same priorities" (

@@ -52,6 +52,12 @@ pub fn MailStep.removed_for_good(self) -> List<Record> {
   })
 }
 
+// The first step is at the start, and the second only replaces old MX records.
+pub spec fn MailStep.is_for(self, old_zone: Zone, settings: Settings) -> Bool {
+  if not @is_second { return @at == settings.start }
+  every record in @replaced { record.value.kind is :mx and old_zone.records.has(record) }
+}
+
 // Returns none if something would have to change first, and can't.
 pub fn schedule(review: Review, settings: Settings) -> List<MailStep>? {
   claim if result is some(steps) {
@@ -59,7 +65,7 @@ pub fn schedule(review: Review, settings: Settings) -> List<MailStep>? {
   }
 
   claim if result is some(steps) {
-    every step in steps { step.is_second or step.at == settings.start }
+    every step in steps { step.is_for(review.old_zone, settings) }
   }
 
   if not review.keeps_mail { return some([]) }
@@ -78,7 +84,12 @@ pub fn schedule(review: Review, settings: Settings) -> List<MailStep>? {
   overridden = unaliased
     .filter(name => not has_same_alias(name, old_zone, prepared))
     .filter_map(name => old_zone.alias_for(name, :address))
-  awaited = if review.own_name is some(name) { changes.change_at(old_zone, prepared, name, :address) } else { none }
+  awaited = if review.own_name is some(name) {
+    changes.change_at(old_zone, prepared, name, :address)
+  } else {
+    none
+  }
+
   after_first: read Zone = if awaited is none { repointed } else { prepared }
   removed = missing_from(after_first, old_zone)
   var steps: List<MailStep> = [
@@ -99,7 +110,9 @@ pub fn schedule(review: Review, settings: Settings) -> List<MailStep>? {
       is_second: true,
       removed: outdated,
       added: missing_from(prepared, repointed),
-      replaced: outdated.filter(record => old_zone.records.has(record)),
+      replaced: outdated.filter(
+        record => record.value.kind is :mx and old_zone.records.has(record)
+      ),
       zone: repointed,
     })
   }
@@ -107,13 +120,16 @@ pub fn schedule(review: Review, settings: Settings) -> List<MailStep>? {
   steps
 }
 
+pub spec fn MailStep.is_over_by(self, time: Int, old_zone: Zone, settings: Settings) -> Bool {
+  @at <= time and every record in @replaced {
+    ttl = served_ttl(record, old_zone)
+    settings.start + ttl <= time and @at + min(ttl, settings.short_ttl) <= time
+  }
+}
+
 // When the records that the step replaces have expired, if they were lowered at the start.
 pub fn MailStep.expired(self, old_zone: Zone, settings: Settings) -> Int {
-  claim result >= @at
-  claim every record in @replaced {
-    ttl = served_ttl(record, old_zone)
-    result >= settings.start + ttl and result >= @at + min(ttl, settings.short_ttl)
-  }
+  claim @is_over_by(result, old_zone, settings)
 
   var latest = @at
   for record in @replaced {
@@ -128,7 +144,9 @@ pub fn MailStep.expired(self, old_zone: Zone, settings: Settings) -> Int {
 fn lasting_hosts(review: Review) -> List<Name> {
   old_zone = review.old_zone
   keeping.hosts(old_zone).filter(name => name != old_zone.domain)
-    + [review.own_name].filter_map(it => it).filter(it => naming.has_old_addresses(it, old_zone, old_zone))
+    + [review.own_name]
+      .filter_map(it => it)
+      .filter(it => naming.has_old_addresses(it, old_zone, old_zone))
 }
 
 // An alias beyond one that goes is no longer on the mail's way, and may be the website's.
@@ -160,7 +178,8 @@ fn with_final_addresses(review: Review, unaliased: [Name]) -> Zone {
   // Those names may have cut others off from their wildcard.
   lasting = Set.of(old_way(review) + review.settled.records.map(record => record.name)).keys()
   with_old_records(old_zone, zone, lasting.filter(name => {
-    zone.written_at(name).is_empty() and changes.change_at(old_zone, zone, name, :address) is not none
+    zone.written_at(name).is_empty()
+      and changes.change_at(old_zone, zone, name, :address) is not none
   }))
 }
 
@@ -176,13 +195,15 @@ fn old_way(review: Review) -> List<Name> {
   Set.of(hosts.flat_map(name => follow(review.old_zone, name, :address).names)).keys()
 }
 
-// No record says "nothing", so a wildcard can spoil the changes for a destination that had no address.
+// No record says "nothing", so a wildcard can spoil the changes for a destination that had no
+// address.
 fn is_spoiled(review: Review, prepared: Zone, unaliased: [Name]) -> Bool {
   old_zone = review.old_zone
   has_dead_alias = unaliased.any(name => outcome_of(old_zone, name, :address) is :nothing)
   (has_dead_alias and old_zone.names.any(name => name.is_wildcard()))
     or (review.own_name is some(own) and not naming.has_old_addresses(own, prepared, old_zone))
-    or old_way(review).any(name => changes.change_at(old_zone, prepared, name, :address) is not none)
+    or old_way(review)
+      .any(name => changes.change_at(old_zone, prepared, name, :address) is not none)
 }
 
 // The records of `other` that the zone lacks, whatever their TTLs.

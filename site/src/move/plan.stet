@@ -171,6 +171,29 @@ pub fn make(review: Review, settings: Settings) -> Plan? {
     plan.past.timing.switch == max(plan.soonest_switch, settings.remembered_switch)
   }
 
+  // No mail step comes after the switch. The suggested switch never puts the mail at risk, unless
+  // its records can't be changed first.
+  claim if result is some(plan) {
+    (every step in plan.mail_steps { step.at <= plan.past.timing.switch })
+      and if settings.switch is none { plan.risks_mail() == (plan.mail_ready is none) }
+  }
+
+  // If the mail isn't at risk, no step is left out, and all that they replace is forgotten by the
+  // switch.
+  claim if result is some(plan) and not plan.risks_mail() {
+    mail_steps.schedule(review, settings) is some(steps) and every step in steps {
+      plan.mail_steps.has(step)
+        and every record in step.replaced { is_gone_by_switch(record, step, plan.past) }
+    }
+  }
+
+  // A record only counts as removed at the start if a mail step removes it then.
+  claim if result is some(plan) {
+    every record in plan.past.removed {
+      any step in plan.mail_steps { step.at == settings.start and step.removed.has(record) }
+    }
+  }
+
   claim if result is some(plan) {
     follows(plan.past, review.old_zone, settings) and plan.margin == settings.margin
   }
@@ -234,6 +257,16 @@ pub fn Plan.needs_name_server(self, name: Name, time: Int) -> Bool {
   })
 }
 
+// Whoever was given the record before the step has forgotten it by the switch.
+spec fn is_gone_by_switch(record: Record, step: MailStep, past: Past) -> Bool {
+  every asked_at: Int {
+    if asked_at <= (if past.removed.has(record) { past.timing.start } else { step.at }) {
+      past.timing.expiry(asked_at, served_ttl(record, past.zone), past.lowered.has(record))
+        <= past.timing.switch
+    }
+  }
+}
+
 // The times that the claims above speak of are those of the real zone and the real settings.
 spec fn follows(past: Past, old_zone: Zone, settings: Settings) -> Bool {
   timing = past.timing
@@ -269,7 +302,21 @@ fn still_needed(usage: Usage, review: Review, settings: Settings) -> List<Record
 // `affected` are the old records that the move has to wait for.
 fn prepare(zone: Zone, affected: [Record], steps: [MailStep], settings: Settings) -> Past {
   proved require settings.handover is not :new_host_only or steps.is_empty()
+  proved require every step in steps { step.is_for(zone, settings) }
   claim follows(result, zone, settings)
+  claim every record in result.removed {
+    any step in steps {
+      step.at == settings.start and step.removed.has(record) and step.replaced.has(record)
+    }
+  }
+
+  claim if mail_ready(steps, zone, settings) <= result.timing.switch {
+    every step in steps {
+      step.at <= result.timing.switch
+        and every record in step.replaced { is_gone_by_switch(record, step, result) }
+    }
+  }
+
   claim if settings.switch is none {
     result.timing.switch
       == max(soonest_switch(result.lowered, steps, zone, settings), settings.remembered_switch)
@@ -285,11 +332,30 @@ fn prepare(zone: Zone, affected: [Record], steps: [MailStep], settings: Settings
 
   removed = steps.filter(step => not step.is_second).flat_map(step => step.removed_for_good())
   repointed = steps.filter(step => step.is_second).flat_map(step => copy step.replaced)
+  waited_for = affected + repointed
   lowered: List<Record> = if settings.handover is :new_host_only {
     []
   } else {
-    to_lower(zone, affected + repointed, settings.short_ttl)
-      .filter(record => not removed.has(record))
+    to_lower(zone, waited_for, removed, settings.short_ttl)
+  }
+
+  // A second step comes after the lowering, which has shortened the TTLs of all that it replaces.
+  prove every step in steps {
+    every record in step.replaced {
+      not step.is_second
+        or (waited_for.has(record)
+          and zone.records.has(record)
+          and not is_hosts_own(record, zone.domain))
+    }
+  }
+
+  prove every step in steps {
+    every record in step.replaced {
+      not step.is_second
+        or removed.has(record)
+        or lowered.has(record)
+        or served_ttl(record, zone) <= settings.short_ttl
+    }
   }
 
   suggested = max(soonest_switch(lowered, steps, zone, settings), settings.remembered_switch)
@@ -305,12 +371,19 @@ fn prepare(zone: Zone, affected: [Record], steps: [MailStep], settings: Settings
   Past { zone, timing, lowered, removed }
 }
 
-fn to_lower(zone: Zone, affected: [Record], short_ttl: Ttl) -> List<Record> {
+fn to_lower(zone: Zone, affected: [Record], removed: [Record], short_ttl: Ttl) -> List<Record> {
+  claim every record in affected {
+    if zone.records.has(record) and not is_hosts_own(record, zone.domain) {
+      result.has(record) or removed.has(record) or served_ttl(record, zone) <= short_ttl
+    }
+  }
+
   sets = Set.of(affected.map(record => (copy record.name, record.value.kind)))
   zone.records.filter(record => {
     sets.has((copy record.name, record.value.kind))
       and served_ttl(record, zone) > short_ttl
       and not is_hosts_own(record, zone.domain)
+      and not removed.has(record)
   })
 }
 
@@ -320,6 +393,8 @@ fn soonest_switch(lowered: [Record], steps: [MailStep], zone: Zone, settings: Se
 }
 
 fn mail_ready(steps: [MailStep], zone: Zone, settings: Settings) -> Int {
+  claim every step in steps { step.is_over_by(result, zone, settings) }
+
   whole_minute(steps.map(step => step.expired(zone, settings)).max() else 0)
 }
 
@@ -373,7 +448,8 @@ fn completion(outdated: [Record], retirements: [Retirement], past: Past) -> Int 
 // step gives is new from the start, and the second step's time allows for that.
 fn absence_forgotten(review: Review, steps: [MailStep], past: Past) -> Int {
   is_awaited = match steps.first() {
-    some(step) => any_was_absent(changes.between(step.zone, review.settled, also: review.asked), step.zone)
+    some(step) =>
+      any_was_absent(changes.between(step.zone, review.settled, also: review.asked), step.zone)
     none => any_was_absent(review.changes, past.zone)
   }
 

@@ -75,7 +75,15 @@ pub fn Past.forgotten(self, record: Record) -> Int {
   claim not @is_forgotten_by(record, result - 1)
 
   ttl = served_ttl(record, @zone)
-  by_ttl = if @removed.has(record) { @timing.start + ttl } else { @timing.forgotten(ttl, is_lowered: @lowered.has(record)) }
+
+  // Someone who asks at the start is given the whole of the old TTL.
+  prove @timing.expiry(@timing.start, ttl, @lowered.has(record)) == @timing.start + ttl
+  by_ttl = if @removed.has(record) {
+    @timing.start + ttl
+  } else {
+    @timing.forgotten(ttl, is_lowered: @lowered.has(record))
+  }
+
   if is_hosts_own(record, @zone.domain) {
     max(by_ttl, @timing.name_servers_forgotten())
   } else {

@@ -81,6 +81,8 @@ pub fn Review.new(
   spared: [Subject] = [],
 ) -> Review {
   claim identical(result.old_zone, old_zone) and identical(result.decisions, decisions)
+  claim result.keeps_mail
+    == (decisions.keeps_mail and any record in old_zone.records { record.value.kind is :mx })
 
   pasted_changes = changes.between(old_zone, new_zone)
   pasted = by_subject(pasted_changes, old_zone, new_zone, new_zone)
@@ -146,6 +148,16 @@ pub fn Review.is_settled(self) -> Bool {
         or @kept.has(change)
         or change.inherited_from(@old_zone, @settled) is not none
     })
+
+  // Kept mail goes to each server that it did, at that priority, and to no other.
+  claim if result and @keeps_mail {
+    every record in @old_zone.records {
+      if keeping.is_own_mx(record, @old_zone) {
+        keeping.covers(record.name, @settled, @old_zone)
+          and keeping.covers(record.name, @old_zone, @settled)
+      }
+    }
+  }
 
   // Nobody is sent to other addresses unless that was marked as intended for the very name, or it's
   // the name that the mail was given.

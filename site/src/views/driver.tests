@@ -116,10 +116,12 @@ pub fn settled_list(tab: BrowserTab) -> List<Text> {
 
 pub const shared_mail = `@ 14400 MX 0 @ | mail 14400 CNAME @ | @ 3600 TXT "v=spf1 a -all"`
 
-pub const outsourced_mail = `@ 3600 MX 1 in.post.example. | @ 3600 TXT "v=spf1 include:post.example -all"`
-  + ` | k._domainkey 3600 TXT "p=AB"`
+pub const outsourced_mail =
+  `@ 3600 MX 1 in.post.example. | @ 3600 TXT "v=spf1 include:post.example -all"`
+    + ` | k._domainkey 3600 TXT "p=AB"`
 
-pub const panel_mail = `@ 3600 MX 0 @ | @ 3600 TXT "v=spf1 a mx -all" | web._domainkey 3600 TXT "p=CD"`
+pub const panel_mail =
+  `@ 3600 MX 0 @ | @ 3600 TXT "v=spf1 a mx -all" | web._domainkey 3600 TXT "p=CD"`
 
 // The warnings that have these words, each of which has to be in both downloads too.
 pub fn warnings_about(tab: BrowserTab, words: Str) -> List<Text> {
