@@ -228,10 +228,10 @@ test "if the wildcard gave the right address, the MX record changes at once" {
   mail = "@ MX 10 @ | @ MX 20 x.mail"
   rehearsal = rehearsed("{mail} | @ A 192.0.2.1 | * A 192.0.2.1", "{mail} | @ A 192.0.2.2")
   expect rehearsal.steps[0].items == [
-    "Remove @ MX 10 example.com.",
-    "Add @ MX 10 mail.example.com.",
     "Add mail A 192.0.2.1",
     "Add x.mail A 192.0.2.1",
+    "Remove @ MX 10 example.com.",
+    "Add @ MX 10 mail.example.com.",
   ]
 }
 

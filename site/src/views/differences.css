@@ -26,5 +26,8 @@ footer {
 .keep-mail p { flex: 1 1 16rem; margin: 0 }
 .keep-mail button[aria-pressed="true"] { background: var(--primary); color: var(--primary-foreground) }
 
+.group > header button { border: 1px solid var(--muted-foreground); background: var(--sheet) }
+.group > header button:hover { background: var(--new-wash) }
+
 .group + .group { margin-top: 2rem }
 .group > header { display: flex; flex-wrap: wrap; gap: 0.25rem 1rem; align-items: end; justify-content: space-between }

@@ -44,14 +44,14 @@ test "a shared server's mail records change first, and the switch waits for the 
         "Wed 2:00 PM Close the old DNS service",
       ]
     expect items(tab, 1) == [
-      "Remove @ MX 0 acme.example.",
       `Remove @ TXT "v=spf1 a -all"`,
-      "Remove mail CNAME acme.example.",
-      "Add @ MX 0 mail.acme.example.",
       `Add @ TXT "v=spf1 ip4:203.0.113.10 a -all"`,
+      "Remove mail CNAME acme.example.",
       "Add mail A 203.0.113.10",
-      "Add mail MX 0 mail.acme.example.",
       `Add mail TXT "v=spf1 a -all"`,
+      "Remove @ MX 0 acme.example.",
+      "Add @ MX 0 mail.acme.example.",
+      "Add mail MX 0 mail.acme.example.",
     ]
     expect items(tab, 2)
       == ["@ A, from 3600 to 300", "@ MX, from 14400 to 300", "@ TXT, from 3600 to 300"]
@@ -150,9 +150,9 @@ test "in the example, only the alias of the mail's name changes first" {
   expect items(tab, 1) == [
     "Remove mail CNAME hartleys.example.",
     "Add mail A 203.0.113.10",
-    "Add mail MX 10 mail.hartleys.example.",
     `Add mail TXT "search-verification=9fK2x"`,
     `Add mail TXT "v=spf1 ip4:203.0.113.10 -all"`,
+    "Add mail MX 10 mail.hartleys.example.",
   ]
   expect schedule(tab)[..4] == first_steps + ["Tue 9:00 AM Switch"]
 }

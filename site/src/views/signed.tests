@@ -1,5 +1,5 @@
 // A signed zone's DS record has to be forgotten before the name servers change.
-import test_tabs { BrowserTab, css }
+import test_tabs { BrowserTab, css, open_tab }
 import ./driver { new_site, old_site, open_acme_plan, replan, restart_at_nine, schedule, set_time }
 
 with test_tabs
@@ -77,4 +77,13 @@ test "so does deciding then that a signed zone's name servers change" {
   expect_ds_overdue(tab)
   tab.click("They stay the same")
   expect schedule(tab)[1] == "Mon 9:00 AM Switch"
+}
+
+test "a signed move that was saved with no record of what it asked for takes its DS step as asked for" {
+  tab = open_tab("/")
+  tab.store(:local, "move", `{"domain": "acme.example", "schedule": {"start": 1803880800}}`)
+  tab.reload()
+  replan(tab, "{old_site} | @ 3600 DNSKEY 257 3 13 AAAA", new_site)
+  expect schedule(tab)[0] == "Mon 6:00 AM Remove the DS record at the registrar"
+  expect schedule(tab)[3] == "Wed 6:00 AM Switch"
 }
