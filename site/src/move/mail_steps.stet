@@ -35,7 +35,8 @@ pub fn MailStep.edits(self) -> List<MailEdit> {
   claim every record in @removed { result.has(@edit_of(record, false)) }
   claim every record in @added { result.has(@edit_of(record, true)) }
 
-  // In a panel that takes one at a time, an MX record is best changed once its destination is ready.
+  // In a panel that takes one at a time, an MX record is best changed once its destination is
+  // ready.
   lines = @removed.map(it => @edit_of(it, false)) + @added.map(it => @edit_of(it, true))
   Set.of(lines.sorted_by(it => (it.value.kind is :mx, copy it.name))).keys()
 }
