@@ -94,7 +94,7 @@ pub fn mail_edit_text(line: MailEdit, domain: Name) -> Text {
 }
 
 // What a change would mean, in a sentence. `mail_owners` have their mail delivered to its name.
-pub fn headline(change: Change, mail_owners: [Name]) -> Text {
+pub fn headline(change: Change, mail_owners: [Name], domain: Name) -> Text {
   is_lost = change.after is :nothing | :loops
   is_new = change.before is :nothing | :loops
   if change.topic is :address and not mail_owners.is_empty() {
@@ -105,7 +105,7 @@ pub fn headline(change: Change, mail_owners: [Name]) -> Text {
 
   if change.after is :loops { return "This name would be caught in a loop of aliases." }
   kind: ChangeKind = if is_lost { :lost } else if is_new { :added } else { :altered }
-  sentence = plain_headline(purpose_of(change), kind)
+  sentence = plain_headline(purpose_of(change, domain), kind)
   if change.name.is_wildcard() {
     "{sentence} The * stands for any name that isn't listed."
   } else {
@@ -114,13 +114,15 @@ pub fn headline(change: Change, mail_owners: [Name]) -> Text {
 }
 
 type ChangeKind = lost | added | altered
-type Purpose = address | mail | senders | signing | mail_policy | certificates | other
+type Purpose = address | mail_apps | mail | senders | signing | mail_policy | certificates | other
 
-fn purpose_of(change: Change) -> Purpose {
+fn purpose_of(change: Change, domain: Name) -> Purpose {
   if change.name.labels.has("_domainkey") { return :signing }
   if change.name.labels.has("_dmarc") { return :mail_policy }
+  is_for_apps = change.name != domain
+    and change.name.labels.last() is some("mail" | "autoconfig" | "autodiscover")
   match change.topic {
-    :address => :address
+    :address => if is_for_apps { :mail_apps } else { :address }
     :mail => :mail
     :sender_policy => :senders
     :other(:caa) => :certificates
@@ -129,21 +131,22 @@ fn purpose_of(change: Change) -> Purpose {
 }
 
 table plain_headline(purpose: Purpose, kind: ChangeKind) -> Str {
-  :address      | :lost    => "This name would stop leading anywhere."
-  :address      | :added   => "This name would start to lead somewhere."
-  :address      | :altered => "Visitors would be sent to a different server."
-  :mail         | :lost    => "Mail for this name would lose its destination."
-  :mail         | :added   => "Mail for this name would get a destination."
-  :mail         | :altered => "Mail for this name would be routed differently."
-  :senders      | :lost    => "Nothing would say who may send this name's mail, so it may be taken for spam."
-  :senders      | _        => "The list of servers that may send this name's mail would change."
-  :signing      | :lost    => "Mail that's signed with this DKIM key would fail its check."
-  :signing      | :altered => "This DKIM key would change, so mail that's signed with the old one would fail its check."
-  :mail_policy  | _        => "The DMARC policy for mail that fails its checks would change."
-  :certificates | _        => "The list of who may issue certificates would change."
-  _             | :lost    => "This answer would be gone."
-  _             | :added   => "This answer would be new."
-  _             | :altered => "This answer would change."
+  :address or :mail_apps | :lost    => "This name would stop leading anywhere."
+  :address or :mail_apps | :added   => "This name would start to lead somewhere."
+  :address               | :altered => "Visitors would be sent to a different server."
+  :mail_apps             | :altered => "Mail apps would be sent to a different server."
+  :mail                  | :lost    => "Mail for this name would lose its destination."
+  :mail                  | :added   => "Mail for this name would get a destination."
+  :mail                  | :altered => "Mail for this name would be routed differently."
+  :senders               | :lost    => "Nothing would say who may send this name's mail, so it may be taken for spam."
+  :senders               | _        => "The list of servers that may send this name's mail would change."
+  :signing               | :lost    => "Mail that's signed with this DKIM key would fail its check."
+  :signing               | :altered => "This DKIM key would change, so mail that's signed with the old one would fail its check."
+  :mail_policy           | _        => "The DMARC policy for mail that fails its checks would change."
+  :certificates          | _        => "The list of who may issue certificates would change."
+  _                      | :lost    => "This answer would be gone."
+  _                      | :added   => "This answer would be new."
+  _                      | :altered => "This answer would change."
 }
 
 // A length of time in full, as in "2 d 1 h" or "5 min".

@@ -70,7 +70,7 @@ view Headline(difference: Difference, change: Change) {
       "This changes so that the mail stays on its old servers."
     } else {
       if is_avoided { "Avoided: " }
-      {wording.headline(change, impact.mail_sent_to(difference.subject, zone))}
+      {wording.headline(change, impact.mail_sent_to(difference.subject, zone), zone.domain)}
     }
   </p>
 }

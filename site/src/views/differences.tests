@@ -1,4 +1,4 @@
-import test_tabs { css }
+import test_tabs { BrowserTab, css }
 import ./driver { in_card, open_example, open_move, open_step, settle_example }
 
 with test_tabs
@@ -144,4 +144,37 @@ test "a short mail name with a dot in it is flagged if the new list has dropped 
 test "webmail counts as Email" {
   tab = open_move("webmail A 192.0.2.1", "webmail A 192.0.2.2")
   expect tab.texts(css(".group h2")) == ["Email"]
+}
+
+// Each name's address changes.
+fn open_moving(names: [Text], domain: Str) -> BrowserTab {
+  open_move(
+    names.map(name => "{name} 3600 A 203.0.113.10").join(" | "),
+    names.map(name => "{name} 3600 A 198.51.100.7").join(" | "),
+    domain: domain,
+  )
+}
+
+test "the names that mail apps use say so, and the others still speak of visitors" {
+  apps: List<Text> = ["autoconfig", "autodiscover", "mail", "autoconfig.shop"]
+  tab = open_moving(apps + ["@", "webmail", "www.mail"], "acme.example")
+  for name in apps {
+    expect in_card(tab, "{name}.acme.example Address", ".headline")
+      == ["Mail apps would be sent to a different server."]
+  }
+
+  for name in ["acme.example", "webmail.acme.example", "www.mail.acme.example"] {
+    expect in_card(tab, "{name} Address", ".headline")
+      == ["Visitors would be sent to a different server."]
+  }
+}
+
+test "a domain that's called mail has visitors too" {
+  expect open_moving(["@"], "mail.example").texts(css(".headline"))
+    == ["Visitors would be sent to a different server."]
+}
+
+test "a mail app's name that comes or goes is worded as any other is" {
+  expect open_move("autoconfig A 192.0.2.1", "mail A 192.0.2.1").texts(css(".headline"))
+    == ["This name would stop leading anywhere.", "This name would start to lead somewhere."]
 }
