@@ -15,7 +15,8 @@ pub table Area | title: Str                    | hint: Str {
 
 const mail_labels: List<Text> = [
   "mail", "smtp", "imap", "pop", "pop3", "webmail", "autoconfig", "autodiscover", "mta-sts",
-  "_domainkey", "_dmarc", "_mta-sts", "_smtp", "_imaps", "_submission", "_autodiscover",
+  "_domainkey", "_dmarc", "_mta-sts", "_autodiscover",
+  "_imap", "_imaps", "_pop3", "_pop3s", "_smtp", "_smtps", "_submission", "_submissions",
 ]
 
 pub fn area_of(subject: Subject, review: Review) -> Area {

@@ -172,11 +172,21 @@ fn Given.finish(
     fixed.push(subject)
   }
 
-  email = restorations.map(it => it.subject).filter(subject => @is_email(subject))
-  repointed = naming.repoint(@old_zone, zone, own_name, copied: email)
+  repointed = naming.repoint(@old_zone, zone, own_name, services: @mail_services(zone))
   senders = mail.lost_senders(@old_zone, repointed)
   settled = policy.allowing(repointed, senders)
   Keeping { settled, restorations, remaining, own_name, senders, fixed, failed }
+}
+
+// The names under Email whose own SRV records the zone answers with.
+fn Given.mail_services(self, zone: Zone) -> Set<Name> {
+  topic = Topic.other(:srv)
+  names = zone.records.filter(it => it.value.kind is :srv).map(it => copy it.name)
+  Set.of(names.filter(name => {
+    zone.next_name(name, topic) is none
+      and outcome_of(zone, name, topic) is :found(_)
+      and @is_email(subject_for(name, topic, @old_zone, @new_zone))
+  }))
 }
 
 // Whether a difference that the mail doesn't strictly depend on is to be copied all the same.

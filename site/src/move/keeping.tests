@@ -202,9 +202,37 @@ test "a mail service's SRV record is repointed if it's copied, by the button or 
   expect review.listed().contains(expected)
   expect review.choose("_imaps._tcp", :other(:srv), :copied).listed().contains(expected)
   expect review.choose("@", :address, :intended).is_settled()
-  expect kept("{shared_name} | {services}", "@ A 192.0.2.2 | {services}")
-    .listed()
-    .contains(services)
+}
+
+test "so is one that's the same in both lists, which leaves nothing to decide" {
+  service = each("imap", "imaps", "pop3", "pop3s", "smtp", "smtps", "submission", "submissions")
+  (own, other) = ("_{service}._tcp SRV 0 0 1 @", "_{service}._tcp SRV 1 0 1 far.example.")
+  lines = "{own} | {other} | _xmpp._tcp SRV 0 0 1 @"
+  review = kept("{shared_name} | {lines}", "@ A 192.0.2.2 | {lines}")
+  expect review.listed()
+    .contains("_{service}._tcp SRV 0 0 1 mail | {other} | _xmpp._tcp SRV 0 0 1 @")
+  expect review.statuses().has(("_{service}._tcp", :kept))
+  expect review.choose("@", :address, :intended).is_settled()
+  expect review.pressed().listed().contains(lines)
+}
+
+test "so is a new one, which still has to be decided, with the button on or off" {
+  review = kept(shared_name, "@ A 192.0.2.2 | @ MX 10 @ | _imaps._tcp SRV 0 0 993 @")
+    .choose("@", :address, :intended)
+  expect review.statuses().has(("_imaps._tcp", :open)) and not review.is_settled()
+  decided = review.choose("_imaps._tcp", :other(:srv), :intended)
+  expect decided.listed().contains("_imaps._tcp SRV 0 0 993 mail")
+  expect decided.is_settled() and decided.pressed().is_settled()
+}
+
+test "it's left alone if the mail has no name of its own, or if nobody is given it" {
+  (address, lines) = each(
+    ("192.0.2.1", "_imaps._tcp SRV 0 0 993 @"),
+    ("192.0.2.2", "_tcp NS ns.example. | _imaps._tcp SRV 0 0 993 @"),
+    ("192.0.2.2", "_imaps._tcp CNAME far.example. | _imaps._tcp SRV 0 0 993 @"),
+  )
+  review = kept("{shared_name} | {lines}", "@ A {address} | {lines}")
+  expect review.listed().contains("_imaps._tcp SRV 0 0 993 @")
 }
 
 // A copy only fails for a delegation, a destination that led nowhere, or a CNAME beside an ALIAS.

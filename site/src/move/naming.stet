@@ -3,7 +3,6 @@ import ../dns/answer { follow, mx_values, outcome_of }
 import ../dns/name { Name }
 import ../dns/record { Record, Value }
 import ../dns/zone { Zone }
-import ./copying { Subject }
 import ./keeping
 
 // Returns none unless the domain is a destination, and has other addresses in `moved`.
@@ -34,14 +33,14 @@ pub fn has_old_addresses(name: Name, zone: Zone, old_zone: Zone) -> Bool {
 }
 
 // Points the old list's MX records at the mail's own name, wherever they point at the domain. So it
-// does the SRV records of the subjects in `copied`.
-pub fn repoint(old_zone: Zone, zone: Zone, own_name: Name?, copied: [Subject] = []) -> Zone {
+// does the SRV records of the names in `services`.
+pub fn repoint(old_zone: Zone, zone: Zone, own_name: Name?, services: Set<Name> = Set()) -> Zone {
   target = own_name else return zone
   Zone(zone.domain, zone.records.map(record => {
     if record.value.target != zone.domain { return record }
     is_due = match record.value.kind {
       :mx => mx_values(old_zone, record.name).has(record.value)
-      :srv => copied.any(subject => subject.name == record.name and subject.covers(record))
+      :srv => services.has(record.name)
       else => false
     }
 

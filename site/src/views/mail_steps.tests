@@ -2,8 +2,8 @@
 import test_tabs { BrowserTab, css, wait }
 import ./driver {
   intend_all, keep_mail, new_host, old_host, open_example, open_kept, open_move, open_step,
-  outsourced_mail, panel_mail, restart_at_nine, schedule, set_time, shared_mail, start_at_nine,
-  warnings_about,
+  outsourced_mail, panel_mail, restart_at_nine, schedule, set_time, settled_list, shared_mail,
+  start_at_nine, warnings_about,
 }
 
 with test_tabs
@@ -204,4 +204,40 @@ test "so does a second step that wasn't asked for, but not one that an early swi
   restart_at_nine(tab)
   tab.click("Choose the time for me")
   expect tab.texts(css(".held-back b")) == ["Change the MX records at the old host:"]
+}
+
+const with_services = "@ 3600 MX 0 @ | mail 3600 A 203.0.113.10 | _imaps._tcp 3600 SRV 0 0 993 @"
+  + " | _pop3s._tcp 3600 SRV 0 0 995 @ | _sip._tcp 3600 SRV 0 0 5060 @"
+
+fn services(tab: BrowserTab) -> List<Text> { settled_list(tab).filter(it => it.contains(" SRV ")) }
+
+test "a mail service that's the same in both lists is repointed, and changes at the switch" {
+  tab = open_kept_plan(with_services, with_services)
+  expect schedule(tab)[..4] == first_steps + ["Mon 10:00 AM Switch"]
+  expect items(tab, 1) == ["Remove @ MX 0 acme.example.", "Add @ MX 0 mail.acme.example."]
+  expect items(tab, 2) == [
+    "@ A, from 3600 to 300",
+    "@ MX, from 3600 to 300",
+    "_imaps._tcp SRV, from 3600 to 300",
+    "_pop3s._tcp SRV, from 3600 to 300",
+  ]
+  expect services(tab) == [
+    "_imaps._tcp SRV 0 0 993 mail.acme.example.",
+    "_pop3s._tcp SRV 0 0 995 mail.acme.example.",
+    "_sip._tcp SRV 0 0 5060 acme.example.",
+  ]
+
+  open_step(tab, "Differences")
+  for name in ["_imaps", "_pop3s"] {
+    card = "section[aria-label='Email'] [aria-label='{name}._tcp.acme.example SRV']"
+    expect tab.texts(css("{card} .verdict")) == ["Mail kept"]
+  }
+
+  expect not tab.has_text(css("main"), "_sip")
+  tab.click(keep_mail)
+  expect services(tab) == [
+    "_imaps._tcp SRV 0 0 993 acme.example.",
+    "_pop3s._tcp SRV 0 0 995 acme.example.",
+    "_sip._tcp SRV 0 0 5060 acme.example.",
+  ]
 }
