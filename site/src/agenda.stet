@@ -19,8 +19,7 @@ pub type Phase = prepare | switch | check | retire
 pub data Entry { at: Int, phase: Phase, title: Text, detail: Text, items: List<Text> = [] }
 
 pub fn entries(plan: Plan, review: Review) -> List<Entry> {
-  // Above each step that switches something off, there's a check that's due one margin sooner, or
-  // else the last check.
+  // Above each step that switches something off, there's its own check, or else the last check.
   claim every index, step in result {
     if step.phase is :retire {
       due = check_time(plan, step.at)
@@ -76,7 +75,7 @@ pub fn entries(plan: Plan, review: Review) -> List<Entry> {
 }
 
 spec fn check_time(plan: Plan, due: Int) -> Int {
-  if due < plan.complete { due - plan.margin } else { plan.complete }
+  if due < plan.complete { plan.check_before(due) } else { plan.complete }
 }
 
 spec fn Entry.lowers(self, record: Record, plan: Plan) -> Bool {
@@ -131,7 +130,7 @@ pub spec fn Entry.closes_dns(self, plan: Plan) -> Bool {
 
 spec fn Entry.checks_names_of(self, retirement: Retirement, plan: Plan) -> Bool {
   @phase is :check
-    and @at == retirement.at - plan.margin
+    and @at == plan.check_before(retirement.at)
     and every record in retirement.usage.records { @items.has(record.name.text()) }
 }
 
@@ -283,22 +282,8 @@ fn checks_for(shutdowns: [Entry], plan: Plan, review: Review) -> List<Entry> {
     }
   }
 
-  var checks: List<Entry> = [last_check(plan, review)]
-  for step in shutdowns {
-    invariant every check in checks {
-      every retirement in plan.retirements {
-        if retirement.at < plan.complete and check.at == retirement.at - plan.margin {
-          check.checks_names_of(retirement, plan)
-        }
-      }
-    }
-
-    if step.at < plan.complete and not checks.any(check => check.at == step.at - plan.margin) {
-      checks.push(early_check(plan, step.at))
-    }
-  }
-
-  checks
+  early = Set.of(shutdowns.map(step => step.at)).keys().filter(time => time < plan.complete)
+  [last_check(plan, review)] + early.map(time => early_check(plan, time))
 }
 
 fn last_check(plan: Plan, review: Review) -> Entry {
@@ -316,7 +301,7 @@ fn last_check(plan: Plan, review: Review) -> Entry {
 
 // The check for all that's switched off at `due`. Other old answers may still be remembered then.
 fn early_check(plan: Plan, due: Int) -> Entry {
-  claim result.phase is :check and result.at == due - plan.margin
+  claim result.phase is :check and result.at == plan.check_before(due)
   claim every retirement in plan.retirements {
     if retirement.at == due { result.checks_names_of(retirement, plan) }
   }
@@ -340,7 +325,7 @@ fn early_check(plan: Plan, due: Int) -> Entry {
   items = Set.of(names).keys()
   prove every name in names { items.has(name) }
   Entry {
-    at: due - plan.margin,
+    at: plan.check_before(due),
     phase: :check,
     title: "Check before switching off",
     detail: "You're about to switch off {going.join(", ")}. The answers that led there have expired, so"

@@ -3,7 +3,7 @@ import ./dns/name { Name }
 import ./dns/record { Topic }
 import ./dns/zone { Zone }
 import ./helpers { Data, Lifetime, Line, Place, accept_all, domain, generated_zone, named, zone_of }
-import ./timetables { Timetable, day, hour, usual }
+import ./timetables { Timetable, day, hour, usual, working }
 import ./move/plan { Settings }
 import ./move/timing { Handover }
 import ./timeline
@@ -189,6 +189,59 @@ test "a step that's due at the very minute of the last check follows it, and has
     "Day 1 11:00 Check that everything works",
     "Day 1 11:00 Retire 203.0.113.10",
   ]
+}
+
+// Day 1 is a Thursday. The new IPv6 address keeps the last check a day behind the switch.
+fn in_working_hours(switch: Int, margin: Int, old_lines: Str = old_site) -> List<Entry> {
+  settings = Settings { ..usual, handover: :same_servers, switch, margin, hours: working(0) }
+  from_the_switch(old_lines, with_ipv6, settings)
+}
+
+test "a step whose own check is put off still comes a margin after it" {
+  expect schedule(in_working_hours(20 * hour, hour)) == [
+    "Day 1 20:00 Switch",
+    "Day 2 09:00 Check before switching off",
+    "Day 2 10:00 Retire 203.0.113.10",
+    "Day 5 09:00 Check that everything works",
+  ]
+}
+
+test "so it does if it was itself due in working hours" {
+  expect schedule(in_working_hours(day + 8 * hour, hour))[1..3]
+    == ["Day 2 09:00 Check before switching off", "Day 2 10:00 Retire 203.0.113.10"]
+}
+
+test "a check that's in working hours isn't put off with its step" {
+  expect schedule(in_working_hours(16 * hour, hour)) == [
+    "Day 1 16:00 Switch",
+    "Day 1 16:05 Check before switching off",
+    "Day 2 09:00 Retire 203.0.113.10",
+    "Day 2 16:00 Check that everything works",
+  ]
+}
+
+test "a step follows the last check, if that's sooner than a margin after its own" {
+  soa = "@ 1d SOA a b 1 1 1 1 {13 * hour + 1800}"
+  expect schedule(in_working_hours(20 * hour, hour, "{soa} | {old_site}")) == [
+    "Day 1 20:00 Switch",
+    "Day 2 09:30 Check that everything works",
+    "Day 2 09:30 Retire 203.0.113.10",
+  ]
+}
+
+test "servers that are put off to one minute share the later of their checks" {
+  steps = in_working_hours(16 * hour, hour, "{old_site} | shop {7 * hour + 1800} A 203.0.113.25")
+  expect schedule(steps)[1..3]
+    == ["Day 1 16:30 Check before switching off", "Day 2 09:00 Retire 2 old servers"]
+  expect steps[1].items == ["example.com", "shop.example.com"] and steps.size == 4
+}
+
+test "a check that's due at the start stays there, unless the suggested switch is put off" {
+  evening = Settings { ..usual, start: 20 * hour, handover: :same_servers, hours: working(0) }
+  expect schedule(from_the_switch(old_site, old_site, Settings { ..evening, switch: 0 }))
+    == ["Day 1 20:00 Switch", "Day 1 20:00 Check that everything works"]
+  expect schedule(from_the_switch(old_site, old_site, evening))
+    == ["Day 2 09:00 Switch", "Day 2 09:00 Check that everything works"]
 }
 
 fn closing_step(old_lines: Str, new_lines: Str) -> Entry {

@@ -9,7 +9,7 @@ import ./mail_moves { MailMove, deliveries, mail_owners, servers_at }
 import ./move/listing
 import ./move/plan { Settings }
 import ./move/review { Review }
-import ./timetables { Timetable, day, usual }
+import ./timetables { Timetable, day, usual, working }
 
 // What a host serves, from one time up to another.
 data Era { records: List<Record>, from: Int, until: Int = Int.max_value() / 2 }
@@ -163,10 +163,16 @@ fn Rehearsal.expect_all_clear(self) {
 test "if each step is taken when it's suggested, every sender reaches the old servers throughout" (
   moves: [MailMove; 4],
   is_staying: Bool,
+  hours_ahead: i8?,
 ) {
   for move in moves {
     review = move.review()
-    settings = Settings { ..usual, handover: if is_staying { :same_servers } else { :both_hosts } }
+    settings = Settings {
+      ..usual,
+      handover: if is_staying { :same_servers } else { :both_hosts },
+      hours: hours_ahead.map(ahead => working(ahead)) else :anytime,
+    }
+
     rehearsal = rehearse(review, settings) else continue
     if rehearsal.is_warned {
       before = review.old_zone.records

@@ -1,5 +1,6 @@
 // The settings that the tests of a plan's steps share.
 import ./dns/record { Ttl }
+import ./move/hours { Hours, LocalClock }
 import ./move/plan { Settings }
 import ./move/timing { Handover }
 
@@ -23,7 +24,13 @@ pub table Margin | seconds: Ttl {
   long           | 604_800
 }
 
-pub data Timetable { handover: Handover, switch_hours: u8?, margin: Margin }
+// Day 1 is a Thursday in UTC, so with these offsets the start can be at any hour of the week.
+pub fn working(hours_ahead: Int) -> Hours {
+  :working(LocalClock { last_offset: hours_ahead * hour })
+}
+
+// With no `hours_ahead`, steps are taken at any hour.
+pub data Timetable { handover: Handover, switch_hours: u8?, margin: Margin, hours_ahead: i8? }
 
 pub fn Timetable.settings(self) -> Settings {
   Settings {
@@ -31,5 +38,6 @@ pub fn Timetable.settings(self) -> Settings {
     handover: @handover,
     switch: @switch_hours.map(hours => Int(hours) * hour),
     margin: @margin.seconds,
+    hours: @hours_ahead.map(ahead => working(ahead)) else :anytime,
   }
 }

@@ -19,6 +19,8 @@ import ./timing { whole_minute }
 // alias can be one of those without being removed.
 pub data MailStep {
   at: Int,
+  // When it would be, if working hours didn't put it off.
+  due: Int,
   is_second: Bool,
   removed: List<Record>,
   added: List<Record>,
@@ -98,6 +100,7 @@ pub fn schedule(review: Review, settings: Settings) -> List<MailStep>? {
   var steps: List<MailStep> = [
     MailStep {
       at: settings.start,
+      due: settings.start,
       is_second: false,
       removed,
       added: missing_from(old_zone, after_first),
@@ -108,8 +111,10 @@ pub fn schedule(review: Review, settings: Settings) -> List<MailStep>? {
 
   if awaited is some(change) {
     outdated = missing_from(repointed, prepared)
+    due = whole_minute(settings.start + plan.lifetime_of_old_answer(change, old_zone))
     steps.push(MailStep {
-      at: whole_minute(settings.start + plan.lifetime_of_old_answer(change, old_zone)),
+      at: settings.hours.soonest(due, settings.start),
+      due,
       is_second: true,
       removed: outdated,
       added: missing_from(prepared, repointed),

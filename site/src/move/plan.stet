@@ -4,6 +4,7 @@ import ../dns/name { Name }
 import ../dns/record { Record, Ttl }
 import ../dns/zone { Zone, is_hosts_own }
 import ./changes { Change }
+import ./hours { Hours }
 import ./mail_steps { MailStep }
 import ./review { Review }
 import ./retiring { Past, Retirement, Usage, is_complete, is_sound, records_naming }
@@ -33,6 +34,7 @@ pub data Settings {
   is_signed: Bool,
   // The switch that was suggested at the start. None is suggested sooner than that.
   remembered_switch: Due = 0,
+  hours: Hours = :anytime,
 }
 
 pub data Plan {
@@ -45,9 +47,12 @@ pub data Plan {
   mail_steps: List<MailStep>,
   // When the records that those replace have all expired. It's none if they can't be made.
   mail_ready: Int?,
-  // The switch that the groundwork allows for, whichever was chosen or is remembered.
+  // The switch that the groundwork and the hours allow for, whichever was chosen or is remembered.
   soonest_switch: Due,
-  // When the outdated records, and those that led to a server that's going, have all expired.
+  // Whether the switch is the suggested one, and would be sooner but for working hours.
+  is_switch_put_off: Bool,
+  // The time of the last check. The outdated records, and those that led to a server that's going,
+  // have all expired by then.
   complete: Int,
   retirements: List<Retirement>,
   // The old servers that have to stay on, with the records that still need them.
@@ -210,8 +215,13 @@ pub fn make(review: Review, settings: Settings) -> Plan? {
   steps = scheduled else []
   affected = outdated + leaving.flat_map(usage => copy usage.records)
   past = prepare(review.old_zone, affected, steps, settings)
-  closing = whole_minute(past.timing.name_servers_forgotten() + settings.margin)
-  retirements = leaving.map(usage => past.retire(usage, settings.margin))
+  (timing, margin) = (past.timing, settings.margin)
+  due = leaving.map(usage => past.retire(usage, margin))
+  expired = max(completion(outdated, due, past), absence_forgotten(review, steps, past))
+  complete = timing.step_time(whole_minute(expired))
+  closing = timing.shutdown_time(closing_due(timing, margin), margin, complete)
+  retirements =
+    due.map(it => Retirement { ..it, at: timing.shutdown_time(it.due, margin, complete) })
 
   // Without this step, the claims take a long search.
   prove every retirement in retirements { is_complete(retirement.usage, review.old_zone) }
@@ -222,18 +232,30 @@ pub fn make(review: Review, settings: Settings) -> Plan? {
     mail_steps: steps.filter(step => step.at <= past.timing.switch),
     mail_ready: if scheduled is none { none } else { mail_ready(steps, past.zone, settings) },
     soonest_switch: soonest_switch(past.lowered, steps, past.zone, settings),
-    complete: whole_minute(
-      max(completion(outdated, retirements, past), absence_forgotten(review, steps, past))
-    ),
+    is_switch_put_off: settings.switch is none
+      and timing.switch > switch_at_any_hour(past, steps, settings),
+    complete,
     retirements,
     survivors: usages
       .filter(usage => not (stays and usage.is_only_name_server(domain)))
       .map(usage => Usage { ..usage, records: still_needed(usage, review, settings) })
       .filter(usage => not usage.records.is_empty()),
     dns_closes: if stays { none } else { closing },
-    margin: settings.margin,
+    margin,
     past,
   }
+}
+
+fn closing_due(timing: Timing, margin: Ttl) -> Int {
+  whole_minute(timing.name_servers_forgotten() + margin)
+}
+
+// All that's switched off at this time, before the last check, shares one check. That's due a
+// margin before the last of them was.
+pub fn Plan.check_before(self, time: Int) -> Int {
+  var dues = @retirements.filter(it => it.at == time).map(it => it.due)
+  if @dns_closes == time { dues.push(closing_due(@past.timing, @margin)) }
+  @past.timing.step_time((dues.max() else panic("something is switched off then")) - @margin)
 }
 
 // Whether the kept mail can go astray, because a sender may remember a record that had to go first.
@@ -358,7 +380,8 @@ fn prepare(zone: Zone, affected: [Record], steps: [MailStep], settings: Settings
     }
   }
 
-  suggested = max(soonest_switch(lowered, steps, zone, settings), settings.remembered_switch)
+  soonest = soonest_switch(lowered, steps, zone, settings)
+  suggested = settings.hours.next(max(soonest, settings.remembered_switch))
   timing = Timing {
     start: settings.start,
     switch: max(settings.start, settings.switch else suggested),
@@ -366,6 +389,7 @@ fn prepare(zone: Zone, affected: [Record], steps: [MailStep], settings: Settings
     short_ttl: settings.short_ttl,
     registry_ttl: settings.registry_ttl,
     name_server_ttl: name_server_ttl(zone),
+    hours: settings.hours,
   }
 
   Past { zone, timing, lowered, removed }
@@ -389,7 +413,14 @@ fn to_lower(zone: Zone, affected: [Record], removed: [Record], short_ttl: Ttl) -
 
 fn soonest_switch(lowered: [Record], steps: [MailStep], zone: Zone, settings: Settings) -> Due {
   ready = max(ready_time(lowered, zone, settings), ds_forgotten(settings) else 0)
-  max(ready, mail_ready(steps, zone, settings))
+  settings.hours.next(max(ready, mail_ready(steps, zone, settings)))
+}
+
+fn switch_at_any_hour(past: Past, steps: [MailStep], settings: Settings) -> Due {
+  on_time = steps.map(step => MailStep { ..step, at: step.due })
+  soonest =
+    soonest_switch(past.lowered, on_time, past.zone, Settings { ..settings, hours: :anytime })
+  max(soonest, settings.remembered_switch)
 }
 
 fn mail_ready(steps: [MailStep], zone: Zone, settings: Settings) -> Int {

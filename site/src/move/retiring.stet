@@ -13,8 +13,9 @@ pub fn Usage.is_only_name_server(self, domain: Name) -> Bool {
   @records.all(record => is_hosts_own(record, domain))
 }
 
-// `forgotten` is when the last answer that leads to the server expires, and `at` adds the margin.
-pub data Retirement { usage: Usage, forgotten: Int, at: Int }
+// `forgotten` is when the last answer that leads to the server expires, and `due` adds the margin.
+// Its step is `at` that time, unless working hours put it off.
+pub data Retirement { usage: Usage, forgotten: Int, due: Int, at: Int }
 
 // Every server that the zone sends people to, with all the records that lead there.
 pub fn usages(zone: Zone) -> List<Usage> {
@@ -91,17 +92,17 @@ pub fn Past.forgotten(self, record: Record) -> Int {
   }
 }
 
-// The server goes in the first minute after its last record is forgotten and the margin has passed.
+// The server is due to go in the first minute after its last record is forgotten and the margin has passed.
 pub spec fn Past.is_prompt(self, retirement: Retirement, margin: Int) -> Bool {
   forgotten = retirement.forgotten
-  @timing.switch <= forgotten <= retirement.at - margin < forgotten + 60
+  @timing.switch <= forgotten <= retirement.due - margin < forgotten + 60
     and (forgotten == @timing.last_old_answer()
       or any record in retirement.usage.records { not @is_forgotten_by(record, forgotten - 1) })
 }
 
 pub fn Past.retire(self, usage: Usage, margin: Ttl) -> Retirement {
-  claim result.usage == usage and result.at % 60 == 0
-  claim every record in usage.records { @is_forgotten_by(record, result.at - margin) }
+  claim result.usage == usage and result.due % 60 == 0
+  claim every record in usage.records { @is_forgotten_by(record, result.due - margin) }
   claim every record in usage.records {
     every time: Int {
       if time >= result.forgotten { @is_forgotten_by(record, time) }
@@ -113,5 +114,6 @@ pub fn Past.retire(self, usage: Usage, margin: Ttl) -> Retirement {
   var forgotten = @timing.last_old_answer()
   for record in usage.records { forgotten = max(forgotten, @forgotten(record)) }
 
-  Retirement { usage, forgotten, at: whole_minute(forgotten + margin) }
+  due = whole_minute(forgotten + margin)
+  Retirement { usage, forgotten, due, at: due }
 }

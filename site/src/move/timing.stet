@@ -1,5 +1,6 @@
 // How long an old answer can linger. Times are in seconds since 1970.
 import ../dns/record { Ttl }
+import ./hours { Hours }
 
 // How the new answers take over from the old.
 pub type Handover =
@@ -19,6 +20,7 @@ pub data Timing {
   short_ttl: Ttl,
   registry_ttl: Ttl,
   name_server_ttl: Ttl,
+  hours: Hours,
 } where 0 <= start <= switch <= 1 << 40
 
 // When the last resolver stops asking the old name servers. If those can't be edited, one that was
@@ -63,6 +65,16 @@ pub fn Timing.forgotten(self, ttl: Ttl, is_lowered: Bool) -> Int {
 
   if not is_lowered { return @last_old_answer() + ttl }
   max(@start + ttl, @last_old_answer() + min(ttl, @short_ttl))
+}
+
+// When a step is taken, if it's due at this time and needs no check of its own.
+pub fn Timing.step_time(self, due: Int) -> Int { @hours.soonest(due, @start) }
+
+// When something is switched off, if it's due to be at this time. Its own check is due a margin
+// sooner, and if that's put off, the margin still has to pass. After the last check it needs none.
+pub fn Timing.shutdown_time(self, due: Int, margin: Ttl, last_check: Int) -> Int {
+  after_own_check = @step_time(whole_minute(@step_time(due - margin) + margin))
+  max(@step_time(due), min(after_own_check, last_check))
 }
 
 pub fn moment_of(seconds: Int) -> Moment {
