@@ -27,6 +27,7 @@ pub data Schedule {
   short_ttl: Ttl = 300,
   registry_ttl: Ttl = 172_800,
   margin: Ttl = 3600,
+  is_in_working_hours: Bool = false,
 }
 
 pub data Job {

@@ -1,13 +1,16 @@
 // The page's state: the saved job, and all that follows from it.
+import locale
 import storage
 import ./dns/name
 import ./dns/zone { Zone }
 import ./job { Job, Schedule, Side }
 import ./move/copying { Subject }
 import ./move/groundwork { Groundwork }
+import ./move/hours
 import ./move/listing
 import ./move/plan { Due, Plan }
 import ./move/review { Choice, Review }
+import ./move/timing { moment_of }
 import ./reading/reader { Reading }
 import ./reading/values { Style }
 
@@ -49,7 +52,7 @@ pub live moving_plan = if @later_switch is some(time) {
 }
 
 fn plan_with(chosen: Schedule, remembered_switch: Due) -> Plan? {
-  plan.make(@comparison, plan.Settings {
+  var settings = plan.Settings {
     start: try chosen.start,
     switch: chosen.switch,
     handover: @handover,
@@ -58,7 +61,19 @@ fn plan_with(chosen: Schedule, remembered_switch: Due) -> Plan? {
     margin: chosen.margin,
     is_signed: @old_reading.is_signed,
     remembered_switch,
-  })
+  }
+
+  if chosen.is_in_working_hours {
+    until = plan.horizon(@old_zone, settings)
+    settings.hours = :working(hours.read_clock(settings.start, until, minutes_ahead))
+  }
+
+  plan.make(@comparison, settings)
+}
+
+// How far this device's clock is ahead of UTC.
+fn minutes_ahead(time: Int) -> Int {
+  (locale.utc_offset(moment_of(time)) else 0s).ms().floor_div(60_000)
 }
 
 pub fn reading(side: Side) -> Reading {

@@ -47,6 +47,7 @@ fn expect_put_off(review: Review, timetable: Timetable, hours_ahead: Int) {
     }
 
     expect is_as_set or office.is_open(step.at)
+    expect step.at <= plan.horizon(review.old_zone, settings)
   }
 
   switch = time_of(steps, "Switch") else panic("there's always one")

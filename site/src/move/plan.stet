@@ -246,6 +246,16 @@ pub fn make(review: Review, settings: Settings) -> Plan? {
   }
 }
 
+// No step comes later than this, so the device's clock needn't be read any further. Four steps in a
+// row can be put off, each by less than a week.
+pub fn horizon(old_zone: Zone, settings: Settings) -> Int {
+  longest = max(unknown_ttl, old_zone.records.map(record => record.ttl).max() else 0)
+  before_switch = 2 * longest + settings.registry_ttl
+  after_switch = settings.registry_ttl + 2 * longest + settings.margin
+  latest_set = max(max(settings.start, settings.switch else 0), settings.remembered_switch)
+  latest_set + before_switch + after_switch + 28 * 86_400
+}
+
 fn closing_due(timing: Timing, margin: Ttl) -> Int {
   whole_minute(timing.name_servers_forgotten() + margin)
 }

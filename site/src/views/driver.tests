@@ -31,6 +31,7 @@ pub fn in_card(tab: BrowserTab, title: Str, part: Str) -> List<Text> {
   tab.texts(css("article[aria-label='{title}'] {part}"))
 }
 
+pub const working_hours = "Only in working hours"
 pub const keep_mail = "Keep the mail where it is"
 
 // Decides the example as its technician would: the sites move, and the mail stays where it is.

@@ -44,6 +44,15 @@ pub view PlanSettings(shown: Plan) {
       on.pick={session.set_schedule(Schedule { ..@chosen, switch: value })}
     />
     <SwitchHint shown={shown}/>
+    <label>
+      <input
+        type="checkbox"
+        checked={@chosen.is_in_working_hours}
+        on.change={session.set_schedule(Schedule { ..@chosen, is_in_working_hours: checked })}
+      />
+      "Only in working hours"
+    </label>
+    <small class="muted">"Monday to Friday, 09:00 to 17:00, by this device's clock."</small>
     if @timing.handover is not :new_host_only {
       <Lengths
         label="Lower TTLs to"
@@ -87,6 +96,8 @@ view SwitchHint(shown: Plan) {
       <button class="link" on.click={session.set_schedule(Schedule { ..@chosen, switch: none })}>
         "Choose the time for me"
       </button>
+    } else if shown.is_switch_put_off {
+      "That's as soon as working hours allow."
     } else if shown.soonest_switch < shown.past.timing.switch {
       "That's what was suggested at the start. To switch sooner, enter the time."
     } else if shown.ds_forgotten == shown.past.timing.switch {
