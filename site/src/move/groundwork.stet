@@ -17,6 +17,8 @@ pub data Groundwork {
   mail: List<MailEdit> = [],
   // The switch that this allows for. A move that was saved by an older page has none.
   switch: Due? = none,
+  // When all that the mail steps replace has expired, if the second was put off to working hours.
+  late_mail_ready: Due? = none,
 }
 
 pub Groundwork is Json
@@ -39,7 +41,15 @@ pub fn of(plan: Plan) -> Groundwork {
     ds_of: if plan.ds_forgotten is none { none } else { plan.past.zone.domain },
     mail: plan.mail_steps.flat_map(step => step.edits()),
     switch: plan.soonest_switch,
+    late_mail_ready: if plan.mail_steps.any(it => it.at > it.due) { plan.mail_ready } else { none },
   }
+}
+
+// A second mail step that was put off is no use to a plan that counts on its being taken sooner.
+pub fn Groundwork.in_time_for(self, plan: Plan) -> Groundwork {
+  ready = @late_mail_ready else return self
+  if plan.risks_mail() or ready <= plan.past.timing.switch { return self }
+  Groundwork { ..self, mail: @mail.filter(it => not it.is_second) }
 }
 
 // Whether someone who did this groundwork has left the record's TTL at `ttl` or less.
@@ -67,10 +77,12 @@ pub fn Groundwork.beyond(self, asked: Groundwork) -> Groundwork {
 
 // A plan isn't held back just if all that it counts on was done by someone who did what was asked.
 pub proof fn nothing_is_asked_too_late(plan: Plan, asked: Groundwork) {
-  claim of(plan).beyond(asked).is_empty()
+  spec is_hurried =
+    asked.late_mail_ready is some(ready) and plan.past.timing.switch < ready and not plan.risks_mail()
+  claim of(plan).beyond(asked.in_time_for(plan)).is_empty()
     == ((plan.ds_forgotten is none or asked.ds_of == plan.past.zone.domain)
       and (every step in plan.mail_steps {
-        every line in step.edits() { asked.mail.has(line) }
+        every line in step.edits() { asked.mail.has(line) and not (line.is_second and is_hurried) }
       })
       and every record in plan.past.lowered { asked.lowers(record, plan.past.timing.short_ttl) })
 }

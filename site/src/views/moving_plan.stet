@@ -65,7 +65,7 @@ view Ready(shown: Plan) {
   live entries = agenda.entries(shown, session.comparison)
   live length = (@entries.last()?.at else shown.complete) - shown.past.timing.start
   live needed = groundwork.of(shown)
-  live overdue = @needed.beyond(session.current.asked else @needed)
+  live overdue = @needed.beyond(session.current.asked?.in_time_for(shown) else @needed)
 
   task remember {
     restart on @needed, session.current.asked

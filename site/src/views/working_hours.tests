@@ -186,3 +186,21 @@ test "the second mail step is put off, and the switch waits for what it replaces
   set_time(tab, "Switch", "2027-03-06T12:00")
   expect schedule(tab)[3] == "Sat 12:00 PM Switch" and tab.has_text(css("main"), "astray")
 }
+
+test "after the start, no plan counts on that step being taken sooner than it was asked for" {
+  has_started = each(false, true)
+  tab = open_with_second_mail_step()
+  if has_started { wait(120h) }
+  tab.click(working_hours)
+  expect from_the_switch(tab)[0]
+    == if has_started { "Mon 9:05 AM Switch" } else { "Fri 6:05 PM Switch" }
+
+  set_time(tab, "Switch", "2027-03-06T12:00")
+  if has_started {
+    expect tab.texts(css(".held-back b")) == ["{second_mail_step}:"] and schedule(tab) == []
+    tab.click(working_hours)
+    expect schedule(tab)[3] == "Sat 12:00 PM Switch" and tab.has_text(css("main"), "astray")
+  } else {
+    expect schedule(tab)[3..5] == ["Fri 6:00 PM {second_mail_step}", "Sat 12:00 PM Switch"]
+  }
+}
