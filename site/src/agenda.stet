@@ -22,9 +22,8 @@ pub fn entries(plan: Plan, review: Review) -> List<Entry> {
   // Above each step that switches something off, there's its own check, or else the last check.
   claim every index, step in result {
     if step.phase is :retire {
-      due = check_time(plan, step.at)
       any earlier in 0..index {
-        result[earlier].phase is :check and result[earlier].at == due
+        result[earlier].phase is :check and plan.is_check_for(result[earlier].at, step.at)
       }
     }
   }
@@ -32,6 +31,8 @@ pub fn entries(plan: Plan, review: Review) -> List<Entry> {
   claim every later in 0..result.size {
     every earlier in 0..later { not result[later].is_before(result[earlier]) }
   }
+
+  claim every step in result { step.phase is :switch or plan.past.timing.allows(step.at) }
 
   // The plan's times take it that these TTLs are lowered, and the switch is made, just when it
   // says.
@@ -72,10 +73,6 @@ pub fn entries(plan: Plan, review: Review) -> List<Entry> {
 
   all.sort_with((a, b) => a.is_before(b))
   all
-}
-
-spec fn check_time(plan: Plan, due: Int) -> Int {
-  if due < plan.complete { plan.check_before(due) } else { plan.complete }
 }
 
 spec fn Entry.lowers(self, record: Record, plan: Plan) -> Bool {
@@ -130,7 +127,7 @@ pub spec fn Entry.closes_dns(self, plan: Plan) -> Bool {
 
 spec fn Entry.checks_names_of(self, retirement: Retirement, plan: Plan) -> Bool {
   @phase is :check
-    and @at == plan.check_before(retirement.at)
+    and plan.is_check_for(@at, retirement.at)
     and every record in retirement.usage.records { @items.has(record.name.text()) }
 }
 
@@ -140,6 +137,10 @@ fn Entry.is_before(self, other: Entry) -> Bool {
 
 fn preparations(plan: Plan) -> List<Entry> {
   claim every entry in result { entry.phase is :prepare }
+  claim every entry in result {
+    entry.at == plan.past.timing.start or any due in plan.mail_steps { due.at == entry.at }
+  }
+
   claim every record in plan.past.lowered {
     any step in result { step.lowers(record, plan) }
   }
@@ -271,9 +272,10 @@ fn dropped_mail_names(review: Review) -> Text {
 
 // Steps that come before the last check get one of their own, which those at the same minute share.
 fn checks_for(shutdowns: [Entry], plan: Plan, review: Review) -> List<Entry> {
-  claim every check in result { check.phase is :check }
+  proved require every step in shutdowns { plan.shuts_down_at(step.at) }
+  claim every check in result { check.phase is :check and plan.past.timing.allows(check.at) }
   claim every step in shutdowns {
-    any check in result { check.at == check_time(plan, step.at) }
+    any check in result { check.at <= step.at and plan.is_check_for(check.at, step.at) }
   }
 
   claim every retirement in plan.retirements {
@@ -282,8 +284,25 @@ fn checks_for(shutdowns: [Entry], plan: Plan, review: Review) -> List<Entry> {
     }
   }
 
-  early = Set.of(shutdowns.map(step => step.at)).keys().filter(time => time < plan.complete)
-  [last_check(plan, review)] + early.map(time => early_check(plan, time))
+  var checks: List<Entry> = [last_check(plan, review)], checked = List<Int>()
+  for step in shutdowns {
+    invariant every time in checked {
+      any check in checks { check.at <= time and plan.is_check_for(check.at, time) }
+    }
+
+    invariant every retirement in plan.retirements {
+      if checked.has(retirement.at) {
+        any check in checks { check.checks_names_of(retirement, plan) }
+      }
+    }
+
+    if step.at < plan.complete and not checked.has(step.at) {
+      checks.push(early_check(plan, step.at))
+      checked.push(step.at)
+    }
+  }
+
+  checks
 }
 
 fn last_check(plan: Plan, review: Review) -> Entry {
@@ -301,7 +320,9 @@ fn last_check(plan: Plan, review: Review) -> Entry {
 
 // The check for all that's switched off at `due`. Other old answers may still be remembered then.
 fn early_check(plan: Plan, due: Int) -> Entry {
-  claim result.phase is :check and result.at == plan.check_before(due)
+  proved require plan.shuts_down_at(due) and due < plan.complete
+  claim result.phase is :check and plan.past.timing.allows(result.at)
+  claim result.at <= due and plan.is_check_for(result.at, due)
   claim every retirement in plan.retirements {
     if retirement.at == due { result.checks_names_of(retirement, plan) }
   }
@@ -340,6 +361,7 @@ fn retirements(plan: Plan) -> List<Entry> {
   }
 
   claim every step in result { step.phase is :retire and step.has_only_due_servers(plan) }
+  claim every step in result { plan.shuts_down_at(step.at) }
 
   plan.retirements.group_by(retirement => retirement.at).map((at, due) => {
     Entry {

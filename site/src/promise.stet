@@ -106,3 +106,11 @@ proof fn closed_is_unused(
     review.old_zone.records.has(record) and is_hosts_own(record, review.old_zone.domain)
   }
 }
+
+// No step falls outside the hours, other than those at the start and a switch that was typed.
+pub proof fn steps_keep_to_the_hours(review: Review, settings: Settings, plan: Plan, step: Entry) {
+  require make(review, settings) is some(made) and identical(made, plan)
+  require entries(plan, review).has(step)
+  claim settings.hours.allows(step.at)
+    or if step.phase is :switch { settings.switch is not none } else { step.at <= settings.start }
+}

@@ -34,6 +34,9 @@ pub fn of(plan: Plan) -> Groundwork {
     any record in plan.past.lowered { record.name == set.name and record.value.kind == set.kind }
   }
 
+  claim result.ds_of == (if plan.ds_forgotten is none { none } else { some(plan.past.zone.domain) })
+  claim result.mail == plan.mail_steps.flat_map(step => step.edits())
+
   sets = plan.past.lowered.map(record => RecordSet { name: record.name, kind: record.value.kind })
   Groundwork {
     lowered: Set.of(sets).keys(),
@@ -47,9 +50,19 @@ pub fn of(plan: Plan) -> Groundwork {
 
 // A second mail step that was put off is no use to a plan that counts on its being taken sooner.
 pub fn Groundwork.in_time_for(self, plan: Plan) -> Groundwork {
+  spec is_hurried = @is_hurried_by(plan)
+  claim result.lowered == @lowered and result.short_ttl == @short_ttl and result.ds_of == @ds_of
+  claim every line: MailEdit {
+    result.mail.has(line) == (@mail.has(line) and not (line.is_second and is_hurried))
+  }
+
   ready = @late_mail_ready else return self
   if plan.risks_mail() or ready <= plan.past.timing.switch { return self }
   Groundwork { ..self, mail: @mail.filter(it => not it.is_second) }
+}
+
+spec fn Groundwork.is_hurried_by(self, plan: Plan) -> Bool {
+  @late_mail_ready is some(ready) and plan.past.timing.switch < ready and not plan.risks_mail()
 }
 
 // Whether someone who did this groundwork has left the record's TTL at `ttl` or less.
@@ -77,12 +90,12 @@ pub fn Groundwork.beyond(self, asked: Groundwork) -> Groundwork {
 
 // A plan isn't held back just if all that it counts on was done by someone who did what was asked.
 pub proof fn nothing_is_asked_too_late(plan: Plan, asked: Groundwork) {
-  spec is_hurried =
-    asked.late_mail_ready is some(ready) and plan.past.timing.switch < ready and not plan.risks_mail()
   claim of(plan).beyond(asked.in_time_for(plan)).is_empty()
     == ((plan.ds_forgotten is none or asked.ds_of == plan.past.zone.domain)
       and (every step in plan.mail_steps {
-        every line in step.edits() { asked.mail.has(line) and not (line.is_second and is_hurried) }
+        every line in step.edits() {
+          asked.mail.has(line) and not (line.is_second and asked.is_hurried_by(plan))
+        }
       })
       and every record in plan.past.lowered { asked.lowers(record, plan.past.timing.short_ttl) })
 }

@@ -16,18 +16,26 @@ pub data LocalClock { periods: List<Period> = [], last_offset: WholeMinutes = 0 
 // When a plan's steps can be taken.
 pub type Hours = anytime | working(LocalClock)
 
-// What's due at the start stays there, at any hour.
-pub spec fn Hours.allows(self, time: Int, start: Int) -> Bool {
+pub spec fn Hours.allows(self, time: Int) -> Bool {
   :working(clock) = self else return true
-  time <= start or clock.is_working(time)
+  clock.is_working(time)
 }
 
+// Whether `time` is the first that the hours allow, from `due` on.
+pub spec fn Hours.is_first(self, time: Int, due: Int) -> Bool {
+  due <= time and @allows(time) and every sooner in due..time { not @allows(sooner) }
+}
+
+// What's due at the start stays there, at any hour.
 pub fn Hours.soonest(self, due: Int, start: Int) -> Int {
   if due <= start { due } else { @next(due) }
 }
 
-// Unlike `soonest`, this makes no exception for the start.
 pub fn Hours.next(self, due: Int) -> Int {
+  claim @is_first(result, due)
+  claim if self is :anytime { result == due }
+  claim result == due or result % 60 == 0
+
   :working(clock) = self else return due
   clock.next_working(due)
 }
@@ -43,8 +51,16 @@ spec fn is_working_time(local: Int) -> Bool {
 }
 
 fn LocalClock.next_working(self, due: Int) -> Int {
+  claim due <= result and @is_working(result)
+  claim every sooner in due..result { not @is_working(sooner) }
+  claim result == due or result % 60 == 0
+
   var time = due
-  for period in @periods {
+  for index, period in @periods {
+    invariant due <= time and (time == due or time % 60 == 0)
+    invariant every earlier in 0..index { @periods[earlier].until <= time }
+    invariant every sooner in due..time { not @is_working(sooner) }
+
     if time >= period.until { continue }
     opening = next_working_time(time + period.offset) - period.offset
     if opening < period.until { return opening }
@@ -55,6 +71,10 @@ fn LocalClock.next_working(self, due: Int) -> Int {
 }
 
 fn next_working_time(local: Int) -> Int {
+  claim local <= result and is_working_time(result)
+  claim every sooner in local..result { not is_working_time(sooner) }
+  claim result == local or result % 60 == 0
+
   since_monday = (local + 3 * day).floor_mod(week)
   if since_monday >= 4 * day + 17 * hour { return local - since_monday + week + 9 * hour }
   since_midnight = since_monday % day

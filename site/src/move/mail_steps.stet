@@ -73,6 +73,16 @@ pub fn schedule(review: Review, settings: Settings) -> List<MailStep>? {
     every step in steps { step.is_for(review.old_zone, settings) }
   }
 
+  claim if result is some(steps) {
+    every step in steps {
+      if step.due <= settings.start {
+        step.at == step.due
+      } else {
+        settings.hours.is_first(step.at, step.due)
+      }
+    }
+  }
+
   if not review.keeps_mail { return some([]) }
   old_zone = review.old_zone
   unaliased = aliases_that_go(review)

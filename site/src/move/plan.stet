@@ -37,31 +37,45 @@ pub data Settings {
   hours: Hours = :anytime,
 }
 
-pub data Plan {
-  past: Past,
+pub type Plan {
+  pub readonly past: Past,
   // When the TTLs from before the lowering have all run out.
-  ready: Int,
+  pub readonly ready: Int,
   // When resolvers have forgotten the DS record, if it has to be removed at the start.
-  ds_forgotten: Int?,
+  pub readonly ds_forgotten: Int?,
   // The changes that the kept mail needs at the old host, other than any that the switch overtakes.
-  mail_steps: List<MailStep>,
+  pub readonly mail_steps: List<MailStep>,
   // When the records that those replace have all expired. It's none if they can't be made.
-  mail_ready: Int?,
+  pub readonly mail_ready: Due?,
   // The switch that the groundwork and the hours allow for, whichever was chosen or is remembered.
-  soonest_switch: Due,
+  pub readonly soonest_switch: Due,
   // Whether the switch is the suggested one, and would be sooner but for working hours.
-  is_switch_put_off: Bool,
+  pub readonly is_switch_put_off: Bool,
   // The time of the last check. The outdated records, and those that led to a server that's going,
   // have all expired by then.
-  complete: Int,
-  retirements: List<Retirement>,
+  pub readonly complete: Int,
+  pub readonly retirements: List<Retirement>,
   // The old servers that have to stay on, with the records that still need them.
-  survivors: List<Usage>,
+  pub readonly survivors: List<Usage>,
   // When the old DNS service can be closed, if it's being left.
-  dns_closes: Int?,
+  pub readonly dns_closes: Int?,
   // The wait that was added to each retirement, and to closing the DNS service.
-  margin: Ttl,
+  pub readonly margin: Ttl,
 }
+  claim @past.timing.allows(@complete)
+  // Each of these steps is within the hours, and couldn't come a minute sooner.
+  claim every step in @mail_steps { @past.timing.is_first(step.at, step.due) }
+  claim every it in @retirements {
+    @past.timing.is_first_shutdown(it.at, it.due, @margin, @complete)
+  }
+  claim if @dns_closes is some(closing) {
+    @past.timing.is_first_shutdown(closing, closing_due(@past.timing, @margin), @margin, @complete)
+  }
+  // Only working hours put a shutdown off.
+  claim if @past.timing.hours is :anytime {
+    (every it in @retirements { it.at == it.due })
+      and (@dns_closes is none or @dns_closes == closing_due(@past.timing, @margin))
+  }
 
 pub fn make(review: Review, settings: Settings) -> Plan? {
   claim (result is none) == not review.is_settled()
@@ -73,6 +87,7 @@ pub fn make(review: Review, settings: Settings) -> Plan? {
       every record in review.old_zone.records {
         if behind(record, review.old_zone).has(retirement.usage.server) {
           plan.past.is_forgotten_by(record, retirement.at - settings.margin)
+            and plan.past.is_forgotten_by(record, retirement.due - settings.margin)
             and plan.past.is_forgotten_by(record, plan.complete)
         }
       }
@@ -115,7 +130,7 @@ pub fn make(review: Review, settings: Settings) -> Plan? {
     }
   }
 
-  // It waits for just the records that lead to it, and no longer than they and the margin take.
+  // It waits for just the records that lead to it, and is due as soon as they and the margin allow.
   claim if result is some(plan) {
     every retirement in plan.retirements {
       is_complete(retirement.usage, review.old_zone)
@@ -153,7 +168,9 @@ pub fn make(review: Review, settings: Settings) -> Plan? {
   claim if result is some(plan) {
     due = plan.past.timing.name_servers_forgotten() + settings.margin
     match plan.dns_closes {
-      some(closing) => settings.handover is not :same_servers and due <= closing < due + 60
+      some(closing) => settings.handover is not :same_servers
+        and due <= closing
+        and if settings.hours is :anytime { closing < due + 60 }
       none => settings.handover is :same_servers
     }
   }
@@ -173,7 +190,10 @@ pub fn make(review: Review, settings: Settings) -> Plan? {
 
   // The suggested switch is never sooner than the one that's remembered, nor later without cause.
   claim if result is some(plan) and settings.switch is none {
-    plan.past.timing.switch == max(plan.soonest_switch, settings.remembered_switch)
+    settings.hours.is_first(
+      plan.past.timing.switch,
+      max(plan.soonest_switch, settings.remembered_switch),
+    )
   }
 
   // No mail step comes after the switch. The suggested switch never puts the mail at risk, unless
@@ -223,8 +243,42 @@ pub fn make(review: Review, settings: Settings) -> Plan? {
   retirements =
     due.map(it => Retirement { ..it, at: timing.shutdown_time(it.due, margin, complete) })
 
-  // Without this step, the claims take a long search.
+  survivors = usages
+    .filter(usage => not (stays and usage.is_only_name_server(domain)))
+    .map(usage => Usage { ..usage, records: still_needed(usage, review, settings) })
+    .filter(usage => not usage.records.is_empty())
+
+  // Without these steps, the claims take a long search.
+  prove every usage in usages {
+    if is_needed(usage.server, review, settings)
+        and not (stays and usage.is_only_name_server(domain)) {
+      survivors.any(it => it.server == usage.server)
+    }
+  }
+
+  prove every usage in leaving { retirements.any(it => it.usage.server == usage.server) }
   prove every retirement in retirements { is_complete(retirement.usage, review.old_zone) }
+  prove every it in retirements {
+    every record in it.usage.records {
+      past.is_forgotten_by(record, it.at - margin)
+        and past.is_forgotten_by(record, it.due - margin)
+        and past.is_forgotten_by(record, complete)
+    }
+  }
+
+  // Putting steps off keeps their order, so no name server goes before the DNS service.
+  prove every it in retirements {
+    if timing.name_servers_forgotten() <= it.due - margin { closing <= it.at }
+  } by {
+    timing.shutdowns_keep_order(
+      closing,
+      closing_due(timing, margin),
+      it.at,
+      it.due,
+      margin,
+      complete,
+    )
+  }
 
   Plan {
     ready: ready_time(past.lowered, past.zone, settings),
@@ -236,10 +290,7 @@ pub fn make(review: Review, settings: Settings) -> Plan? {
       and timing.switch > switch_at_any_hour(past, steps, settings),
     complete,
     retirements,
-    survivors: usages
-      .filter(usage => not (stays and usage.is_only_name_server(domain)))
-      .map(usage => Usage { ..usage, records: still_needed(usage, review, settings) })
-      .filter(usage => not usage.records.is_empty()),
+    survivors,
     dns_closes: if stays { none } else { closing },
     margin,
     past,
@@ -260,9 +311,30 @@ fn closing_due(timing: Timing, margin: Ttl) -> Int {
   whole_minute(timing.name_servers_forgotten() + margin)
 }
 
+pub spec fn Plan.shuts_down_at(self, time: Int) -> Bool {
+  @dns_closes == time or any it in @retirements { it.at == time }
+}
+
+// Whether `check` is the time of the check for all that's switched off at `time`. One of its own is
+// at least a margin sooner, and is the first that the hours allow once all of that can be checked.
+pub spec fn Plan.is_check_for(self, check: Int, time: Int) -> Bool {
+  opaque
+  if @complete <= time { return check == @complete }
+  (timing, closing) = (@past.timing, closing_due(@past.timing, @margin))
+  check <= time - @margin
+    and (if timing.hours is :anytime { check == time - @margin })
+    and (every it in @retirements { it.at != time or it.due - @margin <= check })
+    and (@dns_closes != time or closing - @margin <= check)
+    and ((any it in @retirements { it.at == time and timing.is_first(check, it.due - @margin) })
+      or (@dns_closes == time and timing.is_first(check, closing - @margin)))
+}
+
 // All that's switched off at this time, before the last check, shares one check. That's due a
 // margin before the last of them was.
 pub fn Plan.check_before(self, time: Int) -> Int {
+  proved require @shuts_down_at(time) and time < @complete
+  claim @is_check_for(result, time) and @past.timing.allows(result) and result <= time
+
   var dues = @retirements.filter(it => it.at == time).map(it => it.due)
   if @dns_closes == time { dues.push(closing_due(@past.timing, @margin)) }
   @past.timing.step_time((dues.max() else panic("something is switched off then")) - @margin)
@@ -304,6 +376,7 @@ spec fn follows(past: Past, old_zone: Zone, settings: Settings) -> Bool {
   timing = past.timing
   identical(past.zone, old_zone)
     and (timing.start, timing.handover) == (settings.start, settings.handover)
+    and timing.hours == settings.hours
     and (timing.short_ttl, timing.registry_ttl) == (settings.short_ttl, settings.registry_ttl)
     and (every record in name_servers(old_zone) { timing.name_server_ttl >= record.ttl })
     and (if settings.switch is some(switch) { timing.switch == max(settings.start, switch) })
@@ -350,8 +423,8 @@ fn prepare(zone: Zone, affected: [Record], steps: [MailStep], settings: Settings
   }
 
   claim if settings.switch is none {
-    result.timing.switch
-      == max(soonest_switch(result.lowered, steps, zone, settings), settings.remembered_switch)
+    soonest = soonest_switch(result.lowered, steps, zone, settings)
+    settings.hours.is_first(result.timing.switch, max(soonest, settings.remembered_switch))
   }
 
   claim if settings.switch is none and settings.handover is not :new_host_only {

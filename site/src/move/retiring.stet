@@ -92,7 +92,8 @@ pub fn Past.forgotten(self, record: Record) -> Int {
   }
 }
 
-// The server is due to go in the first minute after its last record is forgotten and the margin has passed.
+// The server is due to go in the first minute after its last record is forgotten and the margin has
+// passed.
 pub spec fn Past.is_prompt(self, retirement: Retirement, margin: Int) -> Bool {
   forgotten = retirement.forgotten
   @timing.switch <= forgotten <= retirement.due - margin < forgotten + 60

@@ -67,14 +67,66 @@ pub fn Timing.forgotten(self, ttl: Ttl, is_lowered: Bool) -> Int {
   max(@start + ttl, @last_old_answer() + min(ttl, @short_ttl))
 }
 
+// Whether a step other than the switch can be taken at this time.
+pub spec fn Timing.allows(self, time: Int) -> Bool { time <= @start or @hours.allows(time) }
+
 // When a step is taken, if it's due at this time and needs no check of its own.
-pub fn Timing.step_time(self, due: Int) -> Int { @hours.soonest(due, @start) }
+pub fn Timing.step_time(self, due: Int) -> Int {
+  claim @is_first(result, due) and (result == due or result % 60 == 0)
+
+  @hours.soonest(due, @start)
+}
+
+pub spec fn Timing.is_first(self, time: Int, due: Int) -> Bool {
+  due <= time and @allows(time) and every sooner in due..time { not @allows(sooner) }
+}
+
+// What's due to be switched off can go at this time, after the last check or a margin after its
+// own.
+pub spec fn Timing.can_shut_down(self, time: Int, due: Int, margin: Int, last_check: Int) -> Bool {
+  due <= time
+    and @allows(time)
+    and (last_check <= time or any check in due - margin..=time - margin { @allows(check) })
+}
+
+pub spec fn Timing.is_first_shutdown(
+  self,
+  time: Int,
+  due: Int,
+  margin: Int,
+  last_check: Int,
+) -> Bool {
+  opaque
+  @can_shut_down(time, due, margin, last_check) and every sooner in due..time {
+    sooner % 60 != 0 or not @can_shut_down(sooner, due, margin, last_check)
+  }
+}
 
 // When something is switched off, if it's due to be at this time. Its own check is due a margin
 // sooner, and if that's put off, the margin still has to pass. After the last check it needs none.
 pub fn Timing.shutdown_time(self, due: Int, margin: Ttl, last_check: Int) -> Int {
+  proved require due % 60 == 0 and last_check % 60 == 0 and @allows(last_check)
+  claim @is_first_shutdown(result, due, margin, last_check) and result % 60 == 0
+  claim due <= result and if @hours is :anytime { result == due }
+
   after_own_check = @step_time(whole_minute(@step_time(due - margin) + margin))
   max(@step_time(due), min(after_own_check, last_check))
+}
+
+pub proof fn Timing.shutdowns_keep_order(
+  self,
+  first: Int,
+  first_due: Int,
+  second: Int,
+  second_due: Int,
+  margin: Int,
+  last_check: Int,
+) {
+  require @is_first_shutdown(first, first_due, margin, last_check)
+  require @can_shut_down(second, second_due, margin, last_check) and second % 60 == 0
+  claim if first_due <= second_due { first <= second }
+
+  prove if first_due <= second_due { @can_shut_down(second, first_due, margin, last_check) }
 }
 
 pub fn moment_of(seconds: Int) -> Moment {
