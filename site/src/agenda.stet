@@ -72,6 +72,16 @@ pub fn entries(plan: Plan, review: Review) -> List<Entry> {
   var all = preparations(plan) + [switch(plan, review)] + checks + shutdowns
 
   all.sort_with((a, b) => a.is_before(b))
+
+  // Each shutdown's check sorts ahead of it.
+  prove every step in all {
+    if step.phase is :retire {
+      any check in all {
+        check.phase is :check and check.is_before(step) and plan.is_check_for(check.at, step.at)
+      }
+    }
+  }
+
   all
 }
 

@@ -125,8 +125,6 @@ pub proof fn Timing.shutdowns_keep_order(
   require @is_first_shutdown(first, first_due, margin, last_check)
   require @can_shut_down(second, second_due, margin, last_check) and second % 60 == 0
   claim if first_due <= second_due { first <= second }
-
-  prove if first_due <= second_due { @can_shut_down(second, first_due, margin, last_check) }
 }
 
 pub fn moment_of(seconds: Int) -> Moment {
