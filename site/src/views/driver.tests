@@ -1,5 +1,6 @@
 // Steps that the page's tests share.
-import test_tabs { BrowserTab, css, open_tab }
+import test_tabs { BrowserTab, css, open_tab, wait }
+import time
 
 pub const old_site = "@ 3600 A 203.0.113.10"
 pub const new_site = "@ 3600 A 198.51.100.7"
@@ -57,6 +58,17 @@ pub fn schedule(tab: BrowserTab) -> List<Text> {
     titles.size,
     i => "{days[i][..3]} {times[i].replace("\u{202f}", " ")} {titles[i].cut(':').0}",
   )
+}
+
+pub fn from_the_switch(tab: BrowserTab) -> List<Text> {
+  steps = schedule(tab)
+  steps[steps.find_where(it => it.ends_with("Switch")) else panic("there's a plan")..]
+}
+
+// Waits until just after a time in March 2027, such as "05T12:00".
+pub fn wait_until(day_and_time: Str) {
+  due = time.parse("2027-03-{day_and_time}:01Z") else panic("that's no time")
+  if Clock.now() < due { wait(due - Clock.now()) }
 }
 
 pub fn set_time(tab: BrowserTab, label: Str, time: Str) {

@@ -1,7 +1,7 @@
 // The box "Only in working hours". Dates are in March 2027, whose 1st is a Monday.
 import test_tabs { BrowserTab, css, open_blank_tab, wait }
 import ./driver {
-  intend_all, new_host, old_host, open_kept, open_move, open_step, schedule, set_time,
+  from_the_switch, intend_all, new_host, old_host, open_kept, open_move, open_step, schedule, set_time,
   working_hours,
 }
 
@@ -19,11 +19,6 @@ fn open_ticked(start: Str, old_lines: Str = old_host, new_lines: Str = new_host)
   tab = open_move(old_lines, new_lines, domain: "acme.example")
   tick_and_start(tab, start)
   tab
-}
-
-fn from_the_switch(tab: BrowserTab) -> List<Text> {
-  steps = schedule(tab)
-  steps[steps.find_where(it => it.ends_with("Switch")) else panic("there's a plan")..]
 }
 
 fn chart_ends(tab: BrowserTab) -> List<Text> {
