@@ -1,0 +1,135 @@
+// Generated sessions, in which the technician changes things and takes each step when it's shown.
+// What the hosts serve is worked out from those steps alone.
+import random
+import test_tabs { BrowserTab, css, wait }
+import time
+import ../move/timing { moment_of }
+import ./clock
+import ./driver { intend_all, new_host, old_host, open_acme_plan, open_step, set_time }
+
+with test_tabs
+
+const hour = 3600
+const old_site = "203.0.113.10"
+const old_shop = "203.0.113.25"
+
+// The old list's shop has no TTL to lower, so no groundwork holds a plan back.
+table Shop | address: Str   | ttl: Int {
+  staying  | "203.0.113.25" | 300
+  moving   | "198.51.100.8" | 300
+  renewed  | "198.51.100.9" | 300
+}
+
+fn Shop.list(self) -> Text { "{new_host} | shop {@ttl} A {@address}" }
+
+// `serving` has each address that's given out, with its TTL.
+data Hosts { serving: List<(Text, Int)>, remembered_until: Map<Text, Int> = Map() }
+
+fn Hosts.switch(edit self, at: Int, shop: Shop) {
+  for (address, ttl) in @serving {
+    @remembered_until[address] = max(at + ttl, @remembered_until.get(address) else 0)
+  }
+
+  @serving = [(shop.address, shop.ttl)]
+}
+
+fn Hosts.can_retire(self, address: Str, at: Int) -> Bool {
+  @serving.all(it => it.0 != address) and (@remembered_until.get(address) else 0) <= at
+}
+
+// `shown` and `switch` are from the plan that was last shown.
+data Technician {
+  hosts: Hosts = Hosts { serving: [(old_site, 300), (old_shop, 300)] },
+  entered: Shop = :staying,
+  shown: Shop = :staying,
+  switch: Int = 0,
+  is_switch_due: Bool = false,
+}
+
+fn now() -> Int { clock.seconds_of(Clock.now()) }
+
+fn Technician.pass(edit self, length: Duration) {
+  wait(length)
+  if @is_switch_due and @switch <= now() {
+    @hosts.switch(@switch, @shown)
+    @is_switch_due = false
+  }
+}
+
+// The time and the text of each step.
+fn steps_in_calendar(tab: BrowserTab) -> List<(Int, Text)> {
+  tab.click("Add to a calendar")
+  file = tab.downloads().last() else panic("a file is downloaded")
+  calendar = file.body.utf8_lossy().replace("\r\n ", "")
+  calendar.split_text("DTSTART:").list()[1..].map(event => {
+    at = time.parse("{event[..4]}-{event[4..6]}-{event[6..11]}:{event[11..13]}:00Z")
+    (clock.seconds_of(at else panic("that's no time")), "{event}")
+  })
+}
+
+// `has_set_time` is whether the start or the switch has just been set.
+fn Technician.read_plan(edit self, tab: BrowserTab, has_set_time: Bool = false) {
+  is_too_late = @switch <= now() and @entered != @shown and not has_set_time
+  is_held_back = tab.count(css(".held-back")) == 1
+  if not is_held_back { @read_steps(tab) }
+  expect is_held_back == is_too_late
+}
+
+fn Technician.read_steps(edit self, tab: BrowserTab) {
+  steps = steps_in_calendar(tab)
+  (switch, _) = steps.first_where(it => it.1.contains("SUMMARY:Switch")) else panic("there's one")
+  (@shown, @switch, @is_switch_due) = (@entered, switch, now() < switch)
+
+  var hosts = copy @hosts
+  if @is_switch_due { hosts.switch(switch, @shown) }
+  for (at, text) in steps {
+    for address in [old_site, old_shop] {
+      if text.contains("- {address}\\, which served") {
+        expect hosts.can_retire(address, at - hour)
+      }
+    }
+  }
+}
+
+type Action = edit_shop(Shop, is_seen: Bool) | pass(Duration) | reload | set(Text)
+
+fn draw_action(edit rng: random.Rng) -> Action {
+  match rng.below(9) {
+    0..=2 => :edit_shop(Shop.all[rng.below(Shop.all.size)], rng.below(3) > 0)
+    3..=5 => :pass([20m, 2h, 9h, 50h][rng.below(4)])
+    6 => :reload
+    7 => :set("Switch")
+    else => :set("Start")
+  }
+}
+
+// Opening the page is slow, so there are a few long sessions.
+test "whatever is changed and whenever, no step retires a server that an answer can lead to" {
+  set_time_limit(180s)
+  var rng = random.new(each(1, 2, 3, 4)), technician = Technician {}
+  tab = open_acme_plan("{old_host} | shop 300 A {old_shop}", Shop.staying.list())
+  technician.read_plan(tab)
+  for step in 0..24 {
+    action = draw_action(edit rng)
+    match action {
+      :edit_shop(shop, is_seen) => {
+        technician.entered = shop
+        open_step(tab, "Records")
+        tab.type("New host's records", shop.list().replace(" | ", "\n"))
+        intend_all(tab)
+        if not is_seen { technician.pass(2h) }
+        open_step(tab, "Plan")
+      }
+      :pass(length) => technician.pass(length)
+      :reload => {
+        tab.reload()
+        open_step(tab, "Plan")
+      }
+
+      // The minutes differ each time, so that the field does change.
+      :set(field) => set_time(tab, field, time.format(moment_of(now() + (21 + step) * 60))[..16])
+    }
+
+    technician.read_plan(tab, has_set_time: action is :set(_))
+  }
+}
