@@ -2,10 +2,11 @@
 // it.
 import json { Json }
 import ./dns/name { Name }
-import ./dns/record { Ttl }
+import ./dns/record { Record, Ttl }
 import ./example
-import ./move/groundwork { Groundwork }
-import ./move/plan { Due, Time }
+import ./move/groundwork { Groundwork, RecordSet }
+import ./move/history { History }
+import ./move/plan { Due, Plan, Time }
 import ./move/review { Decisions }
 import ./move/timing { Handover }
 import ./reading/reader
@@ -39,6 +40,7 @@ pub data Job {
   // What the technician was told to do at the start. It's none until a plan is shown for that
   // start.
   asked: Groundwork? = none,
+  history: History? = none,
 }
 
 pub Job is Json
@@ -70,6 +72,37 @@ pub fn Job.asked_after(self, shown: Groundwork, now: Int) -> Groundwork {
   if @schedule.start is some(start) and now < start { return shown }
   if asked.switch is not none or not shown.beyond(asked).is_empty() { return asked }
   Groundwork { ..asked, switch: shown.switch }
+}
+
+// Whether a plan has been shown for the start that's set, and that start has passed.
+fn Job.has_begun(self, now: Int) -> Bool {
+  @asked is not none and @schedule.start is some(start) and start <= now
+}
+
+// The groundwork that the plan counts on, and that wasn't asked for.
+pub fn Job.overdue(self, plan: Plan) -> Groundwork {
+  needed = groundwork.of(plan)
+  needed.beyond(@asked?.in_time_for(plan) else needed)
+}
+
+// The settled records that have changed since the switch.
+pub fn Job.unswitched(self, settled: [Record], now: Int) -> List<RecordSet> {
+  if @has_begun(now) { @history?.unswitched(settled, now) else [] } else { [] }
+}
+
+// The history once this plan has been on the screen, with its steps or held back.
+pub fn Job.history_after(self, plan: Plan, settled: [Record], now: Int) -> History? {
+  is_held_back = not @overdue(plan).is_empty() or not @unswitched(settled, now).is_empty()
+  if @has_begun(now) and is_held_back { return @history }
+  History { switch: plan.past.timing.switch, records: settled }
+}
+
+// The history once the plan's switch has been set. A time that's typed is taken at its word, but
+// one that the page chooses can only bring a change into service if it's still to come.
+pub fn Job.history_after_setting(self, plan: Plan, settled: [Record], now: Int) -> History? {
+  (history, switch) = (try @history, plan.past.timing.switch)
+  if @schedule.switch is none and switch <= now { return history }
+  History { switch, records: if @overdue(plan).is_empty() { settled } else { history.records } }
 }
 
 // The switch that's remembered, if it's later than the soonest that a plan allows for.

@@ -5,16 +5,19 @@ import ./dns/name
 import ./dns/zone { Zone }
 import ./job { Job, Schedule, Side }
 import ./move/copying { Subject }
-import ./move/groundwork { Groundwork }
+import ./move/groundwork
 import ./move/hours
 import ./move/listing
-import ./move/plan { Due, Plan }
+import ./move/plan { Due, Plan, Time }
 import ./move/review { Choice, Review }
-import ./move/timing { moment_of }
+import ./move/timing { moment_of, seconds_of }
 import ./reading/reader { Reading }
 import ./reading/values { Style }
 
 live store = storage.slot("move", job.sample())
+
+// When the plan was last on the screen, or had its switch set.
+var now = seconds_of(Clock.now())
 
 pub live current = @store.value
 pub live domain = @current.domain_name()
@@ -50,6 +53,8 @@ pub live moving_plan = if @later_switch is some(time) {
 } else {
   @soonest_plan
 }
+
+pub live unswitched = @current.unswitched(@comparison.settled.records, @now)
 
 fn plan_with(chosen: Schedule, remembered_switch: Due) -> Plan? {
   var settings = plan.Settings {
@@ -103,9 +108,24 @@ pub fn set_start(next: Schedule) {
   })
 }
 
-pub fn note_shown(shown: Groundwork, now: Int) {
-  asked = @current.asked_after(shown, now)
-  if @current.asked != asked { @store.change(it => it.asked = copy asked) }
+pub fn set_switch(switch: Time?) {
+  @now = seconds_of(Clock.now())
+  @store.change(it => it.schedule.switch = switch)
+  shown = @moving_plan else return
+  history = @current.history_after_setting(shown, @comparison.settled.records, @now)
+  @store.change(it => it.history = copy history)
+}
+
+pub fn note_shown() {
+  @now = seconds_of(Clock.now())
+  shown = @moving_plan else return
+  asked = @current.asked_after(groundwork.of(shown), @now)
+  history = @current.history_after(shown, @comparison.settled.records, @now)
+  if @current.asked == asked and @current.history == history { return }
+  @store.change(it => {
+    it.asked = copy asked
+    it.history = copy history
+  })
 }
 
 pub fn set_domain(text: Str) { @store.change(it => it.domain = text) }

@@ -47,6 +47,7 @@ pub data Value {
 pub Value is Json
 
 pub data Record { name: Name, value: Value, ttl: Ttl }
+pub Record is Json
 
 // The most bytes that DNS carries in one string of a TXT record.
 const max_string_bytes = 255

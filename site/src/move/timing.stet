@@ -131,6 +131,8 @@ pub fn moment_of(seconds: Int) -> Moment {
   Moment.checked_from_ms(seconds * 1000) else panic("a plan ends long before the year 9999")
 }
 
+pub fn seconds_of(moment: Moment) -> Int { moment.ms().floor_div(1000) }
+
 // The page shows whole minutes, and dropping the seconds would show a time that's too early.
 pub fn whole_minute(time: Int) -> Int {
   claim time <= result < time + 60 and result % 60 == 0

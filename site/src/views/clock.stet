@@ -2,8 +2,6 @@
 import locale
 import ../move/timing { moment_of }
 
-pub fn seconds_of(moment: Moment) -> Int { moment.ms().floor_div(1000) }
-
 pub fn day_text(seconds: Int) -> Text {
   moment = moment_of(seconds)
   "{locale.moment_date(moment, :short_weekday)}, {locale.moment_date(moment, :medium)}"

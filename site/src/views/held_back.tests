@@ -1,6 +1,7 @@
 // A plan is held back if it counts on something that it only asked for after its start.
 import random
 import test_tabs { BrowserTab, css, open_tab, wait }
+import time
 import ./driver {
   intend_all, new_site, old_site, open_acme_plan, open_step, replan, schedule, set_time,
 }
@@ -22,7 +23,7 @@ fn open_at_five_past_two() -> BrowserTab {
 fn expect_held_back(tab: BrowserTab, named: [Text]) {
   expect schedule(tab) == [] and tab.count(css(".chart")) == 0
   expect ["Print", "Add to a calendar", "Copy as a checklist"].all(it => not tab.is_visible(it))
-  expect tab.texts(css(".held-back li")) == named
+  expect tab.texts(css(".overdue li")) == named
   expect tab.is_visible("Start from now") and tab.is_visible("Safety margin")
 }
 
@@ -31,6 +32,7 @@ test "a TTL that's added after the start holds the plan back, until that's undon
   first = schedule(tab)
   replan(tab, old_lines, shop_moving)
   expect_held_back(tab, ["shop A"])
+  expect tab.texts(css(".unswitched li")) == ["shop A"]
 
   tab.reload()
   open_step(tab, "Plan")
@@ -66,8 +68,9 @@ test "the same edit before the start holds nothing back, if the plan was seen in
   expect tab.texts(css(".prepare li")) == ["@ A, from 3600 to 300", "shop A, from 86400 to 300"]
 }
 
-test "nor does a later edit that adds no TTL to lower" {
-  tab = open_at_five_past_two()
+test "nor does an edit between the start and the switch that adds no TTL to lower" {
+  tab = open_acme_plan(old_lines, shop_staying)
+  wait(55m)
   first = schedule(tab)
   hello = `@ 3600 TXT "hello"`
   replan(tab, "{old_lines} | {hello}", "{shop_staying} | {hello}")
@@ -160,12 +163,14 @@ fn draw_action(edit rng: random.Rng) -> Action {
 }
 
 // `begun` is what the technician acts on: the plan as it was at the start, or when that was set.
+// `shown` is what was entered when there were last steps, and `switch` is from those steps.
 // Opening the page is slow, so there are a few long sessions.
-test "whatever is changed and whenever, there are steps just if all their groundwork was asked for" {
+test "whatever is changed and whenever, there are steps just if nothing has come too late for them" {
   set_time_limit(120s)
   var rng = random.new(each(1, 2, 3, 4, 5, 6, 7, 8))
   tab = open_acme_plan(old_lines, shop_staying)
   var entered = Entered {}, begun = Entered {}, has_started = true, hour = 9
+  var shown = Entered {}, switch = tab.value("Switch")
   for step in 0..30 {
     match draw_action(edit rng) {
       :edit_shop => {
@@ -197,12 +202,16 @@ test "whatever is changed and whenever, there are steps just if all their ground
           "2027-03-01T{(if is_past { 8 } else { hour }).zero_pad(2)}:{30 + step}",
         )
         has_started = is_past
-        begun = entered
+        (begun, shown) = (entered, entered)
       }
     }
 
     if not has_started { begun = entered }
-    if entered.undone_after(begun).is_empty() {
+    is_unswitched =
+      entered.is_shop_moving != shown.is_shop_moving and switch <= time.format(Clock.now())
+    expect tab.texts(css(".unswitched li")).has("shop A") == is_unswitched
+    if entered.undone_after(begun).is_empty() and not is_unswitched {
+      (shown, switch) = (entered, tab.value("Switch"))
       expect tab.texts(css(".prepare li")).map(it => "{it.cut(',').0}") == entered.to_lower()
       expect tab.count(css(".entry.switch")) == 1 and tab.count(css(".held-back")) == 0
     } else {

@@ -173,8 +173,8 @@ test "keeping the mail after the start holds the plan back, and names the mail s
   wait(5h + 5m)
   press_and_replan(tab)
   expect schedule(tab) == []
-  expect tab.texts(css(".held-back b")) == ["Change the mail records at the old host:"]
-  expect tab.texts(css(".held-back li")) == [
+  expect tab.texts(css(".overdue b")) == ["Change the mail records at the old host:"]
+  expect tab.texts(css(".overdue li")) == [
     "Remove mail CNAME acme.example.",
     "Add mail A 203.0.113.10",
     "Add mail MX 10 mail.acme.example.",
@@ -190,7 +190,7 @@ test "keeping the mail after the start holds the plan back, and names the mail s
   // The alias was to be removed and not lowered, so the first plan now asks for too much.
   wait(1h)
   press_and_replan(tab)
-  expect tab.texts(css(".held-back li")) == ["mail CNAME"]
+  expect tab.texts(css(".overdue li")) == ["mail CNAME"]
 }
 
 test "so does a second step that wasn't asked for, but not one that an early switch has only hidden" {
@@ -203,7 +203,7 @@ test "so does a second step that wasn't asked for, but not one that an early swi
   set_time(tab, "Switch", "2027-03-01T10:00")
   restart_at_nine(tab)
   tab.click("Choose the time for me")
-  expect tab.texts(css(".held-back b")) == ["Change the MX records at the old host:"]
+  expect tab.texts(css(".overdue b")) == ["Change the MX records at the old host:"]
 }
 
 const with_services = "@ 3600 MX 0 @ | mail 3600 A 203.0.113.10 | _imaps._tcp 3600 SRV 0 0 993 @"

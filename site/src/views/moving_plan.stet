@@ -3,8 +3,9 @@ import icons { Icon }
 import ../agenda { Entry, Phase }
 import ../dns/name { Name }
 import ../job { Schedule }
-import ../move/groundwork { Groundwork }
+import ../move/groundwork { Groundwork, RecordSet }
 import ../move/plan { Plan, Time }
+import ../move/timing { seconds_of }
 import ../session
 import ../steps
 import ../wording { duration_text, mail_edit_text, mail_step_title }
@@ -33,7 +34,7 @@ pub view MovingPlan() {
 }
 
 fn start_from_now() {
-  start = Time.of((clock.seconds_of(Clock.now()) / quarter_hour + 1) * quarter_hour)
+  start = Time.of((seconds_of(Clock.now()) / quarter_hour + 1) * quarter_hour)
   chosen = session.current.schedule
   is_to_come = (chosen.switch, start) is (some(switch), some(time)) and switch >= time
   session.set_start(Schedule {
@@ -64,18 +65,18 @@ view NotReady() {
 view Ready(shown: Plan) {
   live entries = agenda.entries(shown, session.comparison)
   live length = (@entries.last()?.at else shown.complete) - shown.past.timing.start
-  live needed = groundwork.of(shown)
-  live overdue = @needed.beyond(session.current.asked?.in_time_for(shown) else @needed)
+  live overdue = session.current.overdue(shown)
+  live has_steps = @overdue.is_empty() and session.unswitched.is_empty()
 
   task remember {
-    restart on @needed, session.current.asked
+    restart on session.current
 
     // A plan that's only drawn in a hidden tab has asked nobody for anything.
     while not Window.is_visible() { _ = await Window.next_frame() }
-    session.note_shown(@needed, clock.seconds_of(Clock.now()))
+    session.note_shown()
   }
 
-  if @overdue.is_empty() {
+  if @has_steps {
     <header class="row">
       <hgroup>
         <h2>"The plan for {shown.past.zone.domain.text()}"</h2>
@@ -87,17 +88,17 @@ view Ready(shown: Plan) {
     </header>
     <LateNotice shown={shown}/>
   } else {
-    <HeldBack overdue={@overdue} domain={shown.past.zone.domain}/>
+    <HeldBack overdue={@overdue} unswitched={session.unswitched} domain={shown.past.zone.domain}/>
   }
   for warning in agenda.warnings(shown, session.comparison) {
     <p class="alert warning">{warning}</p>
   }
-  if @overdue.is_empty() { <PlanChart shown={shown}/> }
+  if @has_steps { <PlanChart shown={shown}/> }
   <div class="plan">
     <PlanSettings shown={shown}/>
     <div class="stack">
       <Survivors shown={shown}/>
-      if @overdue.is_empty() {
+      if @has_steps {
         <ol class="agenda sheet" aria-label="Things to do">
           for index, entry in @entries key index { <AgendaItem entry={entry}/> }
         </ol>
@@ -106,9 +107,27 @@ view Ready(shown: Plan) {
   </div>
 }
 
-view HeldBack(overdue: Groundwork, domain: Name) {
+view HeldBack(overdue: Groundwork, unswitched: [RecordSet], domain: Name) {
   <section class="held-back sheet stack" role="status">
     <h2>"The plan for {domain.text()} is held back"</h2>
+    if not unswitched.is_empty() {
+      <p>"Its switch has passed, so no step has made your later changes at either host."</p>
+      <div class="unswitched">
+        <b>"These settled records have changed since the switch was last shown:"</b>
+        <RecordSets sets={unswitched} domain={domain}/>
+      </div>
+    }
+    if overdue.is_empty() {
+      <p>"Set the switch to when you'll make these changes, start again, or undo them."</p>
+    } else {
+      <Overdue overdue={overdue} domain={domain}/>
+    }
+    <div><button class="primary" on.click={start_from_now()}>"Start from now"</button></div>
+  </section>
+}
+
+view Overdue(overdue: Groundwork, domain: Name) {
+  <div class="overdue stack">
     <p>
       "Its start has passed, and its times would now count on work that you weren't asked to do then."
     </p>
@@ -126,18 +145,21 @@ view HeldBack(overdue: Groundwork, domain: Name) {
     if not overdue.lowered.is_empty() {
       <div>
         <b>"These TTLs have to be lowered to {overdue.short_ttl}:"</b>
-        <ul class="mono">
-          for index, set in overdue.lowered key index {
-            <li>"{set.name.relative_to(domain)} {set.kind.label()}"</li>
-          }
-        </ul>
+        <RecordSets sets={overdue.lowered} domain={domain}/>
       </div>
     }
     <p>
       "Start again, or undo the change. If you've already done this, set the start to when you did."
     </p>
-    <div><button class="primary" on.click={start_from_now()}>"Start from now"</button></div>
-  </section>
+  </div>
+}
+
+view RecordSets(sets: [RecordSet], domain: Name) {
+  <ul class="mono">
+    for index, set in sets key index {
+      <li>"{set.name.relative_to(domain)} {set.kind.label()}"</li>
+    }
+  </ul>
 }
 
 view LateNotice(shown: Plan) {
@@ -150,7 +172,7 @@ view LateNotice(shown: Plan) {
     }
   }
 
-  if agenda.late_warning(shown, clock.seconds_of(@now)) is some(warning) {
+  if agenda.late_warning(shown, seconds_of(@now)) is some(warning) {
     <p class="alert late">
       <span>
         "{warning} "

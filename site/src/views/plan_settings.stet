@@ -2,11 +2,10 @@
 import widgets/toasts
 import ../job { Schedule }
 import ../move/plan { Plan, Time }
-import ../move/timing { Handover, moment_of }
+import ../move/timing { Handover, moment_of, seconds_of }
 import ../dns/record { Ttl }
 import ../session
 import ../wording { duration_text }
-import ./clock
 
 table handover_label(handover: Handover) -> Str {
   :same_servers  => "They stay the same"
@@ -38,11 +37,7 @@ pub view PlanSettings(shown: Plan) {
       time={@timing.start}
       on.pick={session.set_start(Schedule { ..@chosen, start: value })}
     />
-    <TimeField
-      label="Switch"
-      time={@timing.switch}
-      on.pick={session.set_schedule(Schedule { ..@chosen, switch: value })}
-    />
+    <TimeField label="Switch" time={@timing.switch} on.pick={session.set_switch(value)}/>
     <SwitchHint shown={shown}/>
     <label>
       <input
@@ -93,9 +88,7 @@ view SwitchHint(shown: Plan) {
       if shown.ds_forgotten is some(forgotten) and switch < forgotten {
         "The DS record can still be remembered then, so resolvers may reject the domain. "
       }
-      <button class="link" on.click={session.set_schedule(Schedule { ..@chosen, switch: none })}>
-        "Choose the time for me"
-      </button>
+      <button class="link" on.click={session.set_switch(none)}>"Choose the time for me"</button>
     } else if shown.is_switch_put_off {
       "That's as soon as working hours allow."
     } else if shown.soonest_switch < shown.past.timing.switch {
@@ -114,7 +107,7 @@ view SwitchHint(shown: Plan) {
 
 view TimeField(label: Str, time: Int, on.pick: Time) {
   fn pick(moment: Moment) {
-    picked = Time.of(clock.seconds_of(moment))
+    picked = Time.of(seconds_of(moment))
       else return toasts.show("Choose a time from 1970 to 2199.", kind: :warning)
     on.pick(picked)
   }

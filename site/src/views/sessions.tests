@@ -3,8 +3,7 @@
 import random
 import test_tabs { BrowserTab, css, wait }
 import time
-import ../move/timing { moment_of }
-import ./clock
+import ../move/timing { moment_of, seconds_of }
 import ./driver { intend_all, new_host, old_host, open_acme_plan, open_step, set_time }
 
 with test_tabs
@@ -46,7 +45,7 @@ data Technician {
   is_switch_due: Bool = false,
 }
 
-fn now() -> Int { clock.seconds_of(Clock.now()) }
+fn now() -> Int { seconds_of(Clock.now()) }
 
 fn Technician.pass(edit self, length: Duration) {
   wait(length)
@@ -63,7 +62,7 @@ fn steps_in_calendar(tab: BrowserTab) -> List<(Int, Text)> {
   calendar = file.body.utf8_lossy().replace("\r\n ", "")
   calendar.split_text("DTSTART:").list()[1..].map(event => {
     at = time.parse("{event[..4]}-{event[4..6]}-{event[6..11]}:{event[11..13]}:00Z")
-    (clock.seconds_of(at else panic("that's no time")), "{event}")
+    (seconds_of(at else panic("that's no time")), "{event}")
   })
 }
 

@@ -5,6 +5,7 @@ import widgets/toasts
 import ../agenda
 import ../handouts { Handout }
 import ../move/plan { Plan }
+import ../move/timing { seconds_of }
 import ../session
 import ../wording
 import ./clock
@@ -22,7 +23,7 @@ pub view Sharing(shown: Plan) {
 }
 
 fn handout(shown: Plan) -> Handout {
-  late = agenda.late_warning(shown, clock.seconds_of(Clock.now()))
+  late = agenda.late_warning(shown, seconds_of(Clock.now()))
   Handout {
     domain: shown.past.zone.domain.text(),
     entries: agenda.entries(shown, session.comparison),
@@ -34,7 +35,7 @@ fn handout(shown: Plan) -> Handout {
 }
 
 fn download_calendar(given: Handout) {
-  Files.download(File([given.calendar(clock.seconds_of(Clock.now()))], "{given.domain}.ics"))
+  Files.download(File([given.calendar(seconds_of(Clock.now()))], "{given.domain}.ics"))
 }
 
 action copy_text(given: Handout) {

@@ -1,8 +1,8 @@
 // The box "Only in working hours". Dates are in March 2027, whose 1st is a Monday.
 import test_tabs { BrowserTab, css, open_blank_tab, wait }
 import ./driver {
-  from_the_switch, intend_all, new_host, old_host, open_kept, open_move, open_step, schedule, set_time,
-  working_hours,
+  from_the_switch, intend_all, new_host, old_host, open_kept, open_move, open_step, schedule,
+  set_time, working_hours,
 }
 
 with test_tabs

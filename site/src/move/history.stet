@@ -1,0 +1,51 @@
+// What the page has shown of a plan. The technician is taken to make each switch when it was shown,
+// with the records that were settled then.
+import json { Json }
+import ../dns/name { Name }
+import ../dns/record { Record, Value }
+import ./groundwork { RecordSet }
+import ./plan { Due }
+
+// The switch that was last shown, and the settled records that it puts into service.
+pub data History { switch: Due, records: List<Record> }
+pub History is Json
+
+// What a record says, whatever its TTL.
+pub data Fact { name: Name, value: Value }
+
+// Whether the records have this fact. An SOA record sends nobody anywhere, so it never counts.
+pub spec fn states(records: [Record], fact: Fact) -> Bool {
+  fact.value.kind is not :soa
+    and any record in records { record.name == fact.name and record.value == fact.value }
+}
+
+fn facts(records: [Record]) -> List<Fact> {
+  claim every fact: Fact { result.has(fact) == states(records, fact) }
+
+  records
+    .filter(record => record.value.kind is not :soa)
+    .map(record => Fact { name: record.name, value: record.value })
+}
+
+fn in_just_one(first: [Fact], second: [Fact]) -> List<Fact> {
+  claim every fact: Fact { result.has(fact) == (first.has(fact) != second.has(fact)) }
+
+  (in_first, in_second) = (Set.of(first), Set.of(second))
+  first.filter(it => not in_second.has(it)) + second.filter(it => not in_first.has(it))
+}
+
+// The record sets that have changed, if the switch has passed. No step has changed them at a host.
+pub fn History.unswitched(self, settled: [Record], now: Int) -> List<RecordSet> {
+  claim every set: RecordSet {
+    result.has(set)
+      == (@switch <= now and any fact: Fact {
+        fact.name == set.name
+          and fact.value.kind == set.kind
+          and states(@records, fact) != states(settled, fact)
+      })
+  }
+
+  if now < @switch { return [] }
+  changed = in_just_one(facts(@records), facts(settled))
+  Set.of(changed.map(fact => RecordSet { name: fact.name, kind: fact.value.kind })).keys()
+}
