@@ -1,8 +1,8 @@
 // Changes to the settled records once a plan is under way. Dates are in March 2027.
 import test_tabs { BrowserTab, css }
 import ./driver {
-  from_the_switch, new_host, old_host, open_acme_plan, open_step, replan, schedule, set_time,
-  wait_until,
+  from_the_switch, intend_all, keep_mail, new_host, old_host, open_acme_plan, open_move, open_step,
+  replan, schedule, set_time, wait_until, warnings_about,
 }
 
 with test_tabs
@@ -17,6 +17,11 @@ const mondays_plan: List<Text> = [
   "Mon 11:05 AM Retire 203.0.113.10",
   "Wed 11:00 AM Close the old DNS service",
 ]
+
+const load_again =
+  "The settled list has changed since the start. Load it at the new host again before you switch."
+
+fn reload_warnings(tab: BrowserTab) -> List<Text> { warnings_about(tab, "since the start") }
 
 fn open_on_friday() -> BrowserTab {
   tab = open_acme_plan(old_lines, shop_staying)
@@ -63,6 +68,7 @@ test "a new switch brings the plan back, and it stays once that has passed" {
       "Fri 1:05 PM Check that everything works",
       "Fri 2:05 PM Retire 2 old servers",
     ]
+    expect reload_warnings(tab) == [load_again]
     wait_until("05T13:30")
     tab.reload()
     open_step(tab, "Plan")
@@ -87,5 +93,58 @@ test "order, spelling, TTLs and the SOA hold nothing back" {
     "SHOP.acme.example. 60 a 203.0.113.25 | @ 1d NS NS.new.example. | @ 2h A 198.51.100.7"
       + " | @ 3600 SOA ns.new.example. admin 7 3600 600 86400 300",
   )
-  expect from_the_switch(tab) == mondays_plan
+  expect from_the_switch(tab) == mondays_plan and reload_warnings(tab) == []
+}
+
+// The start is on Monday 8th at 09:00.
+fn open_with_new_mx() -> BrowserTab {
+  tab = open_move(
+    "{old_host} | @ 3600 MX 10 in.post.example.",
+    "{new_host} | @ 3600 MX 10 in.new.example.",
+    domain: "acme.example",
+  )
+  intend_all(tab)
+  open_step(tab, "Plan")
+  set_time(tab, "Start", "2027-03-08T09:00")
+  tab
+}
+
+fn press_keep_mail(tab: BrowserTab, at: Str) {
+  wait_until(at)
+  open_step(tab, "Differences")
+  tab.click(keep_mail)
+  open_step(tab, "Plan")
+}
+
+test "a change after the start says to load the new host again, until it's undone" {
+  tab = open_with_new_mx()
+  press_keep_mail(tab, "08T09:30")
+  for _ in 0..2 {
+    expect reload_warnings(tab) == [load_again] and from_the_switch(tab) == mondays_plan
+    tab.reload()
+    open_step(tab, "Plan")
+  }
+
+  press_keep_mail(tab, "08T09:35")
+  expect reload_warnings(tab) == []
+}
+
+test "that warning is only for name servers that change, and a new start removes it" {
+  tab = open_with_new_mx()
+  press_keep_mail(tab, "08T09:30")
+  tab.click("They stay the same")
+  expect reload_warnings(tab) == []
+  tab.click("They change, and I can't edit the old host's records")
+  expect reload_warnings(tab) == [load_again]
+  tab.click("Start from now")
+  expect reload_warnings(tab) == []
+}
+
+test "a change that's seen before the start needs no warning" {
+  tab = open_with_new_mx()
+  press_keep_mail(tab, "08T08:30")
+  wait_until("08T09:30")
+  tab.reload()
+  open_step(tab, "Plan")
+  expect reload_warnings(tab) == []
 }
