@@ -36,11 +36,14 @@ fn Hosts.can_retire(self, address: Str, at: Int) -> Bool {
   @serving.all(it => it.0 != address) and (@remembered_until.get(address) else 0) <= at
 }
 
-// `shown` and `switch` are from the plan that was last shown.
+// `shown` and `switch` are from the plan that was last shown. `loaded` is what the new host is
+// given at the start.
 data Technician {
   hosts: Hosts = Hosts { serving: [(old_site, 300), (old_shop, 300)] },
   entered: Shop = :staying,
   shown: Shop = :staying,
+  loaded: Shop = :staying,
+  start: Int = 0,
   switch: Int = 0,
   is_switch_due: Bool = false,
 }
@@ -78,6 +81,9 @@ fn Technician.read_steps(edit self, tab: BrowserTab) {
   steps = steps_in_calendar(tab)
   (switch, _) = steps.first_where(it => it.1.contains("SUMMARY:Switch")) else panic("there's one")
   (@shown, @switch, @is_switch_due) = (@entered, switch, now() < switch)
+
+  if now() < steps[0].0 or @start != steps[0].0 { (@loaded, @start) = (@entered, steps[0].0) }
+  expect steps.all(it => it.1.contains("Load it at the new host again") == (@loaded != @entered))
 
   var hosts = copy @hosts
   if @is_switch_due { hosts.switch(switch, @shown) }
