@@ -454,13 +454,21 @@ pub fn survivor_text(usage: Usage) -> Text {
   "{usage.server.text()} is still used by {users_text(usage)}"
 }
 
-// What has to be done before the plan can be followed at all.
-pub fn warnings(plan: Plan, review: Review) -> List<Text> {
+// What has to be done before the plan can be followed at all. `has_list_changed` is whether the
+// settled records differ from those at the start.
+pub fn warnings(plan: Plan, review: Review, has_list_changed: Bool = false) -> List<Text> {
   signing_warnings(plan)
+    + (if has_list_changed { reload_warnings(plan) } else { [] })
     + name_server_warnings(plan)
     + delegation_warnings(plan)
     + sender_warnings(review)
     + (if review.keeps_mail { kept_mail_warnings(plan) } else { delivery_warnings(review) })
+}
+
+// The switch only updates the old host, and the new one was loaded at the start.
+fn reload_warnings(plan: Plan) -> List<Text> {
+  if plan.past.timing.handover is :same_servers { return [] }
+  ["The settled list has changed since the start. Load it at the new host again before you switch."]
 }
 
 // Panels often hide a domain's own NS records.

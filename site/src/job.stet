@@ -90,11 +90,17 @@ pub fn Job.unswitched(self, settled: [Record], now: Int) -> List<RecordSet> {
   if @has_begun(now) { @history?.unswitched(settled, now) else [] } else { [] }
 }
 
+pub fn Job.has_changed_since_start(self, settled: [Record], now: Int) -> Bool {
+  @has_begun(now) and @history?.has_changed_since_start(settled) == true
+}
+
 // The history once this plan has been on the screen, with its steps or held back.
 pub fn Job.history_after(self, plan: Plan, settled: [Record], now: Int) -> History? {
-  is_held_back = not @overdue(plan).is_empty() or not @unswitched(settled, now).is_empty()
-  if @has_begun(now) and is_held_back { return @history }
-  History { switch: plan.past.timing.switch, records: settled }
+  switch = plan.past.timing.switch
+  fresh = History { switch, records: settled }
+  if not @has_begun(now) { return fresh }
+  if not @overdue(plan).is_empty() or not @unswitched(settled, now).is_empty() { return @history }
+  @history?.showing(switch, settled) else fresh
 }
 
 // The history once the plan's switch has been set. A time that's typed is taken at its word, but
@@ -102,7 +108,7 @@ pub fn Job.history_after(self, plan: Plan, settled: [Record], now: Int) -> Histo
 pub fn Job.history_after_setting(self, plan: Plan, settled: [Record], now: Int) -> History? {
   (history, switch) = (try @history, plan.past.timing.switch)
   if @schedule.switch is none and switch <= now { return history }
-  History { switch, records: if @overdue(plan).is_empty() { settled } else { history.records } }
+  history.showing(switch, if @overdue(plan).is_empty() { settled } else { history.records })
 }
 
 // The switch that's remembered, if it's later than the soonest that a plan allows for.

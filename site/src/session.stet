@@ -55,6 +55,7 @@ pub live moving_plan = if @later_switch is some(time) {
 }
 
 pub live unswitched = @current.unswitched(@comparison.settled.records, @now)
+pub live has_list_changed = @current.has_changed_since_start(@comparison.settled.records, @now)
 
 fn plan_with(chosen: Schedule, remembered_switch: Due) -> Plan? {
   var settings = plan.Settings {

@@ -6,12 +6,19 @@ import ../dns/record { Record, Value }
 import ./groundwork { RecordSet }
 import ./plan { Due }
 
-// The switch that was last shown, and the settled records that it puts into service.
-pub data History { switch: Due, records: List<Record> }
+pub data History {
+  // The switch that was last shown, and the settled records that it puts into service.
+  switch: Due,
+  records: List<Record>,
+  // What those have gained or lost since the start. A second whole list could fill the storage.
+  since_start: List<Fact> = [],
+}
+
 pub History is Json
 
 // What a record says, whatever its TTL.
 pub data Fact { name: Name, value: Value }
+pub Fact is Json
 
 // Whether the records have this fact. An SOA record sends nobody anywhere, so it never counts.
 pub spec fn states(records: [Record], fact: Fact) -> Bool {
@@ -32,6 +39,30 @@ fn in_just_one(first: [Fact], second: [Fact]) -> List<Fact> {
 
   (in_first, in_second) = (Set.of(first), Set.of(second))
   first.filter(it => not in_second.has(it)) + second.filter(it => not in_first.has(it))
+}
+
+spec fn History.began_with(self, fact: Fact) -> Bool {
+  states(@records, fact) != @since_start.has(fact)
+}
+
+fn History.changes_since_start(self, settled: [Record]) -> List<Fact> {
+  claim every fact: Fact { result.has(fact) == (@began_with(fact) != states(settled, fact)) }
+
+  in_just_one(@since_start, in_just_one(facts(@records), facts(settled)))
+}
+
+pub fn History.has_changed_since_start(self, settled: [Record]) -> Bool {
+  claim result == any fact: Fact { @began_with(fact) != states(settled, fact) }
+
+  not @changes_since_start(settled).is_empty()
+}
+
+// The history once another switch, or other records, have been shown after the start.
+pub fn History.showing(self, switch: Due, settled: [Record]) -> History {
+  claim result.switch == switch and result.records == settled
+  claim every fact: Fact { result.began_with(fact) == @began_with(fact) }
+
+  History { switch, records: settled, since_start: @changes_since_start(settled) }
 }
 
 // The record sets that have changed, if the switch has passed. No step has changed them at a host.

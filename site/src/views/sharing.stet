@@ -29,7 +29,7 @@ fn handout(shown: Plan) -> Handout {
     entries: agenda.entries(shown, session.comparison),
     cautions: wording.hazard_lines(session.comparison.settled)
       + [late].filter_map(warning => warning)
-      + agenda.warnings(shown, session.comparison)
+      + agenda.warnings(shown, session.comparison, has_list_changed: session.has_list_changed)
       + shown.survivors.map(usage => "Don't switch off: {agenda.survivor_text(usage)}."),
   }
 }
