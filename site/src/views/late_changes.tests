@@ -78,7 +78,19 @@ test "a new switch brings the plan back, and it stays once that has passed" {
   expect_held_back(tab, ["shop A"])
 }
 
-test "so does a new start" {
+test "letting the page choose again doesn't go back to Monday, or pass a change off as made" {
+  tab = open_on_friday()
+  replan(tab, old_lines, shop_moving)
+  set_time(tab, "Switch", "2027-03-05T13:00")
+  wait_until("05T13:30")
+  is_edited = each(false, true)
+  if is_edited { replan(tab, old_lines, shop_staying) }
+  tab.click("Choose the time for me")
+  expect tab.value("Switch") == "2027-03-05T13:00"
+  expect tab.texts(css(".held-back li")).has("shop A") == is_edited
+}
+
+test "a new start brings the plan back too" {
   tab = open_on_friday()
   replan(tab, old_lines, shop_moving)
   tab.click("Start from now")

@@ -2,7 +2,7 @@
 import test_tabs { BrowserTab, css, open_blank_tab, wait }
 import ./driver {
   from_the_switch, intend_all, new_host, old_host, open_kept, open_move, open_step, schedule,
-  set_time, working_hours,
+  set_time, wait_until, working_hours,
 }
 
 with test_tabs
@@ -162,6 +162,45 @@ test "ticking after the start puts off the switch that's remembered, until that'
   expect from_the_switch(tab)[0] == "Mon 9:00 AM Switch" and hint(tab) == put_off
   tab.click(working_hours)
   expect from_the_switch(tab)[0] == "Sat 9:00 AM Switch"
+}
+
+fn open_ticked_after_the_start() -> BrowserTab {
+  tab = open_ticked("05T16:15")
+  tab.click(working_hours)
+  wait_until("05T16:20")
+  tab.click(working_hours)
+  tab
+}
+
+test "unticking never sends the switch back to a time that has passed" {
+  tab = open_ticked_after_the_start()
+  wait_until(each("06T12:00", "08T09:01"))
+  always(() => tab.value("Switch") == "2027-03-08T09:00", () => tab.click(working_hours))
+  for _ in 0..2 {
+    expect from_the_switch(tab) == [
+      "Mon 9:00 AM Switch",
+      "Mon 9:05 AM Check that everything works",
+      "Mon 10:05 AM Retire 203.0.113.10",
+      "Wed 10:00 AM Close the old DNS service",
+    ]
+    expect hint(tab).starts_with("That's the time that was last shown")
+    tab.reload()
+    open_step(tab, "Plan")
+  }
+
+  set_time(tab, "Switch", "2027-03-05T17:30")
+  expect from_the_switch(tab)[0] == "Fri 5:30 PM Switch"
+}
+
+test "it does bring it back to one that's still to come" {
+  tab = open_ticked_after_the_start()
+  wait_until("05T16:25")
+  tab.click(working_hours)
+  expect from_the_switch(tab)[0] == "Fri 5:15 PM Switch"
+  wait_until("08T09:01")
+  tab.reload()
+  open_step(tab, "Plan")
+  expect from_the_switch(tab)[0] == "Fri 5:15 PM Switch"
 }
 
 // The mail's new name takes two hours to be found, from a start on Friday at 16:00.
