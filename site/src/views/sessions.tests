@@ -4,7 +4,9 @@ import random
 import test_tabs { BrowserTab, css, wait }
 import time
 import ../move/timing { moment_of, seconds_of }
-import ./driver { intend_all, new_host, old_host, open_acme_plan, open_step, set_time }
+import ./driver {
+  intend_all, new_host, old_host, open_acme_plan, open_step, set_time, working_hours,
+}
 
 with test_tabs
 
@@ -80,6 +82,7 @@ fn Technician.read_plan(edit self, tab: BrowserTab, has_set_time: Bool = false) 
 fn Technician.read_steps(edit self, tab: BrowserTab) {
   steps = steps_in_calendar(tab)
   (switch, _) = steps.first_where(it => it.1.contains("SUMMARY:Switch")) else panic("there's one")
+  expect switch >= @switch or switch > now()
   (@shown, @switch, @is_switch_due) = (@entered, switch, now() < switch)
 
   if now() < steps[0].0 or @start != steps[0].0 { (@loaded, @start) = (@entered, steps[0].0) }
@@ -96,15 +99,23 @@ fn Technician.read_steps(edit self, tab: BrowserTab) {
   }
 }
 
-type Action = edit_shop(Shop, is_seen: Bool) | pass(Duration) | reload | set(Text)
+type Action =
+  | edit_shop(Shop, is_seen: Bool)
+  | pass(Duration)
+  | reload
+  | set(Text)
+  | toggle_hours
+  | let_page_choose
 
 fn draw_action(edit rng: random.Rng) -> Action {
-  match rng.below(9) {
+  match rng.below(13) {
     0..=2 => :edit_shop(Shop.all[rng.below(Shop.all.size)], rng.below(3) > 0)
     3..=5 => :pass([20m, 2h, 9h, 50h][rng.below(4)])
     6 => :reload
-    7 => :set("Switch")
-    else => :set("Start")
+    7 | 8 => :set("Switch")
+    9 => :set("Start")
+    10 | 11 => :toggle_hours
+    else => :let_page_choose
   }
 }
 
@@ -114,9 +125,9 @@ test "whatever is changed and whenever, no step retires a server that an answer 
   var rng = random.new(each(1, 2, 3, 4)), technician = Technician {}
   tab = open_acme_plan("{old_host} | shop 300 A {old_shop}", Shop.staying.list())
   technician.read_plan(tab)
-  for step in 0..24 {
-    action = draw_action(edit rng)
-    match action {
+  for step in 0..30 {
+    var has_set_time = false
+    match draw_action(edit rng) {
       :edit_shop(shop, is_seen) => {
         technician.entered = shop
         open_step(tab, "Records")
@@ -130,11 +141,18 @@ test "whatever is changed and whenever, no step retires a server that an answer 
         tab.reload()
         open_step(tab, "Plan")
       }
-
-      // The minutes differ each time, so that the field does change.
-      :set(field) => set_time(tab, field, time.format(moment_of(now() + (21 + step) * 60))[..16])
+      :set(field) => {
+        // The minutes differ each time, so that the field does change.
+        set_time(tab, field, time.format(moment_of(now() + (21 + step) * 60))[..16])
+        has_set_time = true
+      }
+      :toggle_hours => tab.click(working_hours)
+      :let_page_choose => if tab.is_visible("Choose the time for me") {
+        tab.click("Choose the time for me")
+        has_set_time = tab.value("Switch") > time.format(Clock.now())
+      }
     }
 
-    technician.read_plan(tab, has_set_time: action is :set(_))
+    technician.read_plan(tab, has_set_time: has_set_time)
   }
 }
