@@ -111,10 +111,26 @@ pub fn Job.history_after_setting(self, plan: Plan, settled: [Record], now: Int) 
   history.showing(switch, if @overdue(plan).is_empty() { settled } else { history.records })
 }
 
-// The switch that's remembered, if it's later than the soonest that a plan allows for.
-pub fn Job.switch_later_than(self, soonest: Due?) -> Due? {
-  remembered = try @asked?.switch
-  if remembered > try soonest { remembered } else { none }
+// The switch that's remembered, if it's later than the soonest that the plan allows for. That's the
+// one from the start, or the one that was last shown if an earlier one would have passed.
+pub fn Job.remembered_switch(self, plan: Plan, now: Int) -> Due? {
+  spec due = max(plan.soonest_switch, result else 0)
+  claim if @asked?.switch is some(first) { first <= due }
+  claim if @has_begun(now) and @schedule.switch is none and @history is some(history) {
+    every suggested: Int {
+      if plan.past.timing.hours.is_first(suggested, due) {
+        now < suggested or history.switch <= suggested
+      }
+    }
+  }
+
+  first = max(plan.soonest_switch, @asked?.switch else 0)
+  if @has_begun(now) and @schedule.switch is none and @history?.switch is some(last) {
+    suggested = plan.past.timing.hours.next(first)
+    if suggested < last and suggested <= now { return last }
+  }
+
+  if first > plan.soonest_switch { first } else { none }
 }
 
 // The domain that was typed, or if none was, the one that a zone file names.

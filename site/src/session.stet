@@ -46,7 +46,7 @@ pub live is_ready_to_plan = @can_compare and @unread_count == 0 and @comparison.
 
 // A large plan is slow to make, so it's only made again if the remembered switch would move it.
 live soonest_plan = if @is_ready_to_plan { plan_with(@schedule, 0) } else { none }
-live later_switch = @current.switch_later_than(@soonest_plan?.soonest_switch)
+live later_switch = if @soonest_plan is some(soonest) { @current.remembered_switch(soonest, @now) } else { none }
 
 pub live moving_plan = if @later_switch is some(time) {
   plan_with(@schedule, time)

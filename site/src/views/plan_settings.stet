@@ -92,7 +92,11 @@ view SwitchHint(shown: Plan) {
     } else if shown.is_switch_put_off {
       "That's as soon as working hours allow."
     } else if shown.soonest_switch < shown.past.timing.switch {
-      "That's what was suggested at the start. To switch sooner, enter the time."
+      if session.current.asked?.switch == shown.past.timing.switch {
+        "That's what was suggested at the start. To switch sooner, enter the time."
+      } else {
+        "That's the time that was last shown, as the sooner one has passed. You can enter another."
+      }
     } else if shown.ds_forgotten == shown.past.timing.switch {
       "That's as soon as the DS record has been forgotten."
     } else if shown.mail_ready == shown.past.timing.switch and not shown.mail_steps.is_empty() {
