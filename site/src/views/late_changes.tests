@@ -97,6 +97,21 @@ test "a new start brings the plan back too" {
   expect from_the_switch(tab)[2] == "Fri 2:20 PM Retire 2 old servers"
 }
 
+test "a second switch waits out the TTL that the first one gave, and not only the old list's" {
+  tab = open_acme_plan(old_lines, shop_staying.replace("300", "86400"))
+  wait_until("05T12:00")
+  replan(tab, old_lines, shop_moving)
+  set_time(tab, each("Switch", "Start"), "2027-03-05T13:00")
+  set_time(tab, "Switch", "2027-03-05T14:00")
+  for _ in 0..2 {
+    expect schedule(tab).filter(it => it.contains("Retire"))
+      == ["Fri 3:05 PM Retire 203.0.113.10", "Sat 3:00 PM Retire 203.0.113.25"]
+    wait_until("05T14:30")
+    tab.reload()
+    open_step(tab, "Plan")
+  }
+}
+
 test "order, spelling, TTLs and the SOA hold nothing back" {
   tab = open_on_friday()
   replan(
