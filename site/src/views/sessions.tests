@@ -18,7 +18,7 @@ const old_shop = "203.0.113.25"
 table Shop | address: Str   | ttl: Int {
   staying  | "203.0.113.25" | 300
   moving   | "198.51.100.8" | 300
-  renewed  | "198.51.100.9" | 300
+  lasting  | "203.0.113.25" | 604_800
 }
 
 fn Shop.list(self) -> Text { "{new_host} | shop {@ttl} A {@address}" }
@@ -73,7 +73,7 @@ fn steps_in_calendar(tab: BrowserTab) -> List<(Int, Text)> {
 
 // `has_set_time` is whether the start or the switch has just been set.
 fn Technician.read_plan(edit self, tab: BrowserTab, has_set_time: Bool = false) {
-  is_too_late = @switch <= now() and @entered != @shown and not has_set_time
+  is_too_late = @switch <= now() and @entered.address != @shown.address and not has_set_time
   is_held_back = tab.count(css(".held-back")) == 1
   if not is_held_back { @read_steps(tab) }
   expect is_held_back == is_too_late
@@ -86,7 +86,8 @@ fn Technician.read_steps(edit self, tab: BrowserTab) {
   (@shown, @switch, @is_switch_due) = (@entered, switch, now() < switch)
 
   if now() < steps[0].0 or @start != steps[0].0 { (@loaded, @start) = (@entered, steps[0].0) }
-  expect steps.all(it => it.1.contains("Load it at the new host again") == (@loaded != @entered))
+  is_stale = @loaded.address != @entered.address
+  expect steps.all(it => it.1.contains("Load it at the new host again") == is_stale)
 
   var hosts = copy @hosts
   if @is_switch_due { hosts.switch(switch, @shown) }
@@ -122,16 +123,17 @@ fn draw_action(edit rng: random.Rng) -> Action {
 // Opening the page is slow, so there are a few long sessions.
 test "whatever is changed and whenever, no step retires a server that an answer can lead to" {
   set_time_limit(180s)
-  var rng = random.new(each(1, 2, 3, 4)), technician = Technician {}
-  tab = open_acme_plan("{old_host} | shop 300 A {old_shop}", Shop.staying.list())
+  (seed, shop) = each((1, Shop.staying), (2, Shop.lasting), (3, Shop.staying), (4, Shop.lasting))
+  var rng = random.new(seed), technician = Technician { entered: shop, shown: shop }
+  tab = open_acme_plan("{old_host} | shop 300 A {old_shop}", shop.list())
   technician.read_plan(tab)
   for step in 0..30 {
     var has_set_time = false
     match draw_action(edit rng) {
-      :edit_shop(shop, is_seen) => {
-        technician.entered = shop
+      :edit_shop(edited, is_seen) => {
+        technician.entered = edited
         open_step(tab, "Records")
-        tab.type("New host's records", shop.list().replace(" | ", "\n"))
+        tab.type("New host's records", edited.list().replace(" | ", "\n"))
         intend_all(tab)
         if not is_seen { technician.pass(2h) }
         open_step(tab, "Plan")
