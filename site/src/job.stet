@@ -97,10 +97,15 @@ pub fn Job.has_changed_since_start(self, settled: [Record], now: Int) -> Bool {
 // The history once this plan has been on the screen, with its steps or held back.
 pub fn Job.history_after(self, plan: Plan, settled: [Record], now: Int) -> History? {
   switch = plan.past.timing.switch
-  fresh = History { switch, records: settled }
-  if not @has_begun(now) { return fresh }
+  if not @has_begun(now) {
+    // A new start doesn't take back a switch, unless that was for another domain.
+    served = @history?.served(now) else []
+    earlier = served.filter(it => it.record.name.is_within(plan.past.zone.domain))
+    return History { switch, records: settled, earlier }
+  }
+
   if not @overdue(plan).is_empty() or not @unswitched(settled, now).is_empty() { return @history }
-  @history?.showing(switch, settled) else fresh
+  @history?.showing(switch, settled, now) else History { switch, records: settled }
 }
 
 // The history once the plan's switch has been set. A time that's typed is taken at its word, but
@@ -108,7 +113,7 @@ pub fn Job.history_after(self, plan: Plan, settled: [Record], now: Int) -> Histo
 pub fn Job.history_after_setting(self, plan: Plan, settled: [Record], now: Int) -> History? {
   (history, switch) = (try @history, plan.past.timing.switch)
   if @schedule.switch is none and switch <= now { return history }
-  history.showing(switch, if @overdue(plan).is_empty() { settled } else { history.records })
+  history.showing(switch, if @overdue(plan).is_empty() { settled } else { history.records }, now)
 }
 
 // The switch that's remembered, if it's later than the soonest that the plan allows for. That's the

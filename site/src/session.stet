@@ -10,6 +10,7 @@ import ./move/hours
 import ./move/listing
 import ./move/plan { Due, Plan, Time }
 import ./move/review { Choice, Review }
+import ./move/servers
 import ./move/timing { moment_of, seconds_of }
 import ./reading/reader { Reading }
 import ./reading/values { Style }
@@ -34,6 +35,7 @@ live old_zone = Zone(@origin, @old_reading.records)
 live new_zone = Zone(@origin, @new_reading.records)
 live decisions = @current.decisions
 live schedule = @current.schedule
+live earlier = @current.history?.earlier else []
 
 pub live can_compare = @domain is not none and not @old_zone.records.is_empty()
 pub live unread_count = @old_reading.errors.size + @new_reading.errors.size
@@ -46,7 +48,12 @@ pub live is_ready_to_plan = @can_compare and @unread_count == 0 and @comparison.
 
 // A large plan is slow to make, so it's only made again if the remembered switch would move it.
 live soonest_plan = if @is_ready_to_plan { plan_with(@schedule, 0) } else { none }
-live later_switch = if @soonest_plan is some(soonest) { @current.remembered_switch(soonest, @now) } else { none }
+
+live later_switch = if @soonest_plan is some(soonest) {
+  @current.remembered_switch(soonest, @now)
+} else {
+  none
+}
 
 pub live moving_plan = if @later_switch is some(time) {
   plan_with(@schedule, time)
@@ -54,8 +61,9 @@ pub live moving_plan = if @later_switch is some(time) {
   @soonest_plan
 }
 
-pub live unswitched = @current.unswitched(@comparison.settled.records, @now)
-pub live has_list_changed = @current.has_changed_since_start(@comparison.settled.records, @now)
+live settled_records = servers.as_served(@comparison.settled)
+pub live unswitched = @current.unswitched(@settled_records, @now)
+pub live has_list_changed = @current.has_changed_since_start(@settled_records, @now)
 
 fn plan_with(chosen: Schedule, remembered_switch: Due) -> Plan? {
   var settings = plan.Settings {
@@ -67,6 +75,7 @@ fn plan_with(chosen: Schedule, remembered_switch: Due) -> Plan? {
     margin: chosen.margin,
     is_signed: @old_reading.is_signed,
     remembered_switch,
+    earlier: @earlier,
   }
 
   if chosen.is_in_working_hours {
@@ -113,7 +122,7 @@ pub fn set_switch(switch: Time?) {
   @now = seconds_of(Clock.now())
   @store.change(it => it.schedule.switch = switch)
   shown = @moving_plan else return
-  history = @current.history_after_setting(shown, @comparison.settled.records, @now)
+  history = @current.history_after_setting(shown, @settled_records, @now)
   @store.change(it => it.history = copy history)
 }
 
@@ -121,7 +130,7 @@ pub fn note_shown() {
   @now = seconds_of(Clock.now())
   shown = @moving_plan else return
   asked = @current.asked_after(groundwork.of(shown), @now)
-  history = @current.history_after(shown, @comparison.settled.records, @now)
+  history = @current.history_after(shown, @settled_records, @now)
   if @current.asked == asked and @current.history == history { return }
   @store.change(it => {
     it.asked = copy asked

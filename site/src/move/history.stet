@@ -5,6 +5,7 @@ import ../dns/name { Name }
 import ../dns/record { Record, Value }
 import ./groundwork { RecordSet }
 import ./plan { Due }
+import ./retiring { Served }
 
 pub data History {
   // The switch that was last shown, and the settled records that it puts into service.
@@ -12,6 +13,8 @@ pub data History {
   records: List<Record>,
   // What those have gained or lost since the start. A second whole list could fill the storage.
   since_start: List<Fact> = [],
+  // The records of the switches that were shown before it, and that passed.
+  earlier: List<Served> = [],
 }
 
 pub History is Json
@@ -46,7 +49,9 @@ spec fn History.began_with(self, fact: Fact) -> Bool {
 }
 
 fn History.changes_since_start(self, settled: [Record]) -> List<Fact> {
-  claim every fact: Fact { result.has(fact) == (@began_with(fact) != states(settled, fact)) }
+  claim every fact: Fact {
+    result.has(fact) == (@began_with(fact) != states(settled, fact))
+  }
 
   in_just_one(@since_start, in_just_one(facts(@records), facts(settled)))
 }
@@ -58,11 +63,36 @@ pub fn History.has_changed_since_start(self, settled: [Record]) -> Bool {
 }
 
 // The history once another switch, or other records, have been shown after the start.
-pub fn History.showing(self, switch: Due, settled: [Record]) -> History {
+pub fn History.showing(self, switch: Due, settled: [Record], now: Int) -> History {
   claim result.switch == switch and result.records == settled
   claim every fact: Fact { result.began_with(fact) == @began_with(fact) }
+  claim every record: Record {
+    result.has_served(record, now) or not @has_served(record, now)
+  }
 
-  History { switch, records: settled, since_start: @changes_since_start(settled) }
+  if switch == @switch and settled == @records { return self }
+  History {
+    switch,
+    records: settled,
+    since_start: @changes_since_start(settled),
+    earlier: @served(now),
+  }
+}
+
+spec fn History.has_served(self, record: Record, now: Int) -> Bool {
+  (@switch <= now and @records.has(record)) or any it in @earlier { it.record == record }
+}
+
+// Every record that a switch has put into service by now.
+pub fn History.served(self, now: Int) -> List<Served> {
+  claim every record: Record {
+    result.any(it => it.record == record) == @has_served(record, now)
+  }
+
+  if now < @switch { return @earlier }
+  latest = Set.of(@records)
+  @earlier.filter(it => not latest.has(it.record))
+    + @records.map(record => Served { record, since: @switch })
 }
 
 // The record sets that have changed, if the switch has passed. No step has changed them at a host.

@@ -7,7 +7,7 @@ import ./changes { Change }
 import ./hours { Hours }
 import ./mail_steps { MailStep }
 import ./review { Review }
-import ./retiring { Past, Retirement, Usage, is_complete, is_sound, records_naming }
+import ./retiring { Past, Retirement, Served, Usage, is_complete, is_sound, records_naming }
 import ./servers { Server, behind, named_by, served_ttl }
 import ./strays { misleads }
 import ./timing { Handover, Timing, whole_minute }
@@ -32,8 +32,9 @@ pub data Settings {
   registry_ttl: Ttl,
   margin: Ttl,
   is_signed: Bool,
-  // The switch that was suggested at the start. None is suggested sooner than that.
+  // A switch that was shown before. None is suggested sooner than that.
   remembered_switch: Due = 0,
+  earlier: List<Served> = [],
   hours: Hours = :anytime,
 }
 
@@ -91,6 +92,15 @@ pub fn make(review: Review, settings: Settings) -> Plan? {
             and plan.past.is_forgotten_by(record, plan.complete)
         }
       }
+    }
+  }
+
+  // The same goes for each record that names it, if an earlier switch put that into service.
+  claim if result is some(plan) {
+    every it in plan.retirements {
+      plan.past.has_outlived_earlier(it.usage.server, it.forgotten)
+        and it.forgotten <= it.at - settings.margin
+        and it.forgotten <= plan.complete
     }
   }
 
@@ -300,7 +310,8 @@ pub fn make(review: Review, settings: Settings) -> Plan? {
 // No step comes later than this, so the device's clock needn't be read any further. Four steps in a
 // row can be put off, each by less than a week.
 pub fn horizon(old_zone: Zone, settings: Settings) -> Int {
-  longest = max(unknown_ttl, old_zone.records.map(record => record.ttl).max() else 0)
+  ttls = old_zone.records.map(record => record.ttl) + settings.earlier.map(it => it.record.ttl)
+  longest = max(unknown_ttl, ttls.max() else 0)
   before_switch = 2 * longest + settings.registry_ttl
   after_switch = settings.registry_ttl + 2 * longest + settings.margin
   latest_set = max(max(settings.start, settings.switch else 0), settings.remembered_switch)
@@ -377,6 +388,7 @@ spec fn follows(past: Past, old_zone: Zone, settings: Settings) -> Bool {
   identical(past.zone, old_zone)
     and (timing.start, timing.handover) == (settings.start, settings.handover)
     and timing.hours == settings.hours
+    and past.earlier == settings.earlier
     and (timing.short_ttl, timing.registry_ttl) == (settings.short_ttl, settings.registry_ttl)
     and (every record in name_servers(old_zone) { timing.name_server_ttl >= record.ttl })
     and (if settings.switch is some(switch) { timing.switch == max(settings.start, switch) })
@@ -475,7 +487,7 @@ fn prepare(zone: Zone, affected: [Record], steps: [MailStep], settings: Settings
     hours: settings.hours,
   }
 
-  Past { zone, timing, lowered, removed }
+  Past { zone, timing, lowered, removed, earlier: settings.earlier }
 }
 
 fn to_lower(zone: Zone, affected: [Record], removed: [Record], short_ttl: Ttl) -> List<Record> {

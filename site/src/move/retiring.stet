@@ -1,7 +1,9 @@
 // Which old servers can go, and when. The claims here are the plan's main promise.
+import json { Json }
 import ../dns/name { Name }
 import ../dns/record { Record, Ttl }
 import ../dns/zone { Zone, is_hosts_own }
+import ./plan { Due }
 import ./servers { Server, behind, named_by, served_ttl }
 import ./timing { Timing, whole_minute }
 
@@ -53,9 +55,19 @@ pub fn records_naming(server: Server, zone: Zone) -> List<Record> {
   zone.records.filter(record => named_by(record, zone.domain).has(server))
 }
 
+// A settled record that an earlier switch put into service. It's given out until the next one.
+pub data Served { record: Record, since: Due }
+pub Served is Json
+
 // What the old host was serving, the records whose TTLs were lowered there at the start, and those,
-// such as aliases, that were removed then.
-pub data Past { zone: Zone, timing: Timing, lowered: List<Record>, removed: List<Record> }
+// such as aliases, that were removed then. Only a move that's switched again has any `earlier`.
+pub data Past {
+  zone: Zone,
+  timing: Timing,
+  lowered: List<Record>,
+  removed: List<Record>,
+  earlier: List<Served>,
+}
 
 // Whenever a resolver could have been given the record, it has forgotten it by this time.
 pub spec fn Past.is_forgotten_by(self, record: Record, time: Int) -> Bool {
@@ -92,12 +104,58 @@ pub fn Past.forgotten(self, record: Record) -> Int {
   }
 }
 
+// Lowering TTLs at the start doesn't reach a record that's only put into service after that.
+fn Past.is_lowered(self, served: Served) -> Bool {
+  (name, kind) = (served.record.name, served.record.value.kind)
+  served.since < @timing.start and @lowered.any(it => it.name == name and it.value.kind == kind)
+}
+
+// Whoever an earlier switch's records sent to the server has forgotten them by this time.
+pub spec fn Past.has_outlived_earlier(self, server: Server, time: Int) -> Bool {
+  every served in @earlier {
+    if named_by(served.record, @zone.domain).has(server) {
+      every asked_at: Int {
+        if asked_at <= @timing.switch {
+          @timing.expiry(asked_at, served.record.ttl, @is_lowered(served)) <= time
+        }
+      }
+    }
+  }
+}
+
+fn Past.earlier_forgotten(self, server: Server) -> Int {
+  claim every time: Int {
+    if time >= result { @has_outlived_earlier(server, time) }
+  }
+
+  claim result == @timing.switch or not @has_outlived_earlier(server, result - 1)
+
+  var latest = @timing.switch
+  for served in @earlier {
+    invariant latest == @timing.switch or not @has_outlived_earlier(server, latest - 1)
+
+    if named_by(served.record, @zone.domain).has(server) {
+      ttl = served.record.ttl
+
+      // Someone who asks at the start, or at the switch, remembers it for longest.
+      prove @timing.forgotten_after(@timing.switch, ttl, @is_lowered(served)) == max(
+        @timing.expiry(@timing.start, ttl, @is_lowered(served)),
+        @timing.expiry(@timing.switch, ttl, @is_lowered(served)),
+      )
+      latest = max(latest, @timing.forgotten_after(@timing.switch, ttl, @is_lowered(served)))
+    }
+  }
+
+  latest
+}
+
 // The server is due to go in the first minute after its last record is forgotten and the margin has
 // passed.
 pub spec fn Past.is_prompt(self, retirement: Retirement, margin: Int) -> Bool {
   forgotten = retirement.forgotten
   @timing.switch <= forgotten <= retirement.due - margin < forgotten + 60
     and (forgotten == @timing.last_old_answer()
+      or not @has_outlived_earlier(retirement.usage.server, forgotten - 1)
       or any record in retirement.usage.records { not @is_forgotten_by(record, forgotten - 1) })
 }
 
@@ -110,9 +168,10 @@ pub fn Past.retire(self, usage: Usage, margin: Ttl) -> Retirement {
     }
   }
 
+  claim @has_outlived_earlier(usage.server, result.forgotten)
   claim @is_prompt(result, margin)
 
-  var forgotten = @timing.last_old_answer()
+  var forgotten = max(@timing.last_old_answer(), @earlier_forgotten(usage.server))
   for record in usage.records { forgotten = max(forgotten, @forgotten(record)) }
 
   due = whole_minute(forgotten + margin)

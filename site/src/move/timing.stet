@@ -51,8 +51,7 @@ pub spec fn Timing.expiry(self, asked_at: Int, ttl: Int, is_lowered: Bool) -> In
   }
 }
 
-// When the last resolver forgets a record. Lowering a TTL doesn't reach those who already have the
-// answer, so a switch that comes soon after still has to wait out the old one.
+// When the last resolver forgets an old record.
 pub fn Timing.forgotten(self, ttl: Ttl, is_lowered: Bool) -> Int {
   // Nobody remembers it for longer,
   claim every asked_at: Int {
@@ -63,8 +62,14 @@ pub fn Timing.forgotten(self, ttl: Ttl, is_lowered: Bool) -> Int {
   claim result == @expiry(@start, ttl, is_lowered)
     or result == @expiry(@last_old_answer(), ttl, is_lowered)
 
-  if not is_lowered { return @last_old_answer() + ttl }
-  max(@start + ttl, @last_old_answer() + min(ttl, @short_ttl))
+  @forgotten_after(@last_old_answer(), ttl, is_lowered)
+}
+
+// Lowering a TTL doesn't reach those who already have the answer, so a switch that comes soon after
+// still has to wait out the old one.
+pub fn Timing.forgotten_after(self, last_given: Int, ttl: Ttl, is_lowered: Bool) -> Int {
+  if not is_lowered { return last_given + ttl }
+  max(@start + ttl, last_given + min(ttl, @short_ttl))
 }
 
 // Whether a step other than the switch can be taken at this time.

@@ -90,7 +90,11 @@ view Ready(shown: Plan) {
   } else {
     <HeldBack overdue={@overdue} unswitched={session.unswitched} domain={shown.past.zone.domain}/>
   }
-  for warning in agenda.warnings(shown, session.comparison, has_list_changed: session.has_list_changed) {
+  for warning in agenda.warnings(
+    shown,
+    session.comparison,
+    has_list_changed: session.has_list_changed,
+  ) {
     <p class="alert warning">{warning}</p>
   }
   if @has_steps { <PlanChart shown={shown}/> }
