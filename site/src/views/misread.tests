@@ -1,0 +1,51 @@
+// Lists that are easy to misread, from the paste right through to the plan.
+import test_tabs { BrowserTab, css }
+import ./driver { from_the_switch, new_host, open_acme_plan, open_move, open_step, schedule }
+
+with test_tabs
+
+fn remarks(tab: BrowserTab, of: Str) -> List<Text> {
+  open_step(tab, "Records")
+  tab.texts(css(".side-leaving .remarks{of} li"))
+}
+
+fn zone_file(tab: BrowserTab) -> List<Text> {
+  open_step(tab, "Settled list")
+  tab.click("Download the zone file")
+  file = tab.downloads().last() else panic("a file is downloaded")
+  file.body.utf8_lossy().lines().map(line => line.words().list().join(" "))
+}
+
+fn week_long(headings: Str, rest: Str = "") -> Text {
+  "Name\tType\tValue\t{headings} | @\tA\t203.0.113.10\t604800{rest} | @\tNS\tns.old.example\t3600{rest}"
+}
+
+test "a week under any heading for seconds is waited out, and a column that isn't read is named" {
+  (headings, rest) = each(("TTL (sec)", ""), ("TTL (s)", ""), ("TTL\tStatus", "\tActive"))
+  tab = open_acme_plan(week_long(headings, rest: rest), new_host)
+  expect tab.value("Switch") == "2027-03-08T09:00"
+  expect from_the_switch(tab)[2] == "Mon 10:05 AM Retire 203.0.113.10"
+  expect remarks(tab, "").map(it => it.contains("“Status”")) == if rest == "" { [] } else { [true] }
+}
+
+test "a TTL in any other unit leaves the headings unread, and there's no plan" {
+  tab = open_move(week_long("TTL (min)"), new_host, domain: "acme.example")
+  tab.click("This is intended: acme.example Address")
+  open_step(tab, "Plan")
+  expect schedule(tab) == [] and tab.is_visible("Go to the records")
+  expect remarks(tab, ".errors").map(it => "{it.cut(':').0}") == ["Line 1"]
+}
+
+test "an SRV row is named by its service and protocol too" {
+  cells = each("_autodiscover\t_tcp", "autodiscover\ttcp")
+  tab = open_move(
+    "Type\tService\tProtocol\tName\tPriority\tWeight\tPort\tTarget\tTTL"
+      + " | SRV\t{cells}\t@\t0\t0\t443\tmail.post.example\t3600",
+    new_host,
+    domain: "acme.example",
+  )
+  expect tab.texts(css("section[aria-label='Email'] article h3"))
+    == ["_autodiscover._tcp.acme.example"]
+  tab.click("Copy the old record: _autodiscover._tcp.acme.example SRV")
+  expect zone_file(tab).has("_autodiscover._tcp 3600 IN SRV 0 0 443 mail.post.example.")
+}
