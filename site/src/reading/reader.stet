@@ -101,19 +101,28 @@ type Reader {
   last_owner: Name? = none,
   // The line and the position in `reading.records` of each record that has no TTL.
   without_ttl: List<(Size, Size)> = [],
+  // The columns of a table that aren't read, each with the line where that was first seen.
+  unread_columns: Map<Text, Size> = Map(),
 }
 
 fn Reader.read_line(edit self, number: Size, line: Str) {
   if is_empty_or_comment(line) { return }
   if Columns.from_line(line) is some(columns) {
     @columns = columns
+    columns.refuse_unknown_ttl()
+    @leave_out(number, columns.never_read())
   } else if @columns?.entry(line) is some(entry) {
     @add(number, entry)
+    @leave_out(number, @columns?.unread_in(line) else [])
   } else {
     is_bare = @context.style is :panel and @gatherer.unfinished is none
     quoted: Text = if is_bare { entries.quote_bare_text(line, @context) } else { line }
     @read_statement(@gatherer.add(number, quoted) else return)
   }
+}
+
+fn Reader.leave_out(edit self, line: Size, columns: [Text]) {
+  for column in columns { _ = @unread_columns.get_or_insert(column, line) }
 }
 
 fn Reader.read_statement(edit self, statement: Statement) {
@@ -222,6 +231,13 @@ fn Reader.finish(edit self) -> Reading {
     for (_, position) in @without_ttl { @reading.records[position].ttl = longest }
     count = @without_ttl.size.with_noun("record has", "records have")
     @note(line, "{count} no TTL, so {longest} seconds is assumed, to be safe.")
+  }
+
+  // This note goes first, since the page only lists a few.
+  if @unread_columns.values().min() is some(line) {
+    subject = if @unread_columns.size == 1 { "This column isn't" } else { "These columns aren't" }
+    text = "{subject} read: {@unread_columns.keys().join(", ")}."
+    @reading.notes.insert(0, Remark { line, text })
   }
 
   @reading

@@ -54,3 +54,29 @@ test "each cell of a table has its say in the record, or else its column is name
     expect is_read or note.contains(column.heading)
   }
 }
+
+fn srv_name(service: Str, protocol: Str, name: Str) -> Text {
+  text = "Type\tService\tProtocol\tName\tValue\nSRV\t{service}\t{protocol}\t{name}\t0 0 993 mail"
+  reader.read(text, domain()).records[0].name.relative_to(domain())
+}
+
+test "an SRV row's name is its service, protocol and name together" {
+  (service, protocol) = each(("_imaps", "_tcp"), ("imaps", "TCP"), ("_imaps._tcp", "-"))
+  for top in ["@", "", "-", "example.com", "example.com."] {
+    expect srv_name(service, protocol, top) == "_imaps._tcp"
+  }
+
+  for name in ["eu", "eu.example.com", "eu.example.com.", "_IMAPS._tcp.eu"] {
+    expect srv_name(service, protocol, name) == "_imaps._tcp.eu"
+  }
+}
+
+expect srv_name("", "", "_imaps._tcp") == "_imaps._tcp"
+
+test "one note names the columns that aren't read, ahead of any others" {
+  text = "Name\tType\tValue\tStatus\tPriority\tWeight\t\n"
+    + "@\tCNAME\thost.example.net\t\t0\t-\t\n"
+    + "www\tA\t192.0.2.1\t\t0\t70\tEdit"
+  expect reader.read(text, domain()).notes[0].text
+    == "These columns aren't read: “Status” (column 4), column 7, “Weight” (column 6) in A rows."
+}
