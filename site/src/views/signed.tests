@@ -1,6 +1,9 @@
 // A signed zone's DS record has to be forgotten before the name servers change.
 import test_tabs { BrowserTab, css, open_tab }
-import ./driver { new_site, old_site, open_acme_plan, replan, restart_at_nine, schedule, set_time }
+import ./driver {
+  from_the_switch, intend_all, new_host, new_site, old_host, old_site, open_acme_plan, open_move,
+  replan, restart_at_nine, schedule, set_time, settled_list, start_at_nine, warnings_about,
+}
 
 with test_tabs
 
@@ -86,4 +89,28 @@ test "a signed move that was saved with no record of what it asked for takes its
   replan(tab, "{old_site} | @ 3600 DNSKEY 257 3 13 AAAA", new_site)
   expect schedule(tab)[0] == "Mon 6:00 AM Remove the DS record at the registrar"
   expect schedule(tab)[3] == "Wed 6:00 AM Switch"
+}
+
+const own_ds = "@ 86400 DS 2371 13 2 {"ab".repeat(32)}"
+
+test "the domain's own DS record tells that it's signed, and is no difference" {
+  tab = open_move("{old_host} | {own_ds}", new_host, domain: "acme.example")
+  expect tab.texts(css(".difference .badge")) == ["Address"]
+  intend_all(tab)
+  start_at_nine(tab)
+  expect warnings_about(tab, "DNSSEC").size == 1
+  expect tab.texts(css(".prepare li")) == ["@ A, from 3600 to 300"]
+  expect schedule(tab)[0] == "Mon 9:00 AM Remove the DS record at the registrar"
+  expect from_the_switch(tab) == [
+    "Wed 9:00 AM Switch",
+    "Wed 9:05 AM Check that everything works",
+    "Wed 10:05 AM Retire 203.0.113.10",
+    "Fri 10:00 AM Close the old DNS service",
+  ]
+}
+
+test "in the new list it's only skipped" {
+  tab = open_acme_plan(old_host, "{new_host} | {own_ds}")
+  expect warnings_about(tab, "DNSSEC") == [] and schedule(tab)[2] == "Mon 10:00 AM Switch"
+  expect settled_list(tab) == ["@ NS ns.new.example.", "@ A 198.51.100.7"]
 }
