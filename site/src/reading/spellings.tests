@@ -247,3 +247,31 @@ test "a plain line reads the same when it's indented, unless its name could be a
   reading = reader.read((["@ 60 TXT first"] + lines).join("\n"), domain())
   expect reading.errors == [] and reading.records[1..] == rows.map(row => row.0.record())
 }
+
+// A host makes most of these when it signs its own zone. A DS record is about the zone at its name.
+table Signing | kind: Str    | value: Str {
+  key         | "DNSKEY"     | "257 3 13 AAAA"
+  signature   | "RRSIG"      | "A 13 2 3600 20270401000000 20270301000000 2371 example.com. AAAA"
+  next_name   | "NSEC"       | "www A RRSIG"
+  next_hash   | "NSEC3"      | "1 0 0 - 2t7b4g4vsa5smi47k61mv5bv1a22bojr A"
+  hashing     | "NSEC3PARAM" | "1 0 0 -"
+  child_key   | "CDNSKEY"    | "257 3 13 AAAA"
+  child_ds    | "CDS"        | "2371 13 2 abab"
+  ds          | "ds"         | "2371 13 2 abab"
+}
+
+test "any record about the domain's own keys shows that it's signed, and is never carried across" (
+  rows: List<(Fact, Spelling)>,
+  signing: Signing,
+  spelling: NameSpelling,
+  format: Format,
+) {
+  for host in [Host.top, :www] {
+    (owner, kind) = (spelling.of(host, format), signing.kind)
+    line = if format is :table { "{kind}\t{owner}\t60\t\t\t\t" } else { "{owner} 60 {kind} " }
+    reading = reader.read("{written(rows, format)}\n{line}{signing.value}", domain())
+    is_subdomains = signing is :ds and host is :www
+    expect reading.errors == [] and reading.is_signed == not is_subdomains
+    expect reading.records.size == rows.size + (if is_subdomains { 1 } else { 0 })
+  }
+}
