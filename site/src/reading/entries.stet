@@ -12,7 +12,10 @@ const signing_types: List<Text> = [
   "rrsig", "nsec", "nsec3", "nsec3param", "dnskey", "cds", "cdnskey",
 ]
 
-pub fn Entry.is_for_signing(self) -> Bool { signing_types.has(@type_word.lower_ascii()) }
+// The domain's own DS record is kept by the registry. A subdomain's is part of this zone.
+pub fn Entry.is_for_signing(self, is_at_top: Bool) -> Bool {
+  signing_types.has(@type_word.lower_ascii()) or (is_at_top and kind_named(@type_word) == :ds)
+}
 
 pub fn Entry.kind(self) -> Kind {
   kind_named(@type_word) else refuse("“{@type_word}” isn't a type of record that this page knows.")

@@ -148,7 +148,7 @@ fn Reader.obey(edit self, directive: [Word]) {
 
 fn Reader.add(edit self, line: Size, entry: Entry) {
   owner = @owner_of(entry)
-  if entry.is_for_signing() {
+  if entry.is_for_signing(is_at_top: owner == @domain) {
     @reading.is_signed = true
     return
   }
