@@ -84,6 +84,30 @@ test "a panel's CAA record keeps its parameters without quotes, and can still ha
   expect listed("@ 60 CAA 0 issue ca.example ; a comment") == [`@ 60 CAA 0 issue "ca.example"`]
 }
 
+test "a comment has no say in the list's format or its domain" {
+  expect listed("# SOA left out\n@ 60 TXT v=spf1 a -all") == [`@ 60 TXT "v=spf1 a -all"`]
+  expect guess_domain("$ORIGIN example.com.; ours") == domain()
+}
+
+test "a # is only part of a value within quotes, within a word, or in a text that has no quotes" {
+  (text, record) = each(
+    (`@ 60 TXT "a"# b`, `@ 60 TXT "a"`),
+    ("$TTL 60\n@ TXT ticket #12", `@ 60 TXT "ticket#12"`),
+    ("$TTL 60\n@ TXT ( a\n #b )", `@ 60 TXT "a#b"`),
+    ("$TTL 60\n@ TXT ( # the key\n \"a\" # first\n \"#b\" ) # last", `@ 60 TXT "a#b"`),
+    ("@ 60 TXT #12", `@ 60 TXT "#12"`),
+    ("@ 60 TLSA 3 1 1 0c72 # the key", "@ 60 TLSA 3 1 1 0c72"),
+    ("@ 60 URI 1 1 https://example.net/#top", `@ 60 URI 1 1 "https://example.net/#top"`),
+    ("Name\tType\tValue\tTTL\n@\tTXT\ta #b\t60 # c", `@ 60 TXT "a #b"`),
+    ("Name\tType\tValue\tTTL\n@\tTXT\t\"a #b\" # c\t60", `@ 60 TXT "a #b"`),
+  )
+  expect listed(text) == [record]
+}
+
+test "a spreadsheet's error in a cell isn't taken for a comment" {
+  expect error_lines("Type\tName\tValue\nA\t#REF!\t192.0.2.1") == [2]
+}
+
 test "a short name with a dot in it is known by its record, wherever in the list that is" {
   expect listed("@ 60 MX 10 mail.eu\nmail.eu 60 A 192.0.2.1")[0]
     == "@ 60 MX 10 mail.eu.example.com."

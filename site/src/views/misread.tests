@@ -1,6 +1,8 @@
 // Lists that are easy to misread, from the paste right through to the plan.
 import test_tabs { BrowserTab, css }
-import ./driver { from_the_switch, new_host, open_acme_plan, open_move, open_step, schedule }
+import ./driver {
+  from_the_switch, new_host, old_host, open_acme_plan, open_move, open_step, schedule, settled_list,
+}
 
 with test_tabs
 
@@ -48,4 +50,20 @@ test "an SRV row is named by its service and protocol too" {
     == ["_autodiscover._tcp.acme.example"]
   tab.click("Copy the old record: _autodiscover._tcp.acme.example SRV")
   expect zone_file(tab).has("_autodiscover._tcp 3600 IN SRV 0 0 443 mail.post.example.")
+}
+
+test "a # after a quoted text starts a comment, and any other is part of the text" {
+  tab = open_move(
+    old_host
+      + ` | # mail | @ 3600 TXT "v=spf1 a -all" # web server`
+      + ` | note 3600 TXT "ticket #12" | bare 3600 TXT ticket #12`,
+    old_host,
+    domain: "acme.example",
+  )
+  for subject in ["acme.example SPF", "note.acme.example TXT", "bare.acme.example TXT"] {
+    tab.click("Copy the old record: {subject}")
+  }
+
+  expect settled_list(tab)[2..]
+    == [`@ TXT "v=spf1 a -all"`, `bare TXT "ticket #12"`, `note TXT "ticket #12"`]
 }
