@@ -62,8 +62,9 @@ fn Technician.pass(edit self, length: Duration) {
 
 // The time and the text of each step.
 fn steps_in_calendar(tab: BrowserTab) -> List<(Int, Text)> {
+  count = tab.downloads().size
   tab.click("Add to a calendar")
-  file = tab.downloads().last() else panic("a file is downloaded")
+  file = tab.downloads().get(count) else panic("a file is downloaded")
   calendar = file.body.utf8_lossy().replace("\r\n ", "")
   calendar.split_text("DTSTART:").list()[1..].map(event => {
     at = time.parse("{event[..4]}-{event[4..6]}-{event[6..11]}:{event[11..13]}:00Z")
@@ -128,6 +129,8 @@ test "whatever is changed and whenever, no step retires a server that an answer 
   tab = open_acme_plan("{old_host} | shop 300 A {old_shop}", shop.list())
   technician.read_plan(tab)
   for step in 0..30 {
+    // Chromium drops the downloads that come after ten in one second.
+    technician.pass(1100ms)
     var has_set_time = false
     match draw_action(edit rng) {
       :edit_shop(edited, is_seen) => {
