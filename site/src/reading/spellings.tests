@@ -275,3 +275,44 @@ test "any record about the domain's own keys shows that it's signed, and is neve
     expect reading.records.size == rows.size + (if is_subdomains { 1 } else { 0 })
   }
 }
+
+// Comments that could be taken for something else.
+table Comment | text: Str {
+  plain       | "web server"
+  like_soa    | "SOA left out"
+  like_text   | "txt and more"
+  directive   | "$TTL 5"
+  unclosed    | `it's "open (`
+  closing     | "1) first"
+  parameters  | "a=1; b=2"
+  hash        | "see #12"
+}
+
+table Opener | text: Str {
+  hash       | "# "
+  tight_hash | "#"
+  semicolon  | "; "
+}
+
+// A panel's text with no quotes runs to the end of its line. So, up to a #, do an issuer's
+// parameters.
+fn takes_comment(fact: Fact, how: Spelling, format: Format, opener: Opener) -> Bool {
+  :plain(plain) = fact.content else return true
+  is_bare = how.value is :bare and format is not :zone_file
+  not is_bare or not (plain.kind is :txt | :spf or (plain.kind is :caa and opener is :semicolon))
+}
+
+test "a comment changes no record, above any line or at its end" (
+  all: List<(Fact, Spelling)>,
+  opener: Opener,
+  comment: Comment,
+) {
+  added = "{opener.text}{comment.text}"
+  for format in Format.all {
+    rows = all.filter(row => takes_comment(row.0, row.1, format, opener))
+    lines = written(rows, format).lines()
+    above = "{added}\n{opener.text}\tName\tType\tValue\n"
+    reading = reader.read(lines.map(line => "{above}{line} {added}").join("\n"), domain())
+    expect reading.errors == [] and reading.records == rows.map(row => row.0.record())
+  }
+}
