@@ -17,6 +17,10 @@ pub fn Entry.is_for_signing(self, is_at_top: Bool) -> Bool {
   signing_types.has(@type_word.lower_ascii()) or (is_at_top and kind_named(@type_word) == :ds)
 }
 
+pub fn Entry.is_bare_text(self) -> Bool {
+  kind_named(@type_word) is some(:txt | :spf) and not @words.any(word => word.is_quoted)
+}
+
 pub fn Entry.kind(self) -> Kind {
   kind_named(@type_word) else refuse("“{@type_word}” isn't a type of record that this page knows.")
 }
@@ -76,33 +80,34 @@ pub fn quote_bare_text(line: Str, context: Context) -> Text {
 
 fn quote_text(line: Str, has_owner: Bool) -> Text {
   (before_comment, _) = line.cut(';')
-  for count in 2..=5 {
+  for count in (if has_owner { 3 } else { 2 })..=5 {
     parts = line.words_n(count)
     if parts.size < count or before_comment.words().list().size < count { break }
     (type_word, text) = (parts[count - 2], parts[count - 1].trim())
-    is_name = count == 2 and has_owner
+    if is_ttl_or_class(type_word) { continue }
 
     // "spf" is often a name too, so it's only taken for the type if a policy follows.
     is_policy = type_word.lower_ascii() == "spf" and text.lower_ascii().starts_with("v=spf1")
     is_text = is_policy or type_word.lower_ascii() == "txt"
-    if is_text and not is_name and text[0] is not '"' | '(' {
+    if is_text and text[0] is not '"' | '(' {
       return "{line.trim_end().trim_suffix(text)}\"{text.replace("\"", `\"`)}\""
     }
 
     // A comment has a space before it, and an issuer's parameters don't.
-    has_parameters = line.has(';') and before_comment.trim_end() == before_comment
-    if type_word.lower_ascii() == "caa" and not is_name and has_parameters {
+    if type_word.lower_ascii() == "caa" and before_comment.trim_end() == before_comment {
       return line.trim_end().trim_suffix(text) + quote_bare_issuer(text)
     }
+
+    break
   }
 
   line
 }
 
-// Takes a CAA record's value, such as "0 issue ca.example; account=7".
+// Takes a CAA record's value, and quotes one such as "0 issue ca.example; account=7".
 fn quote_bare_issuer(value: Str) -> Text {
-  [flags, tag, issuer] = value.words_n(3) else return value
-  if issuer.has('"') { value } else { "{flags} {tag} \"{issuer}\"" }
+  [flags, tag, issuer] = words.before_comment(value, "#").words_n(3) else return value
+  if issuer.has('"') or not issuer.has(';') { value } else { "{flags} {tag} \"{issuer}\"" }
 }
 
 type Heading = owner | kind | value | ttl | priority | weight | port | service | protocol
@@ -133,7 +138,7 @@ pub type Columns { titles: List<Text>, places: Map<Heading, Int> }
 
 // Returns none unless the line is a row of headings.
 pub fn Columns.from_line(line: Str) -> Columns? {
-  titles = line.split('\t').list().map(cell => "{cell.trim()}")
+  titles = line.split('\t').list().map(cell => "{words.before_comment(cell, "#;").trim()}")
   var places = Map<Heading, Int>()
   for at, title in titles {
     if heading(title.lower_ascii()) is some(it) and not places.has(it) { places[it] = at }
@@ -184,7 +189,8 @@ pub fn Columns.unread_in(self, line: Str) -> List<Text> {
 
 fn Columns.cell(self, cells: [Str], wanted: Heading) -> Text {
   at = @places.get(wanted) else return ""
-  text = cells.get(at)?.trim() else ""
+  whole = cells.get(at) else ""
+  text = (if wanted is :value { whole } else { words.before_comment(whole, "#;") }).trim()
   if text == "-" { "" } else { text }
 }
 
@@ -220,7 +226,7 @@ fn Columns.ttl(self, cells: [Str]) -> Ttl? {
 fn Columns.value_words(self, cells: [Str], kind: Kind?) -> List<Word> {
   value = @cell(cells, :value)
   if kind is some(:txt | :spf) and not value.starts_with("\"") { return [Word { text: value }] }
-  if kind is some(:caa) and value.has(';') { return words.split_line(quote_bare_issuer(value)) }
+  if kind is some(:caa) { return words.split_line(quote_bare_issuer(value)) }
   if not is_read_for(:priority, kind) { return words.split_line(value) }
   words.split_line(
     "{@cell(cells, :priority)} {@cell(cells, :weight)} {@cell(cells, :port)} {value}"

@@ -24,7 +24,7 @@ pub data Reading {
 
 pub fn read(text: Str, domain: Name, style: Style? = none) -> Reading {
   lines = clean_lines(text)
-  chosen = style else guess_style(lines)
+  chosen = style else guess_style(lines.filter(line => not is_empty_or_comment(line)))
   var reader = Reader {
     domain,
     context: Context { origin: domain, style: chosen },
@@ -75,7 +75,7 @@ fn is_soa(line: Str) -> Bool {
 pub fn guess_domain(text: Str) -> Name? {
   var is_below_record = false
   for line in clean_lines(text).filter(it => not is_empty_or_comment(it)) {
-    [first, second, ..] = line.words().list() else continue
+    [first, second, ..] = line.cut(';').0.words().list() else continue
     if not first.starts_with("$") { is_below_record = true }
     spelling = if first.lower_ascii() == "$origin" and not is_below_record {
       second
@@ -117,7 +117,13 @@ fn Reader.read_line(edit self, number: Size, line: Str) {
   } else {
     is_bare = @context.style is :panel and @gatherer.unfinished is none
     quoted: Text = if is_bare { entries.quote_bare_text(line, @context) } else { line }
-    @read_statement(@gatherer.add(number, quoted) else return)
+    context = copy @context
+    statement = @gatherer.add(
+      number,
+      quoted,
+      begun => entry_of(begun, context).is_bare_text() catch _ { false },
+    )
+    @read_statement(statement else return)
   }
 }
 
@@ -127,11 +133,14 @@ fn Reader.leave_out(edit self, line: Size, columns: [Text]) {
 
 fn Reader.read_statement(edit self, statement: Statement) {
   if statement.words[0].text.starts_with("$") { return @obey(statement.words) }
+  @add(statement.line, entry_of(statement, @context))
+}
 
+fn entry_of(statement: Statement, context: Context) -> Entry {
   // A list that isn't a zone file may be indented for no reason.
   inherits = statement.is_indented
-    and (@context.style is :zone_file or not entries.starts_with_owner(statement.words, @context))
-  @add(statement.line, entries.from_words(statement.words, has_owner: not inherits))
+    and (context.style is :zone_file or not entries.starts_with_owner(statement.words, context))
+  entries.from_words(statement.words, has_owner: not inherits)
 }
 
 fn Reader.obey(edit self, directive: [Word]) {

@@ -93,7 +93,7 @@ test "a # is only part of a value within quotes, within a word, or in a text tha
   (text, record) = each(
     (`@ 60 TXT "a"# b`, `@ 60 TXT "a"`),
     ("$TTL 60\n@ TXT ticket #12", `@ 60 TXT "ticket#12"`),
-    ("$TTL 60\n@ TXT ( a\n #b )", `@ 60 TXT "a#b"`),
+    ("$TTL 60\n@ TXT ( a\n b #c )", `@ 60 TXT "ab#c"`),
     ("$TTL 60\n@ TXT ( # the key\n \"a\" # first\n \"#b\" ) # last", `@ 60 TXT "a#b"`),
     ("@ 60 TXT #12", `@ 60 TXT "#12"`),
     ("@ 60 TLSA 3 1 1 0c72 # the key", "@ 60 TLSA 3 1 1 0c72"),

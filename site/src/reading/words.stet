@@ -11,10 +11,12 @@ pub data Unreadable { reason: Text }
 
 pub fn refuse(reason: Str) -> never { fail Unreadable { reason } }
 
-// Returns the words of one line, up to any comment. Each bracket is a word of its own.
-pub fn split_line(line: Str) -> List<Word> {
+// Returns the words of one line, up to any comment. Each bracket is a word of its own. A word that
+// starts with # starts a comment, unless those before it have begun a text that has no quotes.
+pub fn split_line(line: Str, is_in_bare_text: fn([Word]) -> Bool = has_no_text) -> List<Word> {
   var words = List<Word>(), at = 0
   while at < line.size and line[at] != ';' {
+    if line[at] == '#' and not is_in_bare_text(words) { break }
     start = at
     if line[at].is_space() {
       at += 1
@@ -34,6 +36,17 @@ pub fn split_line(line: Str) -> List<Word> {
   words
 }
 
+pub fn has_no_text(_: [Word]) -> Bool { false }
+
+// For text that isn't split into words, a comment starts at one of these that follows a space.
+pub fn before_comment(text: Str, openers: Str) -> Str {
+  for at in 1..text.size {
+    if openers.has(text[at]) and text[at - 1].is_space() { return text[..at].trim_end() }
+  }
+
+  text
+}
+
 // Returns the line's size if there's no such byte.
 fn find_unescaped(line: Str, from: Int, is_wanted: fn(u8) -> Bool) -> Int {
   var at = from
@@ -44,20 +57,33 @@ fn find_unescaped(line: Str, from: Int, is_wanted: fn(u8) -> Bool) -> Int {
   min(at, line.size)
 }
 
+const opening = Word { text: "(" }
+const closing = Word { text: ")" }
+
 // Gathers lines into statements. One goes on past the end of its line while a bracket is open.
 pub type Gatherer { pub readonly unfinished: Statement? = none, depth: Int = 0 }
 
 pub fn Gatherer.new() -> Gatherer { Gatherer {} }
 
 // Returns the statement that this line finishes, if any. A failure drops the unfinished one.
-pub fn Gatherer.add(edit self, number: Size, line: Str) -> Statement? {
+pub fn Gatherer.add(
+  edit self,
+  number: Size,
+  line: Str,
+  is_bare_text: fn(Statement) -> Bool,
+) -> Statement? {
   is_indented = line.get(0)?.is_space() == true
   var statement = @unfinished.take() else Statement { line: number, is_indented, words: [] }
   var depth = replace(edit @depth, 0)
-  for word in take split_line(line) {
-    if word == (Word { text: "(" }) {
+  words = split_line(line, is_in_bare_text: before => {
+    earlier = statement.words + before.filter(word => word != opening and word != closing)
+    before.last() != opening and is_bare_text(Statement { ..statement, words: earlier })
+  })
+
+  for word in take words {
+    if word == opening {
       depth += 1
-    } else if word == (Word { text: ")" }) {
+    } else if word == closing {
       if depth == 0 { refuse("A bracket is closed here that was never opened.") }
       depth -= 1
     } else {
@@ -82,8 +108,8 @@ expect texts(`@ TXT "open`) fails Unreadable { .. }
 
 test "brackets carry a statement over several lines" {
   var gatherer = Gatherer()
-  expect gatherer.add(4, "@ SOA ( a ; first") is none
-  statement = gatherer.add(5, `  ")" )`) else panic("the bracket was closed")
+  expect gatherer.add(4, "@ SOA ( a ; first", _ => false) is none
+  statement = gatherer.add(5, `  ")" )`, _ => false) else panic("the bracket was closed")
   expect statement.line == 4 and not statement.is_indented
   expect statement.words.map(word => word.text) == ["@", "SOA", "a", ")"]
 }
