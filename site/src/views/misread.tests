@@ -67,3 +67,16 @@ test "a # after a quoted text starts a comment, and any other is part of the tex
   expect settled_list(tab)[2..]
     == [`@ TXT "v=spf1 a -all"`, `bare TXT "ticket #12"`, `note TXT "ticket #12"`]
 }
+
+test "an MX record that names an address is flagged, however it's written, and names no server" {
+  mail = each("203.0.113.10.", "203.0.113.10", "203.0.113.10 | * 3600 A 192.0.2.1")
+  tab = open_acme_plan("{old_host} | @ 3600 MX 10 {mail}", "{new_host} | @ 3600 MX 10 {mail}")
+  flag = "Mail for acme.example is sent to 203.0.113.10, which is an address and not a name."
+  expect tab.texts(css(".flags li")) == ["Mail leads nowhere. {flag}"]
+  expect not tab.has_text(css("main"), "203.0.113.10 is still used")
+
+  tab.click("Copy as a checklist")
+  tab.click("Add to a calendar")
+  calendar = tab.downloads()[0].body.utf8_lossy().replace("\r\n ", "").replace(`\,`, ",")
+  expect [tab.copied() else "", calendar, zone_file(tab).join("\n")].all(it => it.contains(flag))
+}
