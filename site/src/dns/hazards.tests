@@ -1,4 +1,5 @@
 import ../helpers { domain, named, zone_of }
+import ../reading/reader
 import ./plain { Knot }
 import ./record { Kind }
 
@@ -185,3 +186,20 @@ test "mail is flagged just if no chain of delegations leads a resolver to it" (
     .filter(it => not can_look_up(zone.records, it))
   expect Set.of(find(zone)) == Set.of(dead.map(name => Hazard.dead_mail(named("@"), name)))
 }
+
+test "mail that ends up at an address in place of a name is flagged, in any spelling or zone" (
+  bytes: [u8; 4],
+  has_dot: Bool,
+  is_by_alias: Bool,
+  knots: List<Knot>,
+) {
+  address = bytes.map(byte => "{byte}").join(".") + (if has_dot { "." } else { "" })
+  lines = if is_by_alias { "@ MX 10 in\nin CNAME {address}" } else { "@ MX 10 {address}" }
+  zone = Zone(domain(), reader.read(lines, domain()).records + plain.tangle(knots))
+  expect find(zone).any(hazard => {
+    hazard is :dead_mail(_, destination) and not plain.names_to_try().has(destination)
+  })
+}
+
+// A name may be all digits but for its last label.
+expect hazards("@ MX 10 {each("192.0.2.1.example.", "0.2.1.example.")}") == []
