@@ -23,6 +23,8 @@ pub fn hazard_detail(hazard: Hazard, zone: Zone) -> Text {
     :alias_loop(name) => loop_text(hazards.loop_from(zone, name) else panic("it was flagged"), zone)
     :dead_mail(owner, destination) if hazards.cut_reached(zone, destination) is not none =>
       "Mail for {owner.text()} is sent to {destination.text()}, whose name servers have no address."
+    :dead_mail(owner, destination) if destination.is_address() =>
+      "Mail for {owner.text()} is sent to {destination.text()}, which is an address and not a name."
     :dead_mail(owner, destination) =>
       "Mail for {owner.text()} is sent to {destination.text()}, which has no address."
     :dead_alias(owner, target) =>

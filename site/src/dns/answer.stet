@@ -122,7 +122,9 @@ pub fn mail_hosts_of(zone: Zone, name: Name) -> List<Name> {
 fn conclude(zone: Zone, route: Route, topic: Topic) -> (List<Record>, Outcome) {
   end = route.end()
   if route.is_loop { return ([], :loops) }
-  if not end.is_within(zone.domain) { return ([], :outside(end)) }
+  if not end.is_within(zone.domain) {
+    return ([], if end.is_address() { :nothing } else { :outside(end) })
+  }
   if zone.delegation_of(end) is some(cut) {
     records = referral(zone, cut, end)
     return (records, :delegated(end, values_of(records)))

@@ -105,13 +105,12 @@ spec fn finds_no_address(zone: Zone, name: Name) -> Bool {
   route.is_loop or lacks_address(zone, route.end())
 }
 
-// This host answers for the name, and has no address or alias there.
+// Nobody answers for the name, or this host does and has no address or alias there.
 spec fn lacks_address(zone: Zone, name: Name) -> Bool {
-  name.is_within(zone.domain)
-    and zone.delegation_of(name) is none
-    and every record in zone.records_for(name) {
-      record.value.topic() != :address and record.value.redirect(:address) is none
-    }
+  if not name.is_within(zone.domain) { return name.is_address() }
+  zone.delegation_of(name) is none and every record in zone.records_for(name) {
+    record.value.topic() != :address and record.value.redirect(:address) is none
+  }
 }
 
 spec fn is_policy_of(name: Name, record: Record) -> Bool {
@@ -219,9 +218,8 @@ fn dead_end(zone: Zone, record: Record) -> Hazard? {
 }
 
 fn is_missing(zone: Zone, name: Name) -> Bool {
-  name.is_within(zone.domain)
-    and zone.delegation_of(name) is none
-    and zone.records_for(name).is_empty()
+  if not name.is_within(zone.domain) { return name.is_address() }
+  zone.delegation_of(name) is none and zone.records_for(name).is_empty()
 }
 
 fn clash(zone: Zone, record: Record) -> Hazard? {
@@ -289,6 +287,7 @@ pub proof fn unflagged_mail_arrives(zone: Zone, mx: Record, destination: Name) {
 
   spec route = follow(zone, destination, :address)
   claim zone.next_name(route.end(), :address) is none
+  claim route.end().is_within(zone.domain) or not route.end().is_address()
   claim not route.end().is_within(zone.domain)
     or zone.delegation_of(route.end()) is not none
     or any record in zone.records {

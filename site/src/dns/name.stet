@@ -73,6 +73,11 @@ pub fn Name.is_within(self, domain: Name) -> Bool { @labels.starts_with(domain.l
 
 pub fn Name.is_wildcard(self) -> Bool { @labels.last() == "*" }
 
+// An address such as 192.0.2.1 can be written where a name goes, but no server answers for it.
+pub fn Name.is_address(self) -> Bool {
+  @labels.size == 4 and @labels.all(label => label.bytes.all(byte => byte.is_digit()))
+}
+
 pub fn Name.wildcard_below(self) -> Name { Name { labels: @labels + ["*"] } }
 
 // Returns the name that's made of this one's top `depth` labels.

@@ -23,9 +23,8 @@ pub fn Context.owner(self, spelling: Str) -> Name {
 
 // Reads a name that a record leads to.
 fn Context.target(self, spelling: Str) -> Name {
-  // An address can't stand for a name. Read as a short one, it's flagged for leading nowhere.
   has_dot = escapes.split_at_dots(name.plain_spelling(spelling)).size > 1
-  is_complete = @style is :panel and has_dot and addr.parse(spelling) is none
+  is_complete = @style is :panel and has_dot
   found = if is_complete { name.parse_complete(spelling) } else { name.parse(spelling, @origin) }
   found else refuse("“{spelling}” isn't a name.")
 }
