@@ -326,3 +326,14 @@ test "a server that only a URI record still leads to stays on" {
     .has("files.old.example is still used by _ftp._tcp.acme.example")
   expect schedule(tab).filter(line => line.contains("Retire")) == []
 }
+
+const localhost = "localhost 3600 A 127.0.0.1 | localhost 3600 AAAA ::1"
+
+test "localhost is a difference to decide, but isn't a server to retire or to keep on" {
+  tab = open_move("{old_site} | {localhost}", new_site, domain: "acme.example")
+  tab.click(each("This is intended", "Copy the old record") + ": localhost.acme.example Address")
+  tab.click("This is intended: acme.example Address")
+  start_at_nine(tab)
+  expect schedule(tab).filter(it => it.contains("Retire")) == ["Mon 11:05 AM Retire 203.0.113.10"]
+  expect tab.texts(css(".survivors li")) == []
+}
