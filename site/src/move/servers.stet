@@ -19,7 +19,10 @@ pub fn named_by(record: Record, domain: Name) -> List<Server> {
   claim if record.value.kind is :a | :aaaa { result.has(:address(record.value.text)) }
   claim if record.value.kind is :cname | :alias | :mx | :srv | :ns | :https | :svcb | :naptr | :uri
       and record.value.destination() is some(target) {
-    target.is_within(domain) or target.labels.is_empty() or target.is_address() or result.has(:host(target))
+    target.is_within(domain)
+      or target.labels.is_empty()
+      or target.is_address()
+      or result.has(:host(target))
   }
 
   claim if record.value.uri_address() is some(address) { result.has(:address(address)) }
