@@ -46,9 +46,9 @@ expect titles(:new_host_only) == [
 
 test "an address that may be on a machine that stays is pointed out" {
   mail = "mail A 192.0.2.1"
-  found = entries_for("@ A 192.0.2.1 | @ AAAA ::1 | {mail}", mail, :same_servers)
+  found = entries_for("@ A 192.0.2.1 | @ AAAA 2001:db8::1 | {mail}", mail, :same_servers)
   expect found.first_where(it => it.phase is :retire)?.items == [
-    "::1, which served example.com. It may be the same machine as 192.0.2.1, which must stay on",
+    "2001:db8::1, which served example.com. It may be the same machine as 192.0.2.1, which must stay on",
   ]
 }
 

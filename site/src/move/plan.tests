@@ -56,7 +56,7 @@ test "an old host that can't be edited goes on answering until its name servers 
 }
 
 test "an alias, a mail record or a sibling with a longer TTL holds a server up" {
-  longer = each("www 9h CNAME @", "mail 9h MX 10 @", "@ 9h A 192.0.2.9", "@ 9h AAAA ::1")
+  longer = each("www 9h CNAME @", "mail 9h MX 10 @", "@ 9h A 192.0.2.9", "@ 9h AAAA 2001:db8::1")
   plan = plan_for("@ 1h A 192.0.2.1 | {longer}", new_site, settings(:same_servers, switch: 0))
   expect plan.times()[0] == ("192.0.2.1", 10 * hour)
 }

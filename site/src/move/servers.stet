@@ -14,9 +14,20 @@ pub fn Server.text(self) -> Text {
   }
 }
 
+// Every machine has these addresses for itself. Takes one as `addr` writes it.
+fn is_loopback(address: Str) -> Bool { address.starts_with("127.") or address == "::1" }
+
+fn server_at(address: Str) -> List<Server> {
+  if is_loopback(address) { [] } else { [:address(address)] }
+}
+
+spec fn has_address(servers: [Server], address: Text) -> Bool {
+  is_loopback(address) or servers.has(:address(address))
+}
+
 // The servers that a record itself names. Nobody is sent to the name in an SOA or a PTR record.
 pub fn named_by(record: Record, domain: Name) -> List<Server> {
-  claim if record.value.kind is :a | :aaaa { result.has(:address(record.value.text)) }
+  claim if record.value.kind is :a | :aaaa { has_address(result, record.value.text) }
   claim if record.value.kind is :cname | :alias | :mx | :srv | :ns | :https | :svcb | :naptr | :uri
       and record.value.destination() is some(target) {
     target.is_within(domain)
@@ -25,12 +36,13 @@ pub fn named_by(record: Record, domain: Name) -> List<Server> {
       or result.has(:host(target))
   }
 
-  claim if record.value.uri_address() is some(address) { result.has(:address(address)) }
+  claim if record.value.uri_address() is some(address) { has_address(result, address) }
+  claim every server in result { server is not :address(address) or not is_loopback(address) }
 
   value = record.value
-  if value.kind is :a | :aaaa { return [:address(value.text)] }
+  if value.kind is :a | :aaaa { return server_at(value.text) }
   if value.kind is :soa | :ptr { return [] }
-  if value.uri_address() is some(address) { return [:address(address)] }
+  if value.uri_address() is some(address) { return server_at(address) }
 
   var servers: List<Server> = if value.kind is :https | :svcb { hinted(value.text) } else { [] }
   if value.destination() is some(target)
@@ -48,7 +60,9 @@ fn hinted(parameters: Str) -> List<Server> {
   var servers = List<Server>()
   for parameter in parameters.words() {
     ("ipv4hint" | "ipv6hint", some(addresses)) = parameter.cut('=') else continue
-    for text in addresses.split(',') { servers.push(:address("{addr.parse(text) else continue}")) }
+    for text in addresses.split(',') {
+      servers.append(server_at("{addr.parse(text) else continue}"))
+    }
   }
 
   servers
@@ -62,7 +76,7 @@ pub fn behind(record: Record, zone: Zone) -> List<Server> {
   // A name server's own addresses go out with its NS record, even if a delegation hides them.
   claim if record.value.kind is :ns and record.value.target is some(target) {
     every glue in zone.written_at(target) {
-      if glue.value.kind is :a | :aaaa { result.has(:address(glue.value.text)) }
+      if glue.value.kind is :a | :aaaa { has_address(result, glue.value.text) }
     }
   }
 
@@ -76,7 +90,7 @@ fn glue_for(record: Record, zone: Zone) -> List<Server> {
 
 fn addresses_at(name: Name, zone: Zone) -> List<Server> {
   claim every record in zone.written_at(name) {
-    if record.value.kind is :a | :aaaa { result.has(:address(record.value.text)) }
+    if record.value.kind is :a | :aaaa { has_address(result, record.value.text) }
   }
 
   addresses = zone.written_at(name).filter(record => record.value.kind is :a | :aaaa)
@@ -87,7 +101,7 @@ fn addresses_at(name: Name, zone: Zone) -> List<Server> {
 spec fn has_all_reached(servers: [Server], record: Record, zone: Zone) -> Bool {
   if record.value.kind is :a | :aaaa {
     return every other in zone.written_at(record.name) {
-      if other.value.kind is :a | :aaaa { servers.has(:address(other.value.text)) }
+      if other.value.kind is :a | :aaaa { has_address(servers, other.value.text) }
     }
   }
 
