@@ -97,15 +97,16 @@ pub fn Job.has_changed_since_start(self, settled: [Record], now: Int) -> Bool {
 // The history once this plan has been on the screen, with its steps or held back.
 pub fn Job.history_after(self, plan: Plan, settled: [Record], now: Int) -> History? {
   switch = plan.past.timing.switch
+  fresh = History { switch, records: settled }
   if not @has_begun(now) {
     // A new start doesn't take back a switch, unless that was for another domain.
-    served = @history?.served(now) else []
-    earlier = served.filter(it => it.record.name.is_within(plan.past.zone.domain))
-    return History { switch, records: settled, earlier }
+    history = @history else return fresh
+    if not history.records.any(it => it.name.is_within(plan.past.zone.domain)) { return fresh }
+    return History { ..history.showing(switch, settled, now), since_start: [] }
   }
 
   if not @overdue(plan).is_empty() or not @unswitched(settled, now).is_empty() { return @history }
-  @history?.showing(switch, settled, now) else History { switch, records: settled }
+  @history?.showing(switch, settled, now) else fresh
 }
 
 // The history once the plan's switch has been set. A time that's typed is taken at its word, but

@@ -125,6 +125,7 @@ fn conclude(zone: Zone, route: Route, topic: Topic) -> (List<Record>, Outcome) {
   if not end.is_within(zone.domain) {
     return ([], if end.is_address() { :nothing } else { :outside(end) })
   }
+
   if zone.delegation_of(end) is some(cut) {
     records = referral(zone, cut, end)
     return (records, :delegated(end, values_of(records)))

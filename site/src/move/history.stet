@@ -11,9 +11,10 @@ pub data History {
   // The switch that was last shown, and the settled records that it puts into service.
   switch: Due,
   records: List<Record>,
-  // What those have gained or lost since the start. A second whole list could fill the storage.
+  // What those have gained or lost since the start. Another whole list could fill the storage.
   since_start: List<Fact> = [],
-  // The records of the switches that were shown before it, and that passed.
+  // The last switch that has passed, and each record that has left the settled list since one did.
+  passed: Due? = none,
   earlier: List<Served> = [],
 }
 
@@ -24,7 +25,7 @@ pub data Fact { name: Name, value: Value }
 pub Fact is Json
 
 // Whether the records have this fact. An SOA record sends nobody anywhere, so it never counts.
-pub spec fn states(records: [Record], fact: Fact) -> Bool {
+spec fn states(records: [Record], fact: Fact) -> Bool {
   fact.value.kind is not :soa
     and any record in records { record.name == fact.name and record.value == fact.value }
 }
@@ -62,37 +63,32 @@ pub fn History.has_changed_since_start(self, settled: [Record]) -> Bool {
   not @changes_since_start(settled).is_empty()
 }
 
-// The history once another switch, or other records, have been shown after the start.
+spec fn History.may_have_served(self, record: Record, now: Int) -> Bool {
+  ((@switch <= now or @passed is not none) and @records.has(record))
+    or any it in @earlier { it.record == record }
+}
+
+// The history once this switch has been shown, with these records.
 pub fn History.showing(self, switch: Due, settled: [Record], now: Int) -> History {
   claim result.switch == switch and result.records == settled
   claim every fact: Fact { result.began_with(fact) == @began_with(fact) }
   claim every record: Record {
-    result.has_served(record, now) or not @has_served(record, now)
+    if @may_have_served(record, now) {
+      (settled.has(record) and result.passed is not none)
+        or any it in result.earlier { it.record == record }
+    }
   }
 
-  if switch == @switch and settled == @records { return self }
-  History {
-    switch,
-    records: settled,
-    since_start: @changes_since_start(settled),
-    earlier: @served(now),
-  }
-}
-
-spec fn History.has_served(self, record: Record, now: Int) -> Bool {
-  (@switch <= now and @records.has(record)) or any it in @earlier { it.record == record }
-}
-
-// Every record that a switch has put into service by now.
-pub fn History.served(self, now: Int) -> List<Served> {
-  claim every record: Record {
-    result.any(it => it.record == record) == @has_served(record, now)
+  passed = if @switch <= now { some(@switch) } else { @passed }
+  var earlier = @earlier
+  if passed is some(since) {
+    staying = Set.of(settled)
+    dropped = Set.of(@records.filter(record => not staying.has(record)))
+    earlier.retain(it => not dropped.has(it.record))
+    earlier.append(dropped.keys().map(record => Served { record, since }))
   }
 
-  if now < @switch { return @earlier }
-  latest = Set.of(@records)
-  @earlier.filter(it => not latest.has(it.record))
-    + @records.map(record => Served { record, since: @switch })
+  History { switch, records: settled, since_start: @changes_since_start(settled), passed, earlier }
 }
 
 // The record sets that have changed, if the switch has passed. No step has changed them at a host.

@@ -55,7 +55,8 @@ pub fn records_naming(server: Server, zone: Zone) -> List<Record> {
   zone.records.filter(record => named_by(record, zone.domain).has(server))
 }
 
-// A settled record that an earlier switch put into service. It's given out until the next one.
+// A record that's no longer settled, but that an earlier switch may have put into service. It's
+// given out until the next one.
 pub data Served { record: Record, since: Due }
 pub Served is Json
 

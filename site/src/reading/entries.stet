@@ -114,22 +114,22 @@ type Heading = owner | kind | value | ttl | priority | weight | port | service |
 
 table heading(text: Str) -> Heading? {
   "name" or "host" or "hostname" or "host name" or "record name" => :owner
-  "type" or "record type"  => :kind
+  "type" or "record type" => :kind
   "value" or "data" or "content" or "points to" or "target" => :value
   "ttl" or "ttl (seconds)" or "ttl (sec)" or "ttl (s)" => :ttl
-  "priority" or "prio"     => :priority
-  "weight"                 => :weight
-  "port"                   => :port
-  "service"                => :service
-  "protocol"               => :protocol
-  else                     => none
+  "priority" or "prio"    => :priority
+  "weight"                => :weight
+  "port"                  => :port
+  "service"               => :service
+  "protocol"              => :protocol
+  else                    => none
 }
 
 table is_read_for(column: Heading, kind: Kind?) -> Bool {
-  :owner or :kind or :value or :ttl | _                     => true
+  :owner or :kind or :value or :ttl | _                       => true
   :priority or :weight or :port     | some(:mx) or some(:srv) => true
-  :service or :protocol             | some(:srv)            => true
-  _                                 | _                     => false
+  :service or :protocol             | some(:srv)              => true
+  _                                 | _                       => false
 }
 
 // The columns of a table that was copied from a panel or a spreadsheet, with tabs between them.
@@ -152,7 +152,9 @@ pub fn Columns.from_line(line: Str) -> Columns? {
 pub fn Columns.refuse_unknown_ttl(self) {
   for title in @titles {
     if title.lower_ascii().contains("ttl") and heading(title.lower_ascii()) is none {
-      refuse("“{title}” isn't a heading that this page knows. Put TTLs under “TTL”, in seconds or as in 1h.")
+      refuse(
+        "“{title}” isn't a heading that this page knows. Put TTLs under “TTL”, in seconds or as in 1h."
+      )
     }
   }
 }
@@ -175,7 +177,9 @@ pub fn Columns.unread_in(self, line: Str) -> List<Text> {
   type_word = @cell(cells, :kind)
   var found = List<Text>()
   for at, cell in cells {
-    if (@titles.get(at) else "").is_empty() and not cell.is_blank() { found.push("column {at + 1}") }
+    if (@titles.get(at) else "").is_empty() and not cell.is_blank() {
+      found.push("column {at + 1}")
+    }
   }
 
   for column, at in @places {
@@ -202,7 +206,12 @@ pub fn Columns.entry(self, line: Str) -> Entry {
   }
 
   kind = kind_named(type_word)
-  Entry { owner: @owner(cells, kind), ttl: @ttl(cells), type_word, words: @value_words(cells, kind) }
+  Entry {
+    owner: @owner(cells, kind),
+    ttl: @ttl(cells),
+    type_word,
+    words: @value_words(cells, kind),
+  }
 }
 
 // A panel may show an SRV record's service and protocol apart from its name, or in it as well.
@@ -212,7 +221,10 @@ fn Columns.owner(self, cells: [Str], kind: Kind?) -> Text {
     .filter(column => is_read_for(column, kind) and not @cell(cells, column).is_empty())
     .map(column => "_{@cell(cells, column).trim_prefix("_")}")
     .join(".")
-  if name is "" | "@" { return if service.is_empty() { "@" } else { service } }
+  if name is "" | "@" {
+    return if service.is_empty() { "@" } else { service }
+  }
+
   is_whole = service.is_empty() or "{name}.".lower_ascii().starts_with("{service}.".lower_ascii())
   if is_whole { name } else { "{service}.{name}" }
 }

@@ -130,7 +130,7 @@ test "whatever is changed and whenever, no step retires a server that an answer 
   technician.read_plan(tab)
   for step in 0..30 {
     // Chromium drops the downloads that come after ten in one second.
-    technician.pass(1100ms)
+    if step % 8 == 7 { technician.pass(1100ms) }
     var has_set_time = false
     match draw_action(edit rng) {
       :edit_shop(edited, is_seen) => {
