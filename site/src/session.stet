@@ -10,7 +10,6 @@ import ./move/hours
 import ./move/listing
 import ./move/plan { Due, Plan, Time }
 import ./move/review { Choice, Review }
-import ./move/servers
 import ./move/timing { moment_of, seconds_of }
 import ./reading/reader { Reading }
 import ./reading/values { Style }
@@ -44,6 +43,7 @@ pub live comparison = Review(@old_zone, @new_zone, @decisions)
 pub live handover =
   @current.schedule.handover else listing.likely_handover(@old_zone, @comparison.settled)
 
+pub live settled_records = listing.final_records(@comparison, @handover)
 pub live is_ready_to_plan = @can_compare and @unread_count == 0 and @comparison.is_settled()
 
 // A large plan is slow to make, so it's only made again if the remembered switch would move it.
@@ -61,7 +61,6 @@ pub live moving_plan = if @later_switch is some(time) {
   @soonest_plan
 }
 
-live settled_records = servers.as_served(@comparison.settled)
 pub live unswitched = @current.unswitched(@settled_records, @now)
 pub live has_list_changed = @current.has_changed_since_start(@settled_records, @now)
 

@@ -4,7 +4,7 @@ import ../dns/record { Record }
 import ../dns/zone { Zone, is_hosts_own }
 import ./plan { name_servers }
 import ./review { Review }
-import ./servers { as_served, behind }
+import ./servers { behind, served_ttl }
 import ./timing { Handover }
 
 // If the lists don't say, the name servers are taken to move, since that has the longer waits. So
@@ -42,7 +42,10 @@ pub fn final_records(review: Review, handover: Handover) -> List<Record> {
     host.records.filter(record => is_hosts_own(record, domain))
       + review.settled.records.filter(record => not is_hosts_own(record, domain)),
   )
-  Zone(domain, as_served(zone)).records
+  Zone(domain, zone.records.map(record => Record {
+    ..record,
+    ttl: served_ttl(record, zone),
+  })).records
 }
 
 pub table Source | label: Str {

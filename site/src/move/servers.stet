@@ -138,10 +138,6 @@ fn reached_from(record: Record, zone: Zone) -> List<Server> {
   (answer.aliases + answer.records).flat_map(step => named_by(step, zone.domain))
 }
 
-pub fn as_served(zone: Zone) -> List<Record> {
-  zone.records.map(record => Record { ..record, ttl: served_ttl(record, zone) })
-}
-
 // A host sends all of a name's records of one kind with one TTL, which may be the longest of them.
 pub fn served_ttl(record: Record, zone: Zone) -> Ttl {
   claim result >= record.ttl

@@ -1,8 +1,8 @@
 // Changes to the settled records once a plan is under way. Dates are in March 2027.
-import test_tabs { BrowserTab, css }
+import test_tabs { BrowserTab, css, open_tab }
 import ./driver {
   from_the_switch, intend_all, keep_mail, new_host, old_host, open_acme_plan, open_move, open_step,
-  replan, schedule, set_time, wait_until, warnings_about,
+  replan, restart_at_nine, schedule, set_time, wait_until, warnings_about,
 }
 
 with test_tabs
@@ -110,6 +110,40 @@ test "a second switch waits out the TTL that the first one gave, and not only th
     tab.reload()
     open_step(tab, "Plan")
   }
+}
+
+test "changing the name servers after all changes the settled list too" {
+  tab = open_acme_plan(old_lines, shop_staying)
+  tab.click("They stay the same")
+  restart_at_nine(tab)
+  wait_until("05T12:00")
+  tab.click("They change, and I can edit the old host's records")
+  expect_held_back(tab, ["@ NS"])
+  set_time(tab, "Switch", "2027-03-05T13:00")
+  expect reload_warnings(tab) == [load_again]
+  expect schedule(tab).last() == "Sun 2:00 PM Close the old DNS service"
+}
+
+test "two tabs agree on what was shown, and an edit in one holds the other's plan back" {
+  tab = open_on_friday()
+  other = open_tab("/")
+  replan(other, old_lines, shop_moving)
+  expect_held_back(tab, ["shop A"])
+  set_time(other, "Switch", "2027-03-05T13:00")
+  expect from_the_switch(tab)[0] == "Fri 1:00 PM Switch" and schedule(tab) == schedule(other)
+}
+
+test "a move that was saved with no history takes what it first shows" {
+  tab = open_on_friday()
+  open_step(tab, "Records")
+  (before, some(_)) =
+    (tab.stored(:local, "move") else "").cut_text(`,"history":`) else panic("the history is saved")
+  tab.store(:local, "move", before + "}")
+  tab.reload()
+  open_step(tab, "Plan")
+  expect from_the_switch(tab) == mondays_plan and reload_warnings(tab) == []
+  replan(tab, old_lines, shop_moving)
+  expect_held_back(tab, ["shop A"])
 }
 
 test "order, spelling, TTLs and the SOA hold nothing back" {

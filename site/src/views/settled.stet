@@ -17,9 +17,8 @@ pub Row is fields.Fields
 pub view Settled() {
   var is_file = false
   live domain = session.comparison.settled.domain
-  live records = listing.final_records(session.comparison, session.handover)
   live file_name = "{@domain.text()}.zone"
-  live file_text = listing.zone_file(@domain, @records, warnings())
+  live file_text = listing.zone_file(@domain, session.settled_records, warnings())
 
   if session.comparison.open_count() > 0 {
     <p class="alert warning">
@@ -46,7 +45,7 @@ pub view Settled() {
   if @is_file {
     <Code text={@file_text} title={@file_name}/>
   } else {
-    <div class="sheet"><RecordTable records={@records}/></div>
+    <div class="sheet"><RecordTable records={session.settled_records}/></div>
   }
 }
 

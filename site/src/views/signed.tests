@@ -60,7 +60,7 @@ test "the suggested switch waits for the DS record or the long TTLs, whichever l
 }
 
 fn expect_ds_overdue(tab: BrowserTab) {
-  expect schedule(tab) == [] and tab.count(css(".held-back li")) == 0
+  expect schedule(tab) == [] and tab.count(css(".overdue li")) == 0
   expect tab.is_visible("The DS record has to be removed at the registrar.")
 }
 
@@ -78,6 +78,7 @@ test "so does deciding then that a signed zone's name servers change" {
   set_time(tab, "Start", "2027-03-01T08:00")
   tab.click("They change, and I can edit the old host's records")
   expect_ds_overdue(tab)
+  expect tab.texts(css(".unswitched li")) == ["@ NS"]
   tab.click("They stay the same")
   expect schedule(tab)[1] == "Mon 9:00 AM Switch"
 }
