@@ -112,6 +112,17 @@ test "a second switch waits out the TTL that the first one gave, and not only th
   }
 }
 
+test "a change that has been switched to has to be undone at the new host too" {
+  tab = open_acme_plan(old_lines, shop_moving)
+  replan(tab, old_lines, shop_staying)
+  expect reload_warnings(tab) == [load_again]
+  wait_until("05T12:00")
+  replan(tab, old_lines, shop_moving)
+  set_time(tab, "Switch", "2027-03-05T13:00")
+  expect from_the_switch(tab)[2] == "Fri 2:05 PM Retire 2 old servers"
+  expect reload_warnings(tab) == [load_again]
+}
+
 test "changing the name servers after all changes the settled list too" {
   tab = open_acme_plan(old_lines, shop_staying)
   tab.click("They stay the same")
