@@ -39,12 +39,13 @@ fn Hosts.can_retire(self, address: Str, at: Int) -> Bool {
 }
 
 // `shown` and `switch` are from the plan that was last shown. `loaded` is what the new host is
-// given at the start.
+// given at the start, and it's given another list before each switch that warns of that.
 data Technician {
   hosts: Hosts = Hosts { serving: [(old_site, 300), (old_shop, 300)] },
   entered: Shop = :staying,
   shown: Shop = :staying,
   loaded: Shop = :staying,
+  has_reloaded: Bool = false,
   start: Int = 0,
   switch: Int = 0,
   is_switch_due: Bool = false,
@@ -57,6 +58,7 @@ fn Technician.pass(edit self, length: Duration) {
   if @is_switch_due and @switch <= now() {
     @hosts.switch(@switch, @shown)
     @is_switch_due = false
+    if @shown.address != @loaded.address { @has_reloaded = true }
   }
 }
 
@@ -86,8 +88,11 @@ fn Technician.read_steps(edit self, tab: BrowserTab) {
   expect switch >= @switch or switch > now()
   (@shown, @switch, @is_switch_due) = (@entered, switch, now() < switch)
 
-  if now() < steps[0].0 or @start != steps[0].0 { (@loaded, @start) = (@entered, steps[0].0) }
-  is_stale = @loaded.address != @entered.address
+  if now() < steps[0].0 or @start != steps[0].0 {
+    (@loaded, @start, @has_reloaded) = (@entered, steps[0].0, false)
+  }
+
+  is_stale = @loaded.address != @entered.address or @has_reloaded
   expect steps.all(it => it.1.contains("Load it at the new host again") == is_stale)
 
   var hosts = copy @hosts
@@ -124,7 +129,13 @@ fn draw_action(edit rng: random.Rng) -> Action {
 // Opening the page is slow, so there are a few long sessions.
 test "whatever is changed and whenever, no step retires a server that an answer can lead to" {
   set_time_limit(180s)
-  (seed, shop) = each((1, Shop.staying), (2, Shop.lasting), (3, Shop.staying), (4, Shop.lasting))
+  (seed, shop) = each(
+    (1, Shop.staying),
+    (2, Shop.lasting),
+    (3, Shop.staying),
+    (4, Shop.lasting),
+    (11, Shop.staying),
+  )
   var rng = random.new(seed), technician = Technician { entered: shop, shown: shop }
   tab = open_acme_plan("{old_host} | shop 300 A {old_shop}", shop.list())
   technician.read_plan(tab)
