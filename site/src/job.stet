@@ -91,7 +91,7 @@ pub fn Job.unswitched(self, settled: [Record], now: Int) -> List<RecordSet> {
 }
 
 pub fn Job.has_changed_since_start(self, settled: [Record], now: Int) -> Bool {
-  @has_begun(now) and @history?.has_changed_since_start(settled) == true
+  @has_begun(now) and @history?.has_changed_since_start(settled, now) == true
 }
 
 // The history once this plan has been on the screen, with its steps or held back.
@@ -102,7 +102,7 @@ pub fn Job.history_after(self, plan: Plan, settled: [Record], now: Int) -> Histo
     // A new start doesn't take back a switch, unless that was for another domain.
     history = @history else return fresh
     if not history.records.any(it => it.name.is_within(plan.past.zone.domain)) { return fresh }
-    return History { ..history.showing(switch, settled, now), since_start: [] }
+    return History { ..history.showing(switch, settled, now), since_start: [], is_reloaded: false }
   }
 
   if not @overdue(plan).is_empty() or not @unswitched(settled, now).is_empty() { return @history }

@@ -13,6 +13,8 @@ pub data History {
   records: List<Record>,
   // What those have gained or lost since the start. Another whole list could fill the storage.
   since_start: List<Fact> = [],
+  // Whether a switch has been made with other records than those at the start.
+  is_reloaded: Bool = false,
   // The last switch that has passed, and each record that has left the settled list since one did.
   passed: Due? = none,
   earlier: List<Served> = [],
@@ -57,10 +59,16 @@ fn History.changes_since_start(self, settled: [Record]) -> List<Fact> {
   in_just_one(@since_start, in_just_one(facts(@records), facts(settled)))
 }
 
-pub fn History.has_changed_since_start(self, settled: [Record]) -> Bool {
-  claim result == any fact: Fact { @began_with(fact) != states(settled, fact) }
+fn History.is_reloaded_by(self, now: Int) -> Bool {
+  @is_reloaded or (@switch <= now and not @since_start.is_empty())
+}
 
-  not @changes_since_start(settled).is_empty()
+// Once a change has been switched to, the new host has it, and undoing it is one more change.
+pub fn History.has_changed_since_start(self, settled: [Record], now: Int) -> Bool {
+  claim result
+    == (@is_reloaded_by(now) or any fact: Fact { @began_with(fact) != states(settled, fact) })
+
+  @is_reloaded_by(now) or not @changes_since_start(settled).is_empty()
 }
 
 spec fn History.may_have_served(self, record: Record, now: Int) -> Bool {
@@ -88,7 +96,14 @@ pub fn History.showing(self, switch: Due, settled: [Record], now: Int) -> Histor
     earlier.append(dropped.keys().map(record => Served { record, since }))
   }
 
-  History { switch, records: settled, since_start: @changes_since_start(settled), passed, earlier }
+  History {
+    switch,
+    records: settled,
+    since_start: @changes_since_start(settled),
+    is_reloaded: @is_reloaded_by(now),
+    passed,
+    earlier,
+  }
 }
 
 // The record sets that have changed, if the switch has passed. No step has changed them at a host.

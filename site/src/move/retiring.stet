@@ -136,14 +136,15 @@ fn Past.earlier_forgotten(self, server: Server) -> Int {
     invariant latest == @timing.switch or not @has_outlived_earlier(server, latest - 1)
 
     if named_by(served.record, @zone.domain).has(server) {
-      ttl = served.record.ttl
+      (ttl, is_lowered) = (served.record.ttl, @is_lowered(served))
+      forgotten = @timing.forgotten_after(@timing.switch, ttl, is_lowered)
 
       // Someone who asks at the start, or at the switch, remembers it for longest.
-      prove @timing.forgotten_after(@timing.switch, ttl, @is_lowered(served)) == max(
-        @timing.expiry(@timing.start, ttl, @is_lowered(served)),
-        @timing.expiry(@timing.switch, ttl, @is_lowered(served)),
+      prove forgotten == max(
+        @timing.expiry(@timing.start, ttl, is_lowered),
+        @timing.expiry(@timing.switch, ttl, is_lowered),
       )
-      latest = max(latest, @timing.forgotten_after(@timing.switch, ttl, @is_lowered(served)))
+      latest = max(latest, forgotten)
     }
   }
 
