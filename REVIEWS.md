@@ -1,5 +1,7 @@
 # Reviews
 
+The ticket "Late changes and misread lists make the plan unsafe" settled both of the reviews below. What they found has been fixed, or else stays, and is among the README's limits if it can harm a customer.
+
 ## 2027-01-09, at cb8d4db
 
 I read the spec, the README, the rules and the claims, and drove the page through page tests that aren't committed. I tried ticking and unticking working hours around the start, five odd time zones and clock changes, a start in 2199, kept mail with SRV, SPF and equal-priority MX records, other spellings, a panel's table, one zone file inside another, the README's limits, two tabs, a reload and full storage. A pasted list of 1,000 records, with the mail kept and the box ticked, reached a plan in under ten seconds. I didn't try printing, or a larger list.
