@@ -1,5 +1,5 @@
 import test_tabs { css }
-import ./driver { open_move, open_plan, open_step }
+import ./driver { chart_ends, open_move, open_plan, open_step }
 
 with test_tabs
 
@@ -9,7 +9,7 @@ test "each lane ends when the list of things to do says" {
     "The settled answers", "203.0.113.40", "203.0.113.25", "The old name servers",
     "203.0.113.10", "hartleys.desk.example", "203.0.113.77",
   ]
-  expect tab.texts(css(".ends")).map(text => text.replace("\u{202f}", " ")) == [
+  expect chart_ends(tab) == [
     "Mar 2, 10:15 AM", "Mar 2, 10:20 AM", "Mar 2, 10:20 AM", "Mar 4, 10:15 AM",
     "Stays on", "Stays on", "Stays on",
   ]

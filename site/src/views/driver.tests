@@ -56,8 +56,13 @@ pub fn schedule(tab: BrowserTab) -> List<Text> {
   titles = tab.texts(css(".entry h3"))
   List.filled_by(
     titles.size,
-    i => "{days[i][..3]} {times[i].replace("\u{202f}", " ")} {titles[i].cut(':').0}",
+    i => "{days[i][..3]} {plainly_spaced(times[i])} {titles[i].cut(':').0}",
   )
+}
+
+// When each lane of the chart ends.
+pub fn chart_ends(tab: BrowserTab) -> List<Text> {
+  tab.texts(css(".ends")).map(text => plainly_spaced(text))
 }
 
 pub fn from_the_switch(tab: BrowserTab) -> List<Text> {
@@ -136,14 +141,41 @@ pub const outsourced_mail =
 pub const panel_mail =
   `@ 3600 MX 0 @ | @ 3600 TXT "v=spf1 a mx -all" | web._domainkey 3600 TXT "p=CD"`
 
+// A browser puts a narrow space before AM and PM.
+pub fn plainly_spaced(text: Str) -> Text { text.replace("\u{202f}", " ") }
+
+// Presses a button that downloads just one file, and returns that file's text.
+fn download(tab: BrowserTab, button: Str) -> Text {
+  earlier = tab.downloads().size
+  tab.click(button)
+  [file] = tab.downloads()[earlier..] else panic("one file is downloaded")
+  file.body.utf8_lossy()
+}
+
+pub fn downloaded_zone_file(tab: BrowserTab) -> Text {
+  open_step(tab, "Settled list")
+  download(tab, "Download the zone file")
+}
+
+// The calendar file, with its long lines unfolded.
+pub fn downloaded_calendar(tab: BrowserTab) -> Text {
+  download(tab, "Add to a calendar").replace("\r\n ", "")
+}
+
+pub fn copied_checklist(tab: BrowserTab) -> Text {
+  tab.click("Copy as a checklist")
+  plainly_spaced(tab.copied() else "")
+}
+
+// The checklist and the calendar, in which the plan's sentences can be looked for.
+pub fn handouts(tab: BrowserTab) -> List<Text> {
+  [copied_checklist(tab), downloaded_calendar(tab).replace(`\,`, ",")]
+}
+
 // The warnings that have these words, each of which has to be in both downloads too.
 pub fn warnings_about(tab: BrowserTab, words: Str) -> List<Text> {
   warnings = tab.texts(css("main .alert.warning")).filter(warning => warning.contains(words))
-  tab.click("Copy as a checklist")
-  tab.click("Add to a calendar")
-  file = tab.downloads().last() else panic("a file is downloaded")
-  calendar = file.body.utf8_lossy().replace("\r\n ", "").replace(`\,`, ",")
-  for handout in [tab.copied() else "", calendar] {
+  for handout in handouts(tab) {
     expect warnings.all(warning => handout.contains(warning))
     expect handout.contains(words) == not warnings.is_empty()
   }

@@ -1,9 +1,9 @@
 // The plan for a move whose mail is kept.
 import test_tabs { BrowserTab, css, wait }
 import ./driver {
-  intend_all, keep_mail, new_host, old_host, open_example, open_kept, open_move, open_step,
-  outsourced_mail, panel_mail, restart_at_nine, schedule, set_time, settled_list, shared_mail,
-  start_at_nine, warnings_about,
+  handouts, intend_all, keep_mail, new_host, old_host, open_example, open_kept, open_move,
+  open_step, outsourced_mail, panel_mail, restart_at_nine, schedule, set_time, settled_list,
+  shared_mail, start_at_nine, warnings_about,
 }
 
 with test_tabs
@@ -107,10 +107,7 @@ test "the MX record only points at a new name once its absence is forgotten" {
   expect items(tab, 4) == ["Remove @ MX 10 acme.example.", "Add @ MX 10 mail.acme.example."]
   expect all_warnings(tab) == []
 
-  tab.click("Copy as a checklist")
-  tab.click("Add to a calendar")
-  calendar = tab.downloads()[0].body.utf8_lossy().replace("\r\n ", "")
-  for handout in [tab.copied() else "", calendar] {
+  for handout in handouts(tab) {
     expect handout.contains("Change the mail records")
       and handout.contains("- Add mail A 203.0.113.10")
     expect handout.contains("Change the MX records")

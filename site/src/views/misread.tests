@@ -1,7 +1,8 @@
 // Lists that are easy to misread, from the paste right through to the plan.
 import test_tabs { BrowserTab, css }
 import ./driver {
-  from_the_switch, new_host, old_host, open_acme_plan, open_move, open_step, schedule, settled_list,
+  downloaded_zone_file, from_the_switch, handouts, new_host, old_host, open_acme_plan, open_move,
+  open_step, schedule, settled_list,
 }
 
 with test_tabs
@@ -12,10 +13,7 @@ fn remarks(tab: BrowserTab, of: Str) -> List<Text> {
 }
 
 fn zone_file(tab: BrowserTab) -> List<Text> {
-  open_step(tab, "Settled list")
-  tab.click("Download the zone file")
-  file = tab.downloads().last() else panic("a file is downloaded")
-  file.body.utf8_lossy().lines().map(line => line.words().list().join(" "))
+  downloaded_zone_file(tab).lines().map(line => line.words().list().join(" "))
 }
 
 fn week_long(headings: Str, rest: Str = "") -> Text {
@@ -74,9 +72,5 @@ test "an MX record that names an address is flagged, however it's written, and n
   flag = "Mail for acme.example is sent to 203.0.113.10, which is an address and not a name."
   expect tab.texts(css(".flags li")) == ["Mail leads nowhere. {flag}"]
   expect not tab.has_text(css("main"), "203.0.113.10 is still used")
-
-  tab.click("Copy as a checklist")
-  tab.click("Add to a calendar")
-  calendar = tab.downloads()[0].body.utf8_lossy().replace("\r\n ", "").replace(`\,`, ",")
-  expect [tab.copied() else "", calendar, zone_file(tab).join("\n")].all(it => it.contains(flag))
+  expect (handouts(tab) + [zone_file(tab).join("\n")]).all(it => it.contains(flag))
 }

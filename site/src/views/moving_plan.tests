@@ -1,7 +1,8 @@
 import test_tabs { BrowserTab, css, wait }
 import ./driver {
-  new_site, old_site, open_acme_plan, open_example, open_move, open_plan, open_step,
-  restart_at_nine, schedule, set_time, start_at_nine,
+  copied_checklist, downloaded_calendar, new_site, old_site, open_acme_plan, open_example,
+  open_move, open_plan, open_step, plainly_spaced, restart_at_nine, schedule, set_time,
+  start_at_nine,
 }
 
 with test_tabs
@@ -118,8 +119,7 @@ test "a plan whose start has passed says that it counts on the TTLs that it list
   caution =
     "Its times are too early unless you began then, and lowered every TTL as it's listed now."
   expect tab.has_text(css(".late"), caution)
-  tab.click("Copy as a checklist")
-  expect (tab.copied() else "").contains(caution)
+  expect copied_checklist(tab).contains(caution)
 }
 
 test "there's no plan while a difference is open or a line is unread" {
@@ -153,7 +153,7 @@ fn open_leaving_behind(name: Str, old_lines: Str, new_lines: Str) -> BrowserTab 
 
 // The chart has to agree with the last check, which gives the all-clear and lists no names.
 fn expect_all_clear(tab: BrowserTab, time: Str) {
-  expect tab.texts(css(".new .ends")).map(text => text.replace("\u{202f}", " ")) == [time]
+  expect tab.texts(css(".new .ends")).map(text => plainly_spaced(text)) == [time]
   last_check = tab.texts(css(".check .what")).last() else panic("there's always a check")
   expect last_check.contains("Every old answer has expired by now.")
   expect not last_check.contains(".example")
@@ -190,14 +190,11 @@ test "after an early switch, the page and both downloads wait out the old alias"
   expect_all_clear(tab, "Mar 1, 1:00 PM")
   expect tab.has_text(css(".settings"), "old answers will linger for longer")
 
-  tab.click("Copy as a checklist")
-  checklist = (tab.copied() else "").replace("\u{202f}", " ")
+  checklist = copied_checklist(tab)
   expect checklist.contains("\n- mail CNAME, from 14400 to 300\n")
   expect checklist.contains("1:00 PM UTC\n[ ] Check that everything works\nEvery old answer has")
 
-  tab.click("Add to a calendar")
-  [file] = tab.downloads() else panic("one file is downloaded")
-  expect file.body.utf8_lossy()
+  expect downloaded_calendar(tab)
     .contains("DTSTART:20270301T130000Z\r\nDURATION:PT15M\r\nSUMMARY:Check that everything works")
 }
 

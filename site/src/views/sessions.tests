@@ -5,7 +5,8 @@ import test_tabs { BrowserTab, css, wait }
 import time
 import ../move/timing { moment_of, seconds_of }
 import ./driver {
-  intend_all, new_host, old_host, open_acme_plan, open_step, set_time, working_hours,
+  downloaded_calendar, intend_all, new_host, old_host, open_acme_plan, open_step, set_time,
+  working_hours,
 }
 
 with test_tabs
@@ -64,11 +65,7 @@ fn Technician.pass(edit self, length: Duration) {
 
 // The time and the text of each step.
 fn steps_in_calendar(tab: BrowserTab) -> List<(Int, Text)> {
-  count = tab.downloads().size
-  tab.click("Add to a calendar")
-  file = tab.downloads().get(count) else panic("a file is downloaded")
-  calendar = file.body.utf8_lossy().replace("\r\n ", "")
-  calendar.split_text("DTSTART:").list()[1..].map(event => {
+  downloaded_calendar(tab).split_text("DTSTART:").list()[1..].map(event => {
     at = time.parse("{event[..4]}-{event[4..6]}-{event[6..11]}:{event[11..13]}:00Z")
     (seconds_of(at else panic("that's no time")), "{event}")
   })

@@ -1,16 +1,16 @@
 import test_tabs { css }
-import ./driver { old_site, open_example, open_move, open_step, settle_example }
+import ./driver {
+  downloaded_zone_file, old_site, open_example, open_move, open_step, settle_example,
+}
 
 with test_tabs
 
 test "the example's settled list has the new sites and the old mail" {
   tab = open_example()
   settle_example(tab)
-  open_step(tab, "Settled list")
-  tab.click("Download the zone file")
-  [file] = tab.downloads() else panic("one file is downloaded")
-  expect file.name == "hartleys.example.zone"
-  expect file.body == """
+  file = downloaded_zone_file(tab)
+  expect tab.downloads().map(it => it.name) == ["hartleys.example.zone"]
+  expect file == """
     $ORIGIN hartleys.example.
     @             86400 IN NS    a.newhost.example.
     @             86400 IN NS    b.newhost.example.
@@ -69,8 +69,7 @@ test "a DNS-SD record keeps its strings in the settled list" {
   expect tab.is_visible("Both hosts give the same answers")
   open_step(tab, "Settled list")
   expect tab.texts(css("tbody td")).has(`"txtvers=1" "path=/"`)
-  tab.click("Download the zone file")
-  expect tab.downloads()[0].body.utf8_lossy().contains(`IN TXT   "txtvers=1" "path=/"` + "\n")
+  expect downloaded_zone_file(tab).contains(`IN TXT   "txtvers=1" "path=/"` + "\n")
 }
 
 test "joining them is a difference, which a copy mends" {

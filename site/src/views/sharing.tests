@@ -1,5 +1,5 @@
 import test_tabs { css, open_blank_tab, wait }
-import ./driver { open_move, open_plan, open_step }
+import ./driver { copied_checklist, downloaded_calendar, handouts, open_move, open_plan, open_step }
 
 with test_tabs
 
@@ -13,8 +13,7 @@ test "the checklist has the flags, and each time in the reader's own zone" {
   abroad.set_time_zone("America/St_Johns")
   abroad.visit("/")
   open_step(abroad, "Plan")
-  abroad.click("Copy as a checklist")
-  text = (abroad.copied() else "").replace("\u{202f}", " ")
+  text = copied_checklist(abroad)
   expect text.contains("! Mail leads nowhere: Mail for x.example is sent to gone.x.example")
   expect text.contains("Mon, Mar 1, 2027, 5:45 AM UTC-3:30\n[ ] Lower these TTLs to 300")
   expect text.contains("Mon, Mar 1, 2027, 7:50 AM UTC-3:30\n[ ] Retire 192.0.2.1")
@@ -22,10 +21,8 @@ test "the checklist has the flags, and each time in the reader's own zone" {
 
 test "the calendar has an event for each step, and each says what must stay on" {
   tab = open_plan()
-  tab.click("Add to a calendar")
-  [file] = tab.downloads() else panic("one file is downloaded")
-  lines = file.body.utf8_lossy().replace("\r\n ", "").split_text("\r\n").map(line => "{line}")
-  expect file.name == "hartleys.example.ics"
+  lines = downloaded_calendar(tab).split_text("\r\n").map(line => "{line}")
+  expect tab.downloads().map(it => it.name) == ["hartleys.example.ics"]
   expect lines.filter_map(line => "{try line.strip_prefix("DTSTART:")}") == [
     "20270301T091500Z", "20270301T091500Z", "20270302T091500Z",
     "20270302T101500Z", "20270302T102000Z", "20270304T101500Z",
@@ -43,19 +40,16 @@ test "the page, the checklist and the calendar all have a check before switching
     == ["Check before switching off", "Retire 192.0.2.1", "Check that everything works"]
   expect tab.texts(css(".check p"))[0] == detail and tab.texts(css(".check li")) == ["x.example"]
 
-  tab.click("Copy as a checklist")
-  expect (tab.copied() else "").replace("\u{202f}", " ")
+  expect copied_checklist(tab)
     .contains("Mar 1, 2027, 10:20 AM UTC\n[ ] Check before switching off\n{detail}\n- x.example\n")
 
-  tab.click("Add to a calendar")
-  [file] = tab.downloads() else panic("one file is downloaded")
   event = [
     "DTSTART:20270301T102000Z",
     "DURATION:PT15M",
     "SUMMARY:Check before switching off (x.example)",
     "DESCRIPTION:" + detail.replace(",", `\,`) + `\n- x.example`,
   ]
-  expect file.body.utf8_lossy().replace("\r\n ", "").contains(event.join("\r\n"))
+  expect downloaded_calendar(tab).contains(event.join("\r\n"))
 }
 
 test "whatever the page warns of above a plan, so do the checklist and the calendar" {
@@ -68,11 +62,7 @@ test "whatever the page warns of above a plan, so do the checklist and the calen
   warnings =
     tab.texts(css("main .alert")).map(text => "{text.trim_suffix("Start from now").trim()}")
   expect warnings.size == if is_late { 3 } else { 2 }
-  tab.click("Copy as a checklist")
-  tab.click("Add to a calendar")
-  [file] = tab.downloads() else panic("one file is downloaded")
-  calendar = file.body.utf8_lossy().replace("\r\n ", "").replace(`\,`, ",")
-  for handout in [tab.copied() else "", calendar] {
+  for handout in handouts(tab) {
     expect warnings.all(warning => handout.contains(warning))
     expect handout.contains("start has passed") == is_late
   }

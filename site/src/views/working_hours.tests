@@ -1,8 +1,8 @@
 // The box "Only in working hours". Dates are in March 2027, whose 1st is a Monday.
 import test_tabs { BrowserTab, css, open_blank_tab, wait }
 import ./driver {
-  from_the_switch, intend_all, new_host, old_host, open_kept, open_move, open_step, schedule,
-  set_time, wait_until, working_hours,
+  chart_ends, copied_checklist, downloaded_calendar, from_the_switch, intend_all, new_host,
+  old_host, open_kept, open_move, open_step, schedule, set_time, wait_until, working_hours,
 }
 
 with test_tabs
@@ -21,17 +21,10 @@ fn open_ticked(start: Str, old_lines: Str = old_host, new_lines: Str = new_host)
   tab
 }
 
-fn chart_ends(tab: BrowserTab) -> List<Text> {
-  tab.texts(css(".ends")).map(text => text.replace("\u{202f}", " "))
-}
-
 fn expect_closing_in_downloads(tab: BrowserTab, in_checklist: Str, in_calendar: Str) {
-  tab.click("Copy as a checklist")
-  expect (tab.copied() else "").replace("\u{202f}", " ")
-    .contains("{in_checklist}\n[ ] Close the old")
-  tab.click("Add to a calendar")
-  file = tab.downloads().last() else panic("a file is downloaded")
-  expect file.body.utf8_lossy().contains("DTSTART:{in_calendar}\r\nDURATION:PT15M\r\nSUMMARY:Close")
+  expect copied_checklist(tab).contains("{in_checklist}\n[ ] Close the old")
+  expect downloaded_calendar(tab)
+    .contains("DTSTART:{in_calendar}\r\nDURATION:PT15M\r\nSUMMARY:Close")
 }
 
 fn hint(tab: BrowserTab) -> Text { tab.texts(css(".settings > small"))[0] }
