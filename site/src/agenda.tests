@@ -2,29 +2,26 @@ import ./dns/answer { Answer, Outcome, ask }
 import ./dns/name { Name }
 import ./dns/record { Topic }
 import ./dns/zone { Zone }
-import ./helpers { Data, Lifetime, Line, Place, accept_all, domain, generated_zone, named, zone_of }
-import ./timetables { Timetable, day, hour, usual, working }
+import ./helpers {
+  Data, Lifetime, Line, Place, accept_all, all_intended, domain, generated_zone, named, zone_of,
+}
+import ./lists { new_site, old_site }
+import ./timetables { Timetable, day, hour, plan_of, steps_of, usual, working }
 import ./move/plan { Settings }
 import ./move/timing { Handover }
 import ./timeline
 
-fn entries_for(old_lines: Str, new_lines: Str, handover: Handover) -> List<Entry> {
-  review = accept_all(zone_of(old_lines), zone_of(new_lines))
-  settings = Settings {
-    start: 0,
-    switch: none,
-    handover,
-    short_ttl: 300,
-    registry_ttl: 7200,
-    margin: 0,
-    is_signed: false,
-  }
+// With a start at 0, a short wait for the registry and no margin, the times are easy to work out.
+fn brisk(handover: Handover) -> Settings {
+  Settings { ..usual, start: 0, handover, registry_ttl: 2 * hour, margin: 0 }
+}
 
-  entries(plan.make(review, settings) else panic("it's settled"), review)
+fn from_the_switch(old_lines: Str, new_lines: Str, settings: Settings) -> List<Entry> {
+  steps_of(all_intended(old_lines, new_lines), settings).filter(it => it.phase is not :prepare)
 }
 
 fn titles(handover: Handover) -> List<(Int, Text)> {
-  entries_for("@ NS ns.example. | @ A 192.0.2.1", "@ A 192.0.2.2", handover)
+  steps_of(all_intended("@ NS ns.example. | @ A 192.0.2.1", "@ A 192.0.2.2"), brisk(handover))
     .map(it => (it.at, copy it.title))
 }
 
@@ -46,7 +43,7 @@ expect titles(:new_host_only) == [
 
 test "an address that may be on a machine that stays is pointed out" {
   mail = "mail A 192.0.2.1"
-  found = entries_for("@ A 192.0.2.1 | @ AAAA 2001:db8::1 | {mail}", mail, :same_servers)
+  found = from_the_switch("@ A 192.0.2.1 | @ AAAA 2001:db8::1 | {mail}", mail, brisk(:same_servers))
   expect found.first_where(it => it.phase is :retire)?.items == [
     "2001:db8::1, which served example.com. It may be the same machine as 192.0.2.1, which must stay on",
   ]
@@ -55,18 +52,15 @@ test "an address that may be on a machine that stays is pointed out" {
 test "a mail name that's dropped while its MX record may be remembered is pointed out" {
   (old_lines, moved) = ("@ MX 10 mail | mail A 192.0.2.1", "@ MX 10 in.example.")
   warning = "can still send mail to mail.example.com, which will have no address"
-  expect entries_for(old_lines, moved, :same_servers)[1].detail.contains(warning)
-  expect not entries_for(old_lines, moved + " | mail A 192.0.2.1", :same_servers)[1].detail
-    .contains(warning)
+  expect from_the_switch(old_lines, moved, brisk(:same_servers))[0].detail.contains(warning)
+  expect not from_the_switch(
+    old_lines,
+    moved + " | mail A 192.0.2.1",
+    brisk(:same_servers),
+  )[0].detail.contains(warning)
 }
 
 const at_once = Settings { ..usual, switch: 9 * hour }
-
-fn from_the_switch(old_lines: Str, new_lines: Str, settings: Settings) -> List<Entry> {
-  review = accept_all(zone_of(old_lines), zone_of(new_lines))
-  entries(plan.make(review, settings) else panic("it's settled"), review)
-    .filter(it => it.phase is not :prepare)
-}
 
 fn schedule(steps: [Entry]) -> List<Text> {
   steps.map(it => {
@@ -75,9 +69,7 @@ fn schedule(steps: [Entry]) -> List<Text> {
   })
 }
 
-const old_site = "@ A 203.0.113.10"
-const new_site = "@ A 198.51.100.7"
-const with_ipv6 = "@ A 198.51.100.7 | @ AAAA 2001:db8::7"
+const with_ipv6 = "{new_site} | @ AAAA 2001:db8::7"
 
 test "a plain move has just the one check" {
   expect schedule(from_the_switch(old_site, new_site, usual)) == [
@@ -268,8 +260,8 @@ test "it spares one that an old delegation may still lead to, until that has exp
 
 test "a delegation's old name servers aren't retired without a word about the zone that they serve" {
   old_lines = "@ NS ns.example. | dev 1d NS a.old.example."
-  review = accept_all(zone_of(old_lines), zone_of("dev NS a.new.example."))
-  made = plan.make(review, usual) else panic("it's settled")
+  review = all_intended(old_lines, "dev NS a.new.example.")
+  made = plan_of(review, usual)
   expect warnings(made, review) == [
     "dev.example.com has a zone of its own, whose TTLs this page can't see. Before you retire its old"
       + " name servers, point the NS records in that zone at any new ones, and wait out its longest TTL.",
@@ -303,7 +295,7 @@ test "nothing is switched off until it's been checked, once the answers that led
   timetable: Timetable,
 ) {
   review = accept_all(generated_zone(old_lines), generated_zone(new_lines))
-  made = plan.make(review, timetable.settings()) else panic("it's settled")
+  made = plan_of(review, timetable.settings())
   steps = entries(made, review)
   for retirement in made.retirements {
     (server, records) = (retirement.usage.server.text(), retirement.usage.records)
@@ -372,7 +364,7 @@ fn Resolver.expect_settled_answers(self) {
 }
 
 fn expect_nobody_astray(review: Review, settings: Settings) {
-  made = plan.make(review, settings) else panic("it's settled")
+  made = plan_of(review, settings)
   on_chart = timeline.draw(made).lanes[0].ends else panic("the settled answers do arrive")
   Resolver { review, made, now: on_chart }.expect_settled_answers()
   expect entries(made, review)
@@ -439,7 +431,7 @@ test "an alias is only lowered if it could lead astray, or leads to a server tha
   copied: List<Place>,
 ) {
   review = hosts.review(copied)
-  made = plan.make(review, at_once) else panic("it's settled")
+  made = plan_of(review, at_once)
   resolver = Resolver { review, made, now: at_once.start }
   for alias in made.past.lowered.filter(record => record.value.kind is :cname) {
     if made.retirements.any(it => it.usage.records.has(alias)) { continue }

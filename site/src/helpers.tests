@@ -1,9 +1,10 @@
 // Shorthand that the tests of the rules share. Every zone here is for example.com.
 import ./dns/answer { Outcome }
 import ./dns/name { Name }
-import ./dns/record { Record }
+import ./dns/record { Record, Topic }
 import ./dns/zone { Zone }
-import ./move/review { Decisions, Review }
+import ./move/copying { Subject }
+import ./move/review { Choice, Decisions, Review, Status }
 import ./reading/reader
 
 pub fn domain() -> Name { Name { labels: ["com", "example"] } }
@@ -27,15 +28,32 @@ pub fn accept_all(
 ) -> Review {
   fresh = Review(old_zone, new_zone, Decisions { keeps_mail })
   copies = fresh.differences.map(it => it.subject).filter(it => copying.has(it.name))
-  var review = Review(old_zone, new_zone, fresh.deciding(copies, :copied))
+  var review = choose_all(fresh, copies, :copied)
 
   // Marking a failed copy as intended takes it back, which reopens whatever it had mended.
   loop {
     open =
       review.differences.filter(it => it.status is :open and not it.is_fixed).map(it => it.subject)
     if open.is_empty() { return review }
-    review = Review(old_zone, new_zone, review.deciding(open, :intended))
+    review = choose_all(review, open, :intended)
   }
+}
+
+// Reads both lists, and marks every difference as intended.
+pub fn all_intended(old_lines: Str, new_lines: Str) -> Review {
+  accept_all(zone_of(old_lines), zone_of(new_lines))
+}
+
+pub fn choose_all(review: Review, subjects: [Subject], choice: Choice?) -> Review {
+  Review(review.old_zone, review.new_zone, review.deciding(subjects, choice))
+}
+
+pub fn choose(review: Review, spelling: Str, topic: Topic, choice: Choice?) -> Review {
+  choose_all(review, [review.subject_of(named(spelling), topic)], choice)
+}
+
+pub fn statuses(review: Review) -> List<(Text, Status)> {
+  review.differences.map(it => (it.subject.name.relative_to(domain()), it.status))
 }
 
 // Writes records as `zone_of` reads them, without their TTLs.

@@ -7,7 +7,7 @@ import ./dns/record { Record }
 import ./helpers { Lifetime, Line, Place, accept_all, domain, named, zone_of }
 import ./move/listing
 import ./move/plan
-import ./timetables { Timetable, day }
+import ./timetables { Timetable, day, plan_of }
 
 table Pointer | spelling: Str {
   mx          | "MX 10"
@@ -83,7 +83,7 @@ fn Move.rehearse(self, timetable: Timetable) -> Rehearsal {
   new_zone = zone_of((@kept + @added).map(row => row.written()).join(" | "))
   review = accept_all(old_zone, new_zone, copying: @copied.map(place => named(place.spelling)))
   settings = plan.Settings { ..timetable.settings(), is_signed: @is_signed }
-  made = plan.make(review, settings) else panic("it's settled")
+  made = plan_of(review, settings)
   Rehearsal {
     old_records: old_zone.records,
     served: listing.final_records(review, timetable.handover),

@@ -1,7 +1,10 @@
-// The settings that the tests of a plan's steps share.
+// The settings that the tests of a plan share, and the plans that those give.
+import ./agenda { Entry }
 import ./dns/record { Ttl }
+import ./helpers { all_intended }
 import ./move/hours { Hours, LocalClock }
-import ./move/plan { Settings }
+import ./move/plan { Plan, Settings }
+import ./move/review { Review }
 import ./move/timing { Handover }
 
 pub const hour = 3600
@@ -16,6 +19,19 @@ pub const usual = Settings {
   registry_ttl: 2 * day,
   margin: hour,
   is_signed: false,
+}
+
+pub fn plan_of(review: Review, settings: Settings) -> Plan {
+  plan.make(review, settings) else panic("it's settled")
+}
+
+pub fn steps_of(review: Review, settings: Settings) -> List<Entry> {
+  agenda.entries(plan_of(review, settings), review)
+}
+
+// The plan for these lists, with every difference marked as intended.
+pub fn plan_for(old_lines: Str, new_lines: Str, settings: Settings) -> Plan {
+  plan_of(all_intended(old_lines, new_lines), settings)
 }
 
 pub table Margin | seconds: Ttl {

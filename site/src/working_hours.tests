@@ -6,7 +6,7 @@ import ./mail_moves { MailMove }
 import ./move/plan { Settings }
 import ./move/review { Review }
 import ./move/timing { moment_of }
-import ./timetables { Timetable, hour, working }
+import ./timetables { Timetable, hour, steps_of, working }
 
 data Office { hours_ahead: Int, start: Int }
 
@@ -70,8 +70,7 @@ fn expect_put_off(review: Review, timetable: Timetable, hours_ahead: Int) {
 }
 
 fn steps_at_any_hour(review: Review, settings: Settings) -> List<Entry> {
-  made = plan.make(review, Settings { ..settings, hours: :anytime }) else panic("it's settled")
-  agenda.entries(made, review)
+  steps_of(review, Settings { ..settings, hours: :anytime })
 }
 
 // `usual` are the steps that would follow the same switch at any hour.

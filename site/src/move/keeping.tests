@@ -1,4 +1,7 @@
-import ../helpers { Line, Place, accept_all, brief, domain, generated_zone, listed, named, zone_of }
+import ../helpers {
+  Line, Place, accept_all, all_intended, brief, choose, domain, generated_zone, listed, named,
+  statuses, zone_of,
+}
 import ../mail_moves { MailMove, deliveries, mail_owners, servers_at }
 import ./review { Choice, Decisions, Review, Status }
 
@@ -8,16 +11,8 @@ fn kept(old_lines: Str, new_lines: Str) -> Review {
   Review(zone_of(old_lines), zone_of(new_lines), keeping_mail)
 }
 
-fn Review.choose(self, spelling: Str, topic: Topic, choice: Choice?) -> Review {
-  Review(@old_zone, @new_zone, @deciding([@subject_of(named(spelling), topic)], choice))
-}
-
 fn Review.pressed(self) -> Review {
   Review(@old_zone, @new_zone, Decisions { ..@decisions, keeps_mail: not @decisions.keeps_mail })
-}
-
-fn Review.statuses(self) -> List<(Text, Status)> {
-  @differences.map(it => (it.subject.name.relative_to(domain()), it.status))
 }
 
 fn Review.listed(self) -> Text {
@@ -27,27 +22,26 @@ fn Review.listed(self) -> Text {
 test "MX records and their destinations' addresses are kept, and can't be decided otherwise" {
   old_lines = "@ MX 10 in | in A 192.0.2.1 | shop MX 5 out.example."
   review = kept(old_lines, "@ MX 10 web.example. | in A 192.0.2.2")
-  expect review.statuses() == [("@", :kept), ("in", :kept), ("shop", :kept)]
+  expect statuses(review) == [("@", :kept), ("in", :kept), ("shop", :kept)]
   expect review.listed() == old_lines and review.is_settled()
-  expect review.choose("in", :address, :intended).decisions == keeping_mail
+  expect choose(review, "in", :address, :intended).decisions == keeping_mail
 }
 
 test "what was decided before is set aside, and is back after a second press" {
-  before =
-    accept_all(zone_of("@ MX 10 in | in A 192.0.2.1"), zone_of("@ MX 10 in | in A 192.0.2.2"))
+  before = all_intended("@ MX 10 in | in A 192.0.2.1", "@ MX 10 in | in A 192.0.2.2")
   expect before.pressed().listed() == "@ MX 10 in | in A 192.0.2.1"
   expect before.pressed().pressed() == before
 }
 
 test "it does nothing once the old list has no MX record" {
-  expect kept("mail A 192.0.2.1", "mail A 192.0.2.2").statuses() == [("mail", :open)]
+  expect statuses(kept("mail A 192.0.2.1", "mail A 192.0.2.2")) == [("mail", :open)]
 }
 
 test "a destination isn't sent through a new alias, whose target a sender may remember otherwise" {
   (old_lines, web) = ("@ MX 10 in | in A 192.0.2.1", "web A 192.0.2.1")
   review = kept("{old_lines} | web A 192.0.2.2", "@ MX 10 in | in CNAME web | {web}")
   expect review.listed() == "{old_lines} | {web}"
-  expect review.statuses() == [("in", :kept), ("web", :open)]
+  expect statuses(review) == [("in", :kept), ("web", :open)]
 
   far = kept(
     "@ MX 10 in | in CNAME a | a A 192.0.2.1",
@@ -57,10 +51,10 @@ test "a destination isn't sent through a new alias, whose target a sender may re
 }
 
 test "mail that no copy can keep holds the plan back, even if its change was marked as intended" {
-  before = accept_all(zone_of("@ MX 10 dead"), zone_of("@ MX 10 dead | * A 192.0.2.2"))
+  before = all_intended("@ MX 10 dead", "@ MX 10 dead | * A 192.0.2.2")
   review = before.pressed()
-  expect review.statuses() == [("*", :decided(:intended)), ("dead", :open)]
-  expect not review.is_settled() and review.choose("*", :address, :copied).is_settled()
+  expect statuses(review) == [("*", :decided(:intended)), ("dead", :open)]
+  expect not review.is_settled() and choose(review, "*", :address, :copied).is_settled()
 }
 
 const shared_name = "@ A 192.0.2.1 | @ MX 10 @"
@@ -82,19 +76,19 @@ test "the old addresses go under mail if it had just those, or else under a name
   expect review.own_name == named(expected)
   expect review.listed().contains("@ MX 10 {expected} ")
   expect brief(outcome_of(review.settled, named(expected), :address)) == "192.0.2.1"
-  expect review.statuses().has(("{expected}", :kept)) and review.statuses().has(("@", :open))
+  expect statuses(review).has(("{expected}", :kept)) and statuses(review).has(("@", :open))
 }
 
 test "the mail needs no name of its own unless the domain's addresses change" {
   expect kept(shared_name, "@ A 192.0.2.1").listed() == shared_name
 
   // It keeps the name if the new list changes them, even when the old ones are then copied.
-  expect kept(shared_name, "@ A 192.0.2.2").choose("@", :address, :copied).listed()
+  expect choose(kept(shared_name, "@ A 192.0.2.2"), "@", :address, :copied).listed()
     == "@ A 192.0.2.1 | @ MX 10 mail | mail A 192.0.2.1"
 
   borrowed = kept("{shared_name} | web A 192.0.2.2", "@ ALIAS web | web A 192.0.2.1")
   expect borrowed.own_name is none
-    and borrowed.choose("web", :address, :copied).own_name == named("mail")
+    and choose(borrowed, "web", :address, :copied).own_name == named("mail")
 }
 
 test "a domain that was an ALIAS of another lends that to the mail" {
@@ -104,24 +98,24 @@ test "a domain that was an ALIAS of another lends that to the mail" {
 
 test "each old MX record is repointed, even in a copied alias, and no new one is" {
   review = kept("{shared_name} | shop MX 5 @ | www CNAME @", "@ A 192.0.2.2 | extra MX 10 @")
-  expect review.choose("www", :address, :copied).listed()
+  expect choose(review, "www", :address, :copied).listed()
     == "@ A 192.0.2.2 | @ MX 10 mail | extra MX 10 @ | mail A 192.0.2.1 | shop MX 5 mail"
       + " | www A 192.0.2.1 | www MX 10 mail"
 }
 
 test "repointing undoes no decision about a name that's an alias of the domain" {
-  before = accept_all(zone_of(shared_name), zone_of("@ A 192.0.2.2 | @ MX 10 @ | www CNAME @"))
+  before = all_intended(shared_name, "@ A 192.0.2.2 | @ MX 10 @ | www CNAME @")
   expect before.pressed().is_settled()
-  expect before.pressed().choose("www", :address, :intended).pressed().is_settled()
+  expect choose(before.pressed(), "www", :address, :intended).pressed().is_settled()
 }
 
 test "the policy is given each address that it would stop allowing, with nothing to decide" {
   mail = `@ MX 10 in | in A 192.0.2.1 | in AAAA ::1 | @ TXT "v=spf1 a -all" | www CNAME @`
   review = kept("@ A 192.0.2.1 | @ AAAA ::1 | {mail}", "@ A 192.0.2.2 | {mail}")
   expect review.listed().contains(`@ TXT "v=spf1 ip4:192.0.2.1 ip6:::1 a -all"`)
-  expect review.statuses() == [("@", :open), ("@", :kept), ("www", :open)]
-  expect review.choose("@", :address, :intended).choose("www", :address, :intended).is_settled()
-  expect review.choose("@", :address, :copied).listed().contains(`@ TXT "v=spf1 a -all"`)
+  expect statuses(review) == [("@", :open), ("@", :kept), ("www", :open)]
+  expect choose(choose(review, "@", :address, :intended), "www", :address, :intended).is_settled()
+  expect choose(review, "@", :address, :copied).listed().contains(`@ TXT "v=spf1 a -all"`)
 }
 
 test "so is a new policy that's intended, and that decision holds with the button on or off" {
@@ -132,22 +126,22 @@ test "so is a new policy that's intended, and that decision holds with the butto
   )
   review = before.pressed()
   expect review.listed().contains(`"v=spf1 ip4:192.0.2.1 -all"`)
-  expect review.statuses() == [("@", :decided(:intended))] and review.is_settled()
-  expect review.choose("@", :sender_policy, :intended).pressed().is_settled()
+  expect statuses(review) == [("@", :decided(:intended))] and review.is_settled()
+  expect choose(review, "@", :sender_policy, :intended).pressed().is_settled()
 }
 
 test "a copy that keeps the mail, but not some other answer of that name, leaves that to decide" {
   review =
     kept("shop MX 10 in.example. | shop ALIAS a | a ALIAS shop", "shop CNAME a | a A 192.0.2.1")
-  expect review.statuses() == [("a", :open), ("shop", :open)]
-  decided = review.choose("a", :address, :intended).choose("shop", :address, :intended)
+  expect statuses(review) == [("a", :open), ("shop", :open)]
+  decided = choose(choose(review, "a", :address, :intended), "shop", :address, :intended)
   expect decided.is_settled() and decided.listed().ends_with("shop MX 10 in.example.")
 }
 
 test "an alias that isn't alone can't be written out, so its target has to be copied" {
   review = kept("@ MX 10 in | in ALIAS a | in CNAME far.example. | a A 192.0.2.1", "")
-  expect review.statuses() == [("@", :kept), ("a", :open), ("in", :open)]
-  expect review.choose("a", :address, :copied).is_settled()
+  expect statuses(review) == [("@", :kept), ("a", :open), ("in", :open)]
+  expect choose(review, "a", :address, :copied).is_settled()
 }
 
 const outsourced = "@ MX 1 in.example."
@@ -158,7 +152,7 @@ test "the rest of Email is copied, unless the old list has no answer or it's dec
   review =
     kept(old_lines, "{outsourced} | web._domainkey TXT new | _dmarc TXT new | webmail A 192.0.2.2")
   copied = Status.decided(:copied)
-  expect review.statuses() == [
+  expect statuses(review) == [
     ("_dmarc", copied),
     ("k._domainkey", copied),
     ("web._domainkey", :open),
@@ -166,11 +160,11 @@ test "the rest of Email is copied, unless the old list has no answer or it's dec
     ("www", :open),
   ]
 
-  moved = review.choose("webmail", :address, :intended)
+  moved = choose(review, "webmail", :address, :intended)
   expect moved.listed().ends_with("webmail A 192.0.2.2")
-    and moved.statuses()[3].1 == :decided(:intended)
-  expect moved.choose("webmail", :address, none) == review
-  expect review.pressed().statuses().all(((_, status)) => status is :open)
+    and statuses(moved)[3].1 == :decided(:intended)
+  expect choose(moved, "webmail", :address, none) == review
+  expect statuses(review.pressed()).all(((_, status)) => status is :open)
 
   // Once that decision lapses, it's copied again.
   edited = Review(moved.old_zone, zone_of("{outsourced} | webmail A 192.0.2.3"), moved.decisions)
@@ -183,25 +177,26 @@ test "so is a difference that only another copy brings about" {
     "@ MX 1 in | in A 192.0.2.2 | smtp ALIAS in",
   )
   expect review.listed() == "@ MX 1 in | in A 192.0.2.1 | smtp A 192.0.2.2"
-  expect review.choose("smtp", :address, :intended).listed().ends_with("smtp ALIAS in")
+  expect choose(review, "smtp", :address, :intended).listed().ends_with("smtp ALIAS in")
 }
 
 test "a decision about Email holds whichever of the other differences are copied" {
-  review = kept(
+  undecided = kept(
     "{outsourced} | imap A 192.0.2.1 | pop A 192.0.2.2",
     "{outsourced} | imap A 192.0.2.3 | pop ALIAS imap",
-  ).choose("pop", :address, :intended)
+  )
+  review = choose(undecided, "pop", :address, :intended)
   expect review.listed().ends_with("imap A 192.0.2.1 | pop ALIAS imap") and review.is_settled()
 }
 
 test "a mail service's SRV record is repointed if it's copied, by the button or by hand" {
   services = "_imaps._tcp SRV 0 0 993 @ | _sip._tcp SRV 0 0 5060 @"
   review =
-    kept("{shared_name} | {services}", "@ A 192.0.2.2").choose("_sip._tcp", :other(:srv), :copied)
+    choose(kept("{shared_name} | {services}", "@ A 192.0.2.2"), "_sip._tcp", :other(:srv), :copied)
   expected = "_imaps._tcp SRV 0 0 993 mail | _sip._tcp SRV 0 0 5060 @"
   expect review.listed().contains(expected)
-  expect review.choose("_imaps._tcp", :other(:srv), :copied).listed().contains(expected)
-  expect review.choose("@", :address, :intended).is_settled()
+  expect choose(review, "_imaps._tcp", :other(:srv), :copied).listed().contains(expected)
+  expect choose(review, "@", :address, :intended).is_settled()
 }
 
 test "so is one that's the same in both lists, which leaves nothing to decide" {
@@ -211,16 +206,16 @@ test "so is one that's the same in both lists, which leaves nothing to decide" {
   review = kept("{shared_name} | {lines}", "@ A 192.0.2.2 | {lines}")
   expect review.listed()
     .contains("_{service}._tcp SRV 0 0 1 mail | {other} | _xmpp._tcp SRV 0 0 1 @")
-  expect review.statuses().has(("_{service}._tcp", :kept))
-  expect review.choose("@", :address, :intended).is_settled()
+  expect statuses(review).has(("_{service}._tcp", :kept))
+  expect choose(review, "@", :address, :intended).is_settled()
   expect review.pressed().listed().contains(lines)
 }
 
 test "so is a new one, which still has to be decided, with the button on or off" {
-  review = kept(shared_name, "@ A 192.0.2.2 | @ MX 10 @ | _imaps._tcp SRV 0 0 993 @")
-    .choose("@", :address, :intended)
-  expect review.statuses().has(("_imaps._tcp", :open)) and not review.is_settled()
-  decided = review.choose("_imaps._tcp", :other(:srv), :intended)
+  undecided = kept(shared_name, "@ A 192.0.2.2 | @ MX 10 @ | _imaps._tcp SRV 0 0 993 @")
+  review = choose(undecided, "@", :address, :intended)
+  expect statuses(review).has(("_imaps._tcp", :open)) and not review.is_settled()
+  decided = choose(review, "_imaps._tcp", :other(:srv), :intended)
   expect decided.listed().contains("_imaps._tcp SRV 0 0 993 mail")
   expect decided.is_settled() and decided.pressed().is_settled()
 }

@@ -4,9 +4,8 @@ import ../agenda
 import ../dns/name { Name }
 import ../dns/plain
 import ../dns/record { Record }
-import ../helpers { accept_all, named, zone_of }
-import ../timetables { usual }
-import ./plan
+import ../helpers { accept_all, all_intended, named, zone_of }
+import ../timetables { plan_of, usual }
 import ./review { Decisions, Review }
 
 // Machines in one network share their first 24 bits, or their first 64.
@@ -127,8 +126,8 @@ fn Policy.allows(self, sender: Machine, records: [Record]) -> Bool {
 
 // The machines that are named by the warnings with these words, once for each time that they are.
 fn warned_of(words: Str, old_lines: [Text], new_lines: [Text]) -> List<Machine> {
-  review = accept_all(zone_of(old_lines.join(" | ")), zone_of(new_lines.join(" | ")))
-  made = plan.make(review, usual) else panic("it's settled")
+  review = all_intended(old_lines.join(" | "), new_lines.join(" | "))
+  made = plan_of(review, usual)
   warnings = agenda.warnings(made, review).filter(warning => warning.contains(words))
   Machine.all.flat_map(machine => {
     warnings.filter(it => it.contains("{words} {machine.address},")).map(_ => machine)

@@ -2,39 +2,28 @@ import ../dns/answer { Outcome, outcome_of }
 import ../dns/name { Name }
 import ../dns/record { Kind, Topic }
 import ../helpers { Line, accept_all, domain, generated_zone, listed, named, zone_of }
+import ../timetables { hour, plan_for, plan_of, usual }
 import ./review { Decisions }
 
 const minute = 60
-const hour = 3600
 
+// The start is at 0, so that each time says how long after it a step comes.
 fn settings(handover: Handover, switch: Time? = none) -> Settings {
-  Settings {
-    start: 0,
-    switch,
-    handover,
-    short_ttl: 5 * minute,
-    registry_ttl: 48 * hour,
-    margin: hour,
-    is_signed: false,
-  }
-}
-
-fn plan_for(old_lines: Str, new_lines: Str, chosen: Settings) -> Plan {
-  make(accept_all(zone_of(old_lines), zone_of(new_lines)), chosen) else panic("it's settled")
+  Settings { ..usual, start: 0, switch, handover }
 }
 
 fn Plan.times(self) -> List<(Text, Int)> { @retirements.map(it => (it.usage.server.text(), it.at)) }
 
-const old_site = "@ 6h NS ns.old.example. | @ 4h A 192.0.2.1"
-const new_site = "@ A 192.0.2.2"
+const old_list = "@ 6h NS ns.old.example. | @ 4h A 192.0.2.1"
+const new_list = "@ A 192.0.2.2"
 
 test "there's no plan while a difference is open" {
-  expect make(Review(zone_of(old_site), zone_of(new_site), Decisions {}), settings(:both_hosts))
+  expect make(Review(zone_of(old_list), zone_of(new_list), Decisions {}), settings(:both_hosts))
     is none
 }
 
 test "once the old TTL has been waited out, only the short one is left" {
-  plan = plan_for(old_site, new_site, settings(:both_hosts))
+  plan = plan_for(old_list, new_list, settings(:both_hosts))
   expect listed(plan.past.lowered) == "@ A 192.0.2.1"
   expect plan.past.timing.switch == 4 * hour
   expect plan.complete == 4 * hour + 5 * minute
@@ -43,13 +32,13 @@ test "once the old TTL has been waited out, only the short one is left" {
 }
 
 test "switching early doesn't shorten the old TTL" {
-  plan = plan_for(old_site, new_site, settings(:same_servers, switch: hour))
+  plan = plan_for(old_list, new_list, settings(:same_servers, switch: hour))
   expect plan.times() == [("192.0.2.1", 5 * hour)]
   expect plan.dns_closes is none
 }
 
 test "an old host that can't be edited goes on answering until its name servers are forgotten" {
-  plan = plan_for(old_site, new_site, settings(:new_host_only))
+  plan = plan_for(old_list, new_list, settings(:new_host_only))
   expect plan.past.lowered == [] and plan.past.timing.switch == 0
   expect plan.times() == [("192.0.2.1", (48 + 6 + 4 + 1) * hour)]
   expect plan.dns_closes == (48 + 6 + 1) * hour
@@ -57,13 +46,13 @@ test "an old host that can't be edited goes on answering until its name servers 
 
 test "an alias, a mail record or a sibling with a longer TTL holds a server up" {
   longer = each("www 9h CNAME @", "mail 9h MX 10 @", "@ 9h A 192.0.2.9", "@ 9h AAAA 2001:db8::1")
-  plan = plan_for("@ 1h A 192.0.2.1 | {longer}", new_site, settings(:same_servers, switch: 0))
+  plan = plan_for("@ 1h A 192.0.2.1 | {longer}", new_list, settings(:same_servers, switch: 0))
   expect plan.times()[0] == ("192.0.2.1", 10 * hour)
 }
 
 test "a server that still carries the mail isn't retired" {
   mail = " | @ MX 10 mail | mail A 192.0.2.1"
-  plan = plan_for(old_site + mail, new_site + mail, settings(:both_hosts))
+  plan = plan_for(old_list + mail, new_list + mail, settings(:both_hosts))
   expect plan.retirements == []
   expect plan.survivors.map(it => listed(it.records)) == ["mail A 192.0.2.1"]
 }
@@ -111,8 +100,8 @@ test "a name server that does nothing else just goes or stays with the DNS servi
 }
 
 test "a new name isn't seen everywhere until its absence is forgotten" {
-  expect plan_for("@ 9h SOA a b 1 1 1 1 2h", new_site, settings(:same_servers)).complete == 2 * hour
-  expect plan_for("", new_site, settings(:same_servers)).complete == 24 * hour
+  expect plan_for("@ 9h SOA a b 1 1 1 1 2h", new_list, settings(:same_servers)).complete == 2 * hour
+  expect plan_for("", new_list, settings(:same_servers)).complete == 24 * hour
 }
 
 test "an ALIAS to another domain may have had no address of the kind that takes its place" {
@@ -151,8 +140,7 @@ test "no resolver is sent to a server that has gone" (
 ) {
   review = accept_all(generated_zone(old_lines), zone_of("@ A 192.0.2.2"))
   switch = Int(switch_minutes) * minute
-  plan = make(review, Settings { ..settings(handover, switch: switch), margin: 0 })
-    else panic("it's settled")
+  plan = plan_of(review, Settings { ..settings(handover, switch: switch), margin: 0 })
   last_asked = if handover is :new_host_only { switch + 48 * hour } else { switch }
   for spelling in ["@", "www", "mail", "x", "a.www", "x.www", "a.b"] {
     answer = ask(review.old_zone, named(spelling), :address)
@@ -210,7 +198,7 @@ test "the last check waits for \"no such record\" when an answer is new, and onl
   soa = zone_of("@ {month} SOA a b 1 1 1 1 {month}").records
   old_zone = Zone(domain(), generated_zone(kept + dropped).records + soa)
   review = accept_all(old_zone, generated_zone(kept + added))
-  plan = make(review, settings(:same_servers, switch: 0)) else panic("it's settled")
+  plan = plan_of(review, settings(:same_servers, switch: 0))
 
   var may_be_new = false
   for name in review.asked {

@@ -1,30 +1,18 @@
-import ../helpers { Line, domain, generated_zone, listed, named, zone_of }
+import ../helpers { Line, choose, choose_all, generated_zone, listed, named, statuses, zone_of }
 
 fn review_of(old_lines: Str, new_lines: Str) -> Review {
   Review(zone_of(old_lines), zone_of(new_lines), Decisions {})
-}
-
-fn Review.choose(self, subjects: [Subject], choice: Choice?) -> Review {
-  Review(@old_zone, @new_zone, @deciding(subjects, choice))
-}
-
-fn Review.decide(self, spelling: Str, topic: Topic, choice: Choice?) -> Review {
-  @choose([@subject_of(named(spelling), topic)], choice)
-}
-
-fn Review.statuses(self) -> List<(Text, Status)> {
-  @differences.map(it => (it.subject.name.relative_to(domain()), it.status))
 }
 
 const shared_server = "@ A 192.0.2.1 | @ MX 10 mail | mail CNAME @"
 const moved_server = "@ A 192.0.2.2 | @ MX 10 mail | mail CNAME @"
 
 test "moving the website doesn't decide for the mail that shared its address" {
-  moved = review_of(shared_server, moved_server).decide("@", :address, :intended)
-  expect moved.statuses() == [("@", :decided(:intended)), ("mail", :open)]
+  moved = choose(review_of(shared_server, moved_server), "@", :address, :intended)
+  expect statuses(moved) == [("@", :decided(:intended)), ("mail", :open)]
   expect not moved.is_settled()
 
-  kept = moved.decide("mail", :address, :copied)
+  kept = choose(moved, "mail", :address, :copied)
   expect kept.is_settled()
   expect listed(kept.settled.records)
     == "@ A 192.0.2.2 | @ MX 10 mail.example.com."
@@ -32,28 +20,28 @@ test "moving the website doesn't decide for the mail that shared its address" {
 }
 
 test "copying an alias's target mends the alias, and taking that back opens both" {
-  copied = review_of(shared_server, moved_server).decide("@", :address, :copied)
-  expect copied.statuses() == [("@", :decided(:copied)), ("mail", :mended)]
-  expect copied.decide("@", :address, none).statuses() == [("@", :open), ("mail", :open)]
+  copied = choose(review_of(shared_server, moved_server), "@", :address, :copied)
+  expect statuses(copied) == [("@", :decided(:copied)), ("mail", :mended)]
+  expect statuses(choose(copied, "@", :address, none)) == [("@", :open), ("mail", :open)]
 }
 
 test "text that only shows through an alias is decided once" {
   review = review_of(`@ TXT "a" | www CNAME @`, `@ TXT "b" | www CNAME @`)
-  expect review.statuses() == [("@", :open)]
-  both = review.decide("@", :text, :kept_both)
-  expect both.statuses() == [("@", :decided(:kept_both))] and both.is_settled()
+  expect statuses(review) == [("@", :open)]
+  both = choose(review, "@", :text, :kept_both)
+  expect statuses(both) == [("@", :decided(:kept_both))] and both.is_settled()
 }
 
 test "a decision lapses when the answer that it was about is edited" {
   choice = each(Choice.intended, :copied)
-  decided = review_of("@ A 192.0.2.1", "@ A 192.0.2.2").decide("@", :address, choice)
-  expect Review(decided.old_zone, zone_of("@ A 192.0.2.3"), decided.decisions).statuses()
+  decided = choose(review_of("@ A 192.0.2.1", "@ A 192.0.2.2"), "@", :address, choice)
+  expect statuses(Review(decided.old_zone, zone_of("@ A 192.0.2.3"), decided.decisions))
     == [("@", :open)]
   expect Review(decided.old_zone, zone_of("@ 60 A 192.0.2.2"), decided.decisions).is_settled()
 }
 
 test "a copy that can't bring the old answer back leaves its difference open" {
-  review = review_of("", "* A 192.0.2.2 | shop A 192.0.2.3").decide("shop", :address, :copied)
+  review = choose(review_of("", "* A 192.0.2.2 | shop A 192.0.2.3"), "shop", :address, :copied)
   shop = review.difference_for(review.subject_of(named("shop"), :address)) else panic("it's listed")
   expect shop.status is :open and shop.has_copy
 }
@@ -65,7 +53,7 @@ test "copying everything gives back every old answer" (
   var review = Review(generated_zone(old_lines), generated_zone(new_lines), Decisions {})
   for _ in 0..6 {
     if review.changes.is_empty() { break }
-    review = review.choose(review.differences.map(it => it.subject), :copied)
+    review = choose_all(review, review.differences.map(it => it.subject), :copied)
   }
 
   // No record says "nothing", so a name that has none of its own can't be kept from a wildcard.
@@ -82,13 +70,13 @@ test "a review is settled just when nothing is listed as open, and can always be
   for (pick, choice) in steps {
     if review.differences.is_empty() { break }
     review =
-      review.choose([review.differences[Int(pick) % review.differences.size].subject], choice)
+      choose_all(review, [review.differences[Int(pick) % review.differences.size].subject], choice)
     expect review.is_settled() == (review.open_count() == 0)
   }
 
   for _ in 0..4 {
     open = review.differences.filter(it => it.status is :open).map(it => it.subject)
-    if not open.is_empty() { review = review.choose(open, :intended) }
+    if not open.is_empty() { review = choose_all(review, open, :intended) }
   }
 
   expect review.is_settled()

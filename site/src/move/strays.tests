@@ -1,7 +1,7 @@
-import ../helpers { accept_all, listed, zone_of }
+import ../helpers { all_intended, listed }
 
 fn strays_of(old_lines: Str, new_lines: Str) -> Text {
-  listed(Set.of(find(accept_all(zone_of(old_lines), zone_of(new_lines)))).keys())
+  listed(Set.of(find(all_intended(old_lines, new_lines))).keys())
 }
 
 test "an alias strays if its target gains an answer of any kind that its own name lacks" {

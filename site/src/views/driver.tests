@@ -1,11 +1,7 @@
 // Steps that the page's tests share.
 import test_tabs { BrowserTab, css, open_tab, wait }
 import time
-
-pub const old_site = "@ 3600 A 203.0.113.10"
-pub const new_site = "@ 3600 A 198.51.100.7"
-pub const old_host = "{old_site} | @ 3600 NS ns.old.example."
-pub const new_host = "{new_site} | @ 3600 NS ns.new.example."
+import ../lists { new_host, old_host }
 
 pub fn open_step(tab: BrowserTab, label: Str) { tab.click(css(".step-name", text: label)) }
 
@@ -131,15 +127,6 @@ pub fn settled_list(tab: BrowserTab) -> List<Text> {
   cells = tab.texts(css("tbody td"))
   List.filled_by(cells.size / 5, row => cells[row * 5..row * 5 + 3].join(" "))
 }
-
-pub const shared_mail = `@ 14400 MX 0 @ | mail 14400 CNAME @ | @ 3600 TXT "v=spf1 a -all"`
-
-pub const outsourced_mail =
-  `@ 3600 MX 1 in.post.example. | @ 3600 TXT "v=spf1 include:post.example -all"`
-    + ` | k._domainkey 3600 TXT "p=AB"`
-
-pub const panel_mail =
-  `@ 3600 MX 0 @ | @ 3600 TXT "v=spf1 a mx -all" | web._domainkey 3600 TXT "p=CD"`
 
 // A browser puts a narrow space before AM and PM.
 pub fn plainly_spaced(text: Str) -> Text { text.replace("\u{202f}", " ") }

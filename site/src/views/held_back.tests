@@ -2,9 +2,8 @@
 import random
 import test_tabs { BrowserTab, css, open_tab, wait }
 import time
-import ./driver {
-  intend_all, new_site, old_site, open_acme_plan, open_step, replan, schedule, set_time,
-}
+import ../lists { new_site, old_site }
+import ./driver { intend_all, open_acme_plan, open_step, replan, schedule, set_time }
 
 with test_tabs
 

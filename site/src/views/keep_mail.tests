@@ -1,8 +1,8 @@
 // What "Keep the mail where it is" does to the differences and the settled list.
 import test_tabs { BrowserTab, css }
+import ../lists { outsourced_mail, panel_mail, shared_mail }
 import ./driver {
-  in_card, intend_all, keep_mail, open_example, open_kept, open_move, open_step, outsourced_mail,
-  panel_mail, settled_list, shared_mail,
+  in_card, intend_all, keep_mail, open_example, open_kept, open_move, open_step, settled_list,
 }
 
 with test_tabs

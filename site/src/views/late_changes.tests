@@ -1,8 +1,9 @@
 // Changes to the settled records once a plan is under way. Dates are in March 2027.
 import test_tabs { BrowserTab, css, open_tab }
+import ../lists { new_host, old_host }
 import ./driver {
-  from_the_switch, intend_all, keep_mail, new_host, old_host, open_acme_plan, open_move, open_step,
-  replan, restart_at_nine, schedule, set_time, wait_until, warnings_about,
+  from_the_switch, intend_all, keep_mail, open_acme_plan, open_move, open_step, replan,
+  restart_at_nine, schedule, set_time, wait_until, warnings_about,
 }
 
 with test_tabs

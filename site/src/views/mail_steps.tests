@@ -1,9 +1,9 @@
 // The plan for a move whose mail is kept.
 import test_tabs { BrowserTab, css, wait }
+import ../lists { new_host, old_host, outsourced_mail, panel_mail, shared_mail }
 import ./driver {
-  handouts, intend_all, keep_mail, new_host, old_host, open_example, open_kept, open_move,
-  open_step, outsourced_mail, panel_mail, restart_at_nine, schedule, set_time, settled_list,
-  shared_mail, start_at_nine, warnings_about,
+  handouts, intend_all, keep_mail, open_example, open_kept, open_move, open_step, restart_at_nine,
+  schedule, set_time, settled_list, start_at_nine, warnings_about,
 }
 
 with test_tabs

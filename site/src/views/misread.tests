@@ -1,8 +1,9 @@
 // Lists that are easy to misread, from the paste right through to the plan.
 import test_tabs { BrowserTab, css }
+import ../lists { new_host, old_host }
 import ./driver {
-  downloaded_zone_file, from_the_switch, handouts, new_host, old_host, open_acme_plan, open_move,
-  open_step, schedule, settled_list,
+  downloaded_zone_file, from_the_switch, handouts, open_acme_plan, open_move, open_step, schedule,
+  settled_list,
 }
 
 with test_tabs

@@ -1,8 +1,8 @@
 import test_tabs { BrowserTab, css, wait }
+import ../lists { new_site, old_site }
 import ./driver {
-  copied_checklist, downloaded_calendar, new_site, old_site, open_acme_plan, open_example,
-  open_move, open_plan, open_step, plainly_spaced, restart_at_nine, schedule, set_time,
-  start_at_nine,
+  copied_checklist, downloaded_calendar, open_acme_plan, open_example, open_move, open_plan,
+  open_step, plainly_spaced, restart_at_nine, schedule, set_time, start_at_nine,
 }
 
 with test_tabs

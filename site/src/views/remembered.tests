@@ -1,6 +1,7 @@
 // After the start, the suggested switch never moves to an earlier time.
 import test_tabs { BrowserTab, css, wait }
-import ./driver { intend_all, new_host, old_host, open_move, open_step, schedule, set_time }
+import ../lists { new_host, old_host }
+import ./driver { intend_all, open_move, open_step, schedule, set_time }
 
 with test_tabs
 

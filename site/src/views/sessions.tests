@@ -4,16 +4,16 @@ import random
 import test_tabs { BrowserTab, css, wait }
 import time
 import ../move/timing { moment_of, seconds_of }
+import ../lists { new_host, old_host }
 import ./driver {
-  downloaded_calendar, intend_all, new_host, old_host, open_acme_plan, open_step, set_time,
-  working_hours,
+  downloaded_calendar, intend_all, open_acme_plan, open_step, set_time, working_hours,
 }
 
 with test_tabs
 
 const hour = 3600
-const old_site = "203.0.113.10"
-const old_shop = "203.0.113.25"
+const site_address = "203.0.113.10"
+const shop_address = "203.0.113.25"
 
 // The old list's shop has no TTL to lower, so no groundwork holds a plan back.
 table Shop | address: Str   | ttl: Int {
@@ -42,7 +42,7 @@ fn Hosts.can_retire(self, address: Str, at: Int) -> Bool {
 // `shown` and `switch` are from the plan that was last shown. `loaded` is what the new host is
 // given at the start, and it's given another list before each switch that warns of that.
 data Technician {
-  hosts: Hosts = Hosts { serving: [(old_site, 300), (old_shop, 300)] },
+  hosts: Hosts = Hosts { serving: [(site_address, 300), (shop_address, 300)] },
   entered: Shop = :staying,
   shown: Shop = :staying,
   loaded: Shop = :staying,
@@ -95,7 +95,7 @@ fn Technician.read_steps(edit self, tab: BrowserTab) {
   var hosts = copy @hosts
   if @is_switch_due { hosts.switch(switch, @shown) }
   for (at, text) in steps {
-    for address in [old_site, old_shop] {
+    for address in [site_address, shop_address] {
       if text.contains("- {address}\\, which served") {
         expect hosts.can_retire(address, at - hour)
       }
@@ -134,7 +134,7 @@ test "whatever is changed and whenever, no step retires a server that an answer 
     (11, Shop.staying),
   )
   var rng = random.new(seed), technician = Technician { entered: shop, shown: shop }
-  tab = open_acme_plan("{old_host} | shop 300 A {old_shop}", shop.list())
+  tab = open_acme_plan("{old_host} | shop 300 A {shop_address}", shop.list())
   technician.read_plan(tab)
   for step in 0..30 {
     // Chromium drops the downloads that come after ten in one second.

@@ -1,7 +1,6 @@
 import test_tabs { css }
-import ./driver {
-  downloaded_zone_file, old_site, open_example, open_move, open_step, settle_example,
-}
+import ../lists { old_site }
+import ./driver { downloaded_zone_file, open_example, open_move, open_step, settle_example }
 
 with test_tabs
 

@@ -1,8 +1,9 @@
 // A signed zone's DS record has to be forgotten before the name servers change.
 import test_tabs { BrowserTab, css, open_tab }
+import ../lists { new_host, new_site, old_host, old_site }
 import ./driver {
-  from_the_switch, intend_all, new_host, new_site, old_host, old_site, open_acme_plan, open_move,
-  replan, restart_at_nine, schedule, set_time, settled_list, start_at_nine, warnings_about,
+  from_the_switch, intend_all, open_acme_plan, open_move, replan, restart_at_nine, schedule,
+  set_time, settled_list, start_at_nine, warnings_about,
 }
 
 with test_tabs

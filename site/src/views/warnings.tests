@@ -1,6 +1,7 @@
 // The warnings above a plan, which change none of its times.
 import test_tabs { css }
-import ./driver { new_site, old_site, open_acme_plan, open_step, replan, schedule, warnings_about }
+import ../lists { new_site, old_site }
+import ./driver { open_acme_plan, open_step, replan, schedule, warnings_about }
 
 with test_tabs
 

@@ -1,8 +1,9 @@
 // The box "Only in working hours". Dates are in March 2027, whose 1st is a Monday.
 import test_tabs { BrowserTab, css, open_blank_tab, wait }
+import ../lists { new_host, old_host }
 import ./driver {
-  chart_ends, copied_checklist, downloaded_calendar, from_the_switch, intend_all, new_host,
-  old_host, open_kept, open_move, open_step, schedule, set_time, wait_until, working_hours,
+  chart_ends, copied_checklist, downloaded_calendar, from_the_switch, intend_all, open_kept,
+  open_move, open_step, schedule, set_time, wait_until, working_hours,
 }
 
 with test_tabs
