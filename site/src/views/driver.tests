@@ -28,7 +28,7 @@ pub fn in_card(tab: BrowserTab, title: Str, part: Str) -> List<Text> {
   tab.texts(css("article[aria-label='{title}'] {part}"))
 }
 
-pub const working_hours = "Only in working hours"
+pub const hours_box = "Only in working hours"
 pub const keep_mail = "Keep the mail where it is"
 
 // Decides the example as its technician would: the sites move, and the mail stays where it is.
@@ -55,6 +55,8 @@ pub fn schedule(tab: BrowserTab) -> List<Text> {
     i => "{days[i][..3]} {plainly_spaced(times[i])} {titles[i].cut(':').0}",
   )
 }
+
+pub fn switch_hint(tab: BrowserTab) -> Text { tab.texts(css(".settings > small"))[0] }
 
 // When each lane of the chart ends.
 pub fn chart_ends(tab: BrowserTab) -> List<Text> {
@@ -114,6 +116,18 @@ pub fn replan(tab: BrowserTab, old_lines: Str, new_lines: Str) {
   open_step(tab, "Plan")
 }
 
+// Presses the button that keeps the mail, and goes back to the plan.
+pub fn press_keep_mail(tab: BrowserTab) {
+  open_step(tab, "Differences")
+  tab.click(keep_mail)
+  open_step(tab, "Plan")
+}
+
+pub fn reopen_plan(tab: BrowserTab) {
+  tab.reload()
+  open_step(tab, "Plan")
+}
+
 // Opens a move of acme.example whose website and name servers change, and keeps its mail.
 pub fn open_kept(old_lines: Str, new_lines: Str) -> BrowserTab {
   tab = open_move("{old_host} | {old_lines}", "{new_host} | {new_lines}", domain: "acme.example")
@@ -169,3 +183,18 @@ pub fn warnings_about(tab: BrowserTab, words: Str) -> List<Text> {
 
   warnings
 }
+
+// `overdue` is the groundwork that's named as too late, and `unswitched` the records that are named
+// as changed since the switch.
+pub fn expect_held_back(tab: BrowserTab, overdue: [Text] = [], unswitched: [Text] = []) {
+  expect schedule(tab) == [] and tab.count(css(".chart")) == 0
+  expect ["Print", "Add to a calendar", "Copy as a checklist"].all(it => not tab.is_visible(it))
+  expect tab.texts(css(".overdue li")) == overdue and tab.texts(css(".unswitched li")) == unswitched
+  expect tab.count(css(".held-back li")) == overdue.size + unswitched.size
+  expect tab.is_visible("Start from now") and tab.is_visible("Safety margin")
+}
+
+pub const load_again =
+  "The settled list has changed since the start. Load it at the new host again before you switch."
+
+pub fn reload_warnings(tab: BrowserTab) -> List<Text> { warnings_about(tab, "since the start") }

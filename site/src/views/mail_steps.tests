@@ -1,14 +1,14 @@
 // The plan for a move whose mail is kept.
 import test_tabs { BrowserTab, css, wait }
-import ../lists { new_host, old_host, outsourced_mail, panel_mail, shared_mail }
+import ../lists { outsourced_mail, panel_mail, shared_mail }
 import ./driver {
-  handouts, intend_all, keep_mail, open_example, open_kept, open_move, open_step, restart_at_nine,
+  handouts, intend_all, keep_mail, open_example, open_kept, open_step, reopen_plan, restart_at_nine,
   schedule, set_time, settled_list, start_at_nine, warnings_about,
 }
 
 with test_tabs
 
-fn open_kept_plan(old_lines: Str, new_lines: Str) -> BrowserTab {
+pub fn open_kept_plan(old_lines: Str, new_lines: Str) -> BrowserTab {
   tab = open_kept(old_lines, new_lines)
   intend_all(tab)
   start_at_nine(tab)
@@ -58,8 +58,7 @@ test "a shared server's mail records change first, and the switch waits for the 
     expect tab.texts(css(".survivors li")) == ["203.0.113.10 is still used by mail.acme.example"]
     expect all_warnings(tab) == []
     expect tab.has_text(css(".settings"), "as soon as the old mail records have expired")
-    tab.reload()
-    open_step(tab, "Plan")
+    reopen_plan(tab)
   }
 }
 
@@ -91,7 +90,7 @@ test "if the old host can't be edited, there's a warning in place of the mail st
   expect_warned(tab, "its records can't be changed")
 }
 
-const no_mail_name = "@ 3600 MX 10 @ | @ 7200 SOA ns.old.example. admin 1 3600 600 86400 7200"
+pub const no_mail_name = "@ 3600 MX 10 @ | @ 7200 SOA ns.old.example. admin 1 3600 600 86400 7200"
 
 test "the MX record only points at a new name once its absence is forgotten" {
   tab = open_kept_plan(no_mail_name, "")
@@ -152,55 +151,6 @@ test "in the example, only the alias of the mail's name changes first" {
     "Add mail MX 10 mail.hartleys.example.",
   ]
   expect schedule(tab)[..4] == first_steps + ["Tue 9:00 AM Switch"]
-}
-
-fn press_and_replan(tab: BrowserTab) {
-  open_step(tab, "Differences")
-  tab.click(keep_mail)
-  open_step(tab, "Plan")
-}
-
-test "keeping the mail after the start holds the plan back, and names the mail step" {
-  mail = "@ 3600 MX 10 mail | mail 14400 CNAME @"
-  tab = open_move("{old_host} | {mail}", "{new_host} | {mail}", domain: "acme.example")
-  tab.click("Copy the old record: mail.acme.example")
-  intend_all(tab)
-  start_at_nine(tab)
-  first = schedule(tab)
-  wait(5h + 5m)
-  press_and_replan(tab)
-  expect schedule(tab) == []
-  expect tab.texts(css(".overdue b")) == ["Change the mail records at the old host:"]
-  expect tab.texts(css(".overdue li")) == [
-    "Remove mail CNAME acme.example.",
-    "Add mail A 203.0.113.10",
-    "Add mail MX 10 mail.acme.example.",
-  ]
-
-  press_and_replan(tab)
-  expect schedule(tab) == first
-  press_and_replan(tab)
-  tab.click("Start from now")
-  expect schedule(tab)[0] == "Mon 2:15 PM Change the mail records at the old host"
-  expect schedule(tab)[3] == "Mon 6:15 PM Switch"
-
-  // The alias was to be removed and not lowered, so the first plan now asks for too much.
-  wait(1h)
-  press_and_replan(tab)
-  expect tab.texts(css(".overdue li")) == ["mail CNAME"]
-}
-
-test "so does a second step that wasn't asked for, but not one that an early switch has only hidden" {
-  tab = open_kept_plan(no_mail_name, "")
-  first = schedule(tab)
-  set_time(tab, "Switch", "2027-03-01T10:00")
-  tab.click("Choose the time for me")
-  expect schedule(tab) == first
-
-  set_time(tab, "Switch", "2027-03-01T10:00")
-  restart_at_nine(tab)
-  tab.click("Choose the time for me")
-  expect tab.texts(css(".overdue b")) == ["Change the MX records at the old host:"]
 }
 
 const with_services = "@ 3600 MX 0 @ | mail 3600 A 203.0.113.10 | _imaps._tcp 3600 SRV 0 0 993 @"

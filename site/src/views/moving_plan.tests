@@ -2,7 +2,7 @@ import test_tabs { BrowserTab, css, wait }
 import ../lists { new_site, old_site }
 import ./driver {
   copied_checklist, downloaded_calendar, open_acme_plan, open_example, open_move, open_plan,
-  open_step, plainly_spaced, restart_at_nine, schedule, set_time, start_at_nine,
+  open_step, plainly_spaced, reopen_plan, restart_at_nine, schedule, set_time, start_at_nine,
 }
 
 with test_tabs
@@ -81,8 +81,7 @@ test "the times stay put on a later visit, until the plan is started afresh" {
   tab = open_plan()
   expect not tab.is_visible("Start from now")
   wait(2h)
-  tab.reload()
-  open_step(tab, "Plan")
+  reopen_plan(tab)
   expect schedule(tab)[2] == "Tue 9:15 AM Switch"
   tab.click("Start from now")
   expect schedule(tab)[2] == "Tue 11:15 AM Switch"

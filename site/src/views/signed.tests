@@ -2,13 +2,13 @@
 import test_tabs { BrowserTab, css, open_tab }
 import ../lists { new_host, new_site, old_host, old_site }
 import ./driver {
-  from_the_switch, intend_all, open_acme_plan, open_move, replan, restart_at_nine, schedule,
-  set_time, settled_list, start_at_nine, warnings_about,
+  from_the_switch, intend_all, open_acme_plan, open_move, restart_at_nine, schedule, set_time,
+  settled_list, start_at_nine, warnings_about,
 }
 
 with test_tabs
 
-fn open_signed() -> BrowserTab {
+pub fn open_signed() -> BrowserTab {
   open_acme_plan(
     "{old_site} | @ 3600 NS ns.old.example. | @ 3600 DNSKEY 257 3 13 AAAA",
     "{new_site} | @ 3600 NS ns.new.example.",
@@ -58,39 +58,6 @@ test "the suggested switch waits for the DS record or the long TTLs, whichever l
   restart_at_nine(tab)
   expect schedule(tab)[2] == "Mon 3:00 PM Switch"
   expect tab.has_text(css(".settings"), "as soon as the DS record has been forgotten")
-}
-
-fn expect_ds_overdue(tab: BrowserTab) {
-  expect schedule(tab) == [] and tab.count(css(".overdue li")) == 0
-  expect tab.is_visible("The DS record has to be removed at the registrar.")
-}
-
-test "finding after the start that the zone is signed holds the plan back" {
-  tab = open_acme_plan(old_site, new_site)
-  replan(tab, "{old_site} | @ 3600 DNSKEY 257 3 13 AAAA", new_site)
-  expect_ds_overdue(tab)
-  tab.click("Start from now")
-  expect schedule(tab)[0] == "Mon 9:15 AM Remove the DS record at the registrar"
-}
-
-test "so does deciding then that a signed zone's name servers change" {
-  tab = open_signed()
-  tab.click("They stay the same")
-  set_time(tab, "Start", "2027-03-01T08:00")
-  tab.click("They change, and I can edit the old host's records")
-  expect_ds_overdue(tab)
-  expect tab.texts(css(".unswitched li")) == ["@ NS"]
-  tab.click("They stay the same")
-  expect schedule(tab)[1] == "Mon 9:00 AM Switch"
-}
-
-test "a signed move that was saved with no record of what it asked for takes its DS step as asked for" {
-  tab = open_tab("/")
-  tab.store(:local, "move", `{"domain": "acme.example", "schedule": {"start": 1803880800}}`)
-  tab.reload()
-  replan(tab, "{old_site} | @ 3600 DNSKEY 257 3 13 AAAA", new_site)
-  expect schedule(tab)[0] == "Mon 6:00 AM Remove the DS record at the registrar"
-  expect schedule(tab)[3] == "Wed 6:00 AM Switch"
 }
 
 const own_ds = "@ 86400 DS 2371 13 2 {"ab".repeat(32)}"

@@ -2,8 +2,8 @@
 import test_tabs { BrowserTab, css, open_blank_tab, wait }
 import ../lists { new_host, old_host }
 import ./driver {
-  chart_ends, copied_checklist, downloaded_calendar, from_the_switch, intend_all, open_kept,
-  open_move, open_step, schedule, set_time, wait_until, working_hours,
+  chart_ends, copied_checklist, downloaded_calendar, from_the_switch, hours_box, intend_all,
+  open_kept, open_move, open_step, reopen_plan, schedule, set_time, switch_hint,
 }
 
 with test_tabs
@@ -11,12 +11,12 @@ with test_tabs
 fn tick_and_start(tab: BrowserTab, start: Str) {
   intend_all(tab)
   open_step(tab, "Plan")
-  expect not tab.is_checked(working_hours)
-  tab.click(working_hours)
+  expect not tab.is_checked(hours_box)
+  tab.click(hours_box)
   set_time(tab, "Start", "2027-03-{start}")
 }
 
-fn open_ticked(start: Str, old_lines: Str = old_host, new_lines: Str = new_host) -> BrowserTab {
+pub fn open_ticked(start: Str, old_lines: Str = old_host, new_lines: Str = new_host) -> BrowserTab {
   tab = open_move(old_lines, new_lines, domain: "acme.example")
   tick_and_start(tab, start)
   tab
@@ -28,9 +28,7 @@ fn expect_closing_in_downloads(tab: BrowserTab, in_checklist: Str, in_calendar: 
     .contains("DTSTART:{in_calendar}\r\nDURATION:PT15M\r\nSUMMARY:Close")
 }
 
-fn hint(tab: BrowserTab) -> Text { tab.texts(css(".settings > small"))[0] }
-
-const put_off = "That's as soon as working hours allow."
+pub const put_off = "That's as soon as working hours allow."
 
 test "a plan that's already within working hours is the same, ticked or not" {
   tab = open_ticked("01T09:00")
@@ -41,8 +39,8 @@ test "a plan that's already within working hours is the same, ticked or not" {
       "Mon 11:05 AM Retire 203.0.113.10",
       "Wed 11:00 AM Close the old DNS service",
     ]
-    expect hint(tab) == "That's as soon as the long TTLs have run out."
-    tab.click(working_hours)
+    expect switch_hint(tab) == "That's as soon as the long TTLs have run out."
+    tab.click(hours_box)
   }
 }
 
@@ -57,11 +55,10 @@ test "a Saturday's step goes to Monday, in the chart and both downloads too, unt
     ]
     expect chart_ends(tab) == ["Mar 4, 10:05 AM", "Mar 4, 11:05 AM", "Mar 8, 9:00 AM"]
     expect_closing_in_downloads(tab, "Mon, Mar 8, 2027, 9:00 AM UTC", "20270308T090000Z")
-    tab.reload()
-    open_step(tab, "Plan")
+    reopen_plan(tab)
   }
 
-  tab.click(working_hours)
+  tab.click(hours_box)
   expect schedule(tab).last() == "Sat 11:00 AM Close the old DNS service"
   expect chart_ends(tab).last() == "Mar 6, 11:00 AM"
 }
@@ -93,7 +90,7 @@ test "the start and a typed switch stay on a Sunday night" {
   expect chart_ends(tab) == ["Mar 8, 9:00 AM", "Mar 8, 9:00 AM", "Mar 10, 9:00 AM"]
 }
 
-fn open_with_new_shop() -> BrowserTab {
+pub fn open_with_new_shop() -> BrowserTab {
   open_ticked(
     "04T16:00",
     `@ 14400 TXT "a" | ` + old_host,
@@ -101,15 +98,15 @@ fn open_with_new_shop() -> BrowserTab {
   )
 }
 
-const on_friday: List<Text> = ["Fri 9:00 AM Switch", "Mon 9:00 AM Check that everything works"]
+pub const on_friday: List<Text> = ["Fri 9:00 AM Switch", "Mon 9:00 AM Check that everything works"]
 
 test "the suggested switch is put off and says so, and later waits count from then" {
   tab = open_with_new_shop()
-  expect from_the_switch(tab) == on_friday and hint(tab) == put_off
+  expect from_the_switch(tab) == on_friday and switch_hint(tab) == put_off
   expect tab.value("Switch") == "2027-03-05T09:00"
-  tab.click(working_hours)
+  tab.click(hours_box)
   expect from_the_switch(tab)[0] == "Thu 8:00 PM Switch"
-  expect hint(tab) == "That's as soon as the long TTLs have run out."
+  expect switch_hint(tab) == "That's as soon as the long TTLs have run out."
 }
 
 // Opens the saved move again, on a device in this time zone.
@@ -135,100 +132,20 @@ test "they're those of a clock that's behind UTC, and not by whole hours" {
     == ["Thu 6:30 AM Load the settled list at the new host", "Thu 9:00 AM Switch"]
 }
 
-test "unticking after the start doesn't bring the suggested switch forward" {
-  tab = open_with_new_shop()
-  wait(80h)
-  expect from_the_switch(tab) == on_friday and hint(tab) == put_off
-  tab.click(working_hours)
-  expect from_the_switch(tab) == ["Fri 9:00 AM Switch", "Sat 9:00 AM Check that everything works"]
-  expect hint(tab).starts_with("That's what was suggested at the start.")
-}
-
-test "ticking after the start puts off the switch that's remembered, until that's undone" {
-  shop = "shop 1d A 203.0.113.25"
-  tab = open_ticked("05T09:00", "{old_host} | {shop}", new_host)
-  tab.click(working_hours)
-  wait(97h)
-  open_step(tab, "Differences")
-  tab.click("Copy the old record: shop.acme.example Address")
-  open_step(tab, "Plan")
-  tab.click(working_hours)
-  expect from_the_switch(tab)[0] == "Mon 9:00 AM Switch" and hint(tab) == put_off
-  tab.click(working_hours)
-  expect from_the_switch(tab)[0] == "Sat 9:00 AM Switch"
-}
-
-fn open_ticked_after_the_start() -> BrowserTab {
-  tab = open_ticked("05T16:15")
-  tab.click(working_hours)
-  wait_until("05T16:20")
-  tab.click(working_hours)
-  tab
-}
-
-test "unticking never sends the switch back to a time that has passed" {
-  tab = open_ticked_after_the_start()
-  wait_until(each("06T12:00", "08T09:01"))
-  always(() => tab.value("Switch") == "2027-03-08T09:00", () => tab.click(working_hours))
-  for _ in 0..2 {
-    expect from_the_switch(tab) == [
-      "Mon 9:00 AM Switch",
-      "Mon 9:05 AM Check that everything works",
-      "Mon 10:05 AM Retire 203.0.113.10",
-      "Wed 10:00 AM Close the old DNS service",
-    ]
-    expect hint(tab).starts_with("That's the time that was last shown")
-    tab.reload()
-    open_step(tab, "Plan")
-  }
-
-  set_time(tab, "Switch", "2027-03-05T17:30")
-  expect from_the_switch(tab)[0] == "Fri 5:30 PM Switch"
-}
-
-test "it does bring it back to one that's still to come" {
-  tab = open_ticked_after_the_start()
-  wait_until("05T16:25")
-  tab.click(working_hours)
-  expect from_the_switch(tab)[0] == "Fri 5:15 PM Switch"
-  wait_until("08T09:01")
-  tab.reload()
-  open_step(tab, "Plan")
-  expect from_the_switch(tab)[0] == "Fri 5:15 PM Switch"
-}
-
 // The mail's new name takes two hours to be found, from a start on Friday at 16:00.
-fn open_with_second_mail_step() -> BrowserTab {
+pub fn open_with_second_mail_step() -> BrowserTab {
   tab = open_kept("@ 3600 MX 10 @ | @ 7200 SOA ns.old.example. admin 1 3600 600 86400 7200", "")
   tick_and_start(tab, "05T16:00")
   tab
 }
 
-const second_mail_step = "Change the MX records at the old host"
+pub const second_mail_step = "Change the MX records at the old host"
 
 test "the second mail step is put off, and the switch waits for what it replaces" {
   tab = open_with_second_mail_step()
   expect schedule(tab)[3..5] == ["Mon 9:00 AM {second_mail_step}", "Mon 9:05 AM Switch"]
-  expect hint(tab) == put_off and not tab.has_text(css("main"), "astray")
+  expect switch_hint(tab) == put_off and not tab.has_text(css("main"), "astray")
 
   set_time(tab, "Switch", "2027-03-06T12:00")
   expect schedule(tab)[3] == "Sat 12:00 PM Switch" and tab.has_text(css("main"), "astray")
-}
-
-test "after the start, no plan counts on that step being taken sooner than it was asked for" {
-  has_started = each(false, true)
-  tab = open_with_second_mail_step()
-  if has_started { wait(120h) }
-  tab.click(working_hours)
-  expect from_the_switch(tab)[0]
-    == if has_started { "Mon 9:05 AM Switch" } else { "Fri 6:05 PM Switch" }
-
-  set_time(tab, "Switch", "2027-03-06T12:00")
-  if has_started {
-    expect tab.texts(css(".held-back b")) == ["{second_mail_step}:"] and schedule(tab) == []
-    tab.click(working_hours)
-    expect schedule(tab)[3] == "Sat 12:00 PM Switch" and tab.has_text(css("main"), "astray")
-  } else {
-    expect schedule(tab)[3..5] == ["Fri 6:00 PM {second_mail_step}", "Sat 12:00 PM Switch"]
-  }
 }

@@ -1,28 +1,24 @@
-// Changes to the settled records once a plan is under way. Dates are in March 2027.
+// A change to the settled records after the switch holds the plan back, until it has a switch of
+// its own. Dates are in March 2027.
 import test_tabs { BrowserTab, css, open_tab }
-import ../lists { new_host, old_host }
-import ./driver {
-  from_the_switch, intend_all, keep_mail, open_acme_plan, open_move, open_step, replan,
-  restart_at_nine, schedule, set_time, wait_until, warnings_about,
+import ../../lists { new_host, old_host }
+import ../driver {
+  expect_held_back, from_the_switch, load_again, open_acme_plan, open_step, reload_warnings,
+  reopen_plan, replan, restart_at_nine, schedule, set_time, wait_until,
 }
 
 with test_tabs
 
-const old_lines = "{old_host} | shop 300 A 203.0.113.25"
-const shop_staying = "{new_host} | shop 300 A 203.0.113.25"
-const shop_moving = "{new_host} | shop 300 A 198.51.100.8"
+pub const old_lines = "{old_host} | shop 300 A 203.0.113.25"
+pub const shop_staying = "{new_host} | shop 300 A 203.0.113.25"
+pub const shop_moving = "{new_host} | shop 300 A 198.51.100.8"
 
-const mondays_plan: List<Text> = [
+pub const mondays_plan: List<Text> = [
   "Mon 10:00 AM Switch",
   "Mon 10:05 AM Check that everything works",
   "Mon 11:05 AM Retire 203.0.113.10",
   "Wed 11:00 AM Close the old DNS service",
 ]
-
-const load_again =
-  "The settled list has changed since the start. Load it at the new host again before you switch."
-
-fn reload_warnings(tab: BrowserTab) -> List<Text> { warnings_about(tab, "since the start") }
 
 fn open_on_friday() -> BrowserTab {
   tab = open_acme_plan(old_lines, shop_staying)
@@ -31,19 +27,12 @@ fn open_on_friday() -> BrowserTab {
   tab
 }
 
-fn expect_held_back(tab: BrowserTab, named: [Text]) {
-  expect schedule(tab) == [] and tab.count(css(".chart")) == 0
-  expect ["Print", "Add to a calendar", "Copy as a checklist"].all(it => not tab.is_visible(it))
-  expect tab.texts(css(".held-back li")) == named
-}
-
 test "a change after the switch holds the plan back, until it's undone" {
   tab = open_on_friday()
   replan(tab, old_lines, shop_moving)
-  expect_held_back(tab, ["shop A"])
-  tab.reload()
-  open_step(tab, "Plan")
-  expect_held_back(tab, ["shop A"])
+  expect_held_back(tab, unswitched: ["shop A"])
+  reopen_plan(tab)
+  expect_held_back(tab, unswitched: ["shop A"])
 
   replan(tab, old_lines, shop_staying)
   expect from_the_switch(tab) == mondays_plan
@@ -56,7 +45,7 @@ test "so it does with a longer TTL, if the old host can't be edited" {
   tab.click("They change, and I can't edit the old host's records")
   wait_until("05T12:00")
   replan(tab, longer, shop_moving.replace("300", "3600"))
-  expect_held_back(tab, ["shop A"])
+  expect_held_back(tab, unswitched: ["shop A"])
 }
 
 test "a new switch brings the plan back, and it stays once that has passed" {
@@ -71,12 +60,11 @@ test "a new switch brings the plan back, and it stays once that has passed" {
     ]
     expect reload_warnings(tab) == [load_again]
     wait_until("05T13:30")
-    tab.reload()
-    open_step(tab, "Plan")
+    reopen_plan(tab)
   }
 
   replan(tab, old_lines, shop_staying)
-  expect_held_back(tab, ["shop A"])
+  expect_held_back(tab, unswitched: ["shop A"])
 }
 
 test "letting the page choose again doesn't go back to Monday, or pass a change off as made" {
@@ -108,20 +96,8 @@ test "a second switch waits out the TTL that the first one gave, and not only th
     expect schedule(tab).filter(it => it.contains("Retire"))
       == ["Fri 3:05 PM Retire 203.0.113.10", "Sat 3:00 PM Retire 203.0.113.25"]
     wait_until("05T14:30")
-    tab.reload()
-    open_step(tab, "Plan")
+    reopen_plan(tab)
   }
-}
-
-test "a change that has been switched to has to be undone at the new host too" {
-  tab = open_acme_plan(old_lines, shop_moving)
-  replan(tab, old_lines, shop_staying)
-  expect reload_warnings(tab) == [load_again]
-  wait_until("05T12:00")
-  replan(tab, old_lines, shop_moving)
-  set_time(tab, "Switch", "2027-03-05T13:00")
-  expect from_the_switch(tab)[2] == "Fri 2:05 PM Retire 2 old servers"
-  expect reload_warnings(tab) == [load_again]
 }
 
 test "changing the name servers after all changes the settled list too" {
@@ -130,7 +106,7 @@ test "changing the name servers after all changes the settled list too" {
   restart_at_nine(tab)
   wait_until("05T12:00")
   tab.click("They change, and I can edit the old host's records")
-  expect_held_back(tab, ["@ NS"])
+  expect_held_back(tab, unswitched: ["@ NS"])
   set_time(tab, "Switch", "2027-03-05T13:00")
   expect reload_warnings(tab) == [load_again]
   expect schedule(tab).last() == "Sun 2:00 PM Close the old DNS service"
@@ -140,7 +116,7 @@ test "two tabs agree on what was shown, and an edit in one holds the other's pla
   tab = open_on_friday()
   other = open_tab("/")
   replan(other, old_lines, shop_moving)
-  expect_held_back(tab, ["shop A"])
+  expect_held_back(tab, unswitched: ["shop A"])
   set_time(other, "Switch", "2027-03-05T13:00")
   expect from_the_switch(tab)[0] == "Fri 1:00 PM Switch" and schedule(tab) == schedule(other)
 }
@@ -151,11 +127,10 @@ test "a move that was saved with no history takes what it first shows" {
   (before, some(_)) =
     (tab.stored(:local, "move") else "").cut_text(`,"history":`) else panic("the history is saved")
   tab.store(:local, "move", before + "}")
-  tab.reload()
-  open_step(tab, "Plan")
+  reopen_plan(tab)
   expect from_the_switch(tab) == mondays_plan and reload_warnings(tab) == []
   replan(tab, old_lines, shop_moving)
-  expect_held_back(tab, ["shop A"])
+  expect_held_back(tab, unswitched: ["shop A"])
 }
 
 test "order, spelling, TTLs and the SOA hold nothing back" {
@@ -167,57 +142,4 @@ test "order, spelling, TTLs and the SOA hold nothing back" {
       + " | @ 3600 SOA ns.new.example. admin 7 3600 600 86400 300",
   )
   expect from_the_switch(tab) == mondays_plan and reload_warnings(tab) == []
-}
-
-// The start is on Monday 8th at 09:00.
-fn open_with_new_mx() -> BrowserTab {
-  tab = open_move(
-    "{old_host} | @ 3600 MX 10 in.post.example.",
-    "{new_host} | @ 3600 MX 10 in.new.example.",
-    domain: "acme.example",
-  )
-  intend_all(tab)
-  open_step(tab, "Plan")
-  set_time(tab, "Start", "2027-03-08T09:00")
-  tab
-}
-
-fn press_keep_mail(tab: BrowserTab, at: Str) {
-  wait_until(at)
-  open_step(tab, "Differences")
-  tab.click(keep_mail)
-  open_step(tab, "Plan")
-}
-
-test "a change after the start says to load the new host again, until it's undone" {
-  tab = open_with_new_mx()
-  press_keep_mail(tab, "08T09:30")
-  for _ in 0..2 {
-    expect reload_warnings(tab) == [load_again] and from_the_switch(tab) == mondays_plan
-    tab.reload()
-    open_step(tab, "Plan")
-  }
-
-  press_keep_mail(tab, "08T09:35")
-  expect reload_warnings(tab) == []
-}
-
-test "that warning is only for name servers that change, and a new start removes it" {
-  tab = open_with_new_mx()
-  press_keep_mail(tab, "08T09:30")
-  tab.click("They stay the same")
-  expect reload_warnings(tab) == []
-  tab.click("They change, and I can't edit the old host's records")
-  expect reload_warnings(tab) == [load_again]
-  tab.click("Start from now")
-  expect reload_warnings(tab) == []
-}
-
-test "a change that's seen before the start needs no warning" {
-  tab = open_with_new_mx()
-  press_keep_mail(tab, "08T08:30")
-  wait_until("08T09:30")
-  tab.reload()
-  open_step(tab, "Plan")
-  expect reload_warnings(tab) == []
 }

@@ -3,10 +3,10 @@
 import random
 import test_tabs { BrowserTab, css, wait }
 import time
-import ../move/timing { moment_of, seconds_of }
-import ../lists { new_host, old_host }
-import ./driver {
-  downloaded_calendar, intend_all, open_acme_plan, open_step, set_time, working_hours,
+import ../../lists { new_host, old_host }
+import ../../move/timing { moment_of, seconds_of }
+import ../driver {
+  downloaded_calendar, hours_box, intend_all, open_acme_plan, open_step, reopen_plan, set_time,
 }
 
 with test_tabs
@@ -150,16 +150,13 @@ test "whatever is changed and whenever, no step retires a server that an answer 
         open_step(tab, "Plan")
       }
       :pass(length) => technician.pass(length)
-      :reload => {
-        tab.reload()
-        open_step(tab, "Plan")
-      }
+      :reload => { reopen_plan(tab) }
       :set(field) => {
         // The minutes differ each time, so that the field does change.
         set_time(tab, field, time.format(moment_of(now() + (21 + step) * 60))[..16])
         has_set_time = true
       }
-      :toggle_hours => tab.click(working_hours)
+      :toggle_hours => tab.click(hours_box)
       :let_page_choose => if tab.is_visible("Choose the time for me") {
         tab.click("Choose the time for me")
         has_set_time = tab.value("Switch") > time.format(Clock.now())
