@@ -1,5 +1,6 @@
 import test_tabs { BrowserTab, css }
-import ./driver { in_card, open_example, open_move, open_step, settle_example }
+import ../lists { old_host }
+import ./driver { in_card, open_example, open_move, open_step, settle_example, settled_list }
 
 with test_tabs
 
@@ -104,6 +105,29 @@ test "only the values that one host lacks are picked out, and both are kept only
   expect in_card(tab, "x.example TXT", ".unmatched") == ["TXT a", "TXT c"]
   expect tab.is_visible("Keep both: x.example TXT")
     and not tab.is_visible("Keep both: c.x.example TXT")
+}
+
+test "a DMARC policy, a DKIM key and a CAA record say what's at stake, and only CAAs can both stay" {
+  tab = open_move(
+    old_host
+      + ` | _dmarc 3600 TXT "v=DMARC1; p=none" | k._domainkey 3600 TXT "p=AB"`
+      + ` | @ 3600 CAA 0 issue "a.example"`,
+    old_host
+      + ` | _dmarc 3600 TXT "v=DMARC1; p=reject" | k._domainkey 3600 TXT "p=CD"`
+      + ` | @ 3600 CAA 0 issue "b.example"`,
+    domain: "acme.example",
+  )
+  expect tab.texts(css("section[aria-label='Email'] .headline")) == [
+    "The DMARC policy for mail that fails its checks would change.",
+    "This DKIM key would change, so mail that's signed with the old one would fail its check.",
+  ]
+  expect tab.texts(css("section[aria-label='Everything else'] .headline"))
+    == ["The list of who may issue certificates would change."]
+  expect tab.texts(css(".difference button")).count(it => it == "Keep both") == 1
+
+  tab.click("Keep both: acme.example CAA")
+  expect settled_list(tab).filter(it => it.contains(" CAA "))
+    == [`@ CAA 0 issue "a.example"`, `@ CAA 0 issue "b.example"`]
 }
 
 test "a name that stops being an alias shows each answer that it loses" {

@@ -2,8 +2,8 @@
 import test_tabs { BrowserTab, css }
 import ../lists { new_host, old_host }
 import ./driver {
-  downloaded_zone_file, from_the_switch, handouts, open_acme_plan, open_move, open_step, schedule,
-  settled_list,
+  downloaded_zone_file, from_the_switch, handouts, intend_all, open_acme_plan, open_move, open_step,
+  schedule, settled_list,
 }
 
 with test_tabs
@@ -74,4 +74,29 @@ test "an MX record that names an address is flagged, however it's written, and n
   expect tab.texts(css(".flags li")) == ["Mail leads nowhere. {flag}"]
   expect not tab.has_text(css("main"), "203.0.113.10 is still used")
   expect (handouts(tab) + [zone_file(tab).join("\n")]).all(it => it.contains(flag))
+}
+
+test "only the first eight unread lines are named, and the zone file says that it's a draft" {
+  tab = open_move(old_host + " | oops".repeat(10), new_host, domain: "acme.example")
+  expect remarks(tab, ".errors").map(it => "{it.cut(':').0}")
+    == List.filled_by(8, at => "Line {at + 3}") + ["And 2 more."]
+  expect zone_file(tab)[..2] == [
+    "; DRAFT: 1 difference still to decide.",
+    "; DRAFT: some pasted lines couldn't be read, and are left out.",
+  ]
+}
+
+test "a text with no quotes runs to the end of a panel's line, and is split up in a zone file" {
+  tab = open_move(
+    old_host,
+    "{new_host} | _dmarc 3600 TXT v=DMARC1; p=none | @ 3600 TXT v=spf1 a -all # web",
+    domain: "acme.example",
+  )
+  intend_all(tab)
+  expect settled_list(tab)[2..] == [`@ TXT "v=spf1 a -all # web"`, `_dmarc TXT "v=DMARC1; p=none"`]
+
+  open_step(tab, "Records")
+  expect tab.has_text(css(".side-arriving select"), "Detected: panel's list")
+  tab.type("How to read the new list", "Zone file (a.b is in the domain)")
+  expect settled_list(tab)[2..] == [`@ TXT "v=spf1a-all#web"`, `_dmarc TXT "v=DMARC1"`]
 }

@@ -1,8 +1,9 @@
 import test_tabs { BrowserTab, css, wait }
-import ../lists { new_site, old_site }
+import ../lists { new_host, new_site, old_host, old_site }
 import ./driver {
-  copied_checklist, downloaded_calendar, open_acme_plan, open_example, open_move, open_plan,
-  open_step, plainly_spaced, reopen_plan, restart_at_nine, schedule, set_time, start_at_nine,
+  chart_ends, copied_checklist, downloaded_calendar, from_the_switch, intend_all, open_acme_plan,
+  open_example, open_move, open_plan, open_step, plainly_spaced, reopen_plan, replan,
+  restart_at_nine, schedule, set_time, start_at_nine, switch_hint,
 }
 
 with test_tabs
@@ -75,6 +76,35 @@ test "a switch before the start is held back to it" {
   tab.press("tab")
   expect schedule(tab)[2] == "Mon 9:15 AM Switch"
   expect tab.has_text(css(".settings"), "The switch can't come before the start.")
+}
+
+test "with no TTLs to lower, the switch is at the start, which can't be put after 2199" {
+  tab = open_move(old_host, new_host, domain: "acme.example")
+  intend_all(tab)
+  open_step(tab, "Plan")
+  tab.click("They change, and I can't edit the old host's records")
+  start_at_nine(tab)
+  expect from_the_switch(tab)[0] == "Mon 9:00 AM Switch"
+  expect switch_hint(tab) == "There are no TTLs to lower, so you can switch at once."
+
+  (steps, ends) = (schedule(tab), chart_ends(tab))
+  set_time(tab, "Start", "2201-03-01T09:00")
+  expect tab.is_visible("Choose a time from 1970 to 2199.")
+  expect schedule(tab) == steps and chart_ends(tab) == ends
+}
+
+test "a server is listed with four of its names, and a count of the rest" {
+  names = ["a", "b", "c", "d", "e"].map(name => "{name} 3600 A 203.0.113.10").join(" | ")
+  first_three = "a.acme.example, b.acme.example, c.acme.example"
+  tab = open_acme_plan("{old_host} | {names}", new_host)
+  expect schedule(tab).has("Mon 11:05 AM Retire 203.0.113.10")
+  expect tab.texts(css(".retire li"))[0]
+    == "203.0.113.10, which served acme.example, {first_three} and 2 more"
+
+  replan(tab, "{old_host} | {names}", "{new_host} | {names}")
+  expect schedule(tab).filter(it => it.contains("Retire")) == []
+  expect tab.texts(css(".survivors li"))
+    == ["203.0.113.10 is still used by {first_three}, d.acme.example and 1 more"]
 }
 
 test "the times stay put on a later visit, until the plan is started afresh" {

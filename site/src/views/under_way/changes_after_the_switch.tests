@@ -3,8 +3,8 @@
 import test_tabs { BrowserTab, css, open_tab }
 import ../../lists { new_host, old_host }
 import ../driver {
-  expect_held_back, from_the_switch, load_again, open_acme_plan, open_step, reload_warnings,
-  reopen_plan, replan, restart_at_nine, schedule, set_time, wait_until,
+  chart_ends, expect_held_back, from_the_switch, load_again, open_acme_plan, open_step,
+  reload_warnings, reopen_plan, replan, restart_at_nine, schedule, set_time, wait_until,
 }
 
 with test_tabs
@@ -98,6 +98,63 @@ test "a second switch waits out the TTL that the first one gave, and not only th
     wait_until("05T14:30")
     reopen_plan(tab)
   }
+}
+
+// An earlier version of the page saved this on Friday at 12:00. Its new list had `shop_staying`
+// with a TTL of a day until then, when that became `shop_moving`, and a switch was typed for 13:00.
+const switched_twice: [u8] = embed "switched_twice.json"
+
+test "a move that an earlier page saved still knows both of its switches" {
+  tab = open_tab("/")
+  wait_until("05T13:30")
+  tab.store(:local, "move", switched_twice.utf8_lossy())
+  reopen_plan(tab)
+  expect from_the_switch(tab) == [
+    "Fri 1:00 PM Switch",
+    "Fri 1:05 PM Check before switching off",
+    "Fri 2:05 PM Retire 203.0.113.10",
+    "Sat 1:00 PM Check that everything works",
+    "Sat 2:00 PM Retire 203.0.113.25",
+    "Sun 2:00 PM Close the old DNS service",
+  ]
+  expect reload_warnings(tab) == [load_again]
+
+  replan(tab, old_lines, shop_staying.replace("300", "86400"))
+  expect_held_back(tab, unswitched: ["shop A"])
+}
+
+test "a new start waits out the TTL that the first switch gave, unless that was another domain's" {
+  is_renamed = each(false, true)
+  tab = open_acme_plan(old_lines, shop_staying.replace("300", "604800"))
+  wait_until("05T12:00")
+  if is_renamed { tab.type("Domain", "beta.example") }
+  replan(tab, old_lines, shop_moving)
+  tab.click("Start from now")
+  expect tab.value("Switch") == "2027-03-05T13:15"
+  expect tab.texts(css(".retire h3"))[0]
+    == if is_renamed { "Retire 2 old servers" } else { "Retire 203.0.113.10" }
+  expect tab.texts(css(".lane .name"))[1..3] == ["203.0.113.10", "203.0.113.25"]
+  expect chart_ends(tab)[1..3]
+    == ["Mar 5, 2:20 PM", if is_renamed { "Mar 5, 2:20 PM" } else { "Mar 12, 2:15 PM" }]
+}
+
+test "a new switch doesn't make up for a TTL that was never lowered, or take on that change" {
+  shop = "shop 86400 A 203.0.113.25"
+  tab = open_acme_plan("{old_host} | {shop}", "{new_host} | {shop}")
+  wait_until("05T12:00")
+  replan(tab, "{old_host} | {shop}", "{new_host} | shop 86400 A 198.51.100.8")
+  expect_held_back(tab, overdue: ["shop A"], unswitched: ["shop A"])
+  set_time(tab, "Switch", "2027-03-05T13:00")
+  expect_held_back(tab, overdue: ["shop A"])
+
+  replan(tab, "{old_host} | {shop}", "{new_host} | {shop}")
+  expect reload_warnings(tab) == []
+  expect from_the_switch(tab) == [
+    "Fri 1:00 PM Switch",
+    "Fri 1:05 PM Check that everything works",
+    "Fri 2:05 PM Retire 203.0.113.10",
+    "Sun 2:00 PM Close the old DNS service",
+  ]
 }
 
 test "changing the name servers after all changes the settled list too" {
