@@ -258,16 +258,6 @@ test "it spares one that an old delegation may still lead to, until that has exp
   expect expired.detail == "No resolver remembers the old name servers any more."
 }
 
-test "a delegation's old name servers aren't retired without a word about the zone that they serve" {
-  old_lines = "@ NS ns.example. | dev 1d NS a.old.example."
-  review = all_intended(old_lines, "dev NS a.new.example.")
-  made = plan_of(review, usual)
-  expect warnings(made, review) == [
-    "dev.example.com has a zone of its own, whose TTLs this page can't see. Before you retire its old"
-      + " name servers, point the NS records in that zone at any new ones, and wait out its longest TTL.",
-  ]
-}
-
 const all_clear = "Every old answer has expired"
 
 test "the last check waits for an old alias, if it now leads somewhere else" {

@@ -9,7 +9,7 @@ import ./mail_moves { MailMove, deliveries, mail_owners, servers_at }
 import ./move/listing
 import ./move/plan { Settings }
 import ./move/review { Review }
-import ./timetables { Timetable, day, usual, working }
+import ./timetables { Timetable, day, usual, warnings_of, working }
 
 // What a host serves, from one time up to another.
 data Era { records: List<Record>, from: Int, until: Int = Int.max_value() / 2 }
@@ -34,7 +34,7 @@ fn rehearse(review: Review, settings: Settings) -> Rehearsal? {
     eras.push(Era { records, from: step.at })
   }
 
-  is_warned = agenda.warnings(made, review).any(it => it.starts_with("Mail can go astray"))
+  is_warned = warnings_of(made, review).any(it => it.starts_with("Mail can go astray"))
   Rehearsal { eras, steps, is_warned }
 }
 

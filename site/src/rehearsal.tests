@@ -7,7 +7,7 @@ import ./dns/record { Record }
 import ./helpers { Lifetime, Line, Place, accept_all, domain, named, zone_of }
 import ./move/listing
 import ./move/plan
-import ./timetables { Timetable, day, plan_of }
+import ./timetables { Timetable, day, plan_of, warnings_of }
 
 table Pointer | spelling: Str {
   mx          | "MX 10"
@@ -90,7 +90,7 @@ fn Move.rehearse(self, timetable: Timetable) -> Rehearsal {
     new_name_servers: new_zone.records.filter(is_name_server),
     steps: agenda.entries(made, review),
     staying: made.survivors.map(usage => "{agenda.survivor_text(usage).cut(' ').0}"),
-    warnings: agenda.warnings(made, review),
+    warnings: warnings_of(made, review),
     settings,
   }
 }

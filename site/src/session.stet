@@ -13,6 +13,7 @@ import ./move/review { Choice, Review }
 import ./move/timing { moment_of, seconds_of }
 import ./reading/reader { Reading }
 import ./reading/values { Style }
+import ./warnings
 
 live store = storage.slot("move", job.sample())
 
@@ -62,7 +63,10 @@ pub live moving_plan = if @later_switch is some(time) {
 }
 
 pub live unswitched = @current.unswitched(@settled_records, @now)
-pub live has_list_changed = @current.has_changed_since_start(@settled_records, @now)
+live has_list_changed = @current.has_changed_since_start(@settled_records, @now)
+
+pub live plan_warnings: List<Text> =
+  @moving_plan.map(shown => warnings.about(shown, @comparison, @has_list_changed)) else []
 
 fn plan_with(chosen: Schedule, remembered_switch: Due) -> Plan? {
   var settings = plan.Settings {

@@ -6,6 +6,7 @@ import ./move/hours { Hours, LocalClock }
 import ./move/plan { Plan, Settings }
 import ./move/review { Review }
 import ./move/timing { Handover }
+import ./warnings
 
 pub const hour = 3600
 pub const day = 86_400
@@ -27,6 +28,11 @@ pub fn plan_of(review: Review, settings: Settings) -> Plan {
 
 pub fn steps_of(review: Review, settings: Settings) -> List<Entry> {
   agenda.entries(plan_of(review, settings), review)
+}
+
+// The warnings of a plan whose settled list is as it was at the start.
+pub fn warnings_of(made: Plan, review: Review) -> List<Text> {
+  warnings.about(made, review, has_list_changed: false)
 }
 
 // The plan for these lists, with every difference marked as intended.

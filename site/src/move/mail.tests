@@ -1,11 +1,10 @@
 // Generated moves of a domain's mail. What's expected comes from the values that the lists were
 // written from, and from the plain host's answers.
-import ../agenda
 import ../dns/name { Name }
 import ../dns/plain
 import ../dns/record { Record }
 import ../helpers { accept_all, all_intended, named, zone_of }
-import ../timetables { plan_of, usual }
+import ../timetables { plan_of, usual, warnings_of }
 import ./review { Decisions, Review }
 
 // Machines in one network share their first 24 bits, or their first 64.
@@ -128,7 +127,7 @@ fn Policy.allows(self, sender: Machine, records: [Record]) -> Bool {
 fn warned_of(words: Str, old_lines: [Text], new_lines: [Text]) -> List<Machine> {
   review = all_intended(old_lines.join(" | "), new_lines.join(" | "))
   made = plan_of(review, usual)
-  warnings = agenda.warnings(made, review).filter(warning => warning.contains(words))
+  warnings = warnings_of(made, review).filter(warning => warning.contains(words))
   Machine.all.flat_map(machine => {
     warnings.filter(it => it.contains("{words} {machine.address},")).map(_ => machine)
   })

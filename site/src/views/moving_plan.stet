@@ -8,6 +8,7 @@ import ../move/plan { Plan, Time }
 import ../move/timing { seconds_of }
 import ../session
 import ../steps
+import ../warnings
 import ../wording { duration_text, mail_edit_text, mail_step_title }
 import ./chart { PlanChart }
 import ./clock
@@ -90,11 +91,7 @@ view Ready(shown: Plan) {
   } else {
     <HeldBack overdue={@overdue} unswitched={session.unswitched} domain={shown.past.zone.domain}/>
   }
-  for warning in agenda.warnings(
-    shown,
-    session.comparison,
-    has_list_changed: session.has_list_changed,
-  ) {
+  for warning in session.plan_warnings {
     <p class="alert warning">{warning}</p>
   }
   if @has_steps { <PlanChart shown={shown}/> }
@@ -176,7 +173,7 @@ view LateNotice(shown: Plan) {
     }
   }
 
-  if agenda.late_warning(shown, seconds_of(@now)) is some(warning) {
+  if warnings.late_start(shown, seconds_of(@now)) is some(warning) {
     <p class="alert late">
       <span>
         "{warning} "

@@ -7,6 +7,7 @@ import ../handouts { Handout }
 import ../move/plan { Plan }
 import ../move/timing { seconds_of }
 import ../session
+import ../warnings
 import ../wording
 import ./clock
 
@@ -23,13 +24,13 @@ pub view Sharing(shown: Plan) {
 }
 
 fn handout(shown: Plan) -> Handout {
-  late = agenda.late_warning(shown, seconds_of(Clock.now()))
+  late = warnings.late_start(shown, seconds_of(Clock.now()))
   Handout {
     domain: shown.past.zone.domain.text(),
     entries: agenda.entries(shown, session.comparison),
     cautions: wording.hazard_lines(session.comparison.settled)
       + [late].filter_map(warning => warning)
-      + agenda.warnings(shown, session.comparison, has_list_changed: session.has_list_changed)
+      + session.plan_warnings
       + shown.survivors.map(usage => "Don't switch off: {agenda.survivor_text(usage)}."),
   }
 }
