@@ -2,7 +2,8 @@
 import ../dns/name { Name }
 import ../dns/record { Record, Ttl, Value }
 import ./durations
-import ./entries { Columns, Entry }
+import ./entries { Entry }
+import ./tables { Columns }
 import ./values { Context, Style }
 import ./words { Gatherer, Statement, Unreadable, Word, refuse }
 
