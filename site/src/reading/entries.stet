@@ -2,7 +2,7 @@
 import ../dns/record { Kind, Ttl }
 import ./durations
 import ./values { Context }
-import ./words { Word, refuse }
+import ./words { Statement, Word, refuse }
 
 // An entry with no owner belongs to the same name as the one before it.
 pub data Entry { owner: Text?, ttl: Ttl?, type_word: Text, words: List<Word> }
@@ -17,10 +17,6 @@ pub fn Entry.is_for_signing(self, is_at_top: Bool) -> Bool {
   signing_types.has(@type_word.lower_ascii()) or (is_at_top and kind_named(@type_word) == :ds)
 }
 
-pub fn Entry.is_bare_text(self) -> Bool {
-  kind_named(@type_word) is some(:txt | :spf) and not @words.any(word => word.is_quoted)
-}
-
 pub fn Entry.kind(self) -> Kind {
   kind_named(@type_word) else refuse("“{@type_word}” isn't a type of record that this page knows.")
 }
@@ -28,6 +24,13 @@ pub fn Entry.kind(self) -> Kind {
 pub fn kind_named(word: Str) -> Kind? {
   lower = word.lower_ascii()
   if lower == "aname" { :alias } else { Kind.from_name(lower) }
+}
+
+pub fn from_statement(statement: Statement, context: Context) -> Entry {
+  // A list that isn't a zone file may be indented for no reason.
+  inherits = statement.is_indented
+    and (context.style is :zone_file or not starts_with_owner(statement.words, context))
+  from_words(statement.words, has_owner: not inherits)
 }
 
 // Reads "[name] [TTL] [IN] TYPE value", where the TTL and IN may come in either order.
@@ -68,44 +71,4 @@ pub fn starts_with_owner(all: [Word], context: Context) -> Bool {
 // Cloudflare shows its automatic TTL of five minutes as "Auto", and exports it as 1.
 pub fn parse_ttl(text: Str) -> Ttl? {
   if text.lower_ascii() is "1" | "auto" { 300 } else { durations.parse(text) }
-}
-
-// A panel shows a text without quotes, so there a semicolon doesn't start a comment.
-pub fn quote_bare_text(line: Str, context: Context) -> Text {
-  named = quote_text(line, has_owner: true)
-  if not line[0].is_space() { return named }
-  has_owner = starts_with_owner(words.split_line(named), context) catch _ { false }
-  if has_owner { named } else { quote_text(line, has_owner: false) }
-}
-
-fn quote_text(line: Str, has_owner: Bool) -> Text {
-  (before_comment, _) = line.cut(';')
-  for count in (if has_owner { 3 } else { 2 })..=5 {
-    parts = line.words_n(count)
-    if parts.size < count or before_comment.words().list().size < count { break }
-    (type_word, text) = (parts[count - 2], parts[count - 1].trim())
-    if is_ttl_or_class(type_word) { continue }
-
-    // "spf" is often a name too, so it's only taken for the type if a policy follows.
-    is_policy = type_word.lower_ascii() == "spf" and text.lower_ascii().starts_with("v=spf1")
-    is_text = is_policy or type_word.lower_ascii() == "txt"
-    if is_text and text[0] is not '"' | '(' {
-      return "{line.trim_end().trim_suffix(text)}\"{text.replace("\"", `\"`)}\""
-    }
-
-    // A comment has a space before it, and an issuer's parameters don't.
-    if type_word.lower_ascii() == "caa" and before_comment.trim_end() == before_comment {
-      return line.trim_end().trim_suffix(text) + quote_bare_issuer(text)
-    }
-
-    break
-  }
-
-  line
-}
-
-// Takes a CAA record's value, and quotes one such as "0 issue ca.example; account=7".
-pub fn quote_bare_issuer(value: Str) -> Text {
-  [flags, tag, issuer] = words.before_comment(value, "#").words_n(3) else return value
-  if issuer.has('"') or not issuer.has(';') { value } else { "{flags} {tag} \"{issuer}\"" }
 }

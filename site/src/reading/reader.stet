@@ -1,11 +1,13 @@
 // Reads a pasted list of records. A line that can't be read is reported, and the rest still are.
 import ../dns/name { Name }
 import ../dns/record { Record, Ttl, Value }
+import ./comments
 import ./durations
 import ./entries { Entry }
+import ./statements { Gatherer }
 import ./tables { Columns }
 import ./values { Context, Style }
-import ./words { Gatherer, Statement, Unreadable, Word, refuse }
+import ./words { Statement, Unreadable, Word, refuse }
 
 // What a record's TTL is taken to be when the list doesn't say, unless it has a longer one.
 pub const assumed_ttl = 86_400
@@ -25,7 +27,7 @@ pub data Reading {
 
 pub fn read(text: Str, domain: Name, style: Style? = none) -> Reading {
   lines = clean_lines(text)
-  chosen = style else guess_style(lines.filter(line => not is_empty_or_comment(line)))
+  chosen = style else guess_style(lines.filter(line => comments.has_content(line)))
   var reader = Reader {
     domain,
     context: Context { origin: domain, style: chosen },
@@ -46,7 +48,7 @@ pub fn read(text: Str, domain: Name, style: Style? = none) -> Reading {
 // Text that's copied from a web page often has a byte order mark or non-breaking spaces.
 fn clean_lines(text: Str) -> List<Text> {
   lines = text.trim_prefix("\u{feff}").lines().map(line => line.replace("\u{a0}", " "))
-  margin = margin_of(lines.filter(line => not is_empty_or_comment(line)))
+  margin = margin_of(lines.filter(line => comments.has_content(line)))
   lines.map(line => "{line.trim_prefix(margin)}")
 }
 
@@ -58,8 +60,6 @@ fn margin_of(lines: [Text]) -> Text {
   lacks_owner = first.words().list().first() is some(word) and entries.is_ttl_or_class(word)
   if lacks_owner or lines.any(line => not line.starts_with(margin)) { "" } else { margin }
 }
-
-fn is_empty_or_comment(line: Str) -> Bool { line.is_blank() or line.trim_start()[0] is ';' | '#' }
 
 // Only a zone file has directives, or an SOA record in a line of its own.
 fn guess_style(lines: [Text]) -> Style {
@@ -75,8 +75,8 @@ fn is_soa(line: Str) -> Bool {
 // Returns the domain that a zone file says it's for. An $ORIGIN below a record may be a subdomain.
 pub fn guess_domain(text: Str) -> Name? {
   var is_below_record = false
-  for line in clean_lines(text).filter(it => not is_empty_or_comment(it)) {
-    [first, second, ..] = line.cut(';').0.words().list() else continue
+  for line in clean_lines(text).filter(it => comments.has_content(it)) {
+    [first, second, ..] = comments.before(line, :in_text).words().list() else continue
     if not first.starts_with("$") { is_below_record = true }
     spelling = if first.lower_ascii() == "$origin" and not is_below_record {
       second
@@ -107,7 +107,7 @@ type Reader {
 }
 
 fn Reader.read_line(edit self, number: Size, line: Str) {
-  if is_empty_or_comment(line) { return }
+  if not comments.has_content(line) { return }
   if Columns.from_line(line) is some(columns) {
     @columns = columns
     columns.refuse_unknown_ttl()
@@ -116,15 +116,7 @@ fn Reader.read_line(edit self, number: Size, line: Str) {
     @add(number, entry)
     @leave_out(number, @columns?.unread_in(line) else [])
   } else {
-    is_bare = @context.style is :panel and @gatherer.unfinished is none
-    quoted: Text = if is_bare { entries.quote_bare_text(line, @context) } else { line }
-    context = copy @context
-    statement = @gatherer.add(
-      number,
-      quoted,
-      begun => entry_of(begun, context).is_bare_text() catch _ { false },
-    )
-    @read_statement(statement else return)
+    @read_statement(@gatherer.add(number, line, @context) else return)
   }
 }
 
@@ -134,14 +126,7 @@ fn Reader.leave_out(edit self, line: Size, columns: [Text]) {
 
 fn Reader.read_statement(edit self, statement: Statement) {
   if statement.words[0].text.starts_with("$") { return @obey(statement.words) }
-  @add(statement.line, entry_of(statement, @context))
-}
-
-fn entry_of(statement: Statement, context: Context) -> Entry {
-  // A list that isn't a zone file may be indented for no reason.
-  inherits = statement.is_indented
-    and (context.style is :zone_file or not entries.starts_with_owner(statement.words, context))
-  entries.from_words(statement.words, has_owner: not inherits)
+  @add(statement.line, entries.from_statement(statement, @context))
 }
 
 fn Reader.obey(edit self, directive: [Word]) {

@@ -1,6 +1,8 @@
 // Finds the parts of a record in a row of a control panel's table, by the table's headings.
 import ../dns/record { Kind, Ttl }
-import ./entries { Entry, kind_named, parse_ttl, quote_bare_issuer }
+import ./comments
+import ./entries { Entry, kind_named, parse_ttl }
+import ./unquoted
 import ./words { Word, refuse }
 
 type Heading = owner | kind | value | ttl | priority | weight | port | service | protocol
@@ -31,7 +33,7 @@ pub type Columns { titles: List<Text>, places: Map<Heading, Int> }
 
 // Returns none unless the line is a row of headings.
 pub fn Columns.from_line(line: Str) -> Columns? {
-  titles = line.split('\t').list().map(cell => "{words.before_comment(cell, "#;").trim()}")
+  titles = line.split('\t').list().map(cell => "{comments.before(cell, :in_cell).trim()}")
   var places = Map<Heading, Int>()
   for at, title in titles {
     if heading(title.lower_ascii()) is some(it) and not places.has(it) { places[it] = at }
@@ -87,7 +89,7 @@ pub fn Columns.unread_in(self, line: Str) -> List<Text> {
 fn Columns.cell(self, cells: [Str], wanted: Heading) -> Text {
   at = @places.get(wanted) else return ""
   whole = cells.get(at) else ""
-  text = (if wanted is :value { whole } else { words.before_comment(whole, "#;") }).trim()
+  text = (if wanted is :value { whole } else { comments.before(whole, :in_cell) }).trim()
   if text == "-" { "" } else { text }
 }
 
@@ -130,9 +132,7 @@ fn Columns.ttl(self, cells: [Str]) -> Ttl? {
 
 fn Columns.value_words(self, cells: [Str], kind: Kind?) -> List<Word> {
   value = @cell(cells, :value)
-  if kind is some(:txt | :spf) and not value.starts_with("\"") { return [Word { text: value }] }
-  if kind is some(:caa) { return words.split_line(quote_bare_issuer(value)) }
-  if not is_read_for(:priority, kind) { return words.split_line(value) }
+  if not is_read_for(:priority, kind) { return unquoted.split_cell(value, kind) }
   words.split_line(
     "{@cell(cells, :priority)} {@cell(cells, :weight)} {@cell(cells, :port)} {value}"
   )
