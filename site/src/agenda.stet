@@ -4,8 +4,8 @@ import ./dns/name { Name }
 import ./dns/record { Record }
 import ./dns/zone { Zone }
 import ./move/listing
-import ./move/mail
-import ./move/mail_steps { MailStep }
+import ./move/mail/mail_steps { MailStep }
+import ./move/mail/risks
 import ./move/plan { Plan }
 import ./move/retiring { Retirement, Usage }
 import ./move/review { Review }
@@ -269,7 +269,7 @@ pub fn old_name_server_text(name: Name, old_zone: Zone) -> Text {
 // A resolver may remember an old MX record for longer than it does the address that goes with it.
 fn dropped_mail_names(review: Review) -> Text {
   if review.keeps_mail { return "" }
-  dropped = mail.destinations(review.old_zone).filter(name => {
+  dropped = risks.destinations(review.old_zone).filter(name => {
     outcome_of(review.old_zone, name, :address) is not :nothing
       and outcome_of(review.settled, name, :address) is :nothing
   })

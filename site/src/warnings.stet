@@ -1,6 +1,6 @@
 // What the technician should know beside a plan's steps. A warning changes no time, and holds
 // nothing back. The page and both downloads show the same ones.
-import ./move/mail
+import ./move/mail/risks
 import ./move/plan { Plan, name_servers }
 import ./move/review { Review }
 import ./wording { duration_text }
@@ -57,7 +57,7 @@ fn delegation_warnings(plan: Plan) -> List<Text> {
 }
 
 fn sender_warnings(review: Review) -> List<Text> {
-  mail.lost_senders(review.old_zone, review.settled).map(address => {
+  risks.lost_senders(review.old_zone, review.settled).map(address => {
     "The SPF policy no longer allows {address}, which the MX records lead to. If that server sends"
       + " the domain's mail, add it to the policy, or the mail may be rejected."
   })
@@ -76,7 +76,7 @@ fn kept_mail_warnings(plan: Plan) -> List<Text> {
 }
 
 fn delivery_warnings(review: Review) -> List<Text> {
-  mail.misdeliveries(review.old_zone, review.settled).map(((destination, server)) => {
+  risks.misdeliveries(review.old_zone, review.settled).map(((destination, server)) => {
     "A remembered MX record can send mail to {server}, which {destination.text()} will lead to. To be"
       + " safe, change the MX record in an earlier move, or have that server accept the mail."
   })

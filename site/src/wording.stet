@@ -6,7 +6,7 @@ import ./dns/record { Record, Topic, Value }
 import ./dns/zone { Zone }
 import ./move/changes { Change }
 import ./move/copying { Subject }
-import ./move/mail_steps { MailEdit }
+import ./move/mail/mail_steps { MailEdit }
 
 pub fn hazard_title(hazard: Hazard) -> Str {
   match hazard {

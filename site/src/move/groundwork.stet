@@ -3,7 +3,7 @@
 import json { Json }
 import ../dns/name { Name }
 import ../dns/record { Kind, Record, Ttl }
-import ./mail_steps { MailEdit }
+import ./mail/mail_steps { MailEdit }
 import ./plan { Due, Plan }
 
 // A name's records of one kind, which share a TTL.

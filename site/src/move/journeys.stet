@@ -22,8 +22,8 @@ pub fn between(from: Zone, to: Zone) -> List<Journey> {
     Journey {
       traffic: :visitors,
       name,
-      before: servers_at(from, name),
-      after: servers_at(to, name),
+      before: shown_servers(from, name),
+      after: shown_servers(to, name),
     }
   })
 
@@ -43,7 +43,10 @@ pub fn between(from: Zone, to: Zone) -> List<Journey> {
   (sites + mail).filter(journey => not (journey.before.is_empty() and journey.after.is_empty()))
 }
 
-fn servers_at(zone: Zone, name: Name) -> List<Text> {
+// A name that other servers answer for is shown in place of its addresses. That goes for a
+// delegated one too, which would otherwise seem to break. A warning leaves it out: see
+// `risks.known_servers`.
+fn shown_servers(zone: Zone, name: Name) -> List<Text> {
   match outcome_of(zone, name, :address) {
     :found(values) => values.map(value => copy value.text)
     :outside(host) | :delegated(host, _) => if host.labels.is_empty() { [] } else { [host.text()] }
@@ -53,7 +56,7 @@ fn servers_at(zone: Zone, name: Name) -> List<Text> {
 
 // A name with no MX record gets its mail at its own address (RFC 5321).
 fn mail_servers(zone: Zone, name: Name) -> List<Text> {
-  :found(values) = outcome_of(zone, name, :mail) else return servers_at(zone, name)
-  Set.of(values.filter_map(value => value.target).flat_map(target => servers_at(zone, target)))
+  :found(values) = outcome_of(zone, name, :mail) else return shown_servers(zone, name)
+  Set.of(values.filter_map(value => value.target).flat_map(target => shown_servers(zone, target)))
     .keys()
 }

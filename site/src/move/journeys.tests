@@ -16,3 +16,6 @@ expect mail_journey(own_server, "@ MX 20 a.example. | @ MX 9 b.example.")
 expect mail_journey(own_server, "@ A 192.0.2.2") == (:moves, ["192.0.2.2"])
 expect mail_journey(own_server, each("@ MX 10 mail", "@ MX 0 . | @ A 192.0.2.2")) == (:breaks, [])
 expect mail_journey("", own_server) == (:starts, ["192.0.2.1"])
+
+expect mail_journey(own_server, "@ MX 10 mail | mail NS ns.example.")
+  == (:moves, ["mail.example.com"])

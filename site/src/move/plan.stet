@@ -5,9 +5,9 @@ import ../dns/record { Record, Ttl }
 import ../dns/zone { Zone, is_hosts_own }
 import ./changes { Change }
 import ./hours { Hours }
-import ./mail_steps { MailStep }
-import ./review { Review }
+import ./mail/mail_steps { MailStep }
 import ./retiring { Past, Retirement, Served, Usage, is_complete, is_sound, records_naming }
+import ./review { Review }
 import ./servers { Server, behind, named_by, served_ttl }
 import ./strays { misleads }
 import ./timing { Handover, Timing, whole_minute }

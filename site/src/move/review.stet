@@ -8,7 +8,8 @@ import ../dns/record { Topic }
 import ../dns/zone { Zone }
 import ./changes { Change }
 import ./copying { Restoration, Subject }
-import ./keeping { Given, Keeping }
+import ./mail/delivery
+import ./mail/keeping { Given, Keeping }
 
 // A decision keeps the answers that it was made about, and lapses if an edit to a list alters them.
 pub data Decisions {
@@ -152,9 +153,9 @@ pub fn Review.is_settled(self) -> Bool {
   // Kept mail goes to each server that it did, at that priority, and to no other.
   claim if result and @keeps_mail {
     every record in @old_zone.records {
-      if keeping.is_own_mx(record, @old_zone) {
-        keeping.covers(record.name, @settled, @old_zone)
-          and keeping.covers(record.name, @old_zone, @settled)
+      if delivery.is_own_mx(record, @old_zone) {
+        delivery.covers(record.name, @settled, @old_zone)
+          and delivery.covers(record.name, @old_zone, @settled)
       }
     }
   }
@@ -178,7 +179,7 @@ pub fn Review.is_settled(self) -> Bool {
 
 // While the mail is kept, it's no excuse that a change to it was once marked as intended.
 fn Review.is_mail_safe(self) -> Bool {
-  not @keeps_mail or (@open_count() == 0 and keeping.sends_alike(@old_zone, @settled))
+  not @keeps_mail or (@open_count() == 0 and delivery.sends_alike(@old_zone, @settled))
 }
 
 pub fn Review.open_count(self) -> Int { @differences.count(it => it.status is :open) }

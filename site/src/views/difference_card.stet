@@ -2,6 +2,7 @@
 import icons { Icon }
 import ../dns/record { Topic }
 import ../dns/zone { Zone }
+import ../move/areas
 import ../move/changes { Change }
 import ../move/copying { Subject }
 import ../move/impact
@@ -70,7 +71,7 @@ view Headline(difference: Difference, change: Change) {
       "This changes so that the mail stays on its old servers."
     } else {
       if is_avoided { "Avoided: " }
-      {wording.headline(change, impact.mail_sent_to(difference.subject, zone), zone.domain)}
+      {wording.headline(change, areas.mail_sent_to(difference.subject, zone), zone.domain)}
     }
   </p>
 }
@@ -121,7 +122,7 @@ view Outcome(difference: Difference) {
 fn shares_address_with_mail(difference: Difference) -> Bool {
   difference.status is :open
     and difference.subject.name == session.comparison.settled.domain
-    and not impact.mail_sent_to(difference.subject, session.comparison.settled).is_empty()
+    and not areas.mail_sent_to(difference.subject, session.comparison.settled).is_empty()
 }
 
 view CopiedRecords(subject: Subject) {

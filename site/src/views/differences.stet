@@ -1,9 +1,10 @@
 // The second step, where each difference is decided.
 import icons { Icon }
 import widgets/toasts
+import ../move/areas { Area }
 import ../move/copying { Subject }
-import ../move/impact { Area }
-import ../move/keeping
+import ../move/impact
+import ../move/mail/keeping
 import ../move/review { Choice, Difference }
 import ../session
 import ../steps

@@ -1,11 +1,11 @@
 // Generated moves of a domain's mail. What's expected comes from the values that the lists were
 // written from, and from the plain host's answers.
-import ../dns/name { Name }
-import ../dns/plain
-import ../dns/record { Record }
-import ../helpers { accept_all, all_intended, named, zone_of }
-import ../timetables { plan_of, usual, warnings_of }
-import ./review { Decisions, Review }
+import ../../dns/name { Name }
+import ../../dns/plain
+import ../../dns/record { Record }
+import ../../helpers { accept_all, all_intended, named, zone_of }
+import ../../timetables { plan_of, usual, warnings_of }
+import ../review { Decisions, Review }
 
 // Machines in one network share their first 24 bits, or their first 64.
 table Machine | address: Str      | network: Int {
@@ -212,4 +212,11 @@ test "a destination that becomes an alias of another domain's host is warned of 
     == [(named("@"), "web.example")]
   expect misdeliveries(old_zone, zone_of("@ MX 10 web.example. | @ ALIAS web.example.")) == []
   expect misdeliveries(zone_of("@ MX 10 old.example."), zone_of("@ MX 10 new.example.")) == []
+}
+
+test "a destination that becomes delegated is only warned of by an address that the zone gives it" {
+  (old_zone, moved) = (zone_of("@ MX 10 in | in A 192.0.2.1"), "@ MX 10 far.example.")
+  expect misdeliveries(old_zone, zone_of("{moved} | in NS ns.example.")) == []
+  expect misdeliveries(old_zone, zone_of("{moved} | in NS in | in A 192.0.2.2"))
+    == [(named("in"), "192.0.2.2")]
 }

@@ -1,92 +1,19 @@
 // "Keep the mail where it is": the copies and changes that leave the mail on its old servers.
-import ../dns/answer { follow, mx_values, outcome_of }
-import ../dns/name { Name }
-import ../dns/policy
-import ../dns/record { Record, Topic }
-import ../dns/zone { Zone }
-import ./changes { Change }
-import ./copying { Restoration, Subject }
-import ./impact
-import ./mail
+import ../../dns/answer { follow, outcome_of }
+import ../../dns/name { Name }
+import ../../dns/policy
+import ../../dns/record { Topic }
+import ../../dns/zone { Zone }
+import ../areas
+import ../changes { Change }
+import ../copying { Restoration, Subject }
+import ../review { BySubject, by_subject, changes_of, subject_for }
+import ./delivery
 import ./naming
-import ./review { BySubject, by_subject, changes_of, subject_for }
+import ./risks
 
 pub fn is_offered(old_zone: Zone) -> Bool {
   old_zone.records.any(record => record.value.kind is :mx)
-}
-
-// The MX records that the host answers with, which no alias or delegation hides.
-fn mx_records(zone: Zone) -> List<Record> {
-  claim every record in zone.records { result.has(record) == is_own_mx(record, zone) }
-
-  zone.records.filter(
-    record => record.value.kind is :mx
-      and mx_values(zone, record.name).has(record.value)
-      and zone.next_name(record.name, :mail) is none
-  )
-}
-
-fn owners(zone: Zone) -> List<Name> {
-  claim every record in zone.records {
-    if is_own_mx(record, zone) { result.has(record.name) }
-  }
-
-  Set.of(mx_records(zone).map(it => copy it.name)).keys()
-}
-
-// The destinations within the domain.
-pub fn hosts(zone: Zone) -> List<Name> {
-  Set.of(mx_records(zone).filter_map(it => it.value.target))
-    .keys()
-    .filter(name => name.is_within(zone.domain))
-}
-
-pub spec fn is_own_mx(record: Record, zone: Zone) -> Bool {
-  record.value.kind is :mx
-    and zone.next_name(record.name, :mail) is none
-    and outcome_of(zone, record.name, :mail) is :found(values)
-    and values.has(record.value)
-}
-
-// For each of the name's MX records in `other`, the zone has one with that priority whose
-// destination has the very same addresses.
-pub spec fn covers(name: Name, zone: Zone, other: Zone) -> Bool {
-  every wanted in mx_values(other, name) {
-    any given in mx_values(zone, name) {
-      given.numbers == wanted.numbers
-        and given.target is some(host)
-        and wanted.target is some(wanted_host)
-        and outcome_of(zone, host, :address) == outcome_of(other, wanted_host, :address)
-    }
-  }
-}
-
-// Whether each name with MX records of its own has its mail sent to just the same servers, at the
-// same priorities.
-pub fn sends_alike(old_zone: Zone, settled: Zone) -> Bool {
-  claim if result {
-    every record in old_zone.records {
-      if is_own_mx(record, old_zone) {
-        covers(record.name, settled, old_zone) and covers(record.name, old_zone, settled)
-      }
-    }
-  }
-
-  owners(old_zone).all(owner => {
-    has_all_servers(owner, old_zone, settled) and has_all_servers(owner, settled, old_zone)
-  })
-}
-
-fn has_all_servers(owner: Name, zone: Zone, other: Zone) -> Bool {
-  claim result == covers(owner, zone, other)
-
-  mx_values(other, owner).all(wanted => {
-    mx_values(zone, owner).any(given => {
-      given.numbers == wanted.numbers
-        and (given.target, wanted.target) is (some(host), some(wanted_host))
-        and outcome_of(zone, host, :address) == outcome_of(other, wanted_host, :address)
-    })
-  })
 }
 
 // `restorations` has the technician's own copies too. `remaining` is what differs after them all,
@@ -173,7 +100,7 @@ fn Given.finish(
   }
 
   repointed = naming.repoint(@old_zone, zone, own_name, services: @mail_services(zone))
-  senders = mail.lost_senders(@old_zone, repointed)
+  senders = risks.lost_senders(@old_zone, repointed)
   settled = policy.allowing(repointed, senders)
   Keeping { settled, restorations, remaining, own_name, senders, fixed, failed }
 }
@@ -210,16 +137,17 @@ fn is_lent(subject: Subject, own_name: Name?) -> Bool {
 }
 
 fn Given.is_email(self, subject: Subject) -> Bool {
-  impact.area_between(subject, @old_zone, @new_zone) is :mail
+  areas.area_between(subject, @old_zone, @new_zone) is :mail
 }
 
 fn Given.needs(self, own_name: Name?) -> List<Need> {
-  var names = hosts(@old_zone).filter(name => name != @old_zone.domain)
+  var names = delivery.hosts(@old_zone).filter(name => name != @old_zone.domain)
   if own_name is some(name) and naming.has_old_addresses(name, @old_zone, @old_zone) {
     names.push(name)
   }
 
-  owners(@old_zone).map(name => @need(name, :mail)) + names.map(name => @need(name, :address))
+  delivery.owners(@old_zone).map(name => @need(name, :mail))
+    + names.map(name => @need(name, :address))
 }
 
 fn Given.need(self, name: Name, topic: Topic) -> Need {

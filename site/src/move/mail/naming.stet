@@ -1,13 +1,13 @@
 // Mail that's sent to the domain itself would follow the website, so it gets a name of its own.
-import ../dns/answer { follow, mx_values, outcome_of }
-import ../dns/name { Name }
-import ../dns/record { Record, Value }
-import ../dns/zone { Zone }
-import ./keeping
+import ../../dns/answer { follow, mx_values, outcome_of }
+import ../../dns/name { Name }
+import ../../dns/record { Record, Value }
+import ../../dns/zone { Zone }
+import ./delivery
 
 // Returns none unless the domain is a destination, and has other addresses in `moved`.
 pub fn choose(old_zone: Zone, new_zone: Zone, moved: Zone) -> Name? {
-  (domain, hosts) = (old_zone.domain, keeping.hosts(old_zone))
+  (domain, hosts) = (old_zone.domain, delivery.hosts(old_zone))
   if not hosts.has(domain) or has_old_addresses(domain, moved, old_zone) { return none }
 
   mail = Name { labels: domain.labels + ["mail"] }

@@ -1,9 +1,9 @@
-import ../helpers {
+import ../../helpers {
   Line, Place, accept_all, all_intended, brief, choose, domain, generated_zone, listed, named,
   statuses, zone_of,
 }
-import ../mail_moves { MailMove, deliveries, mail_owners, servers_at }
-import ./review { Choice, Decisions, Review, Status }
+import ../../mail_moves { MailMove, deliveries, mail_owners, servers_at }
+import ../review { Choice, Decisions, Review, Status }
 
 const keeping_mail = Decisions { keeps_mail: true }
 
@@ -243,7 +243,7 @@ fn expect_mail_kept(review: Review) {
   }
 
   expect (before + review.new_zone.records).any(it => it.value.kind is :ns and it.name != domain())
-    or hosts(review.old_zone).any(host => servers_at(before, host).is_empty())
+    or delivery.hosts(review.old_zone).any(host => servers_at(before, host).is_empty())
     or before.any(
       it => it.value.kind is :cname
         and review.old_zone.written_at(it.name).any(other => other.value.kind is :alias)

@@ -1,19 +1,19 @@
 // While the mail is kept, its records change at the old host first, so that by the switch no sender
 // remembers a way that's about to lead elsewhere. No answer there changes before it has to.
 import json { Json }
-import ../dns/answer { follow, outcome_of }
-import ../dns/name { Name }
-import ../dns/policy
-import ../dns/record { Record, Value }
-import ../dns/zone { Zone }
-import ./changes
-import ./copying { Restoration }
-import ./keeping
+import ../../dns/answer { follow, outcome_of }
+import ../../dns/name { Name }
+import ../../dns/policy
+import ../../dns/record { Record, Value }
+import ../../dns/zone { Zone }
+import ../changes
+import ../copying { Restoration }
+import ../plan { Settings }
+import ../review { Review, subject_for }
+import ../servers { served_ttl }
+import ../timing { whole_minute }
+import ./delivery
 import ./naming
-import ./plan { Settings }
-import ./review { Review, subject_for }
-import ./servers { served_ttl }
-import ./timing { whole_minute }
 
 // `replaced` are the old records that nobody is given for the mail after this step. A wildcard's
 // alias can be one of those without being removed.
@@ -161,7 +161,7 @@ pub fn MailStep.expired(self, old_zone: Zone, settings: Settings) -> Int {
 // The destinations whose old addresses stay. The domain's own are left until the switch.
 fn lasting_hosts(review: Review) -> List<Name> {
   old_zone = review.old_zone
-  keeping.hosts(old_zone).filter(name => name != old_zone.domain)
+  delivery.hosts(old_zone).filter(name => name != old_zone.domain)
     + [review.own_name]
       .filter_map(it => it)
       .filter(it => naming.has_old_addresses(it, old_zone, old_zone))
@@ -209,7 +209,7 @@ fn with_old_records(old_zone: Zone, zone: Zone, names: [Name]) -> Zone {
 
 // Every name that a sender can be sent to by the old records.
 fn old_way(review: Review) -> List<Name> {
-  hosts = keeping.hosts(review.old_zone) + lasting_hosts(review)
+  hosts = delivery.hosts(review.old_zone) + lasting_hosts(review)
   Set.of(hosts.flat_map(name => follow(review.old_zone, name, :address).names)).keys()
 }
 
