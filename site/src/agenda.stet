@@ -268,7 +268,7 @@ pub fn old_name_server_text(name: Name, old_zone: Zone) -> Text {
 
 // A resolver may remember an old MX record for longer than it does the address that goes with it.
 fn dropped_mail_names(review: Review) -> Text {
-  if review.keeps_mail { return "" }
+  if review.keeps_mail() { return "" }
   dropped = risks.destinations(review.old_zone).filter(name => {
     outcome_of(review.old_zone, name, :address) is not :nothing
       and outcome_of(review.settled, name, :address) is :nothing

@@ -3,8 +3,9 @@ import ./dns/answer { Outcome }
 import ./dns/name { Name }
 import ./dns/record { Record, Topic }
 import ./dns/zone { Zone }
+import ./move/comparing { Choice, Status }
 import ./move/copying { Subject }
-import ./move/review { Choice, Decisions, Review, Status }
+import ./move/review { Decisions, Review }
 import ./reading/reader
 
 pub fn domain() -> Name { Name { labels: ["com", "example"] } }

@@ -4,12 +4,13 @@ import storage
 import ./dns/name
 import ./dns/zone { Zone }
 import ./job { Job, Schedule, Side }
+import ./move/comparing { Choice }
 import ./move/copying { Subject }
 import ./move/groundwork
 import ./move/hours
 import ./move/listing
 import ./move/plan { Due, Plan, Time }
-import ./move/review { Choice, Review }
+import ./move/review { Review }
 import ./move/timing { moment_of, seconds_of }
 import ./reading/reader { Reading }
 import ./reading/values { Style }

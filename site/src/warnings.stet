@@ -12,7 +12,7 @@ pub fn about(plan: Plan, review: Review, has_list_changed: Bool) -> List<Text> {
     + name_server_warnings(plan)
     + delegation_warnings(plan)
     + sender_warnings(review)
-    + (if review.keeps_mail { kept_mail_warnings(plan) } else { delivery_warnings(review) })
+    + (if review.keeps_mail() { kept_mail_warnings(plan) } else { delivery_warnings(review) })
 }
 
 fn signing_warnings(plan: Plan) -> List<Text> {

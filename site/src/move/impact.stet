@@ -2,11 +2,12 @@
 import ../dns/record { Record }
 import ./areas { Area, area_between }
 import ./changes { Change }
+import ./comparing { Difference }
 import ./copying { Subject }
-import ./review { Difference, Review }
+import ./review { Review }
 
 pub fn area_of(subject: Subject, review: Review) -> Area {
-  if review.own_name == subject.name {
+  if review.own_name() == subject.name {
     :mail
   } else {
     area_between(subject, review.old_zone, review.new_zone)

@@ -65,7 +65,7 @@ pub fn source_of(record: Record, review: Review) -> Source {
   if review.new_zone.records_for(record.name).any(it => it.value == record.value) {
     :wildcard
   } else if not is_old
-      and review.kept.any(it => it.name == record.name and it.topic == record.value.topic()) {
+      and review.kept().any(it => it.name == record.name and it.topic == record.value.topic()) {
     :mail
   } else {
     :old_list

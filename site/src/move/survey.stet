@@ -46,6 +46,6 @@ fn finding(name: Name, topic: Topic, review: Review) -> Finding {
 fn verdict(change: Change, review: Review) -> Verdict {
   if change.before == change.after { return :same }
   if change.inherited_from(review.old_zone, review.settled) is not none { return :inherited }
-  if review.kept.has(change) { return :kept }
+  if review.kept().has(change) { return :kept }
   if review.decisions.intended.has(change) { :intended } else { :open }
 }

@@ -4,9 +4,9 @@ import ../dns/record { Topic }
 import ../dns/zone { Zone }
 import ../move/areas
 import ../move/changes { Change }
+import ../move/comparing { Choice, Difference, Status }
 import ../move/copying { Subject }
 import ../move/impact
-import ../move/review { Choice, Difference, Status }
 import ../session
 import ../wording
 import ./route { Comparison }

@@ -2,10 +2,10 @@
 import icons { Icon }
 import widgets/toasts
 import ../move/areas { Area }
+import ../move/comparing { Choice, Difference }
 import ../move/copying { Subject }
 import ../move/impact
 import ../move/mail/keeping
-import ../move/review { Choice, Difference }
 import ../session
 import ../steps
 import ./difference_card { DifferenceCard }
@@ -42,7 +42,7 @@ pub view Differences() {
 }
 
 view KeepMail() {
-  live is_on = session.comparison.keeps_mail
+  live is_on = session.comparison.keeps_mail()
 
   <section class="keep-mail sheet" aria-label="Keeping the mail">
     <button aria-pressed={@is_on} on.click={session.keep_mail(not @is_on)}>

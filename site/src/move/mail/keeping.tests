@@ -3,7 +3,9 @@ import ../../helpers {
   statuses, zone_of,
 }
 import ../../mail_moves { MailMove, deliveries, mail_owners, servers_at }
-import ../review { Choice, Decisions, Review, Status }
+import ../comparing { Status }
+import ../review { Decisions, Review }
+import ./delivery
 
 const keeping_mail = Decisions { keeps_mail: true }
 
@@ -73,7 +75,7 @@ test "the old addresses go under mail if it had just those, or else under a name
     ("mail TXT x | mail3 TXT x", "mail2 TXT x", "mail4"),
   )
   review = kept("{shared_name} | {old_lines}", "@ A 192.0.2.2 | {new_lines}")
-  expect review.own_name == named(expected)
+  expect review.own_name() == named(expected)
   expect review.listed().contains("@ MX 10 {expected} ")
   expect brief(outcome_of(review.settled, named(expected), :address)) == "192.0.2.1"
   expect statuses(review).has(("{expected}", :kept)) and statuses(review).has(("@", :open))
@@ -87,8 +89,8 @@ test "the mail needs no name of its own unless the domain's addresses change" {
     == "@ A 192.0.2.1 | @ MX 10 mail | mail A 192.0.2.1"
 
   borrowed = kept("{shared_name} | web A 192.0.2.2", "@ ALIAS web | web A 192.0.2.1")
-  expect borrowed.own_name is none
-    and choose(borrowed, "web", :address, :copied).own_name == named("mail")
+  expect borrowed.own_name() is none
+    and choose(borrowed, "web", :address, :copied).own_name() == named("mail")
 }
 
 test "a domain that was an ALIAS of another lends that to the mail" {

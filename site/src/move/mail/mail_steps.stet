@@ -7,9 +7,10 @@ import ../../dns/policy
 import ../../dns/record { Record, Value }
 import ../../dns/zone { Zone }
 import ../changes
+import ../comparing { subject_in }
 import ../copying { Restoration }
 import ../plan { Settings }
-import ../review { Review, subject_for }
+import ../review { Review }
 import ../servers { served_ttl }
 import ../timing { whole_minute }
 import ./delivery
@@ -66,7 +67,7 @@ pub spec fn MailStep.is_for(self, old_zone: Zone, settings: Settings) -> Bool {
 // Returns none if something would have to change first, and can't.
 pub fn schedule(review: Review, settings: Settings) -> List<MailStep>? {
   claim if result is some(steps) {
-    (review.keeps_mail and settings.handover is not :new_host_only) or steps.is_empty()
+    (review.keeps_mail() and settings.handover is not :new_host_only) or steps.is_empty()
   }
 
   claim if result is some(steps) {
@@ -83,13 +84,13 @@ pub fn schedule(review: Review, settings: Settings) -> List<MailStep>? {
     }
   }
 
-  if not review.keeps_mail { return some([]) }
+  mail = review.mail else return some([])
   old_zone = review.old_zone
   unaliased = aliases_that_go(review)
-  prepared = policy.allowing(with_final_addresses(review, unaliased), review.added_senders)
+  prepared = policy.allowing(with_final_addresses(review, unaliased), mail.added_senders)
   if is_spoiled(review, prepared, unaliased) { return none }
 
-  repointed = naming.repoint(old_zone, prepared, review.own_name)
+  repointed = naming.repoint(old_zone, prepared, mail.own_name)
   if missing_from(old_zone, repointed).is_empty() and missing_from(repointed, old_zone).is_empty() {
     return some([])
   }
@@ -99,7 +100,7 @@ pub fn schedule(review: Review, settings: Settings) -> List<MailStep>? {
   overridden = unaliased
     .filter(name => not has_same_alias(name, old_zone, prepared))
     .filter_map(name => old_zone.alias_for(name, :address))
-  awaited = if review.own_name is some(name) {
+  awaited = if mail.own_name is some(name) {
     changes.change_at(old_zone, prepared, name, :address)
   } else {
     none
@@ -158,13 +159,9 @@ pub fn MailStep.expired(self, old_zone: Zone, settings: Settings) -> Int {
   latest
 }
 
-// The destinations whose old addresses stay. The domain's own are left until the switch.
+// The domain's own addresses are left until the switch.
 fn lasting_hosts(review: Review) -> List<Name> {
-  old_zone = review.old_zone
-  delivery.hosts(old_zone).filter(name => name != old_zone.domain)
-    + [review.own_name]
-      .filter_map(it => it)
-      .filter(it => naming.has_old_addresses(it, old_zone, old_zone))
+  naming.lasting_hosts(review.old_zone, review.own_name())
 }
 
 // An alias beyond one that goes is no longer on the mail's way, and may be the website's.
@@ -183,10 +180,13 @@ fn has_same_alias(name: Name, zone: Zone, other: Zone) -> Bool {
 // The old zone with those aliases written out, and with the mail's own name.
 fn with_final_addresses(review: Review, unaliased: [Name]) -> Zone {
   old_zone = review.old_zone
-  subjects = unaliased.map(name => subject_for(name, :address, old_zone, old_zone))
+  subjects = unaliased.map(name => subject_in(name, :address, old_zone))
+
+  // This is done at the old host, so its zone is both where the answers come from and what's
+  // edited.
   var zone = copying.write_out(old_zone, old_zone, subjects)
-  if review.own_name is some(name) {
-    if not naming.has_old_addresses(name, old_zone, old_zone) {
+  if review.own_name() is some(name) {
+    if not naming.shared_the_addresses(name, old_zone) {
       zone = copying.lend_addresses(old_zone, zone, name)
     } else if zone.written_at(name).is_empty() and not review.settled.written_at(name).is_empty() {
       zone = with_old_records(old_zone, zone, [name])
@@ -203,7 +203,7 @@ fn with_final_addresses(review: Review, unaliased: [Name]) -> Zone {
 
 fn with_old_records(old_zone: Zone, zone: Zone, names: [Name]) -> Zone {
   copying.restore(old_zone, zone, names.map(name => {
-    Restoration { subject: subject_for(name, :address, old_zone, old_zone) }
+    Restoration { subject: subject_in(name, :address, old_zone) }
   }))
 }
 
@@ -219,7 +219,7 @@ fn is_spoiled(review: Review, prepared: Zone, unaliased: [Name]) -> Bool {
   old_zone = review.old_zone
   has_dead_alias = unaliased.any(name => outcome_of(old_zone, name, :address) is :nothing)
   (has_dead_alias and old_zone.names.any(name => name.is_wildcard()))
-    or (review.own_name is some(own) and not naming.has_old_addresses(own, prepared, old_zone))
+    or (review.own_name() is some(own) and not naming.has_old_addresses(own, prepared, old_zone))
     or old_way(review)
       .any(name => changes.change_at(old_zone, prepared, name, :address) is not none)
 }
