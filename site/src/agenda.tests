@@ -6,10 +6,10 @@ import ./helpers {
   Data, Lifetime, Line, Place, accept_all, all_intended, domain, generated_zone, named, zone_of,
 }
 import ./lists { new_site, old_site }
-import ./timetables { Timetable, day, hour, plan_of, steps_of, usual, working }
-import ./move/plan { Settings }
+import ./move/settings { Settings }
 import ./move/timing { Handover }
 import ./timeline
+import ./timetables { Timetable, day, hour, plan_of, steps_of, usual, working }
 
 // With a start at 0, a short wait for the registry and no margin, the times are easy to work out.
 fn brisk(handover: Handover) -> Settings {

@@ -6,9 +6,9 @@ import ./dns/record { Record, Ttl }
 import ./example
 import ./move/groundwork { Groundwork, RecordSet }
 import ./move/history { History }
-import ./move/plan { Due, Plan, Time }
+import ./move/plan { Plan }
 import ./move/review { Decisions }
-import ./move/timing { Handover }
+import ./move/timing { Due, Handover, Time }
 import ./reading/reader
 import ./reading/values { Style }
 

@@ -7,8 +7,9 @@ import ./dns/record { Kind, Record, Ttl, Value }
 import ./helpers { accept_all, domain, listed, named, zone_of }
 import ./mail_moves { MailMove, deliveries, mail_owners, servers_at }
 import ./move/listing
-import ./move/plan { Settings }
+import ./move/plan
 import ./move/review { Review }
+import ./move/settings { Settings }
 import ./timetables { Timetable, day, usual, warnings_of, working }
 
 // What a host serves, from one time up to another.

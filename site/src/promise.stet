@@ -3,10 +3,11 @@ import ./agenda { Entry, entries, names_server, old_name_server_text }
 import ./dns/name { Name }
 import ./dns/zone { is_hosts_own }
 import ./move/listing
-import ./move/plan { Plan, Settings, is_needed, make, name_servers }
+import ./move/plan { Plan, make }
 import ./move/retiring { Retirement }
 import ./move/review { Review }
 import ./move/servers { Server, behind, named_by }
+import ./move/settings { Settings }
 
 // Nobody can be sent to the server at this time, by a settled record or a remembered one.
 spec fn is_unused(server: Server, time: Int, review: Review, plan: Plan) -> Bool {
@@ -25,7 +26,7 @@ spec fn is_unused(server: Server, time: Int, review: Review, plan: Plan) -> Bool
 }
 
 spec fn is_unused_name_server(name: Name, time: Int, review: Review, plan: Plan) -> Bool {
-  every record in name_servers(review.old_zone) {
+  every record in review.old_zone.name_servers() {
     if record.value.target == name {
       every server in behind(record, review.old_zone) { is_unused(server, time, review, plan) }
     }
@@ -102,7 +103,7 @@ proof fn closed_is_unused(
   claim is_unused_name_server(name, closing - settings.margin, review, plan)
 
   prove identical(plan.past.zone, review.old_zone)
-  prove every record in name_servers(review.old_zone) {
+  prove every record in review.old_zone.name_servers() {
     review.old_zone.records.has(record) and is_hosts_own(record, review.old_zone.domain)
   }
 }

@@ -6,7 +6,7 @@ import ./dns/plain
 import ./dns/record { Record }
 import ./helpers { Lifetime, Line, Place, accept_all, domain, named, zone_of }
 import ./move/listing
-import ./move/plan
+import ./move/settings { Settings }
 import ./timetables { Timetable, day, plan_of, warnings_of }
 
 table Pointer | spelling: Str {
@@ -75,14 +75,14 @@ data Rehearsal {
   steps: List<Entry>,
   staying: List<Text>,
   warnings: List<Text>,
-  settings: plan.Settings,
+  settings: Settings,
 }
 
 fn Move.rehearse(self, timetable: Timetable) -> Rehearsal {
   old_zone = zone_of((@kept + @dropped).map(row => row.written()).join(" | "))
   new_zone = zone_of((@kept + @added).map(row => row.written()).join(" | "))
   review = accept_all(old_zone, new_zone, copying: @copied.map(place => named(place.spelling)))
-  settings = plan.Settings { ..timetable.settings(), is_signed: @is_signed }
+  settings = Settings { ..timetable.settings(), is_signed: @is_signed }
   made = plan_of(review, settings)
   Rehearsal {
     old_records: old_zone.records,

@@ -9,9 +9,10 @@ import ./move/copying { Subject }
 import ./move/groundwork
 import ./move/hours
 import ./move/listing
-import ./move/plan { Due, Plan, Time }
+import ./move/plan { Plan }
 import ./move/review { Review }
-import ./move/timing { moment_of, seconds_of }
+import ./move/settings { Settings }
+import ./move/timing { Due, Time, moment_of, seconds_of }
 import ./reading/reader { Reading }
 import ./reading/values { Style }
 import ./warnings
@@ -70,7 +71,7 @@ pub live plan_warnings: List<Text> =
   @moving_plan.map(shown => warnings.about(shown, @comparison, @has_list_changed)) else []
 
 fn plan_with(chosen: Schedule, remembered_switch: Due) -> Plan? {
-  var settings = plan.Settings {
+  var settings = Settings {
     start: try chosen.start,
     switch: chosen.switch,
     handover: @handover,

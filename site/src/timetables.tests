@@ -3,8 +3,9 @@ import ./agenda { Entry }
 import ./dns/record { Ttl }
 import ./helpers { all_intended }
 import ./move/hours { Hours, LocalClock }
-import ./move/plan { Plan, Settings }
+import ./move/plan { Plan }
 import ./move/review { Review }
+import ./move/settings { Settings }
 import ./move/timing { Handover }
 import ./warnings
 

@@ -1,7 +1,7 @@
 // What the technician should know beside a plan's steps. A warning changes no time, and holds
 // nothing back. The page and both downloads show the same ones.
 import ./move/mail/risks
-import ./move/plan { Plan, name_servers }
+import ./move/plan { Plan }
 import ./move/review { Review }
 import ./wording { duration_text }
 
@@ -32,7 +32,7 @@ fn reload_warnings(plan: Plan, has_list_changed: Bool) -> List<Text> {
 
 // Panels often hide a domain's own NS records.
 fn name_server_warnings(plan: Plan) -> List<Text> {
-  if plan.retirements.is_empty() or not name_servers(plan.past.zone).is_empty() { return [] }
+  if plan.retirements.is_empty() or not plan.past.zone.name_servers().is_empty() { return [] }
   going: Text = if plan.retirements is [only] {
     only.usage.server.text()
   } else {

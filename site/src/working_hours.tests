@@ -3,8 +3,9 @@ import time
 import ./agenda { Entry }
 import ./helpers { Line, accept_all, generated_zone }
 import ./mail_moves { MailMove }
-import ./move/plan { Settings }
+import ./move/plan
 import ./move/review { Review }
+import ./move/settings { Settings }
 import ./move/timing { moment_of }
 import ./timetables { Timetable, hour, steps_of, working }
 

@@ -93,6 +93,11 @@ pub fn Zone.written_at(self, name: Name) -> [Record] {
   @by_name.get(name) else return []
 }
 
+// The NS records of the domain itself.
+pub fn Zone.name_servers(self) -> List<Record> {
+  @written_at(@domain).filter(record => record.value.kind is :ns)
+}
+
 // Returns the name that hands this one over to other name servers. That's the name itself, one
 // above it, or its wildcard.
 pub fn Zone.delegation_of(self, name: Name) -> Name? {

@@ -4,7 +4,8 @@ import json { Json }
 import ../dns/name { Name }
 import ../dns/record { Kind, Record, Ttl }
 import ./mail/mail_steps { MailEdit }
-import ./plan { Due, Plan }
+import ./plan { Plan }
+import ./timing { Due }
 
 // A name's records of one kind, which share a TTL.
 pub data RecordSet { name: Name, kind: Kind }

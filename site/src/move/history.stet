@@ -4,8 +4,8 @@ import json { Json }
 import ../dns/name { Name }
 import ../dns/record { Record, Value }
 import ./groundwork { RecordSet }
-import ./plan { Due }
-import ./retiring { Served }
+import ./past { Served }
+import ./timing { Due }
 
 pub data History {
   // The switch that was last shown, and the settled records that it puts into service.

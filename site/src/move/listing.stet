@@ -2,7 +2,6 @@
 import ../dns/name { Name }
 import ../dns/record { Record }
 import ../dns/zone { Zone, is_hosts_own }
-import ./plan { name_servers }
 import ./review { Review }
 import ./servers { behind, served_ttl }
 import ./timing { Handover }
@@ -24,12 +23,12 @@ pub fn likely_handover(old_zone: Zone, new_zone: Zone) -> Handover {
 }
 
 pub fn name_server_names(zone: Zone) -> List<Name> {
-  Set.of(name_servers(zone).filter_map(record => record.value.target)).keys()
+  Set.of(zone.name_servers().filter_map(record => record.value.target)).keys()
 }
 
 // A zone only has these for a name server that's named within the domain.
 pub fn name_server_addresses(name: Name, zone: Zone) -> List<Text> {
-  record = name_servers(zone).first_where(it => it.value.target == name) else return []
+  record = zone.name_servers().first_where(it => it.value.target == name) else return []
   behind(record, zone).filter(server => server is :address(_)).map(server => server.text())
 }
 

@@ -3,40 +3,16 @@ import ../dns/answer { ask }
 import ../dns/name { Name }
 import ../dns/record { Record, Ttl }
 import ../dns/zone { Zone, is_hosts_own }
-import ./changes { Change }
-import ./hours { Hours }
+import ./changes
 import ./mail/mail_steps { MailStep }
-import ./retiring { Past, Retirement, Served, Usage, is_complete, is_sound, records_naming }
+import ./outdated { absence_ttl, any_was_absent, outdated_records }
+import ./past { Past }
+import ./retiring { Retirement, Usage, is_complete, is_sound, records_naming }
 import ./review { Review }
 import ./servers { Server, behind, named_by, served_ttl }
+import ./settings { Settings }
 import ./strays { misleads }
-import ./timing { Handover, Timing, whole_minute }
-
-// What's assumed of a list that has no NS records or no SOA record.
-const unknown_ttl = 86_400
-
-// From 1970 to the year 2200.
-pub type Time = Int where 0 <= it <= 7_258_118_400
-
-// A plan's own times can be later than that, by a few of the longest TTLs.
-pub type Due = Int where 0 <= it <= 1 << 36
-
-// With no `switch`, it's as soon as the lowered TTLs have taken hold, and any DS record and old
-// mail records are forgotten. `margin` is added to each wait. `is_signed` is whether the old zone
-// uses DNSSEC.
-pub data Settings {
-  start: Time,
-  switch: Time?,
-  handover: Handover,
-  short_ttl: Ttl,
-  registry_ttl: Ttl,
-  margin: Ttl,
-  is_signed: Bool,
-  // A switch that was shown before. None is suggested sooner than that.
-  remembered_switch: Due = 0,
-  earlier: List<Served> = [],
-  hours: Hours = :anytime,
-}
+import ./timing { Due, Timing, unknown_ttl, whole_minute }
 
 pub type Plan {
   pub readonly past: Past,
@@ -145,7 +121,7 @@ pub fn make(review: Review, settings: Settings) -> Plan? {
     every retirement in plan.retirements {
       is_complete(retirement.usage, review.old_zone)
         and is_sound(retirement.usage, review.old_zone)
-        and plan.past.is_prompt(retirement, settings.margin)
+        and retiring.is_prompt(retirement, plan.past, settings.margin)
     }
   }
 
@@ -246,7 +222,7 @@ pub fn make(review: Review, settings: Settings) -> Plan? {
   affected = outdated + leaving.flat_map(usage => copy usage.records)
   past = prepare(review.old_zone, affected, steps, settings)
   (timing, margin) = (past.timing, settings.margin)
-  due = leaving.map(usage => past.retire(usage, margin))
+  due = leaving.map(usage => retiring.retire(usage, past, margin))
   expired = max(completion(outdated, due, past), absence_forgotten(review, steps, past))
   complete = timing.step_time(whole_minute(expired))
   closing = timing.shutdown_time(closing_due(timing, margin), margin, complete)
@@ -356,7 +332,7 @@ pub fn Plan.risks_mail(self) -> Bool { @mail_ready is not some(time) or @past.ti
 
 // Whether one of the old name servers is a server that stays on, or that's retired after this time.
 pub fn Plan.needs_name_server(self, name: Name, time: Int) -> Bool {
-  claim (not result) == every record in name_servers(@past.zone) {
+  claim (not result) == every record in @past.zone.name_servers() {
     every server in behind(record, @past.zone) {
       record.value.target != name
         or ((every usage in @survivors { usage.server != server })
@@ -364,7 +340,7 @@ pub fn Plan.needs_name_server(self, name: Name, time: Int) -> Bool {
     }
   }
 
-  name_servers(@past.zone).any(record => {
+  @past.zone.name_servers().any(record => {
     record.value.target == name and behind(record, @past.zone).any(server => {
       @survivors.any(it => it.server == server)
         or @retirements.any(it => it.usage.server == server and it.at > time)
@@ -390,7 +366,7 @@ spec fn follows(past: Past, old_zone: Zone, settings: Settings) -> Bool {
     and timing.hours == settings.hours
     and past.earlier == settings.earlier
     and (timing.short_ttl, timing.registry_ttl) == (settings.short_ttl, settings.registry_ttl)
-    and (every record in name_servers(old_zone) { timing.name_server_ttl >= record.ttl })
+    and (every record in old_zone.name_servers() { timing.name_server_ttl >= record.ttl })
     and (if settings.switch is some(switch) { timing.switch == max(settings.start, switch) })
     and (if settings.handover is :new_host_only {
       past.lowered.is_empty() and past.removed.is_empty()
@@ -534,28 +510,6 @@ fn ds_forgotten(settings: Settings) -> Int? {
   whole_minute(settings.start + settings.registry_ttl)
 }
 
-// The old records that could lead someone to an answer other than the settled one.
-fn outdated_records(review: Review) -> List<Record> {
-  claim every change in review.changes {
-    answer = ask(review.old_zone, change.name, change.topic)
-    every record in answer.aliases + answer.records { result.has(record) }
-  }
-
-  claim strays.are_all_in(result, review)
-
-  review.changes.flat_map(change => records_behind(change, review.old_zone)) + strays.find(review)
-}
-
-// The old records that a resolver may hold in place of the new answer. An SPF policy is fetched
-// together with the name's other TXT records, so those are remembered together.
-fn records_behind(change: Change, zone: Zone) -> List<Record> {
-  answer = ask(zone, change.name, change.topic)
-  is_text = change.topic is :text | :sender_policy
-  answer.aliases
-    + answer.records
-    + zone.records_for(answer.route.end()).filter(record => is_text and record.value.kind is :txt)
-}
-
 fn completion(outdated: [Record], retirements: [Retirement], past: Past) -> Int {
   claim every retirement in retirements { result >= retirement.forgotten }
   claim every record in outdated {
@@ -584,39 +538,8 @@ fn absence_forgotten(review: Review, steps: [MailStep], past: Past) -> Int {
   max(latest, past.timing.forgotten(absence_ttl(past.zone), is_lowered: false))
 }
 
-fn any_was_absent(found: [Change], zone: Zone) -> Bool {
-  found.any(change => was_absent(change, records_behind(change, zone)))
-}
-
-// How long the answer from before a change can be remembered, even if that was "no such record".
-pub fn lifetime_of_old_answer(change: Change, zone: Zone) -> Ttl {
-  held = records_behind(change, zone)
-  longest = held.map(record => served_ttl(record, zone)).max() else 0
-  if was_absent(change, held) { max(longest, absence_ttl(zone)) } else { longest }
-}
-
-// Whether the old host may have said "there's no such record" to a question that now gets some
-// other answer. A host looks an ALIAS up itself, and says that if the target lacks an address.
-fn was_absent(change: Change, held: [Record]) -> Bool {
-  if change.after is :nothing { return false }
-  if change.before is :nothing { return held.all(record => record.value.kind is not :txt) }
-  :found(before) = change.before else return held.any(record => record.value.kind is :alias)
-  :found(after) = change.after else return true
-  after.any(value => before.all(other => other.kind != value.kind))
-}
-
-// How long "there's no such record" is remembered, which the SOA record's last number sets.
-fn absence_ttl(zone: Zone) -> Ttl {
-  soa = zone.records.first_where(record => record.value.kind is :soa) else return unknown_ttl
-  min(soa.ttl, Ttl.of(soa.value.numbers.last() else unknown_ttl) else unknown_ttl)
-}
-
 fn name_server_ttl(zone: Zone) -> Ttl {
-  claim every record in name_servers(zone) { result >= record.ttl }
+  claim every record in zone.name_servers() { result >= record.ttl }
 
-  name_servers(zone).max_by(record => record.ttl)?.ttl else unknown_ttl
-}
-
-pub fn name_servers(zone: Zone) -> List<Record> {
-  zone.written_at(zone.domain).filter(record => record.value.kind is :ns)
+  zone.name_servers().max_by(record => record.ttl)?.ttl else unknown_ttl
 }

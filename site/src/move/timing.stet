@@ -2,6 +2,15 @@
 import ../dns/record { Ttl }
 import ./hours { Hours }
 
+// From 1970 to the year 2200.
+pub type Time = Int where 0 <= it <= 7_258_118_400
+
+// A plan's own times can be later than that, by a few of the longest TTLs.
+pub type Due = Int where 0 <= it <= 1 << 36
+
+// What's assumed of a list that has no NS records or no SOA record.
+pub const unknown_ttl = 86_400
+
 // How the new answers take over from the old.
 pub type Handover =
   // The name servers stay, and their records are edited.

@@ -4,8 +4,8 @@ import ../agenda { Entry, Phase }
 import ../dns/name { Name }
 import ../job { Schedule }
 import ../move/groundwork { Groundwork, RecordSet }
-import ../move/plan { Plan, Time }
-import ../move/timing { seconds_of }
+import ../move/plan { Plan }
+import ../move/timing { Time, seconds_of }
 import ../session
 import ../steps
 import ../warnings

@@ -1,9 +1,9 @@
 // What the plan depends on, apart from the records.
 import widgets/toasts
-import ../job { Schedule }
-import ../move/plan { Plan, Time }
-import ../move/timing { Handover, moment_of, seconds_of }
 import ../dns/record { Ttl }
+import ../job { Schedule }
+import ../move/plan { Plan }
+import ../move/timing { Handover, Time, moment_of, seconds_of }
 import ../session
 import ../wording { duration_text }
 

@@ -9,9 +9,10 @@ import ../../dns/zone { Zone }
 import ../changes
 import ../comparing { subject_in }
 import ../copying { Restoration }
-import ../plan { Settings }
+import ../outdated { lifetime_of_old_answer }
 import ../review { Review }
 import ../servers { served_ttl }
+import ../settings { Settings }
 import ../timing { whole_minute }
 import ./delivery
 import ./naming
@@ -122,7 +123,7 @@ pub fn schedule(review: Review, settings: Settings) -> List<MailStep>? {
 
   if awaited is some(change) {
     outdated = missing_from(repointed, prepared)
-    due = whole_minute(settings.start + plan.lifetime_of_old_answer(change, old_zone))
+    due = whole_minute(settings.start + lifetime_of_old_answer(change, old_zone))
     steps.push(MailStep {
       at: settings.hours.soonest(due, settings.start),
       due,
