@@ -40,11 +40,11 @@ pub fn entries(plan: Plan, review: Review) -> List<Entry> {
     any step in result { step.lowers(record, plan) }
   }
 
-  claim every due in plan.mail_steps {
+  claim every due in plan.lead_up.mail_steps {
     any step in result { step.changes_mail(due, plan) }
   }
 
-  claim plan.ds_forgotten is none or any step in result { step.removes_ds(plan) }
+  claim plan.lead_up.ds_forgotten is none or any step in result { step.removes_ds(plan) }
   claim any step in result { step.phase is :switch }
   claim every step in result {
     if step.phase is :switch { step.at == plan.past.timing.switch }
@@ -148,22 +148,22 @@ fn Entry.is_before(self, other: Entry) -> Bool {
 fn preparations(plan: Plan) -> List<Entry> {
   claim every entry in result { entry.phase is :prepare }
   claim every entry in result {
-    entry.at == plan.past.timing.start or any due in plan.mail_steps { due.at == entry.at }
+    entry.at == plan.past.timing.start or any due in plan.lead_up.mail_steps { due.at == entry.at }
   }
 
   claim every record in plan.past.lowered {
     any step in result { step.lowers(record, plan) }
   }
 
-  claim every due in plan.mail_steps {
+  claim every due in plan.lead_up.mail_steps {
     any step in result { step.changes_mail(due, plan) }
   }
 
-  claim plan.ds_forgotten is none or any step in result { step.removes_ds(plan) }
+  claim plan.lead_up.ds_forgotten is none or any step in result { step.removes_ds(plan) }
 
   (timing, zone) = (plan.past.timing, plan.past.zone)
   var found = List<Entry>()
-  if plan.ds_forgotten is not none {
+  if plan.lead_up.ds_forgotten is not none {
     found.push(Entry {
       at: timing.start,
       phase: :prepare,
@@ -173,7 +173,9 @@ fn preparations(plan: Plan) -> List<Entry> {
     })
   }
 
-  found.append(plan.mail_steps.filter(it => not it.is_second).map(it => mail_entry(it, plan)))
+  found.append(
+    plan.lead_up.mail_steps.filter(it => not it.is_second).map(it => mail_entry(it, plan))
+  )
   if not plan.past.lowered.is_empty() {
     found.push(Entry {
       at: timing.start,
@@ -197,7 +199,7 @@ fn preparations(plan: Plan) -> List<Entry> {
     })
   }
 
-  found + plan.mail_steps.filter(it => it.is_second).map(it => mail_entry(it, plan))
+  found + plan.lead_up.mail_steps.filter(it => it.is_second).map(it => mail_entry(it, plan))
 }
 
 fn mail_entry(step: MailStep, plan: Plan) -> Entry {

@@ -8,7 +8,8 @@ import ./move/groundwork { Groundwork, RecordSet }
 import ./move/history { History }
 import ./move/plan { Plan }
 import ./move/review { Decisions }
-import ./move/timing { Due, Handover, Time }
+import ./move/settings { Remembered }
+import ./move/timing { Handover, Time }
 import ./reading/reader
 import ./reading/values { Style }
 
@@ -119,8 +120,8 @@ pub fn Job.history_after_setting(self, plan: Plan, settled: [Record], now: Int) 
 
 // The switch that's remembered, if it's later than the soonest that the plan allows for. That's the
 // one from the start, or the one that was last shown if an earlier one would have passed.
-pub fn Job.remembered_switch(self, plan: Plan, now: Int) -> Due? {
-  spec due = max(plan.soonest_switch, result else 0)
+pub fn Job.remembered_switch(self, plan: Plan, now: Int) -> Remembered? {
+  spec due = max(plan.lead_up.soonest_switch, result?.switch else 0)
   claim if @asked?.switch is some(first) { first <= due }
   claim if @has_begun(now) and @schedule.switch is none and @history is some(history) {
     every suggested: Int {
@@ -130,13 +131,17 @@ pub fn Job.remembered_switch(self, plan: Plan, now: Int) -> Due? {
     }
   }
 
-  first = max(plan.soonest_switch, @asked?.switch else 0)
+  first = max(plan.lead_up.soonest_switch, @asked?.switch else 0)
   if @has_begun(now) and @schedule.switch is none and @history?.switch is some(last) {
     suggested = plan.past.timing.hours.next(first)
-    if suggested < last and suggested <= now { return last }
+    if suggested < last and suggested <= now { return Remembered { switch: last } }
   }
 
-  if first > plan.soonest_switch { first } else { none }
+  if first > plan.lead_up.soonest_switch {
+    Remembered { switch: first, is_from_start: true }
+  } else {
+    none
+  }
 }
 
 // The domain that was typed, or if none was, the one that a zone file names.

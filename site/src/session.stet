@@ -11,8 +11,8 @@ import ./move/hours
 import ./move/listing
 import ./move/plan { Plan }
 import ./move/review { Review }
-import ./move/settings { Settings }
-import ./move/timing { Due, Time, moment_of, seconds_of }
+import ./move/settings { Remembered, Settings }
+import ./move/timing { Time, moment_of, seconds_of }
 import ./reading/reader { Reading }
 import ./reading/values { Style }
 import ./warnings
@@ -50,7 +50,7 @@ pub live settled_records = listing.final_records(@comparison, @handover)
 pub live is_ready_to_plan = @can_compare and @unread_count == 0 and @comparison.is_settled()
 
 // A large plan is slow to make, so it's only made again if the remembered switch would move it.
-live soonest_plan = if @is_ready_to_plan { plan_with(@schedule, 0) } else { none }
+live soonest_plan = if @is_ready_to_plan { plan_with(@schedule, Remembered {}) } else { none }
 
 live later_switch = if @soonest_plan is some(soonest) {
   @current.remembered_switch(soonest, @now)
@@ -58,8 +58,8 @@ live later_switch = if @soonest_plan is some(soonest) {
   none
 }
 
-pub live moving_plan = if @later_switch is some(time) {
-  plan_with(@schedule, time)
+pub live moving_plan = if @later_switch is some(remembered) {
+  plan_with(@schedule, remembered)
 } else {
   @soonest_plan
 }
@@ -70,7 +70,7 @@ live has_list_changed = @current.has_changed_since_start(@settled_records, @now)
 pub live plan_warnings: List<Text> =
   @moving_plan.map(shown => warnings.about(shown, @comparison, @has_list_changed)) else []
 
-fn plan_with(chosen: Schedule, remembered_switch: Due) -> Plan? {
+fn plan_with(chosen: Schedule, remembered: Remembered) -> Plan? {
   var settings = Settings {
     start: try chosen.start,
     switch: chosen.switch,
@@ -79,7 +79,7 @@ fn plan_with(chosen: Schedule, remembered_switch: Due) -> Plan? {
     registry_ttl: chosen.registry_ttl,
     margin: chosen.margin,
     is_signed: @old_reading.is_signed,
-    remembered_switch,
+    remembered,
     earlier: @earlier,
   }
 

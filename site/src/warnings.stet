@@ -17,7 +17,7 @@ pub fn about(plan: Plan, review: Review, has_list_changed: Bool) -> List<Text> {
 
 fn signing_warnings(plan: Plan) -> List<Text> {
   timing = plan.past.timing
-  if plan.ds_forgotten is none { return [] }
+  if plan.lead_up.ds_forgotten is none { return [] }
   [
     "The old zone is signed with DNSSEC. Remove its DS record at the registrar at least"
       + " {duration_text(timing.registry_ttl)} before the switch, or resolvers will reject the new host's answers.",
@@ -65,7 +65,7 @@ fn sender_warnings(review: Review) -> List<Text> {
 
 fn kept_mail_warnings(plan: Plan) -> List<Text> {
   if not plan.risks_mail() { return [] }
-  cause = if plan.mail_ready is none {
+  cause = if plan.lead_up.mail_ready is none {
     "its records can't be changed at the old host first. To be safe, have the new web server accept"
       + " the mail, or pass it on, until the last check."
   } else {

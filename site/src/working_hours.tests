@@ -54,7 +54,7 @@ fn expect_put_off(review: Review, timetable: Timetable, hours_ahead: Int) {
   switch = time_of(steps, "Switch") else panic("there's always one")
   usual = steps_at_any_hour(review, settings)
   usual_switch = time_of(usual, "Switch") else panic("there's always one")
-  expect made.is_switch_put_off == (switch != usual_switch)
+  expect (made.lead_up.reason is :working_hours) == (switch != usual_switch)
   if settings.switch is not none {
     expect switch == usual_switch
   } else if time_of(usual, "Change the MX") is some(due) and office.takes(due) != due {

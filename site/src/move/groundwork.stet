@@ -29,23 +29,29 @@ pub fn Groundwork.is_empty(self) -> Bool {
 }
 
 pub fn of(plan: Plan) -> Groundwork {
-  claim result.short_ttl == plan.past.timing.short_ttl and result.switch == plan.soonest_switch
+  claim result.short_ttl == plan.past.timing.short_ttl
+    and result.switch == plan.lead_up.soonest_switch
   claim every record in plan.past.lowered { result.lowers(record, result.short_ttl) }
   claim every set in result.lowered {
     any record in plan.past.lowered { record.name == set.name and record.value.kind == set.kind }
   }
 
-  claim result.ds_of == (if plan.ds_forgotten is none { none } else { some(plan.past.zone.domain) })
-  claim result.mail == plan.mail_steps.flat_map(step => step.edits())
+  claim result.ds_of
+    == (if plan.lead_up.ds_forgotten is none { none } else { some(plan.past.zone.domain) })
+  claim result.mail == plan.lead_up.mail_steps.flat_map(step => step.edits())
 
   sets = plan.past.lowered.map(record => RecordSet { name: record.name, kind: record.value.kind })
   Groundwork {
     lowered: Set.of(sets).keys(),
     short_ttl: plan.past.timing.short_ttl,
-    ds_of: if plan.ds_forgotten is none { none } else { plan.past.zone.domain },
-    mail: plan.mail_steps.flat_map(step => step.edits()),
-    switch: plan.soonest_switch,
-    late_mail_ready: if plan.mail_steps.any(it => it.at > it.due) { plan.mail_ready } else { none },
+    ds_of: if plan.lead_up.ds_forgotten is none { none } else { plan.past.zone.domain },
+    mail: plan.lead_up.mail_steps.flat_map(step => step.edits()),
+    switch: plan.lead_up.soonest_switch,
+    late_mail_ready: if plan.lead_up.mail_steps.any(it => it.at > it.due) {
+      plan.lead_up.mail_ready
+    } else {
+      none
+    },
   }
 }
 
@@ -92,8 +98,8 @@ pub fn Groundwork.beyond(self, asked: Groundwork) -> Groundwork {
 // A plan isn't held back just if all that it counts on was done by someone who did what was asked.
 pub proof fn nothing_is_asked_too_late(plan: Plan, asked: Groundwork) {
   claim of(plan).beyond(asked.in_time_for(plan)).is_empty()
-    == ((plan.ds_forgotten is none or asked.ds_of == plan.past.zone.domain)
-      and (every step in plan.mail_steps {
+    == ((plan.lead_up.ds_forgotten is none or asked.ds_of == plan.past.zone.domain)
+      and (every step in plan.lead_up.mail_steps {
         every line in step.edits() {
           asked.mail.has(line) and not (line.is_second and asked.is_hurried_by(plan))
         }

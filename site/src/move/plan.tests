@@ -4,6 +4,7 @@ import ../dns/record { Kind, Topic }
 import ../helpers { Line, accept_all, domain, generated_zone, listed, named, zone_of }
 import ../timetables { hour, plan_for, plan_of, usual }
 import ./review { Decisions }
+import ./servers { Server }
 import ./timing { Handover, Time }
 
 const minute = 60

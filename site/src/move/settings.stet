@@ -15,8 +15,11 @@ pub data Settings {
   registry_ttl: Ttl,
   margin: Ttl,
   is_signed: Bool,
-  // A switch that was shown before. None is suggested sooner than that.
-  remembered_switch: Due = 0,
+  remembered: Remembered = Remembered {},
   earlier: List<Served> = [],
   hours: Hours = :anytime,
 }
+
+// A switch that was shown before, at the start or else last of all. None is suggested sooner than
+// it.
+pub data Remembered { switch: Due = 0, is_from_start: Bool = false }

@@ -3,6 +3,7 @@ import widgets/toasts
 import ../dns/record { Ttl }
 import ../job { Schedule }
 import ../move/plan { Plan }
+import ../move/switching { Reason }
 import ../move/timing { Handover, Time, moment_of, seconds_of }
 import ../session
 import ../wording { duration_text }
@@ -38,7 +39,7 @@ pub view PlanSettings(shown: Plan) {
       on.pick={session.set_start(Schedule { ..@chosen, start: value })}
     />
     <TimeField label="Switch" time={@timing.switch} on.pick={session.set_switch(value)}/>
-    <SwitchHint shown={shown}/>
+    <SwitchHint reason={shown.lead_up.reason}/>
     <label>
       <input
         type="checkbox"
@@ -75,36 +76,27 @@ pub view PlanSettings(shown: Plan) {
   </div>
 }
 
-view SwitchHint(shown: Plan) {
-  live chosen = session.current.schedule
-
+view SwitchHint(reason: Reason) {
   <small class="muted">
-    if @chosen.switch is some(switch) {
-      if switch < shown.past.timing.start {
-        "The switch can't come before the start. "
-      } else if switch < shown.ready {
-        "That's before the long TTLs run out, so old answers will linger for longer. "
+    match reason {
+      :typed(haste) => {
+        if haste.is_before_start {
+          "The switch can't come before the start. "
+        } else if haste.is_before_ttls {
+          "That's before the long TTLs run out, so old answers will linger for longer. "
+        }
+        if haste.is_before_ds {
+          "The DS record can still be remembered then, so resolvers may reject the domain. "
+        }
+        <button class="link" on.click={session.set_switch(none)}>"Choose the time for me"</button>
       }
-      if shown.ds_forgotten is some(forgotten) and switch < forgotten {
-        "The DS record can still be remembered then, so resolvers may reject the domain. "
-      }
-      <button class="link" on.click={session.set_switch(none)}>"Choose the time for me"</button>
-    } else if shown.is_switch_put_off {
-      "That's as soon as working hours allow."
-    } else if shown.soonest_switch < shown.past.timing.switch {
-      if session.current.asked?.switch == shown.past.timing.switch {
-        "That's what was suggested at the start. To switch sooner, enter the time."
-      } else {
-        "That's the time that was last shown, as the sooner one has passed. You can enter another."
-      }
-    } else if shown.ds_forgotten == shown.past.timing.switch {
-      "That's as soon as the DS record has been forgotten."
-    } else if shown.mail_ready == shown.past.timing.switch and not shown.mail_steps.is_empty() {
-      "That's as soon as the old mail records have expired."
-    } else if shown.past.lowered.is_empty() {
-      "There are no TTLs to lower, so you can switch at once."
-    } else {
-      "That's as soon as the long TTLs have run out."
+      :working_hours => "That's as soon as working hours allow."
+      :suggested_at_start => "That's what was suggested at the start. To switch sooner, enter the time."
+      :last_shown => "That's the time that was last shown, as the sooner one has passed. You can enter another."
+      :ds_record => "That's as soon as the DS record has been forgotten."
+      :mail_records => "That's as soon as the old mail records have expired."
+      :nothing_to_lower => "There are no TTLs to lower, so you can switch at once."
+      :long_ttls => "That's as soon as the long TTLs have run out."
     }
   </small>
 }
