@@ -1,4 +1,5 @@
 // The page's state: the saved job, and all that follows from it.
+import format { Flat }
 import locale
 import storage
 import ./dns/name
@@ -6,9 +7,9 @@ import ./dns/zone { Zone }
 import ./job { Job, Schedule, Side }
 import ./move/comparing { Choice }
 import ./move/copying { Subject }
-import ./move/groundwork
 import ./move/hours
 import ./move/listing
+import ./move/logbook { Hold, Logbook }
 import ./move/plan { Plan }
 import ./move/review { Review }
 import ./move/settings { Remembered, Settings }
@@ -37,7 +38,7 @@ live old_zone = Zone(@origin, @old_reading.records)
 live new_zone = Zone(@origin, @new_reading.records)
 live decisions = @current.decisions
 live schedule = @current.schedule
-live earlier = @current.history?.earlier else []
+live earlier = @current.logbook.value.earlier()
 
 pub live can_compare = @domain is not none and not @old_zone.records.is_empty()
 pub live unread_count = @old_reading.errors.size + @new_reading.errors.size
@@ -53,7 +54,7 @@ pub live is_ready_to_plan = @can_compare and @unread_count == 0 and @comparison.
 live soonest_plan = if @is_ready_to_plan { plan_with(@schedule, Remembered {}) } else { none }
 
 live later_switch = if @soonest_plan is some(soonest) {
-  @current.remembered_switch(soonest, @now)
+  @current.logbook.value.remembered_switch(soonest, @now)
 } else {
   none
 }
@@ -64,8 +65,15 @@ pub live moving_plan = if @later_switch is some(remembered) {
   @soonest_plan
 }
 
-pub live unswitched = @current.unswitched(@settled_records, @now)
-live has_list_changed = @current.has_changed_since_start(@settled_records, @now)
+// It's none unless there's a plan, and that's held back.
+pub live hold: Hold? = if @moving_plan is some(shown) {
+  @current.logbook.value.hold(shown, @settled_records, @now)
+} else {
+  none
+}
+
+live has_list_changed = @moving_plan is some(shown)
+  and @current.logbook.value.has_list_changed(shown, @settled_records, @now)
 
 pub live plan_warnings: List<Text> =
   @moving_plan.map(shown => warnings.about(shown, @comparison, @has_list_changed)) else []
@@ -119,7 +127,7 @@ pub fn set_schedule(next: Schedule) { @store.change(it => it.schedule = copy nex
 pub fn set_start(next: Schedule) {
   @store.change(it => {
     it.schedule = copy next
-    it.asked = none
+    it.logbook.value.note_new_start()
   })
 }
 
@@ -127,20 +135,17 @@ pub fn set_switch(switch: Time?) {
   @now = seconds_of(Clock.now())
   @store.change(it => it.schedule.switch = switch)
   shown = @moving_plan else return
-  history = @current.history_after_setting(shown, @settled_records, @now)
-  @store.change(it => it.history = copy history)
+  save_logbook(@current.logbook.value.after_setting_switch(shown, @settled_records, @now))
 }
 
 pub fn note_shown() {
   @now = seconds_of(Clock.now())
   shown = @moving_plan else return
-  asked = @current.asked_after(groundwork.of(shown), @now)
-  history = @current.history_after(shown, @settled_records, @now)
-  if @current.asked == asked and @current.history == history { return }
-  @store.change(it => {
-    it.asked = copy asked
-    it.history = copy history
-  })
+  save_logbook(@current.logbook.value.after_showing(shown, @settled_records, @now))
+}
+
+fn save_logbook(next: Logbook) {
+  if next != @current.logbook.value { @store.change(it => it.logbook = Flat(copy next)) }
 }
 
 pub fn set_domain(text: Str) { @store.change(it => it.domain = text) }

@@ -161,6 +161,8 @@ pub fn Plan.check_before(self, time: Int) -> Int {
   @past.timing.step_time((dues.max() else panic("something is switched off then")) - @margin)
 }
 
+pub fn Plan.is_switch_typed(self) -> Bool { @lead_up.reason is :typed(_) }
+
 // Whether the kept mail can go astray, because a sender may remember a record that had to go first.
 pub fn Plan.risks_mail(self) -> Bool {
   @lead_up.mail_ready is not some(time) or @past.timing.switch < time

@@ -5,7 +5,7 @@ part of plan
 spec fn Plan.is_for(self, review: Review, settings: Settings) -> Bool {
   follows(@past, review.old_zone, settings)
     and @margin == settings.margin
-    and (@lead_up.reason is :typed(_)) == (settings.switch is not none)
+    and @is_switch_typed() == (settings.switch is not none)
 }
 
 // No server goes until every old record that leads to it is forgotten, with the margin to spare.

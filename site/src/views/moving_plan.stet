@@ -4,6 +4,7 @@ import ../agenda { Entry, Phase }
 import ../dns/name { Name }
 import ../job { Schedule }
 import ../move/groundwork { Groundwork, RecordSet }
+import ../move/logbook { Hold }
 import ../move/plan { Plan }
 import ../move/timing { Time, seconds_of }
 import ../session
@@ -66,8 +67,7 @@ view NotReady() {
 view Ready(shown: Plan) {
   live entries = agenda.entries(shown, session.comparison)
   live length = (@entries.last()?.at else shown.complete) - shown.past.timing.start
-  live overdue = session.current.overdue(shown)
-  live has_steps = @overdue.is_empty() and session.unswitched.is_empty()
+  live has_steps = session.hold is none
 
   task remember {
     restart on session.current
@@ -77,7 +77,9 @@ view Ready(shown: Plan) {
     session.note_shown()
   }
 
-  if @has_steps {
+  if session.hold is some(hold) {
+    <HeldBack hold={hold} domain={shown.past.zone.domain}/>
+  } else {
     <header class="row">
       <hgroup>
         <h2>"The plan for {shown.past.zone.domain.text()}"</h2>
@@ -88,8 +90,6 @@ view Ready(shown: Plan) {
       <Sharing shown={shown}/>
     </header>
     <LateNotice shown={shown}/>
-  } else {
-    <HeldBack overdue={@overdue} unswitched={session.unswitched} domain={shown.past.zone.domain}/>
   }
   for warning in session.plan_warnings {
     <p class="alert warning">{warning}</p>
@@ -108,20 +108,20 @@ view Ready(shown: Plan) {
   </div>
 }
 
-view HeldBack(overdue: Groundwork, unswitched: [RecordSet], domain: Name) {
+view HeldBack(hold: Hold, domain: Name) {
   <section class="held-back sheet stack" role="status">
     <h2>"The plan for {domain.text()} is held back"</h2>
-    if not unswitched.is_empty() {
+    if not hold.unswitched.is_empty() {
       <p>"Its switch has passed, so no step has made your later changes at either host."</p>
       <div class="unswitched">
         <b>"These settled records have changed since the switch was last shown:"</b>
-        <RecordSets sets={unswitched} domain={domain}/>
+        <RecordSets sets={hold.unswitched} domain={domain}/>
       </div>
     }
-    if overdue.is_empty() {
-      <p>"Set the switch to when you'll make these changes, start again, or undo them."</p>
-    } else {
+    if hold.overdue is some(overdue) {
       <Overdue overdue={overdue} domain={domain}/>
+    } else {
+      <p>"Set the switch to when you'll make these changes, start again, or undo them."</p>
     }
     <div><button class="primary" on.click={start_from_now()}>"Start from now"</button></div>
   </section>

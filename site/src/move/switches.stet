@@ -1,4 +1,4 @@
-// What the page has shown of a plan. The technician is taken to make each switch when it was shown,
+// The switches that the page has shown. The technician is taken to make each when it was shown,
 // with the records that were settled then.
 import json { Json }
 import ../dns/name { Name }
@@ -7,7 +7,7 @@ import ./groundwork { RecordSet }
 import ./past { Served }
 import ./timing { Due }
 
-pub data History {
+pub data Switches {
   // The switch that was last shown, and the settled records that it puts into service.
   switch: Due,
   records: List<Record>,
@@ -20,7 +20,7 @@ pub data History {
   earlier: List<Served> = [],
 }
 
-pub History is Json
+pub Switches is Json
 
 // What a record says, whatever its TTL.
 pub data Fact { name: Name, value: Value }
@@ -47,11 +47,11 @@ fn in_just_one(first: [Fact], second: [Fact]) -> List<Fact> {
   first.filter(it => not in_second.has(it)) + second.filter(it => not in_first.has(it))
 }
 
-spec fn History.began_with(self, fact: Fact) -> Bool {
+spec fn Switches.began_with(self, fact: Fact) -> Bool {
   states(@records, fact) != @since_start.has(fact)
 }
 
-fn History.changes_since_start(self, settled: [Record]) -> List<Fact> {
+fn Switches.changes_since_start(self, settled: [Record]) -> List<Fact> {
   claim every fact: Fact {
     result.has(fact) == (@began_with(fact) != states(settled, fact))
   }
@@ -59,25 +59,25 @@ fn History.changes_since_start(self, settled: [Record]) -> List<Fact> {
   in_just_one(@since_start, in_just_one(facts(@records), facts(settled)))
 }
 
-fn History.is_reloaded_by(self, now: Int) -> Bool {
+fn Switches.is_reloaded_by(self, now: Int) -> Bool {
   @is_reloaded or (@switch <= now and not @since_start.is_empty())
 }
 
 // Once a change has been switched to, the new host has it, and undoing it is one more change.
-pub fn History.has_changed_since_start(self, settled: [Record], now: Int) -> Bool {
+pub fn Switches.has_changed_since_start(self, settled: [Record], now: Int) -> Bool {
   claim result
     == (@is_reloaded_by(now) or any fact: Fact { @began_with(fact) != states(settled, fact) })
 
   @is_reloaded_by(now) or not @changes_since_start(settled).is_empty()
 }
 
-spec fn History.may_have_served(self, record: Record, now: Int) -> Bool {
+spec fn Switches.may_have_served(self, record: Record, now: Int) -> Bool {
   ((@switch <= now or @passed is not none) and @records.has(record))
     or any it in @earlier { it.record == record }
 }
 
-// The history once this switch has been shown, with these records.
-pub fn History.showing(self, switch: Due, settled: [Record], now: Int) -> History {
+// The switches once this one has been shown, with these records.
+pub fn Switches.showing(self, switch: Due, settled: [Record], now: Int) -> Switches {
   claim result.switch == switch and result.records == settled
   claim every fact: Fact { result.began_with(fact) == @began_with(fact) }
   claim every record: Record {
@@ -96,7 +96,7 @@ pub fn History.showing(self, switch: Due, settled: [Record], now: Int) -> Histor
     earlier.append(dropped.keys().map(record => Served { record, since }))
   }
 
-  History {
+  Switches {
     switch,
     records: settled,
     since_start: @changes_since_start(settled),
@@ -107,7 +107,7 @@ pub fn History.showing(self, switch: Due, settled: [Record], now: Int) -> Histor
 }
 
 // The record sets that have changed, if the switch has passed. No step has changed them at a host.
-pub fn History.unswitched(self, settled: [Record], now: Int) -> List<RecordSet> {
+pub fn Switches.unswitched(self, settled: [Record], now: Int) -> List<RecordSet> {
   claim every set: RecordSet {
     result.has(set)
       == (@switch <= now and any fact: Fact {
